@@ -1,0 +1,75 @@
+// The plan that a line is laid out on: who owns what, and what's in the way.
+import ./geometry { Point, Segment }
+import ./region { Region }
+
+const square_feet_per_acre = 43_560.0
+
+pub type Cover = crops | pasture | woods | yard | verge
+
+// `number` is the assessor's. One owner may have several parcels.
+pub data Parcel { key number: Text, owner: Text, cover: Cover, region: Region, label_at: Point }
+
+pub fn Parcel.acres(self) -> F64 { @region.square_feet() / square_feet_per_acre }
+
+pub type WayKind = road | driveway | creek
+
+// A road, a driveway or a creek is all the ground within `half_width` of its center line.
+pub data Way { name: Text, kind: WayKind, half_width: Int, stretches: List<Segment> }
+  where 1 <= half_width <= 50
+
+pub fn Way.new(name: Str, kind: WayKind, half_width: Int, center: [Point]) -> Way {
+  var stretches = List<Segment>()
+  for i in 1..center.size {
+    stretches.push(Segment { from: center[i - 1], to: center[i] })
+  }
+
+  Way { name, kind, half_width, stretches }
+}
+
+// Poles and anchors keep more than this many feet from the edge of a way.
+pub const setback = 3
+
+pub fn Way.is_near(self, point: Point) -> Bool {
+  @stretches.any(stretch => stretch.is_near(point, u8(@half_width + setback)))
+}
+
+pub fn Way.is_under(self, wire: Segment) -> Bool {
+  @stretches.any(stretch => stretch.passes_near(wire, u8(@half_width)))
+}
+
+pub type ObstacleKind = building | pond
+pub data Obstacle { name: Text, kind: ObstacleKind, region: Region }
+
+// A pole within this many feet of a farm's meter can carry its transformer.
+pub const service_reach = 45
+
+pub data Farm { name: Text, meter: Point }
+
+pub data Site {
+  parcels: List<Parcel>,
+  ways: List<Way>,
+  obstacles: List<Obstacle>,
+  farms: List<Farm>,
+  // The line that's already there runs straight through the tap pole, so its own pulls cancel.
+  existing_line: Segment,
+}
+
+// The name of whatever keeps a pole or an anchor from being set here.
+pub fn Site.obstruction_at(self, point: Point) -> Text? {
+  claim (result is none)
+    == (@ways.all(way => not way.is_near(point)) and @obstacles.all(it => not it.region.has(point)))
+
+  if @ways.first_where(way => way.is_near(point)) is some(way) { return way.name }
+  @obstacles.first_where(obstacle => obstacle.region.has(point))?.name
+}
+
+// The name of whatever keeps a guy from running here. It comes down to the ground, so unlike a
+// span it can't pass over a road.
+pub fn Site.obstruction_along(self, guy: Segment) -> Text? {
+  claim (result is none)
+    == (@ways.all(way => not way.is_under(guy))
+      and @obstacles.all(it => not it.region.touches(guy)))
+
+  if @ways.first_where(way => way.is_under(guy)) is some(way) { return way.name }
+  @obstacles.first_where(obstacle => obstacle.region.touches(guy))?.name
+}
