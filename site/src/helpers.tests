@@ -1,4 +1,5 @@
 import ./geometry { East, Point, Segment, South, points }
+import ./line { Line }
 import ./region { Region }
 import ./site { Farm, Obstacle, Parcel, Site, Way }
 
@@ -27,4 +28,29 @@ pub const square_site = Site {
   obstacles: [Obstacle { name: "the barn", kind: :building, region: box(700, 100, 760, 140) }],
   farms: [Farm { name: "Bell farm", meter: at(600, 300) }],
   existing_line: Segment { from: at(100, 0), to: at(100, 900) },
+}
+
+// A line with no branches, whose first point is the tap.
+pub fn line_through(pairs: [(East, South)]) -> Line {
+  stops = points(pairs)
+  var line = Line(stops[0])
+  for feeder, stop in stops[1..] { expect line.extend(feeder, stop) is not none }
+  line
+}
+
+// What a person can do to a line. A pole's number wraps round to one that exists.
+pub type Edit = extend(u8, Point) | move(u8, Point) | split(u8, Point) | remove(u8)
+
+pub fn edited(take line: Line, edits: [Edit]) -> Line {
+  for change in edits {
+    count = line.poles.size
+    match change {
+      :extend(pole, to) => _ = line.extend(pole % count, to)
+      :move(pole, to) => _ = line.move(pole % count, to)
+      :split(pole, to) => if pole % count > 0 { _ = line.split(pole % count, to) }
+      :remove(pole) => if pole % count > 0 { line.remove(pole % count) }
+    }
+  }
+
+  line
 }

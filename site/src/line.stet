@@ -1,0 +1,109 @@
+// The poles of a line, and which feeds which. A pole is known by its place in the list. The first
+// is the tap, an existing pole where the new line begins.
+import ./geometry { Point, Segment, distance_squared }
+
+// This is longer than any guy, so no anchor can land on another pole.
+pub const least_spacing = 50
+
+// `feeder` is the pole that this one's span comes from.
+pub data Pole { at: Point, feeder: Size }
+
+pub type Line { pub readonly poles: List<Pole> } where poles.size >= 1
+  // Every pole is fed by an earlier one, so all of them lead back to the tap and there's no loop.
+  claim every i in 1..@poles.size { @poles[i].feeder < i }
+  claim every i in 0..@poles.size {
+    every j in 0..@poles.size { i == j or are_spaced(@poles[i].at, @poles[j].at) }
+  }
+
+fn are_spaced(a: Point, b: Point) -> Bool {
+  claim result == (distance_squared(b, a) >= least_spacing * least_spacing)
+
+  distance_squared(a, b) >= least_spacing * least_spacing
+}
+
+pub fn pole_name(index: Int) -> Text {
+  if index == 0 { "Tap" } else { "P{index}" }
+}
+
+pub fn Line.new(tap: Point) -> Line { Line { poles: [Pole { at: tap, feeder: 0 }] } }
+
+// The span that feeds a pole.
+pub fn Line.span_to(self, index: Size) -> Segment {
+  require 1 <= index < @poles.size
+
+  Segment { from: @poles[@poles[index].feeder].at, to: @poles[index].at }
+}
+
+// The poles that have a span to this one.
+pub fn Line.neighbors(self, index: Size) -> List<Size> {
+  require index < @poles.size
+
+  var found = List<Size>()
+  if index > 0 { found.push(@poles[index].feeder) }
+  for other in index + 1..@poles.size {
+    if @poles[other].feeder == index { found.push(other) }
+  }
+
+  found
+}
+
+pub fn Line.has_room_at(self, point: Point) -> Bool {
+  @poles.all(pole => are_spaced(pole.at, point))
+}
+
+// Returns false for the tap, or if another pole is too close.
+pub fn Line.move(edit self, index: Size, to: Point) -> Bool {
+  require index < @poles.size
+  claim if result { @poles[index].at == to } else { identical(self, old self) }
+  claim @poles.size == old @poles.size and @poles[0] == old @poles[0]
+  claim every i, pole in old @poles { i == index or @poles[i] == pole }
+
+  if index == 0 { return false }
+  for other, pole in @poles {
+    if other != index and not are_spaced(pole.at, to) { return false }
+  }
+
+  @poles[index].at = to
+  true
+}
+
+// Adds a pole that's fed from `feeder`, and returns it. It's none if another pole is too close.
+pub fn Line.extend(edit self, feeder: Size, to: Point) -> Size? {
+  require feeder < @poles.size
+  claim (result is not none) == old @has_room_at(to)
+  claim @poles == if result is none { old @poles } else { old @poles + [Pole { at: to, feeder }] }
+
+  if not @has_room_at(to) { return none }
+  @poles.push(Pole { at: to, feeder })
+  @poles.size - 1
+}
+
+// Puts a pole into the span that feeds `index`. The new pole takes that number, and the later ones
+// move up. Returns false if another pole is too close.
+pub fn Line.split(edit self, index: Size, at: Point) -> Bool {
+  require 1 <= index < @poles.size
+
+  if not @has_room_at(at) { return false }
+  var poles = @poles.map(pole => {
+    Pole { at: pole.at, feeder: if pole.feeder >= index { pole.feeder + 1 } else { pole.feeder } }
+  })
+
+  poles[index].feeder = index
+  poles.insert(index, Pole { at, feeder: @poles[index].feeder })
+  @poles = poles
+  true
+}
+
+// The poles that the removed one fed are joined to its own feeder.
+pub fn Line.remove(edit self, index: Size) {
+  require 1 <= index < @poles.size
+
+  bypass = @poles[index].feeder
+  var poles = @poles.map(pole => {
+    feeder = if pole.feeder == index { bypass } else { pole.feeder }
+    Pole { at: pole.at, feeder: if feeder > index { feeder - 1 } else { feeder } }
+  })
+
+  poles.remove(index)
+  @poles = poles
+}
