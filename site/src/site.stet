@@ -7,7 +7,14 @@ const square_feet_per_acre = 43_560.0
 pub type Cover = crops | pasture | woods | yard | verge
 
 // `number` is the assessor's. One owner may have several parcels.
-pub data Parcel { key number: Text, owner: Text, cover: Cover, region: Region, label_at: Point }
+pub data Parcel {
+  key number: Text,
+  owner: Text,
+  cover: Cover,
+  region: Region,
+  label_at: Point,
+  is_refused: Bool = false,
+}
 
 pub fn Parcel.acres(self) -> F64 { @region.square_feet() / square_feet_per_acre }
 
@@ -72,4 +79,15 @@ pub fn Site.obstruction_along(self, guy: Segment) -> Text? {
 
   if @ways.first_where(way => way.is_under(guy)) is some(way) { return way.name }
   @obstacles.first_where(obstacle => obstacle.region.touches(guy))?.name
+}
+
+// An owner who has refused permission, and whose land this passes over.
+pub fn Site.refuser_along(self, wire: Segment) -> Text? {
+  @parcels.first_where(parcel => parcel.is_refused and parcel.region.touches(wire))?.owner
+}
+
+// The same site, where permission has been refused for just the parcels with these numbers.
+pub fn Site.with_refusals(self, numbers: [Text]) -> Site {
+  parcels = @parcels.map(parcel => Parcel { ..parcel, is_refused: numbers.has(parcel.number) })
+  Site { ..self, parcels }
 }

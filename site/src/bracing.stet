@@ -1,0 +1,127 @@
+// Where a pole's guys go. The search tries arrangements from the plainest to the most awkward.
+// `hindrance_to` has the last word on each, so a slip in the search can't put an anchor in a road.
+import ./geometry { Point, Segment, distance }
+import ./limits { Limits }
+import ./pull { Force }
+import ./site { Site }
+
+// How far up the pole a guy is attached, in feet.
+pub const attachment_height = 30.0
+
+// The lead is the distance along the ground from the pole to the anchor. A shorter one makes the
+// guy steeper, and it then has to pull harder to hold the same pole.
+const leads = [30.0, 25.0, 20.0, 15.0, 35.0, 40.0, 45.0]
+
+// The degrees by which each of a pair of guys may stand off from straight behind the pull.
+const spreads = [20.0, 35.0, 50.0]
+
+// `load` is the tension along the slanting cable, in pounds.
+pub data Guy { pole: Point, anchor: Point, load: Int }
+
+pub fn Guy.path(self) -> Segment { Segment { from: @pole, to: @anchor } }
+pub fn Guy.lead(self) -> F64 { distance(@pole, @anchor) }
+pub fn Guy.cable_length(self) -> F64 { @lead().hypot(attachment_height) }
+
+// The level part of the guy's pull, which is all that holds the pole back.
+pub fn Guy.hold(self) -> Force {
+  Force.toward(@pole, @anchor, F64(@load) * @lead() / @cable_length())
+}
+
+fn Guy.holding(pole: Point, anchor: Point, level_pounds: F64) -> Guy {
+  lead = distance(pole, anchor)
+  load = level_pounds * lead.hypot(attachment_height) / lead
+  Guy { pole, anchor, load: load.round().to_int_clamped() }
+}
+
+pub type Hindrance = obstruction(name: Text) | refusal(owner: Text) | edge_of_plan | overload
+
+// `avoided` is what ruled out the usual single guy, if anything did.
+pub type Bracing = unneeded | guyed(guys: List<Guy>, avoided: Hindrance?) | impossible(Hindrance)
+
+pub fn Bracing.guys(self) -> List<Guy> {
+  if self is :guyed(guys, _) { guys } else { [] }
+}
+
+// The anchor is out of every road, driveway, creek, pond and building, the cable passes over none
+// of them, and neither is on land whose owner has refused.
+pub spec fn is_well_placed(guy: Guy, site: Site) -> Bool {
+  site.ways.all(way => not way.is_near(guy.anchor) and not way.is_under(guy.path()))
+    and site.obstacles.all(
+      it => not it.region.has(guy.anchor) and not it.region.touches(guy.path())
+    )
+    and site.parcels.all(parcel => not (parcel.is_refused and parcel.region.touches(guy.path())))
+}
+
+// No guy is loaded past its rating, and the pole can take whatever pull they leave.
+pub fn can_hold(guys: [Guy], pull: Force, limits: Limits) -> Bool {
+  var left = pull
+  for guy in guys { left += guy.hold() }
+  guys.all(guy => 0 <= guy.load <= limits.guy_rating) and left.pounds() <= limits.pole_limit
+}
+
+pub fn brace(pole: Point, pull: Force, site: Site, limits: Limits) -> Bracing {
+  claim (result is :unneeded) == (pull.pounds() <= limits.pole_limit)
+  claim if result is :guyed(guys, _) { guys.size >= 1 and can_hold(guys, pull, limits) }
+  claim every guy in result.guys() { is_well_placed(guy, site) }
+
+  if pull.pounds() <= limits.pole_limit { return :unneeded }
+  var avoided: Hindrance? = none
+  for proposal in proposals(pole, pull) {
+    guys = proposal else {
+      avoided = avoided else Hindrance.edge_of_plan
+      continue
+    }
+
+    hindrance = hindrance_to(guys, pull, site, limits) else return :guyed(guys, avoided)
+    avoided = avoided else hindrance
+  }
+
+  :impossible(avoided else panic("there's always an arrangement to try"))
+}
+
+fn hindrance_to(guys: [Guy], pull: Force, site: Site, limits: Limits) -> Hindrance? {
+  claim (result is none)
+    == (guys.all(guy => is_well_placed(guy, site)) and can_hold(guys, pull, limits))
+
+  for guy in guys {
+    if site.obstruction_at(guy.anchor) is some(name) { return :obstruction(name) }
+    if site.obstruction_along(guy.path()) is some(name) { return :obstruction(name) }
+    if site.refuser_along(guy.path()) is some(owner) { return :refusal(owner) }
+  }
+
+  if can_hold(guys, pull, limits) { none } else { :overload }
+}
+
+// The arrangements to try, best first. One that would leave the plan is none.
+fn proposals(pole: Point, pull: Force) -> List<List<Guy>?> {
+  var found = leads.map(lead => single_guy(pole, pull, lead))
+  for spread in spreads {
+    for lead in leads { found.push(pair_of_guys(pole, pull, lead, spread)) }
+  }
+
+  found
+}
+
+fn single_guy(pole: Point, pull: Force, lead: F64) -> List<Guy>? {
+  [Guy.holding(pole, try anchor_behind(pole, pull, lead, 0.0), pull.size())]
+}
+
+// Anchors are staked to the nearest foot, so the two seldom share the pull quite evenly.
+fn pair_of_guys(pole: Point, pull: Force, lead: F64, spread: F64) -> List<Guy>? {
+  first = try anchor_behind(pole, pull, lead, -spread)
+  second = try anchor_behind(pole, pull, lead, spread)
+  (u, v) = (Force.toward(pole, first, 1.0), Force.toward(pole, second, 1.0))
+  [
+    Guy.holding(pole, first, cross(v, pull) / cross(u, v)),
+    Guy.holding(pole, second, cross(pull, u) / cross(u, v)),
+  ]
+}
+
+fn cross(a: Force, b: Force) -> F64 { a.x * b.y - a.y * b.x }
+
+fn anchor_behind(pole: Point, pull: Force, lead: F64, degrees_off: F64) -> Point? {
+  angle = (-pull.y).atan2(-pull.x) + degrees_off.to_radians()
+  east = (lead * angle.cos()).round().to_int_clamped(-100, 100)
+  south = (lead * angle.sin()).round().to_int_clamped(-100, 100)
+  Point.at(pole.x + east, pole.y + south)
+}

@@ -1,0 +1,91 @@
+import ./helpers { at, square_site }
+
+const northward = Force { y: -1800.0 }
+const westward = Force { x: -1800.0 }
+
+fn anchors(bracing: Bracing) -> List<Point> { bracing.guys().map(guy => guy.anchor) }
+fn loads(bracing: Bracing) -> List<Int> { bracing.guys().map(guy => guy.load) }
+
+test "a pull of just the limit needs no guy, and a pound more does" {
+  expect brace(at(300, 300), Force { x: 500.0 }, square_site, Limits {}) is :unneeded
+  expect brace(at(300, 300), Force { x: 501.0 }, square_site, Limits {}) is :guyed(_, none)
+}
+
+test "the usual guy is 30 feet straight behind the pull, and slants at 45 degrees" {
+  bracing = brace(at(300, 300), northward, square_site, Limits {})
+  expect anchors(bracing) == [at(300, 330)] and loads(bracing) == [2546]
+}
+
+test "a guy is shortened to keep out of the road, and carries more" {
+  bracing = brace(at(300, 562), northward, square_site, Limits {})
+  expect bracing is :guyed(_, some(:obstruction("Main Road")))
+  expect anchors(bracing) == [at(300, 582)] and loads(bracing) == [3245]
+}
+
+test "a guy is lengthened if that brings it within its rating" {
+  bracing = brace(at(300, 300), northward, square_site, Limits { guy_rating: 2400 })
+  expect anchors(bracing) == [at(300, 335)] and loads(bracing) == [2371]
+}
+
+test "two guys share a pull that's too much for one" {
+  bracing = brace(at(300, 300), northward, square_site, Limits { guy_rating: 2000 })
+  expect bracing is :guyed(_, some(:overload))
+  expect anchors(bracing) == [at(310, 328), at(290, 328)] and loads(bracing) == [1358, 1358]
+}
+
+test "a pole at the roadside can't be guyed into the road, or across it" {
+  expect brace(at(300, 580), northward, square_site, Limits {})
+    == :impossible(:obstruction("Main Road"))
+}
+
+test "a guy doesn't reach over a driveway to the clear ground beyond" {
+  expect brace(at(1188, 400), westward, square_site, Limits {})
+    == :impossible(:obstruction("the driveway"))
+}
+
+test "an anchor is kept off land whose owner has refused" {
+  site = square_site.with_refusals(["B"])
+  expect anchors(brace(at(472, 300), westward, square_site, Limits {})) == [at(502, 300)]
+  expect anchors(brace(at(472, 300), westward, site, Limits {})) == [at(497, 300)]
+  expect brace(at(495, 300), westward, site, Limits {}) == :impossible(:refusal("Bell"))
+}
+
+test "an anchor isn't placed beyond the plan, where nobody knows what's there" {
+  expect brace(at(1398, 100), westward, square_site, Limits {}) == :impossible(:edge_of_plan)
+}
+
+test "a pull that no guy can hold is reported" {
+  expect brace(at(300, 300), northward, square_site, Limits { guy_rating: 100 })
+    == :impossible(:overload)
+}
+
+test "on open ground, guys that are strong enough cancel the pull" (east: i16, south: i16) {
+  pull = Force { x: F64(east), y: F64(south) }
+  bracing = brace(at(300, 300), pull, square_site, Limits { guy_rating: 50_000 })
+  expect bracing is not :impossible(_)
+
+  // This works out each guy's level pull from the angle at which it slants.
+  var (x, y) = (pull.x, pull.y)
+  for guy in bracing.guys() {
+    (dx, dy) = (F64(guy.anchor.x - 300), F64(guy.anchor.y - 300))
+    level = F64(guy.load) * 30.0.atan2(dx.hypot(dy)).cos()
+    x += level * dy.atan2(dx).cos()
+    y += level * dy.atan2(dx).sin()
+  }
+
+  expect x.hypot(y) < 500.5
+}
+
+test "round the driveway's mouth, no anchor is on the pavement" (
+  x: u8,
+  y: u8,
+  east: i16,
+  south: i16,
+) {
+  pole = at(1140 + x / 2, 520 + y / 2)
+  pull = Force { x: F64(east) / 10.0, y: F64(south) / 10.0 }
+  for anchor in anchors(brace(pole, pull, square_site, Limits {})) {
+    expect not (585 <= anchor.y <= 615)
+    expect not (1191 <= anchor.x <= 1209 and anchor.y <= 600)
+  }
+}
