@@ -81,6 +81,10 @@ pub fn Site.obstruction_along(self, guy: Segment) -> Text? {
   @obstacles.first_where(obstacle => obstacle.region.touches(guy))?.name
 }
 
+pub fn Site.building_under(self, span: Segment) -> Text? {
+  @obstacles.first_where(it => it.kind == :building and it.region.touches(span))?.name
+}
+
 // An owner who has refused permission, and whose land this passes over.
 pub fn Site.refuser_along(self, wire: Segment) -> Text? {
   @parcels.first_where(parcel => parcel.is_refused and parcel.region.touches(wire))?.owner

@@ -1,0 +1,131 @@
+// All that's worked out for one pole: its span, its pull, its guys and what's wrong with it.
+import ./bracing { Bracing, Hindrance, brace, can_hold, is_well_placed }
+import ./geometry { Point, Segment, distance_squared }
+import ./limits { Limits }
+import ./line { Line }
+import ./pull { Force, unbalanced_pull }
+import ./site { Site }
+
+// Two spans have to stay more than this many feet apart, unless they share a pole.
+const wire_clearance = 5
+
+// A pole's role decides its hardware. Wires rest on pins at a straight or an angle pole, and are
+// tied off at the others.
+pub table Role | label: Str | ties_off: Bool {
+  tap          | "Tap"      | true
+  straight     | "Straight" | false
+  angle        | "Angle"    | false
+  corner       | "Corner"   | true
+  branch       | "Branch"   | true
+  end          | "End"      | true
+}
+
+// A warning about a span belongs to the pole that the span feeds.
+pub type Warning =
+  | unguyed(Hindrance)
+  | misplaced(obstruction: Text)
+  | long_span(feet: Int)
+  | over_building(name: Text)
+  | over_refused_land(owner: Text)
+  | clashing_wires
+
+pub data Station {
+  key index: Size,
+  at: Point,
+  role: Role,
+  // The degrees by which the line turns here. It's none unless just two spans meet.
+  turn: Int?,
+  span: Segment?,
+  pull: Force,
+  bracing: Bracing,
+  warnings: List<Warning>,
+}
+
+pub fn Station.is_unguyed(self) -> Bool { @warnings.any(warning => warning is :unguyed(_)) }
+
+pub fn Station.new(line: Line, index: Size, site: Site, limits: Limits) -> Station {
+  require index < line.poles.size
+  claim result.index == index and result.at == line.poles[index].at
+  claim result.span == if index > 0 { some(line.span_to(index)) } else { none }
+  claim identical(result.pull, unbalanced_pull(line, index, limits))
+  claim is_safe(result, site, limits)
+  claim if index > 0 and is_too_long(line.span_to(index), limits) {
+    result.warnings.any(warning => warning is :long_span(_))
+  }
+
+  at = line.poles[index].at
+  pull = unbalanced_pull(line, index, limits)
+  bracing = brace(at, pull, site, limits)
+  var warnings = List<Warning>()
+  if bracing is :impossible(hindrance) { warnings.push(:unguyed(hindrance)) }
+  if site.obstruction_at(at) is some(name) { warnings.push(:misplaced(name)) }
+  if index > 0 { warnings.append(span_warnings(line, index, site, limits)) }
+
+  span = if index > 0 { some(line.span_to(index)) } else { none }
+  turn = turn_at(line, index)
+  Station { index, at, role: role_of(line, index, turn), turn, span, pull, bracing, warnings }
+}
+
+// A pole that's pulled past the limit has guys that hold it, or else a warning. One that isn't has
+// no guy. Every guy is well placed.
+pub spec fn is_safe(station: Station, site: Site, limits: Limits) -> Bool {
+  guys = station.bracing.guys()
+  is_held = guys.size >= 1 and can_hold(guys, station.pull, limits)
+  guys.all(guy => is_well_placed(guy, site))
+    and if station.pull.pounds() > limits.pole_limit {
+      is_held or station.is_unguyed()
+    } else {
+      guys.is_empty()
+    }
+}
+
+fn is_too_long(span: Segment, limits: Limits) -> Bool {
+  distance_squared(span.from, span.to) > limits.longest_span * limits.longest_span
+}
+
+// A span is rounded up, so that one which is over the limit never looks as if it's within it.
+pub fn span_feet(span: Segment) -> Int { span.length().ceil().to_int_clamped() }
+
+fn span_warnings(line: Line, index: Size, site: Site, limits: Limits) -> List<Warning> {
+  require 1 <= index < line.poles.size
+
+  span = line.span_to(index)
+  var warnings = List<Warning>()
+  if is_too_long(span, limits) { warnings.push(:long_span(span_feet(span))) }
+  if site.building_under(span) is some(name) { warnings.push(:over_building(name)) }
+  if site.refuser_along(span) is some(owner) { warnings.push(:over_refused_land(owner)) }
+  if clashes(line, index, site) { warnings.push(:clashing_wires) }
+  warnings
+}
+
+fn clashes(line: Line, index: Size, site: Site) -> Bool {
+  span = line.span_to(index)
+  for other in 1..line.poles.size {
+    wire = line.span_to(other)
+    if span.crosses(wire) or ends_under(span, wire) or ends_under(wire, span) { return true }
+  }
+
+  span.crosses(site.existing_line) or site.existing_line.is_near(span.to, wire_clearance)
+}
+
+// Whether one of the span's poles stands under a wire that isn't attached to it.
+fn ends_under(span: Segment, wire: Segment) -> Bool {
+  [span.from, span.to].any(pole => {
+    pole != wire.from and pole != wire.to and wire.is_near(pole, wire_clearance)
+  })
+}
+
+fn turn_at(line: Line, index: Size) -> Int? {
+  if index == 0 { return none }
+  [back, ahead] = line.neighbors(index) else return none
+  (from, at, to) = (line.poles[back].at, line.poles[index].at, line.poles[ahead].at)
+  (arriving, leaving) = (Force.toward(from, at, 1.0), Force.toward(at, to, 1.0))
+  cosine = (arriving.x * leaving.x + arriving.y * leaving.y).clamp(-1.0, 1.0)
+  cosine.acos().to_degrees().round().to_int_clamped()
+}
+
+fn role_of(line: Line, index: Size, turn: Int?) -> Role {
+  if index == 0 { return :tap }
+  degrees = turn else return if line.neighbors(index).size == 1 { :end } else { :branch }
+  if degrees <= 2 { :straight } else if degrees <= 30 { :angle } else { :corner }
+}

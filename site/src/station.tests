@@ -1,0 +1,55 @@
+import ./geometry { East, South }
+import ./helpers { at, line_through, square_site }
+
+fn last_station(pairs: [(East, South)], site: Site = square_site) -> Station {
+  Station(line_through(pairs), pairs.size - 1, site, Limits {})
+}
+
+fn p1_before(next: (East, South)) -> Station {
+  Station(line_through([(100, 400), (300, 400), next]), 1, square_site, Limits {})
+}
+
+test "a pole's role follows from how the line turns there" {
+  expect p1_before((500, 407)) is Station { role: :straight, turn: some(2), .. }
+  expect p1_before((500, 390)) is Station { role: :angle, turn: some(3), .. }
+  expect p1_before((473, 300)) is Station { role: :angle, turn: some(30), .. }
+  expect p1_before((200, 300)) is Station { role: :corner, turn: some(135), .. }
+  expect last_station([(100, 400), (300, 400)]) is Station { role: :end, turn: none, .. }
+}
+
+test "three spans make a branch" {
+  var line = line_through([(100, 400), (300, 400), (500, 400)])
+  expect line.extend(1, at(300, 200)) == 3
+  expect Station(line, 1, square_site, Limits {}).role == :branch
+}
+
+test "a span of just the limit is allowed, and one that's an inch longer isn't" {
+  expect last_station([(100, 400), (350, 400)]).warnings == []
+  expect last_station([(100, 400), (350, 406)]).warnings == [:long_span(251)]
+}
+
+test "an end that can't be guyed gets a warning" {
+  warnings = last_station([(100, 400), (200, 400), (200, 580)]).warnings
+  expect warnings == [:unguyed(:obstruction("Main Road"))]
+}
+
+test "a pole in the road gets a warning, and a span over the road doesn't" {
+  line = line_through([(100, 500), (200, 600), (300, 700)])
+  expect Station(line, 1, square_site, Limits {}).warnings == [:misplaced("Main Road")]
+  expect last_station([(100, 500), (250, 650)]).warnings == []
+}
+
+test "a span over a building, or over refused land, gets a warning" {
+  expect last_station([(650, 120), (850, 120)]).warnings == [:over_building("the barn")]
+  refused = square_site.with_refusals(["A"])
+  expect last_station([(400, 300), (600, 300)], site: refused).warnings
+    == [:over_refused_land("Ames")]
+}
+
+test "wires that cross or double back get a warning" {
+  expect last_station([(100, 400), (300, 400), (300, 300), (200, 450)]).warnings
+    == [:clashing_wires]
+  expect last_station([(100, 400), (300, 400), (200, 400)]).warnings == [:clashing_wires]
+  expect last_station([(100, 400), (200, 300), (60, 200)]).warnings == [:clashing_wires]
+  expect last_station([(100, 400), (100, 200)]).warnings == [:clashing_wires]
+}
