@@ -34,6 +34,8 @@ pub spec fn is_within(spot: Spot, point: Point, reach: Int) -> Bool {
 pub proof fn touching_misses_nothing(triangle: Triangle, wire: Segment, part: Int, whole: Int) {
   require 0 <= part <= whole and whole > 0
   require is_inside(spot_along(wire, part, whole), triangle)
+
+  about is_inside(spot_along(wire, part, whole), triangle)
   claim triangle.touches(wire)
 
   an_end_is_on_the_right(triangle.a, triangle.b, wire, part, whole)
@@ -87,6 +89,8 @@ pub proof fn nearness_misses_nothing(
 ) {
   require 0 <= part <= whole and whole > 0
   require is_within(spot_along(segment, part, whole), point, reach)
+
+  about is_within(spot_along(segment, part, whole), point, reach)
   claim segment.is_near(point, reach)
 
   (from, to) = (segment.from, segment.to)

@@ -1,0 +1,63 @@
+// Whose permission the line needs, and for what.
+import ./bracing { Guy }
+import ./region { Region }
+import ./site { Parcel }
+import ./station { Station }
+
+// `parcel` is a place in the site's list of parcels. The lists have the poles that stand on the
+// parcel, that are anchored on it (once for each anchor), whose spans pass over it, and whose guys
+// pass over it on their way to other land.
+pub data Permission {
+  key parcel: Size,
+  poles: List<Size>,
+  anchors: List<Size>,
+  spans: List<Size>,
+  guys_overhead: List<Size>,
+}
+
+// Each parcel that the line touches is listed exactly once, and no other is.
+pub fn permissions_for(stations: [Station], parcels: [Parcel]) -> List<Permission> {
+  claim every index, parcel in parcels {
+    is_needed = stations.any(station => touches(station, parcel.region))
+    result.count(permission => permission.parcel == index) == if is_needed { 1 } else { 0 }
+  }
+
+  claim every permission in result { permission.parcel < parcels.size }
+
+  var permissions = List<Permission>()
+  for index, parcel in parcels {
+    if stations.any(station => touches(station, parcel.region)) {
+      permissions.push(itemize(stations, index, parcel.region))
+    }
+  }
+
+  permissions
+}
+
+pub fn touches(station: Station, land: Region) -> Bool {
+  land.has(station.at)
+    or (station.span is some(span) and land.touches(span))
+    or station.bracing.guys().any(guy => land.has(guy.anchor) or land.touches(guy.path()))
+}
+
+fn itemize(stations: [Station], parcel: Size, land: Region) -> Permission {
+  claim result.parcel == parcel
+
+  var found = Permission { parcel, poles: [], anchors: [], spans: [], guys_overhead: [] }
+  for station in stations {
+    guys = station.bracing.guys()
+    if land.has(station.at) { found.poles.push(station.index) }
+    if station.span is some(span) and land.touches(span) { found.spans.push(station.index) }
+    for guy in guys {
+      if land.has(guy.anchor) { found.anchors.push(station.index) }
+    }
+
+    if guys.any(guy => only_passes_over(guy, land)) { found.guys_overhead.push(station.index) }
+  }
+
+  found
+}
+
+fn only_passes_over(guy: Guy, land: Region) -> Bool {
+  land.touches(guy.path()) and not land.has(guy.pole) and not land.has(guy.anchor)
+}

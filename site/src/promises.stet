@@ -1,0 +1,37 @@
+// The harms that a survey must never do, stated from the ground and not from the code's own tests.
+// Each holds for every line, site and set of limits.
+import ./geometry_proofs { is_inside, is_within, nearness_misses_nothing, spot_along }
+import ./geometry_proofs { touching_misses_nothing }
+import ./limits { Limits }
+import ./line { Line }
+import ./site { Site }
+import ./survey { Survey }
+
+// No anchor is on a road or a driveway, or within three feet of its edge. That's measured from any
+// spot on its center line, which is `part / whole` of the way along one of its stretches.
+pub proof fn no_anchor_is_in_a_road(line: Line, site: Site, limits: Limits, part: Int, whole: Int) {
+  require 0 <= part <= whole and whole > 0
+  claim every station in Survey(line, site, limits).stations {
+    every guy in station.bracing.guys() {
+      every way in site.ways {
+        every stretch in way.stretches {
+          not is_within(spot_along(stretch, part, whole), guy.anchor, way.half_width + 3)
+        }
+      }
+    }
+  }
+}
+
+// If any spot on any span is over any piece of a parcel, that parcel is on the list exactly once.
+pub proof fn no_wire_trespasses(line: Line, site: Site, limits: Limits, part: Int, whole: Int) {
+  require 0 <= part <= whole and whole > 0
+  claim every pole in 1..line.poles.size {
+    every index, parcel in site.parcels {
+      every piece in parcel.region.triangles {
+        if is_inside(spot_along(line.span_to(pole), part, whole), piece) {
+          Survey(line, site, limits).permissions.count(it => it.parcel == index) == 1
+        }
+      }
+    }
+  }
+}

@@ -1,0 +1,44 @@
+import ./geometry { East, South }
+import ./helpers { at, line_through, square_site }
+
+fn survey_of(pairs: [(East, South)]) -> Survey {
+  Survey(line_through(pairs), square_site, Limits {})
+}
+
+fn parcels(survey: Survey) -> List<Size> { survey.permissions.map(it => it.parcel) }
+
+test "a lone tap needs no guy, and reaches no farm" {
+  survey = survey_of([(100, 400)])
+  expect survey.guy_count() == 0 and survey.warning_count() == 1 and parcels(survey) == [0]
+}
+
+test "a parcel with many things on it is listed once, with all of them" {
+  expect survey_of([(100, 400), (250, 400), (400, 400)]).permissions == [
+    Permission { parcel: 0, poles: [0, 1, 2], anchors: [0, 2], spans: [1, 2], guys_overhead: [] },
+  ]
+}
+
+test "an anchor alone puts a parcel on the list" {
+  expect parcels(survey_of([(300, 400), (469, 400)])) == [0]
+  expect survey_of([(300, 400), (470, 400)]).permissions[1]
+    == Permission { parcel: 1, poles: [], anchors: [1], spans: [], guys_overhead: [] }
+}
+
+test "a span alone puts a parcel on the list, and an owner of two parcels counts once" {
+  survey = survey_of([(400, 400), (1100, 400)])
+  expect parcels(survey) == [0, 1, 2] and survey.owners(square_site).size == 2
+  expect survey.permissions[1]
+    == Permission { parcel: 1, poles: [], anchors: [], spans: [1], guys_overhead: [] }
+}
+
+test "a pole on a boundary needs both parcels" {
+  survey = survey_of([(500, 200), (500, 300), (500, 400)])
+  expect survey.permissions.map(it => it.poles.has(1)) == [true, true]
+}
+
+test "the nearest pole within 45 feet of the meter serves the farm" {
+  expect survey_of([(400, 300), (554, 300)]).services[0].pole is none
+  expect survey_of([(400, 300), (555, 300)]).services[0].pole == 1
+  expect survey_of([(400, 300), (560, 300), (620, 300)]).services[0].pole == 2
+  expect survey_of([(400, 300), (580, 300), (640, 300)]).services[0].pole == 1
+}
