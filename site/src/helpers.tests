@@ -5,27 +5,23 @@ import ./site { Farm, Obstacle, Parcel, Site, Way }
 
 pub fn at(x: East, y: South) -> Point { Point { x, y } }
 
-fn box(left: East, top: South, right: East, bottom: South) -> Region {
-  Region(points([(left, top), (right, top), (right, bottom), (left, bottom)]))
-}
-
-fn parcel(number: Str, owner: Str, region: Region) -> Parcel {
-  Parcel { number, owner, cover: :pasture, region, label_at: region.outline[0] }
+fn strip(number: Str, owner: Str, left: East, right: East) -> Parcel {
+  Parcel(number, owner, :pasture, (left, 0), [(left, 0), (right, 0), (right, 900), (left, 900)])
 }
 
 // A site whose answers are easy to work out by hand. Three parcels stand side by side, a road runs
 // across them at y = 600, and a driveway goes north from it at x = 1200.
 pub const square_site = Site {
   parcels: [
-    parcel("A", "Ames", box(0, 0, 500, 900)),
-    parcel("B", "Bell", box(500, 0, 1000, 900)),
-    parcel("C", "Ames", box(1000, 0, 1400, 900)),
+    strip("A", "Ames", 0, 500),
+    strip("B", "Bell", 500, 1000),
+    strip("C", "Ames", 1000, 1400),
   ],
   ways: [
     Way("Main Road", :road, 12, points([(0, 600), (1400, 600)])),
     Way("the driveway", :driveway, 6, points([(1200, 600), (1200, 300)])),
   ],
-  obstacles: [Obstacle { name: "the barn", kind: :building, region: box(700, 100, 760, 140) }],
+  obstacles: [Obstacle.building("the barn", 700, 100, 760, 140)],
   farms: [Farm { name: "Bell farm", meter: at(600, 300) }],
   existing_line: Segment { from: at(100, 0), to: at(100, 900) },
 }

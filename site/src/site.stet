@@ -1,5 +1,5 @@
 // The plan that a line is laid out on: who owns what, and what's in the way.
-import ./geometry { Point, Segment }
+import ./geometry { East, Point, Segment, South, points }
 import ./region { Region }
 
 const square_feet_per_acre = 43_560.0
@@ -14,6 +14,17 @@ pub data Parcel {
   region: Region,
   label_at: Point,
   is_refused: Bool = false,
+}
+
+pub fn Parcel.new(
+  number: Str,
+  owner: Str,
+  cover: Cover,
+  label_at: (East, South),
+  corners: [(East, South)],
+) -> Parcel {
+  region = Region(points(corners))
+  Parcel { number, owner, cover, region, label_at: Point { x: label_at.0, y: label_at.1 } }
 }
 
 pub fn Parcel.acres(self) -> F64 { @region.square_feet() / square_feet_per_acre }
@@ -46,6 +57,21 @@ pub fn Way.is_under(self, wire: Segment) -> Bool {
 
 pub type ObstacleKind = building | pond
 pub data Obstacle { name: Text, kind: ObstacleKind, region: Region }
+
+pub fn Obstacle.building(
+  name: Str,
+  left: East,
+  top: South,
+  right: East,
+  bottom: South,
+) -> Obstacle {
+  corners = points([(left, top), (right, top), (right, bottom), (left, bottom)])
+  Obstacle { name, kind: :building, region: Region(corners) }
+}
+
+pub fn Obstacle.pond(name: Str, shore: [(East, South)]) -> Obstacle {
+  Obstacle { name, kind: :pond, region: Region(points(shore)) }
+}
 
 // A pole within this many feet of a farm's meter can carry its transformer.
 pub const service_reach = 45

@@ -1,0 +1,67 @@
+import ./geometry { Point, Segment, side }
+import ./helpers { Edit, edited }
+import ./limits { Limits }
+import ./survey { Survey }
+
+// Whether a position is inside an outline, by counting the edges that are due east of it. This
+// knows nothing of the triangles that a region is cut into.
+fn encloses(outline: [Point], x: F64, y: F64) -> Bool {
+  var is_inside = false
+  for i, a in outline {
+    b = outline[(i + 1) % outline.size]
+    if (F64(a.y) > y) == (F64(b.y) > y) { continue }
+    if x < F64(a.x) + (y - F64(a.y)) * F64(b.x - a.x) / F64(b.y - a.y) { is_inside = not is_inside }
+  }
+
+  is_inside
+}
+
+// Whether a wire is inside an outline, or meets one of its edges.
+fn meets(outline: [Point], wire: Segment) -> Bool {
+  for i, corner in outline {
+    if wire.passes_near(Segment { from: corner, to: outline[(i + 1) % outline.size] }, 0) {
+      return true
+    }
+  }
+
+  encloses(outline, F64(wire.from.x), F64(wire.from.y))
+}
+
+test "the parcels cover the plan, and each has its own number" (place: Place) {
+  parcels = place.site().parcels
+  expect parcels.sum(parcel => parcel.region.square_feet()) == 1400.0 * 900.0
+  expect Set.of(parcels.map(parcel => parcel.number)).size == parcels.size
+  expect parcels.all(parcel => parcel.region.has(parcel.label_at))
+}
+
+test "every position is on just one parcel" (place: Place, point: Point) {
+  (x, y) = (F64(point.x % 1400) + 0.371, F64(point.y % 900) + 0.613)
+  expect place.site().parcels.count(parcel => encloses(parcel.region.outline, x, y)) == 1
+}
+
+test "the tap is on the existing line, and can be guyed" (place: Place) {
+  (line, site) = (place.example_line(), place.site())
+  expect side(site.existing_line.from, site.existing_line.to, line.poles[0].at) == 0
+  expect Survey(line, site, Limits {}).stations[0].bracing is :guyed(_, none)
+}
+
+test "the permission list agrees with the parcels' outlines" (place: Place, edits: List<Edit>) {
+  (line, site) = (edited(place.example_line(), edits), place.site())
+  survey = Survey(line, site, Limits { guy_rating: 50_000 })
+  var wires: List<Segment> = [Segment { from: line.poles[0].at, to: line.poles[0].at }]
+  for pole in line.poles[1..] {
+    wires.push(Segment { from: line.poles[pole.feeder].at, to: pole.at })
+  }
+
+  for station in survey.stations { wires.append(station.bracing.guys().map(guy => guy.path())) }
+
+  var expected = List<Size>()
+  for index, parcel in site.parcels {
+    if wires.any(wire => meets(parcel.region.outline, wire)) { expected.push(index) }
+  }
+
+  expect survey.permissions.map(it => it.parcel) == expected
+  for it in survey.permissions {
+    expect it.poles.size + it.anchors.size + it.spans.size + it.guys_overhead.size > 0
+  }
+}
