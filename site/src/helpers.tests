@@ -1,6 +1,5 @@
 import ./geometry { East, Point, Segment, South, points }
 import ./line { Line }
-import ./region { Region }
 import ./site { Farm, Obstacle, Parcel, Site, Way }
 
 pub fn at(x: East, y: South) -> Point { Point { x, y } }

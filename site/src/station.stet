@@ -43,6 +43,10 @@ pub data Station {
 
 pub fn Station.is_unguyed(self) -> Bool { @warnings.any(warning => warning is :unguyed(_)) }
 
+pub fn Station.has_span_warning(self) -> Bool {
+  @warnings.any(warning => warning is not (:unguyed(_) | :misplaced(_)))
+}
+
 pub fn Station.new(line: Line, index: Size, site: Site, limits: Limits) -> Station {
   require index < line.poles.size
   claim result.index == index and result.at == line.poles[index].at

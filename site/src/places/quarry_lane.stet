@@ -31,12 +31,12 @@ pub const plan = Site {
       (1400, 410), (1400, 490), (943, 490), (873, 501), (813, 533), (654, 678), (574, 723),
       (484, 740), (210, 740),
     ]),
-    Parcel("SR-9", "State Highways", :verge, (170, 280), [
+    Parcel("SR-9", "State Highways", :verge, (197, 470), [
       (130, 0), (210, 0), (210, 900), (130, 900),
     ]),
   ],
   ways: [
-    Way("Route 9", :road, 13, points([(170, 0), (170, 900)])),
+    Way("Route 9", :road, 13, points([(170, 900), (170, 0)])),
     Way("Quarry Lane", :road, 11, points([
       (170, 700), (480, 700), (560, 685), (630, 645), (790, 500), (860, 462), (940, 450),
       (1400, 450),
@@ -58,6 +58,6 @@ pub const plan = Site {
       (765, 216), (725, 204), (706, 168),
     ]),
   ],
-  farms: [Farm { name: "Hollis farm", meter: Point { x: 1212, y: 168 } }],
+  farms: [Farm { name: "Hollis farm", meter: Point { x: 1226, y: 176 } }],
   existing_line: Segment { from: Point { x: 142, y: 0 }, to: Point { x: 142, y: 900 } },
 }

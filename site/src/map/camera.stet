@@ -1,0 +1,53 @@
+// Which part of the plan the map shows.
+import extra/gestures { Motion }
+import extra/zoomable/zoom { Extent, Zoom, point_at }
+import ../geometry { plan_height, plan_width }
+
+const most_zoom = 8.0
+const width = F64(plan_width)
+const height = F64(plan_height)
+
+var framing = Zoom()
+
+// The size of the map on the screen, in pixels.
+var frame_width = width
+var frame_height = height
+
+live fit = min(@frame_width / width, @frame_height / height)
+live across = Extent(@frame_width, width * @fit)
+live down = Extent(@frame_height, height * @fit)
+
+pub live feet_per_pixel = 1.0 / (@fit * @framing.scale)
+
+// Markers and labels keep their size on the screen, except on a map so small that they'd hide it.
+pub live marker_scale = min(@feet_per_pixel, 2.4)
+
+pub live can_zoom_in = @framing.scale < most_zoom
+pub live can_zoom_out = @framing.scale > 1.0
+
+pub live view_box = {
+  (left, top) = feet_at(0.0, 0.0)
+  "{left} {top} {@frame_width * @feet_per_pixel} {@frame_height * @feet_per_pixel}"
+}
+
+// The position on the plan that's drawn at this pixel of the map.
+pub fn feet_at(x: F64, y: F64) -> (F64, F64) {
+  (
+    width * point_at(x, @framing.x, @framing.scale, @across),
+    height * point_at(y, @framing.y, @framing.scale, @down),
+  )
+}
+
+pub fn resize(new_width: F64, new_height: F64) {
+  if new_width < 1.0 or new_height < 1.0 { return }
+  (@frame_width, @frame_height) = (new_width, new_height)
+  follow(Motion { x: 0.0, y: 0.0 })
+}
+
+pub fn follow(motion: Motion) { @framing.follow(motion, @across, @down, most_zoom) }
+
+pub fn zoom_by(scale: F64) {
+  follow(Motion { x: @frame_width / 2.0, y: @frame_height / 2.0, scale })
+}
+
+pub fn show_all() { @framing = Zoom() }

@@ -1,0 +1,34 @@
+.map {
+  position: relative;
+  aspect-ratio: 14 / 9;
+  overflow: hidden;
+  border-radius: var(--radius);
+  background: var(--muted);
+  box-shadow: 0 0 0 1px var(--border);
+}
+
+#plan {
+  position: absolute;
+  width: 100%;
+  height: 100%;
+  touch-action: none;
+  user-select: none;
+}
+
+.scale-bar {
+  position: absolute;
+  bottom: 0.6rem;
+  left: 0.6rem;
+  display: flex;
+  align-items: center;
+  gap: 0.6rem;
+  padding: 0.25rem 0.6rem;
+  border-radius: var(--radius);
+  background: color-mix(in srgb, var(--paper) 85%, transparent);
+  color: var(--ink);
+  font-size: 0.72rem;
+  pointer-events: none;
+}
+
+.north { display: flex; align-items: center; gap: 0.15rem; font-weight: 700 }
+.ruler { border-bottom: 2px solid; line-height: 1.3; text-align: center; white-space: nowrap }

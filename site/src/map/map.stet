@@ -1,0 +1,37 @@
+import browser
+import icons { Icon }
+import extra/zoomable/buttons
+import ./camera
+import ./scenery { Scenery }
+import ./wires { Wires }
+
+fn follow_size(element: HTMLElement) {
+  ResizeObserver(_ => {
+    size = element.get_bounding_client_rect()
+    camera.resize(size.width, size.height)
+  }).observe(element)
+}
+
+pub view PlanMap() {
+  <div class="map" on.mount={follow_size(element)}>
+    <svg id="plan" viewBox={camera.view_box} role="group" aria-label="Plan of the line">
+      <Scenery/>
+      <Wires/>
+    </svg>
+    <ScaleBar/>
+    <buttons.Buttons
+      can_zoom_in={camera.can_zoom_in}
+      can_zoom_out={camera.can_zoom_out}
+      on.zoom={camera.zoom_by(value)}
+    />
+  </div>
+}
+
+view ScaleBar() {
+  live feet = [200, 100, 50, 20].first_where(it => F64(it) / camera.feet_per_pixel <= 120.0) else 10
+
+  <div class="scale-bar">
+    <span class="north"><Icon name={icons.navigation_2}/>"N"</span>
+    <span class="ruler" style.width="{F64(@feet) / camera.feet_per_pixel}px">"{@feet} ft"</span>
+  </div>
+}

@@ -1,0 +1,153 @@
+// The land under the line: parcels, roads, water and buildings.
+import ../geometry { Point, Segment, plan_height, plan_width }
+import ../planner
+import ../site { Obstacle, Parcel, Way, WayKind, service_reach }
+import ./camera
+import ./shapes { outline_path, pinned, pinned_along, segments_path }
+
+// The centers and radii of the trees in one tile of a wood.
+const trees = [
+  (18, 18, 14), (42, 30, 10), (84, 20, 16), (22, 70, 11), (62, 68, 17), (88, 86, 11), (36, 92, 8),
+  (98, 54, 8),
+]
+
+pub view Scenery() {
+  <Textures/>
+  <g clip-path="url(#plan-edge)">
+    for parcel in planner.site.parcels {
+      <g class="ground {parcel.cover.name}">
+        <path class="soil" d={outline_path(parcel.region.outline)}/>
+        <path class="texture" d={outline_path(parcel.region.outline)}/>
+      </g>
+    }
+    for index, parcel in planner.site.parcels {
+      <Boundary parcel={parcel} is_needed={planner.survey.needs(index)}/>
+    }
+    for kind in [WayKind.creek, :driveway, :road] { <Ways kind={kind}/> }
+    for obstacle in planner.site.obstacles key obstacle.name { <Structure obstacle={obstacle}/> }
+    <path class="existing-line" d={segments_path([planner.site.existing_line])}/>
+  </g>
+  for service in planner.survey.services key service.farm.name {
+    meter = service.farm.meter
+    <circle
+      class="service-area"
+      class.is-served={service.pole is not none}
+      cx={meter.x}
+      cy={meter.y}
+      r={service_reach}
+    />
+    <g transform={pinned(meter, camera.marker_scale)}>
+      <path class="meter" d="M 1.5 -8 L -5 1.5 H -0.5 L -1.5 8 L 5 -1.5 H 0.5 Z"/>
+    </g>
+  }
+  for index, parcel in planner.site.parcels {
+    <ParcelLabel parcel={parcel} is_needed={planner.survey.needs(index)}/>
+  }
+}
+
+view Textures() {
+  <defs>
+    <clipPath id="plan-edge"><rect width={plan_width} height={plan_height}/></clipPath>
+    <pattern
+      id="rows"
+      width="12"
+      height="12"
+      patternUnits="userSpaceOnUse"
+      patternTransform="rotate(4)"
+    >
+      <path class="furrow" d="M 6 0 V 12"/>
+    </pattern>
+    <pattern id="tufts" width="84" height="70" patternUnits="userSpaceOnUse">
+      <path
+        class="tuft"
+        d="M 16 22 l -3 -5 m 3 5 v -7 m 0 7 l 3 -5 M 58 56 l -3 -5 m 3 5 v -7 m 0 7 l 3 -5"
+      />
+    </pattern>
+    <pattern
+      id="trees"
+      width="110"
+      height="104"
+      patternUnits="userSpaceOnUse"
+      patternTransform="rotate(17)"
+    >
+      for (x, y, radius) in trees key x {
+        <circle class="tree" cx={x} cy={y} r={radius}/>
+      }
+    </pattern>
+    <pattern
+      id="hatch"
+      width="14"
+      height="14"
+      patternUnits="userSpaceOnUse"
+      patternTransform="rotate(45)"
+    >
+      <path class="hatch" d="M 7 0 V 14"/>
+    </pattern>
+  </defs>
+}
+
+view Boundary(parcel: Parcel, is_needed: Bool) {
+  <path
+    class="boundary"
+    class.is-needed={is_needed}
+    class.is-refused={parcel.is_refused}
+    d={outline_path(parcel.region.outline)}
+  />
+}
+
+// All the edges are drawn before any surface, so that ways of a kind join cleanly.
+view Ways(kind: WayKind) {
+  live ways = planner.site.ways.filter(way => way.kind == kind)
+
+  <g class="way {kind.name}">
+    for way in @ways key way.name {
+      <path class="edge" d={segments_path(way.stretches)} stroke-width={way.half_width * 2}/>
+    }
+    for way in @ways key way.name {
+      <path class="surface" d={segments_path(way.stretches)} stroke-width={way.half_width * 2 - 3}/>
+    }
+    for way in @ways key way.name {
+      if kind == :road {
+        <text class="way-name" transform={pinned_along(name_place(way), 1.0)}>{way.name}</text>
+      }
+    }
+  </g>
+}
+
+// A road's name goes on the last part of its longest stretch.
+fn name_place(way: Way) -> Segment {
+  longest = way.stretches.max_by(it => it.length()) else panic("a way has a stretch")
+  Segment { from: longest.middle(), to: longest.to }
+}
+
+view Structure(obstacle: Obstacle) {
+  live corners = obstacle.region.outline
+
+  <path class="{obstacle.kind.name}" d={outline_path(@corners)}/>
+  if obstacle.kind == :building and @corners is [a, b, c, d] {
+    <path class="roof-shade" d={outline_path([midway(a, d), midway(b, c), c, d])}/>
+  }
+}
+
+fn midway(from: Point, to: Point) -> Point { Segment { from, to }.middle() }
+
+view ParcelLabel(parcel: Parcel, is_needed: Bool) {
+  <g
+    class="parcel-label"
+    class.is-needed={is_needed}
+    transform={pinned(parcel.label_at, camera.marker_scale)}
+  >
+    if parcel.cover == :verge {
+      <text class="verge-owner" transform="rotate({if is_tall(parcel) { -90 } else { 0 }})">
+        {parcel.owner}
+      </text>
+    } else {
+      <text class="owner">{parcel.owner}</text>
+      <text class="parcel-number" y="14">{parcel.number}</text>
+    }
+  </g>
+}
+
+fn is_tall(parcel: Parcel) -> Bool {
+  parcel.region.outline.all(corner => (corner.x - parcel.label_at.x).abs() < 100)
+}

@@ -1,0 +1,24 @@
+// The text of SVG paths and transforms.
+import ../geometry { Point, Segment }
+
+pub fn outline_path(corners: [Point]) -> Text {
+  "M " + corners.map(corner => "{corner.x} {corner.y}").join(" L ") + " Z"
+}
+
+pub fn segments_path(segments: [Segment]) -> Text {
+  segments.map(it => "M {it.from.x} {it.from.y} L {it.to.x} {it.to.y}").join(" ")
+}
+
+// Whatever has this transform is drawn round a point of the plan, in pixels.
+pub fn pinned(at: Point, scale: F64) -> Text { "translate({at.x} {at.y}) scale({scale})" }
+
+// Degrees clockwise from east.
+pub fn heading(segment: Segment) -> F64 {
+  F64(segment.to.y - segment.from.y).atan2(F64(segment.to.x - segment.from.x)).to_degrees()
+}
+
+// For a label at the middle of a segment, which runs along it and is never upside down.
+pub fn pinned_along(segment: Segment, scale: F64) -> Text {
+  upright = (heading(segment) + 90.0).floor_mod(180.0) - 90.0
+  "{pinned(segment.middle(), scale)} rotate({upright.to_fixed(1)})"
+}
