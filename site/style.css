@@ -14,22 +14,6 @@
   --needed: light-dark(#1d5f7a, #86cbe6);
 }
 
-.top-bar {
-  display: flex;
-  align-items: center;
-  gap: 0.5rem 1rem;
-  padding: 0.6rem 1rem;
-}
-
-.top-bar h1 {
-  display: flex;
-  align-items: center;
-  gap: 0.5rem;
-  margin: 0;
-  font-size: 1.15rem;
-  white-space: nowrap;
-}
-
 .workspace {
   display: grid;
   grid-template-columns: minmax(0, 1fr) 22rem;

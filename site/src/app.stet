@@ -1,13 +1,22 @@
-import icons { Icon }
+import widgets/shortcuts
+import widgets/toasts
+import widgets/tooltips
+import ./keys
 import ./map/map { PlanMap }
+import ./top_bar { TopBar }
 
 view Page() {
-  <div class="app">
-    <header class="top-bar">
-      <h1><Icon name={icons.utility_pole}/>"Power Pole Staking"</h1>
-    </header>
+  var listener = shortcuts.Listener()
+
+  <div
+    class="app"
+    on.keydown={if @listener.press(event, keys.commands) is some(action) { keys.run(action) }}
+  >
+    <TopBar/>
     <main>
       <div class="workspace"><PlanMap/></div>
     </main>
+    <toasts.ToastList/>
+    <tooltips.Tooltips/>
   </div>
 }

@@ -1,5 +1,6 @@
 // The poles of a line, and which feeds which. A pole is known by its place in the list. The first
 // is the tap, an existing pole where the new line begins.
+import json { Json }
 import ./geometry { Point, Segment, distance_squared }
 
 // This is longer than any guy, so no anchor can land on another pole.
@@ -14,6 +15,8 @@ pub type Line { pub readonly poles: List<Pole> } where poles.size >= 1
   claim every i in 0..@poles.size {
     every j in 0..@poles.size { i == j or are_spaced(@poles[i].at, @poles[j].at) }
   }
+
+pub Line is Json
 
 fn are_spaced(a: Point, b: Point) -> Bool {
   claim result == (distance_squared(b, a) >= least_spacing * least_spacing)

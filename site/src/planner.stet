@@ -1,11 +1,101 @@
-// The page's state.
-import ./limits { Limits }
-import ./place { Place }
+// The page's state, and every way of changing it.
+import storage
+import extra/undo { History }
+import widgets/toasts
+import ./geometry { Point }
+import ./line { Line, least_spacing }
+import ./project { Project }
 import ./survey { Survey }
 
-pub var place = Place.quarry_lane
+// While a pole is dragged, the page shows this line. It's only saved when the pole is dropped.
+data Drag { pole: Size, line: Line }
 
-pub live limits = Limits {}
-pub live site = @place.site()
-pub live line = @place.example_line()
+live store = storage.slot("project", Project {}, on.outside_change: forget_history())
+var history = History<Project>.new()
+var drag: Drag? = none
+var selection: Size? = none
+
+// The pole that the last change nudged. A run of nudges is undone as one step.
+var nudged: Size? = none
+
+live project = @store.value
+live job = @project.job()
+pub live limits = @project.limits
+pub live site = @project.place.site().with_refusals(@job.refusals)
+pub live line = @drag?.line else @job.line
 pub live survey = Survey(@line, @site, @limits)
+
+pub live selected = if @selection is some(pole) and pole < @line.poles.size {
+  @selection
+} else {
+  none
+}
+
+pub live is_dragging = @drag is not none
+pub live can_undo = @history.can_undo()
+pub live can_redo = @history.can_redo()
+
+// Another tab has saved, and going back from here would erase its work.
+fn forget_history() {
+  @history.clear()
+  (@drag, @selection, @nudged) = (none, none, none)
+}
+
+// Any change ends a drag, since that was made from the line as it used to be.
+fn show(next: Project) {
+  if next.job().line.poles.size != @job.line.poles.size { @selection = none }
+  (@drag, @nudged) = (none, none)
+  @store.set(next)
+}
+
+fn commit(next: Project) {
+  if next == @project { return }
+  @history.record(@project)
+  show(next)
+}
+
+pub fn undo_change() {
+  var earlier = copy @project
+  if @history.undo(edit earlier) { show(earlier) }
+}
+
+pub fn redo_change() {
+  var later = copy @project
+  if @history.redo(edit later) { show(later) }
+}
+
+pub fn select(pole: Size?) { @selection = pole }
+
+pub fn begin_drag(pole: Size) { @drag = Drag { pole, line: @job.line } }
+
+// A pole that's dragged too close to another waits where it last had room.
+pub fn drag_to(point: Point) {
+  if edit @drag is some(held) { _ = held.line.move(held.pole, point) }
+}
+
+pub fn drop() {
+  dropped = replace(edit @drag, none) else return
+  commit(@project.with_line(dropped.line))
+}
+
+pub fn cancel_drag() { @drag = none }
+
+pub fn nudge(pole: Size, east: Int, south: Int) {
+  if pole == 0 { return explain_tap() }
+  var moved = copy @job.line
+  from = moved.poles[pole].at
+  to = Point.at(from.x + east, from.y + south) else return
+  if not moved.move(pole, to) { return explain_spacing() }
+
+  if @nudged != pole { @history.record(@project) }
+  show(@project.with_line(moved))
+  @nudged = pole
+}
+
+pub fn explain_tap() {
+  toasts.show("The tap is an existing pole, so it stays where it is.")
+}
+
+fn explain_spacing() {
+  toasts.show("Poles have to stand at least {least_spacing} ft apart.")
+}

@@ -13,7 +13,10 @@
   height: 100%;
   touch-action: none;
   user-select: none;
+  outline: none;
 }
+
+#plan.is-dragging, #plan.is-dragging :global(*) { cursor: grabbing }
 
 .scale-bar {
   position: absolute;

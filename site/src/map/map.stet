@@ -1,7 +1,10 @@
 import browser
 import icons { Icon }
 import extra/zoomable/buttons
+import ../keys
+import ../planner
 import ./camera
+import ./pointer
 import ./scenery { Scenery }
 import ./wires { Wires }
 
@@ -14,7 +17,20 @@ fn follow_size(element: HTMLElement) {
 
 pub view PlanMap() {
   <div class="map" on.mount={follow_size(element)}>
-    <svg id="plan" viewBox={camera.view_box} role="group" aria-label="Plan of the line">
+    <svg
+      id="plan"
+      viewBox={camera.view_box}
+      role="group"
+      aria-label="Plan of the line"
+      tabindex="-1"
+      class.is-dragging={planner.is_dragging}
+      on.pointerdown={pointer.press(event)}
+      on.pointermove={pointer.move(event)}
+      on.pointerup={pointer.lift(event)}
+      on.pointercancel={pointer.cancel(event)}
+      on.wheel={pointer.turn_wheel(event)}
+      on.keydown={keys.nudge_selected(event)}
+    >
       <Scenery/>
       <Wires/>
     </svg>

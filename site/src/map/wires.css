@@ -28,3 +28,10 @@ text {
 .is-tap .butt { fill: var(--paper); stroke: var(--ink); stroke-width: 2.5 }
 .pole.is-faulty .halo { fill: color-mix(in srgb, var(--fault) 25%, transparent); stroke: var(--fault) }
 .pole.is-faulty .name { fill: var(--fault) }
+
+/* Only a pole's halo can be pointed at, so that a press on its label or arrow is one on the ground. */
+.pole { outline: none; pointer-events: none }
+.pole .halo { cursor: grab; pointer-events: all }
+.pole .halo:hover { stroke: var(--chosen) }
+.pole[aria-pressed="true"] .halo { stroke: var(--chosen); stroke-width: 3 }
+.pole:focus-visible .halo { stroke: var(--chosen); stroke-width: 4 }

@@ -49,6 +49,12 @@ view Pole(station: Station) {
 
   <g
     class="pole"
+    id="pole-{station.index}"
+    role="button"
+    tabindex="0"
+    aria-label="Pole {pole_name(station.index)}"
+    aria-pressed={planner.selected == station.index}
+    on.focus={planner.select(station.index)}
     class.is-tap={station.index == 0}
     class.is-faulty={not station.warnings.is_empty()}
     transform={pinned(station.at, camera.marker_scale)}

@@ -1,0 +1,34 @@
+import test_tabs { BrowserTab, css, open_blank_tab }
+
+pub const plan = css("#plan")
+
+// The window is large enough for a pixel of the map to be under a foot.
+pub fn open_planner() -> BrowserTab {
+  tab = open_blank_tab()
+  tab.resize(1900, 1300)
+  tab.visit("/")
+  tab
+}
+
+pub fn pick_up(tab: BrowserTab, from: (F64, F64), to: (F64, F64)) {
+  tab.point_at(plan, from.0, from.1)
+  tab.pointer_down()
+  tab.point_at(plan, to.0, to.1)
+}
+
+pub fn drag(tab: BrowserTab, from: (F64, F64), to: (F64, F64)) {
+  pick_up(tab, from, to)
+  tab.pointer_up()
+}
+
+pub fn click_at(tab: BrowserTab, x: F64, y: F64) {
+  tab.point_at(plan, x, y)
+  tab.pointer_down()
+  tab.pointer_up()
+}
+
+// Where the map draws a pole, as in "556 664".
+pub fn position(tab: BrowserTab, pole: Int) -> Text {
+  transform = tab.attribute(css("#pole-{pole}"), "transform") else panic("a pole has a transform")
+  transform.cut(')').0.replace("translate(", "")
+}

@@ -1,0 +1,119 @@
+import test_tabs { css, open_tab }
+import ./page_helpers { click_at, drag, open_planner, pick_up, plan, position }
+
+with test_tabs
+
+const p2 = (556.0, 664.0)
+const across_the_lane = (570.0, 715.0)
+
+test "dragging a pole changes its neighbors' pulls, and whose land the guys are on" {
+  tab = open_planner()
+  pick_up(tab, p2, across_the_lane)
+  expect position(tab, 2) == "570 715"
+  expect tab.texts(css(".pole .pounds"))
+    == ["1,800 lb", "1,877 lb", "577 lb", "561 lb", "1,273 lb", "1,800 lb"]
+  expect tab.texts(css(".is-needed .owner")) == ["Dunmore", "Lindqvist", "Hollis", "Brandt"]
+}
+
+test "a drag is one step to undo, and a click is none" {
+  tab = open_planner()
+  click_at(tab, 558.0, 666.0)
+  expect position(tab, 2) == "556 664" and tab.is_disabled("Undo")
+  pick_up(tab, p2, (500.0, 600.0))
+  tab.point_at(plan, 570.0, 715.0)
+  tab.pointer_up()
+  tab.click("Undo")
+  expect position(tab, 2) == "556 664" and tab.is_disabled("Undo")
+  tab.press("ctrl+shift+z")
+  expect position(tab, 2) == "570 715" and tab.is_disabled("Redo")
+}
+
+test "Escape or Undo puts a dragged pole back, and the rest of the drag does nothing" {
+  tab = open_planner()
+  drag(tab, (360.0, 672.0), (350.0, 650.0))
+  for key in ["escape", "ctrl+z"] {
+    pick_up(tab, p2, across_the_lane)
+    tab.press(key)
+    tab.point_at(plan, 600.0, 760.0)
+    tab.pointer_up()
+    expect position(tab, 2) == "556 664" and position(tab, 1) == "350 650"
+  }
+}
+
+test "a touch that's interrupted, or joined by a second finger, leaves the pole alone" {
+  tab = open_planner()
+  tab.finger_down(plan, 556.0, 664.0)
+  tab.finger_move(plan, 570.0, 715.0)
+  expect position(tab, 2) == "570 715"
+  tab.cancel_touch()
+  expect position(tab, 2) == "556 664"
+
+  tab.finger_down(plan, 556.0, 664.0)
+  tab.finger_move(plan, 570.0, 715.0)
+  tab.finger_down(plan, 800.0, 300.0, finger: 2)
+  tab.finger_up()
+  tab.finger_up(finger: 2)
+  expect position(tab, 2) == "556 664" and tab.is_disabled("Undo")
+}
+
+test "a pole stops short of another, and at the edge of the plan" {
+  tab = open_planner()
+  pick_up(tab, p2, (450.0, 640.0))
+  tab.point_at(plan, 362.0, 672.0)
+  expect position(tab, 2) == "450 640"
+  tab.point_at(plan, 500.0, 950.0)
+  expect position(tab, 2) == "500 900"
+}
+
+test "the tap can't be dragged, and says why" {
+  tab = open_planner()
+  drag(tab, (142.0, 672.0), (142.0, 500.0))
+  expect position(tab, 0) == "142 672"
+  expect tab.is_visible("The tap is an existing pole, so it stays where it is.")
+}
+
+test "the arrow keys nudge a pole, and a run of nudges is undone at once" {
+  tab = open_planner()
+  click_at(tab, 556.0, 664.0)
+  for key in ["left", "shift+up", "shift+up", "down", "shift+right"] { tab.press(key) }
+  expect position(tab, 2) == "565 645"
+  tab.click("Undo")
+  expect position(tab, 2) == "556 664" and tab.is_disabled("Undo")
+}
+
+test "a pole follows the pointer after the map has been zoomed and panned" {
+  tab = open_planner()
+  tab.click("Zoom in")
+  before = tab.attribute(plan, "viewBox")
+  drag(tab, (700.0, 400.0), (750.0, 300.0))
+  expect tab.attribute(plan, "viewBox") != before
+  drag(tab, p2, across_the_lane)
+  expect position(tab, 2) == "570 715"
+}
+
+test "the line is still there after a reload" {
+  tab = open_planner()
+  drag(tab, p2, across_the_lane)
+  tab.reload()
+  expect position(tab, 2) == "570 715"
+}
+
+test "another tab's change ends this one's drag, and can't be undone from here" {
+  tab = open_planner()
+  drag(tab, (360.0, 672.0), (350.0, 650.0))
+  other = open_tab("/")
+  pick_up(tab, p2, across_the_lane)
+  other.press_in("Pole P3", "shift+up")
+  tab.pointer_up()
+  expect position(tab, 3) == "720 518" and position(tab, 2) == "556 664"
+  expect tab.is_disabled("Undo")
+}
+
+test "a saved line whose poles feed each other isn't loaded" {
+  tab = open_planner()
+  drag(tab, p2, across_the_lane)
+  saved = tab.stored(:local, "project") else panic("it's been saved")
+  tab.store(:local, "project", saved.replace(`"feeder":1`, `"feeder":3`))
+  tab.reload()
+  expect position(tab, 2) == "556 664"
+}

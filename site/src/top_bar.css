@@ -1,0 +1,18 @@
+.top-bar {
+  display: flex;
+  flex-wrap: wrap;
+  align-items: center;
+  gap: 0.5rem 1rem;
+  padding: 0.6rem 1rem;
+}
+
+h1 {
+  display: flex;
+  align-items: center;
+  gap: 0.5rem;
+  margin: 0;
+  font-size: 1.15rem;
+  white-space: nowrap;
+}
+
+.tools { display: flex; align-items: center; gap: 0.25rem; margin-inline-start: auto }

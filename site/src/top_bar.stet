@@ -1,0 +1,28 @@
+import icons { Icon }
+import ./planner
+
+pub view TopBar() {
+  <header class="top-bar">
+    <h1><Icon name={icons.utility_pole}/>"Power Pole Staking"</h1>
+    <div class="tools">
+      <button
+        class="ghost icon"
+        aria-label="Undo"
+        data-tip="Undo"
+        disabled={not planner.can_undo}
+        on.click={planner.undo_change()}
+      >
+        <Icon name={icons.undo_2}/>
+      </button>
+      <button
+        class="ghost icon"
+        aria-label="Redo"
+        data-tip="Redo"
+        disabled={not planner.can_redo}
+        on.click={planner.redo_change()}
+      >
+        <Icon name={icons.redo_2}/>
+      </button>
+    </div>
+  </header>
+}
