@@ -3,6 +3,7 @@ import widgets/toasts
 import widgets/tooltips
 import ./keys
 import ./map/map { PlanMap }
+import ./sheet/sheet { Sheet }
 import ./top_bar { TopBar }
 
 view Page() {
@@ -15,6 +16,7 @@ view Page() {
     <TopBar/>
     <main>
       <div class="workspace"><PlanMap/></div>
+      <Sheet/>
     </main>
     <toasts.ToastList/>
     <tooltips.Tooltips/>

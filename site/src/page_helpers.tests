@@ -32,3 +32,12 @@ pub fn position(tab: BrowserTab, pole: Int) -> Text {
   transform = tab.attribute(css("#pole-{pole}"), "transform") else panic("a pole has a transform")
   transform.cut(')').0.replace("translate(", "")
 }
+
+// The cells of a table's row, counting from 1.
+pub fn row(tab: BrowserTab, section: Str, number: Int) -> List<Text> {
+  tab.texts(css("#{section} tbody tr:nth-child({number}) > *"))
+}
+
+pub fn column(tab: BrowserTab, section: Str, number: Int) -> List<Text> {
+  tab.texts(css("#{section} tbody tr > :nth-child({number})"))
+}

@@ -1,0 +1,17 @@
+.sheet {
+  display: grid;
+  grid-template-columns: minmax(0, 3fr) minmax(0, 2fr);
+  gap: 2.25rem 2rem;
+  padding: 2rem 1rem 3rem;
+}
+
+.full { grid-column: 1 / -1 }
+
+section { scroll-margin-top: 1rem }
+header { display: flex; align-items: end; justify-content: space-between; gap: 1rem; margin-bottom: 0.75rem }
+h2, header p { margin: 0 }
+header p { color: var(--muted-foreground); font-size: 0.875rem }
+
+@media (max-width: 60rem) {
+  .sheet { grid-template-columns: minmax(0, 1fr) }
+}

@@ -1,0 +1,70 @@
+// The staking list tells the crew where to drive a stake for each pole and anchor.
+import fields
+import ../geometry { plan_height }
+import ../limits { Limits }
+import ../line { Line, pole_name }
+import ../site { Site }
+import ../station { Station, span_feet }
+import ../survey { Survey }
+import ../wording
+
+// `east` and `north` are feet from the plan's southwest corner.
+pub data Stake {
+  pole: Size,
+  role: Text,
+  east: Int,
+  north: Int,
+  land: Text,
+  span: Int?,
+  route: Text,
+  pull: Int,
+  guys: List<Text>,
+  notes: List<Text>,
+  warnings: List<Text>,
+}
+
+pub Stake is fields.Fields
+
+pub fn stakes(survey: Survey, line: Line, site: Site, limits: Limits) -> List<Stake> {
+  survey.stations.map(station => Stake {
+    pole: station.index,
+    role: role_text(station),
+    east: station.at.x,
+    north: plan_height - station.at.y,
+    land: wording.owners_at(site, station.at),
+    span: station.span.map(span => span_feet(span)),
+    route: route_text(station, line),
+    pull: station.pull.pounds(),
+    guys: station.bracing.guys().map(guy => wording.guy_place(guy, site)),
+    notes: notes(station, survey, site),
+    warnings: station.warnings.map(it => wording.warning_text(it, station, line, limits)),
+  })
+}
+
+pub fn role_text(station: Station) -> Text {
+  match station.turn {
+    some(degrees) if station.role != :straight => "{station.role.label}, {degrees}°"
+    else => station.role.label
+  }
+}
+
+fn route_text(station: Station, line: Line) -> Text {
+  span = station.span else return ""
+  "{wording.bearing(span)} from {pole_name(line.poles[station.index].feeder)}"
+}
+
+fn notes(station: Station, survey: Survey, site: Site) -> List<Text> {
+  var found = List<Text>()
+  if station.index == 0 { found.push("Existing pole.") }
+  if station.span is some(span) {
+    for way in site.ways {
+      if way.is_under(span) { found.push("Span passes over {way.name}.") }
+    }
+  }
+
+  for service in survey.services {
+    if service.pole == station.index { found.push("Transformer for {service.farm.name}.") }
+  }
+
+  found
+}

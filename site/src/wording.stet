@@ -1,0 +1,49 @@
+// How a survey's findings are put into words, for both the screen and the downloads.
+import ./bracing { Guy, Hindrance }
+import ./geometry { Point, Segment }
+import ./limits { Limits }
+import ./line { Line, pole_name }
+import ./pull { Force }
+import ./site { Site }
+import ./station { Station, Warning }
+
+pub fn pounds(force: Int) -> Text { "{force.with_commas()} lb" }
+
+pub fn span_name(line: Line, index: Size) -> Text {
+  "{pole_name(line.poles[index].feeder)}–{pole_name(index)}"
+}
+
+pub fn bearing(segment: Segment) -> Text {
+  "{Force.toward(segment.from, segment.to, 1.0).azimuth().zero_pad(3)}°"
+}
+
+// There are two owners if the point is on a boundary.
+pub fn owners_at(site: Site, point: Point) -> Text {
+  site.parcels.filter(parcel => parcel.region.has(point)).map(parcel => parcel.owner).join(" / ")
+}
+
+pub fn guy_place(guy: Guy, site: Site) -> Text {
+  "{guy.lead().to_fixed(0)} ft at {bearing(guy.path())}, on {owners_at(site, guy.anchor)} land"
+}
+
+pub fn hindrance_text(hindrance: Hindrance) -> Text {
+  match hindrance {
+    :obstruction(name) => "{name} is in the way"
+    :refusal(owner) => "{owner} has refused permission"
+    :edge_of_plan => "the anchor would be off the plan"
+    :overload => "the pull is too much for the guys that fit here"
+  }
+}
+
+pub fn warning_text(warning: Warning, station: Station, line: Line, limits: Limits) -> Text {
+  (pole, span) = (pole_name(station.index), span_name(line, station.index))
+  match warning {
+    :unguyed(hindrance) =>
+      "{pole} needs a guy for {pounds(station.pull.pounds())}, but {hindrance_text(hindrance)}."
+    :misplaced(name) => "{pole} stands in or too near {name}."
+    :long_span(feet) => "Span {span} is {feet} ft, over the limit of {limits.longest_span} ft."
+    :over_building(name) => "Span {span} passes over {name}."
+    :over_refused_land(owner) => "Span {span} is over {owner} land, where permission was refused."
+    :clashing_wires => "Span {span} runs into other wires."
+  }
+}
