@@ -4,7 +4,7 @@ import extra/undo { History }
 import widgets/toasts
 import ./geometry { Point }
 import ./line { Line, least_spacing }
-import ./project { Project }
+import ./project { Job, Project }
 import ./survey { Survey }
 
 // While a pole is dragged, the page shows this line. It's only saved when the pole is dropped.
@@ -62,6 +62,12 @@ pub fn undo_change() {
 pub fn redo_change() {
   var later = copy @project
   if @history.redo(edit later) { show(later) }
+}
+
+pub fn set_refused(parcel: Str, is_refused: Bool) {
+  var refusals = @job.refusals.filter(other => other != parcel)
+  if is_refused { refusals.push(parcel) }
+  commit(@project.with_job(Job { ..@job, refusals }))
 }
 
 pub fn select(pole: Size?) { @selection = pole }

@@ -1,4 +1,6 @@
 // The lists that the crew and the office take away.
+import ./materials_table { MaterialsTable }
+import ./permission_table { PermissionTable }
 import ./staking_table { StakingTable }
 
 pub view Sheet() {
@@ -13,6 +15,21 @@ pub view Sheet() {
         </hgroup>
       </header>
       <StakingTable/>
+    </section>
+    <section id="permissions">
+      <header>
+        <hgroup>
+          <h2>"Permissions"</h2>
+          <p>"Tick an owner who refuses, and the guys will keep off that parcel."</p>
+        </hgroup>
+      </header>
+      <PermissionTable/>
+    </section>
+    <section id="materials">
+      <header>
+        <hgroup><h2>"Materials"</h2><p>"For the line as it's drawn."</p></hgroup>
+      </header>
+      <MaterialsTable/>
     </section>
   </div>
 }

@@ -54,3 +54,46 @@ test "the staking list follows a pole that's moved" {
     "30 ft at 160°, on Brandt land",
   ]
 }
+
+test "the materials are those of the line that's drawn" {
+  tab = open_planner()
+  expect column(tab, "materials", 2) == ["6", "1,302 ft", "1,302 ft", "6", "12", "4", "196 ft", "1"]
+  drag(tab, (1190.0, 185.0), (1160.0, 230.0))
+  expect row(tab, "materials", 8)[..2] == ["Transformers", "0"]
+}
+
+test "the permission list has each touched parcel once, with what's on it" {
+  tab = open_planner()
+  expect column(tab, "permissions", 1)
+    == ["County Roads", "Dunmore", "Hollis", "Lindqvist", "State Highways"]
+  expect row(tab, "permissions", 2)[..4] == ["Dunmore", "14-01", "2.7", "Anchor for Tap"]
+  expect column(tab, "permissions", 4) == [
+    "Poles P1, P2, P3, P4 Spans Tap–P1, P1–P2, P2–P3, P3–P4, P4–P5",
+    "Anchor for Tap",
+    "Poles P5, P6 Anchors for P5, P6 Spans P4–P5, P5–P6",
+    "Anchor for P4",
+    "Pole Tap Span Tap–P1",
+  ]
+}
+
+test "a refusal moves an anchor off that parcel, and can be taken back" {
+  tab = open_planner()
+  drag(tab, (556.0, 664.0), (566.0, 705.0))
+  expect column(tab, "permissions", 1).has("Brandt")
+  tab.click("Brandt has refused parcel 14-06")
+  expect not column(tab, "permissions", 1).has("Brandt")
+  expect row(tab, "staking", 3)[8].ends_with("on County Roads land")
+  expect tab.count(css(".boundary.is-refused")) == 1
+
+  tab.click("Allow Brandt 14-06 again")
+  expect column(tab, "permissions", 1).has("Brandt")
+}
+
+test "a refused parcel that the line still crosses stays on the list, with warnings" {
+  tab = open_planner()
+  tab.click("Hollis has refused parcel 14-05")
+  expect tab.is_checked("Hollis has refused parcel 14-05")
+  expect row(tab, "staking", 7)[9]
+    == "P6 needs a guy for 1,800 lb, but Hollis has refused permission."
+      + " Span P5–P6 is over Hollis land, where permission was refused. Transformer for Hollis farm."
+}

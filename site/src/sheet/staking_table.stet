@@ -4,7 +4,7 @@ import ../planner
 import ./staking_list { Stake, stakes }
 
 // The whole list is on one page, so that all of it prints.
-pub const every_row = Query { page_size: 1000 }
+const every_row = Query { page_size: 1000 }
 
 pub view StakingTable() {
   var query = every_row

@@ -1,0 +1,41 @@
+// The permission list in words, with a row for each of the survey's permissions.
+import fields
+import ../line { Line, pole_name }
+import ../permissions { Permission }
+import ../site { Site }
+import ../survey { Survey }
+import ../wording
+
+pub data Request { owner: Text, parcel: Text, acres: F64, uses: List<Text>, is_refused: Bool }
+pub Request is fields.Fields
+
+pub fn requests(survey: Survey, line: Line, site: Site) -> List<Request> {
+  survey.permissions.map(permission => {
+    parcel = site.parcels[permission.parcel]
+    Request {
+      owner: parcel.owner,
+      parcel: parcel.number,
+      acres: parcel.acres().round_to(1),
+      uses: uses_of(permission, line),
+      is_refused: parcel.is_refused,
+    }
+  })
+}
+
+fn uses_of(permission: Permission, line: Line) -> List<Text> {
+  [
+    listing("Pole", "Poles", permission.poles.map(pole => pole_name(pole))),
+    listing("Anchor for", "Anchors for", permission.anchors.map(pole => pole_name(pole))),
+    listing("Span", "Spans", permission.spans.map(pole => wording.span_name(line, pole))),
+    listing(
+      "Guy overhead from",
+      "Guys overhead from",
+      permission.guys_overhead.map(pole => pole_name(pole)),
+    ),
+  ].filter(text => not text.is_empty())
+}
+
+fn listing(singular: Str, plural: Str, names: [Text]) -> Text {
+  if names.is_empty() { return "" }
+  "{if names.size == 1 { singular } else { plural }} {names.join(", ")}"
+}

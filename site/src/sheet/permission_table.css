@@ -1,0 +1,1 @@
+.refusals { margin-top: 0.75rem }
