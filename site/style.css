@@ -20,3 +20,5 @@
   gap: 1rem;
   padding: 0 1rem;
 }
+
+.drawing-board { display: flex; flex-direction: column; gap: 0.6rem; min-width: 0 }

@@ -2,6 +2,7 @@ import widgets/shortcuts
 import widgets/toasts
 import widgets/tooltips
 import ./keys
+import ./limits_form { LimitsForm }
 import ./map/map { PlanMap }
 import ./sheet/sheet { Sheet }
 import ./top_bar { TopBar }
@@ -15,7 +16,12 @@ view Page() {
   >
     <TopBar/>
     <main>
-      <div class="workspace"><PlanMap/></div>
+      <div class="workspace">
+        <div class="drawing-board">
+          <PlanMap/>
+          <LimitsForm/>
+        </div>
+      </div>
       <Sheet/>
     </main>
     <toasts.ToastList/>

@@ -41,3 +41,8 @@ pub fn row(tab: BrowserTab, section: Str, number: Int) -> List<Text> {
 pub fn column(tab: BrowserTab, section: Str, number: Int) -> List<Text> {
   tab.texts(css("#{section} tbody tr > :nth-child({number})"))
 }
+
+pub fn enter(tab: BrowserTab, label: Str, text: Str) {
+  tab.type(css("input[aria-label=\"{label}\"]"), text)
+  tab.press("enter")
+}

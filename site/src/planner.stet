@@ -3,7 +3,9 @@ import storage
 import extra/undo { History }
 import widgets/toasts
 import ./geometry { Point }
+import ./limits { Limits }
 import ./line { Line, least_spacing }
+import ./place { Place }
 import ./project { Job, Project }
 import ./survey { Survey }
 
@@ -21,7 +23,8 @@ var nudged: Size? = none
 live project = @store.value
 live job = @project.job()
 pub live limits = @project.limits
-pub live site = @project.place.site().with_refusals(@job.refusals)
+pub live place = @project.place
+pub live site = @place.site().with_refusals(@job.refusals)
 pub live line = @drag?.line else @job.line
 pub live survey = Survey(@line, @site, @limits)
 
@@ -43,7 +46,8 @@ fn forget_history() {
 
 // Any change ends a drag, since that was made from the line as it used to be.
 fn show(next: Project) {
-  if next.job().line.poles.size != @job.line.poles.size { @selection = none }
+  is_renumbered = next.place != @place or next.job().line.poles.size != @job.line.poles.size
+  if is_renumbered { @selection = none }
   (@drag, @nudged) = (none, none)
   @store.set(next)
 }
@@ -63,6 +67,16 @@ pub fn redo_change() {
   var later = copy @project
   if @history.redo(edit later) { show(later) }
 }
+
+pub fn set_limits(limits: Limits) { commit(Project { ..@project, limits }) }
+
+pub fn go_to(place: Place) { commit(Project { ..@project, place }) }
+
+pub fn restore_example() {
+  commit(@project.with_job(Job { line: @place.example_line() }))
+}
+
+pub fn clear_line() { commit(@project.with_line(Line(@line.poles[0].at))) }
 
 pub fn set_refused(parcel: Str, is_refused: Bool) {
   var refusals = @job.refusals.filter(other => other != parcel)

@@ -16,3 +16,4 @@ h1 {
 }
 
 .tools { display: flex; align-items: center; gap: 0.25rem; margin-inline-start: auto }
+select { width: auto }

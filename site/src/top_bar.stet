@@ -1,9 +1,14 @@
 import icons { Icon }
+import widgets/menus
+import ./place { Place }
 import ./planner
 
 pub view TopBar() {
   <header class="top-bar">
     <h1><Icon name={icons.utility_pole}/>"Power Pole Staking"</h1>
+    <select aria-label="Site" value={planner.place} on.change={planner.go_to(value)}>
+      for place in Place.all { <option value={place.name}>{place.title}</option> }
+    </select>
     <div class="tools">
       <button
         class="ghost icon"
@@ -23,6 +28,13 @@ pub view TopBar() {
       >
         <Icon name={icons.redo_2}/>
       </button>
+      <menus.Menu class="ghost icon" aria-label="More">
+        view label() { <Icon name={icons.ellipsis}/> }
+        <menus.MenuItem on.click={planner.clear_line()}>"Remove all new poles"</menus.MenuItem>
+        <menus.MenuItem on.click={planner.restore_example()}>
+          "Go back to the example"
+        </menus.MenuItem>
+      </menus.Menu>
     </div>
   </header>
 }

@@ -16,6 +16,12 @@ fn follow_size(element: HTMLElement) {
 }
 
 pub view PlanMap() {
+  task show_new_site {
+    restart on planner.place
+
+    camera.show_all()
+  }
+
   <div class="map" on.mount={follow_size(element)}>
     <svg
       id="plan"

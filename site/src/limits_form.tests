@@ -1,0 +1,52 @@
+import test_tabs { css }
+import ./page_helpers { column, drag, enter, open_planner, position, row }
+
+with test_tabs
+
+test "a shorter span limit marks the spans that are over it" {
+  tab = open_planner()
+  expect tab.count(css(".span.is-faulty")) == 0
+  enter(tab, "Longest span", "214")
+  expect tab.texts(css(".span.is-faulty text")) == ["218 ft", "235 ft"]
+}
+
+test "the pulls follow the tension and the number of wires" {
+  tab = open_planner()
+  enter(tab, "Tension in each wire", "300")
+  expect column(tab, "staking", 8) == ["600", "24", "384", "72", "187", "424", "600"]
+  expect tab.count(css(".guy")) == 2
+  tab.type(css(".limits select"), "3 phases, 4 wires")
+  expect column(tab, "staking", 8) == ["1,200", "49", "768", "144", "374", "849", "1,200"]
+  expect row(tab, "materials", 2)[1] == "3,906 ft"
+}
+
+test "a pole gets a guy just when its pull is over the limit" {
+  tab = open_planner()
+  enter(tab, "Unguyed pull limit", "561")
+  expect row(tab, "staking", 5)[8] == ""
+  enter(tab, "Unguyed pull limit", "560")
+  expect row(tab, "staking", 5)[8] == "30 ft at 336°, on Lindqvist land"
+}
+
+test "a weaker guy is doubled" {
+  tab = open_planner()
+  enter(tab, "Guy rating", "2000")
+  expect row(tab, "staking", 1)[8]
+    == "30 ft at 250°, on Dunmore land 30 ft at 290°, on Dunmore land"
+}
+
+test "a limit that's blank, negative or not a number changes nothing" {
+  text = each("", "-5", "0", "abc", "99999999")
+  tab = open_planner()
+  enter(tab, "Tension in each wire", text)
+  expect row(tab, "staking", 1)[7] == "1,800" and tab.is_disabled("Undo")
+  tab.click(css("h1"))
+  expect tab.value(css("input[aria-label=\"Tension in each wire\"]")) == "900"
+}
+
+test "a limit that's typed just before a drag is kept" {
+  tab = open_planner()
+  tab.type(css("input[aria-label=\"Tension in each wire\"]"), "300")
+  drag(tab, (556.0, 664.0), (570.0, 715.0))
+  expect row(tab, "staking", 1)[7] == "600" and position(tab, 2) == "570 715"
+}

@@ -1,0 +1,33 @@
+import test_tabs { css }
+import ./page_helpers { column, drag, open_planner, position }
+
+with test_tabs
+
+test "each site keeps its own line and refusals" {
+  tab = open_planner()
+  drag(tab, (556.0, 664.0), (570.0, 715.0))
+  tab.click("Hollis has refused parcel 14-05")
+  tab.type("Site", "Mill Creek")
+  expect column(tab, "staking", 1) == ["Tap", "P1", "P2"] and position(tab, 2) == "570 490"
+  expect tab.count(css(".boundary.is-refused")) == 0
+  tab.type("Site", "Quarry Lane")
+  expect position(tab, 2) == "570 715" and tab.count(css(".boundary.is-refused")) == 1
+}
+
+test "clearing the line leaves the tap, and can be undone" {
+  tab = open_planner()
+  tab.click("More")
+  tab.click("Remove all new poles")
+  expect column(tab, "staking", 1) == ["Tap"]
+    and column(tab, "permissions", 1) == ["State Highways"]
+  tab.click("Undo")
+  expect column(tab, "staking", 1).size == 7
+}
+
+test "the example can be brought back" {
+  tab = open_planner()
+  drag(tab, (556.0, 664.0), (570.0, 715.0))
+  tab.click("More")
+  tab.click("Go back to the example")
+  expect position(tab, 2) == "556 664"
+}
