@@ -3,6 +3,7 @@ import widgets/toasts
 import widgets/tooltips
 import ./keys
 import ./limits_form { LimitsForm }
+import ./map/legend { Legend }
 import ./map/map { PlanMap }
 import ./sheet/sheet { Sheet }
 import ./top_bar { TopBar }
@@ -19,6 +20,7 @@ view Page() {
       <div class="workspace">
         <div class="drawing-board">
           <PlanMap/>
+          <Legend/>
           <LimitsForm/>
         </div>
       </div>

@@ -25,6 +25,13 @@ pub fn distance_squared(a: Point, b: Point) -> Int {
 
 pub fn distance(a: Point, b: Point) -> F64 { F64(distance_squared(a, b)).sqrt() }
 
+// The point that's this many feet along the way to `goal`, or `goal` itself if that's nearer.
+pub fn Point.toward(self, goal: Point, feet: F64) -> Point {
+  if distance(self, goal) <= feet { return goal }
+  share = feet / distance(self, goal)
+  Point.nearest(F64(@x) + F64(goal.x - @x) * share, F64(@y) + F64(goal.y - @y) * share)
+}
+
 // Positive if `point` is on the right for someone who walks from `from` to `to`, negative if it's
 // on the left, and zero if it's in line. Its size is twice the area of the three points' triangle.
 pub fn side(from: Point, to: Point, point: Point) -> Int {

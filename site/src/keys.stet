@@ -2,19 +2,31 @@
 import widgets/shortcuts { Command }
 import ./planner
 
-pub type Action = undo | redo | cancel
+pub type Action = toggle_adding | add_next | remove | undo | redo | cancel
 
 pub const commands = [
+  Command { id: Action.toggle_adding, label: "Switch between moving and adding", keys: "a" },
+  Command { id: Action.add_next, label: "Add a pole toward a farm", keys: "n" },
+  Command { id: Action.remove, label: "Remove the selected pole", keys: "delete" },
+  Command { id: Action.remove, label: "Remove the selected pole", keys: "backspace" },
   Command { id: Action.undo, label: "Undo", keys: "mod+z" },
   Command { id: Action.redo, label: "Redo", keys: "mod+shift+z" },
-  Command { id: Action.cancel, label: "Let go of the pole", keys: "escape" },
+  Command { id: Action.cancel, label: "Cancel a drag, stop adding or deselect", keys: "escape" },
 ]
 
 pub fn run(action: Action) {
   match action {
+    :toggle_adding => planner.set_adding(not planner.is_adding)
+    :add_next => {
+      planner.add_next_pole()
+      Window.focus("pole-{planner.feeder}")
+    }
+    :remove => if planner.selected is some(pole) { planner.remove_pole(pole) }
     :undo => if planner.is_dragging { planner.cancel_drag() } else { planner.undo_change() }
     :redo => planner.redo_change()
-    :cancel => if planner.is_dragging { planner.cancel_drag() } else { planner.select(none) }
+    :cancel if planner.is_dragging => planner.cancel_drag()
+    :cancel if planner.is_adding => planner.set_adding(false)
+    :cancel => planner.select(none)
   }
 }
 

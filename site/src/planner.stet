@@ -2,7 +2,7 @@
 import storage
 import extra/undo { History }
 import widgets/toasts
-import ./geometry { Point }
+import ./geometry { Point, plan_height, plan_width }
 import ./limits { Limits }
 import ./line { Line, least_spacing }
 import ./place { Place }
@@ -16,6 +16,7 @@ live store = storage.slot("project", Project {}, on.outside_change: forget_histo
 var history = History<Project>.new()
 var drag: Drag? = none
 var selection: Size? = none
+pub var is_adding = false
 
 // The pole that the last change nudged. A run of nudges is undone as one step.
 var nudged: Size? = none
@@ -34,6 +35,8 @@ pub live selected = if @selection is some(pole) and pole < @line.poles.size {
   none
 }
 
+// The pole that the next new one will be fed from.
+pub live feeder: Size = @selected else @line.poles.size - 1
 pub live is_dragging = @drag is not none
 pub live can_undo = @history.can_undo()
 pub live can_redo = @history.can_redo()
@@ -110,6 +113,39 @@ pub fn nudge(pole: Size, east: Int, south: Int) {
   if @nudged != pole { @history.record(@project) }
   show(@project.with_line(moved))
   @nudged = pole
+}
+
+pub fn set_adding(is_on: Bool) { @is_adding = is_on }
+
+pub fn add_pole(at: Point) {
+  var longer = copy @job.line
+  added = longer.extend(@feeder, at) else return explain_spacing()
+  commit(@project.with_line(longer))
+  @selection = added
+}
+
+// This is how a pole is added without a pointer. It goes toward a farm that's still unserved.
+pub fn add_next_pole() {
+  from = @line.poles[@feeder].at
+  goal = @survey.services.first_where(service => service.pole is none)?.farm.meter
+    else Point { x: plan_width / 2, y: plan_height / 2 }
+
+  // Rounding to whole feet can lengthen a span, so it aims a foot short of the limit.
+  add_pole(from.toward(goal, F64(max(@limits.longest_span - 1, least_spacing + 1))))
+}
+
+pub fn split_span(pole: Size, at: Point) {
+  var longer = copy @job.line
+  if not longer.split(pole, at) { return explain_spacing() }
+  commit(@project.with_line(longer))
+  @selection = pole
+}
+
+pub fn remove_pole(pole: Size) {
+  if pole == 0 { return explain_tap() }
+  var shorter = copy @job.line
+  shorter.remove(pole)
+  commit(@project.with_line(shorter))
 }
 
 pub fn explain_tap() {

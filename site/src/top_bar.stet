@@ -9,6 +9,14 @@ pub view TopBar() {
     <select aria-label="Site" value={planner.place} on.change={planner.go_to(value)}>
       for place in Place.all { <option value={place.name}>{place.title}</option> }
     </select>
+    <div class="segmented" role="group" aria-label="Tool">
+      <button aria-pressed={not planner.is_adding} on.click={planner.set_adding(false)}>
+        <Icon name={icons.move}/>"Move poles"
+      </button>
+      <button aria-pressed={planner.is_adding} on.click={planner.set_adding(true)}>
+        <Icon name={icons.plus}/>"Add poles"
+      </button>
+    </div>
     <div class="tools">
       <button
         class="ghost icon"

@@ -16,6 +16,7 @@
   outline: none;
 }
 
+#plan.is-adding { cursor: crosshair }
 #plan.is-dragging, #plan.is-dragging :global(*) { cursor: grabbing }
 
 .scale-bar {
@@ -35,3 +36,19 @@
 
 .north { display: flex; align-items: center; gap: 0.15rem; font-weight: 700 }
 .ruler { border-bottom: 2px solid; line-height: 1.3; text-align: center; white-space: nowrap }
+
+.hint {
+  position: absolute;
+  top: 0.6rem;
+  left: 50%;
+  width: max-content;
+  max-width: 92%;
+  margin: 0;
+  padding: 0.3rem 0.9rem;
+  border-radius: 1rem;
+  background: color-mix(in srgb, var(--ink) 85%, transparent);
+  color: var(--paper);
+  font-size: 0.82rem;
+  translate: -50%;
+  pointer-events: none;
+}

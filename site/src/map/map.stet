@@ -2,8 +2,10 @@ import browser
 import icons { Icon }
 import extra/zoomable/buttons
 import ../keys
+import ../line { pole_name }
 import ../planner
 import ./camera
+import ./next_pole { NextPole }
 import ./pointer
 import ./scenery { Scenery }
 import ./wires { Wires }
@@ -16,6 +18,14 @@ fn follow_size(element: HTMLElement) {
 }
 
 pub view PlanMap() {
+  live hint = if planner.is_adding {
+    "Click to add a pole after {pole_name(planner.feeder)}. Pick another pole to branch from it."
+  } else if planner.line.poles.size == 1 {
+    "Choose “Add poles” to run a line from the tap to each ring."
+  } else {
+    "Drag a pole, and watch the pulls and guys change."
+  }
+
   task show_new_site {
     restart on planner.place
 
@@ -30,16 +40,20 @@ pub view PlanMap() {
       aria-label="Plan of the line"
       tabindex="-1"
       class.is-dragging={planner.is_dragging}
+      class.is-adding={planner.is_adding}
       on.pointerdown={pointer.press(event)}
       on.pointermove={pointer.move(event)}
       on.pointerup={pointer.lift(event)}
       on.pointercancel={pointer.cancel(event)}
+      on.pointerleave={pointer.leave()}
       on.wheel={pointer.turn_wheel(event)}
       on.keydown={keys.nudge_selected(event)}
     >
       <Scenery/>
+      if planner.is_adding { <NextPole/> }
       <Wires/>
     </svg>
+    <p class="hint">{@hint}</p>
     <ScaleBar/>
     <buttons.Buttons
       can_zoom_in={camera.can_zoom_in}

@@ -11,6 +11,12 @@ type Grip = ground | tap | pole(east: F64, south: F64) | spent
 var pointers = Pointers()
 var grip = Grip.ground
 
+// Where the mouse is on the plan, while it's over open ground.
+pub var hover: Point? = none
+
+// A click here would put a pole into the span that feeds this one.
+pub live hovered_span = if @hover is some(point) { span_at(point) } else { none }
+
 fn point_under(event: PointerEvent) -> Point {
   (x, y) = camera.feet_at(event.x, event.y)
   Point.nearest(x, y)
@@ -21,6 +27,11 @@ fn pole_under(event: PointerEvent) -> Size? {
   reach = camera.feet_per_pixel * if event.touch { 22.0 } else { 14.0 }
   nearest = try planner.survey.stations.min_by(station => distance(station.at, point))
   if distance(nearest.at, point) <= reach { nearest.index } else { none }
+}
+
+fn span_at(point: Point) -> Size? {
+  reach = u8((camera.feet_per_pixel * 8.0).to_int_clamped(1, 30))
+  planner.survey.stations.find_where(it => it.span is some(span) and span.is_near(point, reach))
 }
 
 pub fn press(event: PointerEvent) {
@@ -44,6 +55,7 @@ pub fn press(event: PointerEvent) {
 }
 
 pub fn move(event: PointerEvent) {
+  @hover = if event.touch or pole_under(event) is not none { none } else { point_under(event) }
   motion = @pointers.move(event) else return
   match @grip {
     :ground => camera.follow(motion)
@@ -62,8 +74,20 @@ pub fn move(event: PointerEvent) {
 pub fn lift(event: PointerEvent) {
   is_click = @pointers.lift(event)
   planner.drop()
-  if is_click and @grip == :ground { planner.select(none) }
+  if is_click and @grip == :ground { click_ground(point_under(event)) }
 }
+
+fn click_ground(point: Point) {
+  @hover = none
+  if not planner.is_adding { return planner.select(none) }
+  if span_at(point) is some(pole) {
+    planner.split_span(pole, point)
+  } else {
+    planner.add_pole(point)
+  }
+}
+
+pub fn leave() { @hover = none }
 
 pub fn cancel(event: PointerEvent) {
   @pointers.cancel(event)

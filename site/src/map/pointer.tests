@@ -1,0 +1,84 @@
+import test_tabs { css }
+import ../page_helpers { click_at, column, drag, open_planner, plan, position, row }
+
+with test_tabs
+
+test "a line is run to two farms, with a branch" {
+  tab = open_planner()
+  tab.type("Site", "Mill Creek")
+  tab.click("Add poles")
+  click_at(tab, 400.0, 670.0)
+  click_at(tab, 570.0, 490.0)
+  for x in [780.0, 980.0, 1160.0] { click_at(tab, x, x / 3.0 + 300.0) }
+  expect column(tab, "staking", 7)[3..5] == ["223° from P2", "108° from P2"]
+  expect row(tab, "staking", 3)[1] == "Branch"
+  expect row(tab, "materials", 8)[1] == "2"
+}
+
+test "the next span is measured before it's added" {
+  tab = open_planner()
+  tab.click("Add poles")
+  tab.point_at(plan, 990.0, 185.0)
+  expect tab.texts(css(".preview:not(.is-faulty) text")) == ["200 ft"]
+  tab.point_at(plan, 890.0, 185.0)
+  expect tab.texts(css(".preview.is-faulty text")) == ["300 ft"]
+}
+
+test "a click on a span puts a pole into it" {
+  tab = open_planner()
+  tab.click("Add poles")
+  tab.point_at(plan, 260.0, 672.0)
+  expect tab.is_visible("Split this span")
+  click_at(tab, 260.0, 672.0)
+  expect column(tab, "staking", 6)[..4] == ["", "118", "100", "197"]
+}
+
+test "a double click adds one pole, and a pan or a crowded click adds none" {
+  tab = open_planner()
+  tab.click("Add poles")
+  click_at(tab, 1300.0, 100.0)
+  click_at(tab, 1300.0, 100.0)
+  drag(tab, (700.0, 100.0), (760.0, 100.0))
+  click_at(tab, 1330.0, 100.0)
+  expect tab.count(css(".pole")) == 8
+  expect tab.is_visible("Poles have to stand at least 50 ft apart.")
+}
+
+test "a click adds nothing once Escape has ended the adding" {
+  tab = open_planner()
+  tab.press("a")
+  expect tab.attribute("Add poles", "aria-pressed") == "true"
+  tab.press("escape")
+  click_at(tab, 1300.0, 100.0)
+  expect tab.count(css(".pole")) == 7
+}
+
+test "Delete removes just the selected pole, even in the middle of a drag" {
+  tab = open_planner()
+  tab.point_at(plan, 360.0, 672.0)
+  tab.pointer_down()
+  tab.point_at(plan, 360.0, 600.0)
+  tab.press("delete")
+  tab.press("delete")
+  tab.point_at(plan, 360.0, 500.0)
+  tab.pointer_up()
+  expect tab.count(css(".pole")) == 6 and position(tab, 1) == "556 664"
+  expect tab.texts(css(".span.is-faulty text")) == ["415 ft"]
+}
+
+test "the tap can't be deleted, and nor can a pole by a key that's typed in a field" {
+  tab = open_planner()
+  tab.press_in("Pole Tap", "delete")
+  click_at(tab, 360.0, 672.0)
+  tab.press_in(css("input[aria-label=\"Guy rating\"]"), "backspace")
+  expect tab.count(css(".pole")) == 7
+}
+
+test "a line can be run to the farm with the keyboard alone" {
+  tab = open_planner()
+  tab.click("More")
+  tab.click("Remove all new poles")
+  for _ in 0..5 { tab.press("n") }
+  tab.press("shift+left")
+  expect position(tab, 5) == "1216 176" and tab.count(css(".span.is-faulty")) == 0
+}
