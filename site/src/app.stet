@@ -5,6 +5,7 @@ import ./keys
 import ./limits_form { LimitsForm }
 import ./map/legend { Legend }
 import ./map/map { PlanMap }
+import ./panel/panel { Panel }
 import ./sheet/sheet { Sheet }
 import ./top_bar { TopBar }
 
@@ -23,6 +24,7 @@ view Page() {
           <Legend/>
           <LimitsForm/>
         </div>
+        <Panel/>
       </div>
       <Sheet/>
     </main>

@@ -1,7 +1,7 @@
 // Which part of the plan the map shows.
 import extra/gestures { Motion }
 import extra/zoomable/zoom { Extent, Zoom, point_at }
-import ../geometry { plan_height, plan_width }
+import ../geometry { Point, plan_height, plan_width }
 
 const most_zoom = 8.0
 const width = F64(plan_width)
@@ -41,7 +41,7 @@ pub fn feet_at(x: F64, y: F64) -> (F64, F64) {
 pub fn resize(new_width: F64, new_height: F64) {
   if new_width < 1.0 or new_height < 1.0 { return }
   (@frame_width, @frame_height) = (new_width, new_height)
-  follow(Motion { x: 0.0, y: 0.0 })
+  keep_plan_in_frame()
 }
 
 pub fn follow(motion: Motion) { @framing.follow(motion, @across, @down, most_zoom) }
@@ -51,3 +51,11 @@ pub fn zoom_by(scale: F64) {
 }
 
 pub fn show_all() { @framing = Zoom() }
+
+pub fn bring_into_view(point: Point) {
+  @framing = Zoom(scale: @framing.scale, x: F64(point.x) / width, y: F64(point.y) / height)
+  keep_plan_in_frame()
+}
+
+// Any motion, even an empty one, stops at the plan's edges.
+fn keep_plan_in_frame() { follow(Motion { x: 0.0, y: 0.0 }) }

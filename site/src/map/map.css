@@ -1,6 +1,8 @@
 .map {
   position: relative;
+  width: 100%;
   aspect-ratio: 14 / 9;
+  max-height: max(20rem, 100dvh - 6rem);
   overflow: hidden;
   border-radius: var(--radius);
   background: var(--muted);

@@ -12,6 +12,9 @@ header { display: flex; align-items: end; justify-content: space-between; gap: 1
 h2, header p { margin: 0 }
 header p { color: var(--muted-foreground); font-size: 0.875rem }
 
+/* Cells wrap, so that a long warning is never cut off. */
+.sheet :global(td), .sheet :global(td div) { white-space: normal }
+
 @media (max-width: 60rem) {
   .sheet { grid-template-columns: minmax(0, 1fr) }
 }

@@ -1,0 +1,72 @@
+// The selected pole, and why it's braced as it is.
+import icons { Icon }
+import ../bracing { Hindrance }
+import ../line { pole_name }
+import ../planner
+import ../sheet/staking_list { role_text }
+import ../station { Station }
+import ../wording { pounds }
+import ./diagrams { ForceDiagram, SideView }
+
+pub view Inspector(station: Station) {
+  live limit = planner.limits.pole_limit
+
+  <section class="inspector" aria-label="Selected pole">
+    <header>
+      <h2>{pole_name(station.index)}</h2>
+      <p class="muted">
+        "{role_text(station)}, on {wording.owners_at(planner.site, station.at)} land"
+      </p>
+    </header>
+    <div class="diagrams">
+      <ForceDiagram station={station}/>
+      <SideView station={station}/>
+    </div>
+    <div class="verdict">
+      <p>
+        <strong class="pull-figure">{pounds(station.pull.pounds())}</strong>
+        " of pull is {if station.bracing is :unneeded { "within" } else { "over" }} the {pounds(@limit)} limit."
+      </p>
+      <Bracing station={station}/>
+    </div>
+    if station.span is some(span) {
+      <div class="actions">
+        <button class="small" on.click={planner.split_span(station.index, span.middle())}>
+          <Icon name={icons.git_commit_horizontal}/>
+          "Split span {wording.span_name(planner.line, station.index)}"
+        </button>
+        <button class="small" on.click={planner.remove_pole(station.index)}>
+          <Icon name={icons.trash_2}/>"Remove pole"
+        </button>
+      </div>
+    }
+  </section>
+}
+
+view Bracing(station: Station) {
+  match station.bracing {
+    :unneeded => <p>"It needs no guy."</p>
+    :impossible(hindrance) => <p class="danger">
+      "No guy fits: {wording.hindrance_text(hindrance)}."
+    </p>
+    :guyed(guys, avoided) => {
+      for i, guy in guys key i {
+        <p>
+          <strong class="guy-figure">"Guy"</strong>
+          " {wording.guy_place(guy, planner.site)}, carrying {pounds(guy.load)}."
+        </p>
+      }
+      if avoided is some(hindrance) {
+        <p class="muted">"The usual 30 ft guy won't do: {reason(hindrance)}."</p>
+      }
+    }
+  }
+}
+
+fn reason(hindrance: Hindrance) -> Text {
+  if hindrance is :overload {
+    "it couldn't hold this pull"
+  } else {
+    wording.hindrance_text(hindrance)
+  }
+}

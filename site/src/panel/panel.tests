@@ -1,0 +1,66 @@
+import test_tabs { css }
+import ../page_helpers { click_at, column, drag, enter, open_planner, position }
+
+with test_tabs
+
+test "the totals count an owner of two parcels once" {
+  tab = open_planner()
+  expect tab.texts(css(".totals strong")) == ["6", "1,240", "4", "5"]
+  drag(tab, (360.0, 672.0), (360.0, 640.0))
+  drag(tab, (1060.0, 380.0), (1100.0, 520.0))
+  expect column(tab, "permissions", 1).count(owner => owner == "Alvarez") == 2
+  expect tab.texts(css(".totals strong"))[3] == "{column(tab, "permissions", 1).size - 1}"
+}
+
+test "a warning leads to its pole, and goes when the pole is moved" {
+  tab = open_planner()
+  expect tab.texts(css(".warnings li span"))
+    == ["P2 needs a guy for 1,152 lb, but Quarry Lane is in the way."]
+  tab.click("Show P2")
+  expect tab.is_focused("Pole P2") and tab.is_visible("No guy fits: Quarry Lane is in the way.")
+  drag(tab, (556.0, 664.0), (570.0, 715.0))
+  expect tab.is_visible("No warnings. Ready to stake.")
+}
+
+test "a line isn't ready while a farm is unreached" {
+  tab = open_planner()
+  tab.type("Site", "Mill Creek")
+  expect tab.texts(css(".warnings h2")) == ["2 warnings"]
+  expect tab.texts(css(".warnings li")).map(text => text.cut('.').0)
+    == ["Ferris farm isn't reached", "Yoder farm isn't reached"]
+}
+
+test "the inspector gives a pole's pull and its guy's load" {
+  tab = open_planner()
+  click_at(tab, 142.0, 672.0)
+  expect tab.texts(css(".verdict p")) == [
+    "1,800 lb of pull is over the 500 lb limit.",
+    "Guy 30 ft at 270°, on Dunmore land, carrying 2,546 lb.",
+  ]
+  enter(tab, "Guy rating", "2400")
+  expect tab.texts(css(".verdict p"))[1..] == [
+    "Guy 35 ft at 270°, on Dunmore land, carrying 2,371 lb.",
+    "The usual 30 ft guy won't do: it couldn't hold this pull.",
+  ]
+  click_at(tab, 720.0, 528.0)
+  expect tab.texts(css(".verdict p"))
+    == ["215 lb of pull is within the 500 lb limit.", "It needs no guy."]
+}
+
+test "the diagram draws the guy against the pull, and the limit to the same scale" {
+  tab = open_planner()
+  click_at(tab, 142.0, 672.0)
+  expect (tab.attribute(css(".forces .net-pull"), "d") else "").starts_with("M 0 0 L 52.0 0.0 ")
+  expect (tab.attribute(css(".forces .hold"), "d") else "").starts_with("M 0 0 L -52.0 0.0 ")
+  expect tab.attribute(css(".forces .limit"), "r") == "14.4"
+  expect tab.texts(css(".inspector svg text")) == ["P1", "30 ft"]
+}
+
+test "the inspector splits a span in half, and removes a pole" {
+  tab = open_planner()
+  click_at(tab, 360.0, 672.0)
+  tab.click("Split span Tap–P1")
+  expect position(tab, 1) == "251 672" and position(tab, 2) == "360 672"
+  tab.click("Remove pole")
+  expect position(tab, 1) == "360 672" and tab.is_visible("How a line stands up")
+}
