@@ -12,14 +12,17 @@ import ./survey { Survey }
 // While a pole is dragged, the page shows this line. It's only saved when the pole is dropped.
 data Drag { pole: Size, line: Line }
 
+// A run of nudges to one pole is one move, so it's undone in one step.
+data Move { before: Line, nudged: Size? }
+
 live store = storage.slot("project", Project {}, on.outside_change: forget_history())
 var history = History<Project>.new()
 var drag: Drag? = none
 var selection: Size? = none
 pub var is_adding = false
 
-// The pole that the last change nudged. A run of nudges is undone as one step.
-var nudged: Size? = none
+// This is none unless the latest change moved a pole.
+var last_move: Move? = none
 
 live project = @store.value
 live job = @project.job()
@@ -28,6 +31,9 @@ pub live place = @project.place
 pub live site = @place.site().with_refusals(@job.refusals)
 pub live line = @drag?.line else @job.line
 pub live survey = Survey(@line, @site, @limits)
+
+live line_before_move = if @line != @job.line { some(@job.line) } else { @last_move?.before }
+pub live survey_before_move = @line_before_move.map(before => Survey(before, @site, @limits))
 
 pub live selected = if @selection is some(pole) and pole < @line.poles.size {
   @selection
@@ -44,14 +50,14 @@ pub live can_redo = @history.can_redo()
 // Another tab has saved, and going back from here would erase its work.
 fn forget_history() {
   @history.clear()
-  (@drag, @selection, @nudged) = (none, none, none)
+  (@drag, @selection, @last_move) = (none, none, none)
 }
 
 // Any change ends a drag, since that was made from the line as it used to be.
 fn show(next: Project) {
   is_renumbered = next.place != @place or next.job().line.poles.size != @job.line.poles.size
   if is_renumbered { @selection = none }
-  (@drag, @nudged) = (none, none)
+  (@drag, @last_move) = (none, none)
   @store.set(next)
 }
 
@@ -98,7 +104,14 @@ pub fn drag_to(point: Point) {
 
 pub fn drop() {
   dropped = replace(edit @drag, none) else return
-  commit(@project.with_line(dropped.line))
+  place_pole(dropped.line)
+}
+
+fn place_pole(moved: Line) {
+  before = copy @job.line
+  if moved == before { return }
+  commit(@project.with_line(moved))
+  @last_move = Move { before, nudged: none }
 }
 
 pub fn cancel_drag() { @drag = none }
@@ -110,9 +123,15 @@ pub fn nudge(pole: Size, east: Int, south: Int) {
   to = Point.at(from.x + east, from.y + south) else return
   if not moved.move(pole, to) { return explain_spacing() }
 
-  if @nudged != pole { @history.record(@project) }
+  var before = copy @job.line
+  if @last_move is some(run) and run.nudged == pole {
+    before = run.before
+  } else {
+    @history.record(@project)
+  }
+
   show(@project.with_line(moved))
-  @nudged = pole
+  @last_move = Move { before, nudged: pole }
 }
 
 pub fn set_adding(is_on: Bool) { @is_adding = is_on }

@@ -1,6 +1,7 @@
 // The column beside the map.
 import ../planner
 import ./inspector { Inspector }
+import ./last_move { LastMove }
 import ./summary { Totals, Warnings }
 
 pub view Panel() {
@@ -12,6 +13,7 @@ pub view Panel() {
     } else {
       <Introduction/>
     }
+    if planner.survey_before_move is some(before) { <LastMove before={before}/> }
   </aside>
 }
 

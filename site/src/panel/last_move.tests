@@ -1,0 +1,39 @@
+import test_tabs { css }
+import ../page_helpers { click_at, drag, open_planner, pick_up }
+
+with test_tabs
+
+const lines = css(".last-move li")
+
+test "a move's effects on its neighbors and the owners are listed, during the drag and after it" {
+  tab = open_planner()
+  expected: List<Text> = [
+    "P1 73 → 363 lb",
+    "P2 1,152 → 1,877 lb, now guyed on Brandt land",
+    "P3 215 → 577 lb, now guyed on Lindqvist land",
+    "Brandt 14-06 joins the permission list",
+  ]
+  pick_up(tab, (556.0, 664.0), (570.0, 715.0))
+  expect tab.texts(lines) == expected
+  tab.pointer_up()
+  expect tab.texts(lines) == expected
+  tab.click("Undo")
+  expect tab.count(lines) == 0
+}
+
+test "straightening a corner drops its guy, and the owner whose land that was on" {
+  tab = open_planner()
+  drag(tab, (872.0, 430.0), (882.0, 437.0))
+  expect tab.texts(lines)
+    .any(text => text.starts_with("P4 561 → ") and text.ends_with("now needs no guy"))
+  expect tab.texts(lines).last() == "Lindqvist 14-04 leaves the permission list"
+}
+
+test "a run of nudges is compared with where it began" {
+  tab = open_planner()
+  click_at(tab, 360.0, 672.0)
+  tab.press("shift+down")
+  expect tab.texts(lines)[0].starts_with("P1 73 → ")
+  tab.press("shift+up")
+  expect tab.texts(lines) == ["The pulls and the permissions are the same."]
+}
