@@ -36,12 +36,13 @@ test "a weaker guy is doubled" {
 }
 
 test "a limit that's blank, negative or not a number changes nothing" {
-  text = each("", "-5", "0", "abc", "99999999")
   tab = open_planner()
-  enter(tab, "Tension in each wire", text)
-  expect row(tab, "staking", 1)[7] == "1,800" and tab.is_disabled("Undo")
-  tab.click(css("h1"))
-  expect tab.value(css("input[aria-label=\"Tension in each wire\"]")) == "900"
+  for text in ["", "-5", "0", "abc", "99999999"] {
+    enter(tab, "Tension in each wire", text)
+    expect row(tab, "staking", 1)[7] == "1,800" and tab.is_disabled("Undo")
+    tab.click(css("h1"))
+    expect tab.value(css("input[aria-label=\"Tension in each wire\"]")) == "900"
+  }
 }
 
 test "a limit that's typed just before a drag is kept" {

@@ -2,7 +2,8 @@
 import storage
 import extra/undo { History }
 import widgets/toasts
-import ./geometry { Point, plan_height, plan_width }
+import ./clear_ground { clear_spots }
+import ./geometry { Point, distance_squared, plan_height, plan_width }
 import ./limits { Limits }
 import ./line { Line, least_spacing }
 import ./place { Place }
@@ -43,6 +44,14 @@ pub live selected = if @selection is some(pole) and pole < @line.poles.size {
 
 // The pole that the next new one will be fed from.
 pub live feeder: Size = @selected else @line.poles.size - 1
+
+// These come from the saved line, so they're worked out once for a drag and not at every step.
+pub live spots = if @selected is some(pole) {
+  clear_spots(@job.line, pole, @site, @limits)
+} else {
+  List<Point>()
+}
+
 pub live is_dragging = @drag is not none
 pub live can_undo = @history.can_undo()
 pub live can_redo = @history.can_redo()
@@ -112,6 +121,13 @@ fn place_pole(moved: Line) {
   if moved == before { return }
   commit(@project.with_line(moved))
   @last_move = Move { before, nudged: none }
+}
+
+pub fn move_to_clear_ground(pole: Size) {
+  var moved = copy @job.line
+  from = moved.poles[pole].at
+  nearest = @spots.min_by(spot => distance_squared(from, spot)) else return
+  if moved.move(pole, nearest) { place_pole(moved) }
 }
 
 pub fn cancel_drag() { @drag = none }

@@ -21,6 +21,8 @@
 #plan.is-adding { cursor: crosshair }
 #plan.is-dragging, #plan.is-dragging :global(*) { cursor: grabbing }
 
+.clear-ground { stroke: var(--clear); stroke-width: 3.6; stroke-linecap: round; opacity: 0.6 }
+
 .scale-bar {
   position: absolute;
   bottom: 0.6rem;

@@ -22,6 +22,8 @@ pub view PlanMap() {
     "Click to add a pole after {pole_name(planner.feeder)}. Pick another pole to branch from it."
   } else if planner.line.poles.size == 1 {
     "Choose “Add poles” to run a line from the tap to each ring."
+  } else if not planner.spots.is_empty() {
+    "On any green dot, {pole_name(planner.feeder)} would cause no warning."
   } else {
     "Drag a pole, and watch the pulls and guys change."
   }
@@ -50,7 +52,7 @@ pub view PlanMap() {
       on.keydown={keys.nudge_selected(event)}
     >
       <Scenery/>
-      if planner.is_adding { <NextPole/> }
+      if planner.is_adding { <NextPole/> } else { <ClearGround/> }
       <Wires/>
     </svg>
     <p class="hint">{@hint}</p>
@@ -61,6 +63,11 @@ pub view PlanMap() {
       on.zoom={camera.zoom_by(value)}
     />
   </div>
+}
+
+// Each dot is a stroke of no length, with round ends.
+view ClearGround() {
+  <path class="clear-ground" d={planner.spots.map(spot => "M {spot.x} {spot.y} h 0").join(" ")}/>
 }
 
 view ScaleBar() {

@@ -1,6 +1,7 @@
 // The selected pole, and why it's braced as it is.
 import icons { Icon }
 import ../bracing { Hindrance }
+import ../clear_ground { is_clear }
 import ../line { pole_name }
 import ../planner
 import ../sheet/staking_list { role_text }
@@ -30,6 +31,7 @@ pub view Inspector(station: Station) {
       <Bracing station={station}/>
     </div>
     if station.span is some(span) {
+      <Remedy pole={station.index}/>
       <div class="actions">
         <button class="small" on.click={planner.split_span(station.index, span.middle())}>
           <Icon name={icons.git_commit_horizontal}/>
@@ -41,6 +43,17 @@ pub view Inspector(station: Station) {
       </div>
     }
   </section>
+}
+
+view Remedy(pole: Size) {
+  if is_clear(planner.line, pole, planner.site, planner.limits) { return }
+  if planner.spots.is_empty() {
+    <p class="muted">"There's no clear spot nearby. Try splitting a span, or moving a neighbor."</p>
+  } else {
+    <button class="primary" on.click={planner.move_to_clear_ground(pole)}>
+      <Icon name={icons.wand_sparkles}/>"Move to the nearest clear spot"
+    </button>
+  }
 }
 
 view Bracing(station: Station) {

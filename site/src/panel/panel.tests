@@ -64,3 +64,19 @@ test "the inspector splits a span in half, and removes a pole" {
   tab.click("Remove pole")
   expect position(tab, 1) == "360 672" and tab.is_visible("How a line stands up")
 }
+
+test "a pole with a warning can be sent to the nearest clear spot" {
+  tab = open_planner()
+  tab.click("Show P2")
+  expect (tab.attribute(css(".clear-ground"), "d") else "").contains("M 570 720 h 0")
+  tab.click("Move to the nearest clear spot")
+  expect position(tab, 2) == "550 660" and tab.is_visible("No warnings. Ready to stake.")
+  expect not tab.is_visible("Move to the nearest clear spot")
+}
+
+test "the inspector says so when no spot would do" {
+  tab = open_planner()
+  enter(tab, "Longest span", "100")
+  click_at(tab, 556.0, 664.0)
+  expect tab.is_visible("There's no clear spot nearby. Try splitting a span, or moving a neighbor.")
+}

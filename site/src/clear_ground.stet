@@ -1,0 +1,57 @@
+// Where else a pole could stand.
+import ./geometry { Point, distance_squared }
+import ./limits { Limits }
+import ./line { Line }
+import ./site { Site }
+import ./station { Station }
+import ./survey { serving_pole }
+
+// The spots that are tried make a grid, this many feet apart, out to this far from the pole.
+const grid_feet = 10
+const search_feet = 180
+
+// Whether a pole causes no warning: at itself, along its spans, or by the way it pulls a neighbor.
+// A neighbor's other troubles don't count, since moving this pole couldn't cure them.
+pub fn is_clear(line: Line, pole: Size, site: Site, limits: Limits) -> Bool {
+  require pole < line.poles.size
+
+  Station(line, pole, site, limits).warnings.is_empty() and line.neighbors(pole).all(neighbor => {
+    station = Station(line, neighbor, site, limits)
+    is_fed_from_here = neighbor > pole
+    not station.is_unguyed() and not (is_fed_from_here and station.has_span_warning())
+  })
+}
+
+// The spots to which a pole could move and be clear, without leaving a farm that's been reached.
+pub fn clear_spots(line: Line, pole: Size, site: Site, limits: Limits) -> List<Point> {
+  require pole < line.poles.size
+
+  reached = site.farms.filter(farm => serving_pole(line, farm) is not none)
+  neighbors = line.neighbors(pole).map(neighbor => line.poles[neighbor].at)
+  longest = limits.longest_span * limits.longest_span
+  var trial = copy line
+  var spots = List<Point>()
+  for spot in grid_around(line.poles[pole].at) {
+    // This is the cheapest test, and it rules out most of the grid.
+    if neighbors.any(neighbor => distance_squared(neighbor, spot) > longest) { continue }
+    if not trial.move(pole, spot) or reached.any(farm => serving_pole(trial, farm) is none) {
+      continue
+    }
+
+    if is_clear(trial, pole, site, limits) { spots.push(spot) }
+  }
+
+  spots
+}
+
+fn grid_around(center: Point) -> List<Point> {
+  var grid = List<Point>()
+  for y in (center.y - search_feet).round_up(grid_feet)..=center.y + search_feet by grid_feet {
+    for x in (center.x - search_feet).round_up(grid_feet)..=center.x + search_feet by grid_feet {
+      spot = Point.at(x, y) else continue
+      if distance_squared(center, spot) <= search_feet * search_feet { grid.push(spot) }
+    }
+  }
+
+  grid
+}

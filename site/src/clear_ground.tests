@@ -1,0 +1,33 @@
+import ./helpers { at, line_through, square_site }
+import ./place { Place }
+import ./survey { Survey }
+
+test "every clear spot for the example's P2 leaves the whole line with no warnings" {
+  (line, site) = (Place.quarry_lane.example_line(), Place.quarry_lane.site())
+  expect not is_clear(line, 2, site, Limits {})
+  spots = clear_spots(line, 2, site, Limits {})
+  expect spots.has(at(570, 720)) and spots.has(at(540, 620))
+  for spot in spots {
+    var moved = copy line
+    expect moved.move(2, spot) and Survey(moved, site, Limits {}).warning_count() == 0
+  }
+}
+
+test "a pole isn't clear if it pulls its neighbor's guy into the road" {
+  expect is_clear(line_through([(100, 580), (300, 580), (500, 580)]), 2, square_site, Limits {})
+  expect not is_clear(line_through([(100, 580), (300, 580), (400, 400)]), 2, square_site, Limits {})
+}
+
+test "a long span counts against the poles at its ends, and no others" {
+  line = line_through([(100, 400), (400, 400), (600, 400)])
+  expect [0, 1, 2].map(pole => is_clear(line, pole, square_site, Limits {})) == [false, false, true]
+}
+
+test "the pole that serves a farm is only offered spots in its ring" {
+  spots = clear_spots(line_through([(450, 300), (600, 300)]), 1, square_site, Limits {})
+  expect spots.size == 69 and spots.all(spot => distance_squared(spot, at(600, 300)) <= 45 * 45)
+}
+
+test "the tap has nowhere to go" {
+  expect clear_spots(line_through([(100, 400), (300, 400)]), 0, square_site, Limits {}) == []
+}
