@@ -23,6 +23,10 @@
 
 .drawing-board { display: flex; flex-direction: column; gap: 0.6rem; min-width: 0 }
 
-@media (max-width: 60rem) {
+@media print, (max-width: 60rem) {
   .workspace { grid-template-columns: minmax(0, 1fr) }
+}
+
+@media print {
+  .screen-only { display: none !important }
 }

@@ -9,7 +9,7 @@ pub view TopBar() {
     <select aria-label="Site" value={planner.place} on.change={planner.go_to(value)}>
       for place in Place.all { <option value={place.name}>{place.title}</option> }
     </select>
-    <div class="segmented" role="group" aria-label="Tool">
+    <div class="segmented screen-only" role="group" aria-label="Tool">
       <button aria-pressed={not planner.is_adding} on.click={planner.set_adding(false)}>
         <Icon name={icons.move}/>"Move poles"
       </button>
@@ -17,7 +17,7 @@ pub view TopBar() {
         <Icon name={icons.plus}/>"Add poles"
       </button>
     </div>
-    <div class="tools">
+    <div class="tools screen-only">
       <button
         class="ghost icon"
         aria-label="Undo"
@@ -35,6 +35,14 @@ pub view TopBar() {
         on.click={planner.redo_change()}
       >
         <Icon name={icons.redo_2}/>
+      </button>
+      <button
+        class="ghost icon"
+        aria-label="Print"
+        data-tip="Print the plan and its lists"
+        on.click={Window.print()}
+      >
+        <Icon name={icons.printer}/>
       </button>
       <menus.Menu class="ghost icon" aria-label="More">
         view label() { <Icon name={icons.ellipsis}/> }

@@ -25,9 +25,11 @@ pub live marker_scale = min(@feet_per_pixel, 2.4)
 pub live can_zoom_in = @framing.scale < most_zoom
 pub live can_zoom_out = @framing.scale > 1.0
 
+pub live feet_across = @frame_width * @feet_per_pixel
+
 pub live view_box = {
   (left, top) = feet_at(0.0, 0.0)
-  "{left} {top} {@frame_width * @feet_per_pixel} {@frame_height * @feet_per_pixel}"
+  "{left} {top} {@feet_across} {@frame_height * @feet_per_pixel}"
 }
 
 // The position on the plan that's drawn at this pixel of the map.

@@ -1,8 +1,8 @@
 .map {
   position: relative;
+  container-type: inline-size;
   width: 100%;
   aspect-ratio: 14 / 9;
-  max-height: max(20rem, 100dvh - 6rem);
   overflow: hidden;
   border-radius: var(--radius);
   background: var(--muted);
@@ -55,4 +55,12 @@
   font-size: 0.82rem;
   translate: -50%;
   pointer-events: none;
+}
+
+@media screen {
+  .map { max-height: max(20rem, 100dvh - 6rem) }
+}
+
+@media print {
+  .map :global(button) { display: none }
 }

@@ -55,7 +55,7 @@ pub view PlanMap() {
       if planner.is_adding { <NextPole/> } else { <ClearGround/> }
       <Wires/>
     </svg>
-    <p class="hint">{@hint}</p>
+    <p class="hint screen-only">{@hint}</p>
     <ScaleBar/>
     <buttons.Buttons
       can_zoom_in={camera.can_zoom_in}
@@ -67,14 +67,18 @@ pub view PlanMap() {
 
 // Each dot is a stroke of no length, with round ends.
 view ClearGround() {
-  <path class="clear-ground" d={planner.spots.map(spot => "M {spot.x} {spot.y} h 0").join(" ")}/>
+  <path
+    class="clear-ground screen-only"
+    d={planner.spots.map(spot => "M {spot.x} {spot.y} h 0").join(" ")}
+  />
 }
 
+// The ruler is a share of the map's width, so that it's still true on paper.
 view ScaleBar() {
   live feet = [200, 100, 50, 20].first_where(it => F64(it) / camera.feet_per_pixel <= 120.0) else 10
 
   <div class="scale-bar">
     <span class="north"><Icon name={icons.navigation_2}/>"N"</span>
-    <span class="ruler" style.width="{F64(@feet) / camera.feet_per_pixel}px">"{@feet} ft"</span>
+    <span class="ruler" style.width="{100.0 * F64(@feet) / camera.feet_across}cqw">"{@feet} ft"</span>
   </div>
 }

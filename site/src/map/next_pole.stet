@@ -9,7 +9,7 @@ import ./shapes { pinned, segments_path }
 pub view NextPole() {
   live from = planner.line.poles[planner.feeder].at
 
-  <g class="next-pole">
+  <g class="next-pole screen-only">
     <circle
       class="reach"
       cx={@from.x}

@@ -6,7 +6,7 @@ import ./effects { Effects }
 pub view LastMove(before: Survey) {
   live changed = Effects(before, planner.survey, planner.site)
 
-  <section class="last-move">
+  <section class="last-move screen-only">
     <h2>"What this move changed"</h2>
     <ul>
       for effect in @changed.poles {

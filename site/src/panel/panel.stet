@@ -18,7 +18,7 @@ pub view Panel() {
 }
 
 view Introduction() {
-  <section class="introduction">
+  <section class="introduction screen-only">
     <h2>"How a line stands up"</h2>
     <p>
       "Each span pulls on both its poles. On a straight run the pulls cancel. At a corner, a branch "

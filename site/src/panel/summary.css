@@ -30,6 +30,10 @@
 .warnings.is-clear { --tone: var(--clear) }
 
 h2 { display: flex; align-items: center; gap: 0.4rem; margin: 0; color: var(--tone); font-size: 0.95rem }
-ul { max-height: 8.5rem; margin: 0; padding: 0; overflow-y: auto; list-style: none }
+ul { margin: 0; padding: 0; list-style: none }
 li { margin: 0.3rem 0 0 }
 li span { margin-inline-end: 0.4em }
+
+@media screen {
+  ul { max-height: 8.5rem; overflow-y: auto }
+}

@@ -47,7 +47,7 @@ pub view Warnings() {
           <li>
             <span>{wording.warning_text(warning, station, planner.line, planner.limits)}</span>
             if planner.selected != station.index {
-              <button class="link" on.click={show_pole(station.index)}>
+              <button class="link screen-only" on.click={show_pole(station.index)}>
                 "Show {pole_name(station.index)}"
               </button>
             }

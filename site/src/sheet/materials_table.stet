@@ -1,15 +1,13 @@
 import extra/data_table { column }
-import ../planner
-import ./materials { Materials }
+import ./materials { Item }
 
-pub view MaterialsTable() {
-  live items = Materials(planner.survey, planner.line, planner.limits).items()
+pub view MaterialsTable(rows: List<Item>) {
   live columns = [
     column("name", "Item", sortable: false),
     column("quantity", "Quantity", sortable: false, numeric: true),
     column("basis", "Counted as", sortable: false),
   ]
-  live table = data_table.table(@items, item => item.name, @columns)
+  live table = data_table.table(rows, item => item.name, @columns)
 
   <data_table.Table table={@table} label="Materials">
     view cell(item, field) {

@@ -1,10 +1,9 @@
 import icons { Icon }
 import extra/data_table { column }
 import ../planner
-import ./permission_list { requests }
+import ./permission_list { Request }
 
-pub view PermissionTable() {
-  live rows = requests(planner.survey, planner.line, planner.site)
+pub view PermissionTable(rows: List<Request>) {
   live columns = [
     column("owner", "Owner"),
     column("parcel", "Parcel"),
@@ -12,7 +11,7 @@ pub view PermissionTable() {
     column("uses", "Needed for", sortable: false),
     column("is_refused", "Refused", sortable: false),
   ]
-  live table = data_table.table(@rows, request => request.parcel, @columns, default_sort: "owner")
+  live table = data_table.table(rows, request => request.parcel, @columns, default_sort: "owner")
 
   <data_table.Table table={@table} label="Permissions">
     view cell(request, field) {

@@ -15,6 +15,13 @@ header p { color: var(--muted-foreground); font-size: 0.875rem }
 /* Cells wrap, so that a long warning is never cut off. */
 .sheet :global(td), .sheet :global(td div) { white-space: normal }
 
-@media (max-width: 60rem) {
+@media print, (max-width: 60rem) {
   .sheet { grid-template-columns: minmax(0, 1fr) }
+}
+
+@media print {
+  .sheet :global(:is(th, td)) { height: auto; padding: 0.25rem 0.4rem; font-size: 0.72rem }
+  .sheet :global(th button) { margin: 0; padding: 0; font-size: inherit }
+  .sheet :global(th svg) { display: none }
+  section:not(.full) { break-inside: avoid }
 }

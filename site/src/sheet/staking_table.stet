@@ -1,15 +1,13 @@
 import extra/data_table { Query, column }
 import ../line { pole_name }
-import ../planner
-import ./staking_list { Stake, stakes }
+import ./staking_list { Stake }
 
 // The whole list is on one page, so that all of it prints.
 const every_row = Query { page_size: 1000 }
 
-pub view StakingTable() {
+pub view StakingTable(rows: List<Stake>) {
   var query = every_row
 
-  live rows = stakes(planner.survey, planner.line, planner.site, planner.limits)
   live columns = [
     column("pole", "Pole"),
     column("role", "Type"),
@@ -23,7 +21,7 @@ pub view StakingTable() {
     column("notes", "Notes", sortable: false),
   ]
   live table =
-    data_table.table(@rows, stake => "{stake.pole}", @columns, @query, on.query: @query = value)
+    data_table.table(rows, stake => "{stake.pole}", @columns, @query, on.query: @query = value)
 
   <data_table.Table table={@table} label="Staking list">
     view cell(stake, field) {

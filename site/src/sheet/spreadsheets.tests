@@ -1,0 +1,44 @@
+import test_tabs { BrowserTab, css }
+import ../page_helpers { drag, open_planner }
+
+with test_tabs
+
+fn download(tab: BrowserTab, title: Str) -> List<Text> {
+  tab.click("Download {title} as CSV")
+  file = tab.downloads().last() else panic("nothing was downloaded")
+  file.text().replace("\u{feff}", "").replace("\"", "").lines().map(line => "{line}")
+}
+
+test "the staking list is downloaded with its warnings" {
+  tab = open_planner()
+  lines = download(tab, "Staking list")
+  expect tab.downloads()[0].name == "Quarry Lane staking.csv" and lines.size == 8
+  expect lines[3]
+    == "P2,Corner, 37°,556,236,County Roads,197,088° from P1,1152,,"
+      + "P2 needs a guy for 1,152 lb, but Quarry Lane is in the way.,"
+      + "Span passes over the Alvarez driveway."
+  expect lines[5]
+    == "P4,Angle, 18°,872,470,County Roads,181,057° from P3,561,30 ft at 336°, on Lindqvist land,,"
+}
+
+test "the permissions and the materials are downloaded as they are after a move" {
+  tab = open_planner()
+  drag(tab, (556.0, 664.0), (570.0, 715.0))
+  expect download(tab, "Permissions").has("Brandt,Parcel 14-06,1.9,Anchor for P2,no")
+  expect download(tab, "Materials")[6] == "Anchors,6,each,One a guy"
+  tab.click("Hollis has refused parcel 14-05")
+  expect download(tab, "Permissions")
+    .has("Hollis,Parcel 14-05,4.2,Poles P5, P6; Spans P4–P5, P5–P6,yes")
+}
+
+test "a printout has the plan, the warnings and the lists, and no tools" {
+  tab = open_planner()
+  expect tab.is_visible("Add poles")
+  tab.set_printing(true)
+  expect not tab.is_visible("Add poles")
+  tab.resize(740, 1000)
+  expect not tab.overflows_horizontally(css("html"))
+  expect [
+    css("#plan"), css(".warnings"), css("#staking"), css("#permissions"), css("#materials"),
+  ].all(part => tab.is_visible(part))
+}
