@@ -17,11 +17,17 @@
 .workspace {
   display: grid;
   grid-template-columns: minmax(0, 1fr) 22rem;
-  gap: 1rem;
+  gap: 0.6rem 1rem;
   padding: 0 1rem;
 }
 
 .drawing-board { display: flex; flex-direction: column; gap: 0.6rem; min-width: 0 }
+
+.map-frame { overflow: hidden; border-radius: var(--radius); box-shadow: 0 0 0 1px var(--border) }
+
+@media screen and (max-width: 36rem) {
+  .map-frame { margin-inline: -1rem; border-radius: 0 }
+}
 
 @media print, (max-width: 60rem) {
   .workspace { grid-template-columns: minmax(0, 1fr) }

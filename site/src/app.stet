@@ -3,6 +3,7 @@ import widgets/toasts
 import widgets/tooltips
 import ./keys
 import ./limits_form { LimitsForm }
+import ./map/hint { Hint }
 import ./map/legend { Legend }
 import ./map/map { PlanMap }
 import ./panel/panel { Panel }
@@ -20,11 +21,11 @@ view Page() {
     <main>
       <div class="workspace">
         <div class="drawing-board">
-          <PlanMap/>
+          <div class="map-frame"><Hint/><PlanMap/></div>
           <Legend/>
-          <LimitsForm/>
         </div>
         <Panel/>
+        <LimitsForm/>
       </div>
       <Sheet/>
     </main>

@@ -17,3 +17,28 @@ test "the map marks the parcels that the line touches" {
   expect tab.texts(css(".is-needed .owner")) == ["Dunmore", "Lindqvist", "Hollis"]
   expect tab.count(css(".boundary.is-needed")) == 5
 }
+
+test "the page fits a phone and a small laptop, and the map stays put when a pole is picked" {
+  tab = open_tab("/")
+  for (width, height) in [(360, 740), (1024, 700)] {
+    tab.resize(width, height)
+    before = tab.bounding_box(css("#plan"))
+    tab.click(css("#pole-2 .halo"))
+    expect tab.is_visible("On any green dot, P2 would cause no warning.")
+    expect tab.bounding_box(css("#plan")) == before
+    expect not tab.overflows_horizontally(css("html"))
+    tab.press("escape")
+  }
+}
+
+test "the page goes on working when the browser can't save" {
+  tab = open_tab("/")
+  tab.set_storage_full(true)
+  tab.press_in("Pole P1", "delete")
+  expect tab.count(css(".pole")) == 6
+}
+
+test "random use never breaks the page" {
+  set_time_limit(120s)
+  open_tab("/").run_random_steps(60)
+}

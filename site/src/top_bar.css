@@ -2,7 +2,7 @@
   display: flex;
   flex-wrap: wrap;
   align-items: center;
-  gap: 0.5rem 1rem;
+  gap: 0.5rem clamp(0.25rem, 1.5vw, 1rem);
   padding: 0.6rem 1rem;
 }
 
@@ -15,5 +15,5 @@ h1 {
   white-space: nowrap;
 }
 
-.tools { display: flex; align-items: center; gap: 0.25rem; margin-inline-start: auto }
+.tools { display: flex; align-items: center; margin-inline-start: auto }
 select { width: auto }

@@ -31,3 +31,14 @@ test "the example can be brought back" {
   tab.click("Go back to the example")
   expect position(tab, 2) == "556 664"
 }
+
+test "the help lists the keys, which do nothing to the line behind it" {
+  tab = open_planner()
+  tab.focus("Pole P1")
+  expect tab.is_visible("Remove pole")
+  tab.click("Help")
+  expect tab.is_visible("Remove the selected pole")
+  tab.press("delete")
+  tab.click("Close")
+  expect column(tab, "staking", 1).size == 7 and not tab.is_visible("Keys")
+}

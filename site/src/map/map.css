@@ -4,9 +4,7 @@
   width: 100%;
   aspect-ratio: 14 / 9;
   overflow: hidden;
-  border-radius: var(--radius);
   background: var(--muted);
-  box-shadow: 0 0 0 1px var(--border);
 }
 
 #plan {
@@ -41,24 +39,12 @@
 .north { display: flex; align-items: center; gap: 0.15rem; font-weight: 700 }
 .ruler { border-bottom: 2px solid; line-height: 1.3; text-align: center; white-space: nowrap }
 
-.hint {
-  position: absolute;
-  top: 0.6rem;
-  left: 50%;
-  width: max-content;
-  max-width: 92%;
-  margin: 0;
-  padding: 0.3rem 0.9rem;
-  border-radius: 1rem;
-  background: color-mix(in srgb, var(--ink) 85%, transparent);
-  color: var(--paper);
-  font-size: 0.82rem;
-  translate: -50%;
-  pointer-events: none;
+@media screen {
+  .map { max-height: max(20rem, 100dvh - 7.5rem) }
 }
 
-@media screen {
-  .map { max-height: max(20rem, 100dvh - 6rem) }
+@media screen and (max-width: 36rem) {
+  .scale-bar { bottom: 0.2rem; left: 0.2rem; padding: 0 0.3rem; font-size: 0.6rem }
 }
 
 @media print {

@@ -2,7 +2,6 @@ import browser
 import icons { Icon }
 import extra/zoomable/buttons
 import ../keys
-import ../line { pole_name }
 import ../planner
 import ./camera
 import ./next_pole { NextPole }
@@ -18,16 +17,6 @@ fn follow_size(element: HTMLElement) {
 }
 
 pub view PlanMap() {
-  live hint = if planner.is_adding {
-    "Click to add a pole after {pole_name(planner.feeder)}. Pick another pole to branch from it."
-  } else if planner.line.poles.size == 1 {
-    "Choose “Add poles” to run a line from the tap to each ring."
-  } else if not planner.spots.is_empty() {
-    "On any green dot, {pole_name(planner.feeder)} would cause no warning."
-  } else {
-    "Drag a pole, and watch the pulls and guys change."
-  }
-
   task show_new_site {
     restart on planner.place
 
@@ -55,7 +44,6 @@ pub view PlanMap() {
       if planner.is_adding { <NextPole/> } else { <ClearGround/> }
       <Wires/>
     </svg>
-    <p class="hint screen-only">{@hint}</p>
     <ScaleBar/>
     <buttons.Buttons
       can_zoom_in={camera.can_zoom_in}
@@ -79,6 +67,8 @@ view ScaleBar() {
 
   <div class="scale-bar">
     <span class="north"><Icon name={icons.navigation_2}/>"N"</span>
-    <span class="ruler" style.width="{100.0 * F64(@feet) / camera.feet_across}cqw">"{@feet} ft"</span>
+    <span class="ruler" style.width="{100.0 * F64(@feet) / camera.feet_across}cqw">
+      "{@feet} ft"
+    </span>
   </div>
 }

@@ -8,6 +8,6 @@ h2 { font-size: 1rem }
 
 /* The panel takes its height from the map, so that nothing shifts while a pole is dragged. */
 @media screen and (min-width: 60.01rem) {
-  .panel { contain: size; overflow-y: auto; scrollbar-width: thin }
+  .panel { grid-row: span 2; contain: size; overflow-y: auto; scrollbar-width: thin }
   .panel > :global(*) { flex: none }
 }

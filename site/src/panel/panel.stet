@@ -21,7 +21,8 @@ view Introduction() {
   <section class="introduction screen-only">
     <h2>"How a line stands up"</h2>
     <p>
-      "Each span pulls on both its poles. On a straight run the pulls cancel. At a corner, a branch "
+      "Each span pulls on both its poles. On a straight run the pulls cancel. At a corner, a "
+      "branch"
       "or an end, some " <strong class="pull-word">"pull"</strong> " is left over."
     </p>
     <p>

@@ -38,7 +38,7 @@ pub const plan = Site {
   ways: [
     Way("Ridge Road", :road, 12, points([(0, 130), (1400, 130)])),
     Way("Mill Road", :road, 10, points([
-      (640, 130), (640, 380), (660, 470), (720, 560), (760, 660), (770, 900),
+      (640, 130), (640, 270), (640, 380), (660, 470), (720, 560), (760, 660), (770, 900),
     ])),
     Way("the Baptiste driveway", :driveway, 6, points([(640, 270), (750, 270), (794, 256)])),
     Way("the Ferris driveway", :driveway, 6, points([

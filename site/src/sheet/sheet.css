@@ -15,6 +15,10 @@ header p { color: var(--muted-foreground); font-size: 0.875rem }
 /* Cells wrap, so that a long warning is never cut off. */
 .sheet :global(td), .sheet :global(td div) { white-space: normal }
 
+@media screen and (min-width: 82rem) {
+  .full :global(td:not(:last-child)), .full :global(td:not(:last-child) div) { white-space: nowrap }
+}
+
 @media print, (max-width: 60rem) {
   .sheet { grid-template-columns: minmax(0, 1fr) }
 }

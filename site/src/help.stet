@@ -1,0 +1,41 @@
+import widgets/dialog
+import widgets/shortcuts
+import ./keys
+
+pub view Help(on.close) {
+  <dialog.Dialog class="help" aria-label="Help" on.close={on.close()}>
+    <h2>"How it's worked out"</h2>
+    <ul>
+      <li>
+        <strong>"Pull. "</strong>
+        "Each span pulls with the tension of all its wires. Those pulls are added by direction at "
+        "each pole, and rounded to the nearest pound."
+      </li>
+      <li>
+        <strong>"Guys. "</strong>
+        "A guy is attached 30 ft up, and is anchored 30 ft behind the pull. If that won't do, "
+        "leads from 15 to 45 ft are tried, and then a splayed pair."
+      </li>
+      <li>
+        <strong>"Anchors "</strong>
+        "keep 3 ft from roads, driveways and creeks, and out of ponds, buildings and refused "
+        "land. A guy can't pass over any of those."
+      </li>
+      <li>
+        <strong>"Permission "</strong>
+        "is needed for each parcel under a pole, an anchor, a span or a guy."
+      </li>
+    </ul>
+    <p class="muted">
+      "This is a sketch on flat ground. It leaves out wind, ice, sag and soil, so it's no "
+      "substitute for an engineer's design."
+    </p>
+    <h2>"Keys"</h2>
+    <p>
+      "Tab goes from pole to pole. The arrows move one by a foot, or by ten with Shift. Ctrl and "
+      "the wheel zoom the map."
+    </p>
+    <shortcuts.Sheet commands={keys.commands.filter(command => command.keys != "backspace")}/>
+    <footer><button on.click={on.close()}>"Close"</button></footer>
+  </dialog.Dialog>
+}
