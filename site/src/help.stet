@@ -32,7 +32,8 @@ pub view Help(on.close) {
     </p>
     <h2>"Keys"</h2>
     <p>
-      "Tab goes from pole to pole. The arrows move one by a foot, or by ten with Shift. Ctrl and "
+      "Tab goes from pole to pole, and Enter to its panel. The arrows move one by a foot, or by "
+      "ten with Shift. Ctrl and"
       "the wheel zoom the map."
     </p>
     <shortcuts.Sheet commands={keys.commands.filter(command => command.keys != "backspace")}/>

@@ -33,6 +33,7 @@ test "a weaker guy is doubled" {
   enter(tab, "Guy rating", "2000")
   expect row(tab, "staking", 1)[8]
     == "30 ft at 250°, on Dunmore land 30 ft at 290°, on Dunmore land"
+  expect row(tab, "permissions", 2)[3] == "Anchor for Tap (2)"
 }
 
 test "a limit that's blank, negative or not a number changes nothing" {

@@ -54,6 +54,7 @@ view Pole(station: Station) {
     tabindex="0"
     aria-label="Pole {pole_name(station.index)}"
     aria-pressed={planner.selected == station.index}
+    on.keydown.enter={Window.focus("inspector")}
     on.focus={planner.select(station.index)}
     class.is-tap={station.index == 0}
     class.is-faulty={not station.warnings.is_empty()}

@@ -12,7 +12,7 @@ import ./diagrams { ForceDiagram, SideView }
 pub view Inspector(station: Station) {
   live limit = planner.limits.pole_limit
 
-  <section class="inspector screen-only" aria-label="Selected pole">
+  <section id="inspector" tabindex="-1" class="inspector screen-only" aria-label="Selected pole">
     <header>
       <h2>{pole_name(station.index)}</h2>
       <p class="muted">

@@ -80,3 +80,10 @@ test "the inspector says so when no spot would do" {
   click_at(tab, 556.0, 664.0)
   expect tab.is_visible("There's no clear spot nearby. Try splitting a span, or moving a neighbor.")
 }
+
+test "Enter goes from a pole to its buttons, without passing over the other poles" {
+  tab = open_planner()
+  tab.press_in("Pole P2", "enter")
+  tab.press("tab")
+  expect tab.is_focused("Move to the nearest clear spot")
+}

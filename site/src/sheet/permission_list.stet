@@ -25,7 +25,7 @@ pub fn requests(survey: Survey, line: Line, site: Site) -> List<Request> {
 fn uses_of(permission: Permission, line: Line) -> List<Text> {
   [
     listing("Pole", "Poles", permission.poles.map(pole => pole_name(pole))),
-    listing("Anchor for", "Anchors for", permission.anchors.map(pole => pole_name(pole))),
+    listing("Anchor for", "Anchors for", anchored_poles(permission.anchors)),
     listing("Span", "Spans", permission.spans.map(pole => wording.span_name(line, pole))),
     listing(
       "Guy overhead from",
@@ -33,6 +33,13 @@ fn uses_of(permission: Permission, line: Line) -> List<Text> {
       permission.guys_overhead.map(pole => pole_name(pole)),
     ),
   ].filter(text => not text.is_empty())
+}
+
+// A pole with two anchors on the parcel is named once, as in "P5 (2)".
+fn anchored_poles(anchors: [Size]) -> List<Text> {
+  var counts = Map<Size, Int>()
+  for pole in anchors { counts.get_or_insert(pole, 0) += 1 }
+  counts.map((pole, count) => pole_name(pole) + if count > 1 { " ({count})" } else { "" })
 }
 
 fn listing(singular: Str, plural: Str, names: [Text]) -> Text {
