@@ -62,7 +62,7 @@ pub fn can_hold(guys: [Guy], pull: Force, limits: Limits) -> Bool {
 pub fn brace(pole: Point, pull: Force, site: Site, limits: Limits) -> Bracing {
   claim (result is :unneeded) == (pull.pounds() <= limits.pole_limit)
   claim if result is :guyed(guys, _) { guys.size >= 1 and can_hold(guys, pull, limits) }
-  claim every guy in result.guys() { is_well_placed(guy, site) }
+  claim every guy in result.guys() { guy.pole == pole and is_well_placed(guy, site) }
 
   if pull.pounds() <= limits.pole_limit { return :unneeded }
   var avoided: Hindrance? = none
@@ -94,6 +94,10 @@ fn hindrance_to(guys: [Guy], pull: Force, site: Site, limits: Limits) -> Hindran
 
 // The arrangements to try, best first. One that would leave the plan is none.
 fn proposals(pole: Point, pull: Force) -> List<List<Guy>?> {
+  claim every proposal in result {
+    if proposal is some(guys) { guys.all(guy => guy.pole == pole) }
+  }
+
   var found = leads.map(lead => single_guy(pole, pull, lead))
   for spread in spreads {
     for lead in leads { found.push(pair_of_guys(pole, pull, lead, spread)) }

@@ -6,12 +6,13 @@ import ./geometry { Point, Segment, distance_squared }
 // This is longer than any guy, so no anchor can land on another pole.
 pub const least_spacing = 50
 
-// `feeder` is the pole that this one's span comes from.
+// `feeder` is the pole that this one's span comes from. The tap names itself.
 pub data Pole { at: Point, feeder: Size }
 
 pub type Line { pub readonly poles: List<Pole> } where poles.size >= 1
   // Every pole is fed by an earlier one, so all of them lead back to the tap and there's no loop.
   claim every i in 1..@poles.size { @poles[i].feeder < i }
+  claim @poles[0].feeder == 0
   // allow(slow-guard): only a few hundred poles this far apart fit on the plan.
   claim every i in 0..@poles.size {
     every j in 0..@poles.size { i == j or are_spaced(@poles[i].at, @poles[j].at) }

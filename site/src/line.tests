@@ -51,3 +51,8 @@ test "removing a pole undoes putting it in" (edits: List<Edit>, choice: u8, poin
   if index > 0 and line.split(index, point) { line.remove(index) }
   expect line == before
 }
+
+test "a saved line whose tap is fed by a pole that isn't there is refused" {
+  expect json.try_decode<Line>(`{"poles":[{"at":{"x":2,"y":0},"feeder":0}]}`) is not none
+  expect json.try_decode<Line>(`{"poles":[{"at":{"x":2,"y":0},"feeder":1}]}`) is none
+}

@@ -71,11 +71,11 @@ pub fn Station.new(line: Line, index: Size, site: Site, limits: Limits) -> Stati
 }
 
 // A pole that's pulled past the limit has guys that hold it, or else a warning. One that isn't has
-// no guy. Every guy is well placed.
+// no guy. Every guy runs from this pole, and is well placed.
 pub spec fn is_safe(station: Station, site: Site, limits: Limits) -> Bool {
   guys = station.bracing.guys()
   is_held = guys.size >= 1 and can_hold(guys, station.pull, limits)
-  guys.all(guy => is_well_placed(guy, site))
+  guys.all(guy => guy.pole == station.at and is_well_placed(guy, site))
     and if station.pull.pounds() > limits.pole_limit {
       is_held or station.is_unguyed()
     } else {
@@ -83,7 +83,7 @@ pub spec fn is_safe(station: Station, site: Site, limits: Limits) -> Bool {
     }
 }
 
-fn is_too_long(span: Segment, limits: Limits) -> Bool {
+pub fn is_too_long(span: Segment, limits: Limits) -> Bool {
   distance_squared(span.from, span.to) > limits.longest_span * limits.longest_span
 }
 

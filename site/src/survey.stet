@@ -6,7 +6,7 @@ import ./line { Line }
 import ./permissions { Permission, permissions_for, touches }
 import ./pull { unbalanced_pull }
 import ./site { Farm, Site, service_reach }
-import ./station { Station, is_safe }
+import ./station { Station, is_safe, is_too_long }
 
 // `pole` carries the farm's transformer. It's none until the line reaches the farm.
 pub data Service { farm: Farm, pole: Size? }
@@ -22,6 +22,13 @@ pub fn Survey.new(line: Line, site: Site, limits: Limits) -> Survey {
       and (i == 0 or station.span == line.span_to(i))
       and identical(station.pull, unbalanced_pull(line, i, limits))
       and is_safe(station, site, limits)
+  }
+
+  // A span that's over the limit has a warning.
+  claim every i in 1..line.poles.size {
+    if is_too_long(line.span_to(i), limits) {
+      result.stations[i].warnings.any(warning => warning is :long_span(_))
+    }
   }
 
   // Each parcel that's touched is on the permission list exactly once, and no other is.
