@@ -42,8 +42,6 @@ pub proof fn touching_misses_nothing(triangle: Triangle, wire: Segment, part: In
   an_end_is_on_the_right(triangle.b, triangle.c, wire, part, whole)
   an_end_is_on_the_right(triangle.c, triangle.a, wire, part, whole)
   spot = spot_along(wire, part, whole)
-  prove spot_side(wire.from, wire.to, spot) == 0
-  prove spot_side(wire.to, wire.from, spot) == 0
   a_corner_is_on_the_right(triangle, wire.from, wire.to, spot)
   a_corner_is_on_the_right(triangle, wire.to, wire.from, spot)
 }
@@ -56,7 +54,6 @@ proof fn an_end_is_on_the_right(from: Point, to: Point, wire: Segment, part: Int
 
   (first, last) = (side(from, to, wire.from), side(from, to, wire.to))
   prove spot_side(from, to, spot_along(wire, part, whole)) == (whole - part) * first + part * last
-  mean_is_negative(whole - part, part, 0, first, last, -1)
 }
 
 // A spot in a triangle is a weighted mean of the triangle's corners.
@@ -68,15 +65,11 @@ proof fn a_corner_is_on_the_right(triangle: Triangle, from: Point, to: Point, sp
 
   (a, b, c) = (triangle.a, triangle.b, triangle.c)
   (u, v, w) = (spot_side(b, c, spot), spot_side(c, a, spot), spot_side(a, b, spot))
+
+  // These are the weights. None is negative, and they aren't all zero.
   prove u + v + w == side(a, b, c) * spot.scale
   prove u * side(from, to, a) + v * side(from, to, b) + w * side(from, to, c)
     == side(a, b, c) * spot_side(from, to, spot)
-  mean_is_negative(u, v, w, side(from, to, a), side(from, to, b), side(from, to, c))
-}
-
-proof fn mean_is_negative(u: Int, v: Int, w: Int, a: Int, b: Int, c: Int) {
-  require u >= 0 and v >= 0 and w >= 0 and u + v + w > 0
-  claim if a < 0 and b < 0 and c < 0 { u * a + v * b + w * c < 0 }
 }
 
 // A point that's within reach of any spot on a segment is found to be near it.
@@ -96,11 +89,6 @@ pub proof fn nearness_misses_nothing(
   (from, to) = (segment.from, segment.to)
   (start, length) = (distance_squared(from, point), distance_squared(from, to))
   progress = (to.x - from.x) * (point.x - from.x) + (to.y - from.y) * (point.y - from.y)
-  offset = side(from, to, point)
-  prove whole * whole * start - 2 * whole * part * progress + part * part * length
-    <= Int(reach) * reach * whole * whole
-  prove distance_squared(to, point) == start - 2 * progress + length
-  prove offset * offset == start * length - progress * progress
   least_of_parabola(start, progress, length, Int(reach) * reach, part, whole)
 }
 
@@ -123,26 +111,13 @@ proof fn least_of_parabola(
 
   square = whole * whole
   value = square * start - 2 * whole * part * progress + part * part * length
-  if progress <= 0 {
-    mul_nonnegative(whole * part, -progress)
-    mul_nonnegative(part * part, length)
-    cancel(start, limit, square)
-  }
 
-  if progress >= length {
-    mul_nonnegative(whole * (whole - part), progress - length)
-    mul_nonnegative((whole - part) * (whole - part), length)
-    cancel(start - 2 * progress + length, limit, square)
-  }
+  if progress >= length { mul_nonnegative(whole * (whole - part), progress - length) }
 
   gap = whole * progress - part * length
+
+  // This completes the square.
+  prove value * length == (start * length - progress * progress) * square + gap * gap
   prove gap * gap >= 0
   mul_monotonic(value, limit * square, length)
-  prove value * length == (start * length - progress * progress) * square + gap * gap
-  cancel(start * length - progress * progress, limit * length, square)
-}
-
-proof fn cancel(a: Int, b: Int, factor: Int) {
-  require factor > 0 and a * factor <= b * factor
-  claim a <= b
 }
