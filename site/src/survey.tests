@@ -1,5 +1,6 @@
 import ./geometry { East, South }
 import ./helpers { at, line_through, square_site }
+import ./site { Parcel }
 
 fn survey_of(pairs: [(East, South)]) -> Survey {
   Survey(line_through(pairs), square_site, Limits {})
@@ -41,4 +42,11 @@ test "the nearest pole within 45 feet of the meter serves the farm" {
   expect survey_of([(400, 300), (555, 300)]).services[0].pole == 1
   expect survey_of([(400, 300), (560, 300), (620, 300)]).services[0].pole == 2
   expect survey_of([(400, 300), (580, 300), (640, 300)]).services[0].pole == 1
+}
+
+test "a guy that only clips a parcel's corner still needs its owner's permission" {
+  corner = Parcel("D", "Dean", :crops, (315, 390), [(310, 380), (320, 380), (315, 402)])
+  site = Site { ..square_site, parcels: [corner] }
+  expect Survey(line_through([(100, 400), (300, 400)]), site, Limits {}).permissions
+    == [Permission { parcel: 0, poles: [], anchors: [], spans: [], guys_overhead: [1] }]
 }

@@ -1,0 +1,43 @@
+import test_tabs { BrowserTab, css }
+import ../page_helpers { drag, open_planner }
+
+with test_tabs
+
+fn path(tab: BrowserTab, selector: Str) -> Text { tab.attribute(css(selector), "d") else "" }
+
+test "a guy is drawn to its anchor, and the arrow points the other way" {
+  tab = open_planner()
+  tab.click("More")
+  tab.click("Remove all new poles")
+  tab.press("n")
+  drag(tab, (368.0, 568.0), (302.0, 552.0))
+
+  // The span runs along a 4-3-5 triangle, so each anchor is 24 ft across and 18 ft up or down.
+  expect path(tab, ".wire") == "M 142 672 L 302 552"
+  expect tab.count(css(".cable[d=\"M 142 672 L 118 690\"]")) == 1
+  expect tab.count(css(".cable[d=\"M 302 552 L 326 534\"]")) == 1
+  expect tab.count(css(".anchor[transform^=\"translate(326 534)\"]")) == 1
+  expect tab.attribute(css("#pole-0 .pull"), "transform") == "rotate(53)"
+  expect tab.attribute(css("#pole-1 .pull"), "transform") == "rotate(233)"
+}
+
+test "a road is drawn as wide as the rules take it to be" {
+  tab = open_planner()
+  expect tab.attribute(css(".road .edge[d=\"M 170 900 L 170 0\"]"), "stroke-width") == "26"
+}
+
+test "the scale bar is as long as the distance that it names" {
+  tab = open_planner()
+  pixels_per_foot = tab.bounding_box(css("#plan")).width / 1400.0
+  expect tab.texts(css(".ruler")) == ["100 ft"]
+  expect tab.bounding_box(css(".ruler")).width.is_near(100.0 * pixels_per_foot, 1.0)
+}
+
+test "a farm's ring changes once it's reached" {
+  tab = open_planner()
+  expect tab.count(css(".service-area.is-served")) == 1
+  drag(tab, (1190.0, 185.0), (1160.0, 230.0))
+  expect tab.count(css(".service-area.is-served")) == 0
+  tab.press("escape")
+  expect tab.is_visible("Choose “Add poles” to carry the line on to each red ring.")
+}
