@@ -55,7 +55,7 @@ These hold for any line, site and limits, whenever a survey is returned. They're
 | `project`, `planner`, `keys` | What's saved, and every way to change it |
 | `map/`, `panel/`, `sheet/` | The map, the column beside it and the three lists |
 
-It uses Stet's look, data tables, gestures, undo, dialog, menus, toasts, tooltips, shortcuts and icons. Three parts were left out:
+It uses Stet's look, data tables, gestures, undo, dialog, menus, toasts, tooltips, shortcuts and icons. These were left out:
 
 - **The `Zoomable` view** enlarges its whole picture and zooms on a double click, but here the markers keep their size and clicks place poles. The map uses that package's zoom rules and buttons under its own `<svg>`.
 - **Tabs and panes** would hide or clip the lists, which have to print together.

@@ -16,6 +16,8 @@ test "the map marks the parcels that the line touches" {
   tab = open_tab("/")
   expect tab.texts(css(".is-needed .owner")) == ["Dunmore", "Lindqvist", "Hollis"]
   expect tab.count(css(".boundary.is-needed")) == 5
+  dunmore = css(".boundary[d=\"M 0 0 L 130 0 L 130 900 L 0 900 Z\"]")
+  expect (tab.attribute(dunmore, "class") else "").contains("is-needed")
 }
 
 test "the page fits a phone and a small laptop, and the map stays put when a pole is picked" {

@@ -89,3 +89,10 @@ test "round the driveway's mouth, no anchor is on the pavement" (
     expect not (1191 <= anchor.x <= 1209 and anchor.y <= 600)
   }
 }
+
+test "a pair whose anchors stand unevenly still cancels the pull to the pound" {
+  pull = Force { x: -1000.0, y: -1500.0 }
+  [first, second] = brace(at(300, 300), pull, square_site, Limits { guy_rating: 2000 }).guys()
+    else panic("it takes a pair")
+  expect first.load != second.load and (pull + first.hold() + second.hold()).size() < 1.0
+}

@@ -117,3 +117,9 @@ test "a saved line whose poles feed each other isn't loaded" {
   tab.reload()
   expect position(tab, 2) == "556 664"
 }
+
+test "a pole that's picked up off center doesn't jump to the pointer" {
+  tab = open_planner()
+  drag(tab, (562.0, 660.0), (542.0, 620.0))
+  expect position(tab, 2) == "536 624"
+}

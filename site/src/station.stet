@@ -75,7 +75,8 @@ pub fn Station.new(line: Line, index: Size, site: Site, limits: Limits) -> Stati
 pub spec fn is_safe(station: Station, site: Site, limits: Limits) -> Bool {
   guys = station.bracing.guys()
   is_held = guys.size >= 1 and can_hold(guys, station.pull, limits)
-  guys.all(guy => guy.pole == station.at and is_well_placed(guy, site))
+  guys.all(guy => guy.load <= limits.guy_rating)
+    and guys.all(guy => guy.pole == station.at and is_well_placed(guy, site))
     and if station.pull.pounds() > limits.pole_limit {
       is_held or station.is_unguyed()
     } else {

@@ -41,3 +41,13 @@ test "a farm's ring changes once it's reached" {
   tab.press("escape")
   expect tab.is_visible("Choose “Add poles” to carry the line on to each red ring.")
 }
+
+test "an arrow's length is in proportion to its pull" {
+  tab = open_planner()
+
+  // An end has a whole span's pull, which is 52 pixels, plus 9 for the pole and the arrow's point.
+  expect tab.bounding_box(css("#pole-0 .pull")).width.is_near(61.0, 2.0)
+  drag(tab, (360.0, 672.0), (349.0, 460.0))
+  expect tab.texts(css("#pole-1 .pounds")) == ["2,551 lb"]
+  expect tab.bounding_box(css("#pole-1 .pull")).height.is_near(9.0 + 52.0 * 2551.0 / 1800.0, 2.0)
+}
