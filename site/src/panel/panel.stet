@@ -22,8 +22,7 @@ view Introduction() {
     <h2>"How a line stands up"</h2>
     <p>
       "Each span pulls on both its poles. On a straight run the pulls cancel. At a corner, a "
-      "branch"
-      "or an end, some " <strong class="pull-word">"pull"</strong> " is left over."
+      "branch or an end, some " <strong class="pull-word">"pull"</strong> " is left over."
     </p>
     <p>
       "Past the limit, a pole needs a " <strong class="guy-word">"guy"</strong>

@@ -87,3 +87,13 @@ test "Enter goes from a pole to its buttons, without passing over the other pole
   tab.press("tab")
   expect tab.is_focused("Move to the nearest clear spot")
 }
+
+test "the first screen explains how a line stands up" {
+  expect open_planner().texts(css(".introduction p")) == [
+    "Each span pulls on both its poles. On a straight run the pulls cancel."
+      + " At a corner, a branch or an end, some pull is left over.",
+    "Past the limit, a pole needs a guy, a slanting cable to an anchor behind it."
+      + " The anchor can't go in a road or a driveway, and whoever owns the land has to agree.",
+    "Select a pole to see its forces.",
+  ]
+}

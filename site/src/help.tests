@@ -1,0 +1,22 @@
+import test_tabs { css, open_tab }
+
+with test_tabs
+
+// The sentences are written in pieces, which run together unless each has its space.
+test "the help reads as whole sentences" {
+  tab = open_tab("/")
+  tab.click("Help")
+  expect tab.texts(css(".help li:has(strong), .help p")) == [
+    "Pull. Each span pulls with the tension of all its wires."
+      + " Those pulls are added by direction at each pole, and rounded to the nearest pound.",
+    "Guys. A guy is attached 30 ft up, and is anchored 30 ft behind the pull."
+      + " If that won't do, leads from 15 to 45 ft are tried, and then a splayed pair.",
+    "Anchors keep 3 ft from roads, driveways and creeks, and out of ponds, buildings and refused"
+      + " land. A guy can't pass over any of those.",
+    "Permission is needed for each parcel under a pole, an anchor, a span or a guy.",
+    "This is a sketch on flat ground."
+      + " It leaves out wind, ice, sag and soil, so it's no substitute for an engineer's design.",
+    "Tab goes from pole to pole, and Enter to its panel."
+      + " The arrows move one by a foot, or by ten with Shift. Ctrl and the wheel zoom the map.",
+  ]
+}
