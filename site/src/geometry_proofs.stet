@@ -5,6 +5,8 @@ import ./geometry { Point, Segment, Triangle, distance_squared, side }
 // A position that needn't be on a whole foot. It's at (x / scale, y / scale).
 pub spec data Spot { x: Int, y: Int, scale: Int }
 
+pub spec fn spot_at(point: Point) -> Spot { Spot { x: point.x, y: point.y, scale: 1 } }
+
 // The spot that's `part / whole` of the way along a segment.
 pub spec fn spot_along(segment: Segment, part: Int, whole: Int) -> Spot {
   Spot {
@@ -14,7 +16,7 @@ pub spec fn spot_along(segment: Segment, part: Int, whole: Int) -> Spot {
   }
 }
 
-spec fn spot_side(from: Point, to: Point, spot: Spot) -> Int {
+pub spec fn spot_side(from: Point, to: Point, spot: Spot) -> Int {
   (to.x - from.x) * (spot.y - from.y * spot.scale)
     - (to.y - from.y) * (spot.x - from.x * spot.scale)
 }

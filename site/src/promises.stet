@@ -1,9 +1,9 @@
 // The harms that a survey must never do, stated from the ground and not from the code's own tests.
 // Each holds for every line, site and set of limits.
-import ./geometry { distance_squared }
-import ./geometry_proofs { is_inside, is_within, spot_along }
+import ./geometry { Segment, distance_squared }
+import ./geometry_proofs { is_within, spot_along, spot_at }
 import ./limits { Limits }
-import ./line { Line }
+import ./line { Line, Pole }
 import ./pull { unbalanced_pull }
 import ./site { Site }
 import ./survey { Survey }
@@ -23,29 +23,49 @@ pub proof fn no_anchor_is_in_a_road(line: Line, site: Site, limits: Limits, part
   }
 }
 
-// If any spot on any span is over any piece of a parcel, that parcel is on the list exactly once.
+// The straight wire from a pole's feeder to the pole. At the tap it has no length.
+spec fn wire_to(line: Line, pole: Pole) -> Segment {
+  require pole.feeder < line.poles.size
+
+  Segment { from: line.poles[pole.feeder].at, to: pole.at }
+}
+
+// If any spot on a span or a guy is within a parcel's outline, that parcel is listed exactly once.
 pub proof fn no_wire_trespasses(line: Line, site: Site, limits: Limits, part: Int, whole: Int) {
   require 0 <= part <= whole and whole > 0
-  claim every pole in 1..line.poles.size {
-    every index, parcel in site.parcels {
-      every piece in parcel.region.triangles {
-        if is_inside(spot_along(line.span_to(pole), part, whole), piece) {
-          Survey(line, site, limits).permissions.count(it => it.parcel == index) == 1
+
+  spec found = Survey(line, site, limits)
+  claim every index, parcel in site.parcels {
+    every pole in 1..line.poles.size {
+      if parcel.region.encloses(spot_along(wire_to(line, line.poles[pole]), part, whole)) {
+        found.permissions.count(it => it.parcel == index) == 1
+      }
+    }
+  }
+
+  claim every index, parcel in site.parcels {
+    every station in found.stations {
+      every guy in station.bracing.guys() {
+        cable = Segment { from: station.at, to: guy.anchor }
+        if parcel.region.encloses(spot_along(cable, part, whole)) {
+          found.permissions.count(it => it.parcel == index) == 1
         }
       }
     }
   }
 }
 
-// If a pole or an anchor stands on any piece of a parcel, that parcel is on the list exactly once.
+// If a pole or an anchor stands within a parcel's outline, that parcel is listed exactly once.
 pub proof fn no_stake_trespasses(line: Line, site: Site, limits: Limits) {
   spec found = Survey(line, site, limits)
   claim every index, parcel in site.parcels {
-    every piece in parcel.region.triangles {
-      has_pole = line.poles.any(pole => piece.has(pole.at))
-      has_anchor = found.stations.any(it => it.bracing.guys().any(guy => piece.has(guy.anchor)))
-      if has_pole or has_anchor { found.permissions.count(it => it.parcel == index) == 1 }
+    land = parcel.region
+    has_pole = line.poles.any(pole => land.encloses(spot_at(pole.at)))
+    has_anchor = any station in found.stations {
+      station.bracing.guys().any(guy => land.encloses(spot_at(guy.anchor)))
     }
+
+    if has_pole or has_anchor { found.permissions.count(it => it.parcel == index) == 1 }
   }
 }
 

@@ -1,17 +1,66 @@
 // An area of the plan, such as a parcel, a pond or a barn.
 import ./geometry { Point, Segment, Triangle, side }
+import ./geometry_proofs { Spot, is_inside, spot_along, spot_at }
+import ./outline_proofs { encloses, is_ear_at, is_well_inside, runs_through, winding }
 
 // The outline is what's drawn. It's cut into triangles to test what touches it.
 pub type Region { pub readonly outline: List<Point>, pub readonly triangles: List<Triangle> }
+  claim is_cut_into(@outline, @triangles)
+
+// The triangles leave out none of the ground in the outline, and take in none from outside it.
+pub spec fn is_cut_into(outline: [Point], triangles: [Triangle]) -> Bool {
+  opaque
+
+  every spot: Spot {
+    (if encloses(outline, spot) { triangles.any(piece => is_inside(spot, piece)) })
+      and (if triangles.any(piece => is_well_inside(spot, piece)) { encloses(outline, spot) })
+  }
+}
+
+// All that's been cut off so far is in the triangles, and the rest is within `corners`.
+spec fn is_partly_cut(
+  outline: [Point],
+  corners: [Point],
+  triangles: [Triangle],
+  spot: Spot,
+) -> Bool {
+  taken = winding(outline, spot) - winding(corners, spot)
+  is_covered = triangles.any(piece => is_inside(spot, piece))
+  (taken == 0 or (taken > 0 and is_covered))
+    and (if triangles.any(piece => is_well_inside(spot, piece)) { taken > 0 })
+    and if runs_through(outline, spot) and not is_covered {
+      corners.size >= 3 and runs_through(corners, spot)
+    }
+}
 
 // The corners go clockwise. The outline may bend inward, but mustn't cross itself.
 pub fn Region.new(outline: [Point]) -> Region {
+  require outline.size >= 3
+  claim result.outline == outline
+
   var corners: List<Point> = outline
   var triangles = List<Triangle>()
   while corners.size >= 3 {
+    invariant corners.size >= 2
+    invariant every spot: Spot {
+      if spot.scale > 0 { is_partly_cut(outline, corners, triangles, spot) }
+    }
+
     (index, ear) = find_ear(corners) else panic("an outline goes clockwise, and has no crossings")
+    prove every spot: Spot {
+      if spot.scale > 0 {
+        is_partly_cut(outline, corners.without(index), triangles + [ear], spot)
+      }
+    } by {
+      outline_proofs.cutting_an_ear(corners, index, ear, spot)
+    }
+
     triangles.push(ear)
     corners.remove(index)
+  }
+
+  prove every spot: Spot { winding(corners, spot) == 0 } by {
+    outline_proofs.two_corners_wind_round_nothing(corners, spot)
   }
 
   Region { outline, triangles }
@@ -19,6 +68,8 @@ pub fn Region.new(outline: [Point]) -> Region {
 
 // An ear is a corner that can be cut off, since it points outward and has no other corner in it.
 fn find_ear(corners: [Point]) -> (Int, Triangle)? {
+  claim if result is some((index, ear)) { is_ear_at(corners, index, ear) }
+
   for index, b in corners {
     a = corners[(index + corners.size - 1) % corners.size]
     c = corners[(index + 1) % corners.size]
@@ -30,11 +81,27 @@ fn find_ear(corners: [Point]) -> (Int, Triangle)? {
   none
 }
 
+// Whether a spot is within the outline that's drawn. This knows nothing of the triangles.
+pub spec fn Region.encloses(self, spot: Spot) -> Bool { encloses(@outline, spot) }
+
 // A point on the boundary counts, so it's in the regions on both sides.
-pub fn Region.has(self, point: Point) -> Bool { @triangles.any(triangle => triangle.has(point)) }
+pub fn Region.has(self, point: Point) -> Bool {
+  claim if @encloses(spot_at(point)) { result }
+
+  @triangles.any(triangle => triangle.has(point))
+}
 
 pub fn Region.touches(self, segment: Segment) -> Bool {
   @triangles.any(triangle => triangle.touches(segment))
+}
+
+// A wire that's within the outline anywhere, however briefly, is found to touch the region.
+pub proof fn no_overhang_is_missed(region: Region, wire: Segment, part: Int, whole: Int) {
+  require 0 <= part <= whole and whole > 0
+  require region.encloses(spot_along(wire, part, whole))
+
+  about region.encloses(spot_along(wire, part, whole))
+  claim region.touches(wire)
 }
 
 pub fn Region.square_feet(self) -> F64 {

@@ -36,6 +36,10 @@ pub data Way { name: Text, kind: WayKind, half_width: Int, stretches: List<Segme
   where 1 <= half_width <= 50
 
 pub fn Way.new(name: Str, kind: WayKind, half_width: Int, center: [Point]) -> Way {
+  claim result.kind == kind and result.half_width == half_width
+  claim result.stretches.size == max(center.size - 1, 0)
+  claim every i, it in result.stretches { it.from == center[i] and it.to == center[i + 1] }
+
   var stretches = List<Segment>()
   for i in 1..center.size {
     stretches.push(Segment { from: center[i - 1], to: center[i] })

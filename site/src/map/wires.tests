@@ -1,9 +1,13 @@
 import test_tabs { BrowserTab, css }
+import ../geometry { Point }
 import ../page_helpers { drag, open_planner }
+import ../place { Place }
 
 with test_tabs
 
 fn path(tab: BrowserTab, selector: Str) -> Text { tab.attribute(css(selector), "d") else "" }
+
+fn traced(outline: [Point]) -> Text { "M {outline.map(it => "{it.x} {it.y}").join(" L ")} Z" }
 
 test "a guy is drawn to its anchor, and the arrow points the other way" {
   tab = open_planner()
@@ -50,4 +54,32 @@ test "an arrow's length is in proportion to its pull" {
   drag(tab, (360.0, 672.0), (349.0, 460.0))
   expect tab.texts(css("#pole-1 .pounds")) == ["2,551 lb"]
   expect tab.bounding_box(css("#pole-1 .pull")).height.is_near(9.0 + 52.0 * 2551.0 / 1800.0, 2.0)
+}
+
+test "each parcel, pond and building is drawn with the outline that the rules use" {
+  tab = open_planner()
+  for place in Place.all {
+    tab.type("Site", place.title)
+    site = place.site()
+    expect tab.count(css(".boundary")) == site.parcels.size
+    for parcel in site.parcels {
+      expect tab.count(css(".boundary[d=\"{traced(parcel.region.outline)}\"]")) == 1
+    }
+
+    for it in site.obstacles {
+      expect tab.count(css(".{it.kind.name}[d=\"{traced(it.region.outline)}\"]")) == 1
+    }
+  }
+}
+
+test "each road, driveway and creek is drawn where the rules take it to be" {
+  tab = open_planner()
+  for place in Place.all {
+    tab.type("Site", place.title)
+    for way in place.site().ways {
+      center = way.stretches.map(it => "M {it.from.x} {it.from.y} L {it.to.x} {it.to.y}").join(" ")
+      edge = css(".{way.kind.name} .edge[d=\"{center}\"]")
+      expect tab.attribute(edge, "stroke-width") == "{2 * way.half_width}"
+    }
+  }
 }
