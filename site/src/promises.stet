@@ -1,6 +1,6 @@
 // The harms that a survey must never do, stated from the ground and not from the code's own tests.
 // Each holds for every line, site and set of limits.
-import ./geometry { Segment, distance_squared }
+import ./geometry { Point, Segment, distance_squared }
 import ./geometry_proofs { is_within, spot_along, spot_at }
 import ./limits { Limits }
 import ./line { Line, Pole }
@@ -8,18 +8,21 @@ import ./pull { unbalanced_pull }
 import ./site { Site }
 import ./survey { Survey }
 
-// No anchor is on a road or a driveway, or within three feet of its edge. That's measured from any
-// spot on its center line, which is `part / whole` of the way along one of its stretches.
+// Whether a point is more than three feet from the edge of every road, driveway and creek. That's
+// measured from the spots that are `part / whole` of the way along each stretch of a center line.
+spec fn is_off_the_ways(point: Point, site: Site, part: Int, whole: Int) -> Bool {
+  every way in site.ways {
+    every stretch in way.stretches {
+      not is_within(spot_along(stretch, part, whole), point, way.half_width + 3)
+    }
+  }
+}
+
+// No anchor is on a road or a driveway, or within three feet of its edge.
 pub proof fn no_anchor_is_in_a_road(line: Line, site: Site, limits: Limits, part: Int, whole: Int) {
   require 0 <= part <= whole and whole > 0
   claim every station in Survey(line, site, limits).stations {
-    every guy in station.bracing.guys() {
-      every way in site.ways {
-        every stretch in way.stretches {
-          not is_within(spot_along(stretch, part, whole), guy.anchor, way.half_width + 3)
-        }
-      }
-    }
+    every guy in station.bracing.guys() { is_off_the_ways(guy.anchor, site, part, whole) }
   }
 }
 
@@ -69,15 +72,34 @@ pub proof fn no_stake_trespasses(line: Line, site: Site, limits: Limits) {
   }
 }
 
-// A line that's called ready to stake has no span over the limit, and no pole that's pulled past
-// the limit without a guy.
-pub proof fn ready_means_safe(line: Line, site: Site, limits: Limits) {
-  claim if Survey(line, site, limits) returns found and found.warning_count() returns 0 {
-    every pole, station in found.stations {
-      is_braced = not station.bracing.guys().is_empty()
-      span = distance_squared(line.poles[line.poles[pole].feeder].at, line.poles[pole].at)
-      (is_braced or unbalanced_pull(line, pole, limits).pounds() <= limits.pole_limit)
-        and (pole == 0 or span <= limits.longest_span * limits.longest_span)
-    }
+// What it means for a line to be called ready to stake, which it is when it has no warnings.
+pub proof fn ready_means_safe(line: Line, site: Site, limits: Limits, part: Int, whole: Int) {
+  require 0 <= part <= whole and whole > 0
+  require Survey(line, site, limits).warning_count() == 0
+
+  // No pole is pulled past the limit without a guy.
+  claim every pole, station in Survey(line, site, limits).stations {
+    is_braced = not station.bracing.guys().is_empty()
+    is_braced or unbalanced_pull(line, pole, limits).pounds() <= limits.pole_limit
+  }
+
+  // No pole stands in or beside a road, a driveway or a creek, or in a pond or a building.
+  claim every pole in line.poles {
+    is_off_the_ways(pole.at, site, part, whole)
+      and site.obstacles.all(it => not it.region.encloses(spot_at(pole.at)))
+  }
+
+  // No span is over the limit, and no spot on one is over a building or refused land.
+  claim every pole in 1..line.poles.size {
+    wire = wire_to(line, line.poles[pole])
+    spot = spot_along(wire, part, whole)
+    distance_squared(wire.from, wire.to) <= limits.longest_span * limits.longest_span
+      and site.obstacles.all(it => not (it.kind == :building and it.region.encloses(spot)))
+      and site.parcels.all(it => not (it.is_refused and it.region.encloses(spot)))
+  }
+
+  // Every farm has a pole within 45 feet of its meter.
+  claim every farm in site.farms {
+    any pole in line.poles { distance_squared(pole.at, farm.meter) <= 45 * 45 }
   }
 }

@@ -111,17 +111,35 @@ pub fn Site.obstruction_along(self, guy: Segment) -> Text? {
   @obstacles.first_where(obstacle => obstacle.region.touches(guy))?.name
 }
 
+pub spec fn Site.has_building_under(self, span: Segment) -> Bool {
+  any it in @obstacles { it.kind == :building and it.region.touches(span) }
+}
+
+pub spec fn Site.has_refusal_under(self, wire: Segment) -> Bool {
+  any parcel in @parcels { parcel.is_refused and parcel.region.touches(wire) }
+}
+
 pub fn Site.building_under(self, span: Segment) -> Text? {
+  claim (result is not none) == @has_building_under(span)
+
   @obstacles.first_where(it => it.kind == :building and it.region.touches(span))?.name
 }
 
 // An owner who has refused permission, and whose land this passes over.
 pub fn Site.refuser_along(self, wire: Segment) -> Text? {
+  claim (result is not none) == @has_refusal_under(wire)
+
   @parcels.first_where(parcel => parcel.is_refused and parcel.region.touches(wire))?.owner
 }
 
 // The same site, where permission has been refused for just the parcels with these numbers.
 pub fn Site.with_refusals(self, numbers: [Text]) -> Site {
+  claim identical(result, Site { ..self, parcels: result.parcels })
+  claim result.parcels.size == @parcels.size
+  claim every i, parcel in @parcels {
+    identical(result.parcels[i], Parcel { ..parcel, is_refused: numbers.has(parcel.number) })
+  }
+
   parcels = @parcels.map(parcel => Parcel { ..parcel, is_refused: numbers.has(parcel.number) })
   Site { ..self, parcels }
 }

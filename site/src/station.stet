@@ -53,9 +53,7 @@ pub fn Station.new(line: Line, index: Size, site: Site, limits: Limits) -> Stati
   claim result.span == if index > 0 { some(line.span_to(index)) } else { none }
   claim identical(result.pull, unbalanced_pull(line, index, limits))
   claim is_safe(result, site, limits)
-  claim if index > 0 and is_too_long(line.span_to(index), limits) {
-    result.warnings.any(warning => warning is :long_span(_))
-  }
+  claim is_rightly_warned(result, line, site, limits)
 
   at = line.poles[index].at
   pull = unbalanced_pull(line, index, limits)
@@ -84,6 +82,40 @@ pub spec fn is_safe(station: Station, site: Site, limits: Limits) -> Bool {
     }
 }
 
+// A pole has each kind of warning if it has that fault, and not otherwise.
+pub spec fn is_rightly_warned(station: Station, line: Line, site: Site, limits: Limits) -> Bool {
+  warnings = station.warnings
+  station.is_unguyed() == (station.bracing is :impossible(_))
+    and warnings.any(it => it is :misplaced(_)) == (site.obstruction_at(station.at) is not none)
+    and if station.span is some(span) {
+      has_its_span_warnings(warnings, span, line, site, limits)
+    } else {
+      not station.has_span_warning()
+    }
+}
+
+spec fn has_its_span_warnings(
+  warnings: [Warning],
+  span: Segment,
+  line: Line,
+  site: Site,
+  limits: Limits,
+) -> Bool {
+  warnings.any(it => it is :long_span(_)) == is_too_long(span, limits)
+    and warnings.any(it => it is :over_building(_)) == site.has_building_under(span)
+    and warnings.any(it => it is :over_refused_land(_)) == site.has_refusal_under(span)
+    and warnings.any(it => it is :clashing_wires) == meets_other_wires(span, line, site)
+}
+
+spec fn meets_other_wires(span: Segment, line: Line, site: Site) -> Bool {
+  span.crosses(site.existing_line)
+    or site.existing_line.is_near(span.to, wire_clearance)
+    or any other in 1..line.poles.size {
+      wire = line.span_to(other)
+      span.crosses(wire) or ends_under(span, wire) or ends_under(wire, span)
+    }
+}
+
 pub fn is_too_long(span: Segment, limits: Limits) -> Bool {
   distance_squared(span.from, span.to) > limits.longest_span * limits.longest_span
 }
@@ -93,6 +125,8 @@ pub fn span_feet(span: Segment) -> Int { span.length().ceil().to_int_clamped() }
 
 fn span_warnings(line: Line, index: Size, site: Site, limits: Limits) -> List<Warning> {
   require 1 <= index < line.poles.size
+  claim has_its_span_warnings(result, line.span_to(index), line, site, limits)
+  claim result.all(it => it is not (:unguyed(_) | :misplaced(_)))
 
   span = line.span_to(index)
   var warnings = List<Warning>()
@@ -104,6 +138,9 @@ fn span_warnings(line: Line, index: Size, site: Site, limits: Limits) -> List<Wa
 }
 
 fn clashes(line: Line, index: Size, site: Site) -> Bool {
+  require 1 <= index < line.poles.size
+  claim result == meets_other_wires(line.span_to(index), line, site)
+
   span = line.span_to(index)
   for other in 1..line.poles.size {
     wire = line.span_to(other)

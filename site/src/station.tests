@@ -1,5 +1,6 @@
 import ./geometry { East, South }
 import ./helpers { at, line_through, square_site }
+import ./site { Obstacle }
 
 fn last_station(pairs: [(East, South)], site: Site = square_site) -> Station {
   Station(line_through(pairs), pairs.size - 1, site, Limits {})
@@ -52,4 +53,37 @@ test "wires that cross or double back get a warning" {
   expect last_station([(100, 400), (300, 400), (200, 400)]).warnings == [:clashing_wires]
   expect last_station([(100, 400), (200, 300), (60, 200)]).warnings == [:clashing_wires]
   expect last_station([(100, 400), (100, 200)]).warnings == [:clashing_wires]
+}
+
+test "a branch pole in the road gets a warning too" {
+  var line = line_through([(100, 500), (200, 600), (300, 700)])
+  expect line.extend(1, at(300, 500)) == 3
+  expect Station(line, 1, square_site, Limits {}).warnings.has(:misplaced("Main Road"))
+}
+
+test "a pole has to stand more than five feet from wires that aren't its own" {
+  beside_a_span = [395, 394].map(y => last_station([(100, 400), (300, 400), (300, 300), (200, y)]))
+  expect beside_a_span.map(it => it.warnings) == [[:clashing_wires], []]
+  beside_the_old_line = [105, 106].map(x => last_station([(100, 400), (x, 200)]))
+  expect beside_the_old_line.map(it => it.warnings) == [[:clashing_wires], []]
+}
+
+test "a span that passes another's pole gets a warning, and so does that pole's span" {
+  var line = line_through([(100, 400), (200, 300), (400, 300)])
+  expect line.extend(0, at(250, 400)) == 3 and line.extend(3, at(250, 303)) == 4
+  expect [2, 4].map(pole => Station(line, pole, square_site, Limits {}).warnings)
+    == [[:clashing_wires], [:clashing_wires]]
+}
+
+test "a span may pass over a pond, though a pole can't stand in one" {
+  pond = Obstacle.pond("the pond", [(200, 380), (250, 380), (250, 420), (200, 420)])
+  site = Site { ..square_site, obstacles: [pond] }
+  expect last_station([(100, 400), (300, 400)], site: site).warnings == []
+  line = line_through([(100, 400), (220, 400), (300, 400)])
+  expect Station(line, 1, site, Limits {}).warnings == [:misplaced("the pond")]
+}
+
+test "a span's feet are its true length, rounded up" (span: Segment) {
+  (feet, squared) = (span_feet(span), distance_squared(span.from, span.to))
+  expect squared <= feet * feet and (feet == 0 or (feet - 1) * (feet - 1) < squared)
 }

@@ -1,12 +1,12 @@
 // Everything that follows from a line, a site and the crew's limits. The map and the lists are all
 // drawn from one survey, so they can't disagree.
-import ./geometry { distance_squared }
+import ./geometry { Point, distance_squared }
 import ./limits { Limits }
 import ./line { Line }
 import ./permissions { Permission, permissions_for, touches }
 import ./pull { unbalanced_pull }
 import ./site { Farm, Site, service_reach }
-import ./station { Station, is_safe, is_too_long }
+import ./station { Station, is_rightly_warned, is_safe }
 
 // `pole` carries the farm's transformer. It's none until the line reaches the farm.
 pub data Service { farm: Farm, pole: Size? }
@@ -19,16 +19,19 @@ pub fn Survey.new(line: Line, site: Site, limits: Limits) -> Survey {
   claim every i, station in result.stations {
     station.index == i
       and station.at == line.poles[i].at
-      and (i == 0 or station.span == line.span_to(i))
+      and station.span == (if i > 0 { some(line.span_to(i)) } else { none })
       and identical(station.pull, unbalanced_pull(line, i, limits))
       and is_safe(station, site, limits)
   }
 
-  // A span that's over the limit has a warning.
-  claim every i in 1..line.poles.size {
-    if is_too_long(line.span_to(i), limits) {
-      result.stations[i].warnings.any(warning => warning is :long_span(_))
-    }
+  // Every fault has its warning, and there's no warning without a fault.
+  claim every station in result.stations { is_rightly_warned(station, line, site, limits) }
+
+  // There's a service for each farm, which has a pole just when one is within reach.
+  claim result.services.size == site.farms.size
+  claim every i, farm in site.farms {
+    result.services[i].farm == farm
+      and (result.services[i].pole is not none) == line.poles.any(pole => reaches(pole.at, farm))
   }
 
   // Each parcel that's touched is on the permission list exactly once, and no other is.
@@ -44,11 +47,32 @@ pub fn Survey.new(line: Line, site: Site, limits: Limits) -> Survey {
   Survey { stations, permissions, services }
 }
 
+pub spec fn reaches(pole: Point, farm: Farm) -> Bool {
+  distance_squared(pole, farm.meter) <= service_reach * service_reach
+}
+
 // The pole that's nearest to the farm's meter, if it's within reach.
 pub fn serving_pole(line: Line, farm: Farm) -> Size? {
+  claim (result is not none) == line.poles.any(pole => reaches(pole.at, farm))
+  claim if result is some(index) {
+    index < line.poles.size and every pole in line.poles {
+      distance_squared(line.poles[index].at, farm.meter) <= distance_squared(pole.at, farm.meter)
+    }
+  }
+
   var nearest: Size? = none
   var least = service_reach * service_reach + 1
   for index, pole in line.poles {
+    invariant every earlier in line.poles[..index] {
+      least <= distance_squared(earlier.at, farm.meter)
+    }
+
+    invariant if nearest is some(best) {
+      best < index and least == distance_squared(line.poles[best].at, farm.meter) <= service_reach * service_reach
+    } else {
+      least == service_reach * service_reach + 1
+    }
+
     gap = distance_squared(pole.at, farm.meter)
     if gap < least { (nearest, least) = (index, gap) }
   }
@@ -57,6 +81,9 @@ pub fn serving_pole(line: Line, farm: Farm) -> Size? {
 }
 
 pub fn Survey.warning_count(self) -> Int {
+  claim (result == 0)
+    == (@stations.all(it => it.warnings.is_empty()) and @services.all(it => it.pole is not none))
+
   @stations.sum(station => station.warnings.size) + @services.count(service => service.pole is none)
 }
 
