@@ -59,14 +59,46 @@ pub fn can_hold(guys: [Guy], pull: Force, limits: Limits) -> Bool {
   guys.all(guy => 0 <= guy.load <= limits.guy_rating) and left.pounds() <= limits.pole_limit
 }
 
+// What the search has to try. These are kept apart from its own lists, so it can't drop a choice.
+const promised_leads = [15.0, 20.0, 25.0, 30.0, 35.0, 40.0, 45.0]
+const promised_spreads = [20.0, 35.0, 50.0]
+
+spec fn fits(proposal: List<Guy>?, pull: Force, site: Site, limits: Limits) -> Bool {
+  proposal is some(guys)
+    and guys.all(guy => is_well_placed(guy, site))
+    and can_hold(guys, pull, limits)
+}
+
+spec fn one_guy_fits(pole: Point, pull: Force, site: Site, limits: Limits) -> Bool {
+  any lead in promised_leads { fits(single_guy(pole, pull, lead), pull, site, limits) }
+}
+
+spec fn a_pair_fits(pole: Point, pull: Force, site: Site, limits: Limits) -> Bool {
+  any spread in promised_spreads {
+    any lead in promised_leads {
+      fits(pair_of_guys(pole, pull, lead, spread), pull, site, limits)
+    }
+  }
+}
+
+pub spec fn can_be_guyed(pole: Point, pull: Force, site: Site, limits: Limits) -> Bool {
+  one_guy_fits(pole, pull, site, limits) or a_pair_fits(pole, pull, site, limits)
+}
+
 pub fn brace(pole: Point, pull: Force, site: Site, limits: Limits) -> Bracing {
   claim (result is :unneeded) == (pull.pounds() <= limits.pole_limit)
   claim if result is :guyed(guys, _) { guys.size >= 1 and can_hold(guys, pull, limits) }
   claim every guy in result.guys() { guy.pole == pole and is_well_placed(guy, site) }
 
+  // It gives up only if nothing fits.
+  claim if result is :impossible(_) { not can_be_guyed(pole, pull, site, limits) }
+
   if pull.pounds() <= limits.pole_limit { return :unneeded }
   var avoided: Hindrance? = none
-  for proposal in proposals(pole, pull) {
+  arrangements = proposals(pole, pull)
+  for tried, proposal in arrangements {
+    invariant every earlier in arrangements[..tried] { not fits(earlier, pull, site, limits) }
+
     guys = proposal else {
       avoided = avoided else Hindrance.edge_of_plan
       continue
@@ -96,6 +128,11 @@ fn hindrance_to(guys: [Guy], pull: Force, site: Site, limits: Limits) -> Hindran
 fn proposals(pole: Point, pull: Force) -> List<List<Guy>?> {
   claim every proposal in result {
     if proposal is some(guys) { guys.all(guy => guy.pole == pole) }
+  }
+
+  claim every lead in promised_leads { result.has(single_guy(pole, pull, lead)) }
+  claim every spread in promised_spreads {
+    every lead in promised_leads { result.has(pair_of_guys(pole, pull, lead, spread)) }
   }
 
   var found = leads.map(lead => single_guy(pole, pull, lead))

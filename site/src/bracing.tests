@@ -1,3 +1,4 @@
+import random
 import ./helpers { at, square_site }
 
 const northward = Force { y: -1800.0 }
@@ -95,4 +96,86 @@ test "a pair whose anchors stand unevenly still cancels the pull to the pound" {
   [first, second] = brace(at(300, 300), pull, square_site, Limits { guy_rating: 2000 }).guys()
     else panic("it takes a pair")
   expect first.load != second.load and (pull + first.hold() + second.hold()).size() < 1.0
+}
+
+// Worked by hand: a guy with a lead of L holds 1,800 lb with a load of 1800 × √(L² + 30²) / L.
+test "each longer lead is used when the one before it would be overloaded" {
+  found = [2546, 2545, 2370, 2249, 2162].map(guy_rating => {
+    bracing = brace(at(300, 300), northward, square_site, Limits { guy_rating })
+    (anchors(bracing)[0].y - 300, loads(bracing))
+  })
+
+  expect found == [(30, [2546]), (35, [2371]), (40, [2250]), (45, [2163]), (28, [1358, 1358])]
+}
+
+// An anchor has to be at y = 584 or less, to be more than three feet from the road.
+test "nearer the road, each shorter lead is used, and then each wider pair" {
+  found = [554, 555, 560, 565, 570, 571, 573, 575].map(y => {
+    anchors(brace(at(300, y), northward, square_site, Limits { guy_rating: 5000 }))
+  })
+
+  expect found == [
+    [at(300, 584)],
+    [at(300, 580)],
+    [at(300, 580)],
+    [at(300, 580)],
+    [at(305, 584), at(295, 584)],
+    [at(309, 583), at(291, 583)],
+    [at(311, 583), at(289, 583)],
+    [],
+  ]
+}
+
+// The README's rule over again, sharing no code with the search. It's for a pole that's north of
+// Main Road and west of Bell's refused land, and returns each anchor's east, south and load.
+fn plain_guys(x: Int, y: Int, pull: Force, rating: Int) -> List<(Int, Int, Int)> {
+  size = pull.x.hypot(pull.y)
+  for spread in [0.0, 20.0, 35.0, 50.0] {
+    for lead in [30.0, 25.0, 20.0, 15.0, 35.0, 40.0, 45.0] {
+      turns: List<F64> = if spread == 0.0 { [0.0] } else { [-spread, spread] }
+      offsets = turns.map(degrees => {
+        (sine, cosine) = (degrees.to_radians().sin(), degrees.to_radians().cos())
+        (
+          (-lead * (pull.x * cosine - pull.y * sine) / size).round(),
+          (-lead * (pull.x * sine + pull.y * cosine) / size).round(),
+        )
+      })
+
+      // Each guy of a pair takes its share by the law of sines.
+      angles = offsets.map(((dx, dy)) => dy.atan2(dx) - pull.y.atan2(pull.x))
+      levels: List<F64> = match angles {
+        [a, b] => [b, a].map(other => (size * other.sin() / (b - a).sin()).abs())
+        else => [size]
+      }
+
+      var guys = List<(Int, Int, Int)>(), left_x = pull.x, left_y = pull.y
+      for i, (dx, dy) in offsets {
+        cable = (dx * dx + dy * dy + 900.0).sqrt()
+        load = (levels[i] * cable / dx.hypot(dy)).round()
+        left_x += load * dx / cable
+        left_y += load * dy / cable
+        guys.push((x + dx.to_int_clamped(), y + dy.to_int_clamped(), load.to_int_clamped()))
+      }
+
+      is_allowed = guys.all(((east, south, load)) => east < 500 and south < 585 and load <= rating)
+      if is_allowed and left_x.hypot(left_y) < 500.5 { return guys }
+    }
+  }
+
+  []
+}
+
+test "between a road and refused land, the guys are those of a plain search" (seed: u64) {
+  var rng = random.new(seed)
+  site = square_site.with_refusals(["B"])
+  for _ in 0..20 {
+    (x, y) = (450 + rng.below(50), 535 + rng.below(50))
+    (pounds, angle) = (501.0 + 20_000.0 * rng.float() * rng.float(), 6.283 * rng.float())
+    pull = Force { x: pounds * angle.cos(), y: pounds * angle.sin() }
+    guy_rating = (pounds * (0.5 + 2.0 * rng.float())).to_int_clamped(100, 50_000)
+    bracing = brace(at(x, y), pull, site, Limits { guy_rating })
+    expect bracing.guys().map(guy => (Int(guy.anchor.x), Int(guy.anchor.y), guy.load))
+      == plain_guys(x, y, pull, guy_rating)
+    expect (bracing is :impossible(_)) == bracing.guys().is_empty()
+  }
 }

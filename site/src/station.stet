@@ -1,5 +1,5 @@
 // All that's worked out for one pole: its span, its pull, its guys and what's wrong with it.
-import ./bracing { Bracing, Hindrance, brace, can_hold, is_well_placed }
+import ./bracing { Bracing, Hindrance, brace, can_be_guyed, can_hold, is_well_placed }
 import ./geometry { Point, Segment, distance_squared }
 import ./limits { Limits }
 import ./line { Line }
@@ -54,6 +54,7 @@ pub fn Station.new(line: Line, index: Size, site: Site, limits: Limits) -> Stati
   claim identical(result.pull, unbalanced_pull(line, index, limits))
   claim is_safe(result, site, limits)
   claim is_rightly_warned(result, line, site, limits)
+  claim if result.is_unguyed() { not can_be_guyed(result.at, result.pull, site, limits) }
 
   at = line.poles[index].at
   pull = unbalanced_pull(line, index, limits)

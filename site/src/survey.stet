@@ -1,5 +1,6 @@
 // Everything that follows from a line, a site and the crew's limits. The map and the lists are all
 // drawn from one survey, so they can't disagree.
+import ./bracing { can_be_guyed }
 import ./geometry { Point, distance_squared }
 import ./limits { Limits }
 import ./line { Line }
@@ -26,6 +27,9 @@ pub fn Survey.new(line: Line, site: Site, limits: Limits) -> Survey {
 
   // Every fault has its warning, and there's no warning without a fault.
   claim every station in result.stations { is_rightly_warned(station, line, site, limits) }
+  claim every station in result.stations {
+    if station.is_unguyed() { not can_be_guyed(station.at, station.pull, site, limits) }
+  }
 
   // There's a service for each farm, which has a pole just when one is within reach.
   claim result.services.size == site.farms.size
@@ -68,7 +72,10 @@ pub fn serving_pole(line: Line, farm: Farm) -> Size? {
     }
 
     invariant if nearest is some(best) {
-      best < index and least == distance_squared(line.poles[best].at, farm.meter) <= service_reach * service_reach
+      best < index
+        and least
+          == distance_squared(line.poles[best].at, farm.meter)
+          <= service_reach * service_reach
     } else {
       least == service_reach * service_reach + 1
     }
