@@ -4,8 +4,11 @@ import ./geometry { Point, Segment, distance_squared }
 import ./geometry_proofs { is_within, spot_along, spot_at }
 import ./limits { Limits }
 import ./line { Line, Pole }
+import ./passing_proofs { Shares, are_close }
 import ./pull { unbalanced_pull }
+import ./region
 import ./site { Site }
+import ./station { meets_other_wires }
 import ./survey { Survey }
 
 // Whether a point is more than three feet from the edge of every road, driveway and creek. That's
@@ -23,6 +26,38 @@ pub proof fn no_anchor_is_in_a_road(line: Line, site: Site, limits: Limits, part
   require 0 <= part <= whole and whole > 0
   claim every station in Survey(line, site, limits).stations {
     every guy in station.bracing.guys() { is_off_the_ways(guy.anchor, site, part, whole) }
+  }
+}
+
+// No anchor is in a pond or a building, or on refused land.
+pub proof fn no_anchor_is_where_it_is_barred(line: Line, site: Site, limits: Limits) {
+  claim every station in Survey(line, site, limits).stations {
+    every guy in station.bracing.guys() {
+      site.obstacles.all(it => not it.region.encloses(spot_at(guy.anchor)))
+        and site.parcels.all(it => not (it.is_refused and it.region.encloses(spot_at(guy.anchor))))
+    }
+  } by {
+    prove every it in site.parcels {
+      if it.region.encloses(spot_at(guy.anchor)) { it.region.touches(guy.path()) }
+    } by {
+      region.no_overhang_is_missed(it.region, guy.path(), 1, 1)
+    }
+  }
+}
+
+// No spot on a guy is over a road, a driveway, a creek, a pond, a building or refused land.
+pub proof fn no_guy_is_in_the_way(line: Line, site: Site, limits: Limits, shares: Shares) {
+  require 0 <= shares.first <= shares.whole and shares.whole > 0
+  claim every station in Survey(line, site, limits).stations {
+    every guy in station.bracing.guys() {
+      cable = Segment { from: station.at, to: guy.anchor }
+      spot = spot_along(cable, shares.first, shares.whole)
+      site.obstacles.all(it => not it.region.encloses(spot))
+        and site.parcels.all(it => not (it.is_refused and it.region.encloses(spot)))
+        and every way in site.ways {
+          every stretch in way.stretches { not are_close(stretch, cable, shares, way.half_width) }
+        }
+    }
   }
 }
 
@@ -101,5 +136,21 @@ pub proof fn ready_means_safe(line: Line, site: Site, limits: Limits, part: Int,
   // Every farm has a pole within 45 feet of its meter.
   claim every farm in site.farms {
     any pole in line.poles { distance_squared(pole.at, farm.meter) <= 45 * 45 }
+  }
+}
+
+// On a line that's ready to stake, two spans come within five feet only if they share a pole.
+pub proof fn ready_means_untangled(line: Line, site: Site, limits: Limits, shares: Shares) {
+  require Survey(line, site, limits).warning_count() == 0
+  claim every pole in 1..line.poles.size {
+    every other in 1..line.poles.size {
+      (a, b) = (wire_to(line, line.poles[pole]), wire_to(line, line.poles[other]))
+      share_a_pole = a.from == b.from or a.from == b.to or a.to == b.from or a.to == b.to
+      share_a_pole or not are_close(a, b, shares, 5)
+    }
+  } by {
+    prove Survey(line, site, limits).stations[pole].warnings.is_empty()
+    prove not meets_other_wires(line.span_to(pole), line, site)
+    prove line.span_to(other) == wire_to(line, line.poles[other])
   }
 }

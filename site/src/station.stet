@@ -108,7 +108,7 @@ spec fn has_its_span_warnings(
     and warnings.any(it => it is :clashing_wires) == meets_other_wires(span, line, site)
 }
 
-spec fn meets_other_wires(span: Segment, line: Line, site: Site) -> Bool {
+pub spec fn meets_other_wires(span: Segment, line: Line, site: Site) -> Bool {
   span.crosses(site.existing_line)
     or site.existing_line.is_near(span.to, wire_clearance)
     or any other in 1..line.poles.size {
