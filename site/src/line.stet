@@ -39,9 +39,20 @@ pub fn Line.span_to(self, index: Size) -> Segment {
   Segment { from: @poles[@poles[index].feeder].at, to: @poles[index].at }
 }
 
-// The poles that have a span to this one.
+pub spec fn Line.are_joined(self, a: Size, b: Size) -> Bool {
+  require a < @poles.size and b < @poles.size
+
+  a != b and (@poles[a].feeder == b or @poles[b].feeder == a)
+}
+
+// The poles that have a span to this one, each named once.
 pub fn Line.neighbors(self, index: Size) -> List<Size> {
   require index < @poles.size
+  claim every other in 0..@poles.size {
+    result.count(it => it == other) == if @are_joined(index, other) { 1 } else { 0 }
+  }
+
+  claim every other in result { other < @poles.size }
 
   var found = List<Size>()
   if index > 0 { found.push(@poles[index].feeder) }
@@ -60,7 +71,10 @@ pub fn Line.has_room_at(self, point: Point) -> Bool {
 pub fn Line.move(edit self, index: Size, to: Point) -> Bool {
   require index < @poles.size
   claim if result { @poles[index].at == to } else { identical(self, old self) }
+  claim result
+    == (index > 0 and every i, pole in old @poles { i == index or are_spaced(pole.at, to) })
   claim @poles.size == old @poles.size and @poles[0] == old @poles[0]
+  claim @poles[index].feeder == old @poles[index].feeder
   claim every i, pole in old @poles { i == index or @poles[i] == pole }
 
   if index == 0 { return false }
@@ -87,6 +101,17 @@ pub fn Line.extend(edit self, feeder: Size, to: Point) -> Size? {
 // move up. Returns false if another pole is too close.
 pub fn Line.split(edit self, index: Size, at: Point) -> Bool {
   require 1 <= index < @poles.size
+  claim result == old @has_room_at(at)
+  claim if not result { identical(self, old self) }
+
+  // The span becomes two, and every other pole keeps its place and its span.
+  claim if result {
+    @poles.size == old @poles.size + 1
+      and @span_to(index) == Segment { from: old @span_to(index).from, to: at }
+      and @span_to(index + 1) == Segment { from: at, to: old @poles[index].at }
+      and (every i in 0..index { @poles[i] == old @poles[i] })
+      and every i in index + 1..old @poles.size { @span_to(i + 1) == (old self).span_to(i) }
+  }
 
   if not @has_room_at(at) { return false }
   var poles = @poles.map(pole => {
@@ -102,6 +127,12 @@ pub fn Line.split(edit self, index: Size, at: Point) -> Bool {
 // The poles that the removed one fed are joined to its own feeder.
 pub fn Line.remove(edit self, index: Size) {
   require 1 <= index < @poles.size
+  claim @poles.size == old @poles.size - 1
+  claim every i in 0..index { @poles[i] == old @poles[i] }
+  claim every i in index + 1..old @poles.size {
+    source = if old @poles[i].feeder == index { index } else { i }
+    @span_to(i - 1) == Segment { from: (old self).span_to(source).from, to: old @poles[i].at }
+  }
 
   bypass = @poles[index].feeder
   var poles = @poles.map(pole => {

@@ -11,6 +11,29 @@ import ./site { Site }
 import ./station { meets_other_wires }
 import ./survey { Survey }
 
+// Every pole that's pulled past the limit has a guy or a warning, and no other has either. No guy
+// is loaded past its rating.
+pub proof fn no_pole_is_left_to_lean(line: Line, site: Site, limits: Limits) {
+  spec found = Survey(line, site, limits)
+  claim every pole in 0..line.poles.size {
+    station = found.stations[pole]
+    has_guy = not station.bracing.guys().is_empty()
+    has_warning = station.warnings.any(it => it is :unguyed(_))
+    is_overloaded = unbalanced_pull(line, pole, limits).pounds() > limits.pole_limit
+    is_overloaded == (has_guy or has_warning)
+      and station.bracing.guys().all(guy => guy.load <= limits.guy_rating)
+  }
+}
+
+// No two poles are closer than 50 feet.
+pub proof fn no_poles_crowd(line: Line) {
+  claim every pole in 0..line.poles.size {
+    every other in 0..pole {
+      distance_squared(line.poles[pole].at, line.poles[other].at) >= 50 * 50
+    }
+  }
+}
+
 // Whether a point is more than three feet from the edge of every road, driveway and creek. That's
 // measured from the spots that are `part / whole` of the way along each stretch of a center line.
 spec fn is_off_the_ways(point: Point, site: Site, part: Int, whole: Int) -> Bool {

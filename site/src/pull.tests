@@ -45,3 +45,34 @@ test "the pulls on all the poles of a line add up to nothing" (edits: List<Edit>
   for index in 0..line.poles.size { total += unbalanced_pull(line, index, Limits {}) }
   expect total.pounds() == 0
 }
+
+test "on any line, a pole's pull is that of the spans that end on it" (
+  edits: List<Edit>,
+  limits: Limits,
+) {
+  line = edited(line_through([(100, 400), (300, 400)]), edits)
+  wires = [2, 3, 4][Int(limits.circuit)]
+
+  // This goes span by span, and works from each one's angle.
+  var east = List.filled(line.poles.size, 0.0), south = List.filled(line.poles.size, 0.0)
+  for index in 1..line.poles.size {
+    feeder = line.poles[index].feeder
+    (from, to) = (line.poles[feeder].at, line.poles[index].at)
+    angle = F64(to.y - from.y).atan2(F64(to.x - from.x))
+    for (pole, sign) in [(Int(feeder), 1), (index, -1)] {
+      east[pole] += F64(sign * wires * limits.wire_tension) * angle.cos()
+      south[pole] += F64(sign * wires * limits.wire_tension) * angle.sin()
+    }
+  }
+
+  for index in 0..line.poles.size {
+    pull = unbalanced_pull(line, index, limits)
+    expect pull.x.is_near(east[index], 0.001) and pull.y.is_near(south[index], 0.001)
+    expect F64(pull.pounds()).is_near(east[index].hypot(south[index]), 0.501)
+  }
+}
+
+test "a pull is rounded to the nearest pound, and a bearing to the nearest degree" {
+  expect [500.4, 500.6].map(x => Force { x }.pounds()) == [500, 501]
+  expect [-0.9, -0.8, 0.8, 0.9].map(x => Force { x, y: -100.0 }.azimuth()) == [359, 0, 0, 1]
+}

@@ -79,7 +79,7 @@ pub spec fn is_safe(station: Station, site: Site, limits: Limits) -> Bool {
     and if station.pull.pounds() > limits.pole_limit {
       is_held or station.is_unguyed()
     } else {
-      guys.is_empty()
+      station.bracing is :unneeded
     }
 }
 
