@@ -15,6 +15,26 @@ pub data Permission {
   guys_overhead: List<Size>,
 }
 
+pub spec fn Permission.has_a_reason(self) -> Bool {
+  @poles.size + @anchors.size + @spans.size + @guys_overhead.size > 0
+}
+
+// A permission names all that's on its land or over it, and nothing else.
+pub spec fn is_itemized(permission: Permission, stations: [Station], land: Region) -> Bool {
+  permission.poles == stations.filter(it => land.has(it.at)).map(it => it.index)
+    and permission.spans
+      == stations.filter(it => it.span is some(span) and land.touches(span)).map(it => it.index)
+    and permission.anchors == stations.flat_map(it => anchors_on(land, it))
+    and permission.guys_overhead
+      == stations
+        .filter(it => it.bracing.guys().any(guy => only_passes_over(guy, land)))
+        .map(it => it.index)
+}
+
+spec fn anchors_on(land: Region, station: Station) -> [Size] {
+  station.bracing.guys().filter(guy => land.has(guy.anchor)).map(_ => station.index)
+}
+
 // Each parcel that the line touches is listed exactly once, and no other is.
 pub fn permissions_for(stations: [Station], parcels: [Parcel]) -> List<Permission> {
   claim every index, parcel in parcels {
@@ -22,7 +42,13 @@ pub fn permissions_for(stations: [Station], parcels: [Parcel]) -> List<Permissio
     result.count(permission => permission.parcel == index) == if is_needed { 1 } else { 0 }
   }
 
-  claim every permission in result { permission.parcel < parcels.size }
+  claim every it in result {
+    it.parcel < parcels.size and is_itemized(it, stations, parcels[it.parcel].region)
+  }
+
+  claim if every station in stations { station.bracing.guys().all(guy => guy.pole == station.at) } {
+    result.all(it => it.has_a_reason())
+  }
 
   var permissions = List<Permission>()
   for index, parcel in parcels {
@@ -41,7 +67,12 @@ pub fn touches(station: Station, land: Region) -> Bool {
 }
 
 fn itemize(stations: [Station], parcel: Size, land: Region) -> Permission {
-  claim result.parcel == parcel
+  claim result.parcel == parcel and is_itemized(result, stations, land)
+  claim every station in stations {
+    if touches(station, land) and station.bracing.guys().all(guy => guy.pole == station.at) {
+      result.has_a_reason()
+    }
+  }
 
   var found = Permission { parcel, poles: [], anchors: [], spans: [], guys_overhead: [] }
   for station in stations {

@@ -7,6 +7,7 @@ import ./line { Line, Pole }
 import ./passing_proofs { Shares, are_close }
 import ./pull { unbalanced_pull }
 import ./region
+import ./sheet/permission_list { requests }
 import ./site { Site }
 import ./station { meets_other_wires }
 import ./survey { Survey }
@@ -127,6 +128,22 @@ pub proof fn no_stake_trespasses(line: Line, site: Site, limits: Limits) {
     }
 
     if has_pole or has_anchor { found.permissions.count(it => it.parcel == index) == 1 }
+  }
+}
+
+// The list that people read has a row for each parcel that's needed and no other, and every row
+// says what it's needed for. A parcel is known there by its number.
+pub proof fn the_list_names_each_parcel_once(line: Line, site: Site, limits: Limits) {
+  require every i, a in site.parcels {
+    every j, b in site.parcels { i == j or a.number != b.number }
+  }
+
+  spec found = Survey(line, site, limits)
+  claim if requests(found, line, site) returns rows {
+    rows.all(row => not row.uses.is_empty()) and every index, parcel in site.parcels {
+      rows.count(row => row.parcel == parcel.number)
+        == found.permissions.count(it => it.parcel == index)
+    }
   }
 }
 

@@ -4,7 +4,7 @@ import ./bracing { can_be_guyed }
 import ./geometry { Point, distance_squared }
 import ./limits { Limits }
 import ./line { Line }
-import ./permissions { Permission, permissions_for, touches }
+import ./permissions { Permission, is_itemized, permissions_for, touches }
 import ./pull { unbalanced_pull }
 import ./site { Farm, Site, service_reach }
 import ./station { Station, is_rightly_warned, is_safe }
@@ -42,6 +42,13 @@ pub fn Survey.new(line: Line, site: Site, limits: Limits) -> Survey {
   claim every index, parcel in site.parcels {
     is_needed = result.stations.any(station => touches(station, parcel.region))
     result.permissions.count(it => it.parcel == index) == if is_needed { 1 } else { 0 }
+  }
+
+  // Each permission says what it's for, which is never nothing.
+  claim every it in result.permissions {
+    it.parcel < site.parcels.size
+      and is_itemized(it, result.stations, site.parcels[it.parcel].region)
+      and it.has_a_reason()
   }
 
   var stations = List<Station>()

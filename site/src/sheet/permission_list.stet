@@ -10,6 +10,13 @@ pub data Request { owner: Text, parcel: Text, acres: F64, uses: List<Text>, is_r
 pub Request is fields.Fields
 
 pub fn requests(survey: Survey, line: Line, site: Site) -> List<Request> {
+  claim result.size == survey.permissions.size
+  claim every i, permission in survey.permissions {
+    (row, parcel) = (result[i], site.parcels[permission.parcel])
+    (row.owner, row.parcel, row.is_refused) == (parcel.owner, parcel.number, parcel.is_refused)
+      and row.uses.size == kinds_of_use(permission)
+  }
+
   survey.permissions.map(permission => {
     parcel = site.parcels[permission.parcel]
     Request {
@@ -22,7 +29,17 @@ pub fn requests(survey: Survey, line: Line, site: Site) -> List<Request> {
   })
 }
 
+// A row has a phrase for each of these that the parcel is needed for.
+pub spec fn kinds_of_use(it: Permission) -> Int {
+  min(it.poles.size, 1)
+    + min(it.anchors.size, 1)
+    + min(it.spans.size, 1)
+    + min(it.guys_overhead.size, 1)
+}
+
 fn uses_of(permission: Permission, line: Line) -> List<Text> {
+  claim result.size == kinds_of_use(permission)
+
   [
     listing("Pole", "Poles", permission.poles.map(pole => pole_name(pole))),
     listing("Anchor for", "Anchors for", anchored_poles(permission.anchors)),
@@ -37,12 +54,16 @@ fn uses_of(permission: Permission, line: Line) -> List<Text> {
 
 // A pole with two anchors on the parcel is named once, as in "P5 (2)".
 fn anchored_poles(anchors: [Size]) -> List<Text> {
+  claim result.is_empty() == anchors.is_empty()
+
   var counts = Map<Size, Int>()
   for pole in anchors { counts.get_or_insert(pole, 0) += 1 }
   counts.map((pole, count) => pole_name(pole) + if count > 1 { " ({count})" } else { "" })
 }
 
 fn listing(singular: Str, plural: Str, names: [Text]) -> Text {
+  claim result.is_empty() == names.is_empty()
+
   if names.is_empty() { return "" }
   "{if names.size == 1 { singular } else { plural }} {names.join(", ")}"
 }
