@@ -1,4 +1,6 @@
+import json
 import test_tabs { BrowserTab, css, open_blank_tab }
+import ./project { Project }
 
 pub const plan = css("#plan")
 
@@ -7,6 +9,13 @@ pub fn open_planner() -> BrowserTab {
   tab = open_blank_tab()
   tab.resize(1900, 1300)
   tab.visit("/")
+  tab
+}
+
+// Opens the page and gives it this project, as another tab would.
+pub fn open_project(project: Project) -> BrowserTab {
+  tab = open_planner()
+  tab.store(:local, "project", json.encode(project))
   tab
 }
 

@@ -1,5 +1,7 @@
 import test_tabs { css }
-import ../page_helpers { column, drag, open_planner, row }
+import ../helpers { line_through }
+import ../page_helpers { column, drag, open_planner, open_project, row }
+import ../project { Project }
 
 with test_tabs
 
@@ -96,4 +98,11 @@ test "a refused parcel that the line still crosses stays on the list, with warni
   expect row(tab, "staking", 7)[9]
     == "P6 needs a guy for 1,800 lb, but Hollis has refused permission."
       + " Span P5–P6 is over Hollis land, where permission was refused. Transformer for Hollis farm."
+}
+
+// P2's guy runs from the highway's land to the county's, over the corner at (210, 660).
+test "a parcel that only a guy passes over is listed, with that as its reason" {
+  tab = open_project(Project {}.with_line(line_through([(142, 672), (110, 520), (200, 640)])))
+  expect row(tab, "staking", 3)[8] == "30 ft at 143°, on County Roads land"
+  expect row(tab, "permissions", 1)[..4] == ["Alvarez", "14-03", "2.8", "Guy overhead from P2"]
 }

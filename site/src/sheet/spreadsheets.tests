@@ -1,5 +1,5 @@
 import test_tabs { BrowserTab, css }
-import ../page_helpers { drag, open_planner }
+import ../page_helpers { drag, enter, open_planner }
 
 with test_tabs
 
@@ -41,4 +41,31 @@ test "a printout has the plan, the warnings and the lists, and no tools" {
   expect [
     css("#plan"), css(".warnings"), css("#staking"), css("#permissions"), css("#materials"),
   ].all(part => tab.is_visible(part))
+}
+
+test "both of a pole's anchors are downloaded" {
+  tab = open_planner()
+  enter(tab, "Guy rating", "2000")
+  expect download(tab, "Staking list")[..2] == [
+    "Pole,Type,East ft,North ft,Land,Span ft,Bearing,Pull lb,Anchors,Warnings,Notes",
+    "Tap,Tap,142,228,State Highways,,,1800,"
+      + "30 ft at 250°, on Dunmore land; 30 ft at 290°, on Dunmore land,,Existing pole.",
+  ]
+}
+
+test "every material is downloaded, with its unit" {
+  tab = open_planner()
+  tab.type(css(".limits select"), "2 phases, 3 wires")
+  enter(tab, "Tension in each wire", "600")
+  expect download(tab, "Materials") == [
+    "Item,Quantity,Unit,Counted as",
+    "Poles,6,each,Not counting the tap",
+    "Phase wire,2604,ft,1,240 ft of line, plus 5%, for each phase",
+    "Neutral wire,1302,ft,1,240 ft of line, plus 5%",
+    "Pin insulators,9,each,One a wire, at turns of up to 30°",
+    "Dead-ends,18,each,One a wire each way, at the other poles",
+    "Anchors,4,each,One a guy",
+    "Guy cable,196,ft,Plus 6 ft a guy for its ends",
+    "Transformers,1,each,One for each farm that's reached",
+  ]
 }

@@ -26,6 +26,16 @@ pub data Stake {
 pub Stake is fields.Fields
 
 pub fn stakes(survey: Survey, line: Line, site: Site, limits: Limits) -> List<Stake> {
+  // Each pole has a row, with its place, its pull, and all its anchors and warnings.
+  claim result.size == survey.stations.size
+  claim every i, station in survey.stations {
+    stake = result[i]
+    (stake.pole, stake.east, stake.north) == (station.index, station.at.x, 900 - station.at.y)
+      and stake.pull == station.pull.pounds()
+      and stake.guys.size == station.bracing.guys().size
+      and stake.warnings.size == station.warnings.size
+  }
+
   survey.stations.map(station => Stake {
     pole: station.index,
     role: role_text(station),

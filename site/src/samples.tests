@@ -1,0 +1,40 @@
+// Projects such as a person might draw. A generated Line or Limits is mostly too wild to be guyed.
+import random
+import ./geometry { Point }
+import ./limits { Circuit, Limits, SpanLimit, Strength, Tension }
+import ./line { Line }
+import ./place { Place }
+import ./project { Job, Project }
+import ./site { Site }
+import ./survey { Survey }
+
+pub data Sample { project: Project, line: Line, site: Site, limits: Limits, survey: Survey }
+
+// The line wanders from the tap and sometimes branches, and about one parcel in eight is refused.
+pub fn sample(seed: u64) -> Sample {
+  var rng = random.new(seed)
+  place = Place.all[rng.below(Place.all.size)]
+  var line = Line(place.example_line().poles[0].at)
+  for _ in 0..12 {
+    feeder = if rng.below(4) == 0 { rng.below(line.poles.size) } else { line.poles.size - 1 }
+    goal = Point { x: rng.below(1401), y: rng.below(901) }
+    _ = line.extend(feeder, line.poles[feeder].at.toward(goal, 50.0 + 230.0 * rng.float()))
+  }
+
+  var refusals = List<Text>()
+  for parcel in place.site().parcels {
+    if rng.below(8) == 0 { refusals.push(parcel.number) }
+  }
+
+  limits = Limits {
+    longest_span: SpanLimit(200 + rng.below(100)),
+    wire_tension: Tension(300 + rng.below(900)),
+    circuit: Circuit.all[rng.below(3)],
+    pole_limit: Strength(200 + rng.below(1500)),
+    guy_rating: Strength(2000 + rng.below(5000)),
+  }
+
+  site = place.site().with_refusals(refusals)
+  project = Project { place, limits }.with_job(Job { line, refusals })
+  Sample { project, line, site, limits, survey: Survey(line, site, limits) }
+}
