@@ -1,5 +1,7 @@
 import test_tabs { css }
-import ../page_helpers { click_at, column, drag, enter, open_planner, position }
+import ../helpers { line_through }
+import ../page_helpers { click_at, column, drag, enter, open_planner, open_project, position }
+import ../project { Job, Project }
 
 with test_tabs
 
@@ -95,5 +97,44 @@ test "the first screen explains how a line stands up" {
     "Past the limit, a pole needs a guy, a slanting cable to an anchor behind it."
       + " The anchor can't go in a road or a driveway, and whoever owns the land has to agree.",
     "Select a pole to see its forces.",
+  ]
+}
+
+test "a tap that can't be guyed has its warning beside the map, on it and in the staking list" {
+  tab = open_project(Project {}.with_line(line_through([(142, 672), (360, 672)])))
+
+  // Only a wide pair of short guys keeps off Dunmore's land, and each would carry over 3,000 lb.
+  tab.click("Dunmore has refused parcel 14-01")
+  expect tab.texts(css(".warnings h2")) == ["1 warning"]
+  enter(tab, "Guy rating", "3000")
+
+  warning: Text = "Tap needs a guy for 1,800 lb, but Dunmore has refused permission."
+  expect tab.texts(css(".warnings h2")) == ["2 warnings"]
+  expect tab.texts(css(".warnings li span"))[1..] == [warning]
+  expect tab.texts(css("#staking .danger")) == [warning]
+  expect tab.texts(css(".pole.is-faulty .name")) == ["Tap"]
+  tab.click("Show Tap")
+  expect tab.is_focused("Pole Tap")
+  expect tab.is_visible("No guy fits: Dunmore has refused permission.")
+}
+
+test "every kind of warning is put into words" {
+  line = line_through([(142, 672), (300, 530), (420, 530), (170, 400), (100, 300), (10, 300)])
+  tab = open_project(Project {}.with_job(Job { line, refusals: ["14-01"] }))
+  expect tab.texts(css(".warnings li span")) == [
+    "Hollis farm isn't reached. Put a pole in its ring, within 45 ft of the meter.",
+    "Tap needs a guy for 1,800 lb, but Dunmore has refused permission.",
+    "P2 needs a guy for 3,497 lb, but the pull is too much for the guys that fit here.",
+    "P2 stands in or too near the Alvarez driveway.",
+    "Span P1–P2 passes over the Alvarez house.",
+    "P3 needs a guy for 857 lb, but Route 9 is in the way.",
+    "P3 stands in or too near Route 9.",
+    "Span P2–P3 is 282 ft, over the limit of 250 ft.",
+    "Span P2–P3 passes over the Alvarez house.",
+    "P4 needs a guy for 1,663 lb, but Dunmore has refused permission.",
+    "Span P3–P4 is over Dunmore land, where permission was refused.",
+    "Span P3–P4 runs into other wires.",
+    "P5 needs a guy for 1,800 lb, but the anchor would be off the plan.",
+    "Span P4–P5 is over Dunmore land, where permission was refused.",
   ]
 }

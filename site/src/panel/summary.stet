@@ -3,8 +3,7 @@ import ../line { pole_name }
 import ../map/camera
 import ../planner
 import ../sheet/materials { Materials }
-import ../site { service_reach }
-import ../wording
+import ./notices { notices }
 
 pub view Totals() {
   live counted = Materials(planner.survey, planner.line, planner.limits)
@@ -35,24 +34,15 @@ pub view Warnings() {
       }
     </h2>
     <ul>
-      for service in planner.survey.services key service.farm.name {
-        if service.pole is none {
-          <li>
-            "{service.farm.name} isn't reached. Put a pole in its ring, within {service_reach} ft of the meter."
-          </li>
-        }
-      }
-      for station in planner.survey.stations {
-        for i, warning in station.warnings key i {
-          <li>
-            <span>{wording.warning_text(warning, station, planner.line, planner.limits)}</span>
-            if planner.selected != station.index {
-              <button class="link screen-only" on.click={show_pole(station.index)}>
-                "Show {pole_name(station.index)}"
-              </button>
-            }
-          </li>
-        }
+      for i, notice in notices(planner.survey, planner.line, planner.limits) key i {
+        <li>
+          <span>{notice.text}</span>
+          if notice.pole is some(pole) and planner.selected != pole {
+            <button class="link screen-only" on.click={show_pole(pole)}>
+              "Show {pole_name(pole)}"
+            </button>
+          }
+        </li>
       }
     </ul>
   </section>
