@@ -1,5 +1,7 @@
 import ./helpers { at, line_through, square_site }
 import ./place { Place }
+import ./samples { sample }
+import ./station { Warning }
 import ./survey { Survey }
 
 test "every clear spot for the example's P2 leaves the whole line with no warnings" {
@@ -30,4 +32,45 @@ test "the pole that serves a farm is only offered spots in its ring" {
 
 test "the tap has nowhere to go" {
   expect clear_spots(line_through([(100, 400), (300, 400)]), 0, square_site, Limits {}) == []
+}
+
+// What's wrong with a line, leaving out the figures and the names.
+fn faults(survey: Survey) -> List<(Size, Text)> {
+  var found = List<(Size, Text)>()
+  for station in survey.stations {
+    for warning in station.warnings { found.push((station.index, kind_of(warning))) }
+  }
+
+  for service in survey.services {
+    if service.pole is none { found.push((0, service.farm.name)) }
+  }
+
+  found
+}
+
+fn kind_of(warning: Warning) -> Text {
+  match warning {
+    :unguyed(_) => "unguyed"
+    :misplaced(_) => "misplaced"
+    :long_span(_) => "long span"
+    :over_building(_) => "over a building"
+    :over_refused_land(_) => "over refused land"
+    :clashing_wires => "clashing wires"
+  }
+}
+
+test "moving a pole to a green dot clears it, and adds no warning anywhere" (
+  seed: u64,
+  choice: u8,
+) {
+  it = sample(seed)
+  pole = choice % it.line.poles.size
+  before = faults(it.survey)
+  spots = clear_spots(it.line, pole, it.site, it.limits)
+  for spot in spots.chunks(40).list().map(some_spots => some_spots[0]) {
+    var moved = copy it.line
+    expect moved.move(pole, spot)
+    expect faults(Survey(moved, it.site, it.limits))
+      .all(fault => fault.0 != pole and before.has(fault))
+  }
 }
