@@ -1,5 +1,6 @@
-import test_tabs { css, open_tab }
-import ./page_helpers { click_at, drag, open_planner, pick_up, plan, position }
+import test_tabs { BrowserTab, css, open_tab }
+import ./helpers { line_through }
+import ./page_helpers { click_at, drag, enter, open_planner, open_project, pick_up, plan, position }
 
 with test_tabs
 
@@ -122,4 +123,79 @@ test "a pole that's picked up off center doesn't jump to the pointer" {
   tab = open_planner()
   drag(tab, (562.0, 660.0), (542.0, 620.0))
   expect position(tab, 2) == "536 624"
+}
+
+test "a nudge doesn't move the tap, crowd another pole or leave the plan" {
+  tab = open_project(Project {}.with_line(line_through([(142, 672), (192, 672), (192, 895)])))
+  tab.press_in("Pole Tap", "up")
+  expect tab.is_visible("The tap is an existing pole, so it stays where it is.")
+  tab.press_in("Pole P1", "left")
+  expect tab.is_visible("Poles have to stand at least 50 ft apart.")
+  tab.press_in("Pole P2", "shift+down")
+  expect [0, 1, 2].map(pole => position(tab, pole)) == ["142 672", "192 672", "192 895"]
+  expect tab.is_disabled("Undo")
+}
+
+test "a span that's too short to split stays whole" {
+  tab = open_project(Project {}.with_line(line_through([(142, 672), (241, 672)])))
+  tab.focus("Pole P1")
+  tab.click("Split span Tap–P1")
+  expect tab.is_visible("Poles have to stand at least 50 ft apart.")
+  expect tab.count(css(".pole")) == 2 and tab.is_disabled("Undo")
+}
+
+// All that a person has chosen, as the page shows it.
+fn choices(tab: BrowserTab) -> (Text, Text, Int, List<Text>) {
+  (
+    tab.value("Site"),
+    tab.value(css("input[aria-label=\"Guy rating\"]")),
+    tab.count(css(".boundary.is-refused")),
+    List.filled_by(tab.count(css(".pole")), pole => position(tab, pole)),
+  )
+}
+
+test "every kind of change is one step to undo and to redo, and the last is what's saved" {
+  tab = open_planner()
+  var seen: List<(Text, Text, Int, List<Text>)> = [choices(tab)]
+  for step in 0..10 {
+    match step {
+      0 => drag(tab, p2, across_the_lane)
+      1 => tab.press_in("Pole P3", "up")
+      2 => tab.press_in("Pole P4", "up")
+      3 => tab.click("Split span P3–P4")
+      4 => tab.click("Hollis has refused parcel 14-05")
+      5 => enter(tab, "Guy rating", "2000")
+      6 => tab.press_in("Pole P1", "delete")
+      7 => tab.type("Site", "Mill Creek")
+      8 => tab.press_in("Pole P2", "n")
+      else => tab.type("Site", "Quarry Lane")
+    }
+
+    expect choices(tab) != seen[step]
+    seen.push(choices(tab))
+  }
+
+  tab.click(css("h1"))
+  for earlier in reverse seen[..10] {
+    tab.press("ctrl+z")
+    expect choices(tab) == earlier
+  }
+
+  expect tab.is_disabled("Undo")
+  for later in seen[1..] {
+    tab.click("Redo")
+    expect choices(tab) == later
+  }
+
+  tab.reload()
+  expect choices(tab) == seen[10]
+}
+
+test "a saved line whose poles crowd each other, or stand off the plan, isn't loaded" {
+  tab = open_planner()
+  drag(tab, p2, across_the_lane)
+  saved = tab.stored(:local, "project") else panic("it's been saved")
+  tab.store(:local, "project", saved.replace(`"x":570`, each(`"x":370`, `"x":1401`)))
+  tab.reload()
+  expect position(tab, 2) == "556 664"
 }
