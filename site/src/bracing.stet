@@ -90,7 +90,11 @@ pub fn brace(pole: Point, pull: Force, site: Site, limits: Limits) -> Bracing {
   claim if result is :guyed(guys, _) { guys.size >= 1 and can_hold(guys, pull, limits) }
   claim every guy in result.guys() { guy.pole == pole and is_well_placed(guy, site) }
 
-  // It gives up only if nothing fits.
+  // The usual guy is used wherever it fits, and the search gives up only if nothing does.
+  claim if result is not :unneeded and fits(single_guy(pole, pull, 30.0), pull, site, limits) {
+    result is :guyed(guys, none) and single_guy(pole, pull, 30.0) == guys
+  }
+
   claim if result is :impossible(_) { not can_be_guyed(pole, pull, site, limits) }
 
   if pull.pounds() <= limits.pole_limit { return :unneeded }
@@ -130,6 +134,7 @@ fn proposals(pole: Point, pull: Force) -> List<List<Guy>?> {
     if proposal is some(guys) { guys.all(guy => guy.pole == pole) }
   }
 
+  claim result.size >= 1 and result[0] == single_guy(pole, pull, 30.0)
   claim every lead in promised_leads { result.has(single_guy(pole, pull, lead)) }
   claim every spread in promised_spreads {
     every lead in promised_leads { result.has(pair_of_guys(pole, pull, lead, spread)) }
@@ -144,11 +149,15 @@ fn proposals(pole: Point, pull: Force) -> List<List<Guy>?> {
 }
 
 fn single_guy(pole: Point, pull: Force, lead: F64) -> List<Guy>? {
+  claim if result is some(guys) { guys.size == 1 and guys.all(guy => guy.pole == pole) }
+
   [Guy.holding(pole, try anchor_behind(pole, pull, lead, 0.0), pull.size())]
 }
 
 // Anchors are staked to the nearest foot, so the two seldom share the pull quite evenly.
 fn pair_of_guys(pole: Point, pull: Force, lead: F64, spread: F64) -> List<Guy>? {
+  claim if result is some(guys) { guys.size == 2 and guys.all(guy => guy.pole == pole) }
+
   first = try anchor_behind(pole, pull, lead, -spread)
   second = try anchor_behind(pole, pull, lead, spread)
   (u, v) = (Force.toward(pole, first, 1.0), Force.toward(pole, second, 1.0))

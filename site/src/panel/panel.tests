@@ -138,3 +138,14 @@ test "every kind of warning is put into words" {
     "Span P4–P5 is over Dunmore land, where permission was refused.",
   ]
 }
+
+test "the inspector gives and draws both guys of a pair" {
+  tab = open_planner()
+  enter(tab, "Guy rating", "2000")
+  click_at(tab, 142.0, 672.0)
+  expect tab.texts(css(".verdict p"))[1..3] == [
+    "Guy 30 ft at 250°, on Dunmore land, carrying 1,358 lb.",
+    "Guy 30 ft at 290°, on Dunmore land, carrying 1,358 lb.",
+  ]
+  expect tab.count(css(".forces .hold")) == 2
+}

@@ -106,3 +106,19 @@ test "a parcel that only a guy passes over is listed, with that as its reason" {
   expect row(tab, "staking", 3)[8] == "30 ft at 143°, on County Roads land"
   expect row(tab, "permissions", 1)[..4] == ["Alvarez", "14-03", "2.8", "Guy overhead from P2"]
 }
+
+test "taking back one refusal leaves the others" {
+  tab = open_planner()
+  tab.click("Hollis has refused parcel 14-05")
+  tab.click("Lindqvist has refused parcel 14-04")
+  expect tab.texts(css(".refusals button")) == ["Lindqvist 14-04", "Hollis 14-05"]
+  tab.click("Allow Lindqvist 14-04 again")
+  expect tab.texts(css(".refusals button")) == ["Hollis 14-05"]
+}
+
+test "a span's notes name each road and creek that it passes over" {
+  line = line_through([(612, 102), (560, 320), (500, 500), (500, 650)])
+  tab = open_project(Project { place: :mill_creek }.with_line(line))
+  expect column(tab, "staking", 10)
+    == ["Existing pole.", "Span passes over Ridge Road.", "", "Span passes over Mill Creek."]
+}
