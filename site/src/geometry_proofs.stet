@@ -120,6 +120,5 @@ proof fn least_of_parabola(
 
   // This completes the square.
   prove value * length == (start * length - progress * progress) * square + gap * gap
-  prove gap * gap >= 0
   mul_monotonic(value, limit * square, length)
 }

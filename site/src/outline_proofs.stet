@@ -103,14 +103,10 @@ pub proof fn cutting_an_ear(corners: [Point], index: Int, ear: Triangle, spot: S
 pub proof fn two_corners_wind_round_nothing(corners: [Point], spot: Spot) {
   require corners.size == 2
   claim winding(corners, spot) == 0
-
-  going_back(corners[0], corners[1], spot)
 }
 
 proof fn going_back(from: Point, to: Point, spot: Spot) {
   claim crossing(to, from, spot) == -crossing(from, to, spot)
-
-  prove spot_side(to, from, spot) == -spot_side(from, to, spot)
 }
 
 // A path that skips a corner loses the edges on each side of it, and gains the short cut.
@@ -128,12 +124,7 @@ proof fn crossings_without(path: [Point], index: Int, spot: Spot) {
       })
 
   start = path[..path.size - 1]
-  if has_after {
-    crossings_without(start, index, spot)
-    prove path.without(index)[..path.size - 2] == start.without(index)
-  } else {
-    prove path.without(index) == start
-  }
+  if has_after { crossings_without(start, index, spot) }
 }
 
 proof fn winding_of_a_triangle(triangle: Triangle, spot: Spot) {
@@ -162,22 +153,19 @@ proof fn edges_are_inside(triangle: Triangle, spot: Spot) {
   }
 
   an_edge_is_inside(a, b, c, spot)
-  an_edge_is_inside(b, c, a, spot)
-  an_edge_is_inside(c, a, b, spot)
+  an_edge_is_inside(b, c, a, spot)  // The same goes for the second edge,
+  an_edge_is_inside(c, a, b, spot)  // and for the third.
 }
 
 proof fn an_edge_is_inside(a: Point, b: Point, c: Point, spot: Spot) {
   require spot.scale > 0 and side(a, b, c) > 0
   claim if is_on_edge(a, b, spot) { spot_side(b, c, spot) >= 0 and spot_side(c, a, spot) >= 0 }
 
-  (u, v, w) = (spot_side(b, c, spot), spot_side(c, a, spot), spot_side(a, b, spot))
-  (area, scale) = (side(a, b, c), spot.scale)
-  prove u + v + w == area * scale and area * scale > 0
-  prove u * (a.x * scale - spot.x) + v * (b.x * scale - spot.x) + w * (c.x * scale - spot.x) == 0
-  prove u * (a.y * scale - spot.y) + v * (b.y * scale - spot.y) + w * (c.y * scale - spot.y) == 0
+  (u, v, scale) = (spot_side(b, c, spot), spot_side(c, a, spot), spot.scale)
   if is_on_edge(a, b, spot) and a.x != b.x {
     balanced_weights(u, v, a.x * scale - spot.x, b.x * scale - spot.x)
   } else if is_on_edge(a, b, spot) {
+    // The edge runs north and south, so the weights are balanced that way.
     balanced_weights(u, v, a.y * scale - spot.y, b.y * scale - spot.y)
   }
 }

@@ -28,7 +28,8 @@ pub proof fn passing_misses_nothing(a: Segment, b: Segment, shares: Shares, reac
   claim a.passes_near(b, reach)
 
   swapped = Shares { first: shares.second, second: shares.first, whole: shares.whole }
-  prove gap_squared(b, a, swapped) == gap_squared(a, b, shares)
+
+  // Unless they cross, one of them keeps to one side of the other.
   if keeps_to_one_side(b, a) { an_end_is_near(a, b, shares, reach) }
   if keeps_to_one_side(a, b) { an_end_is_near(b, a, swapped, reach) }
 }
@@ -62,24 +63,19 @@ proof fn an_end_is_near(base: Segment, wire: Segment, shares: Shares, reach: u8)
     or wire.is_near(base.to, reach)
 
   if leads_away(wire, base) {
+    // This is the plain case. In the other, the wire is turned round first.
     the_start_or_a_base_end_is_near(base, wire, shares, reach)
   } else {
     backward = Shares { ..shares, second: shares.whole - shares.second }
     prove gap_squared(base, reversed(wire), backward) == gap_squared(base, wire, shares)
     the_start_or_a_base_end_is_near(base, reversed(wire), backward, reach)
     nearness_has_no_direction(wire, base.from, reach)
-    nearness_has_no_direction(wire, base.to, reach)
+    nearness_has_no_direction(wire, base.to, reach)  // Either end may be the near one.
   }
 }
 
 proof fn nearness_has_no_direction(segment: Segment, point: Point, reach: u8) {
   claim reversed(segment).is_near(point, reach) == segment.is_near(point, reach)
-
-  length = distance_squared(segment.from, segment.to)
-  prove distance_squared(segment.to, segment.from) == length
-  prove along(reversed(segment), point) == length - along(segment, point)
-  prove across(reversed(segment), point) == -across(segment, point)
-  prove if length == 0 { segment.from == segment.to }
 }
 
 // The wire starts before the base, beside it or beyond it.
@@ -94,15 +90,12 @@ proof fn the_start_or_a_base_end_is_near(base: Segment, wire: Segment, shares: S
     prove base.from == base.to
     nearness_misses_nothing(wire, base.from, reach, shares.second, shares.whole)
   } else if start <= 0 {
+    // A wire that starts beyond the base comes to this too, once the base is turned round.
     starting_before(base, wire, shares, reach)
   } else if start < length {
     starting_beside(base, wire, shares, reach)
   } else {
     backward = Shares { ..shares, first: shares.whole - shares.first }
-    prove gap_squared(reversed(base), wire, backward) == gap_squared(base, wire, shares)
-    prove along(reversed(base), wire.from) == length - start
-    prove across(reversed(base), wire.from) == -across(base, wire.from)
-    prove across(reversed(base), wire.to) == -across(base, wire.to)
     starting_before(reversed(base), wire, backward, reach)
   }
 }
@@ -123,8 +116,6 @@ proof fn gap_in_two_parts(base: Segment, wire: Segment, shares: Shares) {
   p = spot_along(base, shares.first, shares.whole)
   q = spot_along(wire, shares.second, shares.whole)
   (east, south) = (base.to.x - base.from.x, base.to.y - base.from.y)
-  prove x == east * (q.x - p.x) + south * (q.y - p.y)
-  prove y == east * (q.y - p.y) - south * (q.x - p.x)
   turning_keeps_length(east, south, q.x - p.x, q.y - p.y, x, y)
 }
 
@@ -223,7 +214,6 @@ proof fn earlier_is_closer(
   claim before * before <= limit * early_whole * early_whole
 
   (small, large) = (before * whole, after * early_whole)
-  prove large - small == (end - start) * (late * early_whole - early * whole)
   squares_keep_order(small, large)
   mul_monotonic(after * after, limit * whole * whole, early_whole * early_whole)
 }

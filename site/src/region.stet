@@ -41,7 +41,6 @@ pub fn Region.new(outline: [Point]) -> Region {
   var corners: List<Point> = outline
   var triangles = List<Triangle>()
   while corners.size >= 3 {
-    invariant corners.size >= 2
     invariant every spot: Spot {
       if spot.scale > 0 { is_partly_cut(outline, corners, triangles, spot) }
     }
