@@ -39,6 +39,8 @@ pub type Hindrance = obstruction(name: Text) | refusal(owner: Text) | edge_of_pl
 pub type Bracing = unneeded | guyed(guys: List<Guy>, avoided: Hindrance?) | impossible(Hindrance)
 
 pub fn Bracing.guys(self) -> List<Guy> {
+  claim if self is :guyed(guys, _) { result == guys } else { result.is_empty() }
+
   if self is :guyed(guys, _) { guys } else { [] }
 }
 

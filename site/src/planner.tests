@@ -199,3 +199,12 @@ test "a saved line whose poles crowd each other, or stand off the plan, isn't lo
   tab.reload()
   expect position(tab, 2) == "556 664"
 }
+
+test "a saved limit that's out of range isn't loaded" {
+  tab = open_planner()
+  enter(tab, "Guy rating", "2000")
+  saved = tab.stored(:local, "project") else panic("it's been saved")
+  tab.store(:local, "project", saved.replace(`"guy_rating":2000`, `"guy_rating":99`))
+  tab.reload()
+  expect tab.value(css("input[aria-label=\"Guy rating\"]")) == "4000"
+}

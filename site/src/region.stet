@@ -86,6 +86,7 @@ pub spec fn Region.encloses(self, spot: Spot) -> Bool { encloses(@outline, spot)
 // A point on the boundary counts, so it's in the regions on both sides.
 pub fn Region.has(self, point: Point) -> Bool {
   claim if @encloses(spot_at(point)) { result }
+  claim if result { @triangles.any(piece => is_inside(spot_at(point), piece)) }
 
   @triangles.any(triangle => triangle.has(point))
 }

@@ -52,6 +52,7 @@ pub fn Station.new(line: Line, index: Size, site: Site, limits: Limits) -> Stati
   claim result.index == index and result.at == line.poles[index].at
   claim result.span == if index > 0 { some(line.span_to(index)) } else { none }
   claim identical(result.pull, unbalanced_pull(line, index, limits))
+  claim result.bracing == brace(result.at, result.pull, site, limits)
   claim is_safe(result, site, limits)
   claim is_rightly_warned(result, line, site, limits)
   claim if result.is_unguyed() { not can_be_guyed(result.at, result.pull, site, limits) }

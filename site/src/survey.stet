@@ -1,6 +1,6 @@
 // Everything that follows from a line, a site and the crew's limits. The map and the lists are all
 // drawn from one survey, so they can't disagree.
-import ./bracing { can_be_guyed }
+import ./bracing { brace, can_be_guyed }
 import ./geometry { Point, distance_squared }
 import ./limits { Limits }
 import ./line { Line }
@@ -22,6 +22,7 @@ pub fn Survey.new(line: Line, site: Site, limits: Limits) -> Survey {
       and station.at == line.poles[i].at
       and station.span == (if i > 0 { some(line.span_to(i)) } else { none })
       and identical(station.pull, unbalanced_pull(line, i, limits))
+      and station.bracing == brace(station.at, station.pull, site, limits)
       and is_safe(station, site, limits)
   }
 
