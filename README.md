@@ -15,7 +15,7 @@ It's a web page with no server, written in Stet, whose pages are experimental. I
 - **Enter the crew's limits** under the map: span, wire tension, number of wires, the pull that a bare pole can take, and a guy's rating.
 - **Tick an owner who refuses,** and the guys keep off that parcel.
 
-There are two made-up sites, and you can't load your own. The work is saved in the browser. Undo goes back as far as the last reload, or the last change in another tab.
+There are two made-up sites, and you can't load your own. The work is saved in the browser. Undo goes back up to 1,000 steps, as far as the last reload or the last change in another tab.
 
 ## The rules
 
@@ -30,20 +30,38 @@ The ground is taken as flat, and wind, ice, sag and soil are left out. So this i
 
 ## What's proved
 
-These hold for any line, site and limits, whenever a survey is returned. They're in `promises.stet`, `survey.stet` and `line.stet`, under `site/src`.
+These hold for any line, site and limits, whenever the calculation returns. Most are in `site/src/promises.stet`. They speak of the outlines and center lines that are drawn, and of every spot along a wire.
 
-- Every pole whose pull is over the limit has a guy or a warning, and no other pole has a guy. No guy's load is over its rating. Working out the pulls and the loads is only tested, and so is finding a guy where one would fit.
-- No anchor is in a road, a driveway or a creek, or within 3 ft of one.
-- A parcel with a pole or an anchor on it, or any part of a span over it, is on the permission list exactly once. Parcels are cut into triangles for this, and the cutting is only tested.
-- A line with no warnings has no span over the limit, and no overloaded pole without a guy.
-- Every pole leads back to the tap, with no loop, and no two are closer than 50 ft.
+**Guys**
+- Every pole whose pull is over the limit has a guy or a warning, and no other pole has either. No guy's load is over its rating. Finding a pole's neighbors is proved, but adding up their pulls, and working out the loads, is only tested.
+- The usual guy is used wherever it fits. A pole goes without only if nothing fits at any lead of 15, 20 … 45 ft, as one guy or as a pair that's splayed 20°, 35° or 50° each way. Working out where each of those anchors would stand is only tested.
+- No anchor is in a road, a driveway or a creek, or within 3 ft of one. None is in a pond or a building, or on refused land. No part of a guy passes over any of those.
+
+**Permission**
+- A parcel with a pole or an anchor within its outline, or any part of a span or a guy over it, is on the permission list exactly once. A boundary counts.
+- In the list's rows, that parcel's number appears once, with its owner and at least one reason. That takes each parcel to have its own number, which is tested for the two sites.
+
+**Warnings**
+- On a line that's "Ready to stake", no overloaded pole lacks a guy, and no pole is in a pond or a building, or within 3 ft of a road, a driveway or a creek. No span is over the limit, or over a building or refused land. Two spans come within 5 ft only if they share a pole, and every farm has a pole within 45 ft.
+- The rows of the list beside the map have every pole's warnings, and are as many as its heading says. The staking list has a row for each pole, with its position, its pull, and an entry for each anchor and warning.
+
+**The line**
+- Every pole leads back to the tap, with no loop, and no two are closer than 50 ft. Moving, adding or removing a pole, or splitting a span, changes only the spans at that pole.
 
 ## What's only tested
 
-- The pulls, against the corner formula and cases worked by hand, and that the guys cancel them.
-- That a guy passes over nothing it shouldn't, the other warnings, the green dots and the materials.
-- That no untouched parcel is listed, against a second method that uses the parcels' outlines.
-- The page itself: what it draws and lists, dragging, touch, keys, undo, saving, two tabs, downloads and the print styles.
+- The pulls, against the corner formula, cases worked by hand and a second method, and that the guys cancel them.
+- Where the anchors stand, their loads, and the order in which the other leads are tried, against a plain search.
+- That nothing is found to touch when it doesn't, which would list a parcel, give a warning or refuse a guy needlessly. The permission list is compared with a second method.
+- The warnings for a span that meets the existing line, or doubles back along a span with which it shares a pole.
+- The green dots, the materials, and the list of what a move changed.
+- The wording of the lists, and the downloads. On lines drawn at random, a test follows the staking CSV to each pole, and to within a foot of each anchor.
+- The page itself: that it draws and lists all that was worked out, dragging, touch, keys, undo, saving, two tabs and the print styles.
+
+## What's checked as it runs
+
+- A limit that's typed has to be in range, or it changes nothing.
+- A saved project is checked as it's loaded. If it breaks the line's rules or a limit's range, the page starts from the example.
 
 ## The code
 
@@ -51,7 +69,8 @@ These hold for any line, site and limits, whenever a survey is returned. They're
 |-|-|
 | `geometry`, `region`, `site`, `place`, `places/` | The plan, in exact whole feet |
 | `line`, `limits`, `pull`, `bracing`, `station`, `permissions`, `survey`, `clear_ground` | The rules, with no page in them |
-| `promises`, `geometry_proofs` | The proofs |
+| `promises` | What's proved, stated from the ground |
+| `geometry_proofs`, `outline_proofs`, `passing_proofs` | Why the tests of what touches what miss nothing |
 | `project`, `planner`, `keys` | What's saved, and every way to change it |
 | `map/`, `panel/`, `sheet/` | The map, the column beside it and the three lists |
 
