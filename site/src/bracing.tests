@@ -179,3 +179,13 @@ test "between a road and refused land, the guys are those of a plain search" (se
     expect (bracing is :impossible(_)) == bracing.guys().is_empty()
   }
 }
+
+// The guy runs 7 ft from the driveway's end, and only leads of 20 to 30 ft would anchor too near
+// it.
+test "the shortest lead is tried before any longer one" {
+  found = [5000, 4000].map(guy_rating => {
+    anchors(brace(at(1175, 293), westward, square_site, Limits { guy_rating }))
+  })
+
+  expect found == [[at(1190, 293)], [at(1210, 293)]]
+}
