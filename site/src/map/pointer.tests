@@ -1,5 +1,7 @@
 import test_tabs { css }
-import ../page_helpers { click_at, column, drag, open_planner, plan, position, row }
+import ../helpers { line_through }
+import ../page_helpers { click_at, column, drag, open_planner, open_project, plan, position, row }
+import ../project { Project }
 
 with test_tabs
 
@@ -81,4 +83,13 @@ test "a line can be run to the farm with the keyboard alone" {
   for _ in 0..5 { tab.press("n") }
   tab.press("shift+left")
   expect position(tab, 5) == "1216 176" and tab.count(css(".span.is-faulty")) == 0
+}
+
+// On a small laptop the two poles' halos overlap, and P2's is drawn on top.
+test "a click between two close poles selects the nearer, and that's the one that Delete removes" {
+  tab = open_project(Project {}.with_line(line_through([(142, 672), (300, 400), (350, 400)])))
+  tab.resize(1024, 700)
+  click_at(tab, 322.0, 400.0)
+  tab.press("delete")
+  expect tab.count(css(".pole")) == 2 and position(tab, 1) == "350 400"
 }
