@@ -36,6 +36,21 @@ pub fn click_at(tab: BrowserTab, x: F64, y: F64) {
   tab.pointer_up()
 }
 
+pub type Gesture = click | mouse_drag | finger_tap | finger_drag
+
+// Only the drags go on to `to`.
+pub fn make(tab: BrowserTab, gesture: Gesture, from: (F64, F64), to: (F64, F64)) {
+  match gesture {
+    :click => click_at(tab, from.0, from.1)
+    :mouse_drag => drag(tab, from, to)
+    :finger_tap | :finger_drag => {
+      tab.finger_down(plan, from.0, from.1)
+      if gesture == :finger_drag { tab.finger_move(plan, to.0, to.1) }
+      tab.finger_up()
+    }
+  }
+}
+
 // Where the map draws a pole, as in "556 664".
 pub fn position(tab: BrowserTab, pole: Int) -> Text {
   transform = tab.attribute(css("#pole-{pole}"), "transform") else panic("a pole has a transform")

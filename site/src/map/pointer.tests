@@ -1,6 +1,11 @@
+import json
+import random
 import test_tabs { css }
 import ../helpers { line_through }
-import ../page_helpers { click_at, column, drag, open_planner, open_project, plan, position, row }
+import ../line { pole_name }
+import ../page_helpers {
+  Gesture, click_at, column, drag, make, open_planner, open_project, plan, position, row,
+}
 import ../project { Project }
 
 with test_tabs
@@ -92,4 +97,37 @@ test "a click between two close poles selects the nearer, and that's the one tha
   click_at(tab, 322.0, 400.0)
   tab.press("delete")
   expect tab.count(css(".pole")) == 2 and position(tab, 1) == "350 400"
+}
+
+// Each of these maps is small enough for a press 23 ft from a pole to take hold of it.
+test "however a pole is picked from a crowd, it has the selection, the focus and the keys" {
+  set_time_limit(120s)
+  (width, height) = each((390, 800), (1024, 700))
+  gesture = Gesture.all[each(0..Gesture.all.size)]
+  line = line_through([(142, 672), (600, 400), (650, 400), (650, 450), (600, 450)])
+  var rng = random.new(u64(width + Int(gesture)))
+  tab = open_planner()
+  tab.resize(width, height)
+  for pole in 1..line.poles.size {
+    tab.store(:local, "project", json.encode(Project {}.with_line(line)))
+
+    // The press leans toward one of the pole's two neighbors in the square.
+    (x, y) = (F64(line.poles[pole].at.x), F64(line.poles[pole].at.y))
+    lean = 19.0 + 4.0 * rng.float()
+    is_across = rng.below(2) == 0
+    spot = if is_across {
+      (x + lean * (625.0 - x) / 25.0, y)
+    } else {
+      (x, y + lean * (425.0 - y) / 25.0)
+    }
+
+    make(tab, gesture, spot, (x, if y < 425.0 { 250.0 } else { 600.0 }))
+    expect tab.texts(css(".inspector h2")) == [pole_name(pole)]
+    expect tab.is_focused("Pole {pole_name(pole)}")
+
+    tab.press(if y < 425.0 { "up" } else { "down" })
+    for other, it in line.poles {
+      expect (position(tab, other) == "{it.at.x} {it.at.y}") == (other != pole)
+    }
+  }
 }
