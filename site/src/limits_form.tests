@@ -1,5 +1,5 @@
 import test_tabs { css }
-import ./page_helpers { column, drag, enter, open_planner, position, row }
+import ./page_helpers { column, drag, enter, make, open_planner, position, row }
 
 with test_tabs
 
@@ -51,4 +51,21 @@ test "a limit that's typed just before a drag is kept" {
   tab.type(css("input[aria-label=\"Tension in each wire\"]"), "300")
   drag(tab, (556.0, 664.0), (570.0, 715.0))
   expect row(tab, "staking", 1)[7] == "600" and position(tab, 2) == "570 715"
+}
+
+test "a limit that's typed just before a finger drags a pole is used" {
+  tab = open_planner()
+  tab.type(css("input[aria-label=\"Tension in each wire\"]"), "300")
+  make(tab, :finger_drag, (556.0, 664.0), (570.0, 715.0))
+  expect row(tab, "staking", 1)[7] == "600" and position(tab, 2) == "570 715"
+}
+
+// The browser's own Print command doesn't take the focus from a field.
+test "a printout doesn't give a limit that's still being typed" {
+  tab = open_planner()
+  tab.type(css("input[aria-label=\"Tension in each wire\"]"), "300")
+  tab.set_printing(true)
+  expect row(tab, "staking", 1)[7] == "1,800"
+  expect not tab.is_visible(css(".limits input"))
+  expect tab.texts(css(".limits label"))[1] == "Tension in each wire 900 lb"
 }
