@@ -1,5 +1,7 @@
-import test_tabs { css }
-import ./page_helpers { column, drag, enter, make, open_planner, position, row }
+import json
+import test_tabs { BrowserTab, css }
+import ./page_helpers { Gesture, column, drag, enter, make, open_planner, position, row }
+import ./project { Project }
 
 with test_tabs
 
@@ -68,4 +70,52 @@ test "a printout doesn't give a limit that's still being typed" {
   expect row(tab, "staking", 1)[7] == "1,800"
   expect not tab.is_visible(css(".limits input"))
   expect tab.texts(css(".limits label"))[1] == "Tension in each wire 900 lb"
+}
+
+// A label, a figure to type there, and the limits that it makes.
+const entries = [
+  ("Longest span", "200", Limits { longest_span: 200 }),
+  ("Tension in each wire", "300", Limits { wire_tension: 300 }),
+  ("Unguyed pull limit", "700", Limits { pole_limit: 700 }),
+  ("Guy rating", "2000", Limits { guy_rating: 2000 }),
+]
+
+fn limits_in_use(tab: BrowserTab) -> Limits {
+  saved = tab.stored(:local, "project") else return Limits {}
+  (json.try_decode<Project>(saved) else panic("what's saved can be read")).limits
+}
+
+test "any gesture on the map puts a typed limit to use, and still does its own work" {
+  set_time_limit(120s)
+  gesture = Gesture.all[each(0..Gesture.all.size)]
+  (label, figure, limits) = entries[Int(gesture)]
+  is_on_pole = each(true, false)
+  tab = open_planner()
+  tab.type(css("input[aria-label=\"{label}\"]"), figure)
+  make(tab, gesture, if is_on_pole { (556.0, 664.0) } else { (800.0, 300.0) }, (570.0, 715.0))
+  expect limits_in_use(tab) == limits
+  is_moved = is_on_pole and gesture is (:mouse_drag | :finger_drag)
+  expect position(tab, 2) == if is_moved { "570 715" } else { "556 664" }
+}
+
+test "a printout gives the limits that are in use, whatever is in the fields" {
+  tab = open_planner()
+  tab.type(css(".limits select"), "3 phases, 4 wires")
+  for (label, figure, _) in entries { enter(tab, label, figure) }
+  typed = each("1234", "abc")
+  for (label, figure, _) in entries {
+    field = css("input[aria-label=\"{label}\"]")
+    tab.type(field, typed)
+    tab.set_printing(true)
+    expect not tab.is_visible(field)
+    expect tab.texts(css(".limits label")) == [
+      "Longest span 200 ft",
+      "Tension in each wire 300 lb",
+      "Circuit 3 phases, 4 wires",
+      "Unguyed pull limit 700 lb",
+      "Guy rating 2,000 lb",
+    ]
+    tab.set_printing(false)
+    enter(tab, label, figure)
+  }
 }
