@@ -62,11 +62,13 @@ fn forget_history() {
   (@drag, @selection, @last_move) = (none, none, none)
 }
 
-// Any change ends a drag, since that was made from the line as it used to be.
+// A change to the line ends a drag, since that was made from the line as it used to be. A limit can
+// arrive just after a finger has picked up a pole, and the drag then goes on.
 fn show(next: Project) {
   is_renumbered = next.place != @place or next.job().line.poles.size != @job.line.poles.size
   if is_renumbered { @selection = none }
-  (@drag, @last_move) = (none, none)
+  if next.job().line != @job.line { @drag = none }
+  @last_move = none
   @store.set(next)
 }
 

@@ -33,6 +33,7 @@ pub view PlanMap() {
       class.is-dragging={planner.is_dragging}
       class.is-adding={planner.is_adding}
       on.pointerdown={pointer.press(event)}
+      on.mousedown={event.prevent_default()}
       on.pointermove={pointer.move(event)}
       on.pointerup={pointer.lift(event)}
       on.pointercancel={pointer.cancel(event)}

@@ -1,4 +1,5 @@
 // What a mouse or a finger does on the map.
+import browser
 import extra/gestures { Pointers }
 import ../geometry { Point, distance }
 import ../planner
@@ -41,7 +42,8 @@ pub fn press(event: PointerEvent) {
 
   // A second finger makes it a pinch.
   if @pointers.count() > 1 { return planner.cancel_drag() }
-  pole = pole_under(event) else return
+  pole = pole_under(event) else return take_focus("plan")
+  take_focus("pole-{pole}")
   planner.select(pole)
   if pole == 0 {
     @grip = :tap
@@ -53,6 +55,12 @@ pub fn press(event: PointerEvent) {
   @grip = :pole(F64(at.x) - x, F64(at.y) - y)
   planner.begin_drag(pole)
 }
+
+// A press moves the focus itself. The browser would give it to the topmost pole and not the
+// nearest, and for a finger's drag would leave it in a field, whose new limit then wouldn't be
+// used. This doesn't scroll, as Window.focus does, since that would slide the map from under the
+// pointer.
+fn take_focus(id: Str) { document.get_element_by_id(id)?.focus(prevent_scroll: true) }
 
 pub fn move(event: PointerEvent) {
   @hover = if event.touch or pole_under(event) is not none { none } else { point_under(event) }

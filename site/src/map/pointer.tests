@@ -131,3 +131,15 @@ test "however a pole is picked from a crowd, it has the selection, the focus and
     }
   }
 }
+
+// Pointing at the map scrolls it into view, so this scrolls afterward.
+test "a press doesn't scroll the page, even on a map that's partly out of the window" {
+  tab = open_planner()
+  tab.resize(1400, 700)
+  tab.point_at(plan, 300.0, 100.0)
+  tab.scroll_by(plan, 0.0, 200.0)
+  before = tab.bounding_box(plan)
+  tab.pointer_down()
+  tab.pointer_up()
+  expect before.y < 0.0 and tab.is_focused(plan) and tab.bounding_box(plan) == before
+}
