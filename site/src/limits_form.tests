@@ -62,14 +62,14 @@ test "a limit that's typed just before a finger drags a pole is used" {
   expect row(tab, "staking", 1)[7] == "600" and position(tab, 2) == "570 715"
 }
 
-// The browser's own Print command doesn't take the focus from a field.
-test "a printout doesn't give a limit that's still being typed" {
+// The browser's own Print command doesn't take the focus from a field, though hiding it does.
+test "a printout's pulls come from the tension that it gives, even one that was being typed" {
   tab = open_planner()
   tab.type(css("input[aria-label=\"Tension in each wire\"]"), "300")
   tab.set_printing(true)
-  expect row(tab, "staking", 1)[7] == "1,800"
+  expect row(tab, "staking", 1)[7] == "600"
   expect not tab.is_visible(css(".limits input"))
-  expect tab.texts(css(".limits label"))[1] == "Tension in each wire 900 lb"
+  expect tab.texts(css(".limits label"))[1] == "Tension in each wire 300 lb"
 }
 
 // A label, a figure to type there, and the limits that it makes.
@@ -101,21 +101,20 @@ test "any gesture on the map puts a typed limit to use, and still does its own w
 test "a printout gives the limits that are in use, whatever is in the fields" {
   tab = open_planner()
   tab.type(css(".limits select"), "3 phases, 4 wires")
-  for (label, figure, _) in entries { enter(tab, label, figure) }
-  typed = each("1234", "abc")
+  is_valid = each(true, false)
   for (label, figure, _) in entries {
     field = css("input[aria-label=\"{label}\"]")
-    tab.type(field, typed)
+    tab.type(field, if is_valid { figure } else { "abc" })
     tab.set_printing(true)
     expect not tab.is_visible(field)
+    used = limits_in_use(tab)
     expect tab.texts(css(".limits label")) == [
-      "Longest span 200 ft",
-      "Tension in each wire 300 lb",
+      "Longest span {used.longest_span} ft",
+      "Tension in each wire {used.wire_tension} lb",
       "Circuit 3 phases, 4 wires",
-      "Unguyed pull limit 700 lb",
-      "Guy rating 2,000 lb",
+      "Unguyed pull limit {used.pole_limit} lb",
+      "Guy rating {used.guy_rating.with_commas()} lb",
     ]
     tab.set_printing(false)
-    enter(tab, label, figure)
   }
 }
