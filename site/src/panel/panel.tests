@@ -149,3 +149,11 @@ test "the inspector gives and draws both guys of a pair" {
   ]
   expect tab.count(css(".forces .hold")) == 2
 }
+
+test "Enter goes to the panel of the pole that has taken a deleted one's number" {
+  tab = open_planner()
+  tab.press_in("Pole P2", "delete")
+  expect tab.is_focused("Pole P2")
+  tab.press("enter")
+  expect tab.texts(css(".inspector h2")) == ["P2"] and tab.is_focused(css("#inspector"))
+}
