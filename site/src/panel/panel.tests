@@ -1,3 +1,4 @@
+import json
 import test_tabs { css }
 import ../helpers { line_through }
 import ../page_helpers { click_at, column, drag, enter, open_planner, open_project, position }
@@ -156,4 +157,20 @@ test "Enter goes to the panel of the pole that has taken a deleted one's number"
   expect tab.is_focused("Pole P2")
   tab.press("enter")
   expect tab.texts(css(".inspector h2")) == ["P2"] and tab.is_focused(css("#inspector"))
+}
+
+test "however the selection was dropped, Enter or Space selects the pole that has the focus" {
+  tab = open_planner()
+  key = each("enter", "space")
+  tab.press_in("Pole P5", "delete")
+  tab.focus("Pole P2")
+  match each("escape", "delete", "ctrl+z", "another tab") {
+    "another tab" => tab.store(:local, "project", json.encode(Project {}))
+    dropping => tab.press(dropping)
+  }
+
+  expect tab.is_focused("Pole P2") and tab.count(css(".inspector")) == 0
+  tab.press(key)
+  expect tab.texts(css(".inspector h2")) == ["P2"]
+  expect tab.is_focused(if key == "enter" { css("#inspector") } else { "Pole P2" })
 }
