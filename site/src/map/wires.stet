@@ -54,7 +54,8 @@ view Pole(station: Station) {
     tabindex="0"
     aria-label="Pole {pole_name(station.index)}"
     aria-pressed={planner.selected == station.index}
-    on.keydown.enter={Window.focus("inspector")}
+    on.keydown.enter={planner.select(station.index); Window.focus("inspector")}
+    on.keydown.space.prevent={planner.select(station.index)}
     on.focus={planner.select(station.index)}
     class.is-tap={station.index == 0}
     class.is-faulty={not station.warnings.is_empty()}
