@@ -1,5 +1,6 @@
+import random
 import test_tabs { BrowserTab, css }
-import ../page_helpers { open_planner, plan }
+import ../page_helpers { drag, open_planner, pick_up, plan, position }
 
 with test_tabs
 
@@ -23,4 +24,54 @@ test "a pole that's reached by Tab on a zoomed map comes into view" {
   tab.focus("Pole P5")
   tab.press("tab")
   expect tab.is_focused("Pole P6") and is_in_view(tab, css("#pole-6 .butt"))
+}
+
+test "whichever key picks or moves a pole on a zoomed map, that pole is in view" {
+  set_time_limit(120s)
+  var rng = random.new(u64(each(0..3)))
+  keys = ["shift+tab", "n", "ctrl+z", "shift+left", "shift+right", "shift+up", "shift+down"]
+  selected = css(".pole[aria-pressed=\"true\"] .butt")
+  tab = open_zoomed_in()
+  tab.focus("Pole P6")
+  for _ in 0..6 {
+    key = keys[rng.below(keys.size)]
+
+    // Ten nudges of 10 ft would take a pole from the middle of the map to beyond its edge.
+    is_nudge = key.starts_with("shift+") and key != "shift+tab"
+    for _ in 0..(if is_nudge { 10 } else { 1 }) { tab.press(key) }
+    if tab.count(selected) == 0 { tab.press("space") }
+    expect tab.count(selected) == 0 or is_in_view(tab, selected)
+  }
+}
+
+test "the arrows pan a zoomed map to each of its corners, while no pole is selected" {
+  (sideways, upright, corner) = each(
+    ("left", "up", (0.0, 0.0)),
+    ("right", "up", (1225.0, 0.0)),
+    ("right", "down", (1225.0, 787.5)),
+    ("left", "down", (0.0, 787.5)),
+  )
+  tab = open_zoomed_in()
+  tab.press_in("Pole P3", "escape")
+  for _ in 0..12 {
+    tab.press("shift+{sideways}")
+    tab.press("shift+{upright}")
+  }
+
+  shown = (tab.attribute(plan, "viewBox") else "").words().list().filter_map(it => it.to_float())
+  expect (shown[0] - corner.0).abs() < 0.1 and (shown[1] - corner.1).abs() < 0.1
+  expect tab.is_disabled("Undo")
+}
+
+test "a selected pole doesn't hold the map still, and a drag doesn't move it" {
+  tab = open_zoomed_in()
+  tab.focus("Pole P3")
+  before = tab.attribute(plan, "viewBox")
+  pick_up(tab, (720.0, 528.0), (850.0, 528.0))
+  expect position(tab, 3) == "850 528" and tab.attribute(plan, "viewBox") == before
+  tab.press("escape")
+  tab.pointer_up()
+  drag(tab, (650.0, 490.0), (800.0, 490.0))
+  expect tab.attribute("Pole P3", "aria-pressed") == "true"
+  expect not is_in_view(tab, css("#pole-3 .butt"))
 }
