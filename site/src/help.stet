@@ -33,7 +33,8 @@ pub view Help(on.close) {
     <h2>"Keys"</h2>
     <p>
       "Tab goes from pole to pole, and Enter to its panel. The arrows move one by a foot, or by "
-      "ten with Shift. Ctrl and the wheel zoom the map."
+      "ten with Shift. Ctrl and the wheel zoom the map, and the arrows pan it while no pole is "
+      "selected."
     </p>
     <shortcuts.Sheet commands={keys.commands.filter(command => command.keys != "backspace")}/>
     <footer><button on.click={on.close()}>"Close"</button></footer>

@@ -17,6 +17,7 @@ test "the help reads as whole sentences" {
     "This is a sketch on flat ground."
       + " It leaves out wind, ice, sag and soil, so it's no substitute for an engineer's design.",
     "Tab goes from pole to pole, and Enter to its panel."
-      + " The arrows move one by a foot, or by ten with Shift. Ctrl and the wheel zoom the map.",
+      + " The arrows move one by a foot, or by ten with Shift."
+      + " Ctrl and the wheel zoom the map, and the arrows pan it while no pole is selected.",
   ]
 }

@@ -1,5 +1,6 @@
 // What the keyboard can do. One list feeds both the keys and the help.
 import widgets/shortcuts { Command }
+import ./map/camera
 import ./planner
 
 pub type Action = toggle_adding | add_next | remove | undo | redo | cancel
@@ -30,17 +31,25 @@ pub fn run(action: Action) {
   }
 }
 
-// An arrow key moves the selected pole by a foot, or by ten with Shift.
-pub fn nudge_selected(event: KeyEvent) {
-  pole = planner.selected else return
+// An arrow key moves the selected pole by a foot, or by ten with Shift. If there's none, it pans a
+// map that's zoomed in.
+pub fn press_arrow(event: KeyEvent) {
   if event.ctrl or event.meta or event.alt { return }
-  feet = if event.shift { 10 } else { 1 }
-  match event.key {
-    "ArrowLeft" => planner.nudge(pole, -feet, 0)
-    "ArrowRight" => planner.nudge(pole, feet, 0)
-    "ArrowUp" => planner.nudge(pole, 0, -feet)
-    "ArrowDown" => planner.nudge(pole, 0, feet)
+  (east, south) = match event.key {
+    "ArrowLeft" => (-1, 0)
+    "ArrowRight" => (1, 0)
+    "ArrowUp" => (0, -1)
+    "ArrowDown" => (0, 1)
     else => return
+  }
+
+  steps = if event.shift { 10 } else { 1 }
+  if planner.selected is some(pole) {
+    planner.nudge(pole, east * steps, south * steps)
+  } else if camera.can_zoom_out {
+    camera.pan(east * steps, south * steps)
+  } else {
+    return
   }
 
   event.prevent_default()

@@ -52,7 +52,18 @@ pub fn zoom_by(scale: F64) {
   follow(Motion { x: @frame_width / 2.0, y: @frame_height / 2.0, scale })
 }
 
+// A step is a tenth of the frame.
+pub fn pan(steps_east: Int, steps_south: Int) {
+  (dx, dy) = (F64(-steps_east) * @frame_width / 10.0, F64(-steps_south) * @frame_height / 10.0)
+  follow(Motion { x: 0.0, y: 0.0, dx, dy })
+}
+
 pub fn show_all() { @framing = Zoom() }
+
+pub fn shows(point: Point) -> Bool {
+  ((left, top), (right, bottom)) = (feet_at(0.0, 0.0), feet_at(@frame_width, @frame_height))
+  left <= F64(point.x) <= right and top <= F64(point.y) <= bottom
+}
 
 pub fn bring_into_view(point: Point) {
   @framing = Zoom(scale: @framing.scale, x: F64(point.x) / width, y: F64(point.y) / height)

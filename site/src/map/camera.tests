@@ -53,7 +53,7 @@ test "the arrows pan a zoomed map to each of its corners, while no pole is selec
   )
   tab = open_zoomed_in()
   tab.press_in("Pole P3", "escape")
-  for _ in 0..12 {
+  for _ in 0..8 {
     tab.press("shift+{sideways}")
     tab.press("shift+{upright}")
   }

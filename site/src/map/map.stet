@@ -17,6 +17,19 @@ fn follow_size(element: HTMLElement) {
 }
 
 pub view PlanMap() {
+  // This is none during a drag, when the map has to stay still under the pointer.
+  live followed = if planner.selected is some(pole) and not planner.is_dragging {
+    some(planner.line.poles[pole].at)
+  } else {
+    none
+  }
+
+  task keep_selection_in_view {
+    restart on @followed
+
+    if @followed is some(at) and not camera.shows(at) { camera.bring_into_view(at) }
+  }
+
   task show_new_site {
     restart on planner.place
 
@@ -39,7 +52,7 @@ pub view PlanMap() {
       on.pointercancel={pointer.cancel(event)}
       on.pointerleave={pointer.leave()}
       on.wheel={pointer.turn_wheel(event)}
-      on.keydown={keys.nudge_selected(event)}
+      on.keydown={keys.press_arrow(event)}
     >
       <Scenery/>
       if planner.is_adding { <NextPole/> } else { <ClearGround/> }
