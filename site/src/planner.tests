@@ -208,3 +208,15 @@ test "a saved limit that's out of range isn't loaded" {
   tab.reload()
   expect tab.value(css("input[aria-label=\"Guy rating\"]")) == "4000"
 }
+
+const unreadable =
+  "The saved work couldn't be read, so this is the example. A change will replace it."
+
+test "she's told when the saved work can't be read" {
+  tab = open_planner()
+  drag(tab, p2, across_the_lane)
+  saved = tab.stored(:local, "project") else panic("it's been saved")
+  tab.store(:local, "project", saved.first_bytes(100))
+  tab.reload()
+  expect position(tab, 2) == "556 664" and tab.is_visible(unreadable)
+}
