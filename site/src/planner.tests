@@ -1,4 +1,4 @@
-import test_tabs { BrowserTab, css, open_tab }
+import test_tabs { BrowserTab, css, open_tab, wait }
 import ./helpers { line_through }
 import ./page_helpers { click_at, drag, enter, open_planner, open_project, pick_up, plan, position }
 
@@ -210,7 +210,7 @@ test "a saved limit that's out of range isn't loaded" {
 }
 
 const unreadable =
-  "The saved work couldn't be read, so this is the example. A change will replace it."
+  "The saved work couldn't be read, so it isn't what's shown. A change will replace it."
 
 test "she's told when the saved work can't be read" {
   tab = open_planner()
@@ -219,4 +219,32 @@ test "she's told when the saved work can't be read" {
   tab.store(:local, "project", saved.first_bytes(100))
   tab.reload()
   expect position(tab, 2) == "556 664" and tab.is_visible(unreadable)
+}
+
+test "whenever the saved work isn't what's shown, a notice says so until it's dismissed" {
+  tab = open_planner()
+  drag(tab, p2, across_the_lane)
+  saved = tab.stored(:local, "project") else panic("it's been saved")
+  (sound, damaged) = each(
+    (`"x":570`, `"x":571`),
+    (`"x":570`, `"x":370`),
+    (`"feeder":1`, `"feeder":3`),
+    (`"guy_rating":4000`, `"guy_rating":99`),
+    ("single_phase", "six_phase"),
+  )
+  text = saved.replace(sound, damaged)
+  tab.store(:local, "project", text)
+  is_lost = damaged != `"x":571`
+
+  // A page that's open keeps the line that it had, and one that's opened starts from the example.
+  expect position(tab, 2) == if is_lost { "570 715" } else { "571 715" }
+  expect tab.is_visible(unreadable) == is_lost
+  tab.reload()
+  wait(1m)
+  expect position(tab, 2) == if is_lost { "556 664" } else { "571 715" }
+  expect tab.is_visible(unreadable) == is_lost
+
+  // Even then, the text that couldn't be read is set aside and not erased.
+  tab.press_in("Pole P1", "up")
+  expect tab.stored(:local, "project.unread") == if is_lost { some(text) } else { none }
 }
