@@ -56,6 +56,13 @@ pub live is_dragging = @drag is not none
 pub live can_undo = @history.can_undo()
 pub live can_redo = @history.can_redo()
 
+task report_unreadable_work {
+  run while @store.is_unreadable
+
+  notice = "The saved work couldn't be read, so it isn't what's shown. A change will replace it."
+  toasts.show(notice, kind: :error, duration: 0s)
+}
+
 // Another tab has saved, and going back from here would erase its work.
 fn forget_history() {
   @history.clear()
