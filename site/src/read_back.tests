@@ -55,7 +55,6 @@ test "the lists show every warning, anchor and parcel of a drawn line" {
   expect tab.count(css("#permissions input:checked")) == asked.count(request => request.is_refused)
 }
 
-// A table shows 25 rows unless it's told otherwise, and these have no way to turn the page.
 test "a line that fills the plan has all its poles and every parcel listed" {
   set_time_limit(120s)
   place = Place.all[each(0..Place.all.size)]

@@ -1,9 +1,12 @@
 import icons { Icon }
 import extra/data_table { column }
 import ../planner
+import ./paging { every_row }
 import ./permission_list { Request }
 
 pub view PermissionTable(rows: List<Request>) {
+  var query = every_row
+
   live columns = [
     column("owner", "Owner"),
     column("parcel", "Parcel"),
@@ -11,7 +14,7 @@ pub view PermissionTable(rows: List<Request>) {
     column("uses", "Needed for", sortable: false),
     column("is_refused", "Refused", sortable: false),
   ]
-  live table = data_table.table(rows, request => request.parcel, @columns, default_sort: "owner")
+  live table = data_table.table(rows, request => request.parcel, @columns, @query, default_sort: "owner", on.query: @query = value)
 
   <data_table.Table table={@table} label="Permissions">
     view cell(request, field) {

@@ -122,3 +122,9 @@ test "a span's notes name each road and creek that it passes over" {
   expect column(tab, "staking", 10)
     == ["Existing pole.", "Span passes over Ridge Road.", "", "Span passes over Mill Creek."]
 }
+
+test "the permission list can be sorted by another column" {
+  tab = open_planner()
+  tab.click(css("#permissions th button", text: "Acres"))
+  expect column(tab, "permissions", 3) == ["1.7", "2.3", "2.7", "3.8", "4.2"]
+}

@@ -1,9 +1,7 @@
-import extra/data_table { Query, column }
+import extra/data_table { column }
 import ../line { pole_name }
+import ./paging { every_row }
 import ./staking_list { Stake }
-
-// The whole list is on one page, so that all of it prints.
-const every_row = Query { page_size: 1000 }
 
 pub view StakingTable(rows: List<Stake>) {
   var query = every_row
