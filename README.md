@@ -8,12 +8,24 @@ It's a web page with no server, written in Stet, whose pages are experimental. I
     stet test           # runs the tests, which need Node 22.15 and Chromium
     stet prove          # proves the claims
 
+## Open questions
+
+The spec doesn't settle these. The first two can do harm on a line that's called "Ready to stake".
+
+1. **Should a guy keep clear of other wires and anchors?** Nothing checks it, so a guy can slant under the existing line or another span, and two poles' anchors can stand a few feet apart. On Quarry Lane, put P1 at 148 east, 450 north and turn the line east: its guy crosses the existing line's path about 20 ft up, with no warning. The alternative is to count wires as obstructions, which needs a clearance from you and would leave more poles unguyed.
+2. **Should an anchor keep back from a property line?** It can stand inches from one, and the staking list's distance and bearing are only good to a foot. In a trial they put the stake 4 inches onto refused land. The alternative is a setback like the 3 ft from roads, or listing the neighbor too.
+3. **Is a pull of 500.4 lb over a limit of 500?** It's rounded first, so it gets no guy. The alternative is to round up, as spans are.
+4. **Does a refusal cover all of an owner's land?** It covers one parcel, so a guy can move onto that owner's other one. And a parcel can only be refused once the line touches it.
+5. **Does the work need more protection?** "Remove all new poles" and "Go back to the example" don't ask first, and Undo is gone after a reload or once another tab changes anything, even the site. Delete removes the selected pole even when the map is scrolled away. A browser that's killed can lose its last minute of saves. The alternatives are to ask first, or to save the project as a file.
+6. **Should a zoomed map print whole?** It prints just the part that's shown.
+
 ## Using it
 
 - **Drag a pole,** or select it and use the arrow keys. Green dots show where it would cause no warning, and the panel lists what the move changed.
 - **Choose "Add poles"** and click the ground to extend the line. Click a pole first to branch from it, or click a span to split it. A farm is reached when a pole stands in its ring.
 - **Enter the crew's limits** under the map: span, wire tension, number of wires, the pull that a bare pole can take, and a guy's rating.
 - **Tick an owner who refuses,** and the guys keep off that parcel.
+- **Zoom in,** and pan by dragging the ground, or with the arrow keys while no pole is selected. A pole that's selected or moved out of sight is brought into view.
 
 There are two made-up sites, and you can't load your own. The work is saved in the browser. Undo goes back up to 1,000 steps, as far as the last reload or the last change in another tab.
 
@@ -60,8 +72,8 @@ These hold for any line, site and limits, whenever the calculation returns. Most
 
 ## What's checked as it runs
 
-- A limit that's typed has to be in range, or it changes nothing.
-- A saved project is checked as it's loaded. If it breaks the line's rules or a limit's range, the page starts from the example.
+- A limit that's typed has to be in range, or it changes nothing. A printout gives the limits that are in use.
+- A saved project is checked as it's loaded. If it breaks the line's rules or a limit's range, the page says so and starts from the example. At the next change, the old text is set aside under the storage key `project.unread`. Nothing checks that a saved line begins at its site's tap, which only an edit by hand could change.
 
 ## The code
 
