@@ -15,7 +15,7 @@ The spec doesn't settle these. The first two can do harm on a line that's called
 1. **Should a guy keep clear of other wires and anchors?** Nothing checks it, so a guy can slant under the existing line or another span, and two poles' anchors can stand a few feet apart. On Quarry Lane, put P1 at 148 east, 450 north and turn the line east: its guy crosses the existing line's path about 20 ft up, with no warning. The alternative is to count wires as obstructions, which needs a clearance from you and would leave more poles unguyed.
 2. **Should an anchor keep back from a property line?** It can stand inches from one, and the staking list's distance and bearing are only good to a foot. In a trial they put the stake 4 inches onto refused land. The alternative is a setback like the 3 ft from roads, or listing the neighbor too.
 3. **Is a pull of 500.4 lb over a limit of 500?** It's rounded first, so it gets no guy. The alternative is to round up, as spans are.
-4. **Does a refusal cover all of an owner's land?** It covers one parcel, so a guy can move onto that owner's other one. And a parcel can only be refused once the line touches it.
+4. **Does a refusal cover all of an owner's land?** It covers one parcel, so guys can still go on that owner's other one. And a parcel can only be refused once the line touches it.
 5. **Does the work need more protection?** "Remove all new poles" and "Go back to the example" don't ask first, and Undo is gone after a reload or once another tab changes anything, even the site. Delete removes the selected pole even when the map is scrolled away. A browser that's killed can lose its last minute of saves. The alternatives are to ask first, or to save the project as a file.
 6. **Should a zoomed map print whole?** It prints just the part that's shown.
 

@@ -54,7 +54,10 @@ view Pole(station: Station) {
     tabindex="0"
     aria-label="Pole {pole_name(station.index)}"
     aria-pressed={planner.selected == station.index}
-    on.keydown.enter={planner.select(station.index); Window.focus("inspector")}
+    on.keydown.enter={
+      planner.select(station.index)
+      Window.focus("inspector")
+    }
     on.keydown.space.prevent={planner.select(station.index)}
     on.focus={planner.select(station.index)}
     class.is-tap={station.index == 0}

@@ -14,7 +14,14 @@ pub view PermissionTable(rows: List<Request>) {
     column("uses", "Needed for", sortable: false),
     column("is_refused", "Refused", sortable: false),
   ]
-  live table = data_table.table(rows, request => request.parcel, @columns, @query, default_sort: "owner", on.query: @query = value)
+  live table = data_table.table(
+    rows,
+    request => request.parcel,
+    @columns,
+    @query,
+    default_sort: "owner",
+    on.query: @query = value,
+  )
 
   <data_table.Table table={@table} label="Permissions">
     view cell(request, field) {
