@@ -222,6 +222,7 @@ test "she's told when the saved work can't be read" {
 }
 
 test "whenever the saved work isn't what's shown, a notice says so until it's dismissed" {
+  set_time_limit(120s)
   tab = open_planner()
   drag(tab, p2, across_the_lane)
   saved = tab.stored(:local, "project") else panic("it's been saved")

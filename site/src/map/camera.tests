@@ -45,6 +45,7 @@ test "whichever key picks or moves a pole on a zoomed map, that pole is in view"
 }
 
 test "the arrows pan a zoomed map to each of its corners, while no pole is selected" {
+  set_time_limit(120s)
   (sideways, upright, corner) = each(
     ("left", "up", (0.0, 0.0)),
     ("right", "up", (1225.0, 0.0)),

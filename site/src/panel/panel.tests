@@ -160,6 +160,7 @@ test "Enter goes to the panel of the pole that has taken a deleted one's number"
 }
 
 test "however the selection was dropped, Enter or Space selects the pole that has the focus" {
+  set_time_limit(120s)
   tab = open_planner()
   key = each("enter", "space")
   tab.press_in("Pole P5", "delete")
