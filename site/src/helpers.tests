@@ -33,6 +33,16 @@ pub fn line_through(pairs: [(East, South)]) -> Line {
   line
 }
 
+// A point that's given as the staking list gives it, in feet east and north.
+pub fn staked(east: East, north: South) -> Point { at(east, 900 - north) }
+
+// A line from Quarry Lane's tap. Each pole is its east, its north and the pole that feeds it.
+pub fn quarry_line(poles: [(East, South, Size)]) -> Line {
+  var line = Line(staked(142, 228))
+  for (east, north, feeder) in poles { expect line.extend(feeder, staked(east, north)) is not none }
+  line
+}
+
 // What a person can do to a line. A pole's number wraps round to one that exists.
 pub type Edit = extend(u8, Point) | move(u8, Point) | split(u8, Point) | remove(u8)
 

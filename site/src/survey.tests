@@ -1,5 +1,6 @@
 import ./geometry { East, South }
-import ./helpers { at, line_through, square_site }
+import ./helpers { at, line_through, quarry_line, square_site, staked }
+import ./place { Place }
 import ./site { Parcel }
 
 fn survey_of(pairs: [(East, South)]) -> Survey {
@@ -49,4 +50,11 @@ test "a guy that only clips a parcel's corner still needs its owner's permission
   site = Site { ..square_site, parcels: [corner] }
   expect Survey(line_through([(100, 400), (300, 400)]), site, Limits {}).permissions
     == [Permission { parcel: 0, poles: [], anchors: [], spans: [], guys_overhead: [1] }]
+}
+
+// Rounding an anchor to whole feet turns its guy a little, and that leaves some of a hard pull.
+test "a lead is passed over if its guy would leave too much of the pull on the pole" {
+  limits = Limits { circuit: :three_phase, wire_tension: 3000, pole_limit: 100, guy_rating: 50_000 }
+  survey = Survey(quarry_line([(340, 320, 0)]), Place.quarry_lane.site(), limits)
+  expect survey.stations[1].bracing.guys().map(guy => guy.anchor) == [staked(372, 335)]
 }
