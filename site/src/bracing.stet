@@ -54,10 +54,25 @@ pub spec fn is_well_placed(guy: Guy, site: Site) -> Bool {
     and site.parcels.all(parcel => not (parcel.is_refused and parcel.region.touches(guy.path())))
 }
 
+// What's left of a pull once each of these guys has pulled back.
+pub spec fn left_by(guys: [Guy], pull: Force) -> Force {
+  last = guys.last() else return pull
+  left_by(guys[..guys.size - 1], pull) + last.hold()
+}
+
 // No guy is loaded past its rating, and the pole can take whatever pull they leave.
 pub fn can_hold(guys: [Guy], pull: Force, limits: Limits) -> Bool {
+  claim result
+    == (guys.all(guy => 0 <= guy.load <= limits.guy_rating)
+      and left_by(guys, pull).pounds() <= limits.pole_limit)
+
   var left = pull
-  for guy in guys { left += guy.hold() }
+  for done, guy in guys {
+    invariant identical(left, left_by(guys[..done], pull))
+
+    left += guy.hold()
+  }
+
   guys.all(guy => 0 <= guy.load <= limits.guy_rating) and left.pounds() <= limits.pole_limit
 }
 

@@ -1,5 +1,6 @@
 // The harms that a survey must never do, stated from the ground and not from the code's own tests.
 // Each holds for every line, site and set of limits.
+import ./bracing { left_by }
 import ./geometry { Point, Segment, distance_squared }
 import ./geometry_proofs { is_within, spot_along, spot_at }
 import ./limits { Limits }
@@ -23,6 +24,14 @@ pub proof fn no_pole_is_left_to_lean(line: Line, site: Site, limits: Limits) {
     is_overloaded = unbalanced_pull(line, pole, limits).pounds() > limits.pole_limit
     is_overloaded == (has_guy or has_warning)
       and station.bracing.guys().all(guy => guy.load <= limits.guy_rating)
+  }
+}
+
+// A pole that has no warning for its guys is left with no more pull than a bare pole can take.
+pub proof fn every_pole_is_held(line: Line, site: Site, limits: Limits) {
+  claim every pole, station in Survey(line, site, limits).stations {
+    left = left_by(station.bracing.guys(), unbalanced_pull(line, pole, limits))
+    left.pounds() <= limits.pole_limit or station.warnings.any(it => it is :unguyed(_))
   }
 }
 
