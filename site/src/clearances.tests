@@ -1,0 +1,35 @@
+// What a guy has to keep away from, as it's shown on Quarry Lane.
+import test_tabs { BrowserTab, css }
+import ./geometry { East, South }
+import ./helpers { quarry_line }
+import ./page_helpers { column, open_project }
+import ./project { Project }
+
+with test_tabs
+
+const unreached = "Hollis farm isn't reached. Put a pole in its ring, within 45 ft of the meter."
+
+fn open_line(poles: [(East, South, Size)]) -> BrowserTab {
+  open_project(Project {}.with_line(quarry_line(poles)))
+}
+
+fn warnings(tab: BrowserTab) -> List<Text> { tab.texts(css(".warnings li span")) }
+fn anchors(tab: BrowserTab) -> List<Text> { column(tab, "staking", 9) }
+
+test "a guy can't slant under the existing line, unless it's the tap's" {
+  tab = open_line([(148, 450, 0), (348, 450, 1)])
+  expect warnings(tab)
+    == [unreached, "P1 needs a guy for 2,511 lb, but the existing line is in the way."]
+  expect anchors(tab)[..2] == ["30 ft at 182°, on State Highways land", ""]
+  expect not column(tab, "permissions", 1).has("Dunmore")
+}
+
+test "a guy is shortened to keep more than five feet from another pole's span" {
+  tab = open_line([(260, 420, 0), (260, 640, 1), (420, 600, 1), (296, 600, 3)])
+  expect anchors(tab)[4] == "30 ft at 270°, on Okafor land"
+  expect warnings(tab) == [unreached]
+  tab.press_in("Pole P4", "left")
+  expect anchors(tab)[4] == "25 ft at 270°, on Okafor land"
+  expect warnings(tab) == [unreached]
+  expect tab.is_visible("The usual 30 ft guy won't do: span P1–P2 is in the way.")
+}
