@@ -1,5 +1,9 @@
 import random
-import ./helpers { at, square_site }
+import ./helpers { at, gap, square_site }
+import ./line { Line, pole_name }
+import ./samples { crowded_line }
+import ./survey { Survey }
+import ./wording { warning_text }
 
 const northward = Force { y: -1800.0 }
 const westward = Force { x: -1800.0 }
@@ -126,9 +130,15 @@ test "nearer the road, each shorter lead is used, and then each wider pair" {
   ]
 }
 
-// The README's rule over again, sharing no code with the search. It's for a pole that's north of
-// Main Road and west of Bell's refused land, and returns each anchor's east, south and load.
-fn plain_guys(x: Int, y: Int, pull: Force, rating: Int) -> List<(Int, Int, Int)> {
+// The README's rule over again, sharing no code with the search. It returns each anchor's east,
+// south and load.
+fn plain_guys(
+  x: Int,
+  y: Int,
+  pull: Force,
+  rating: Int,
+  may_anchor: fn(Int, Int) -> Bool,
+) -> List<(Int, Int, Int)> {
   size = pull.x.hypot(pull.y)
   for spread in [0.0, 20.0, 35.0, 50.0] {
     for lead in [30.0, 25.0, 20.0, 15.0, 35.0, 40.0, 45.0] {
@@ -157,12 +167,16 @@ fn plain_guys(x: Int, y: Int, pull: Force, rating: Int) -> List<(Int, Int, Int)>
         guys.push((x + dx.to_int_clamped(), y + dy.to_int_clamped(), load.to_int_clamped()))
       }
 
-      is_allowed = guys.all(((east, south, load)) => east < 500 and south < 585 and load <= rating)
+      is_allowed = guys.all(((east, south, load)) => may_anchor(east, south) and load <= rating)
       if is_allowed and left_x.hypot(left_y) < 500.5 { return guys }
     }
   }
 
   []
+}
+
+fn staked_guys(bracing: Bracing) -> List<(Int, Int, Int)> {
+  bracing.guys().map(guy => (Int(guy.anchor.x), Int(guy.anchor.y), guy.load))
 }
 
 test "between a road and refused land, the guys are those of a plain search" (seed: u64) {
@@ -174,8 +188,8 @@ test "between a road and refused land, the guys are those of a plain search" (se
     pull = Force { x: pounds * angle.cos(), y: pounds * angle.sin() }
     guy_rating = (pounds * (0.5 + 2.0 * rng.float())).to_int_clamped(100, 50_000)
     bracing = brace(at(x, y), pull, site, Limits { guy_rating })
-    expect bracing.guys().map(guy => (Int(guy.anchor.x), Int(guy.anchor.y), guy.load))
-      == plain_guys(x, y, pull, guy_rating)
+    expect staked_guys(bracing)
+      == plain_guys(x, y, pull, guy_rating, (east, south) => east < 500 and south < 585)
     expect (bracing is :impossible(_)) == bracing.guys().is_empty()
   }
 }
@@ -188,4 +202,39 @@ test "the shortest lead is tried before any longer one" {
   })
 
   expect found == [[at(1190, 293)], [at(1210, 293)]]
+}
+
+// The name of the first wire that's within five feet of a guy, and isn't on the guy's pole.
+fn plain_wire_near(line: Line, pole: Size, east: Int, south: Int) -> Text? {
+  cable = Segment { from: line.poles[pole].at, to: at(east, south) }
+  if pole != 0 and gap(cable, square_site.existing_line) <= 5.0 { return "the existing line" }
+  for fed in 1..line.poles.size {
+    feeder = line.poles[fed].feeder
+    span = Segment { from: line.poles[feeder].at, to: line.poles[fed].at }
+    if pole != fed and pole != feeder and gap(cable, span) <= 5.0 {
+      return "span {pole_name(feeder)}–{pole_name(fed)}"
+    }
+  }
+
+  none
+}
+
+// The lines keep to open ground, where only wires can be in the way.
+test "among wires, the guys and the reasons for having none are those of a plain search" (
+  seed: u64,
+) {
+  (line, limits) = (crowded_line(seed, at(100, 200)), Limits {})
+  site = Site { ..square_site, ways: [] }
+  for pole, station in Survey(line, site, limits).stations {
+    if station.bracing is :unneeded { continue }
+    (x, y, pull) = (station.at.x, station.at.y, station.pull)
+    expect staked_guys(station.bracing)
+      == plain_guys(x, y, pull, 4000, (e, s) => plain_wire_near(line, pole, e, s) is none)
+    if not station.bracing.guys().is_empty() { continue }
+
+    (east, south, _) = plain_guys(x, y, pull, 50_000, (_, _) => true)[0]
+    reason = plain_wire_near(line, pole, east, south).map(name => "{name} is in the way")
+      else "the pull is too much for the guys that fit here"
+    expect warning_text(station.warnings[0], station, line, limits).ends_with(", but {reason}.")
+  }
 }

@@ -101,6 +101,21 @@ spec fn wire_to(line: Line, pole: Pole) -> Segment {
   Segment { from: line.poles[pole.feeder].at, to: pole.at }
 }
 
+// No spot on a guy is within five feet of a wire that isn't on its own pole. The existing line is on
+// the tap.
+pub proof fn no_guy_is_near_a_wire(line: Line, site: Site, limits: Limits, shares: Shares) {
+  claim every pole, station in Survey(line, site, limits).stations {
+    every guy in station.bracing.guys() {
+      cable = Segment { from: line.poles[pole].at, to: guy.anchor }
+      (pole == 0 or not are_close(site.existing_line, cable, shares, 5))
+        and every fed in 1..line.poles.size {
+          is_on_the_pole = fed == pole or line.poles[fed].feeder == pole
+          is_on_the_pole or not are_close(wire_to(line, line.poles[fed]), cable, shares, 5)
+        }
+    }
+  }
+}
+
 // If any spot on a span or a guy is within a parcel's outline, that parcel is listed exactly once.
 pub proof fn no_wire_trespasses(line: Line, site: Site, limits: Limits, part: Int, whole: Int) {
   require 0 <= part <= whole and whole > 0

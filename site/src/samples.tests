@@ -1,6 +1,6 @@
 // Projects such as a person might draw. A generated Line or Limits is mostly too wild to be guyed.
 import random
-import ./geometry { Point }
+import ./geometry { Point, distance_squared }
 import ./limits { Circuit, Limits, SpanLimit, Strength, Tension }
 import ./line { Line }
 import ./place { Place }
@@ -37,4 +37,19 @@ pub fn sample(seed: u64) -> Sample {
   site = place.site().with_refusals(refusals)
   project = Project { place, limits }.with_job(Job { line, refusals })
   Sample { project, line, site, limits, survey: Survey(line, site, limits) }
+}
+
+// A line that doubles back and branches so close to its tap that its guys and spans are often in
+// each other's way.
+pub fn crowded_line(seed: u64, tap: Point) -> Line {
+  var rng = random.new(seed)
+  var line = Line(tap)
+  for _ in 0..16 {
+    spot = Point { x: tap.x - 50 + rng.below(250), y: tap.y - 50 + rng.below(250) }
+    nearest = List.filled_by(line.poles.size, pole => pole)
+      .sorted_by(pole => distance_squared(line.poles[pole].at, spot))
+    _ = line.extend(nearest[rng.below(min(nearest.size, 2))], spot)
+  }
+
+  line
 }
