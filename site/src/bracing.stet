@@ -2,6 +2,7 @@
 // `hindrance_to` has the last word on each, so a slip in the search can't put an anchor in a road.
 import ./geometry { Point, Segment, distance }
 import ./limits { Limits }
+import ./line { Line }
 import ./pull { Force }
 import ./site { Site }
 
@@ -14,6 +15,12 @@ const leads = [30.0, 25.0, 20.0, 15.0, 35.0, 40.0, 45.0]
 
 // The degrees by which each of a pair of guys may stand off from straight behind the pull.
 const spreads = [20.0, 35.0, 50.0]
+
+// This is longer than any lead. A wire that keeps well beyond it can't be in a guy's way.
+const farthest_anchor = 50
+
+// A span or a guy has to stay more than this many feet from a wire, unless they share a pole.
+pub const wire_clearance = 5
 
 // `load` is the tension along the slanting cable, in pounds.
 pub data Guy { pole: Point, anchor: Point, load: Int }
@@ -33,7 +40,41 @@ fn Guy.holding(pole: Point, anchor: Point, level_pounds: F64) -> Guy {
   Guy { pole, anchor, load: load.round().to_int_clamped() }
 }
 
-pub type Hindrance = obstruction(name: Text) | refusal(owner: Text) | edge_of_plan | overload
+// A span is known by the pole that it feeds.
+pub type Hindrance =
+  | obstruction(name: Text)
+  | refusal(owner: Text)
+  | edge_of_plan
+  | existing_line
+  | span(fed: Size)
+  | overload
+
+// A wire to keep clear of, and what's said to be in the way of a guy that doesn't.
+pub data Wire { path: Segment, hindrance: Hindrance }
+
+// Whether a wire is close enough to a pole that it might be in the way of a guy.
+pub fn may_hinder(wire: Segment, pole: Point) -> Bool {
+  wire.may_pass_near(Segment { from: pole, to: pole }, farthest_anchor + wire_clearance)
+}
+
+// The wires that a pole's guys have to keep clear of, in the order in which they're blamed. The
+// wires on the pole itself are left out, and the existing line is on the tap.
+pub fn wires_around(line: Line, pole: Size, site: Site) -> List<Wire> {
+  require pole < line.poles.size
+
+  var wires = List<Wire>()
+  if pole > 0 {
+    wires.push(Wire { path: site.existing_line, hindrance: :existing_line })
+  }
+
+  for fed in 1..line.poles.size {
+    if fed == pole or line.poles[fed].feeder == pole { continue }
+    path = line.span_to(fed)
+    if may_hinder(path, line.poles[pole].at) { wires.push(Wire { path, hindrance: :span(fed) }) }
+  }
+
+  wires
+}
 
 // `avoided` is what ruled out the usual single guy, if anything did.
 pub type Bracing = unneeded | guyed(guys: List<Guy>, avoided: Hindrance?) | impossible(Hindrance)
@@ -52,6 +93,10 @@ pub spec fn is_well_placed(guy: Guy, site: Site) -> Bool {
       it => not it.region.has(guy.anchor) and not it.region.touches(guy.path())
     )
     and site.parcels.all(parcel => not (parcel.is_refused and parcel.region.touches(guy.path())))
+}
+
+pub spec fn is_clear_of(guy: Guy, wires: [Wire]) -> Bool {
+  wires.all(wire => not wire.path.passes_near(guy.path(), wire_clearance))
 }
 
 // What's left of a pull once each of these guys has pulled back.
@@ -80,66 +125,81 @@ pub fn can_hold(guys: [Guy], pull: Force, limits: Limits) -> Bool {
 const promised_leads = [15.0, 20.0, 25.0, 30.0, 35.0, 40.0, 45.0]
 const promised_spreads = [20.0, 35.0, 50.0]
 
-spec fn fits(proposal: List<Guy>?, pull: Force, site: Site, limits: Limits) -> Bool {
+spec fn fits(proposal: List<Guy>?, pull: Force, wires: [Wire], site: Site, limits: Limits) -> Bool {
   proposal is some(guys)
-    and guys.all(guy => is_well_placed(guy, site))
+    and guys.all(guy => is_well_placed(guy, site) and is_clear_of(guy, wires))
     and can_hold(guys, pull, limits)
 }
 
-spec fn one_guy_fits(pole: Point, pull: Force, site: Site, limits: Limits) -> Bool {
-  any lead in promised_leads { fits(single_guy(pole, pull, lead), pull, site, limits) }
+spec fn one_guy_fits(pole: Point, pull: Force, wires: [Wire], site: Site, limits: Limits) -> Bool {
+  any lead in promised_leads {
+    fits(single_guy(pole, pull, lead), pull, wires, site, limits)
+  }
 }
 
-spec fn a_pair_fits(pole: Point, pull: Force, site: Site, limits: Limits) -> Bool {
+spec fn a_pair_fits(pole: Point, pull: Force, wires: [Wire], site: Site, limits: Limits) -> Bool {
   any spread in promised_spreads {
     any lead in promised_leads {
-      fits(pair_of_guys(pole, pull, lead, spread), pull, site, limits)
+      fits(pair_of_guys(pole, pull, lead, spread), pull, wires, site, limits)
     }
   }
 }
 
-pub spec fn can_be_guyed(pole: Point, pull: Force, site: Site, limits: Limits) -> Bool {
-  one_guy_fits(pole, pull, site, limits) or a_pair_fits(pole, pull, site, limits)
+pub spec fn can_be_guyed(
+  pole: Point,
+  pull: Force,
+  wires: [Wire],
+  site: Site,
+  limits: Limits,
+) -> Bool {
+  one_guy_fits(pole, pull, wires, site, limits) or a_pair_fits(pole, pull, wires, site, limits)
 }
 
-pub fn brace(pole: Point, pull: Force, site: Site, limits: Limits) -> Bracing {
+pub fn brace(pole: Point, pull: Force, wires: [Wire], site: Site, limits: Limits) -> Bracing {
   claim (result is :unneeded) == (pull.pounds() <= limits.pole_limit)
   claim if result is :guyed(guys, _) { guys.size >= 1 and can_hold(guys, pull, limits) }
   claim every guy in result.guys() { guy.pole == pole and is_well_placed(guy, site) }
+  claim every guy in result.guys() { is_clear_of(guy, wires) }
 
   // The usual guy is used wherever it fits, and the search gives up only if nothing does.
-  claim if result is not :unneeded and fits(single_guy(pole, pull, 30.0), pull, site, limits) {
+  claim if result is not :unneeded
+      and fits(single_guy(pole, pull, 30.0), pull, wires, site, limits) {
     result is :guyed(guys, none) and single_guy(pole, pull, 30.0) == guys
   }
 
-  claim if result is :impossible(_) { not can_be_guyed(pole, pull, site, limits) }
+  claim if result is :impossible(_) { not can_be_guyed(pole, pull, wires, site, limits) }
 
   if pull.pounds() <= limits.pole_limit { return :unneeded }
   var avoided: Hindrance? = none
   arrangements = proposals(pole, pull)
   for tried, proposal in arrangements {
-    invariant every earlier in arrangements[..tried] { not fits(earlier, pull, site, limits) }
+    invariant every earlier in arrangements[..tried] {
+      not fits(earlier, pull, wires, site, limits)
+    }
 
     guys = proposal else {
       avoided = avoided else Hindrance.edge_of_plan
       continue
     }
 
-    hindrance = hindrance_to(guys, pull, site, limits) else return :guyed(guys, avoided)
+    hindrance = hindrance_to(guys, pull, wires, site, limits) else return :guyed(guys, avoided)
     avoided = avoided else hindrance
   }
 
   :impossible(avoided else panic("there's always an arrangement to try"))
 }
 
-fn hindrance_to(guys: [Guy], pull: Force, site: Site, limits: Limits) -> Hindrance? {
+fn hindrance_to(guys: [Guy], pull: Force, wires: [Wire], site: Site, limits: Limits) -> Hindrance? {
   claim (result is none)
-    == (guys.all(guy => is_well_placed(guy, site)) and can_hold(guys, pull, limits))
+    == (guys.all(guy => is_well_placed(guy, site) and is_clear_of(guy, wires))
+      and can_hold(guys, pull, limits))
 
   for guy in guys {
     if site.obstruction_at(guy.anchor) is some(name) { return :obstruction(name) }
     if site.obstruction_along(guy.path()) is some(name) { return :obstruction(name) }
     if site.refuser_along(guy.path()) is some(owner) { return :refusal(owner) }
+    in_the_way = wires.first_where(wire => wire.path.passes_near(guy.path(), wire_clearance))
+    if in_the_way is some(wire) { return wire.hindrance }
   }
 
   if can_hold(guys, pull, limits) { none } else { :overload }
@@ -188,7 +248,7 @@ fn cross(a: Force, b: Force) -> F64 { a.x * b.y - a.y * b.x }
 
 fn anchor_behind(pole: Point, pull: Force, lead: F64, degrees_off: F64) -> Point? {
   angle = (-pull.y).atan2(-pull.x) + degrees_off.to_radians()
-  east = (lead * angle.cos()).round().to_int_clamped(-100, 100)
-  south = (lead * angle.sin()).round().to_int_clamped(-100, 100)
+  east = (lead * angle.cos()).round().to_int_clamped(-farthest_anchor, farthest_anchor)
+  south = (lead * angle.sin()).round().to_int_clamped(-farthest_anchor, farthest_anchor)
   Point.at(pole.x + east, pole.y + south)
 }

@@ -12,61 +12,61 @@ fn anchors(bracing: Bracing) -> List<Point> { bracing.guys().map(guy => guy.anch
 fn loads(bracing: Bracing) -> List<Int> { bracing.guys().map(guy => guy.load) }
 
 test "a pull of just the limit needs no guy, and a pound more does" {
-  expect brace(at(300, 300), Force { x: 500.0 }, square_site, Limits {}) is :unneeded
-  expect brace(at(300, 300), Force { x: 501.0 }, square_site, Limits {}) is :guyed(_, none)
+  expect brace(at(300, 300), Force { x: 500.0 }, [], square_site, Limits {}) is :unneeded
+  expect brace(at(300, 300), Force { x: 501.0 }, [], square_site, Limits {}) is :guyed(_, none)
 }
 
 test "the usual guy is 30 feet straight behind the pull, and slants at 45 degrees" {
-  bracing = brace(at(300, 300), northward, square_site, Limits {})
+  bracing = brace(at(300, 300), northward, [], square_site, Limits {})
   expect anchors(bracing) == [at(300, 330)] and loads(bracing) == [2546]
 }
 
 test "a guy is shortened to keep out of the road, and carries more" {
-  bracing = brace(at(300, 562), northward, square_site, Limits {})
+  bracing = brace(at(300, 562), northward, [], square_site, Limits {})
   expect bracing is :guyed(_, some(:obstruction("Main Road")))
   expect anchors(bracing) == [at(300, 582)] and loads(bracing) == [3245]
 }
 
 test "a guy is lengthened if that brings it within its rating" {
-  bracing = brace(at(300, 300), northward, square_site, Limits { guy_rating: 2400 })
+  bracing = brace(at(300, 300), northward, [], square_site, Limits { guy_rating: 2400 })
   expect anchors(bracing) == [at(300, 335)] and loads(bracing) == [2371]
 }
 
 test "two guys share a pull that's too much for one" {
-  bracing = brace(at(300, 300), northward, square_site, Limits { guy_rating: 2000 })
+  bracing = brace(at(300, 300), northward, [], square_site, Limits { guy_rating: 2000 })
   expect bracing is :guyed(_, some(:overload))
   expect anchors(bracing) == [at(310, 328), at(290, 328)] and loads(bracing) == [1358, 1358]
 }
 
 test "a pole at the roadside can't be guyed into the road, or across it" {
-  expect brace(at(300, 580), northward, square_site, Limits {})
+  expect brace(at(300, 580), northward, [], square_site, Limits {})
     == :impossible(:obstruction("Main Road"))
 }
 
 test "a guy doesn't reach over a driveway to the clear ground beyond" {
-  expect brace(at(1188, 400), westward, square_site, Limits {})
+  expect brace(at(1188, 400), westward, [], square_site, Limits {})
     == :impossible(:obstruction("the driveway"))
 }
 
 test "an anchor is kept off land whose owner has refused" {
   site = square_site.with_refusals(["B"])
-  expect anchors(brace(at(472, 300), westward, square_site, Limits {})) == [at(502, 300)]
-  expect anchors(brace(at(472, 300), westward, site, Limits {})) == [at(497, 300)]
-  expect brace(at(495, 300), westward, site, Limits {}) == :impossible(:refusal("Bell"))
+  expect anchors(brace(at(472, 300), westward, [], square_site, Limits {})) == [at(502, 300)]
+  expect anchors(brace(at(472, 300), westward, [], site, Limits {})) == [at(497, 300)]
+  expect brace(at(495, 300), westward, [], site, Limits {}) == :impossible(:refusal("Bell"))
 }
 
 test "an anchor isn't placed beyond the plan, where nobody knows what's there" {
-  expect brace(at(1398, 100), westward, square_site, Limits {}) == :impossible(:edge_of_plan)
+  expect brace(at(1398, 100), westward, [], square_site, Limits {}) == :impossible(:edge_of_plan)
 }
 
 test "a pull that no guy can hold is reported" {
-  expect brace(at(300, 300), northward, square_site, Limits { guy_rating: 100 })
+  expect brace(at(300, 300), northward, [], square_site, Limits { guy_rating: 100 })
     == :impossible(:overload)
 }
 
 test "on open ground, guys that are strong enough cancel the pull" (east: i16, south: i16) {
   pull = Force { x: F64(east), y: F64(south) }
-  bracing = brace(at(300, 300), pull, square_site, Limits { guy_rating: 50_000 })
+  bracing = brace(at(300, 300), pull, [], square_site, Limits { guy_rating: 50_000 })
   expect bracing is not :impossible(_)
 
   // This works out each guy's level pull from the angle at which it slants.
@@ -89,7 +89,7 @@ test "round the driveway's mouth, no anchor is on the pavement" (
 ) {
   pole = at(1140 + x / 2, 520 + y / 2)
   pull = Force { x: F64(east) / 10.0, y: F64(south) / 10.0 }
-  for anchor in anchors(brace(pole, pull, square_site, Limits {})) {
+  for anchor in anchors(brace(pole, pull, [], square_site, Limits {})) {
     expect not (585 <= anchor.y <= 615)
     expect not (1191 <= anchor.x <= 1209 and anchor.y <= 600)
   }
@@ -97,7 +97,7 @@ test "round the driveway's mouth, no anchor is on the pavement" (
 
 test "a pair whose anchors stand unevenly still cancels the pull to the pound" {
   pull = Force { x: -1000.0, y: -1500.0 }
-  [first, second] = brace(at(300, 300), pull, square_site, Limits { guy_rating: 2000 }).guys()
+  [first, second] = brace(at(300, 300), pull, [], square_site, Limits { guy_rating: 2000 }).guys()
     else panic("it takes a pair")
   expect first.load != second.load and (pull + first.hold() + second.hold()).size() < 1.0
 }
@@ -105,7 +105,7 @@ test "a pair whose anchors stand unevenly still cancels the pull to the pound" {
 // Worked by hand: a guy with a lead of L holds 1,800 lb with a load of 1800 × √(L² + 30²) / L.
 test "each longer lead is used when the one before it would be overloaded" {
   found = [2546, 2545, 2370, 2249, 2162].map(guy_rating => {
-    bracing = brace(at(300, 300), northward, square_site, Limits { guy_rating })
+    bracing = brace(at(300, 300), northward, [], square_site, Limits { guy_rating })
     (anchors(bracing)[0].y - 300, loads(bracing))
   })
 
@@ -115,7 +115,7 @@ test "each longer lead is used when the one before it would be overloaded" {
 // An anchor has to be at y = 584 or less, to be more than three feet from the road.
 test "nearer the road, each shorter lead is used, and then each wider pair" {
   found = [554, 555, 560, 565, 570, 571, 573, 575].map(y => {
-    anchors(brace(at(300, y), northward, square_site, Limits { guy_rating: 5000 }))
+    anchors(brace(at(300, y), northward, [], square_site, Limits { guy_rating: 5000 }))
   })
 
   expect found == [
@@ -187,7 +187,7 @@ test "between a road and refused land, the guys are those of a plain search" (se
     (pounds, angle) = (501.0 + 20_000.0 * rng.float() * rng.float(), 6.283 * rng.float())
     pull = Force { x: pounds * angle.cos(), y: pounds * angle.sin() }
     guy_rating = (pounds * (0.5 + 2.0 * rng.float())).to_int_clamped(100, 50_000)
-    bracing = brace(at(x, y), pull, site, Limits { guy_rating })
+    bracing = brace(at(x, y), pull, [], site, Limits { guy_rating })
     expect staked_guys(bracing)
       == plain_guys(x, y, pull, guy_rating, (east, south) => east < 500 and south < 585)
     expect (bracing is :impossible(_)) == bracing.guys().is_empty()
@@ -198,7 +198,7 @@ test "between a road and refused land, the guys are those of a plain search" (se
 // it.
 test "the shortest lead is tried before any longer one" {
   found = [5000, 4000].map(guy_rating => {
-    anchors(brace(at(1175, 293), westward, square_site, Limits { guy_rating }))
+    anchors(brace(at(1175, 293), westward, [], square_site, Limits { guy_rating }))
   })
 
   expect found == [[at(1190, 293)], [at(1210, 293)]]
@@ -237,4 +237,18 @@ test "among wires, the guys and the reasons for having none are those of a plain
       else "the pull is too much for the guys that fit here"
     expect warning_text(station.warnings[0], station, line, limits).ends_with(", but {reason}.")
   }
+}
+
+test "a wire is blamed after the ground and a refusal, and before an overload" {
+  wires = [Wire { path: Segment { from: at(0, 588), to: at(900, 588) }, hindrance: :span(3) }]
+  reasons = [
+    brace(at(300, 580), northward, wires, square_site, Limits {}),
+    brace(at(495, 584), westward, wires, square_site.with_refusals(["B"]), Limits {}),
+    brace(at(300, 584), westward, wires, square_site, Limits { guy_rating: 100 }),
+  ]
+  expect reasons == [
+    :impossible(:obstruction("Main Road")),
+    :impossible(:refusal("Bell")),
+    :impossible(:span(3)),
+  ]
 }

@@ -65,8 +65,18 @@ pub fn Segment.crosses(self, other: Segment) -> Bool {
   @divides(other.from, other.to) and other.divides(@from, @to)
 }
 
+// A quick test that rules out most pairs. It's false if one is wholly more than `reach` feet to the
+// north, south, east or west of the other.
+pub fn Segment.may_pass_near(self, other: Segment, reach: u8) -> Bool {
+  min(@from.x, @to.x) <= max(other.from.x, other.to.x) + reach
+    and min(other.from.x, other.to.x) <= max(@from.x, @to.x) + reach
+    and min(@from.y, @to.y) <= max(other.from.y, other.to.y) + reach
+    and min(other.from.y, other.to.y) <= max(@from.y, @to.y) + reach
+}
+
 // Whether the two come within `reach` feet of each other.
 pub fn Segment.passes_near(self, other: Segment, reach: u8) -> Bool {
+  if not @may_pass_near(other, reach) { return false }
   @crosses(other)
     or @is_near(other.from, reach)
     or @is_near(other.to, reach)

@@ -101,8 +101,8 @@ spec fn wire_to(line: Line, pole: Pole) -> Segment {
   Segment { from: line.poles[pole.feeder].at, to: pole.at }
 }
 
-// No spot on a guy is within five feet of a wire that isn't on its own pole. The existing line is on
-// the tap.
+// No spot on a guy is within five feet of a wire that isn't on its own pole. The existing line is
+// on the tap.
 pub proof fn no_guy_is_near_a_wire(line: Line, site: Site, limits: Limits, shares: Shares) {
   claim every pole, station in Survey(line, site, limits).stations {
     every guy in station.bracing.guys() {

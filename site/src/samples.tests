@@ -46,7 +46,8 @@ pub fn crowded_line(seed: u64, tap: Point) -> Line {
   var line = Line(tap)
   for _ in 0..16 {
     spot = Point { x: tap.x - 50 + rng.below(250), y: tap.y - 50 + rng.below(250) }
-    nearest = List.filled_by(line.poles.size, pole => pole)
+    nearest = List
+      .filled_by(line.poles.size, pole => pole)
       .sorted_by(pole => distance_squared(line.poles[pole].at, spot))
     _ = line.extend(nearest[rng.below(min(nearest.size, 2))], spot)
   }

@@ -1,13 +1,12 @@
 // All that's worked out for one pole: its span, its pull, its guys and what's wrong with it.
-import ./bracing { Bracing, Hindrance, brace, can_be_guyed, can_hold, is_well_placed }
+import ./bracing {
+  Bracing, Hindrance, brace, can_be_guyed, can_hold, is_well_placed, wire_clearance, wires_around,
+}
 import ./geometry { Point, Segment, distance_squared }
 import ./limits { Limits }
 import ./line { Line }
 import ./pull { Force, unbalanced_pull }
 import ./site { Site }
-
-// Two spans have to stay more than this many feet apart, unless they share a pole.
-const wire_clearance = 5
 
 // A pole's role decides its hardware. Wires rest on pins at a straight or an angle pole, and are
 // tied off at the others.
@@ -52,14 +51,17 @@ pub fn Station.new(line: Line, index: Size, site: Site, limits: Limits) -> Stati
   claim result.index == index and result.at == line.poles[index].at
   claim result.span == if index > 0 { some(line.span_to(index)) } else { none }
   claim identical(result.pull, unbalanced_pull(line, index, limits))
-  claim result.bracing == brace(result.at, result.pull, site, limits)
+  claim result.bracing
+    == brace(result.at, result.pull, wires_around(line, index, site), site, limits)
   claim is_safe(result, site, limits)
   claim is_rightly_warned(result, line, site, limits)
-  claim if result.is_unguyed() { not can_be_guyed(result.at, result.pull, site, limits) }
+  claim if result.is_unguyed() {
+    not can_be_guyed(result.at, result.pull, wires_around(line, index, site), site, limits)
+  }
 
   at = line.poles[index].at
   pull = unbalanced_pull(line, index, limits)
-  bracing = brace(at, pull, site, limits)
+  bracing = brace(at, pull, wires_around(line, index, site), site, limits)
   var warnings = List<Warning>()
   if bracing is :impossible(hindrance) { warnings.push(:unguyed(hindrance)) }
   if site.obstruction_at(at) is some(name) { warnings.push(:misplaced(name)) }

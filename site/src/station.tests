@@ -50,9 +50,11 @@ test "a span over a building, or over refused land, gets a warning" {
 test "wires that cross or double back get a warning" {
   expect last_station([(100, 400), (300, 400), (300, 300), (200, 450)]).warnings
     == [:clashing_wires]
-  expect last_station([(100, 400), (300, 400), (200, 400)]).warnings == [:clashing_wires]
+  expect last_station([(100, 400), (300, 400), (200, 400)]).warnings
+    == [:unguyed(:span(1)), :clashing_wires]
   expect last_station([(100, 400), (200, 300), (60, 200)]).warnings == [:clashing_wires]
-  expect last_station([(100, 400), (100, 200)]).warnings == [:clashing_wires]
+  expect last_station([(100, 400), (100, 200)]).warnings
+    == [:unguyed(:existing_line), :clashing_wires]
 }
 
 test "a branch pole in the road gets a warning too" {
@@ -63,16 +65,18 @@ test "a branch pole in the road gets a warning too" {
 
 test "a pole has to stand more than five feet from wires that aren't its own" {
   beside_a_span = [395, 394].map(y => last_station([(100, 400), (300, 400), (300, 300), (200, y)]))
-  expect beside_a_span.map(it => it.warnings) == [[:clashing_wires], []]
+  expect beside_a_span.map(it => it.warnings)
+    == [[:unguyed(:span(1)), :clashing_wires], [:unguyed(:span(1))]]
   beside_the_old_line = [105, 106].map(x => last_station([(100, 400), (x, 200)]))
-  expect beside_the_old_line.map(it => it.warnings) == [[:clashing_wires], []]
+  expect beside_the_old_line.map(it => it.warnings)
+    == [[:unguyed(:existing_line), :clashing_wires], []]
 }
 
 test "a span that passes another's pole gets a warning, and so does that pole's span" {
   var line = line_through([(100, 400), (200, 300), (400, 300)])
   expect line.extend(0, at(250, 400)) == 3 and line.extend(3, at(250, 303)) == 4
   expect [2, 4].map(pole => Station(line, pole, square_site, Limits {}).warnings)
-    == [[:clashing_wires], [:clashing_wires]]
+    == [[:clashing_wires], [:unguyed(:span(2)), :clashing_wires]]
 }
 
 test "a span may pass over a pond, though a pole can't stand in one" {

@@ -1,6 +1,6 @@
 // Everything that follows from a line, a site and the crew's limits. The map and the lists are all
 // drawn from one survey, so they can't disagree.
-import ./bracing { brace, can_be_guyed }
+import ./bracing { brace, can_be_guyed, wires_around }
 import ./geometry { Point, distance_squared }
 import ./limits { Limits }
 import ./line { Line }
@@ -22,14 +22,18 @@ pub fn Survey.new(line: Line, site: Site, limits: Limits) -> Survey {
       and station.at == line.poles[i].at
       and station.span == (if i > 0 { some(line.span_to(i)) } else { none })
       and identical(station.pull, unbalanced_pull(line, i, limits))
-      and station.bracing == brace(station.at, station.pull, site, limits)
+      and station.bracing
+        == brace(station.at, station.pull, wires_around(line, i, site), site, limits)
       and is_safe(station, site, limits)
   }
 
   // Every fault has its warning, and there's no warning without a fault.
   claim every station in result.stations { is_rightly_warned(station, line, site, limits) }
-  claim every station in result.stations {
-    if station.is_unguyed() { not can_be_guyed(station.at, station.pull, site, limits) }
+  claim every i, station in result.stations {
+    wires = wires_around(line, i, site)
+    if station.is_unguyed() {
+      not can_be_guyed(station.at, station.pull, wires, site, limits)
+    }
   }
 
   // There's a service for each farm, which has a pole just when one is within reach.

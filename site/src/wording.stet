@@ -26,11 +26,13 @@ pub fn guy_place(guy: Guy, site: Site) -> Text {
   "{guy.lead().to_fixed(0)} ft at {bearing(guy.path())}, on {owners_at(site, guy.anchor)} land"
 }
 
-pub fn hindrance_text(hindrance: Hindrance) -> Text {
+pub fn hindrance_text(hindrance: Hindrance, line: Line) -> Text {
   match hindrance {
     :obstruction(name) => "{name} is in the way"
     :refusal(owner) => "{owner} has refused permission"
     :edge_of_plan => "the anchor would be off the plan"
+    :existing_line => "the existing line is in the way"
+    :span(fed) => "span {span_name(line, fed)} is in the way"
     :overload => "the pull is too much for the guys that fit here"
   }
 }
@@ -38,8 +40,10 @@ pub fn hindrance_text(hindrance: Hindrance) -> Text {
 pub fn warning_text(warning: Warning, station: Station, line: Line, limits: Limits) -> Text {
   (pole, span) = (pole_name(station.index), span_name(line, station.index))
   match warning {
-    :unguyed(hindrance) =>
-      "{pole} needs a guy for {pounds(station.pull.pounds())}, but {hindrance_text(hindrance)}."
+    :unguyed(hindrance) => {
+      reason = hindrance_text(hindrance, line)
+      "{pole} needs a guy for {pounds(station.pull.pounds())}, but {reason}."
+    }
     :misplaced(name) => "{pole} stands in or too near {name}."
     :long_span(feet) => "Span {span} is {feet} ft, over the limit of {limits.longest_span} ft."
     :over_building(name) => "Span {span} passes over {name}."

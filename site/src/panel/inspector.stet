@@ -2,7 +2,7 @@
 import icons { Icon }
 import ../bracing { Hindrance }
 import ../clear_ground { is_clear }
-import ../line { pole_name }
+import ../line { Line, pole_name }
 import ../planner
 import ../sheet/staking_list { role_text }
 import ../station { Station }
@@ -60,7 +60,7 @@ view Bracing(station: Station) {
   match station.bracing {
     :unneeded => <p>"It needs no guy."</p>
     :impossible(hindrance) => <p class="danger">
-      "No guy fits: {wording.hindrance_text(hindrance)}."
+      "No guy fits: {wording.hindrance_text(hindrance, planner.line)}."
     </p>
     :guyed(guys, avoided) => {
       for i, guy in guys key i {
@@ -70,16 +70,16 @@ view Bracing(station: Station) {
         </p>
       }
       if avoided is some(hindrance) {
-        <p class="muted">"The usual 30 ft guy won't do: {reason(hindrance)}."</p>
+        <p class="muted">"The usual 30 ft guy won't do: {reason(hindrance, planner.line)}."</p>
       }
     }
   }
 }
 
-fn reason(hindrance: Hindrance) -> Text {
+fn reason(hindrance: Hindrance, line: Line) -> Text {
   if hindrance is :overload {
     "it couldn't hold this pull"
   } else {
-    wording.hindrance_text(hindrance)
+    wording.hindrance_text(hindrance, line)
   }
 }
