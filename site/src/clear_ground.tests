@@ -1,6 +1,6 @@
 import ./helpers { at, line_through, square_site }
 import ./place { Place }
-import ./samples { sample }
+import ./samples { crowded_line, sample }
 import ./station { Warning }
 import ./survey { Survey }
 
@@ -72,5 +72,31 @@ test "moving a pole to a green dot clears it, and adds no warning anywhere" (
     expect moved.move(pole, spot)
     expect faults(Survey(moved, it.site, it.limits))
       .all(fault => fault.0 != pole and before.has(fault))
+  }
+}
+
+// Whether a spot deserves a dot, found by surveying the whole line again.
+fn deserves_a_dot(line: Line, pole: Size, spot: Point, site: Site) -> Bool {
+  var moved = copy line
+  if not moved.move(pole, spot) { return false }
+  (was, now) = (Survey(line, site, Limits {}), Survey(moved, site, Limits {}))
+  before = faults(was)
+  faults(now).all(fault => fault.0 != pole and before.has(fault))
+    and moved.neighbors(pole).all(other => {
+      station = now.stations[other]
+      not station.is_unguyed() and not (other > pole and station.has_span_warning())
+    })
+}
+
+test "on a crowded line, the dots are just the spots that a whole new survey would pass" (
+  seed: u64,
+  choice: u8,
+) {
+  line = crowded_line(seed, at(100, 200))
+  pole = choice % line.poles.size
+  spots = clear_spots(line, pole, square_site, Limits {})
+  grid = grid_around(line.poles[pole].at)
+  for spot in (spots.chunks(20).list() + grid.chunks(101).list()).map(chunk => chunk[0]) {
+    expect spots.has(spot) == deserves_a_dot(line, pole, spot, square_site)
   }
 }

@@ -2,12 +2,15 @@
 import test_tabs { BrowserTab, css }
 import ./geometry { East, South }
 import ./helpers { quarry_line }
-import ./page_helpers { column, open_project }
+import ./page_helpers { column, drag, open_project, position }
 import ./project { Project }
 
 with test_tabs
 
 const unreached = "Hollis farm isn't reached. Put a pole in its ring, within 45 ft of the meter."
+
+// P4 ends a branch, and its guy points at span P1–P2.
+const hook: List<(East, South, Size)> = [(260, 420, 0), (260, 640, 1), (420, 600, 1), (296, 600, 3)]
 
 fn open_line(poles: [(East, South, Size)]) -> BrowserTab {
   open_project(Project {}.with_line(quarry_line(poles)))
@@ -25,11 +28,26 @@ test "a guy can't slant under the existing line, unless it's the tap's" {
 }
 
 test "a guy is shortened to keep more than five feet from another pole's span" {
-  tab = open_line([(260, 420, 0), (260, 640, 1), (420, 600, 1), (296, 600, 3)])
+  tab = open_line(hook)
   expect anchors(tab)[4] == "30 ft at 270°, on Okafor land"
   expect warnings(tab) == [unreached]
   tab.press_in("Pole P4", "left")
   expect anchors(tab)[4] == "25 ft at 270°, on Okafor land"
   expect warnings(tab) == [unreached]
   expect tab.is_visible("The usual 30 ft guy won't do: span P1–P2 is in the way.")
+}
+
+fn has_dot(tab: BrowserTab, east: Int, north: Int) -> Bool {
+  dots = tab.attribute(css(".clear-ground"), "d") else panic("the dots are one path")
+  dots.contains("M {east} {900 - north} h 0")
+}
+
+test "a spot has no green dot if the span would take away the guy of a pole that's no neighbor" {
+  tab = open_line(hook)
+  tab.focus("Pole P2")
+  expect has_dot(tab, 260, 660) and not has_dot(tab, 290, 660)
+  drag(tab, (260.0, 260.0), (290.0, 240.0))
+  expect position(tab, 2) == "290 240"
+  expect warnings(tab).has("P4 needs a guy for 1,800 lb, but span P1–P2 is in the way.")
+  expect tab.texts(css(".last-move li")).has("P4 1,800 → 1,800 lb, now can't be guyed")
 }
