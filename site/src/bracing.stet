@@ -3,7 +3,7 @@
 import ./geometry { Point, Segment, distance }
 import ./limits { Limits }
 import ./line { Line }
-import ./pull { Force }
+import ./pull { Force, unbalanced_pull }
 import ./site { Site }
 
 // How far up the pole a guy is attached, in feet.
@@ -153,6 +153,13 @@ pub spec fn can_be_guyed(
   limits: Limits,
 ) -> Bool {
   one_guy_fits(pole, pull, wires, site, limits) or a_pair_fits(pole, pull, wires, site, limits)
+}
+
+pub fn bracing_at(line: Line, pole: Size, site: Site, limits: Limits) -> Bracing {
+  require pole < line.poles.size
+
+  pull = unbalanced_pull(line, pole, limits)
+  brace(line.poles[pole].at, pull, wires_around(line, pole, site), site, limits)
 }
 
 pub fn brace(pole: Point, pull: Force, wires: [Wire], site: Site, limits: Limits) -> Bracing {

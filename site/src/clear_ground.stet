@@ -1,5 +1,6 @@
 // Where else a pole could stand.
-import ./geometry { Point, distance_squared }
+import ./bracing { Bracing, bracing_at, may_hinder }
+import ./geometry { Point, Segment, distance_squared }
 import ./limits { Limits }
 import ./line { Line }
 import ./site { Site }
@@ -22,13 +23,15 @@ pub fn is_clear(line: Line, pole: Size, site: Site, limits: Limits) -> Bool {
   })
 }
 
-// The spots to which a pole could move and be clear, without leaving a farm that's been reached.
+// The spots to which a pole could move and be clear, without leaving a farm that's been reached or
+// giving any pole a new kind of warning.
 pub fn clear_spots(line: Line, pole: Size, site: Site, limits: Limits) -> List<Point> {
   require pole < line.poles.size
 
   reached = site.farms.filter(farm => serving_pole(line, farm) is not none)
   neighbors = line.neighbors(pole).map(neighbor => line.poles[neighbor].at)
   longest = limits.longest_span * limits.longest_span
+  before = List.filled_by(line.poles.size, other => bracing_at(line, other, site, limits))
   var trial = copy line
   var spots = List<Point>()
   for spot in grid_around(line.poles[pole].at) {
@@ -38,10 +41,48 @@ pub fn clear_spots(line: Line, pole: Size, site: Site, limits: Limits) -> List<P
       continue
     }
 
-    if is_clear(trial, pole, site, limits) { spots.push(spot) }
+    if not is_clear(trial, pole, site, limits) { continue }
+    after = rebraced(before, trial, pole, line.poles[pole].at, site, limits)
+    if not has_new_trouble(before, after) { spots.push(spot) }
   }
 
   spots
+}
+
+// Every pole's bracing, now that one has moved from `start`. To be quick, this keeps the bracing of
+// a pole whose pull is the same, unless a span has come into its guys' reach or gone out of it.
+fn rebraced(
+  before: [Bracing],
+  moved: Line,
+  pole: Size,
+  start: Point,
+  site: Site,
+  limits: Limits,
+) -> List<Bracing> {
+  require pole < before.size == moved.poles.size
+
+  neighbors = moved.neighbors(pole)
+  spans = neighbors.flat_map(neighbor => {
+    [start, moved.poles[pole].at].map(from => Segment { from, to: moved.poles[neighbor].at })
+  })
+
+  List.filled_by(before.size, other => {
+    is_pulled_anew = other == pole or neighbors.has(other)
+    is_passed =
+      before[other] is not :unneeded and spans.any(span => may_hinder(span, moved.poles[other].at))
+    if is_pulled_anew or is_passed { bracing_at(moved, other, site, limits) } else { before[other] }
+  })
+}
+
+// Whether some pole's guys have a kind of warning that they didn't have before.
+fn has_new_trouble(before: [Bracing], after: [Bracing]) -> Bool {
+  require before.size == after.size
+
+  for pole, now in after {
+    if now is :impossible(_) and before[pole] is not :impossible(_) { return true }
+  }
+
+  false
 }
 
 fn grid_around(center: Point) -> List<Point> {

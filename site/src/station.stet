@@ -1,6 +1,6 @@
 // All that's worked out for one pole: its span, its pull, its guys and what's wrong with it.
 import ./bracing {
-  Bracing, Hindrance, brace, can_be_guyed, can_hold, is_well_placed, wire_clearance, wires_around,
+  Bracing, Hindrance, brace, bracing_at, can_be_guyed, can_hold, is_well_placed, wire_clearance, wires_around,
 }
 import ./geometry { Point, Segment, distance_squared }
 import ./limits { Limits }
@@ -61,7 +61,7 @@ pub fn Station.new(line: Line, index: Size, site: Site, limits: Limits) -> Stati
 
   at = line.poles[index].at
   pull = unbalanced_pull(line, index, limits)
-  bracing = brace(at, pull, wires_around(line, index, site), site, limits)
+  bracing = bracing_at(line, index, site, limits)
   var warnings = List<Warning>()
   if bracing is :impossible(hindrance) { warnings.push(:unguyed(hindrance)) }
   if site.obstruction_at(at) is some(name) { warnings.push(:misplaced(name)) }
