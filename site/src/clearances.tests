@@ -51,3 +51,10 @@ test "a spot has no green dot if the span would take away the guy of a pole that
   expect warnings(tab).has("P4 needs a guy for 1,800 lb, but span P1–P2 is in the way.")
   expect tab.texts(css(".last-move li")).has("P4 1,800 → 1,800 lb, now can't be guyed")
 }
+
+test "a move is said to shift another pole's anchor, though that stays on the same land" {
+  tab = open_line(hook)
+  drag(tab, (260.0, 260.0), (270.0, 240.0))
+  expect tab.texts(css(".last-move li")).last()
+    == "P4 1,800 → 1,800 lb, now guyed 20 ft at 270°, on Okafor land"
+}

@@ -1,4 +1,4 @@
-// What moving a pole has done to it, to its neighbors and to the permission list.
+// What moving a pole has done to it, to the other poles and to the permission list.
 import ../site { Site }
 import ../station { Station }
 import ../survey { Survey }
@@ -37,7 +37,13 @@ pub fn Effects.new(before: Survey, after: Survey, site: Site) -> Effects {
 
 fn bracing_change(was: Station, now: Station, site: Site) -> Text {
   description = bracing_text(now, site)
-  if description == bracing_text(was, site) { "" } else { description }
+  if description != bracing_text(was, site) { return description }
+
+  // Anchors are expected to follow their pole and its pull. These have made way for another's span,
+  // or have come back now that it's gone.
+  guys = now.bracing.guys()
+  if was.at != now.at or was.pull != now.pull or was.bracing.guys() == guys { return "" }
+  "guyed {guys.map(guy => wording.guy_place(guy, site)).join(" and ")}"
 }
 
 fn bracing_text(station: Station, site: Site) -> Text {
