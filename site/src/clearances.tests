@@ -2,7 +2,7 @@
 import test_tabs { BrowserTab, css }
 import ./geometry { East, South }
 import ./helpers { quarry_line }
-import ./page_helpers { column, drag, open_project, position }
+import ./page_helpers { column, drag, open_project, position, row }
 import ./project { Project }
 
 with test_tabs
@@ -57,4 +57,19 @@ test "a move is said to shift another pole's anchor, though that stays on the sa
   drag(tab, (260.0, 260.0), (270.0, 240.0))
   expect tab.texts(css(".last-move li")).last()
     == "P4 1,800 → 1,800 lb, now guyed 20 ft at 270°, on Okafor land"
+}
+
+test "two poles' guys that come within five feet both stay, and each pole gets a warning" {
+  tab = open_line([(250, 430, 0), (250, 600, 1), (300, 600, 2), (420, 600, 1), (365, 600, 4)])
+  clashes: List<Text> = ["P3's guy runs into P5's.", "P5's guy runs into P3's."]
+  expect warnings(tab)[1..] == clashes and tab.texts(css("#staking .danger")) == clashes
+  expect tab.texts(css(".pole.is-faulty .name")) == ["P3", "P5"]
+  expect tab.count(css(".span.is-faulty")) == 0
+  expect anchors(tab)[3] == "30 ft at 090°, on Okafor land"
+  expect anchors(tab)[5] == "30 ft at 270°, on Okafor land"
+  counted = row(tab, "materials", 6)[..2].join(" ")
+  expect counted == "Anchors {tab.count(css(".guy"))}"
+
+  tab.press_in("Pole P5", "right")
+  expect warnings(tab) == [unreached] and row(tab, "materials", 6)[..2].join(" ") == counted
 }
