@@ -218,3 +218,21 @@ pub proof fn ready_means_untangled(line: Line, site: Site, limits: Limits, share
     prove line.span_to(other) == wire_to(line, line.poles[other])
   }
 }
+
+// On a line that's ready to stake, no two poles' guys come within five feet of each other.
+pub proof fn ready_means_guys_apart(line: Line, site: Site, limits: Limits, shares: Shares) {
+  require Survey(line, site, limits).warning_count() == 0
+
+  spec stations = Survey(line, site, limits).stations
+  claim every pole, station in stations {
+    every other, rival in stations {
+      every guy in station.bracing.guys() {
+        every crossing in rival.bracing.guys() {
+          a = Segment { from: station.at, to: guy.anchor }
+          b = Segment { from: rival.at, to: crossing.anchor }
+          pole == other or not are_close(a, b, shares, 5)
+        }
+      }
+    }
+  }
+}

@@ -39,9 +39,13 @@ pub fn sample(seed: u64) -> Sample {
   Sample { project, line, site, limits, survey: Survey(line, site, limits) }
 }
 
-// A line that doubles back and branches so close to its tap that its guys and spans are often in
-// each other's way.
+// A line whose guys and spans are often in each other's way. It keeps within 270 ft of its tap.
 pub fn crowded_line(seed: u64, tap: Point) -> Line {
+  if seed % 2 == 0 { tangle(seed, tap) } else { wheel(seed, tap) }
+}
+
+// This doubles back and branches at random.
+fn tangle(seed: u64, tap: Point) -> Line {
   var rng = random.new(seed)
   var line = Line(tap)
   for _ in 0..16 {
@@ -50,6 +54,21 @@ pub fn crowded_line(seed: u64, tap: Point) -> Line {
       .filled_by(line.poles.size, pole => pole)
       .sorted_by(pole => distance_squared(line.poles[pole].at, spot))
     _ = line.extend(nearest[rng.below(min(nearest.size, 2))], spot)
+  }
+
+  line
+}
+
+// This goes round a hub, with branches that end near it, so their guys all point at it.
+fn wheel(seed: u64, tap: Point) -> Line {
+  var rng = random.new(seed)
+  var line = Line(tap), rim: Size = 0, angle = 0.0
+  hub = Point { x: tap.x + 130, y: tap.y }
+  for _ in 0..3 {
+    _ = line.extend(rim, hub.toward(line.poles[rim].at, 29.0 + 8.0 * rng.float()))
+    angle += 1.7 + 0.5 * rng.float()
+    next = Point.nearest(F64(hub.x) - 130.0 * angle.cos(), F64(hub.y) - 130.0 * angle.sin())
+    rim = line.extend(rim, next) else break
   }
 
   line

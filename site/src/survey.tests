@@ -1,7 +1,10 @@
 import ./geometry { East, South }
-import ./helpers { at, line_through, quarry_line, square_site, staked }
+import ./helpers { at, gap, line_through, quarry_line, square_site, staked }
+import ./line { pole_name }
 import ./place { Place }
+import ./samples { crowded_line }
 import ./site { Parcel }
+import ./wording { warning_text }
 
 fn survey_of(pairs: [(East, South)]) -> Survey {
   Survey(line_through(pairs), square_site, Limits {})
@@ -57,4 +60,35 @@ test "a lead is passed over if its guy would leave too much of the pull on the p
   limits = Limits { circuit: :three_phase, wire_tension: 3000, pole_limit: 100, guy_rating: 50_000 }
   survey = Survey(quarry_line([(340, 320, 0)]), Place.quarry_lane.site(), limits)
   expect survey.stations[1].bracing.guys().map(guy => guy.anchor) == [staked(372, 335)]
+}
+
+// The other poles that have a guy within five feet of one of this pole's.
+fn rivals(survey: Survey, station: Station) -> List<Size> {
+  survey.stations
+    .filter(other => {
+      other.index != station.index and other.bracing.guys().any(theirs => {
+        station.bracing.guys().any(guy => gap(guy.path(), theirs.path()) <= 5.0)
+      })
+    })
+    .map(other => other.index)
+}
+
+test "a pole whose guy is near others' has one warning, which names the first of them" (seed: u64) {
+  line = crowded_line(seed, at(100, 200))
+  survey = Survey(line, square_site, Limits {})
+  for station in survey.stations {
+    expected = rivals(survey, station)
+      .map(other => "{pole_name(station.index)}'s guy runs into {pole_name(other)}'s.")
+    texts = station.warnings.map(it => warning_text(it, station, line, Limits {}))
+    expect texts.filter(text => text.contains("guy runs into")) == expected[..min(expected.size, 1)]
+  }
+}
+
+test "the crowded lines have guys that meet one other pole's, and two" {
+  surveys = List.filled_by(60, seed => {
+    Survey(crowded_line(u64(seed), at(100, 200)), square_site, Limits {})
+  })
+
+  counts = surveys.flat_map(survey => survey.stations.map(station => rivals(survey, station).size))
+  expect counts.has(1) and counts.has(2)
 }
