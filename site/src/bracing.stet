@@ -19,7 +19,7 @@ const spreads = [20.0, 35.0, 50.0]
 // This is longer than any lead. A wire that keeps well beyond it can't be in a guy's way.
 const farthest_anchor = 50
 
-// A span or a guy has to stay more than this many feet from a wire, unless they share a pole.
+// Spans and guys have to stay more than this many feet apart, unless they share a pole.
 pub const wire_clearance = 5
 
 // `load` is the tension along the slanting cable, in pounds.
@@ -83,6 +83,28 @@ pub fn Bracing.guys(self) -> List<Guy> {
   claim if self is :guyed(guys, _) { result == guys } else { result.is_empty() }
 
   if self is :guyed(guys, _) { guys } else { [] }
+}
+
+// Whether any of these guys is too close to any of the other's.
+pub fn Bracing.runs_into(self, other: Bracing) -> Bool {
+  :guyed(ours, _) = self else return false
+  :guyed(theirs, _) = other else return false
+  ours.any(guy => theirs.any(it => guy.path().passes_near(it.path(), wire_clearance)))
+}
+
+// The first other pole whose guys this one's run into. `bracings` has every pole's.
+pub fn first_run_into(bracings: [Bracing], pole: Size) -> Size? {
+  require pole < bracings.size
+  claim (result is none)
+    == every other, it in bracings { other == pole or not bracings[pole].runs_into(it) }
+
+  ours = bracings[pole]
+  if ours is not :guyed(_, _) { return none }
+  for other, theirs in bracings {
+    if other != pole and ours.runs_into(theirs) { return other }
+  }
+
+  none
 }
 
 // The anchor is out of every road, driveway, creek, pond and building, the cable passes over none
@@ -153,6 +175,10 @@ pub spec fn can_be_guyed(
   limits: Limits,
 ) -> Bool {
   one_guy_fits(pole, pull, wires, site, limits) or a_pair_fits(pole, pull, wires, site, limits)
+}
+
+pub fn bracings_of(line: Line, site: Site, limits: Limits) -> List<Bracing> {
+  List.filled_by(line.poles.size, pole => bracing_at(line, pole, site, limits))
 }
 
 pub fn bracing_at(line: Line, pole: Size, site: Site, limits: Limits) -> Bracing {

@@ -1,5 +1,5 @@
 // Where else a pole could stand.
-import ./bracing { Bracing, bracing_at, may_hinder }
+import ./bracing { Bracing, bracing_at, bracings_of, first_run_into, may_hinder }
 import ./geometry { Point, Segment, distance_squared }
 import ./limits { Limits }
 import ./line { Line }
@@ -13,14 +13,15 @@ const search_feet = 180
 
 // Whether a pole causes no warning: at itself, along its spans, or by the way it pulls a neighbor.
 // A neighbor's other troubles don't count, since moving this pole couldn't cure them.
-pub fn is_clear(line: Line, pole: Size, site: Site, limits: Limits) -> Bool {
-  require pole < line.poles.size
+pub fn is_clear(line: Line, pole: Size, bracings: [Bracing], site: Site, limits: Limits) -> Bool {
+  require pole < line.poles.size == bracings.size
 
-  Station(line, pole, site, limits).warnings.is_empty() and line.neighbors(pole).all(neighbor => {
-    station = Station(line, neighbor, site, limits)
-    is_fed_from_here = neighbor > pole
-    not station.is_unguyed() and not (is_fed_from_here and station.has_span_warning())
-  })
+  Station(line, pole, bracings, site, limits).warnings.is_empty()
+    and line.neighbors(pole).all(neighbor => {
+      station = Station(line, neighbor, bracings, site, limits)
+      is_fed_from_here = neighbor > pole
+      not station.is_unguyed() and not (is_fed_from_here and station.has_span_warning())
+    })
 }
 
 // The spots to which a pole could move and be clear, without leaving a farm that's been reached or
@@ -31,7 +32,7 @@ pub fn clear_spots(line: Line, pole: Size, site: Site, limits: Limits) -> List<P
   reached = site.farms.filter(farm => serving_pole(line, farm) is not none)
   neighbors = line.neighbors(pole).map(neighbor => line.poles[neighbor].at)
   longest = limits.longest_span * limits.longest_span
-  before = List.filled_by(line.poles.size, other => bracing_at(line, other, site, limits))
+  before = bracings_of(line, site, limits)
   var trial = copy line
   var spots = List<Point>()
   for spot in grid_around(line.poles[pole].at) {
@@ -41,9 +42,10 @@ pub fn clear_spots(line: Line, pole: Size, site: Site, limits: Limits) -> List<P
       continue
     }
 
-    if not is_clear(trial, pole, site, limits) { continue }
     after = rebraced(before, trial, pole, line.poles[pole].at, site, limits)
-    if not has_new_trouble(before, after) { spots.push(spot) }
+    if is_clear(trial, pole, after, site, limits) and not has_new_trouble(before, after) {
+      spots.push(spot)
+    }
   }
 
   spots
@@ -79,7 +81,12 @@ fn has_new_trouble(before: [Bracing], after: [Bracing]) -> Bool {
   require before.size == after.size
 
   for pole, now in after {
+    if now == before[pole] { continue }
     if now is :impossible(_) and before[pole] is not :impossible(_) { return true }
+    for other, theirs in after {
+      if other == pole or not now.runs_into(theirs) { continue }
+      if [pole, other].any(it => first_run_into(before, it) is none) { return true }
+    }
   }
 
   false

@@ -4,9 +4,13 @@ import ./samples { crowded_line, sample }
 import ./station { Warning }
 import ./survey { Survey }
 
+fn stands_clear(line: Line, pole: Size, site: Site) -> Bool {
+  is_clear(line, pole, bracings_of(line, site, Limits {}), site, Limits {})
+}
+
 test "every clear spot for the example's P2 leaves the whole line with no warnings" {
   (line, site) = (Place.quarry_lane.example_line(), Place.quarry_lane.site())
-  expect not is_clear(line, 2, site, Limits {})
+  expect not stands_clear(line, 2, site)
   spots = clear_spots(line, 2, site, Limits {})
   expect spots.has(at(570, 720)) and spots.has(at(540, 620))
   for spot in spots {
@@ -16,13 +20,13 @@ test "every clear spot for the example's P2 leaves the whole line with no warnin
 }
 
 test "a pole isn't clear if it pulls its neighbor's guy into the road" {
-  expect is_clear(line_through([(100, 580), (300, 580), (500, 580)]), 2, square_site, Limits {})
-  expect not is_clear(line_through([(100, 580), (300, 580), (400, 400)]), 2, square_site, Limits {})
+  expect stands_clear(line_through([(100, 580), (300, 580), (500, 580)]), 2, square_site)
+  expect not stands_clear(line_through([(100, 580), (300, 580), (400, 400)]), 2, square_site)
 }
 
 test "a long span counts against the poles at its ends, and no others" {
   line = line_through([(100, 400), (400, 400), (600, 400)])
-  expect [0, 1, 2].map(pole => is_clear(line, pole, square_site, Limits {})) == [false, false, true]
+  expect [0, 1, 2].map(pole => stands_clear(line, pole, square_site)) == [false, false, true]
 }
 
 test "the pole that serves a farm is only offered spots in its ring" {
@@ -51,6 +55,7 @@ fn faults(survey: Survey) -> List<(Size, Text)> {
 fn kind_of(warning: Warning) -> Text {
   match warning {
     :unguyed(_) => "unguyed"
+    :clashing_guys(_) => "clashing guys"
     :misplaced(_) => "misplaced"
     :long_span(_) => "long span"
     :over_building(_) => "over a building"

@@ -12,6 +12,11 @@ const unreached = "Hollis farm isn't reached. Put a pole in its ring, within 45 
 // P4 ends a branch, and its guy points at span P1–P2.
 const hook: List<(East, South, Size)> = [(260, 420, 0), (260, 640, 1), (420, 600, 1), (296, 600, 3)]
 
+// P3 and P5 end two branches, and their guys point at each other.
+const facing: List<(East, South, Size)> = [
+  (250, 430, 0), (250, 600, 1), (300, 600, 2), (420, 600, 1), (365, 600, 4),
+]
+
 fn open_line(poles: [(East, South, Size)]) -> BrowserTab {
   open_project(Project {}.with_line(quarry_line(poles)))
 }
@@ -60,7 +65,7 @@ test "a move is said to shift another pole's anchor, though that stays on the sa
 }
 
 test "two poles' guys that come within five feet both stay, and each pole gets a warning" {
-  tab = open_line([(250, 430, 0), (250, 600, 1), (300, 600, 2), (420, 600, 1), (365, 600, 4)])
+  tab = open_line(facing)
   clashes: List<Text> = ["P3's guy runs into P5's.", "P5's guy runs into P3's."]
   expect warnings(tab)[1..] == clashes and tab.texts(css("#staking .danger")) == clashes
   expect tab.texts(css(".pole.is-faulty .name")) == ["P3", "P5"]
@@ -72,4 +77,15 @@ test "two poles' guys that come within five feet both stay, and each pole gets a
 
   tab.press_in("Pole P5", "right")
   expect warnings(tab) == [unreached] and row(tab, "materials", 6)[..2].join(" ") == counted
+}
+
+test "a line whose guys meet isn't ready to stake, until one of the poles is moved clear" {
+  to_the_farm: List<(East, South, Size)> = [
+    (650, 620, 4), (880, 620, 6), (1100, 660, 7), (1200, 715, 8),
+  ]
+  tab = open_line(facing + to_the_farm)
+  expect tab.texts(css(".warnings h2")) == ["2 warnings"]
+  tab.click("Show P3")
+  tab.click("Move to the nearest clear spot")
+  expect tab.is_visible("No warnings. Ready to stake.")
 }

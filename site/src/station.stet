@@ -1,7 +1,5 @@
 // All that's worked out for one pole: its span, its pull, its guys and what's wrong with it.
-import ./bracing {
-  Bracing, Hindrance, brace, bracing_at, can_be_guyed, can_hold, is_well_placed, wire_clearance, wires_around,
-}
+import ./bracing { Bracing, Hindrance, can_hold, first_run_into, is_well_placed, wire_clearance }
 import ./geometry { Point, Segment, distance_squared }
 import ./limits { Limits }
 import ./line { Line }
@@ -22,6 +20,7 @@ pub table Role | label: Str | ties_off: Bool {
 // A warning about a span belongs to the pole that the span feeds.
 pub type Warning =
   | unguyed(Hindrance)
+  | clashing_guys(other: Size)
   | misplaced(obstruction: Text)
   | long_span(feet: Int)
   | over_building(name: Text)
@@ -42,28 +41,36 @@ pub data Station {
 
 pub fn Station.is_unguyed(self) -> Bool { @warnings.any(warning => warning is :unguyed(_)) }
 
-pub fn Station.has_span_warning(self) -> Bool {
-  @warnings.any(warning => warning is not (:unguyed(_) | :misplaced(_)))
+pub spec fn Station.has_clashing_guys(self) -> Bool {
+  @warnings.any(warning => warning is :clashing_guys(_))
 }
 
-pub fn Station.new(line: Line, index: Size, site: Site, limits: Limits) -> Station {
-  require index < line.poles.size
+pub fn Station.has_span_warning(self) -> Bool {
+  @warnings.any(warning => warning is not (:unguyed(_) | :clashing_guys(_) | :misplaced(_)))
+}
+
+// `bracings` has every pole's, since one pole's guys can run into another's.
+pub fn Station.new(
+  line: Line,
+  index: Size,
+  bracings: [Bracing],
+  site: Site,
+  limits: Limits,
+) -> Station {
+  require index < line.poles.size == bracings.size
   claim result.index == index and result.at == line.poles[index].at
   claim result.span == if index > 0 { some(line.span_to(index)) } else { none }
   claim identical(result.pull, unbalanced_pull(line, index, limits))
-  claim result.bracing
-    == brace(result.at, result.pull, wires_around(line, index, site), site, limits)
-  claim is_safe(result, site, limits)
+  claim result.bracing == bracings[index]
   claim is_rightly_warned(result, line, site, limits)
-  claim if result.is_unguyed() {
-    not can_be_guyed(result.at, result.pull, wires_around(line, index, site), site, limits)
-  }
+  claim result.has_clashing_guys() == (first_run_into(bracings, index) is not none)
 
   at = line.poles[index].at
   pull = unbalanced_pull(line, index, limits)
-  bracing = bracing_at(line, index, site, limits)
+  bracing = bracings[index]
   var warnings = List<Warning>()
   if bracing is :impossible(hindrance) { warnings.push(:unguyed(hindrance)) }
+  if first_run_into(bracings, index) is some(other) { warnings.push(:clashing_guys(other)) }
   if site.obstruction_at(at) is some(name) { warnings.push(:misplaced(name)) }
   if index > 0 { warnings.append(span_warnings(line, index, site, limits)) }
 
@@ -130,7 +137,7 @@ pub fn span_feet(span: Segment) -> Int { span.length().ceil().to_int_clamped() }
 fn span_warnings(line: Line, index: Size, site: Site, limits: Limits) -> List<Warning> {
   require 1 <= index < line.poles.size
   claim has_its_span_warnings(result, line.span_to(index), line, site, limits)
-  claim result.all(it => it is not (:unguyed(_) | :misplaced(_)))
+  claim result.all(it => it is not (:unguyed(_) | :clashing_guys(_) | :misplaced(_)))
 
   span = line.span_to(index)
   var warnings = List<Warning>()

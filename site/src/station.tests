@@ -1,13 +1,18 @@
+import ./bracing { bracings_of }
 import ./geometry { East, South }
 import ./helpers { at, line_through, square_site }
 import ./site { Obstacle }
 
+fn station_of(line: Line, pole: Size, site: Site = square_site) -> Station {
+  Station(line, pole, bracings_of(line, site, Limits {}), site, Limits {})
+}
+
 fn last_station(pairs: [(East, South)], site: Site = square_site) -> Station {
-  Station(line_through(pairs), pairs.size - 1, site, Limits {})
+  station_of(line_through(pairs), pairs.size - 1, site: site)
 }
 
 fn p1_before(next: (East, South)) -> Station {
-  Station(line_through([(100, 400), (300, 400), next]), 1, square_site, Limits {})
+  station_of(line_through([(100, 400), (300, 400), next]), 1)
 }
 
 test "a pole's role follows from how the line turns there" {
@@ -21,7 +26,7 @@ test "a pole's role follows from how the line turns there" {
 test "three spans make a branch" {
   var line = line_through([(100, 400), (300, 400), (500, 400)])
   expect line.extend(1, at(300, 200)) == 3
-  expect Station(line, 1, square_site, Limits {}).role == :branch
+  expect station_of(line, 1).role == :branch
 }
 
 test "a span of just the limit is allowed, and one that's an inch longer isn't" {
@@ -36,7 +41,7 @@ test "an end that can't be guyed gets a warning" {
 
 test "a pole in the road gets a warning, and a span over the road doesn't" {
   line = line_through([(100, 500), (200, 600), (300, 700)])
-  expect Station(line, 1, square_site, Limits {}).warnings == [:misplaced("Main Road")]
+  expect station_of(line, 1).warnings == [:misplaced("Main Road")]
   expect last_station([(100, 500), (250, 650)]).warnings == []
 }
 
@@ -60,7 +65,7 @@ test "wires that cross or double back get a warning" {
 test "a branch pole in the road gets a warning too" {
   var line = line_through([(100, 500), (200, 600), (300, 700)])
   expect line.extend(1, at(300, 500)) == 3
-  expect Station(line, 1, square_site, Limits {}).warnings.has(:misplaced("Main Road"))
+  expect station_of(line, 1).warnings.has(:misplaced("Main Road"))
 }
 
 test "a pole has to stand more than five feet from wires that aren't its own" {
@@ -75,7 +80,7 @@ test "a pole has to stand more than five feet from wires that aren't its own" {
 test "a span that passes another's pole gets a warning, and so does that pole's span" {
   var line = line_through([(100, 400), (200, 300), (400, 300)])
   expect line.extend(0, at(250, 400)) == 3 and line.extend(3, at(250, 303)) == 4
-  expect [2, 4].map(pole => Station(line, pole, square_site, Limits {}).warnings)
+  expect [2, 4].map(pole => station_of(line, pole).warnings)
     == [[:clashing_wires], [:unguyed(:span(2)), :clashing_wires]]
 }
 
@@ -84,7 +89,7 @@ test "a span may pass over a pond, though a pole can't stand in one" {
   site = Site { ..square_site, obstacles: [pond] }
   expect last_station([(100, 400), (300, 400)], site: site).warnings == []
   line = line_through([(100, 400), (220, 400), (300, 400)])
-  expect Station(line, 1, site, Limits {}).warnings == [:misplaced("the pond")]
+  expect station_of(line, 1, site: site).warnings == [:misplaced("the pond")]
 }
 
 test "a span's feet are its true length, rounded up" (span: Segment) {

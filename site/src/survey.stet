@@ -1,6 +1,6 @@
 // Everything that follows from a line, a site and the crew's limits. The map and the lists are all
 // drawn from one survey, so they can't disagree.
-import ./bracing { brace, can_be_guyed, wires_around }
+import ./bracing { brace, bracings_of, can_be_guyed, wires_around }
 import ./geometry { Point, distance_squared }
 import ./limits { Limits }
 import ./line { Line }
@@ -36,6 +36,11 @@ pub fn Survey.new(line: Line, site: Site, limits: Limits) -> Survey {
     }
   }
 
+  claim every i, station in result.stations {
+    station.has_clashing_guys()
+      == any j, other in result.stations { i != j and station.bracing.runs_into(other.bracing) }
+  }
+
   // There's a service for each farm, which has a pole just when one is within reach.
   claim result.services.size == site.farms.size
   claim every i, farm in site.farms {
@@ -56,8 +61,9 @@ pub fn Survey.new(line: Line, site: Site, limits: Limits) -> Survey {
       and it.has_a_reason()
   }
 
+  bracings = bracings_of(line, site, limits)
   var stations = List<Station>()
-  for index in 0..line.poles.size { stations.push(Station(line, index, site, limits)) }
+  for index in 0..line.poles.size { stations.push(Station(line, index, bracings, site, limits)) }
   permissions = permissions_for(stations, site.parcels)
   services = site.farms.map(farm => Service { farm, pole: serving_pole(line, farm) })
   Survey { stations, permissions, services }

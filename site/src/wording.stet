@@ -44,6 +44,7 @@ pub fn warning_text(warning: Warning, station: Station, line: Line, limits: Limi
       reason = hindrance_text(hindrance, line)
       "{pole} needs a guy for {pounds(station.pull.pounds())}, but {reason}."
     }
+    :clashing_guys(other) => "{pole}'s guy runs into {pole_name(other)}'s."
     :misplaced(name) => "{pole} stands in or too near {name}."
     :long_span(feet) => "Span {span} is {feet} ft, over the limit of {limits.longest_span} ft."
     :over_building(name) => "Span {span} passes over {name}."

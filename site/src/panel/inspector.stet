@@ -46,7 +46,8 @@ pub view Inspector(station: Station) {
 }
 
 view Remedy(pole: Size) {
-  if is_clear(planner.line, pole, planner.site, planner.limits) { return }
+  bracings = planner.survey.stations.map(station => station.bracing)
+  if is_clear(planner.line, pole, bracings, planner.site, planner.limits) { return }
   if planner.spots.is_empty() {
     <p class="muted">"There's no clear spot nearby. Try splitting a span, or moving a neighbor."</p>
   } else {
