@@ -3,7 +3,7 @@ import test_tabs { BrowserTab, css }
 import ./geometry { East, South }
 import ./helpers { quarry_line }
 import ./page_helpers { column, drag, open_project, position, row }
-import ./project { Project }
+import ./project { Job, Project }
 
 with test_tabs
 
@@ -88,4 +88,25 @@ test "a line whose guys meet isn't ready to stake, until one of the poles is mov
   tab.click("Show P3")
   tab.click("Move to the nearest clear spot")
   expect tab.is_visible("No warnings. Ready to stake.")
+}
+
+fn has_anchor(tab: BrowserTab, east: Int, north: Int) -> Bool {
+  tab.count(css(".anchor[transform^=\"translate({east} {900 - north})\"]")) == 1
+}
+
+// Lindqvist's parcel 14-04 begins at 596.8 east here.
+test "an anchor keeps more than three feet from refused land, and not from other land" {
+  (east, is_refused, anchor) =
+    each((566, true, 591), (564, true, 589), (563, true, 593), (566, false, 596))
+  line = quarry_line([(260, 420, 0), (400, 450, 1), (East(east), 450, 2)])
+  tab = open_project(Project {}.with_job(Job {
+    line,
+    refusals: if is_refused { ["14-04"] } else { [] },
+  }))
+
+  expect has_anchor(tab, anchor, 450)
+  expect not column(tab, "permissions", 2).has("14-04")
+  tab.focus("Pole P3")
+  expect tab.is_visible("The usual 30 ft guy won't do: Lindqvist has refused permission.")
+    == (anchor < 593)
 }
