@@ -189,7 +189,7 @@ test "between a road and refused land, the guys are those of a plain search" (se
     guy_rating = (pounds * (0.5 + 2.0 * rng.float())).to_int_clamped(100, 50_000)
     bracing = brace(at(x, y), pull, [], site, Limits { guy_rating })
     expect staked_guys(bracing)
-      == plain_guys(x, y, pull, guy_rating, (east, south) => east < 500 and south < 585)
+      == plain_guys(x, y, pull, guy_rating, (east, south) => east < 497 and south < 585)
     expect (bracing is :impossible(_)) == bracing.guys().is_empty()
   }
 }

@@ -5,6 +5,7 @@ import ./geometry { Point, Segment, distance_squared }
 import ./geometry_proofs { is_within, spot_along, spot_at }
 import ./limits { Limits }
 import ./line { Line, Pole }
+import ./outline_proofs { corner_after }
 import ./passing_proofs { Shares, are_close }
 import ./pull { unbalanced_pull }
 import ./region
@@ -74,6 +75,21 @@ pub proof fn no_anchor_is_where_it_is_barred(line: Line, site: Site, limits: Lim
       if it.region.encloses(spot_at(guy.anchor)) { it.region.touches(guy.path()) }
     } by {
       region.no_overhang_is_missed(it.region, guy.path(), 1, 1)
+    }
+  }
+}
+
+// Nor is an anchor within three feet of any spot on a refused parcel's boundary.
+pub proof fn no_anchor_is_beside_refused_land(line: Line, site: Site, limits: Limits, part: Int, whole: Int) {
+  require 0 <= part <= whole and whole > 0
+  claim every station in Survey(line, site, limits).stations {
+    every guy in station.bracing.guys() {
+      every parcel in site.parcels {
+        every i, corner in parcel.region.outline {
+          edge = Segment { from: corner, to: corner_after(parcel.region.outline, i) }
+          not (parcel.is_refused and is_within(spot_along(edge, part, whole), guy.anchor, 3))
+        }
+      }
     }
   }
 }
