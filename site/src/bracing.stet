@@ -4,7 +4,7 @@ import ./geometry { Point, Segment, distance }
 import ./limits { Limits }
 import ./line { Line }
 import ./pull { Force, unbalanced_pull }
-import ./site { Site }
+import ./site { Site, setback }
 
 // How far up the pole a guy is attached, in feet.
 pub const attachment_height = 30.0
@@ -108,13 +108,15 @@ pub fn first_run_into(bracings: [Bracing], pole: Size) -> Size? {
 }
 
 // The anchor is out of every road, driveway, creek, pond and building, the cable passes over none
-// of them, and neither is on land whose owner has refused.
+// of them, and neither is on land whose owner has refused. The anchor keeps back from that land
+// too.
 pub spec fn is_well_placed(guy: Guy, site: Site) -> Bool {
   site.ways.all(way => not way.is_near(guy.anchor) and not way.is_under(guy.path()))
     and site.obstacles.all(
       it => not it.region.has(guy.anchor) and not it.region.touches(guy.path())
     )
     and site.parcels.all(parcel => not (parcel.is_refused and parcel.region.touches(guy.path())))
+    and site.parcels.all(it => not (it.is_refused and it.region.borders(guy.anchor, setback)))
 }
 
 pub spec fn is_clear_of(guy: Guy, wires: [Wire]) -> Bool {
@@ -231,6 +233,7 @@ fn hindrance_to(guys: [Guy], pull: Force, wires: [Wire], site: Site, limits: Lim
     if site.obstruction_at(guy.anchor) is some(name) { return :obstruction(name) }
     if site.obstruction_along(guy.path()) is some(name) { return :obstruction(name) }
     if site.refuser_along(guy.path()) is some(owner) { return :refusal(owner) }
+    if site.refuser_beside(guy.anchor) is some(owner) { return :refusal(owner) }
     in_the_way = wires.first_where(wire => wire.path.passes_near(guy.path(), wire_clearance))
     if in_the_way is some(wire) { return wire.hindrance }
   }

@@ -51,8 +51,13 @@ test "a guy doesn't reach over a driveway to the clear ground beyond" {
 test "an anchor is kept off land whose owner has refused" {
   site = square_site.with_refusals(["B"])
   expect anchors(brace(at(472, 300), westward, [], square_site, Limits {})) == [at(502, 300)]
-  expect anchors(brace(at(472, 300), westward, [], site, Limits {})) == [at(497, 300)]
+  expect anchors(brace(at(472, 300), westward, [], site, Limits {})) == [at(492, 300)]
   expect brace(at(495, 300), westward, [], site, Limits {}) == :impossible(:refusal("Bell"))
+}
+
+test "the owner whose land a guy is over is blamed before one whose land it's only beside" {
+  site = square_site.with_refusals(["A", "B"])
+  expect brace(at(502, 300), northward, [], site, Limits {}) == :impossible(:refusal("Bell"))
 }
 
 test "an anchor isn't placed beyond the plan, where nobody knows what's there" {
@@ -244,10 +249,12 @@ test "a wire is blamed after the ground and a refusal, and before an overload" {
   reasons = [
     brace(at(300, 580), northward, wires, square_site, Limits {}),
     brace(at(495, 584), westward, wires, square_site.with_refusals(["B"]), Limits {}),
+    brace(at(467, 584), westward, wires, square_site.with_refusals(["B"]), Limits {}),
     brace(at(300, 584), westward, wires, square_site, Limits { guy_rating: 100 }),
   ]
   expect reasons == [
     :impossible(:obstruction("Main Road")),
+    :impossible(:refusal("Bell")),
     :impossible(:refusal("Bell")),
     :impossible(:span(3)),
   ]

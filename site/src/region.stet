@@ -1,7 +1,7 @@
 // An area of the plan, such as a parcel, a pond or a barn.
 import ./geometry { Point, Segment, Triangle, side }
 import ./geometry_proofs { Spot, is_inside, spot_along, spot_at }
-import ./outline_proofs { encloses, is_ear_at, is_well_inside, runs_through, winding }
+import ./outline_proofs { corner_after, encloses, is_ear_at, is_well_inside, runs_through, winding }
 
 // The outline is what's drawn. It's cut into triangles to test what touches it.
 pub type Region { pub readonly outline: List<Point>, pub readonly triangles: List<Triangle> }
@@ -93,6 +93,20 @@ pub fn Region.has(self, point: Point) -> Bool {
 
 pub fn Region.touches(self, segment: Segment) -> Bool {
   @triangles.any(triangle => triangle.touches(segment))
+}
+
+// Whether a point is within `reach` feet of the boundary, on either side of it.
+pub fn Region.borders(self, point: Point, reach: u8) -> Bool {
+  claim result == any i, corner in @outline {
+    (Segment { from: corner, to: corner_after(@outline, i) }).is_near(point, reach)
+  }
+
+  for i, corner in @outline {
+    edge = Segment { from: corner, to: @outline[(i + 1) % @outline.size] }
+    if edge.is_near(point, reach) { return true }
+  }
+
+  false
 }
 
 // A wire that's within the outline anywhere, however briefly, is found to touch the region.

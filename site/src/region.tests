@@ -15,3 +15,9 @@ test "a wire across the notch touches the field only if it reaches it" {
   expect not field.touches(Segment { from: start, to: Point { x: 200, y: 99 } })
   expect field.touches(Segment { from: start, to: Point { x: 200, y: 100 } })
 }
+
+test "a point borders a region if it's within reach of any edge, or of a corner" {
+  near = points([(103, 50), (50, 203), (2, 50), (202, 202), (102, 98), (50, 0)])
+  far = points([(104, 50), (50, 204), (4, 50), (203, 201), (104, 96)])
+  expect near.all(point => field.borders(point, 3)) and not far.any(it => field.borders(it, 3))
+}

@@ -48,7 +48,8 @@ pub fn Way.new(name: Str, kind: WayKind, half_width: Int, center: [Point]) -> Wa
   Way { name, kind, half_width, stretches }
 }
 
-// Poles and anchors keep more than this many feet from the edge of a way.
+// Poles and anchors keep more than this many feet from the edge of a way, and anchors from the edge
+// of refused land.
 pub const setback = 3
 
 pub fn Way.is_near(self, point: Point) -> Bool {
@@ -130,6 +131,13 @@ pub fn Site.refuser_along(self, wire: Segment) -> Text? {
   claim (result is not none) == @has_refusal_under(wire)
 
   @parcels.first_where(parcel => parcel.is_refused and parcel.region.touches(wire))?.owner
+}
+
+// An owner who has refused permission, and whose boundary is too close for an anchor here.
+pub fn Site.refuser_beside(self, anchor: Point) -> Text? {
+  claim (result is none) == @parcels.all(it => not (it.is_refused and it.region.borders(anchor, setback)))
+
+  @parcels.first_where(parcel => parcel.is_refused and parcel.region.borders(anchor, setback))?.owner
 }
 
 // The same site, where permission has been refused for just the parcels with these numbers.

@@ -103,11 +103,10 @@ test "the first screen explains how a line stands up" {
 
 test "a tap that can't be guyed has its warning beside the map, on it and in the staking list" {
   tab = open_project(Project {}.with_line(line_through([(142, 672), (360, 672)])))
-
-  // Only a wide pair of short guys keeps off Dunmore's land, and each would carry over 3,000 lb.
-  tab.click("Dunmore has refused parcel 14-01")
   expect tab.texts(css(".warnings h2")) == ["1 warning"]
-  enter(tab, "Guy rating", "3000")
+
+  // Only a wide pair of short guys keeps off Dunmore's land, and it would be anchored 2 ft from it.
+  tab.click("Dunmore has refused parcel 14-01")
 
   warning: Text = "Tap needs a guy for 1,800 lb, but Dunmore has refused permission."
   expect tab.texts(css(".warnings h2")) == ["2 warnings"]
