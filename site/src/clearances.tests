@@ -28,16 +28,16 @@ test "a guy can't slant under the existing line, unless it's the tap's" {
   tab = open_line([(148, 450, 0), (348, 450, 1)])
   expect warnings(tab)
     == [unreached, "P1 needs a guy for 2,511 lb, but the existing line is in the way."]
-  expect anchors(tab)[..2] == ["30 ft at 182°, on State Highways land", ""]
+  expect anchors(tab)[..2] == ["30 ft at 182° (141 east, 198 north), on State Highways land", ""]
   expect not column(tab, "permissions", 1).has("Dunmore")
 }
 
 test "a guy is shortened to keep more than five feet from another pole's span" {
   tab = open_line(hook)
-  expect anchors(tab)[4] == "30 ft at 270°, on Okafor land"
+  expect anchors(tab)[4] == "30 ft at 270° (266 east, 600 north), on Okafor land"
   expect warnings(tab) == [unreached]
   tab.press_in("Pole P4", "left")
-  expect anchors(tab)[4] == "25 ft at 270°, on Okafor land"
+  expect anchors(tab)[4] == "25 ft at 270° (270 east, 600 north), on Okafor land"
   expect warnings(tab) == [unreached]
   expect tab.is_visible("The usual 30 ft guy won't do: span P1–P2 is in the way.")
 }
@@ -61,7 +61,7 @@ test "a move is said to shift another pole's anchor, though that stays on the sa
   tab = open_line(hook)
   drag(tab, (260.0, 260.0), (270.0, 240.0))
   expect tab.texts(css(".last-move li")).last()
-    == "P4 1,800 → 1,800 lb, now guyed 20 ft at 270°, on Okafor land"
+    == "P4 1,800 → 1,800 lb, now guyed 20 ft at 270° (276 east, 600 north), on Okafor land"
 }
 
 test "two poles' guys that come within five feet both stay, and each pole gets a warning" {
@@ -70,8 +70,8 @@ test "two poles' guys that come within five feet both stay, and each pole gets a
   expect warnings(tab)[1..] == clashes and tab.texts(css("#staking .danger")) == clashes
   expect tab.texts(css(".pole.is-faulty .name")) == ["P3", "P5"]
   expect tab.count(css(".span.is-faulty")) == 0
-  expect anchors(tab)[3] == "30 ft at 090°, on Okafor land"
-  expect anchors(tab)[5] == "30 ft at 270°, on Okafor land"
+  expect anchors(tab)[3] == "30 ft at 090° (330 east, 600 north), on Okafor land"
+  expect anchors(tab)[5] == "30 ft at 270° (335 east, 600 north), on Okafor land"
   counted = row(tab, "materials", 6)[..2].join(" ")
   expect counted == "Anchors {tab.count(css(".guy"))}"
 

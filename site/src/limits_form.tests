@@ -27,14 +27,15 @@ test "a pole gets a guy just when its pull is over the limit" {
   enter(tab, "Unguyed pull limit", "561")
   expect row(tab, "staking", 5)[8] == ""
   enter(tab, "Unguyed pull limit", "560")
-  expect row(tab, "staking", 5)[8] == "30 ft at 336°, on Lindqvist land"
+  expect row(tab, "staking", 5)[8] == "30 ft at 336° (860 east, 497 north), on Lindqvist land"
 }
 
 test "a weaker guy is doubled" {
   tab = open_planner()
   enter(tab, "Guy rating", "2000")
   expect row(tab, "staking", 1)[8]
-    == "30 ft at 250°, on Dunmore land 30 ft at 290°, on Dunmore land"
+    == "30 ft at 250° (114 east, 218 north), on Dunmore land"
+      + " 30 ft at 290° (114 east, 238 north), on Dunmore land"
   expect row(tab, "permissions", 2)[3] == "Anchor for Tap (2)"
 }
 

@@ -80,7 +80,13 @@ pub proof fn no_anchor_is_where_it_is_barred(line: Line, site: Site, limits: Lim
 }
 
 // Nor is an anchor within three feet of any spot on a refused parcel's boundary.
-pub proof fn no_anchor_is_beside_refused_land(line: Line, site: Site, limits: Limits, part: Int, whole: Int) {
+pub proof fn no_anchor_is_beside_refused_land(
+  line: Line,
+  site: Site,
+  limits: Limits,
+  part: Int,
+  whole: Int,
+) {
   require 0 <= part <= whole and whole > 0
   claim every station in Survey(line, site, limits).stations {
     every guy in station.bracing.guys() {

@@ -135,9 +135,12 @@ pub fn Site.refuser_along(self, wire: Segment) -> Text? {
 
 // An owner who has refused permission, and whose boundary is too close for an anchor here.
 pub fn Site.refuser_beside(self, anchor: Point) -> Text? {
-  claim (result is none) == @parcels.all(it => not (it.is_refused and it.region.borders(anchor, setback)))
+  claim (result is none)
+    == @parcels.all(it => not (it.is_refused and it.region.borders(anchor, setback)))
 
-  @parcels.first_where(parcel => parcel.is_refused and parcel.region.borders(anchor, setback))?.owner
+  @parcels.first_where(
+    parcel => parcel.is_refused and parcel.region.borders(anchor, setback)
+  )?.owner
 }
 
 // The same site, where permission has been refused for just the parcels with these numbers.

@@ -1,6 +1,6 @@
 // How a survey's findings are put into words, for both the screen and the downloads.
 import ./bracing { Guy, Hindrance }
-import ./geometry { Point, Segment }
+import ./geometry { Point, Segment, plan_height }
 import ./limits { Limits }
 import ./line { Line, pole_name }
 import ./pull { Force }
@@ -22,8 +22,11 @@ pub fn owners_at(site: Site, point: Point) -> Text {
   site.parcels.filter(parcel => parcel.region.has(point)).map(parcel => parcel.owner).join(" / ")
 }
 
+// The distance and the bearing are rounded, so the anchor's exact place follows them.
 pub fn guy_place(guy: Guy, site: Site) -> Text {
-  "{guy.lead().to_fixed(0)} ft at {bearing(guy.path())}, on {owners_at(site, guy.anchor)} land"
+  offset = "{guy.lead().to_fixed(0)} ft at {bearing(guy.path())}"
+  place = "{guy.anchor.x} east, {plan_height - guy.anchor.y} north"
+  "{offset} ({place}), on {owners_at(site, guy.anchor)} land"
 }
 
 pub fn hindrance_text(hindrance: Hindrance, line: Line) -> Text {

@@ -47,6 +47,7 @@ pub view Inspector(station: Station) {
 
 view Remedy(pole: Size) {
   bracings = planner.survey.stations.map(station => station.bracing)
+
   if is_clear(planner.line, pole, bracings, planner.site, planner.limits) { return }
   if planner.spots.is_empty() {
     <p class="muted">"There's no clear spot nearby. Try splitting a span, or moving a neighbor."</p>

@@ -38,11 +38,11 @@ test "the inspector gives a pole's pull and its guy's load" {
   click_at(tab, 142.0, 672.0)
   expect tab.texts(css(".verdict p")) == [
     "1,800 lb of pull is over the 500 lb limit.",
-    "Guy 30 ft at 270°, on Dunmore land, carrying 2,546 lb.",
+    "Guy 30 ft at 270° (112 east, 228 north), on Dunmore land, carrying 2,546 lb.",
   ]
   enter(tab, "Guy rating", "2400")
   expect tab.texts(css(".verdict p"))[1..] == [
-    "Guy 35 ft at 270°, on Dunmore land, carrying 2,371 lb.",
+    "Guy 35 ft at 270° (107 east, 228 north), on Dunmore land, carrying 2,371 lb.",
     "The usual 30 ft guy won't do: it couldn't hold this pull.",
   ]
   click_at(tab, 720.0, 528.0)
@@ -144,8 +144,8 @@ test "the inspector gives and draws both guys of a pair" {
   enter(tab, "Guy rating", "2000")
   click_at(tab, 142.0, 672.0)
   expect tab.texts(css(".verdict p"))[1..3] == [
-    "Guy 30 ft at 250°, on Dunmore land, carrying 1,358 lb.",
-    "Guy 30 ft at 290°, on Dunmore land, carrying 1,358 lb.",
+    "Guy 30 ft at 250° (114 east, 218 north), on Dunmore land, carrying 1,358 lb.",
+    "Guy 30 ft at 290° (114 east, 238 north), on Dunmore land, carrying 1,358 lb.",
   ]
   expect tab.count(css(".forces .hold")) == 2
 }

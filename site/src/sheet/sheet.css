@@ -16,7 +16,7 @@ header p { color: var(--muted-foreground); font-size: 0.875rem }
 .sheet :global(td), .sheet :global(td div) { white-space: normal }
 
 @media screen and (min-width: 82rem) {
-  .full :global(td:not(:last-child)), .full :global(td:not(:last-child) div) { white-space: nowrap }
+  .full :global(td:nth-last-child(n + 3)), .full :global(td:nth-last-child(n + 3) div) { white-space: nowrap }
 }
 
 @media print, (max-width: 60rem) {

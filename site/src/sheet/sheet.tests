@@ -16,7 +16,7 @@ test "the staking list gives each pole's place, span, pull and anchors" {
     "",
     "",
     "1,800",
-    "30 ft at 270°, on Dunmore land",
+    "30 ft at 270° (112 east, 228 north), on Dunmore land",
     "Existing pole.",
   ]
   expect row(tab, "staking", 5) == [
@@ -28,7 +28,7 @@ test "the staking list gives each pole's place, span, pull and anchors" {
     "181",
     "057° from P3",
     "561",
-    "30 ft at 336°, on Lindqvist land",
+    "30 ft at 336° (860 east, 497 north), on Lindqvist land",
     "",
   ]
   expect column(tab, "staking", 8) == ["1,800", "73", "1,152", "215", "561", "1,273", "1,800"]
@@ -53,7 +53,7 @@ test "the staking list follows a pole that's moved" {
     "215",
     "102° from P1",
     "1,877",
-    "30 ft at 160°, on Brandt land",
+    "30 ft at 160° (580 east, 157 north), on Brandt land",
   ]
 }
 
@@ -103,7 +103,7 @@ test "a refused parcel that the line still crosses stays on the list, with warni
 // P2's guy runs from the highway's land to the county's, over the corner at (210, 660).
 test "a parcel that only a guy passes over is listed, with that as its reason" {
   tab = open_project(Project {}.with_line(line_through([(142, 672), (110, 520), (200, 640)])))
-  expect row(tab, "staking", 3)[8] == "30 ft at 143°, on County Roads land"
+  expect row(tab, "staking", 3)[8] == "30 ft at 143° (218 east, 236 north), on County Roads land"
   expect row(tab, "permissions", 1)[..4] == ["Alvarez", "14-03", "2.8", "Guy overhead from P2"]
 }
 
@@ -127,4 +127,13 @@ test "the permission list can be sorted by another column" {
   tab = open_planner()
   tab.click(css("#permissions th button", text: "Acres"))
   expect column(tab, "permissions", 3) == ["1.7", "2.3", "2.7", "3.8", "4.2"]
+}
+
+test "the anchors leave room for the notes, whatever the window's width" {
+  tab = open_planner()
+  for width in [1200, 1320, 1440, 1900] {
+    tab.resize(width, 900)
+    warning = tab.bounding_box(css("#staking .danger"))
+    expect warning.width > 130.0 and warning.x + warning.width <= F64(width)
+  }
 }

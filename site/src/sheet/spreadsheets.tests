@@ -18,7 +18,8 @@ test "the staking list is downloaded with its warnings" {
       + "P2 needs a guy for 1,152 lb, but Quarry Lane is in the way.,"
       + "Span passes over the Alvarez driveway."
   expect lines[5]
-    == "P4,Angle, 18°,872,470,County Roads,181,057° from P3,561,30 ft at 336°, on Lindqvist land,,"
+    == "P4,Angle, 18°,872,470,County Roads,181,057° from P3,561,"
+      + "30 ft at 336° (860 east, 497 north), on Lindqvist land,,"
 }
 
 test "the permissions and the materials are downloaded as they are after a move" {
@@ -49,7 +50,8 @@ test "both of a pole's anchors are downloaded" {
   expect download(tab, "Staking list")[..2] == [
     "Pole,Type,East ft,North ft,Land,Span ft,Bearing,Pull lb,Anchors,Warnings,Notes",
     "Tap,Tap,142,228,State Highways,,,1800,"
-      + "30 ft at 250°, on Dunmore land; 30 ft at 290°, on Dunmore land,,Existing pole.",
+      + "30 ft at 250° (114 east, 218 north), on Dunmore land; "
+      + "30 ft at 290° (114 east, 238 north), on Dunmore land,,Existing pole.",
   ]
 }
 

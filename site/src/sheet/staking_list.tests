@@ -76,6 +76,16 @@ test "a crew that follows the download sets every anchor within a foot of its pl
   }
 }
 
+test "a crew that follows the download is given every anchor's exact place" (seed: u64) {
+  it = sample(seed)
+  for index, row in staking_rows(it) {
+    listed = cell(row, "Anchors").split(';').list()
+    for i, guy in it.survey.stations[index].bracing.guys() {
+      expect listed[i].contains("° ({guy.anchor.x} east, {900 - guy.anchor.y} north), on ")
+    }
+  }
+}
+
 test "the download has every warning, in its own pole's row" (seed: u64) {
   it = sample(seed)
   for index, row in staking_rows(it) {
