@@ -1,5 +1,5 @@
 import ./geometry { Point, Segment, side }
-import ./helpers { Edit, edited }
+import ./helpers { Edit, edited, staked }
 import ./limits { Limits }
 import ./survey { Survey }
 
@@ -64,4 +64,15 @@ test "the permission list agrees with the parcels' outlines" (place: Place, edit
   for it in survey.permissions {
     expect it.poles.size + it.anchors.size + it.spans.size + it.guys_overhead.size > 0
   }
+}
+
+test "the examples have the guys, the warnings and the permissions that they were drawn for" {
+  surveys = Place.all.map(place => Survey(place.example_line(), place.site(), Limits {}))
+  guys = surveys.map(survey => survey.stations.flat_map(station => station.bracing.guys()))
+  expect guys[0].map(guy => guy.anchor)
+    == [staked(112, 228), staked(860, 497), staked(1077, 496), staked(1207, 740)]
+  expect guys[1].map(guy => guy.anchor) == [staked(612, 828), staked(563, 381)]
+  expect surveys.map(survey => survey.warning_count()) == [1, 2]
+  expect surveys[0].permissions.map(it => it.parcel) == [0, 3, 4, 8, 9]
+  expect surveys[1].permissions.map(it => it.parcel) == [0, 2, 3, 9]
 }
