@@ -249,3 +249,13 @@ test "whenever the saved work isn't what's shown, a notice says so until it's di
   tab.press_in("Pole P1", "up")
   expect tab.stored(:local, "project.unread") == if is_lost { some(text) } else { none }
 }
+
+test "a saved line that doesn't begin at its site's tap isn't loaded" {
+  tab = open_planner()
+  lone_pole = `{"poles":[{"at":{"x":1190,"y":185},"feeder":0}]}`
+  tab.store(:local, "project", `{"jobs":[["quarry_lane",{"line":` + lone_pole + "}]]}")
+  tab.reload()
+  expect not tab.is_visible("No warnings. Ready to stake.")
+  expect position(tab, 0) == "142 672" and position(tab, 2) == "556 664"
+  expect tab.is_visible(unreadable)
+}
