@@ -7,7 +7,7 @@ import ./geometry { Point, distance_squared, plan_height, plan_width }
 import ./limits { Limits }
 import ./line { Line, least_spacing }
 import ./place { Place }
-import ./project { Job, Project }
+import ./project { Job, Project, read_project }
 import ./survey { Survey }
 
 // While a pole is dragged, the page shows this line. It's only saved when the pole is dropped.
@@ -16,7 +16,9 @@ data Drag { pole: Size, line: Line }
 // A run of nudges to one pole is one move, so it's undone in one step.
 data Move { before: Line, nudged: Size? }
 
-live store = storage.slot("project", Project {}, on.outside_change: forget_history())
+live store =
+  storage.slot("project", Project {}, from_text: read_project, on.outside_change: forget_history())
+
 var history = History<Project>.new()
 var drag: Drag? = none
 var selection: Size? = none

@@ -16,6 +16,16 @@ pub data Project {
 
 pub Project is Json
 
+// Reads saved text. A line checks its own rules as it's decoded, but doesn't know its site.
+pub fn read_project(text: Str) -> Project? {
+  claim if result is some(project) {
+    every place, job in project.jobs { job.line.poles[0].at == place.tap() }
+  }
+
+  project = try json.try_decode<Project>(text)
+  if project.jobs.all((place, job) => job.line.poles[0].at == place.tap()) { project } else { none }
+}
+
 // A site that hasn't been worked on has its example.
 pub fn Project.job(self) -> Job { @jobs.get(@place) else Job { line: @place.example_line() } }
 

@@ -2,8 +2,10 @@
 import ../geometry { Point, Segment, points }
 import ../site { Farm, Obstacle, Parcel, Site, Way }
 
-// The route has only been begun.
-pub const route = points([(612, 102), (612, 320), (570, 490)])
+pub const tap = Point { x: 612, y: 102 }
+
+// The route from the tap has only been begun.
+pub const route = points([(612, 320), (570, 490)])
 
 pub const plan = Site {
   parcels: [

@@ -2,9 +2,10 @@
 import ../geometry { Point, Segment, points }
 import ../site { Farm, Obstacle, Parcel, Site, Way }
 
+pub const tap = Point { x: 142, y: 672 }
+
 // The first try at a route, from the tap. P2 is on the inside of a bend, where it can't be guyed.
-pub const route =
-  points([(142, 672), (360, 672), (556, 664), (720, 528), (872, 430), (1060, 380), (1190, 185)])
+pub const route = points([(360, 672), (556, 664), (720, 528), (872, 430), (1060, 380), (1190, 185)])
 
 pub const plan = Site {
   parcels: [
