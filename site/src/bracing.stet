@@ -205,6 +205,13 @@ pub fn brace(pole: Point, pull: Force, wires: [Wire], site: Site, limits: Limits
   claim if result is :impossible(_) { not can_be_guyed(pole, pull, wires, site, limits) }
 
   if pull.pounds() <= limits.pole_limit { return :unneeded }
+
+  // The usual guy mostly fits, and laying out all the others is the slow part.
+  if single_guy(pole, pull, leads[0]) is some(usual)
+      and hindrance_to(usual, pull, wires, site, limits) is none {
+    return :guyed(usual, none)
+  }
+
   var avoided: Hindrance? = none
   arrangements = proposals(pole, pull)
   for tried, proposal in arrangements {
