@@ -52,15 +52,42 @@ pub type Hindrance =
 // A wire to keep clear of, and what's said to be in the way of a guy that doesn't.
 pub data Wire { path: Segment, hindrance: Hindrance }
 
+pub spec fn Guy.runs_from(self, pole: Point) -> Bool {
+  @pole == pole
+    and (@anchor.x - pole.x).abs() <= farthest_anchor
+    and (@anchor.y - pole.y).abs() <= farthest_anchor
+}
+
 // Whether a wire is close enough to a pole that it might be in the way of a guy.
 pub fn may_hinder(wire: Segment, pole: Point) -> Bool {
   wire.may_pass_near(Segment { from: pole, to: pole }, farthest_anchor + wire_clearance)
+}
+
+// Whether there's a span that feeds `fed`, and it isn't on this pole.
+pub spec fn is_foreign(line: Line, fed: Size, pole: Size) -> Bool {
+  1 <= fed < line.poles.size and fed != pole and line.poles[fed].feeder != pole
 }
 
 // The wires that a pole's guys have to keep clear of, in the order in which they're blamed. The
 // wires on the pole itself are left out, and the existing line is on the tap.
 pub fn wires_around(line: Line, pole: Size, site: Site) -> List<Wire> {
   require pole < line.poles.size
+
+  // It has every such wire that's within a guy's reach, and nothing else.
+  claim if pole > 0 { result.any(wire => wire.path == site.existing_line) }
+  claim every fed in 1..line.poles.size {
+    if is_foreign(line, fed, pole) and may_hinder(line.span_to(fed), line.poles[pole].at) {
+      result.any(wire => wire.path == line.span_to(fed))
+    }
+  }
+
+  claim every wire in result {
+    match wire.hindrance {
+      :existing_line => pole > 0 and wire.path == site.existing_line
+      :span(fed) => is_foreign(line, fed, pole) and wire.path == line.span_to(fed)
+      else => false
+    }
+  }
 
   var wires = List<Wire>()
   if pole > 0 {
@@ -87,6 +114,10 @@ pub fn Bracing.guys(self) -> List<Guy> {
 
 // Whether any of these guys is too close to any of the other's.
 pub fn Bracing.runs_into(self, other: Bracing) -> Bool {
+  claim result == any guy in @guys() {
+    any it in other.guys() { guy.path().passes_near(it.path(), wire_clearance) }
+  }
+
   :guyed(ours, _) = self else return false
   :guyed(theirs, _) = other else return false
   ours.any(guy => theirs.any(it => guy.path().passes_near(it.path(), wire_clearance)))
@@ -193,7 +224,7 @@ pub fn bracing_at(line: Line, pole: Size, site: Site, limits: Limits) -> Bracing
 pub fn brace(pole: Point, pull: Force, wires: [Wire], site: Site, limits: Limits) -> Bracing {
   claim (result is :unneeded) == (pull.pounds() <= limits.pole_limit)
   claim if result is :guyed(guys, _) { guys.size >= 1 and can_hold(guys, pull, limits) }
-  claim every guy in result.guys() { guy.pole == pole and is_well_placed(guy, site) }
+  claim every guy in result.guys() { guy.runs_from(pole) and is_well_placed(guy, site) }
   claim every guy in result.guys() { is_clear_of(guy, wires) }
 
   // The usual guy is used wherever it fits, and the search gives up only if nothing does.
@@ -237,21 +268,27 @@ fn hindrance_to(guys: [Guy], pull: Force, wires: [Wire], site: Site, limits: Lim
       and can_hold(guys, pull, limits))
 
   for guy in guys {
-    if site.obstruction_at(guy.anchor) is some(name) { return :obstruction(name) }
-    if site.obstruction_along(guy.path()) is some(name) { return :obstruction(name) }
-    if site.refuser_along(guy.path()) is some(owner) { return :refusal(owner) }
-    if site.refuser_beside(guy.anchor) is some(owner) { return :refusal(owner) }
-    in_the_way = wires.first_where(wire => wire.path.passes_near(guy.path(), wire_clearance))
-    if in_the_way is some(wire) { return wire.hindrance }
+    if in_the_way_of(guy, wires, site) is some(hindrance) { return hindrance }
   }
 
   if can_hold(guys, pull, limits) { none } else { :overload }
 }
 
+// Where several things are in a guy's way, the ground is blamed first, and the wires last.
+fn in_the_way_of(guy: Guy, wires: [Wire], site: Site) -> Hindrance? {
+  claim (result is none) == (is_well_placed(guy, site) and is_clear_of(guy, wires))
+
+  if site.obstruction_at(guy.anchor) is some(name) { return :obstruction(name) }
+  if site.obstruction_along(guy.path()) is some(name) { return :obstruction(name) }
+  if site.refuser_along(guy.path()) is some(owner) { return :refusal(owner) }
+  if site.refuser_beside(guy.anchor) is some(owner) { return :refusal(owner) }
+  wires.first_where(wire => wire.path.passes_near(guy.path(), wire_clearance))?.hindrance
+}
+
 // The arrangements to try, best first. One that would leave the plan is none.
 fn proposals(pole: Point, pull: Force) -> List<List<Guy>?> {
   claim every proposal in result {
-    if proposal is some(guys) { guys.all(guy => guy.pole == pole) }
+    if proposal is some(guys) { guys.all(guy => guy.runs_from(pole)) }
   }
 
   claim result.size >= 1 and result[0] == single_guy(pole, pull, 30.0)
@@ -269,14 +306,14 @@ fn proposals(pole: Point, pull: Force) -> List<List<Guy>?> {
 }
 
 fn single_guy(pole: Point, pull: Force, lead: F64) -> List<Guy>? {
-  claim if result is some(guys) { guys.size == 1 and guys.all(guy => guy.pole == pole) }
+  claim if result is some(guys) { guys.size == 1 and guys.all(guy => guy.runs_from(pole)) }
 
   [Guy.holding(pole, try anchor_behind(pole, pull, lead, 0.0), pull.size())]
 }
 
 // Anchors are staked to the nearest foot, so the two seldom share the pull quite evenly.
 fn pair_of_guys(pole: Point, pull: Force, lead: F64, spread: F64) -> List<Guy>? {
-  claim if result is some(guys) { guys.size == 2 and guys.all(guy => guy.pole == pole) }
+  claim if result is some(guys) { guys.size == 2 and guys.all(guy => guy.runs_from(pole)) }
 
   first = try anchor_behind(pole, pull, lead, -spread)
   second = try anchor_behind(pole, pull, lead, spread)

@@ -27,11 +27,35 @@ pub proof fn passing_misses_nothing(a: Segment, b: Segment, shares: Shares, reac
   about are_close(a, b, shares, reach)
   claim a.passes_near(b, reach)
 
+  boxes_are_near(a, b, shares, reach)
   swapped = Shares { first: shares.second, second: shares.first, whole: shares.whole }
 
   // Unless they cross, one of them keeps to one side of the other.
   if keeps_to_one_side(b, a) { an_end_is_near(a, b, shares, reach) }
   if keeps_to_one_side(a, b) { an_end_is_near(b, a, swapped, reach) }
+}
+
+// Each spot is between its segment's ends, and the two are within reach both east and south.
+proof fn boxes_are_near(a: Segment, b: Segment, shares: Shares, reach: u8) {
+  require are_close(a, b, shares, reach)
+  claim a.may_pass_near(b, reach)
+
+  ranges_are_near(a.from.x, a.to.x, b.from.x, b.to.x, shares, reach)
+  ranges_are_near(a.from.y, a.to.y, b.from.y, b.to.y, shares, reach)
+}
+
+proof fn ranges_are_near(a: Int, b: Int, c: Int, d: Int, shares: Shares, reach: u8) {
+  spec whole = shares.whole
+  spec gap = blend(c, d, shares.second, whole) - blend(a, b, shares.first, whole)
+
+  require whole > 0 and 0 <= shares.first <= whole and 0 <= shares.second <= whole
+  require gap * gap <= reach * reach * whole * whole
+
+  claim min(a, b) <= max(c, d) + reach and min(c, d) <= max(a, b) + reach
+
+  prove -reach * whole <= gap <= reach * whole
+  prove min(a, b) * whole <= blend(a, b, shares.first, whole) <= max(a, b) * whole
+  prove min(c, d) * whole <= blend(c, d, shares.second, whole) <= max(c, d) * whole
 }
 
 spec fn keeps_to_one_side(wire: Segment, base: Segment) -> Bool {

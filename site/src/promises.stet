@@ -6,7 +6,7 @@ import ./geometry_proofs { is_within, spot_along, spot_at }
 import ./limits { Limits }
 import ./line { Line, Pole }
 import ./outline_proofs { corner_after }
-import ./passing_proofs { Shares, are_close }
+import ./passing_proofs { Shares, are_close, passing_misses_nothing }
 import ./pull { unbalanced_pull }
 import ./region
 import ./sheet/permission_list { requests }
@@ -238,6 +238,10 @@ pub proof fn ready_means_untangled(line: Line, site: Site, limits: Limits, share
     prove Survey(line, site, limits).stations[pole].warnings.is_empty()
     prove not meets_other_wires(line.span_to(pole), line, site)
     prove line.span_to(other) == wire_to(line, line.poles[other])
+    prove line.span_to(pole) == wire_to(line, line.poles[pole])
+    if are_close(line.span_to(pole), line.span_to(other), shares, 5) {
+      passing_misses_nothing(line.span_to(pole), line.span_to(other), shares, 5)
+    }
   }
 }
 
@@ -249,12 +253,17 @@ pub proof fn ready_means_guys_apart(line: Line, site: Site, limits: Limits, shar
   claim every pole, station in stations {
     every other, rival in stations {
       every guy in station.bracing.guys() {
-        every crossing in rival.bracing.guys() {
+        every theirs in rival.bracing.guys() {
           a = Segment { from: station.at, to: guy.anchor }
-          b = Segment { from: rival.at, to: crossing.anchor }
+          b = Segment { from: rival.at, to: theirs.anchor }
           pole == other or not are_close(a, b, shares, 5)
         }
       }
     }
+  } by {
+    prove station.warnings.is_empty()
+    prove pole == other or not station.bracing.runs_into(rival.bracing)
+    prove guy.pole == station.at and theirs.pole == rival.at
+    prove pole == other or not guy.path().passes_near(theirs.path(), 5)
   }
 }
