@@ -54,8 +54,10 @@ proof fn ranges_are_near(a: Int, b: Int, c: Int, d: Int, shares: Shares, reach: 
   claim min(a, b) <= max(c, d) + reach and min(c, d) <= max(a, b) + reach
 
   prove -reach * whole <= gap <= reach * whole
+
+  // A blend is between the two numbers that it's made from.
   prove min(a, b) * whole <= blend(a, b, shares.first, whole) <= max(a, b) * whole
-  prove min(c, d) * whole <= blend(c, d, shares.second, whole) <= max(c, d) * whole
+    and min(c, d) * whole <= blend(c, d, shares.second, whole) <= max(c, d) * whole
 }
 
 spec fn keeps_to_one_side(wire: Segment, base: Segment) -> Bool {

@@ -1,6 +1,6 @@
 // The harms that a survey must never do, stated from the ground and not from the code's own tests.
 // Each holds for every line, site and set of limits.
-import ./bracing { left_by }
+import ./bracing { is_clear_of, is_foreign, is_well_placed, left_by, wires_around }
 import ./geometry { Point, Segment, distance_squared }
 import ./geometry_proofs { is_within, spot_along, spot_at }
 import ./limits { Limits }
@@ -113,6 +113,9 @@ pub proof fn no_guy_is_in_the_way(line: Line, site: Site, limits: Limits, shares
           every stretch in way.stretches { not are_close(stretch, cable, shares, way.half_width) }
         }
     }
+  } by {
+    // The search tested the guy's path, which is this cable.
+    prove guy.pole == station.at and is_well_placed(guy, site)
   }
 }
 
@@ -134,6 +137,13 @@ pub proof fn no_guy_is_near_a_wire(line: Line, site: Site, limits: Limits, share
           is_on_the_pole = fed == pole or line.poles[fed].feeder == pole
           is_on_the_pole or not are_close(wire_to(line, line.poles[fed]), cable, shares, 5)
         }
+    }
+  } by {
+    // The guy is clear of the wires that were looked at, and can't reach the others.
+    prove guy.runs_from(line.poles[pole].at) and is_clear_of(guy, wires_around(line, pole, site))
+    prove pole == 0 or not site.existing_line.passes_near(guy.path(), 5)
+    prove every fed in 1..line.poles.size {
+      if is_foreign(line, fed, pole) { not line.span_to(fed).passes_near(guy.path(), 5) }
     }
   }
 }
@@ -237,7 +247,6 @@ pub proof fn ready_means_untangled(line: Line, site: Site, limits: Limits, share
   } by {
     prove Survey(line, site, limits).stations[pole].warnings.is_empty()
     prove not meets_other_wires(line.span_to(pole), line, site)
-    prove line.span_to(other) == wire_to(line, line.poles[other])
     prove line.span_to(pole) == wire_to(line, line.poles[pole])
     if are_close(line.span_to(pole), line.span_to(other), shares, 5) {
       passing_misses_nothing(line.span_to(pole), line.span_to(other), shares, 5)
@@ -264,6 +273,5 @@ pub proof fn ready_means_guys_apart(line: Line, site: Site, limits: Limits, shar
     prove station.warnings.is_empty()
     prove pole == other or not station.bracing.runs_into(rival.bracing)
     prove guy.pole == station.at and theirs.pole == rival.at
-    prove pole == other or not guy.path().passes_near(theirs.path(), 5)
   }
 }

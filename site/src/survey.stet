@@ -1,6 +1,6 @@
 // Everything that follows from a line, a site and the crew's limits. The map and the lists are all
 // drawn from one survey, so they can't disagree.
-import ./bracing { brace, bracings_of, can_be_guyed, wires_around }
+import ./bracing { brace, bracings_of, can_be_guyed, first_run_into, wires_around }
 import ./geometry { Point, distance_squared }
 import ./limits { Limits }
 import ./line { Line }
@@ -63,7 +63,15 @@ pub fn Survey.new(line: Line, site: Site, limits: Limits) -> Survey {
 
   bracings = bracings_of(line, site, limits)
   var stations = List<Station>()
-  for index in 0..line.poles.size { stations.push(Station(line, index, bracings, site, limits)) }
+  for index in 0..line.poles.size {
+    invariant stations.size == index and every i, station in stations {
+      station.bracing == bracings[i]
+        and station.has_clashing_guys() == (first_run_into(bracings, i) is not none)
+    }
+
+    stations.push(Station(line, index, bracings, site, limits))
+  }
+
   permissions = permissions_for(stations, site.parcels)
   services = site.farms.map(farm => Service { farm, pole: serving_pole(line, farm) })
   Survey { stations, permissions, services }
