@@ -18,8 +18,13 @@ pub view Help(on.close) {
       </li>
       <li>
         <strong>"Anchors "</strong>
-        "keep 3 ft from roads, driveways and creeks, and out of ponds, buildings and refused "
-        "land. A guy can't pass over any of those."
+        "keep 3 ft from roads, driveways, creeks and refused land, and out of ponds and "
+        "buildings. A guy can't pass over any of those."
+      </li>
+      <li>
+        <strong>"Wires. "</strong>
+        "A guy keeps 5 ft from every wire that isn't on its own pole. If two poles' guys come "
+        "within 5 ft, both poles get a warning."
       </li>
       <li>
         <strong>"Permission "</strong>

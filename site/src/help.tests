@@ -11,8 +11,10 @@ test "the help reads as whole sentences" {
       + " Those pulls are added by direction at each pole, and rounded to the nearest pound.",
     "Guys. A guy is attached 30 ft up, and is anchored 30 ft behind the pull."
       + " If that won't do, leads from 15 to 45 ft are tried, and then a splayed pair.",
-    "Anchors keep 3 ft from roads, driveways and creeks, and out of ponds, buildings and refused"
-      + " land. A guy can't pass over any of those.",
+    "Anchors keep 3 ft from roads, driveways, creeks and refused land, and out of ponds and"
+      + " buildings. A guy can't pass over any of those.",
+    "Wires. A guy keeps 5 ft from every wire that isn't on its own pole."
+      + " If two poles' guys come within 5 ft, both poles get a warning.",
     "Permission is needed for each parcel under a pole, an anchor, a span or a guy.",
     "This is a sketch on flat ground."
       + " It leaves out wind, ice, sag and soil, so it's no substitute for an engineer's design.",
