@@ -1,6 +1,7 @@
 import random
-import ./helpers { at, gap, square_site }
-import ./line { Line, pole_name }
+import ./geometry { points }
+import ./helpers { at, gap, line_through, square_site }
+import ./line { pole_name }
 import ./samples { crowded_line }
 import ./survey { Survey }
 import ./wording { warning_text }
@@ -258,4 +259,14 @@ test "a wire is blamed after the ground and a refusal, and before an overload" {
     :impossible(:refusal("Bell")),
     :impossible(:span(3)),
   ]
+}
+
+test "the existing line is blamed before a span, and a span before those that feed later poles" {
+  // P4's usual guy runs west under both of the first two spans, and from 128 to the existing line.
+  reasons = points([(128, 250), (138, 250)]).map(end => {
+    line = line_through([(110, 100), (110, 400), (120, 200), (300, 250), (end.x, end.y)])
+    bracing_at(line, 4, square_site, Limits { guy_rating: 100 })
+  })
+
+  expect reasons == [:impossible(:existing_line), :impossible(:span(1))]
 }

@@ -1,3 +1,5 @@
+import ./bracing { Guy }
+import ./geometry { East }
 import ./helpers { at, line_through, square_site }
 import ./place { Place }
 import ./samples { crowded_line, sample }
@@ -104,4 +106,43 @@ test "on a crowded line, the dots are just the spots that a whole new survey wou
   for spot in (spots.chunks(20).list() + grid.chunks(101).list()).map(chunk => chunk[0]) {
     expect spots.has(spot) == deserves_a_dot(line, pole, spot, square_site)
   }
+}
+
+test "bracing only the poles that a move could affect comes to the same as bracing them all" (
+  seed: u64,
+  choice: u8,
+) {
+  line = crowded_line(seed, at(100, 200))
+  pole = choice % line.poles.size
+  (start, before) = (line.poles[pole].at, bracings_of(line, square_site, Limits {}))
+  for chunk in grid_around(start).chunks(101) {
+    var moved = copy line
+    if not moved.move(pole, chunk[0]) { continue }
+    expect rebraced(before, moved, pole, start, square_site, Limits {})
+      == bracings_of(moved, square_site, Limits {})
+  }
+}
+
+test "a pole gets its guy back when a span is moved far away from it" {
+  var line = line_through([(100, 450), (300, 400), (300, 150)])
+  expect line.extend(1, at(420, 200)) == 3 and line.extend(3, at(310, 200)) == 4
+  before = bracings_of(line, square_site, Limits {})
+  expect before[4] == :impossible(:span(2)) and line.move(2, at(450, 450))
+  expect rebraced(before, line, 2, at(300, 150), square_site, Limits {})[4] is :guyed(_, none)
+}
+
+// Guys that run side by side, so that two meet if they're five feet apart or less.
+fn guys_at(easts: [East]) -> List<Bracing> {
+  easts.map(x => :guyed([Guy { pole: at(x, 100), anchor: at(x, 130), load: 1000 }], none))
+}
+
+test "a kind of warning that a pole had already isn't new, whatever its cause is now" {
+  expect not has_new_trouble([:impossible(:span(1))], [:impossible(:span(2))])
+  expect has_new_trouble(guys_at([100]), [:impossible(:span(2))])
+
+  // The first two meet, and so do the next two. The last meets none, until one of them is moved.
+  before = guys_at([100, 104, 200, 204, 300])
+  expect not has_new_trouble(before, guys_at([100, 196, 200, 204, 300]))
+  expect has_new_trouble(before, guys_at([100, 296, 200, 204, 300]))
+  expect has_new_trouble(before, guys_at([100, 104, 200, 204, 208]))
 }

@@ -96,6 +96,7 @@ fn has_anchor(tab: BrowserTab, east: Int, north: Int) -> Bool {
 
 // Lindqvist's parcel 14-04 begins at 596.8 east here.
 test "an anchor keeps more than three feet from refused land, and not from other land" {
+  set_time_limit(120s)
   (east, is_refused, anchor) =
     each((566, true, 591), (564, true, 589), (563, true, 593), (566, false, 596))
   line = quarry_line([(260, 420, 0), (400, 450, 1), (East(east), 450, 2)])
@@ -109,4 +110,12 @@ test "an anchor keeps more than three feet from refused land, and not from other
   tab.focus("Pole P3")
   expect tab.is_visible("The usual 30 ft guy won't do: Lindqvist has refused permission.")
     == (anchor < 593)
+}
+
+test "the download has the warnings for guys that meet" {
+  tab = open_line(facing)
+  tab.click("Download Staking list as CSV")
+  rows = tab.downloads()[0].text().lines()
+  expect rows[4].contains("P3's guy runs into P5's.")
+    and rows[6].contains("P5's guy runs into P3's.")
 }

@@ -118,6 +118,7 @@ test "a tap that can't be guyed has its warning beside the map, on it and in the
   expect tab.is_visible("No guy fits: Dunmore has refused permission.")
 }
 
+// Those for guys that meet wires or other guys are in clearances.tests.
 test "every kind of warning is put into words" {
   line = line_through([(142, 672), (300, 530), (420, 530), (170, 400), (100, 300), (10, 300)])
   tab = open_project(Project {}.with_job(Job { line, refusals: ["14-01"] }))

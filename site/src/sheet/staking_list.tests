@@ -123,6 +123,7 @@ test "the permissions download has each parcel once, with all that it's needed f
 }
 
 // A guy that only clips a parcel is too rare to count on here, so sheet.tests has one by hand.
+// So are guys that meet, which clearances.tests has.
 test "the samples have pairs of guys, branches and every kind of warning" {
   surveys = List.filled_by(60, seed => sample(u64(seed)).survey)
   stations = surveys.flat_map(survey => survey.stations)
