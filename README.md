@@ -8,35 +8,27 @@ It's a web page with no server, written in Stet, whose pages are experimental. I
     stet test           # runs the tests, which need Node 22.15 and Chromium
     stet prove          # proves the claims
 
-## Open questions
-
-The spec doesn't settle these. The first two can do harm on a line that's called "Ready to stake".
-
-1. **Should a guy keep clear of other wires and anchors?** Nothing checks it, so a guy can slant under the existing line or another span, and two poles' anchors can stand a few feet apart. On Quarry Lane, put P1 at 148 east, 450 north and turn the line east: its guy crosses the existing line's path about 20 ft up, with no warning. The alternative is to count wires as obstructions, which needs a clearance from you and would leave more poles unguyed.
-2. **Should an anchor keep back from a property line?** It can stand inches from one, and the staking list's distance and bearing are only good to a foot. In a trial they put the stake 4 inches onto refused land. The alternative is a setback like the 3 ft from roads, or listing the neighbor too.
-3. **Is a pull of 500.4 lb over a limit of 500?** It's rounded first, so it gets no guy. The alternative is to round up, as spans are.
-4. **Does a refusal cover all of an owner's land?** It covers one parcel, so guys can still go on that owner's other one. And a parcel can only be refused once the line touches it.
-5. **Does the work need more protection?** "Remove all new poles" and "Go back to the example" don't ask first, and Undo is gone after a reload or once another tab changes anything, even the site. Delete removes the selected pole even when the map is scrolled away. A browser that's killed can lose its last minute of saves. The alternatives are to ask first, or to save the project as a file.
-6. **Should a zoomed map print whole?** It prints just the part that's shown.
-
 ## Using it
 
-- **Drag a pole,** or select it and use the arrow keys. Green dots show where it would cause no warning, and the panel lists what the move changed.
+- **Drag a pole,** or select it and use the arrow keys. Green dots show where it would cause no warning, and give no other pole a new kind. The panel lists what the move changed, at any pole.
 - **Choose "Add poles"** and click the ground to extend the line. Click a pole first to branch from it, or click a span to split it. A farm is reached when a pole stands in its ring.
 - **Enter the crew's limits** under the map: span, wire tension, number of wires, the pull that a bare pole can take, and a guy's rating.
-- **Tick an owner who refuses,** and the guys keep off that parcel.
-- **Zoom in,** and pan by dragging the ground, or with the arrow keys while no pole is selected. A pole that's selected or moved out of sight is brought into view.
+- **Tick an owner who refuses,** and the guys keep off that parcel. A refusal covers one parcel, and not all of its owner's land.
+- **Zoom in,** and pan by dragging the ground, or with the arrow keys while no pole is selected. A pole that's selected or moved out of sight is brought into view. A zoomed map prints the part that's shown.
 
-There are two made-up sites, and you can't load your own. The work is saved in the browser. Undo goes back up to 1,000 steps, as far as the last reload or the last change in another tab.
+There are two made-up sites, and you can't load your own. The work is saved in the browser. Undo goes back up to 1,000 steps, as far as the last reload or the last change in another tab. Clearing the line doesn't ask first, since Undo brings it back.
 
 ## The rules
 
-- **Pull.** Each span pulls with the tension of all its wires. A pole's pull is the vector sum of its spans', rounded to the pound. The existing line runs straight through the tap, so it adds nothing.
-- **Guys.** A pole that's pulled past the limit gets a guy, 30 ft up and 30 ft behind the pull. If that's blocked or overloaded, leads of 15 to 45 ft are tried, and then a splayed pair. If none fits, the pole gets a warning.
-- **Anchors** keep more than 3 ft from roads, driveways and creeks, and stay out of ponds, buildings and refused land. A guy can't pass over any of those.
+- **Pull.** Each span pulls with the tension of all its wires. A pole's pull is the vector sum of its spans'. It's judged as it's shown, rounded to the pound. The existing line runs straight through the tap, so it adds nothing.
+- **Guys.** A pole that's pulled past the limit gets a guy, 30 ft up and 30 ft behind the pull. If that's blocked or overloaded, leads of 15 to 45 ft are tried, and then a splayed pair. What the guys leave of the pull has to be within the bare pole's limit.
+- **If no guy fits,** the pole gets a warning, which names what stopped the usual one. The first of these is blamed: the plan's edge, something on the ground, a refusal, the existing line, a span, or an overload. Spans go by the number of the pole that they feed.
+- **Anchors** keep more than 3 ft from roads, driveways, creeks and refused parcels, and stay out of ponds and buildings. A guy can't pass over any of those. Other property lines have no setback. An anchor's distance and bearing are rounded, so they're always followed by its exact place.
+- **Wires.** Every part of a guy keeps more than 5 ft from the existing line and from every span, as seen from above. Only the wires on its own pole are exempt, and the existing line is on the tap. So a move can change the guys of a pole that isn't a neighbor.
+- **Guys that meet.** Where two poles' guys come within 5 ft, both stay where they are. Each pole gets one warning, which names the lowest-numbered pole whose guy it meets.
 - **Permission** is needed for each parcel under a pole, an anchor, a span or a guy. A boundary belongs to both sides, and a road's right-of-way is a parcel. An owner with two parcels has two rows.
 - **Other warnings** are for a span that's too long, is over a building or refused land, or meets other wires; a pole in a road, water or a building; and a farm that isn't reached.
-- **Poles** stand on whole feet, at least 50 ft apart. Spans are shown rounded up.
+- **Poles** stand on whole feet, at least 50 ft apart. Spans are shown rounded up. A line begins at its site's tap.
 
 The ground is taken as flat, and wind, ice, sag and soil are left out. So this is a sketch, and not an engineer's design.
 
@@ -45,16 +37,17 @@ The ground is taken as flat, and wind, ice, sag and soil are left out. So this i
 These hold for any line, site and limits, whenever the calculation returns. Most are in `site/src/promises.stet`. They speak of the outlines and center lines that are drawn, and of every spot along a wire.
 
 **Guys**
-- Every pole whose pull is over the limit has a guy or a warning, and no other pole has either. No guy's load is over its rating. Finding a pole's neighbors is proved, but adding up their pulls, and working out the loads, is only tested.
+- Every pole whose pull is over the limit has a guy or a warning, and no other pole has either. No guy's load is over its rating, and what a pole's guys leave of its pull is within the bare pole's limit. Finding a pole's neighbors is proved, but adding up their pulls, and working out each guy's load and how hard that holds, is only tested.
 - The usual guy is used wherever it fits. A pole goes without only if nothing fits at any lead of 15, 20 … 45 ft, as one guy or as a pair that's splayed 20°, 35° or 50° each way. Working out where each of those anchors would stand is only tested.
-- No anchor is in a road, a driveway or a creek, or within 3 ft of one. None is in a pond or a building, or on refused land. No part of a guy passes over any of those.
+- No anchor is in a road, a driveway or a creek, or within 3 ft of one. None is in a pond or a building, or on refused land or within 3 ft of it. No part of a guy passes over any of those.
+- No part of a guy is within 5 ft of a span that isn't on its own pole, or of the existing line unless it's the tap's.
 
 **Permission**
 - A parcel with a pole or an anchor within its outline, or any part of a span or a guy over it, is on the permission list exactly once. A boundary counts.
 - In the list's rows, that parcel's number appears once, with its owner and at least one reason. That takes each parcel to have its own number, which is tested for the two sites.
 
 **Warnings**
-- On a line that's "Ready to stake", no overloaded pole lacks a guy, and no pole is in a pond or a building, or within 3 ft of a road, a driveway or a creek. No span is over the limit, or over a building or refused land. Two spans come within 5 ft only if they share a pole, and every farm has a pole within 45 ft.
+- On a line that's "Ready to stake", no overloaded pole lacks a guy, and no pole is in a pond or a building, or within 3 ft of a road, a driveway or a creek. No span is over the limit, or over a building or refused land. Two spans come within 5 ft only if they share a pole, no two poles' guys do, and every farm has a pole within 45 ft.
 - The rows of the list beside the map have every pole's warnings, and are as many as its heading says. The staking list has a row for each pole, with its position, its pull, and an entry for each anchor and warning.
 
 **The line**
@@ -63,17 +56,18 @@ These hold for any line, site and limits, whenever the calculation returns. Most
 ## What's only tested
 
 - The pulls, against the corner formula, cases worked by hand and a second method, and that the guys cancel them.
-- Where the anchors stand, their loads, and the order in which the other leads are tried, against a plain search.
+- Where the anchors stand, their loads, the order in which the other leads are tried, and what's blamed when none fits, against a plain search and cases worked by hand.
+- Which pole is named when guys meet, and that each gets just one warning for it.
 - That nothing is found to touch when it doesn't, which would list a parcel, give a warning or refuse a guy needlessly. The permission list is compared with a second method.
 - The warnings for a span that meets the existing line, or doubles back along a span with which it shares a pole.
-- The green dots, the materials, and the list of what a move changed.
-- The wording of the lists, and the downloads. On lines drawn at random, a test follows the staking CSV to each pole, and to within a foot of each anchor.
+- The green dots, against a whole new survey. The materials, and the list of what a move changed.
+- The wording of the lists, and the downloads. On lines drawn at random, a test follows the staking CSV to each pole, and to within a foot of each anchor, and checks the anchor's exact place.
 - The page itself: that it draws and lists all that was worked out, dragging, touch, keys, undo, saving, two tabs and the print styles.
 
 ## What's checked as it runs
 
 - A limit that's typed has to be in range, or it changes nothing. A printout gives the limits that are in use.
-- A saved project is checked as it's loaded. If it breaks the line's rules or a limit's range, the page says so and starts from the example. At the next change, the old text is set aside under the storage key `project.unread`. Nothing checks that a saved line begins at its site's tap, which only an edit by hand could change.
+- A saved project is checked as it's loaded. If it breaks the line's rules or a limit's range, or has a line that doesn't begin at its site's tap, the page says so and starts from the example. At the next change, the old text is set aside under the storage key `project.unread`.
 
 ## The code
 
