@@ -52,6 +52,7 @@ pub type Hindrance =
 // A wire to keep clear of, and what's said to be in the way of a guy that doesn't.
 pub data Wire { path: Segment, hindrance: Hindrance }
 
+// The guy is on this pole, and is anchored close enough to it for `may_hinder` to miss nothing.
 pub spec fn Guy.runs_from(self, pole: Point) -> Bool {
   @pole == pole
     and (@anchor.x - pole.x).abs() <= farthest_anchor
@@ -139,8 +140,7 @@ pub fn first_run_into(bracings: [Bracing], pole: Size) -> Size? {
 }
 
 // The anchor is out of every road, driveway, creek, pond and building, the cable passes over none
-// of them, and neither is on land whose owner has refused. The anchor keeps back from that land
-// too.
+// of them, and neither is on land whose owner has refused, nor the anchor right beside it.
 pub spec fn is_well_placed(guy: Guy, site: Site) -> Bool {
   site.ways.all(way => not way.is_near(guy.anchor) and not way.is_under(guy.path()))
     and site.obstacles.all(
