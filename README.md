@@ -15,8 +15,11 @@ It's a web page with no server, written in Stet, whose pages are experimental. I
 - **Enter the crew's limits** under the map: span, wire tension, number of wires, the pull that a bare pole can take, and a guy's rating.
 - **Tick an owner who refuses,** and the guys keep off that parcel. A refusal covers one parcel, and not all of its owner's land.
 - **Zoom in,** and pan by dragging the ground, or with the arrow keys while no pole is selected. A pole that's selected or moved out of sight is brought into view. A zoomed map prints the part that's shown.
+- **"Open job"** reads your own site from a GeoJSON file, and **"Save job"** downloads the site that's shown as one, with its line, refusals and limits. See [Job files](#job-files).
 
-There are two made-up sites, and you can't load your own. The work is saved in the browser. Undo goes back up to 1,000 steps, as far as the last reload or the last change in another tab. Clearing the line doesn't ask first, since Undo brings it back.
+An opened site joins the menu under its file's name, without the ending, and replaces any that was opened under that name. If a made-up site has the name too, the menu adds "(opened)". An opened site has no example, and "Remove this site" is under More. The two made-up sites always stay.
+
+The work is saved in the browser, opened sites included. Undo covers opening and removing a site. It goes back up to 1,000 steps, as far as the last reload or the last change in another tab. Clearing the line doesn't ask first, since Undo brings it back.
 
 ## The rules
 
@@ -27,10 +30,92 @@ There are two made-up sites, and you can't load your own. The work is saved in t
 - **Wires.** Every part of a guy keeps more than 5 ft from the existing line and from every span, as seen from above. Only the wires on its own pole are exempt, and the existing line is on the tap. So a move can change the guys of a pole that isn't a neighbor.
 - **Guys that meet.** Where two poles' guys come within 5 ft, both stay where they are. Each pole gets one warning, which names the lowest-numbered pole whose guy it meets.
 - **Permission** is needed for each parcel under a pole, an anchor, a span or a guy. A boundary belongs to both sides, and a road's right-of-way is a parcel. An owner with two parcels has two rows.
+- **Unmapped land** is ground in no parcel. It's hatched on the map, and is "unmapped" wherever an owner would be named. Guys are chosen without regard to it. A pole gets one warning if it stands there, one if any of its anchors does, and one if more than 5 ft of its span, in all, passes over it. A green dot also keeps the neighbors' anchors off it.
 - **Other warnings** are for a span that's too long, is over a building or refused land, or meets other wires; a pole in a road, water or a building; and a farm that isn't reached.
-- **Poles** stand on whole feet, at least 50 ft apart. Spans are shown rounded up. A line begins at its site's tap.
+- **Poles** stand on whole feet, at least 50 ft apart. Spans are shown rounded up. A line begins at its site's tap, and keeps to its plan. A tap may be up to 2 ft off the existing line, so its own spans never count as crossing that.
+- **Positions** are in the file's coordinates. On a made-up site, they're from the plan's southwest corner.
 
 The ground is taken as flat, and wind, ice, sag and soil are left out. So this is a sketch, and not an engineer's design.
+
+## Job files
+
+A job file is a GeoJSON FeatureCollection in UTF-8, whose coordinates are feet east and north, as in a state plane export. Each feature has a `kind` property. These kinds make up the site:
+
+| `kind` | Geometry | Properties |
+|-|-|-|
+| `parcel` | Polygon | `number` (text or a number), `owner`, and optionally `refused` (true or false) |
+| `road`, `driveway`, `creek` | LineString | `name`, `width` (2 to 100 ft, rounded up to an even number) |
+| `building`, `pond` | Polygon | `name` |
+| `farm` | Point, at the meter | `name` |
+| `existing line` | LineString of two points | |
+| `tap` | Point | |
+
+- Other properties and heights are ignored. A null counts as missing, and the spaces round a text are dropped. A Multi geometry with one part counts as that part.
+- Coordinates round to the nearest foot, halves upward, before anything is measured.
+- A ring ends by repeating its first point, and the repeat isn't counted. It may run either way round, bend inward, and have doubled corners or corners in line.
+- Overlapping parcels both count. Names may repeat, and a name is given just once among a point's owners, or among the ways under a span. Where order matters, it's the file's.
+- The plan is the smallest rectangle that holds the site's features, going by the center lines of ways.
+
+A saved job has these too. They don't count toward the plan, or toward the limits on features and points.
+
+| `kind` | Geometry | Properties | On opening |
+|-|-|-|-|
+| `pole` | Point | `name`, `fed_from` | The poles are "P1", "P2" and so on, in that order. Each is fed from "Tap" or an earlier pole |
+| `span` | LineString | `name`, `feet` | Skipped, and worked out afresh |
+| `anchor` | Point | `pole` | Skipped, and worked out afresh |
+
+Beside `features` it has `limits`, which needs all five of these. A file with no `limits` leaves the crew's as they are.
+
+| Limit | Value |
+|-|-|
+| `longest_span` | A whole number from 50 to 2,000 ft |
+| `wire_tension` | A whole number from 10 to 10,000 lb |
+| `circuit` | "single_phase", "two_phase" or "three_phase" |
+| `pole_limit`, `guy_rating` | A whole number from 100 to 50,000 lb |
+
+If the opened file had a `crs`, the saved one has the same, so that map software puts the job in the right place. The page doesn't read it.
+
+This example opens, and is ready to stake:
+
+```json
+{
+  "type": "FeatureCollection",
+  "limits": {"longest_span": 300, "wire_tension": 900, "circuit": "single_phase", "pole_limit": 500, "guy_rating": 4000},
+  "features": [
+    {"type": "Feature", "properties": {"kind": "parcel", "number": "3-01", "owner": "Ames"},
+     "geometry": {"type": "Polygon", "coordinates": [[[5000, 2000], [5500, 2000], [5500, 2300], [5000, 2300], [5000, 2000]]]}},
+    {"type": "Feature", "properties": {"kind": "parcel", "number": "3-02", "owner": "Bell", "refused": true},
+     "geometry": {"type": "Polygon", "coordinates": [[[5500, 2000], [5600, 2000], [5600, 2300], [5500, 2300], [5500, 2000]]]}},
+    {"type": "Feature", "properties": {"kind": "road", "name": "Elm Road", "width": 24},
+     "geometry": {"type": "LineString", "coordinates": [[5130, 2000], [5130, 2300]]}},
+    {"type": "Feature", "properties": {"kind": "farm", "name": "Ames farm"},
+     "geometry": {"type": "Point", "coordinates": [5400, 2180]}},
+    {"type": "Feature", "properties": {"kind": "existing line"},
+     "geometry": {"type": "LineString", "coordinates": [[5100, 2000], [5100, 2300]]}},
+    {"type": "Feature", "properties": {"kind": "tap"},
+     "geometry": {"type": "Point", "coordinates": [5100, 2150]}},
+    {"type": "Feature", "properties": {"kind": "pole", "name": "P1", "fed_from": "Tap"},
+     "geometry": {"type": "Point", "coordinates": [5380, 2150]}},
+    {"type": "Feature", "properties": {"kind": "span", "name": "Tap–P1", "feet": 280},
+     "geometry": {"type": "LineString", "coordinates": [[5100, 2150], [5380, 2150]]}},
+    {"type": "Feature", "properties": {"kind": "anchor", "pole": "Tap"},
+     "geometry": {"type": "Point", "coordinates": [5070, 2150]}},
+    {"type": "Feature", "properties": {"kind": "anchor", "pole": "P1"},
+     "geometry": {"type": "Point", "coordinates": [5410, 2150]}}
+  ]
+}
+```
+
+**A file opens whole, or changes nothing.** The message stays until it's dismissed. It gives the first faulty feature's place in the file, counting from 1, and any name or number. A file is rejected for:
+
+- an unknown kind, a wrong geometry, or a missing, blank or invalid property;
+- an outline that has a hole or, once rounded, has no area or meets itself;
+- a parcel number that's used twice;
+- anything but one existing line, and one tap within 2 ft of it;
+- a plan that isn't 100 to 5,280 ft each way. If it's too small, the message says that coordinates must be feet, not degrees;
+- over 500 of the site's features, 500 points in one, or 10,000 points in all;
+- a pole that's out of order, isn't fed from an earlier one, is off the plan or is within 50 ft of another;
+- a limit that's missing or out of range.
 
 ## What's proved
 
