@@ -3,6 +3,7 @@
 import ./geometry { Point, Segment, distance }
 import ./limits { Limits }
 import ./line { Line }
+import ./plan { Plan }
 import ./pull { Force, unbalanced_pull }
 import ./site { Site, setback }
 
@@ -188,14 +189,14 @@ spec fn fits(proposal: List<Guy>?, pull: Force, wires: [Wire], site: Site, limit
 
 spec fn one_guy_fits(pole: Point, pull: Force, wires: [Wire], site: Site, limits: Limits) -> Bool {
   any lead in promised_leads {
-    fits(single_guy(pole, pull, lead), pull, wires, site, limits)
+    fits(single_guy(pole, pull, lead, site.plan), pull, wires, site, limits)
   }
 }
 
 spec fn a_pair_fits(pole: Point, pull: Force, wires: [Wire], site: Site, limits: Limits) -> Bool {
   any spread in promised_spreads {
     any lead in promised_leads {
-      fits(pair_of_guys(pole, pull, lead, spread), pull, wires, site, limits)
+      fits(pair_of_guys(pole, pull, lead, spread, site.plan), pull, wires, site, limits)
     }
   }
 }
@@ -229,8 +230,8 @@ pub fn brace(pole: Point, pull: Force, wires: [Wire], site: Site, limits: Limits
 
   // The usual guy is used wherever it fits, and the search gives up only if nothing does.
   claim if result is not :unneeded
-      and fits(single_guy(pole, pull, 30.0), pull, wires, site, limits) {
-    result is :guyed(guys, none) and single_guy(pole, pull, 30.0) == guys
+      and fits(single_guy(pole, pull, 30.0, site.plan), pull, wires, site, limits) {
+    result is :guyed(guys, none) and single_guy(pole, pull, 30.0, site.plan) == guys
   }
 
   claim if result is :impossible(_) { not can_be_guyed(pole, pull, wires, site, limits) }
@@ -238,13 +239,13 @@ pub fn brace(pole: Point, pull: Force, wires: [Wire], site: Site, limits: Limits
   if pull.pounds() <= limits.pole_limit { return :unneeded }
 
   // The usual guy mostly fits, and laying out all the others is the slow part.
-  if single_guy(pole, pull, leads[0]) is some(usual)
+  if single_guy(pole, pull, leads[0], site.plan) is some(usual)
       and hindrance_to(usual, pull, wires, site, limits) is none {
     return :guyed(usual, none)
   }
 
   var avoided: Hindrance? = none
-  arrangements = proposals(pole, pull)
+  arrangements = proposals(pole, pull, site.plan)
   for tried, proposal in arrangements {
     invariant every earlier in arrangements[..tried] {
       not fits(earlier, pull, wires, site, limits)
@@ -286,37 +287,37 @@ fn in_the_way_of(guy: Guy, wires: [Wire], site: Site) -> Hindrance? {
 }
 
 // The arrangements to try, best first. One that would leave the plan is none.
-fn proposals(pole: Point, pull: Force) -> List<List<Guy>?> {
+fn proposals(pole: Point, pull: Force, plan: Plan) -> List<List<Guy>?> {
   claim every proposal in result {
     if proposal is some(guys) { guys.all(guy => guy.runs_from(pole)) }
   }
 
-  claim result.size >= 1 and result[0] == single_guy(pole, pull, 30.0)
-  claim every lead in promised_leads { result.has(single_guy(pole, pull, lead)) }
+  claim result.size >= 1 and result[0] == single_guy(pole, pull, 30.0, plan)
+  claim every lead in promised_leads { result.has(single_guy(pole, pull, lead, plan)) }
   claim every spread in promised_spreads {
-    every lead in promised_leads { result.has(pair_of_guys(pole, pull, lead, spread)) }
+    every lead in promised_leads { result.has(pair_of_guys(pole, pull, lead, spread, plan)) }
   }
 
-  var found = leads.map(lead => single_guy(pole, pull, lead))
+  var found = leads.map(lead => single_guy(pole, pull, lead, plan))
   for spread in spreads {
-    for lead in leads { found.push(pair_of_guys(pole, pull, lead, spread)) }
+    for lead in leads { found.push(pair_of_guys(pole, pull, lead, spread, plan)) }
   }
 
   found
 }
 
-fn single_guy(pole: Point, pull: Force, lead: F64) -> List<Guy>? {
+fn single_guy(pole: Point, pull: Force, lead: F64, plan: Plan) -> List<Guy>? {
   claim if result is some(guys) { guys.size == 1 and guys.all(guy => guy.runs_from(pole)) }
 
-  [Guy.holding(pole, try anchor_behind(pole, pull, lead, 0.0), pull.size())]
+  [Guy.holding(pole, try anchor_behind(pole, pull, lead, 0.0, plan), pull.size())]
 }
 
 // Anchors are staked to the nearest foot, so the two seldom share the pull quite evenly.
-fn pair_of_guys(pole: Point, pull: Force, lead: F64, spread: F64) -> List<Guy>? {
+fn pair_of_guys(pole: Point, pull: Force, lead: F64, spread: F64, plan: Plan) -> List<Guy>? {
   claim if result is some(guys) { guys.size == 2 and guys.all(guy => guy.runs_from(pole)) }
 
-  first = try anchor_behind(pole, pull, lead, -spread)
-  second = try anchor_behind(pole, pull, lead, spread)
+  first = try anchor_behind(pole, pull, lead, -spread, plan)
+  second = try anchor_behind(pole, pull, lead, spread, plan)
   (u, v) = (Force.toward(pole, first, 1.0), Force.toward(pole, second, 1.0))
   [
     Guy.holding(pole, first, cross(v, pull) / cross(u, v)),
@@ -326,9 +327,9 @@ fn pair_of_guys(pole: Point, pull: Force, lead: F64, spread: F64) -> List<Guy>? 
 
 fn cross(a: Force, b: Force) -> F64 { a.x * b.y - a.y * b.x }
 
-fn anchor_behind(pole: Point, pull: Force, lead: F64, degrees_off: F64) -> Point? {
+fn anchor_behind(pole: Point, pull: Force, lead: F64, degrees_off: F64, plan: Plan) -> Point? {
   angle = (-pull.y).atan2(-pull.x) + degrees_off.to_radians()
   east = (lead * angle.cos()).round().to_int_clamped(-farthest_anchor, farthest_anchor)
   south = (lead * angle.sin()).round().to_int_clamped(-farthest_anchor, farthest_anchor)
-  Point.at(pole.x + east, pole.y + south)
+  plan.point(pole.x + east, pole.y + south)
 }

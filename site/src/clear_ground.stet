@@ -3,6 +3,7 @@ import ./bracing { Bracing, bracing_at, bracings_of, first_run_into, may_hinder 
 import ./geometry { Point, Segment, distance_squared }
 import ./limits { Limits }
 import ./line { Line }
+import ./plan { Plan }
 import ./site { Site }
 import ./station { Station }
 import ./survey { serving_pole }
@@ -35,7 +36,7 @@ pub fn clear_spots(line: Line, pole: Size, site: Site, limits: Limits) -> List<P
   before = bracings_of(line, site, limits)
   var trial = copy line
   var spots = List<Point>()
-  for spot in grid_around(line.poles[pole].at) {
+  for spot in grid_around(line.poles[pole].at, site.plan) {
     // This is the cheapest test, and it rules out most of the grid.
     if neighbors.any(neighbor => distance_squared(neighbor, spot) > longest) { continue }
     if not trial.move(pole, spot) or reached.any(farm => serving_pole(trial, farm) is none) {
@@ -92,11 +93,15 @@ fn has_new_trouble(before: [Bracing], after: [Bracing]) -> Bool {
   false
 }
 
-fn grid_around(center: Point) -> List<Point> {
+// The spots fall on round figures of the site's own coordinates.
+fn grid_around(center: Point, plan: Plan) -> List<Point> {
+  position = plan.position_of(center)
+  x_first = center.x - search_feet + (-position.east).floor_mod(grid_feet)
+  y_first = center.y - search_feet + position.north.floor_mod(grid_feet)
   var grid = List<Point>()
-  for y in (center.y - search_feet).round_up(grid_feet)..=center.y + search_feet by grid_feet {
-    for x in (center.x - search_feet).round_up(grid_feet)..=center.x + search_feet by grid_feet {
-      spot = Point.at(x, y) else continue
+  for y in y_first..=center.y + search_feet by grid_feet {
+    for x in x_first..=center.x + search_feet by grid_feet {
+      spot = plan.point(x, y) else continue
       if distance_squared(center, spot) <= search_feet * search_feet { grid.push(spot) }
     }
   }

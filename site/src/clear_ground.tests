@@ -102,7 +102,7 @@ test "on a crowded line, the dots are just the spots that a whole new survey wou
   line = crowded_line(seed, at(100, 200))
   pole = choice % line.poles.size
   spots = clear_spots(line, pole, square_site, Limits {})
-  grid = grid_around(line.poles[pole].at)
+  grid = grid_around(line.poles[pole].at, square_site.plan)
   for spot in (spots.chunks(20).list() + grid.chunks(101).list()).map(chunk => chunk[0]) {
     expect spots.has(spot) == deserves_a_dot(line, pole, spot, square_site)
   }
@@ -115,7 +115,7 @@ test "bracing only the poles that a move could affect comes to the same as braci
   line = crowded_line(seed, at(100, 200))
   pole = choice % line.poles.size
   (start, before) = (line.poles[pole].at, bracings_of(line, square_site, Limits {}))
-  for chunk in grid_around(start).chunks(101) {
+  for chunk in grid_around(start, square_site.plan).chunks(101) {
     var moved = copy line
     if not moved.move(pole, chunk[0]) { continue }
     expect rebraced(before, moved, pole, start, square_site, Limits {})

@@ -1,21 +1,13 @@
 // Points and straight lines on the plan. Positions are whole feet, east and south of the plan's top
 // left corner, so every test of what touches what is exact.
 
-pub const plan_width = 1400
-pub const plan_height = 900
+// No plan is more than a mile each way.
+pub const longest_side = 5280
 
-pub type East = Int where 0 <= it <= plan_width
-pub type South = Int where 0 <= it <= plan_height
+pub type East = Int where 0 <= it <= longest_side
+pub type South = Int where 0 <= it <= longest_side
 pub data Point { x: East, y: South }
 pub data Segment { from: Point, to: Point }
-
-// This is none if the position is off the plan.
-pub fn Point.at(x: Int, y: Int) -> Point? { Point { x: try East.of(x), y: try South.of(y) } }
-
-// The point of the plan that's nearest to any position.
-pub fn Point.nearest(x: F64, y: F64) -> Point {
-  Point { x: x.round().to_int_clamped(0, plan_width), y: y.round().to_int_clamped(0, plan_height) }
-}
 
 pub fn points(pairs: [(East, South)]) -> List<Point> { pairs.map(((x, y)) => Point { x, y }) }
 
@@ -29,7 +21,11 @@ pub fn distance(a: Point, b: Point) -> F64 { F64(distance_squared(a, b)).sqrt() 
 pub fn Point.toward(self, goal: Point, feet: F64) -> Point {
   if distance(self, goal) <= feet { return goal }
   share = feet / distance(self, goal)
-  Point.nearest(F64(@x) + F64(goal.x - @x) * share, F64(@y) + F64(goal.y - @y) * share)
+  (x, y) = (F64(@x) + F64(goal.x - @x) * share, F64(@y) + F64(goal.y - @y) * share)
+  Point {
+    x: x.round().to_int_clamped(0, longest_side),
+    y: y.round().to_int_clamped(0, longest_side),
+  }
 }
 
 // Positive if `point` is on the right for someone who walks from `from` to `to`, negative if it's

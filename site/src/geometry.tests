@@ -8,11 +8,6 @@ const triangle = Triangle {
   c: Point { x: 100, y: 200 },
 }
 
-test "a position off the plan isn't a point, but has a nearest one" {
-  expect Point.at(1401, 5) is none and Point.at(5, -1) is none
-  expect Point.nearest(-20.0, 10.6) == Point { x: 0, y: 11 }
-}
-
 test "nearness is measured to the closest part of a segment" {
   road = segment((100, 100), (200, 100))
   expect road.is_near(Point { x: 150, y: 105 }, 5)

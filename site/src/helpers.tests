@@ -1,5 +1,6 @@
 import ./geometry { East, Point, Segment, South, points }
 import ./line { Line }
+import ./plan { made_up_plan }
 import ./site { Farm, Obstacle, Parcel, Site, Way }
 
 pub fn at(x: East, y: South) -> Point { Point { x, y } }
@@ -11,6 +12,7 @@ fn strip(number: Str, owner: Str, left: East, right: East) -> Parcel {
 // A site whose answers are easy to work out by hand. Three parcels stand side by side, a road runs
 // across them at y = 600, and a driveway goes north from it at x = 1200.
 pub const square_site = Site {
+  plan: made_up_plan,
   parcels: [
     strip("A", "Ames", 0, 500),
     strip("B", "Bell", 500, 1000),
@@ -43,16 +45,19 @@ pub fn quarry_line(poles: [(East, South, Size)]) -> Line {
   line
 }
 
+// A point on a made-up site.
+pub data Click { x: Int, y: Int } where 0 <= x <= 1400 and 0 <= y <= 900
+
 // What a person can do to a line. A pole's number wraps round to one that exists.
-pub type Edit = extend(u8, Point) | move(u8, Point) | split(u8, Point) | remove(u8)
+pub type Edit = extend(u8, Click) | move(u8, Click) | split(u8, Click) | remove(u8)
 
 pub fn edited(take line: Line, edits: [Edit]) -> Line {
   for change in edits {
     count = line.poles.size
     match change {
-      :extend(pole, to) => _ = line.extend(pole % count, to)
-      :move(pole, to) => _ = line.move(pole % count, to)
-      :split(pole, to) => if pole % count > 0 { _ = line.split(pole % count, to) }
+      :extend(pole, to) => _ = line.extend(pole % count, at(to.x, to.y))
+      :move(pole, to) => _ = line.move(pole % count, at(to.x, to.y))
+      :split(pole, to) => if pole % count > 0 { _ = line.split(pole % count, at(to.x, to.y)) }
       :remove(pole) => if pole % count > 0 { line.remove(pole % count) }
     }
   }

@@ -12,8 +12,8 @@ pub table Place | title: Str {
 
 pub fn Place.site(self) -> Site {
   match self {
-    :quarry_lane => quarry_lane.plan
-    :mill_creek => mill_creek.plan
+    :quarry_lane => quarry_lane.ground
+    :mill_creek => mill_creek.ground
   }
 }
 

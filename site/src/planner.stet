@@ -3,7 +3,7 @@ import storage
 import extra/undo { History }
 import widgets/toasts
 import ./clear_ground { clear_spots }
-import ./geometry { Point, distance_squared, plan_height, plan_width }
+import ./geometry { Point, distance_squared }
 import ./limits { Limits }
 import ./line { Line, least_spacing }
 import ./place { Place }
@@ -32,6 +32,7 @@ live job = @project.job()
 pub live limits = @project.limits
 pub live place = @project.place
 pub live site = @place.site().with_refusals(@job.refusals)
+pub live plan = @site.plan
 pub live line = @drag?.line else @job.line
 pub live survey = Survey(@line, @site, @limits)
 
@@ -147,7 +148,7 @@ pub fn nudge(pole: Size, east: Int, south: Int) {
   if pole == 0 { return explain_tap() }
   var moved = copy @job.line
   from = moved.poles[pole].at
-  to = Point.at(from.x + east, from.y + south) else return
+  to = @plan.point(from.x + east, from.y + south) else return
   if not moved.move(pole, to) { return explain_spacing() }
 
   var before = copy @job.line
@@ -173,8 +174,8 @@ pub fn add_pole(at: Point) {
 // This is how a pole is added without a pointer. It goes toward a farm that's still unserved.
 pub fn add_next_pole() {
   from = @line.poles[@feeder].at
-  goal = @survey.services.first_where(service => service.pole is none)?.farm.meter
-    else Point { x: plan_width / 2, y: plan_height / 2 }
+  goal =
+    @survey.services.first_where(service => service.pole is none)?.farm.meter else @plan.middle()
 
   // Rounding to whole feet can lengthen a span, so it aims a foot short of the limit.
   add_pole(from.toward(goal, F64(max(@limits.longest_span - 1, least_spacing + 1))))

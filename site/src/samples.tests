@@ -4,6 +4,7 @@ import ./geometry { Point, distance_squared }
 import ./limits { Circuit, Limits, SpanLimit, Strength, Tension }
 import ./line { Line }
 import ./place { Place }
+import ./plan { made_up_plan }
 import ./project { Job, Project }
 import ./site { Site }
 import ./survey { Survey }
@@ -67,7 +68,7 @@ fn wheel(seed: u64, tap: Point) -> Line {
   for _ in 0..3 {
     _ = line.extend(rim, hub.toward(line.poles[rim].at, 29.0 + 8.0 * rng.float()))
     angle += 1.7 + 0.5 * rng.float()
-    next = Point.nearest(F64(hub.x) - 130.0 * angle.cos(), F64(hub.y) - 130.0 * angle.sin())
+    next = made_up_plan.nearest(F64(hub.x) - 130.0 * angle.cos(), F64(hub.y) - 130.0 * angle.sin())
     rim = line.extend(rim, next) else break
   }
 

@@ -1,5 +1,6 @@
 // The plan that a line is laid out on: who owns what, and what's in the way.
 import ./geometry { East, Point, Segment, South, points }
+import ./plan { Plan }
 import ./region { Region }
 
 const square_feet_per_acre = 43_560.0
@@ -84,6 +85,7 @@ pub const service_reach = 45
 pub data Farm { name: Text, meter: Point }
 
 pub data Site {
+  plan: Plan,
   parcels: List<Parcel>,
   ways: List<Way>,
   obstacles: List<Obstacle>,

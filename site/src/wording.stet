@@ -1,6 +1,6 @@
 // How a survey's findings are put into words, for both the screen and the downloads.
 import ./bracing { Guy, Hindrance }
-import ./geometry { Point, Segment, plan_height }
+import ./geometry { Point, Segment }
 import ./limits { Limits }
 import ./line { Line, pole_name }
 import ./pull { Force }
@@ -25,7 +25,8 @@ pub fn owners_at(site: Site, point: Point) -> Text {
 // The distance and the bearing are rounded, so the anchor's exact place follows them.
 pub fn guy_place(guy: Guy, site: Site) -> Text {
   offset = "{guy.lead().to_fixed(0)} ft at {bearing(guy.path())}"
-  place = "{guy.anchor.x} east, {plan_height - guy.anchor.y} north"
+  anchor = site.plan.position_of(guy.anchor)
+  place = "{anchor.east} east, {anchor.north} north"
   "{offset} ({place}), on {owners_at(site, guy.anchor)} land"
 }
 

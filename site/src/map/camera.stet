@@ -1,21 +1,23 @@
 // Which part of the plan the map shows.
 import extra/gestures { Motion }
 import extra/zoomable/zoom { Extent, Zoom, point_at }
-import ../geometry { Point, plan_height, plan_width }
+import ../geometry { Point }
+import ../planner
 
 const most_zoom = 8.0
-const width = F64(plan_width)
-const height = F64(plan_height)
+
+live width = F64(planner.plan.width)
+live height = F64(planner.plan.height)
 
 var framing = Zoom()
 
 // The size of the map on the screen, in pixels.
-var frame_width = width
-var frame_height = height
+var frame_width = 1400.0
+var frame_height = 900.0
 
-live fit = min(@frame_width / width, @frame_height / height)
-live across = Extent(@frame_width, width * @fit)
-live down = Extent(@frame_height, height * @fit)
+live fit = min(@frame_width / @width, @frame_height / @height)
+live across = Extent(@frame_width, @width * @fit)
+live down = Extent(@frame_height, @height * @fit)
 
 pub live feet_per_pixel = 1.0 / (@fit * @framing.scale)
 
@@ -35,8 +37,8 @@ pub live view_box = {
 // The position on the plan that's drawn at this pixel of the map.
 pub fn feet_at(x: F64, y: F64) -> (F64, F64) {
   (
-    width * point_at(x, @framing.x, @framing.scale, @across),
-    height * point_at(y, @framing.y, @framing.scale, @down),
+    @width * point_at(x, @framing.x, @framing.scale, @across),
+    @height * point_at(y, @framing.y, @framing.scale, @down),
   )
 }
 
@@ -66,7 +68,7 @@ pub fn shows(point: Point) -> Bool {
 }
 
 pub fn bring_into_view(point: Point) {
-  @framing = Zoom(scale: @framing.scale, x: F64(point.x) / width, y: F64(point.y) / height)
+  @framing = Zoom(scale: @framing.scale, x: F64(point.x) / @width, y: F64(point.y) / @height)
   keep_plan_in_frame()
 }
 

@@ -20,7 +20,7 @@ pub live hovered_span = if @hover is some(point) { span_at(point) } else { none 
 
 fn point_under(event: PointerEvent) -> Point {
   (x, y) = camera.feet_at(event.x, event.y)
-  Point.nearest(x, y)
+  planner.plan.nearest(x, y)
 }
 
 fn pole_under(event: PointerEvent) -> Size? {
@@ -69,7 +69,7 @@ pub fn move(event: PointerEvent) {
     :ground => camera.follow(motion)
     :pole(east, south) => {
       (x, y) = camera.feet_at(event.x, event.y)
-      planner.drag_to(Point.nearest(x + east, y + south))
+      planner.drag_to(planner.plan.nearest(x + east, y + south))
     }
     :tap => {
       planner.explain_tap()

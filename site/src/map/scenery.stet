@@ -1,5 +1,5 @@
 // The land under the line: parcels, roads, water and buildings.
-import ../geometry { Point, Segment, plan_height, plan_width }
+import ../geometry { Point, Segment }
 import ../planner
 import ../site { Obstacle, Parcel, Way, WayKind, service_reach }
 import ./camera
@@ -47,7 +47,9 @@ pub view Scenery() {
 
 view Textures() {
   <defs>
-    <clipPath id="plan-edge"><rect width={plan_width} height={plan_height}/></clipPath>
+    <clipPath id="plan-edge">
+      <rect width={planner.plan.width} height={planner.plan.height}/>
+    </clipPath>
     <pattern
       id="rows"
       width="12"

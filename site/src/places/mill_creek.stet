@@ -1,5 +1,6 @@
 // Two new farms on opposite sides of a road, so the line has to branch.
 import ../geometry { Point, Segment, points }
+import ../plan { made_up_plan }
 import ../site { Farm, Obstacle, Parcel, Site, Way }
 
 pub const tap = Point { x: 612, y: 102 }
@@ -7,7 +8,8 @@ pub const tap = Point { x: 612, y: 102 }
 // The route from the tap has only been begun.
 pub const route = points([(612, 320), (570, 490)])
 
-pub const plan = Site {
+pub const ground = Site {
+  plan: made_up_plan,
   parcels: [
     Parcel("22-01", "Pruitt", :crops, (380, 42), [(0, 0), (760, 0), (760, 90), (0, 90)]),
     Parcel("22-02", "Dunmore", :woods, (1000, 42), [(760, 0), (1400, 0), (1400, 90), (760, 90)]),

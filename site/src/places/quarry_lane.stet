@@ -1,5 +1,6 @@
 // One new farm, up a lane that bends twice.
 import ../geometry { Point, Segment, points }
+import ../plan { made_up_plan }
 import ../site { Farm, Obstacle, Parcel, Site, Way }
 
 pub const tap = Point { x: 142, y: 672 }
@@ -7,7 +8,8 @@ pub const tap = Point { x: 142, y: 672 }
 // The first try at a route, from the tap. P2 is on the inside of a bend, where it can't be guyed.
 pub const route = points([(360, 672), (556, 664), (720, 528), (872, 430), (1060, 380), (1190, 185)])
 
-pub const plan = Site {
+pub const ground = Site {
+  plan: made_up_plan,
   parcels: [
     Parcel("14-01", "Dunmore", :woods, (65, 420), [(0, 0), (130, 0), (130, 900), (0, 900)]),
     Parcel("14-02", "Okafor", :crops, (410, 170), [(210, 0), (620, 0), (590, 330), (210, 360)]),

@@ -1,6 +1,5 @@
 // The staking list tells the crew where to drive a stake for each pole and anchor.
 import fields
-import ../geometry { plan_height }
 import ../limits { Limits }
 import ../line { Line, pole_name }
 import ../site { Site }
@@ -8,7 +7,7 @@ import ../station { Station, span_feet }
 import ../survey { Survey }
 import ../wording
 
-// `east` and `north` are feet from the plan's southwest corner.
+// `east` and `north` are in the site's own coordinates.
 pub data Stake {
   pole: Size,
   role: Text,
@@ -30,7 +29,9 @@ pub fn stakes(survey: Survey, line: Line, site: Site, limits: Limits) -> List<St
   claim result.size == survey.stations.size
   claim every i, station in survey.stations {
     stake = result[i]
-    (stake.pole, stake.east, stake.north) == (station.index, station.at.x, 900 - station.at.y)
+    stake.pole == station.index
+      and stake.east - site.plan.corner.east == station.at.x
+      and stake.north - site.plan.corner.north == site.plan.height - station.at.y
       and stake.pull == station.pull.pounds()
       and stake.guys.size == station.bracing.guys().size
       and stake.warnings.size == station.warnings.size
@@ -39,8 +40,8 @@ pub fn stakes(survey: Survey, line: Line, site: Site, limits: Limits) -> List<St
   survey.stations.map(station => Stake {
     pole: station.index,
     role: role_text(station),
-    east: station.at.x,
-    north: plan_height - station.at.y,
+    east: site.plan.position_of(station.at).east,
+    north: site.plan.position_of(station.at).north,
     land: wording.owners_at(site, station.at),
     span: station.span.map(span => span_feet(span)),
     route: route_text(station, line),
