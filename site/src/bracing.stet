@@ -114,6 +114,10 @@ pub fn Bracing.guys(self) -> List<Guy> {
   if self is :guyed(guys, _) { guys } else { [] }
 }
 
+pub fn Bracing.has_unmapped_anchor(self, site: Site) -> Bool {
+  @guys().any(guy => not site.is_mapped(guy.anchor))
+}
+
 // Whether any of these guys is too close to any of the other's.
 pub fn Bracing.runs_into(self, other: Bracing) -> Bool {
   claim result == any guy in @guys() {

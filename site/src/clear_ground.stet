@@ -21,7 +21,9 @@ pub fn is_clear(line: Line, pole: Size, bracings: [Bracing], site: Site, limits:
     and line.neighbors(pole).all(neighbor => {
       station = Station(line, neighbor, bracings, site, limits)
       is_fed_from_here = neighbor > pole
-      not station.is_unguyed() and not (is_fed_from_here and station.has_span_warning())
+      not station.is_unguyed()
+        and not station.warnings.has(:unmapped_anchor)
+        and not (is_fed_from_here and station.has_span_warning())
     })
 }
 
@@ -44,7 +46,7 @@ pub fn clear_spots(line: Line, pole: Size, site: Site, limits: Limits) -> List<P
     }
 
     after = rebraced(before, trial, pole, line.poles[pole].at, site, limits)
-    if is_clear(trial, pole, after, site, limits) and not has_new_trouble(before, after) {
+    if is_clear(trial, pole, after, site, limits) and not has_new_trouble(before, after, site) {
       spots.push(spot)
     }
   }
@@ -78,12 +80,13 @@ fn rebraced(
 }
 
 // Whether some pole's guys have a kind of warning that they didn't have before.
-fn has_new_trouble(before: [Bracing], after: [Bracing]) -> Bool {
+fn has_new_trouble(before: [Bracing], after: [Bracing], site: Site) -> Bool {
   require before.size == after.size
 
   for pole, now in after {
     if now == before[pole] { continue }
     if now is :impossible(_) and before[pole] is not :impossible(_) { return true }
+    if now.has_unmapped_anchor(site) and not before[pole].has_unmapped_anchor(site) { return true }
     for other, theirs in after {
       if other == pole or not now.runs_into(theirs) { continue }
       if [pole, other].any(it => first_run_into(before, it) is none) { return true }

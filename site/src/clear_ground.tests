@@ -1,6 +1,6 @@
 import ./bracing { Guy }
 import ./geometry { East }
-import ./helpers { at, line_through, square_site }
+import ./helpers { at, gappy_site, line_through, square_site }
 import ./place { Place }
 import ./samples { crowded_line, sample }
 import ./station { Warning }
@@ -59,6 +59,9 @@ fn kind_of(warning: Warning) -> Text {
     :unguyed(_) => "unguyed"
     :clashing_guys(_) => "clashing guys"
     :misplaced(_) => "misplaced"
+    :unmapped_pole => "unmapped pole"
+    :unmapped_anchor => "unmapped anchor"
+    :unmapped_span => "unmapped span"
     :long_span(_) => "long span"
     :over_building(_) => "over a building"
     :over_refused_land(_) => "over refused land"
@@ -91,7 +94,9 @@ fn deserves_a_dot(line: Line, pole: Size, spot: Point, site: Site) -> Bool {
   faults(now).all(fault => fault.0 != pole and before.has(fault))
     and moved.neighbors(pole).all(other => {
       station = now.stations[other]
-      not station.is_unguyed() and not (other > pole and station.has_span_warning())
+      not station.is_unguyed()
+        and not station.warnings.has(:unmapped_anchor)
+        and not (other > pole and station.has_span_warning())
     })
 }
 
@@ -101,10 +106,11 @@ test "on a crowded line, the dots are just the spots that a whole new survey wou
 ) {
   line = crowded_line(seed, at(100, 200))
   pole = choice % line.poles.size
-  spots = clear_spots(line, pole, square_site, Limits {})
-  grid = grid_around(line.poles[pole].at, square_site.plan)
+  site = if each(false, true) { gappy_site } else { square_site }
+  spots = clear_spots(line, pole, site, Limits {})
+  grid = grid_around(line.poles[pole].at, site.plan)
   for spot in (spots.chunks(20).list() + grid.chunks(101).list()).map(chunk => chunk[0]) {
-    expect spots.has(spot) == deserves_a_dot(line, pole, spot, square_site)
+    expect spots.has(spot) == deserves_a_dot(line, pole, spot, site)
   }
 }
 
@@ -137,12 +143,22 @@ fn guys_at(easts: [East]) -> List<Bracing> {
 }
 
 test "a kind of warning that a pole had already isn't new, whatever its cause is now" {
-  expect not has_new_trouble([:impossible(:span(1))], [:impossible(:span(2))])
-  expect has_new_trouble(guys_at([100]), [:impossible(:span(2))])
+  expect not has_new_trouble([:impossible(:span(1))], [:impossible(:span(2))], square_site)
+  expect has_new_trouble(guys_at([100]), [:impossible(:span(2))], square_site)
 
   // The first two meet, and so do the next two. The last meets none, until one of them is moved.
   before = guys_at([100, 104, 200, 204, 300])
-  expect not has_new_trouble(before, guys_at([100, 196, 200, 204, 300]))
-  expect has_new_trouble(before, guys_at([100, 296, 200, 204, 300]))
-  expect has_new_trouble(before, guys_at([100, 104, 200, 204, 208]))
+  expect not has_new_trouble(before, guys_at([100, 196, 200, 204, 300]), square_site)
+  expect has_new_trouble(before, guys_at([100, 296, 200, 204, 300]), square_site)
+  expect has_new_trouble(before, guys_at([100, 104, 200, 204, 208]), square_site)
+}
+
+test "any pole's anchor that moves onto unmapped land is new trouble, unless it was there already" {
+  expect has_new_trouble(guys_at([100, 190]), guys_at([100, 202]), gappy_site)
+  expect not has_new_trouble(guys_at([100, 201]), guys_at([100, 202]), gappy_site)
+}
+
+test "a pole isn't clear if it pulls its neighbor's anchor onto unmapped land" {
+  expect stands_clear(line_through([(172, 300), (172, 200)]), 1, gappy_site)
+  expect not stands_clear(line_through([(172, 300), (110, 300)]), 1, gappy_site)
 }

@@ -96,6 +96,19 @@ pub fn Triangle.touches(self, segment: Segment) -> Bool {
     or @is_left_of(segment.to, segment.from))
 }
 
+// Where a segment enters the triangle and where it leaves, as shares of the way along it.
+pub fn Triangle.clip(self, segment: Segment) -> (F64, F64)? {
+  if not @touches(segment) { return none }
+  var (enters, leaves) = (0.0, 1.0)
+  for (from, to) in [(@a, @b), (@b, @c), (@c, @a)] {
+    (start, end) = (side(from, to, segment.from), side(from, to, segment.to))
+    if start < 0 { enters = max(enters, F64(start) / F64(start - end)) }
+    if end < 0 { leaves = min(leaves, F64(start) / F64(start - end)) }
+  }
+
+  (enters, leaves)
+}
+
 fn Segment.is_left_of(self, from: Point, to: Point) -> Bool {
   side(from, to, @from) < 0 and side(from, to, @to) < 0
 }

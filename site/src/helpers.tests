@@ -27,6 +27,12 @@ pub const square_site = Site {
   existing_line: Segment { from: at(100, 0), to: at(100, 900) },
 }
 
+// The same, with unmapped land from x = 200 to 204, from 260 to 262, and east of 500.
+pub const gappy_site = Site {
+  ..square_site,
+  parcels: [strip("A", "Ames", 0, 200), strip("B", "Bell", 204, 260), strip("C", "Cole", 262, 500)],
+}
+
 // A line with no branches, whose first point is the tap.
 pub fn line_through(pairs: [(East, South)]) -> Line {
   stops = points(pairs)

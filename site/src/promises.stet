@@ -235,6 +235,24 @@ pub proof fn ready_means_safe(line: Line, site: Site, limits: Limits, part: Int,
   }
 }
 
+// Whether a point stands on a parcel that's on the permission list.
+spec fn is_on_listed_land(point: Point, found: Survey, site: Site) -> Bool {
+  any index, parcel in site.parcels {
+    parcel.region.has(point) and found.permissions.count(it => it.parcel == index) == 1
+  }
+}
+
+// On a line that's ready to stake, there's someone to ask about every pole and every anchor.
+pub proof fn ready_means_on_listed_land(line: Line, site: Site, limits: Limits) {
+  require Survey(line, site, limits).warning_count() == 0
+
+  spec found = Survey(line, site, limits)
+  claim every pole in line.poles { is_on_listed_land(pole.at, found, site) }
+  claim every station in found.stations {
+    every guy in station.bracing.guys() { is_on_listed_land(guy.anchor, found, site) }
+  }
+}
+
 // On a line that's ready to stake, two spans come within five feet only if they share a pole.
 pub proof fn ready_means_untangled(line: Line, site: Site, limits: Limits, shares: Shares) {
   require Survey(line, site, limits).warning_count() == 0

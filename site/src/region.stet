@@ -95,6 +95,11 @@ pub fn Region.touches(self, segment: Segment) -> Bool {
   @triangles.any(triangle => triangle.touches(segment))
 }
 
+// The parts of a segment that are over the region, each from one share of its length to another.
+pub fn Region.clip(self, segment: Segment) -> List<(F64, F64)> {
+  @triangles.filter_map(triangle => triangle.clip(segment))
+}
+
 // Whether a point is within `reach` feet of the boundary, on either side of it.
 pub fn Region.borders(self, point: Point, reach: u8) -> Bool {
   claim result == any i, corner in @outline {

@@ -145,6 +145,23 @@ pub fn Site.refuser_beside(self, anchor: Point) -> Text? {
   )?.owner
 }
 
+// Ground that's in no parcel is unmapped.
+pub fn Site.is_mapped(self, point: Point) -> Bool {
+  @parcels.any(parcel => parcel.region.has(point))
+}
+
+// How much of a span is over unmapped land, in all. It's rounded to a millionth of a foot, so that
+// a gap of just so many feet is exact.
+pub fn Site.unmapped_feet(self, span: Segment) -> F64 {
+  var (reached, missed) = (0.0, 0.0)
+  for (enters, leaves) in @parcels.flat_map(it => it.region.clip(span)).sorted_by(part => part.0) {
+    missed += max(enters - reached, 0.0)
+    reached = max(reached, leaves)
+  }
+
+  ((missed + 1.0 - reached) * span.length()).round_to(6)
+}
+
 // The same site, where permission has been refused for just the parcels with these numbers.
 pub fn Site.with_refusals(self, numbers: [Text]) -> Site {
   claim identical(result, Site { ..self, parcels: result.parcels })

@@ -6,6 +6,9 @@ import ./line { Line }
 import ./pull { Force, unbalanced_pull }
 import ./site { Site }
 
+// A span may pass over this many feet of unmapped land, since rounding leaves slivers of it.
+const sliver_feet = 5.0
+
 // A pole's role decides its hardware. Wires rest on pins at a straight or an angle pole, and are
 // tied off at the others.
 pub table Role | label: Str | ties_off: Bool {
@@ -22,10 +25,17 @@ pub type Warning =
   | unguyed(Hindrance)
   | clashing_guys(other: Size)
   | misplaced(obstruction: Text)
+  | unmapped_pole
+  | unmapped_anchor
   | long_span(feet: Int)
   | over_building(name: Text)
   | over_refused_land(owner: Text)
   | clashing_wires
+  | unmapped_span
+
+fn Warning.is_about_a_span(self) -> Bool {
+  self is not (:unguyed(_) | :clashing_guys(_) | :misplaced(_) | :unmapped_pole | :unmapped_anchor)
+}
 
 pub data Station {
   key index: Size,
@@ -46,7 +56,7 @@ pub spec fn Station.has_clashing_guys(self) -> Bool {
 }
 
 pub fn Station.has_span_warning(self) -> Bool {
-  @warnings.any(warning => warning is not (:unguyed(_) | :clashing_guys(_) | :misplaced(_)))
+  @warnings.any(warning => warning.is_about_a_span())
 }
 
 // `bracings` has every pole's, since one pole's guys can run into another's.
@@ -72,6 +82,8 @@ pub fn Station.new(
   if bracing is :impossible(hindrance) { warnings.push(:unguyed(hindrance)) }
   if first_run_into(bracings, index) is some(other) { warnings.push(:clashing_guys(other)) }
   if site.obstruction_at(at) is some(name) { warnings.push(:misplaced(name)) }
+  if not site.is_mapped(at) { warnings.push(:unmapped_pole) }
+  if bracing.has_unmapped_anchor(site) { warnings.push(:unmapped_anchor) }
   if index > 0 { warnings.append(span_warnings(line, index, site, limits)) }
 
   span = if index > 0 { some(line.span_to(index)) } else { none }
@@ -98,6 +110,8 @@ pub spec fn is_rightly_warned(station: Station, line: Line, site: Site, limits: 
   warnings = station.warnings
   station.is_unguyed() == (station.bracing is :impossible(_))
     and warnings.any(it => it is :misplaced(_)) == (site.obstruction_at(station.at) is not none)
+    and warnings.any(it => it is :unmapped_pole) != site.is_mapped(station.at)
+    and warnings.any(it => it is :unmapped_anchor) == station.bracing.has_unmapped_anchor(site)
     and if station.span is some(span) {
       has_its_span_warnings(warnings, span, line, site, limits)
     } else {
@@ -116,6 +130,7 @@ spec fn has_its_span_warnings(
     and warnings.any(it => it is :over_building(_)) == site.has_building_under(span)
     and warnings.any(it => it is :over_refused_land(_)) == site.has_refusal_under(span)
     and warnings.any(it => it is :clashing_wires) == meets_other_wires(span, line, site)
+    and warnings.any(it => it is :unmapped_span) == (site.unmapped_feet(span) > 5.0)
 }
 
 pub spec fn meets_other_wires(span: Segment, line: Line, site: Site) -> Bool {
@@ -137,7 +152,7 @@ pub fn span_feet(span: Segment) -> Int { span.length().ceil().to_int_clamped() }
 fn span_warnings(line: Line, index: Size, site: Site, limits: Limits) -> List<Warning> {
   require 1 <= index < line.poles.size
   claim has_its_span_warnings(result, line.span_to(index), line, site, limits)
-  claim result.all(it => it is not (:unguyed(_) | :clashing_guys(_) | :misplaced(_)))
+  claim result.all(it => it.is_about_a_span())
 
   span = line.span_to(index)
   var warnings = List<Warning>()
@@ -145,6 +160,7 @@ fn span_warnings(line: Line, index: Size, site: Site, limits: Limits) -> List<Wa
   if site.building_under(span) is some(name) { warnings.push(:over_building(name)) }
   if site.refuser_along(span) is some(owner) { warnings.push(:over_refused_land(owner)) }
   if clashes(line, index, site) { warnings.push(:clashing_wires) }
+  if site.unmapped_feet(span) > sliver_feet { warnings.push(:unmapped_span) }
   warnings
 }
 

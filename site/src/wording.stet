@@ -19,7 +19,12 @@ pub fn bearing(segment: Segment) -> Text {
 
 // There are two owners if the point is on a boundary.
 pub fn owners_at(site: Site, point: Point) -> Text {
-  site.parcels.filter(parcel => parcel.region.has(point)).map(parcel => parcel.owner).join(" / ")
+  var owners = List<Text>()
+  for parcel in site.parcels {
+    if parcel.region.has(point) { owners.push(parcel.owner) }
+  }
+
+  if owners.is_empty() { "unmapped" } else { owners.join(" / ") }
 }
 
 // The distance and the bearing are rounded, so the anchor's exact place follows them.
@@ -50,9 +55,12 @@ pub fn warning_text(warning: Warning, station: Station, line: Line, limits: Limi
     }
     :clashing_guys(other) => "{pole}'s guy runs into {pole_name(other)}'s."
     :misplaced(name) => "{pole} stands in or too near {name}."
+    :unmapped_pole => "{pole} stands on unmapped land."
+    :unmapped_anchor => "{pole}'s anchor is on unmapped land."
     :long_span(feet) => "Span {span} is {feet} ft, over the limit of {limits.longest_span} ft."
     :over_building(name) => "Span {span} passes over {name}."
     :over_refused_land(owner) => "Span {span} is over {owner} land, where permission was refused."
     :clashing_wires => "Span {span} runs into other wires."
+    :unmapped_span => "Span {span} passes over unmapped land."
   }
 }
