@@ -134,7 +134,7 @@ spec fn has_its_span_warnings(
 }
 
 pub spec fn meets_other_wires(span: Segment, line: Line, site: Site) -> Bool {
-  span.crosses(site.existing_line)
+  (span.from != line.poles[0].at and span.crosses(site.existing_line))
     or site.existing_line.is_near(span.to, wire_clearance)
     or any other in 1..line.poles.size {
       wire = line.span_to(other)
@@ -174,7 +174,10 @@ fn clashes(line: Line, index: Size, site: Site) -> Bool {
     if span.crosses(wire) or ends_under(span, wire) or ends_under(wire, span) { return true }
   }
 
-  span.crosses(site.existing_line) or site.existing_line.is_near(span.to, wire_clearance)
+  // The existing line is on the tap, though a file may draw it a little to one side.
+  is_from_tap = span.from == line.poles[0].at
+  (not is_from_tap and span.crosses(site.existing_line))
+    or site.existing_line.is_near(span.to, wire_clearance)
 }
 
 // Whether one of the span's poles stands under a wire that isn't attached to it.

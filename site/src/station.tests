@@ -96,3 +96,9 @@ test "a span's feet are its true length, rounded up" (span: Segment) {
   (feet, squared) = (span_feet(span), distance_squared(span.from, span.to))
   expect squared <= feet * feet and (feet == 0 or (feet - 1) * (feet - 1) < squared)
 }
+
+test "a span from a tap that's just beside the existing line may leave it on either side" {
+  expect [98, 102].all(x => last_station([(East(x), 400), (300, 400)]).warnings == [])
+  expect [98, 102].all(x => last_station([(East(x), 400), (40, 400)]).warnings == [])
+  expect last_station([(98, 400), (102, 200)]).warnings.has(:clashing_wires)
+}

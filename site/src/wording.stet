@@ -17,11 +17,12 @@ pub fn bearing(segment: Segment) -> Text {
   "{Force.toward(segment.from, segment.to, 1.0).azimuth().zero_pad(3)}°"
 }
 
-// There are two owners if the point is on a boundary.
+// There are several owners if the point is on a boundary, or if parcels overlap. Each is named
+// once.
 pub fn owners_at(site: Site, point: Point) -> Text {
   var owners = List<Text>()
   for parcel in site.parcels {
-    if parcel.region.has(point) { owners.push(parcel.owner) }
+    if parcel.region.has(point) and not owners.has(parcel.owner) { owners.push(parcel.owner) }
   }
 
   if owners.is_empty() { "unmapped" } else { owners.join(" / ") }

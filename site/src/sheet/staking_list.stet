@@ -68,8 +68,9 @@ fn notes(station: Station, survey: Survey, site: Site) -> List<Text> {
   var found = List<Text>()
   if station.index == 0 { found.push("Existing pole.") }
   if station.span is some(span) {
-    for way in site.ways {
-      if way.is_under(span) { found.push("Span passes over {way.name}.") }
+    // A road may be drawn in several pieces, which share its name.
+    for name in Set.of(site.ways.filter(way => way.is_under(span)).map(way => way.name)) {
+      found.push("Span passes over {name}.")
     }
   }
 

@@ -1,7 +1,9 @@
 // These read the downloads as the crew and the office would, and compare that with the survey.
 import csv
 import ../geometry { Point }
+import ../helpers { line_through, square_site }
 import ../samples { Sample, sample }
+import ../site { Parcel }
 import ./permission_list { requests }
 import ./spreadsheets { permissions_csv, staking_csv }
 
@@ -133,4 +135,16 @@ test "the samples have pairs of guys, branches and every kind of warning" {
   expect warnings.any(it => it is :misplaced(_)) and warnings.any(it => it is :long_span(_))
   expect warnings.any(it => it is :over_building(_)) and warnings.has(:clashing_wires)
   expect warnings.any(it => it is :over_refused_land(_))
+}
+
+test "a name that several parcels or roads share is given once" {
+  site = Site {
+    ..square_site,
+    parcels: square_site.parcels.map(parcel => Parcel { ..parcel, owner: "Ames" }),
+    ways: square_site.ways + square_site.ways,
+  }
+
+  line = line_through([(400, 500), (500, 700)])
+  stake = stakes(Survey(line, site, Limits {}), line, site, Limits {})[1]
+  expect stake.land == "Ames" and stake.notes == ["Span passes over Main Road."]
 }
