@@ -31,7 +31,7 @@ test "the parcels cover the plan, and each has its own number" (place: Place) {
   parcels = place.site().parcels
   expect parcels.sum(parcel => parcel.region.square_feet()) == 1400.0 * 900.0
   expect Set.of(parcels.map(parcel => parcel.number)).size == parcels.size
-  expect parcels.all(parcel => parcel.region.has(parcel.label_at))
+  expect parcels.all(parcel => parcel.label_at is some(label) and parcel.region.has(label))
 }
 
 test "every position is on just one parcel" (place: Place, point: Point) {

@@ -25,3 +25,8 @@ pub fn Plan.middle(self) -> Point { Point { x: @width / 2, y: @height / 2 } }
 pub fn Plan.position_of(self, point: Point) -> Position {
   Position { east: @corner.east + point.x, north: @corner.north + @height - point.y }
 }
+
+// This is none if it would be off the plan.
+pub fn Plan.point_at(self, position: Position) -> Point? {
+  @point(position.east - @corner.east, @corner.north + @height - position.north)
+}

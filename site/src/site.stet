@@ -5,15 +5,16 @@ import ./region { Region }
 
 const square_feet_per_acre = 43_560.0
 
-pub type Cover = crops | pasture | woods | yard | verge
+// A file doesn't say what grows on a parcel, or where its label goes.
+pub type Cover = crops | pasture | woods | yard | verge | unknown
 
 // `number` is the assessor's. One owner may have several parcels.
 pub data Parcel {
   key number: Text,
   owner: Text,
-  cover: Cover,
+  cover: Cover = :unknown,
   region: Region,
-  label_at: Point,
+  label_at: Point? = none,
   is_refused: Bool = false,
 }
 

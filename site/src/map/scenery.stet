@@ -41,7 +41,9 @@ pub view Scenery() {
     </g>
   }
   for index, parcel in planner.site.parcels {
-    <ParcelLabel parcel={parcel} is_needed={planner.survey.needs(index)}/>
+    if parcel.label_at is some(at) {
+      <ParcelLabel parcel={parcel} at={at} is_needed={planner.survey.needs(index)}/>
+    }
   }
 }
 
@@ -133,14 +135,10 @@ view Structure(obstacle: Obstacle) {
 
 fn midway(from: Point, to: Point) -> Point { Segment { from, to }.middle() }
 
-view ParcelLabel(parcel: Parcel, is_needed: Bool) {
-  <g
-    class="parcel-label"
-    class.is-needed={is_needed}
-    transform={pinned(parcel.label_at, camera.marker_scale)}
-  >
+view ParcelLabel(parcel: Parcel, at: Point, is_needed: Bool) {
+  <g class="parcel-label" class.is-needed={is_needed} transform={pinned(at, camera.marker_scale)}>
     if parcel.cover == :verge {
-      <text class="verge-owner" transform="rotate({if is_tall(parcel) { -90 } else { 0 }})">
+      <text class="verge-owner" transform="rotate({if is_tall(parcel, at) { -90 } else { 0 }})">
         {parcel.owner}
       </text>
     } else {
@@ -150,6 +148,6 @@ view ParcelLabel(parcel: Parcel, is_needed: Bool) {
   </g>
 }
 
-fn is_tall(parcel: Parcel) -> Bool {
-  parcel.region.outline.all(corner => (corner.x - parcel.label_at.x).abs() < 100)
+fn is_tall(parcel: Parcel, label_at: Point) -> Bool {
+  parcel.region.outline.all(corner => (corner.x - label_at.x).abs() < 100)
 }

@@ -1,0 +1,70 @@
+// Files such as a county might export. They're put together as text, without the program's writer.
+
+pub data Drawn { properties: Text, shape: Text, points: List<(F64, F64)> }
+
+pub fn drawn(kind: Str, properties: Str, points: [(F64, F64)]) -> Drawn {
+  shape = match kind {
+    "parcel" | "building" | "pond" => "Polygon"
+    "farm" | "tap" | "pole" => "Point"
+    else => "LineString"
+  }
+
+  comma = if properties.is_empty() { "" } else { "," }
+  Drawn { properties: "\"kind\":\"{kind}\"{comma}{properties}", shape, points }
+}
+
+pub fn Drawn.text(self) -> Text {
+  pairs = @points.map(((east, north)) => "[{east},{north}]")
+  coordinates = match @shape {
+    "Point" => pairs[0]
+    "Polygon" => "[[{pairs.join(",")},{pairs[0]}]]"
+    else => "[{pairs.join(",")}]"
+  }
+
+  geometry = "\{\"type\":\"{@shape}\",\"coordinates\":{coordinates}}"
+  "\{\"type\":\"Feature\",\"properties\":\{{@properties}},\"geometry\":{geometry}}"
+}
+
+pub fn collection(features: [Text]) -> Text {
+  `{"type":"FeatureCollection","features":[` + features.join(",\n") + "]}"
+}
+
+pub fn geojson(features: [Drawn]) -> Text { collection(features.map(it => it.text())) }
+
+pub fn box(west: F64, south: F64, east: F64, north: F64) -> List<(F64, F64)> {
+  [(west, south), (east, south), (east, north), (west, north)]
+}
+
+pub fn in_pine_county(feature: Drawn) -> Drawn {
+  Drawn { ..feature, points: feature.points.map(it => (it.0 + 2_150_000.0, it.1 + 640_000.0)) }
+}
+
+pub fn cedar_road() -> List<Drawn> {
+  [
+    drawn("parcel", `"number":"7-00","owner":"Amundsen"`, box(0.0, 0.0, 2000.0, 100.0)),
+    drawn("parcel", `"number":"R-1","owner":"Pine County"`, box(0.0, 100.0, 2000.0, 180.0)),
+    drawn("parcel", `"number":"7-01","owner":"O'Neil, \"Bud\""`, [
+      (0.0, 180.0), (0.0, 1000.0), (400.0, 1000.0), (400.0, 600.0), (899.5, 600.0), (899.5, 180.0),
+      (450.0, 180.0), (450.0, 180.2),
+    ]),
+    drawn("parcel", `"number":"7-02","owner":"Amundsen"`, box(400.0, 600.0, 900.0, 1000.0)),
+    drawn("parcel", `"number":703,"owner":"Reyes"`, box(960.0, 180.0, 2000.0, 1000.0)),
+    drawn("road", `"name":"Cedar Road","width":24`, [(0.0, 140.0), (1000.0, 140.0)]),
+    drawn("road", `"name":"Cedar Road","width":24`, [(1000.0, 140.0), (2000.0, 140.0)]),
+    drawn("driveway", `"name":"the Reyes driveway","width":13`, [(1300.0, 140.0), (1300.0, 520.0)]),
+    drawn("building", `"name":"the Reyes barn"`, [
+      (1240.0, 540.0), (1360.0, 540.0), (1360.0, 640.0), (1320.0, 640.0), (1320.0, 580.0),
+      (1240.0, 580.0),
+    ]),
+    drawn("farm", `"name":"Reyes farm"`, [(1230.0, 430.0)]),
+    drawn("existing line", "", [(0.0, 110.0), (2000.0, 110.0)]),
+    drawn("tap", "", [(700.0, 110.0)]),
+  ].map(feature => in_pine_county(feature))
+}
+
+// Cedar Road, with other points for the feature at this place, counting from 1.
+pub fn cedar_road_with(place: Int, points: [(F64, F64)]) -> Text {
+  var features = cedar_road()
+  features[place - 1] = in_pine_county(Drawn { ..features[place - 1], points })
+  geojson(features)
+}
