@@ -82,7 +82,7 @@ This example opens, and is ready to stake:
   "type": "FeatureCollection",
   "limits": {"longest_span": 300, "wire_tension": 900, "circuit": "single_phase", "pole_limit": 500, "guy_rating": 4000},
   "features": [
-    {"type": "Feature", "properties": {"kind": "parcel", "number": "3-01", "owner": "Ames"},
+    {"type": "Feature", "properties": {"kind": "parcel", "number": "3-01", "owner": "Ames", "refused": false},
      "geometry": {"type": "Polygon", "coordinates": [[[5000, 2000], [5500, 2000], [5500, 2300], [5000, 2300], [5000, 2000]]]}},
     {"type": "Feature", "properties": {"kind": "parcel", "number": "3-02", "owner": "Bell", "refused": true},
      "geometry": {"type": "Polygon", "coordinates": [[[5500, 2000], [5600, 2000], [5600, 2300], [5500, 2300], [5500, 2000]]]}},

@@ -1,4 +1,5 @@
 // The crew's limits. Lengths are in feet, and forces are in pounds.
+import json { Json }
 
 pub type SpanLimit = Int where 50 <= it <= 2000, "Enter a whole number from 50 to 2000."
 pub type Tension = Int where 10 <= it <= 10_000, "Enter a whole number from 10 to 10000."
@@ -21,6 +22,8 @@ pub data Limits {
   pole_limit: Strength = 500,
   guy_rating: Strength = 4000,
 }
+
+pub Limits is Json
 
 // Every wire is strung to the same tension, so each span pulls this hard on both of its poles.
 pub fn Limits.span_tension(self) -> Int { @wire_tension * @circuit.wires() }

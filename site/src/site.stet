@@ -93,6 +93,8 @@ pub data Site {
   farms: List<Farm>,
   // The line that's already there runs straight through the tap pole, so its own pulls cancel.
   existing_line: Segment,
+  // The JSON with which the site's file names its coordinate system. It's only passed on.
+  crs: Text? = none,
 }
 
 // The name of whatever keeps a pole or an anchor from being set here.

@@ -1,4 +1,5 @@
 // Files such as a county might export. They're put together as text, without the program's writer.
+import ./job_file { read_job }
 
 pub data Drawn { properties: Text, shape: Text, points: List<(F64, F64)> }
 
@@ -67,4 +68,13 @@ pub fn cedar_road_with(place: Int, points: [(F64, F64)]) -> Text {
   var features = cedar_road()
   features[place - 1] = in_pine_county(Drawn { ..features[place - 1], points })
   geojson(features)
+}
+
+pub fn verdict(text: Str) -> Text {
+  _ = read_job(text) catch rejection { return rejection.message }
+  "opens"
+}
+
+pub fn pole(name: Str, fed_from: Str, east: F64, north: F64) -> Drawn {
+  in_pine_county(drawn("pole", "\"name\":\"{name}\",\"fed_from\":\"{fed_from}\"", [(east, north)]))
 }

@@ -1,13 +1,8 @@
 import ../helpers { at }
 import ./files {
-  Drawn, box, cedar_road, cedar_road_with, collection, drawn, geojson, in_pine_county,
+  verdict, Drawn, box, cedar_road, cedar_road_with, collection, drawn, geojson, in_pine_county,
 }
 import ./job_file { read_job }
-
-fn verdict(text: Str) -> Text {
-  _ = read_job(text) catch rejection { return rejection.message }
-  "opens"
-}
 
 const cedar = geojson(cedar_road())
 const swapped = [(400.0, 600.0), (900.0, 600.0), (400.0, 1000.0), (900.0, 1000.0)]

@@ -1,11 +1,15 @@
-// A site and the work on it, as a GeoJSON file. README.md has the form.
-import json
-import ../line { Line }
+// A site and the work on it, read from a GeoJSON file. README.md has the form.
+import json { Node }
+import ../geometry { Point }
+import ../limits { Limits }
+import ../line { Line, least_spacing, pole_name }
+import ../plan { Plan }
 import ../site { Site }
-import ./ground { Rejection, read_ground }
+import ./feature { Fault, point_of, text_of }
+import ./ground { Rejection, blame, read_ground }
 
-// The refusals are on the site's parcels.
-pub data JobFile { site: Site, line: Line }
+// The refusals are on the site's parcels. A county's file has no limits.
+pub data JobFile { site: Site, line: Line, limits: Limits? }
 
 pub fn read_job(text: Str) -> JobFile fails Rejection {
   // What's ignored may be any JSON at all.
@@ -15,6 +19,54 @@ pub fn read_job(text: Str) -> JobFile fails Rejection {
     fail Rejection { message: "It isn't a GeoJSON FeatureCollection." }
   }
 
-  (site, tap) = read_ground(doc.at("features"))
-  JobFile { site, line: Line(tap) }
+  (ground, tap) = read_ground(doc.at("features"))
+  line = read_line(doc.at("features"), tap, ground.plan)
+  crs = if doc.at("crs").has_value() { some(doc.at("crs").json()) } else { none }
+  JobFile { site: Site { ..ground, crs }, line, limits: read_limits(doc.at("limits")) }
+}
+
+fn read_line(entries: Node, tap: Point, plan: Plan) -> Line fails Rejection {
+  var line = Line(tap), index = 0
+  for entry in entries.as_list() else json.no_items {
+    add_if_pole(edit line, entry, plan) catch fault { fail blame(fault, index, entry) }
+    index += 1
+  }
+
+  line
+}
+
+fn add_if_pole(edit line: Line, entry: Node, plan: Plan) fails Fault {
+  if text_of(entry, "kind") != "pole" { return }
+  name = pole_name(line.poles.size)
+  if text_of(entry, "name") != name {
+    fail Fault { reason: "has to be named {name}, since the poles are numbered in order" }
+  }
+
+  feeder = pole_named(text_of(entry, "fed_from"), line)
+    else fail Fault { reason: "has to be fed from the tap or an earlier pole" }
+  at = plan.point_at(point_of(entry)) else fail Fault { reason: "is off the plan" }
+  if line.extend(feeder, at) is none {
+    fail Fault { reason: "is less than {least_spacing} ft from another pole" }
+  }
+}
+
+fn pole_named(name: Str, line: Line) -> Size? {
+  index = if name == pole_name(0) { 0 } else { try (try name.strip_prefix("P")).to_int() }
+  if 0 <= index < line.poles.size and pole_name(index) == name { index } else { none }
+}
+
+fn read_limits(limits: Node) -> Limits? fails Rejection {
+  if not limits.has_value() { return none }
+
+  // One that's left out would otherwise get its default, without a word.
+  for name in ["longest_span", "wire_tension", "circuit", "pole_limit", "guy_rating"] {
+    if not limits.at(name).has_value() {
+      fail Rejection { message: "Its limits have no “{name}”." }
+    }
+  }
+
+  limits.decode<Limits>() catch error {
+    advice = if error.has_own_message() { " {error.reason}" } else { "" }
+    fail Rejection { message: "Its “{error.path}” isn't valid.{advice}" }
+  }
 }

@@ -1,0 +1,122 @@
+import random
+import ../helpers { at }
+import ../sheet/staking_list { stakes }
+import ../survey { Survey }
+import ./files { Drawn, cedar_road, geojson, pole, verdict }
+import ./writing { job_text }
+
+const first = pole("P1", "Tap", 880.0, 170.0)
+
+const limits_text = `{"longest_span":300,"wire_tension":700,"circuit":"two_phase",`
+  + `"pole_limit":600,"guy_rating":3000}`
+
+fn with_limits(limits: Str) -> Text {
+  geojson(cedar_road()).replace(`"features"`, "\"limits\":{limits},\"features\"")
+}
+
+test "the poles are read in order, each fed from the one that it names" {
+  poles = [first, pole("P2", "Tap", 700.0, 300.0), pole("P3", "P1", 2000.0, 0.0)]
+  line = read_job(geojson(poles + cedar_road())).line
+  expect line.poles.map(it => (it.at, it.feeder))
+    == [(at(700, 890), 0), (at(880, 830), 0), (at(700, 700), 0), (at(2000, 1000), 1)]
+}
+
+test "a line that breaks its rules rejects the file" {
+  unfed = "has to be fed from the tap or an earlier pole."
+  (second, expected) = each(
+    (
+      pole("P3", "P1", 990.0, 170.0),
+      "P3, has to be named P2, since the poles are numbered in order.",
+    ),
+    (pole("P2", "P2", 990.0, 170.0), "P2, {unfed}"),
+    (pole("P2", "P0", 990.0, 170.0), "P2, {unfed}"),
+    (pole("P2", "P-1", 990.0, 170.0), "P2, {unfed}"),
+    (pole("P2", "", 990.0, 170.0), "P2, has a blank “fed_from”."),
+    (pole("P2", "P1", 929.0, 170.0), "P2, is less than 50 ft from another pole."),
+    (pole("P2", "P1", 2001.0, 170.0), "P2, is off the plan."),
+    (pole("P2", "P1", 990.0, -1.0), "P2, is off the plan."),
+  )
+  expect verdict(geojson(cedar_road() + [first, second])) == "Feature 14, {expected}"
+}
+
+test "poles don't count toward the limit of 500 features" {
+  features = cedar_road()
+  expect verdict(geojson(features + List.filled(488, features[9]) + [first])) == "opens"
+}
+
+test "a file has all of the limits, or none" {
+  expect read_job(geojson(cedar_road())).limits is none
+  expect read_job(with_limits(limits_text)).limits == Limits {
+    longest_span: 300,
+    wire_tension: 700,
+    circuit: :two_phase,
+    pole_limit: 600,
+    guy_rating: 3000,
+  }
+
+  expect verdict(with_limits(limits_text.replace("pole_limit", "pole")))
+    == "Its limits have no “pole_limit”."
+  expect verdict(with_limits("7")) == "Its limits have no “longest_span”."
+}
+
+test "a limit that breaks its rules rejects the file" {
+  expect verdict(with_limits(limits_text.replace(":300,", ":49,")))
+    == "Its “limits.longest_span” isn't valid. Enter a whole number from 50 to 2000."
+  (sound, broken, name) = each(
+    ("700", "700.5", "wire_tension"),
+    ("two_phase", "six_phase", "circuit"),
+    ("600", `"600"`, "pole_limit"),
+    ("3000", "50001", "guy_rating"),
+  )
+  expect verdict(with_limits(limits_text.replace(sound, broken)))
+    .starts_with("Its “limits.{name}” isn't valid.")
+}
+
+test "the README's example opens, is ready to stake, and is saved as it's shown" {
+  example = (readme.cut_text("```json").1 else "").cut_text("```").0
+  job = read_job(example)
+  limits = job.limits else panic("it has limits")
+  expect job.line.poles.size == 2 and Survey(job.line, job.site, limits).warning_count() == 0
+  saved = json.parse(job_text(job.site, job.line, limits))
+  shown = json.parse(example)
+  expect saved.at("limits").equals(shown.at("limits"))
+  for feature in shown.at("features").items() {
+    expect saved.at("features").items().any(it => it.equals(feature))
+  }
+}
+
+const readme: Str = embed "../../../README.md"
+
+const damage = [
+  "null", "0", "-1", "640110", "2150700.5", "2155280", "1e300", "[]", "[[]]", "\{}", `""`, "true",
+  `"pole"`, `"tap"`, `"pond"`, `"creek"`, `"Point"`, `"MultiPolygon"`, `"P1"`,
+]
+
+// Each change puts another value in place of a number or a text, so the file is still mostly JSON.
+test "a damaged file is rejected or opens, and what opens can be listed and saved" (seed: u64) {
+  var rng = random.new(seed)
+  sound = read_job(geojson(cedar_road() + [first, pole("P2", "P1", 1060.0, 170.0)]))
+  var parts = job_text(sound.site, sound.line, Limits {}).split(',').list().map(it => "{it}")
+  for _ in 0..=rng.below(3) {
+    edit part = parts[rng.below(parts.size)]
+    value = part.cut_last(':').1 else part[..]
+    core = value.replace("[", "").replace("]", "").replace("}", "").replace("\n", "")
+    nearby = core.to_int().map(feet => "{feet + rng.below(1001) - 500}")
+    other = if nearby is some(it) and rng.below(4) > 0 {
+      it
+    } else {
+      damage[rng.below(damage.size)]
+    }
+
+    if not core.is_empty() { part = part.replace(core, other) }
+  }
+
+  job = read_job(parts.join(",")) catch rejection {
+    expect rejection.message.ends_with(".")
+    return
+  }
+
+  limits = job.limits else Limits {}
+  expect stakes(Survey(job.line, job.site, limits), job.line, job.site, limits).size >= 1
+  expect read_job(job_text(job.site, job.line, limits)) == JobFile { ..job, limits }
+}
