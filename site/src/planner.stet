@@ -4,10 +4,10 @@ import extra/undo { History }
 import widgets/toasts
 import ./clear_ground { clear_spots }
 import ./geometry { Point, distance_squared }
+import ./job_file/job_file { JobFile }
 import ./limits { Limits }
 import ./line { Line, least_spacing }
-import ./place { Place }
-import ./project { Job, Project, read_project }
+import ./project { Choice, Job, Project, read_project }
 import ./survey { Survey }
 
 // While a pole is dragged, the page shows this line. It's only saved when the pole is dropped.
@@ -30,9 +30,16 @@ var last_move: Move? = none
 live project = @store.value
 live job = @project.job()
 pub live limits = @project.limits
-pub live place = @project.place
-pub live site = @place.site().with_refusals(@job.refusals)
-pub live plan = @site.plan
+pub live choice = @project.choice()
+pub live menu = @project.choices()
+
+// These are in steps, so that a change to the line doesn't make the site again.
+pub live source = @project.source()
+live bare_site = @source.site()
+live refused = @job.refusals
+pub live site = @bare_site.with_refusals(@refused)
+pub live plan = @bare_site.plan
+
 pub live line = @drag?.line else @job.line
 pub live survey = Survey(@line, @site, @limits)
 
@@ -75,9 +82,9 @@ fn forget_history() {
 // A change to the line ends a drag, since that was made from the line as it used to be. A limit can
 // arrive just after a finger has picked up a pole, and the drag then goes on.
 fn show(next: Project) {
-  is_renumbered = next.place != @place or next.job().line.poles.size != @job.line.poles.size
-  if is_renumbered { @selection = none }
-  if next.job().line != @job.line { @drag = none }
+  is_elsewhere = next.choice() != @choice or next.source() != @source
+  if is_elsewhere or next.job().line.poles.size != @job.line.poles.size { @selection = none }
+  if is_elsewhere or next.job().line != @job.line { @drag = none }
   @last_move = none
   @store.set(next)
 }
@@ -100,10 +107,16 @@ pub fn redo_change() {
 
 pub fn set_limits(limits: Limits) { commit(Project { ..@project, limits }) }
 
-pub fn go_to(place: Place) { commit(Project { ..@project, place }) }
+pub fn go_to(choice: Choice) { commit(@project.showing(choice)) }
+
+pub fn open_site(name: Str, file: JobFile) { commit(@project.with_opened(name, file)) }
+
+pub fn remove_site() { commit(@project.without_shown()) }
 
 pub fn restore_example() {
-  commit(@project.with_job(Job { line: @place.example_line() }))
+  if @choice is :made_up(place) {
+    commit(@project.with_job(Job { line: place.example_line() }))
+  }
 }
 
 pub fn clear_line() { commit(@project.with_line(Line(@line.poles[0].at))) }

@@ -1,10 +1,13 @@
 // What's saved in the browser, and what Undo goes back to.
 import json { Json }
 import ./geometry { Point }
+import ./job_file/job_file { JobFile, read_job }
+import ./job_file/writing { site_text }
 import ./limits { Limits }
 import ./line { Line }
 import ./place { Place }
 import ./plan { Plan }
+import ./site { Site }
 
 // The work on one site. `refusals` has the numbers of the parcels that the line has to keep off.
 pub data Job { line: Line, refusals: List<Text> = [] }
@@ -18,11 +21,43 @@ fn Job.fits(self, tap: Point, plan: Plan) -> Bool {
   @line.poles[0].at == tap and @line.poles.all(pole => plan.has(pole.at))
 }
 
+// A site that came from a file. `map` is the site alone, as a job file, so it's checked by the same
+// rules whenever it's loaded. It's frozen so that the steps of Undo can share it.
+pub data Opened { map: Frozen<Text>, job: Job }
+
+fn Opened.is_sound(self) -> Bool {
+  file = read_job(@map.value) catch _ { return false }
+  @job.fits(file.line.poles[0].at, file.site.plan)
+}
+
+const opened_mark = " (opened)"
+
+// An entry of the site menu. An opened site is known by its name.
+pub type Choice = made_up(Place) | opened(Text)
+
+// What the menu calls it. No two entries have the same title.
+pub fn Choice.title(self) -> Text {
+  :opened(name) = self else return @name()
+  is_taken = Place.all.any(place => place.title == name.replace(opened_mark, ""))
+  if is_taken { name + opened_mark } else { name }
+}
+
+pub fn Choice.name(self) -> Text {
+  match self {
+    :made_up(place) => place.title
+    :opened(name) => name
+  }
+}
+
 // The limits are the crew's, so they go with it from one site to the next.
 pub data Project {
+  // This is the made-up site that was last shown. It's on screen unless `shown` names an opened
+  // one.
   place: Place = :quarry_lane,
   limits: Limits = Limits {},
   jobs: Map<Place, Job> = Map(),
+  opened: Map<Text, Opened> = Map(),
+  shown: Text? = none,
 }
 
 pub Project is Json
@@ -33,21 +68,80 @@ pub fn read_project(text: Str) -> Project? {
     every place, job in project.jobs { job.fits(place.tap(), place.site().plan) }
   }
 
+  claim if result is some(project) {
+    every _, it in project.opened { it.is_sound() }
+  }
+
   project = try json.try_decode<Project>(text)
-  if project.jobs.all((place, job) => job.fits(place.tap(), place.site().plan)) {
-    project
-  } else {
-    none
+  is_sound = project.jobs.all((place, job) => job.fits(place.tap(), place.site().plan))
+    and project.opened.all((_, it) => it.is_sound())
+  if is_sound { project } else { none }
+}
+
+pub fn Project.choice(self) -> Choice {
+  if @shown is some(name) and @opened.has(name) { :opened(name) } else { :made_up(@place) }
+}
+
+pub fn Project.choices(self) -> List<Choice> {
+  Place.all.map(place => Choice.made_up(place)) + @opened.keys().map(name => Choice.opened(name))
+}
+
+pub fn Project.showing(self, choice: Choice) -> Project {
+  match choice {
+    :made_up(place) => Project { ..self, place, shown: none }
+    :opened(name) => Project { ..self, shown: name }
   }
 }
 
-// A site that hasn't been worked on has its example.
-pub fn Project.job(self) -> Job { @jobs.get(@place) else Job { line: @place.example_line() } }
+// What the shown site is made from. Reading a map takes a while, and this says when to do it again.
+pub type Source = made_up(Place) | map(Frozen<Text>)
+
+pub fn Project.source(self) -> Source {
+  if @shown is some(name) and @opened.get(name) is some(it) {
+    :map(it.map)
+  } else {
+    :made_up(@place)
+  }
+}
+
+pub fn Source.site(self) -> Site {
+  match self {
+    :made_up(place) => place.site()
+    :map(text) => (read_job(text.value) catch _ { panic("a map is checked as it's loaded") }).site
+  }
+}
+
+// A made-up site that hasn't been worked on has its example.
+pub fn Project.job(self) -> Job {
+  if @shown is some(name) and @opened.get(name) is some(it) { return it.job }
+  @jobs.get(@place) else Job { line: @place.example_line() }
+}
 
 pub fn Project.with_job(self, job: Job) -> Project {
   var changed = self
-  if job != @job() { changed.jobs[@place] = job }
+  if @shown is some(name) and edit changed.opened.get(name) is some(it) {
+    it.job = job
+  } else if job != @job() {
+    changed.jobs[@place] = job
+  }
+
   changed
 }
 
 pub fn Project.with_line(self, line: Line) -> Project { @with_job(Job { ..@job(), line }) }
+
+// Shows a file's site, in place of any that was opened under this name.
+pub fn Project.with_opened(self, name: Str, file: JobFile) -> Project {
+  refusals = file.site.parcels.filter(parcel => parcel.is_refused).map(parcel => parcel.number)
+  map = site_text(file.site.with_refusals([]), file.line.poles[0].at)
+  var changed = Project { ..self, limits: file.limits else @limits, shown: name }
+  changed.opened[name] = Opened { map: Frozen.of(map), job: Job { line: file.line, refusals } }
+  changed
+}
+
+// Removes the opened site that's shown, if one is.
+pub fn Project.without_shown(self) -> Project {
+  var changed = Project { ..self, shown: none }
+  changed.opened.retain((name, _) => name != @shown)
+  changed
+}

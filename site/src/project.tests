@@ -1,5 +1,6 @@
 import ./geometry { Point }
-import ./helpers { Edit, edited }
+import ./helpers { Edit, at, edited }
+import ./job_file/files { cedar_road, geojson, pole }
 
 // The text is put together by hand, in the form that earlier versions of the page saved.
 test "a save is read just when its line begins at its own site's tap, whichever site is shown" (
@@ -16,4 +17,37 @@ test "a save is read just when its line begins at its own site's tap, whichever 
     loaded = read_project("\{\"place\":\"{shown.name}\",\"jobs\":{jobs}}")
     expect loaded?.jobs.get(place)?.line == if start == tap { some(line) } else { none }
   }
+}
+
+fn cedar_file() -> JobFile {
+  text = geojson(cedar_road() + [pole("P1", "Tap", 1900.0, 50.0)])
+  read_job(text.replace(`"7-00"`, `"7-00","refused":true`)) catch _ { panic("it's sound") }
+}
+
+test "an opened site is shown with its own line and refusals, and leaves the others' alone" {
+  before = Project { place: :mill_creek, limits: Limits { longest_span: 300 } }
+  opened = before.with_opened("Cedar Road", cedar_file())
+  expect opened.choice() == :opened("Cedar Road") and opened.limits == before.limits
+  expect opened.job() == Job { line: cedar_file().line, refusals: ["7-00"] }
+  expect opened.source().site().with_refusals(["7-00"]) == cedar_file().site
+
+  cleared = opened.with_line(Line(at(700, 890)))
+  expect cleared.job().line.poles.size == 1
+  expect cleared.showing(:made_up(:mill_creek)).job() == before.job()
+  expect cleared.with_opened("Cedar Road", cedar_file()) == opened
+  expect cleared.without_shown() == before and before.without_shown() == before
+}
+
+test "a saved site is read just when its map opens, and its line fits that" {
+  project = Project {}.with_opened("Cedar Road", cedar_file()).showing(:made_up(:quarry_lane))
+  text = json.encode(project)
+  expect read_project(text) == project
+  (sound, damaged) = each((`"x":700`, `"x":701`), (`"x":1900`, `"x":2001`), ("driveway", "drive"))
+  expect read_project(text.replace(sound, damaged)) is none
+}
+
+test "an opened site's title is its name, unless that could be taken for another's" {
+  names = ["Mill Creek", "Mill Creek (opened)", "Mill Creek East", "Elm (opened)"]
+  expect names.map(name => Choice.opened(name).title())
+    == ["Mill Creek (opened)", "Mill Creek (opened) (opened)", "Mill Creek East", "Elm (opened)"]
 }

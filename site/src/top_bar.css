@@ -16,4 +16,4 @@ h1 {
 }
 
 .tools { display: flex; align-items: center; margin-inline-start: auto }
-select { width: auto }
+select { width: auto; max-width: min(16rem, 100%); text-overflow: ellipsis }

@@ -1,7 +1,6 @@
 import icons { Icon }
 import widgets/menus
 import ./help { Help }
-import ./place { Place }
 import ./planner
 
 pub view TopBar() {
@@ -9,9 +8,7 @@ pub view TopBar() {
 
   <header class="top-bar">
     <h1><Icon name={icons.utility_pole}/>"Power Pole Staking"</h1>
-    <select aria-label="Site" value={planner.place} on.change={planner.go_to(value)}>
-      for place in Place.all { <option value={place.name}>{place.title}</option> }
-    </select>
+    <SiteMenu/>
     <div class="segmented screen-only" role="group" aria-label="Tool">
       <button aria-pressed={not planner.is_adding} on.click={planner.set_adding(false)}>
         <Icon name={icons.move}/><span>"Move" <span class="wide-only">" poles"</span></span>
@@ -58,11 +55,27 @@ pub view TopBar() {
       <menus.Menu class="ghost icon" aria-label="More">
         view label() { <Icon name={icons.ellipsis}/> }
         <menus.MenuItem on.click={planner.clear_line()}>"Remove all new poles"</menus.MenuItem>
-        <menus.MenuItem on.click={planner.restore_example()}>
-          "Go back to the example"
-        </menus.MenuItem>
+        if planner.choice is :made_up(_) {
+          <menus.MenuItem on.click={planner.restore_example()}>
+            "Go back to the example"
+          </menus.MenuItem>
+        } else {
+          <menus.MenuItem on.click={planner.remove_site()}>"Remove this site"</menus.MenuItem>
+        }
       </menus.Menu>
     </div>
   </header>
   if @shows_help { <Help on.close={@shows_help = false}/> }
+}
+
+view SiteMenu() {
+  fn go_to(title: Str) {
+    if planner.menu.first_where(it => it.title() == title) is some(choice) { planner.go_to(choice) }
+  }
+
+  <select aria-label="Site" value={planner.choice.title()} on.change={go_to(value)}>
+    for choice in planner.menu key choice.title() {
+      <option value={choice.title()}>{choice.title()}</option>
+    }
+  </select>
 }

@@ -1,5 +1,8 @@
 import test_tabs { css }
-import ./page_helpers { column, drag, open_planner, position }
+import ./job_file/files { cedar_road, geojson }
+import ./job_file/job_file { read_job }
+import ./page_helpers { column, drag, open_planner, open_project, position }
+import ./project { Project }
 
 with test_tabs
 
@@ -41,4 +44,20 @@ test "the help lists the keys, which do nothing to the line behind it" {
   tab.press("delete")
   tab.click("Close")
   expect column(tab, "staking", 1).size == 7 and not tab.is_visible("Keys")
+}
+
+test "an opened site has no example, and only such a site can be removed" {
+  tab = open_project(Project {}.with_opened("Cedar Road", read_job(geojson(cedar_road()))))
+  expect tab.texts(css(".top-bar option")) == ["Quarry Lane", "Mill Creek", "Cedar Road"]
+  tab.type("Site", "Mill Creek")
+  tab.click("More")
+  expect tab.is_visible("Go back to the example") and not tab.is_visible("Remove this site")
+  tab.press("escape")
+  tab.type("Site", "Cedar Road")
+  expect column(tab, "staking", 3) == ["2150700"]
+  tab.click("More")
+  expect not tab.is_visible("Go back to the example")
+  tab.click("Remove this site")
+  expect tab.texts(css(".top-bar option")) == ["Quarry Lane", "Mill Creek"]
+  expect tab.value("Site") == "Mill Creek" and position(tab, 2) == "570 490"
 }

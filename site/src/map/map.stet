@@ -31,7 +31,7 @@ pub view PlanMap() {
   }
 
   task show_new_site {
-    restart on planner.place
+    restart on planner.choice, planner.plan
 
     camera.show_all()
   }

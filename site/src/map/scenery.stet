@@ -24,10 +24,10 @@ pub view Scenery() {
       <Boundary parcel={parcel} is_needed={planner.survey.needs(index)}/>
     }
     for kind in [WayKind.creek, :driveway, :road] { <Ways kind={kind}/> }
-    for obstacle in planner.site.obstacles key obstacle.name { <Structure obstacle={obstacle}/> }
+    for i, obstacle in planner.site.obstacles key i { <Structure obstacle={obstacle}/> }
     <path class="existing-line" d={segments_path([planner.site.existing_line])}/>
   </g>
-  for service in planner.survey.services key service.farm.name {
+  for i, service in planner.survey.services key i {
     meter = service.farm.meter
     <circle
       class="service-area"
@@ -104,13 +104,13 @@ view Ways(kind: WayKind) {
   live ways = planner.site.ways.filter(way => way.kind == kind)
 
   <g class="way {kind.name}">
-    for way in @ways key way.name {
+    for i, way in @ways key i {
       <path class="edge" d={segments_path(way.stretches)} stroke-width={way.half_width * 2}/>
     }
-    for way in @ways key way.name {
+    for i, way in @ways key i {
       <path class="surface" d={segments_path(way.stretches)} stroke-width={way.half_width * 2 - 3}/>
     }
-    for way in @ways key way.name {
+    for i, way in @ways key i {
       if kind == :road {
         <text class="way-name" transform={pinned_along(name_place(way), 1.0)}>{way.name}</text>
       }

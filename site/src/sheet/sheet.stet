@@ -15,14 +15,18 @@ live request_rows = requests(planner.survey, planner.line, planner.site)
 live item_rows = Materials(planner.survey, planner.line, planner.limits).items()
 
 fn download(list: Str, text: Str) {
-  Files.download(File([text], "{planner.place.title} {list}.csv"))
+  Files.download(File([text], "{planner.choice.name()} {list}.csv"))
 }
 
 pub view Sheet() {
   <div class="sheet">
     <section id="staking" class="full">
       <Heading title="Staking list" on.download={download("staking", staking_csv(@stake_rows))}>
-        "Positions are from the plan's southwest corner, and bearings are clockwise from north."
+        if planner.choice is :made_up(_) {
+          "Positions are from the plan's southwest corner, and bearings are clockwise from north."
+        } else {
+          "Positions are in the file's coordinates, and bearings are clockwise from north."
+        }
       </Heading>
       <StakingTable rows={@stake_rows}/>
     </section>
