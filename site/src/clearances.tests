@@ -2,7 +2,7 @@
 import test_tabs { BrowserTab, css }
 import ./geometry { East, South }
 import ./helpers { quarry_line }
-import ./page_helpers { column, drag, open_project, position, row }
+import ./page_helpers { column, drag, open_project, position, row, warnings }
 import ./project { Job, Project }
 
 with test_tabs
@@ -21,7 +21,6 @@ fn open_line(poles: [(East, South, Size)]) -> BrowserTab {
   open_project(Project {}.with_line(quarry_line(poles)))
 }
 
-fn warnings(tab: BrowserTab) -> List<Text> { tab.texts(css(".warnings li span")) }
 fn anchors(tab: BrowserTab) -> List<Text> { column(tab, "staking", 9) }
 
 test "a guy can't slant under the existing line, unless it's the tap's" {

@@ -70,3 +70,21 @@ pub fn enter(tab: BrowserTab, label: Str, text: Str) {
   tab.type(css("input[aria-label=\"{label}\"]"), text)
   tab.press("enter")
 }
+
+pub fn open_job(tab: BrowserTab, file_name: Str, text: Str) {
+  tab.add_file(file_name, "application/geo+json", text.bytes)
+  tab.type(css("input[type=file]"), file_name)
+}
+
+pub fn warnings(tab: BrowserTab) -> List<Text> { tab.texts(css(".warnings li span")) }
+
+// Downloads the staking list, the permissions and the materials.
+pub fn three_lists(tab: BrowserTab) -> List<Text> {
+  var texts = List<Text>()
+  for title in ["Staking list", "Permissions", "Materials"] {
+    tab.click("Download {title} as CSV")
+    texts.push((tab.downloads().last() else panic("nothing was downloaded")).text())
+  }
+
+  texts
+}

@@ -1,6 +1,7 @@
 import icons { Icon }
 import widgets/menus
 import ./help { Help }
+import ./job_buttons { JobButtons }
 import ./planner
 
 pub view TopBar() {
@@ -9,6 +10,7 @@ pub view TopBar() {
   <header class="top-bar">
     <h1><Icon name={icons.utility_pole}/>"Power Pole Staking"</h1>
     <SiteMenu/>
+    <JobButtons/>
     <div class="segmented screen-only" role="group" aria-label="Tool">
       <button aria-pressed={not planner.is_adding} on.click={planner.set_adding(false)}>
         <Icon name={icons.move}/><span>"Move" <span class="wide-only">" poles"</span></span>

@@ -1,0 +1,1 @@
+.job-buttons { display: flex; gap: 0.25rem }

@@ -1,0 +1,231 @@
+// The ticket's cases for opening and saving a job, as they're done in the page.
+import test_tabs { BrowserTab, css, open_tab, wait }
+import ./job_file/files {
+  Drawn, box, cedar_road, cedar_road_with, collection, drawn, geojson, pole,
+}
+import ./page_helpers {
+  click_at, column, drag, enter, open_job, open_planner, position, row, three_lists, warnings,
+}
+
+with test_tabs
+
+const cedar = geojson(cedar_road())
+const refused = cedar.replace(`"7-00"`, `"7-00","refused":true`)
+const unreached = "Reyes farm isn't reached. Put a pole in its ring, within 45 ft of the meter."
+const ready = "No warnings. Ready to stake."
+
+fn open_cedar_road(text: Str = cedar) -> BrowserTab {
+  tab = open_planner()
+  open_job(tab, "Cedar Road.geojson", text)
+  tab
+}
+
+// The points are feet east and north of Cedar Road's southwest corner.
+fn add_poles(tab: BrowserTab, points: [(F64, F64)]) {
+  tab.click("Add poles")
+  for (east, north) in points { click_at(tab, east, 1000.0 - north) }
+  tab.click("Move poles")
+}
+
+const to_the_farm = [(880.0, 170.0), (1060.0, 170.0), (1140.0, 400.0), (1260.0, 400.0)]
+
+fn lay_out_cedar_road(text: Str = cedar) -> BrowserTab {
+  tab = open_cedar_road(text: text)
+  add_poles(tab, to_the_farm)
+  tab
+}
+
+fn sites(tab: BrowserTab) -> List<Text> { tab.texts(css(".top-bar option")) }
+
+test "a site is named for its file" {
+  expect ["Elm Rd. 2.geojson", "Elm", " Elm .json", ".geojson"].map(name => site_name(name))
+    == ["Elm Rd. 2", "Elm", "Elm", ".geojson"]
+}
+
+test "an opened site has just its tap, however its file is drawn" {
+  var features = cedar_road().map(it => it.text())
+  features[4] = features[4]
+    .replace(`Polygon","coordinates":`, `MultiPolygon","coordinates":[`)
+    .replace("]]]", "]]]]")
+  turned = cedar_road().map(it => Drawn { ..it, points: it.points.reversed() })
+  with_heights = cedar.replace("0]", "0,812.5]").replace(".2]", ".2,812.5]")
+  tab = open_cedar_road(text: each(cedar, collection(features), with_heights, geojson(turned)))
+  expect tab.value("Site") == "Cedar Road" and warnings(tab) == [unreached]
+  expect tab.count(css("#plan-edge rect[width=\"2000\"][height=\"1000\"]")) == 1
+  expect column(tab, "staking", 1) == ["Tap"]
+  expect row(tab, "staking", 1)[2..5] == ["2150700", "640110", "Pine County"]
+  expect column(tab, "permissions", 2) == ["R-1"] and column(tab, "permissions", 3) == ["3.7"]
+}
+
+test "a line on an opened site is listed in the file's coordinates" {
+  tab = lay_out_cedar_road()
+  expect tab.is_visible(ready) and column(tab, "materials", 2)[5..7] == ["6", "273 ft"]
+  expect column(tab, "permissions", 2) == ["7-01", "R-1", "703"]
+  expect row(tab, "permissions", 1)[2..4] == ["12.4", "Anchor for P1"]
+  expect three_lists(tab)[1].contains(`"O'Neil, ""Bud""",Parcel 7-01,12.4,Anchor for P1,no`)
+  guys = column(tab, "staking", 9)
+  expect guys[0] == "29 ft at 252° (2150672 east, 640101 north), on Pine County land"
+  expect guys[4] == "25 ft at 090° (2151285 east, 640400 north), on Reyes land"
+
+  open_job(tab, "Narrow.geojson", cedar.replace(`"width":13`, `"width":12`))
+  add_poles(tab, to_the_farm)
+  expect row(tab, "staking", 5)[8] == "30 ft at 090° (2151290 east, 640400 north), on Reyes land"
+}
+
+test "a pole that's moved toward unmapped land gets each warning in turn" {
+  tab = open_cedar_road()
+  add_poles(tab, [(700.0, 350.0), (870.0, 350.0)])
+  expect warnings(tab) == [unreached]
+  expect row(tab, "staking", 3)[8]
+    .starts_with("30 ft at 090° (2150900 east, 640350 north), on O'Neil")
+  dots = tab.attribute(css(".clear-ground"), "d") else ""
+  expect dots.contains("M 860 650 h") and not dots.contains("M 880 650 h")
+
+  (stands, anchor) = ("P2 stands on unmapped land.", "P2's anchor is on unmapped land.")
+  tab.press_in("Pole P2", "right")
+  expect row(tab, "staking", 3)[8] == "30 ft at 090° (2150901 east, 640350 north), on unmapped land"
+  expect warnings(tab) == [unreached, anchor]
+  expect tab.texts(css(".last-move li")) == ["P2 1,800 → 1,800 lb, now guyed on unmapped land"]
+  drag(tab, (871.0, 650.0), (905.0, 650.0))
+  expect row(tab, "staking", 3)[4] == "unmapped" and warnings(tab) == [unreached, stands, anchor]
+  expect tab.is_visible("End, on unmapped land") and tab.count(css(".span.is-faulty")) == 0
+  tab.press("right")
+  expect warnings(tab) == [unreached, stands, anchor, "Span P1–P2 passes over unmapped land."]
+  expect tab.count(css(".span.is-faulty")) == 1
+}
+
+test "a refusal in the file moves a guy, and can be taken back" {
+  tab = lay_out_cedar_road(text: refused)
+  expect row(tab, "staking", 1)[8]
+    == "20 ft at 252° (2150681 east, 640104 north), on Pine County land"
+  tab.click("Allow Amundsen 7-00 again")
+  tab.reload()
+  expect row(tab, "staking", 1)[8].starts_with("29 ft at 252° (2150672 east")
+}
+
+// Saves the job, and opens it in a browser that has never seen the page.
+fn pass_on(tab: BrowserTab) -> BrowserTab {
+  tab.click("Save job")
+  file = tab.downloads().last() else panic("nothing was downloaded")
+  office = open_tab("/", browser: "office")
+  open_job(office, file.name, file.text())
+  office
+}
+
+test "a saved job opens elsewhere with its line, its refusals and its limits" {
+  tab = lay_out_cedar_road(text: refused)
+  enter(tab, "Longest span", "300")
+  office = pass_on(tab)
+  expect office.value("Site") == "Cedar Road" and three_lists(office) == three_lists(tab)
+  expect office.value(css("input[aria-label=\"Longest span\"]")) == "300"
+  expect office.texts(css(".refusals button")) == ["Amundsen 7-00"]
+  office.click("Undo")
+  expect office.value(css("input[aria-label=\"Longest span\"]")) == "250"
+    and sites(office).size == 2
+}
+
+test "a made-up site's example can be saved, and the menu tells the two apart" {
+  title = each("Quarry Lane", "Mill Creek")
+  tab = open_planner()
+  tab.type("Site", title)
+  office = pass_on(tab)
+  expect sites(office) == ["Quarry Lane", "Mill Creek", "{title} (opened)"]
+  expect office.value("Site") == "{title} (opened)" and three_lists(office) == three_lists(tab)
+}
+
+test "a file that's rejected changes nothing, and its message stays until it's dismissed" {
+  set_time_limit(120s)
+  tab = lay_out_cedar_road()
+  tab.click("Undo")
+  (saved, staked) = (tab.stored(:local, "project"), tab.texts(css("#staking td")))
+  shrunk =
+    cedar_road().map(it => Drawn { ..it, points: it.points.map(p => (p.0 / 1e5, p.1 / 1e5)) })
+  hole = "],[[2150500,640700],[2150600,640700],[2150500,640800],[2150500,640700]]]"
+  for (text, expected) in [
+    ("Cedar Road", "It isn't JSON."),
+    (cedar.replace(`"driveway"`, `"drive"`), "Feature 8, the Reyes driveway, has an unknown kind"),
+    (
+      cedar.replace("[2150400,640600]]]", "[2150400,640600]{hole}"),
+      "Feature 4, parcel 7-02, has a hole.",
+    ),
+    (
+      geojson(cedar_road() + [pole("P1", "Tap", 710.0, 110.0)]),
+      "Feature 13, P1, is less than 50 ft",
+    ),
+    (geojson(shrunk), "coordinates must be feet, not degrees."),
+  ] {
+    open_job(tab, "Cedar Road.geojson", text)
+    wait(1m)
+    [message] = tab.texts(css(".toast")) else panic("there's one message")
+    expect message.starts_with("Cedar Road.geojson wasn't opened. ") and message.contains(expected)
+    tab.click("Dismiss")
+    wait(1s)
+    expect tab.stored(:local, "project") == saved and tab.texts(css("#staking td")) == staked
+  }
+
+  tab.click("Redo")
+  expect tab.is_visible(ready) and tab.is_disabled("Redo")
+}
+
+test "a file that isn't text is rejected" {
+  tab = open_planner()
+  tab.add_file("Cedar Road.zip", "application/zip", [0x50, 0x4b, 0xff, 0xfe])
+  tab.type(css("input[type=file]"), "Cedar Road.zip")
+  expect tab.is_visible("Cedar Road.zip wasn't opened. It couldn't be read as UTF-8 text.")
+  expect tab.is_disabled("Undo")
+}
+
+test "forty parcels have forty rows, on screen, on paper and in the CSV" {
+  set_time_limit(120s)
+  lots = List.filled_by(40, i => {
+    outline = box(132.0 * F64(i), 0.0, 132.0 * F64(i + 1), 400.0)
+    drawn("parcel", "\"number\":{i + 1},\"owner\":\"Owner {i + 1}\"", outline)
+  })
+
+  wires = [
+    drawn("existing line", "", [(60.0, 0.0), (60.0, 400.0)]),
+    drawn("tap", "", [(60.0, 200.0)]),
+  ]
+  tab = open_planner()
+  open_job(tab, "Forty lots.geojson", geojson(lots + wires))
+  tab.click("Add poles")
+  for i in 1..=24 { click_at(tab, 60.0 + 215.0 * F64(i), 200.0) }
+  expect tab.is_visible(ready) and column(tab, "permissions", 2).size == 40
+  rows = three_lists(tab)[1].lines()
+  expect rows.size == 41 and rows[40].contains("Pole P24; Anchor for P24; Span P23–P24")
+  tab.set_printing(true)
+  expect column(tab, "permissions", 2).size == 40 and tab.is_visible("Owner 40")
+}
+
+test "an opened site outlasts a reload, and Undo covers opening it again and removing it" {
+  tab = open_planner()
+  drag(tab, (556.0, 664.0), (570.0, 715.0))
+  open_job(tab, "Cedar Road.geojson", cedar)
+  add_poles(tab, to_the_farm)
+  tab.reload()
+  expect tab.value("Site") == "Cedar Road" and tab.is_visible(ready)
+  tab.type("Site", "Quarry Lane")
+  expect position(tab, 2) == "570 715"
+  tab.type("Site", "Cedar Road")
+
+  open_job(tab, "Cedar Road.geojson", cedar)
+  expect sites(tab) == ["Quarry Lane", "Mill Creek", "Cedar Road"] and tab.count(css(".pole")) == 1
+  tab.click("Undo")
+  expect tab.count(css(".pole")) == 5
+  tab.click("More")
+  tab.click("Remove this site")
+  expect sites(tab) == ["Quarry Lane", "Mill Creek"]
+  tab.click("Undo")
+  expect tab.value("Site") == "Cedar Road" and tab.is_visible(ready)
+}
+
+test "two tabs each see the sites that the other opens and removes" {
+  tab = open_cedar_road()
+  other = open_tab("/")
+  open_job(other, "Elm Road.geojson", refused)
+  expect sites(tab)[2..] == ["Cedar Road", "Elm Road"] and tab.value("Site") == "Elm Road"
+  tab.focus("Pole Tap")
+  other.click("More")
+  other.click("Remove this site")
+  expect sites(tab)[2..] == ["Cedar Road"] and position(tab, 2) == "556 664"
+}
