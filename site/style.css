@@ -11,6 +11,7 @@
   --fault: light-dark(#cf2020, #ff7a70);
   --clear: light-dark(#128a4a, #57d98f);
   --chosen: light-dark(#1273c4, #6cbcff);
+  --unmapped: light-dark(#c2308f, #f07cc6);
   --needed: light-dark(#1d5f7a, #86cbe6);
 }
 

@@ -2,9 +2,8 @@
 import extra/gestures { Motion }
 import extra/zoomable/zoom { Extent, Zoom, point_at }
 import ../geometry { Point }
+import ../plan { made_up_plan }
 import ../planner
-
-const most_zoom = 8.0
 
 live width = F64(planner.plan.width)
 live height = F64(planner.plan.height)
@@ -16,15 +15,23 @@ var frame_width = 1400.0
 var frame_height = 900.0
 
 live fit = min(@frame_width / @width, @frame_height / @height)
+
+// How much further out the whole plan is seen from than a made-up one, which is the yardstick.
+live remoteness =
+  min(@frame_width / F64(made_up_plan.width), @frame_height / F64(made_up_plan.height)) / @fit
+
+// Every plan zooms as close, in pixels to the foot, unless it's closer than that to begin with.
+live most_zoom = max(8.0 * @remoteness, 1.0)
+
 live across = Extent(@frame_width, @width * @fit)
 live down = Extent(@frame_height, @height * @fit)
 
 pub live feet_per_pixel = 1.0 / (@fit * @framing.scale)
 
 // Markers and labels keep their size on the screen, except on a map so small that they'd hide it.
-pub live marker_scale = min(@feet_per_pixel, 2.4)
+pub live marker_scale = min(@feet_per_pixel, 2.4 * @remoteness)
 
-pub live can_zoom_in = @framing.scale < most_zoom
+pub live can_zoom_in = @framing.scale < @most_zoom
 pub live can_zoom_out = @framing.scale > 1.0
 
 pub live feet_across = @frame_width * @feet_per_pixel
@@ -48,7 +55,7 @@ pub fn resize(new_width: F64, new_height: F64) {
   keep_plan_in_frame()
 }
 
-pub fn follow(motion: Motion) { @framing.follow(motion, @across, @down, most_zoom) }
+pub fn follow(motion: Motion) { @framing.follow(motion, @across, @down, @most_zoom) }
 
 pub fn zoom_by(scale: F64) {
   follow(Motion { x: @frame_width / 2.0, y: @frame_height / 2.0, scale })

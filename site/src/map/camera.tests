@@ -1,6 +1,7 @@
 import random
 import test_tabs { BrowserTab, css }
-import ../page_helpers { drag, open_planner, pick_up, plan, position }
+import ../job_file/files { drawn, geojson }
+import ../page_helpers { drag, open_job, open_planner, pick_up, plan, position }
 
 with test_tabs
 
@@ -59,7 +60,7 @@ test "the arrows pan a zoomed map to each of its corners, while no pole is selec
     tab.press("shift+{upright}")
   }
 
-  shown = (tab.attribute(plan, "viewBox") else "").words().list().filter_map(it => it.to_float())
+  shown = in_frame(tab)
   expect (shown[0] - corner.0).abs() < 0.1 and (shown[1] - corner.1).abs() < 0.1
   expect tab.is_disabled("Undo")
 }
@@ -75,4 +76,27 @@ test "a selected pole doesn't hold the map still, and a drag doesn't move it" {
   drag(tab, (650.0, 490.0), (800.0, 490.0))
   expect tab.attribute("Pole P3", "aria-pressed") == "true"
   expect not is_in_view(tab, css("#pole-3 .butt"))
+}
+
+// The left, the top, the width and the height of what the map shows, in feet.
+fn in_frame(tab: BrowserTab) -> List<F64> {
+  (tab.attribute(plan, "viewBox") else "").words().list().filter_map(it => it.to_float())
+}
+
+test "a plan of any shape fits the map, zooms as close as a made-up one, and has markers as large" {
+  set_time_limit(120s)
+  (east, north) = each((5280.0, 400.0), (100.0, 5280.0), (300.0, 300.0))
+  tab = open_planner()
+  marker = tab.bounding_box(css("#pole-0 .butt")).width
+  while tab.is_enabled("Zoom in") { tab.click("Zoom in") }
+  closest = in_frame(tab)[2]
+
+  wire = drawn("existing line", "", [(0.0, 0.0), (east, north)])
+  open_job(tab, "Bare.geojson", geojson([wire, drawn("tap", "", [(0.0, 0.0)])]))
+  [left, top, wide, tall] = in_frame(tab) else panic("a view box has four numbers")
+  expect min(wide - east, tall - north).abs() < 0.1
+  expect (2.0 * left + wide).is_near(east, 0.1) and (2.0 * top + tall).is_near(north, 0.1)
+  expect tab.bounding_box(css("#pole-0 .butt")).width.is_near(marker, 0.1)
+  while tab.is_enabled("Zoom in") { tab.click("Zoom in") }
+  expect in_frame(tab)[2].is_near(closest, 0.1)
 }

@@ -1,3 +1,5 @@
+import ../planner
+
 pub view Legend() {
   <ul class="legend" aria-label="Legend">
     <Entry name="Unbalanced pull">
@@ -10,6 +12,14 @@ pub view Legend() {
     <Entry name="Permission needed">
       <rect class="needed" x="2" y="1" width="20" height="12"/>
     </Entry>
+    if planner.choice is :opened(_) {
+      <Entry name="Unmapped land">
+        <path
+          class="unmapped"
+          d="M 2 1 H 22 V 13 H 2 Z M 2 1 L 12 13 L 22 1 M 2 13 L 12 1 L 22 13"
+        />
+      </Entry>
+    }
     <Entry name="Farm's service ring"><circle class="service" cx="12" cy="7" r="6"/></Entry>
     <Entry name="Existing line"><path class="existing" d="M 0 7 H 24"/></Entry>
   </ul>

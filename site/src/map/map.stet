@@ -77,7 +77,9 @@ view ClearGround() {
 
 // The ruler is a share of the map's width, so that it's still true on paper.
 view ScaleBar() {
-  live feet = [200, 100, 50, 20].first_where(it => F64(it) / camera.feet_per_pixel <= 120.0) else 10
+  live feet = [1000, 500, 200, 100, 50, 20].first_where(
+    it => F64(it) / camera.feet_per_pixel <= 120.0
+  ) else 10
 
   <div class="scale-bar">
     <span class="north"><Icon name={icons.navigation_2}/>"N"</span>

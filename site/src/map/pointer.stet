@@ -31,7 +31,8 @@ fn pole_under(event: PointerEvent) -> Size? {
 }
 
 fn span_at(point: Point) -> Size? {
-  reach = u8((camera.feet_per_pixel * 8.0).to_int_clamped(1, 30))
+  feet = min(camera.feet_per_pixel * 8.0, camera.marker_scale * 12.5)
+  reach = u8(feet.to_int_clamped(1, 255))
   planner.survey.stations.find_where(it => it.span is some(span) and span.is_near(point, reach))
 }
 

@@ -2,6 +2,7 @@
 .pasture .soil { fill: light-dark(#dfebc6, #263322) }
 .woods .soil { fill: light-dark(#c9dfba, #1c2d22) }
 .yard .soil { fill: light-dark(#ecf1d8, #2b3326) }
+.unknown .soil { fill: light-dark(#ecf1d8, #2b3326) }
 .verge .soil { fill: light-dark(#f6f3e6, #2b2c28) }
 
 .texture { fill: none }
@@ -13,6 +14,10 @@
 .tuft { fill: none; stroke: light-dark(#bcd09c, #3d4d35); stroke-width: 1.3; stroke-linecap: round }
 .tree { fill: light-dark(#b6d3a6, #233a2b); stroke: light-dark(#a7c897, #2b4533) }
 .hatch { stroke: var(--fault); stroke-width: 2; opacity: 0.3 }
+
+.unmapped { fill: url(#unmapped) }
+.void { fill: color-mix(in srgb, var(--unmapped) 22%, var(--paper)) }
+.mesh { stroke: var(--unmapped); opacity: 0.6 }
 
 .boundary {
   fill: transparent;

@@ -3,6 +3,7 @@ import ../geometry { Point, Segment }
 import ../planner
 import ../site { Obstacle, Parcel, Way, WayKind, service_reach }
 import ./camera
+import ./label_room { Rooms }
 import ./shapes { outline_path, pinned, pinned_along, segments_path }
 
 // The centers and radii of the trees in one tile of a wood.
@@ -14,6 +15,10 @@ const trees = [
 pub view Scenery() {
   <Textures/>
   <g clip-path="url(#plan-edge)">
+    // This shows wherever no parcel covers it. A made-up site has no gaps.
+    if planner.choice is :opened(_) {
+      <rect class="unmapped" width={planner.plan.width} height={planner.plan.height}/>
+    }
     for parcel in planner.site.parcels {
       <g class="ground {parcel.cover.name}">
         <path class="soil" d={outline_path(parcel.region.outline)}/>
@@ -43,6 +48,8 @@ pub view Scenery() {
   for index, parcel in planner.site.parcels {
     if parcel.label_at is some(at) {
       <ParcelLabel parcel={parcel} at={at} is_needed={planner.survey.needs(index)}/>
+    } else {
+      <FittedLabel parcel={parcel} is_needed={planner.survey.needs(index)}/>
     }
   }
 }
@@ -87,6 +94,16 @@ view Textures() {
     >
       <path class="hatch" d="M 7 0 V 14"/>
     </pattern>
+    <pattern
+      id="unmapped"
+      width="8"
+      height="8"
+      patternUnits="userSpaceOnUse"
+      patternTransform="scale({camera.marker_scale}) rotate(45)"
+    >
+      <rect class="void" width="8" height="8"/>
+      <path class="mesh" d="M 4 0 V 8 M 0 4 H 8"/>
+    </pattern>
   </defs>
 }
 
@@ -108,7 +125,11 @@ view Ways(kind: WayKind) {
       <path class="edge" d={segments_path(way.stretches)} stroke-width={way.half_width * 2}/>
     }
     for i, way in @ways key i {
-      <path class="surface" d={segments_path(way.stretches)} stroke-width={way.half_width * 2 - 3}/>
+      <path
+        class="surface"
+        d={segments_path(way.stretches)}
+        stroke-width={max(way.half_width * 2 - 3, 1)}
+      />
     }
     for i, way in @ways key i {
       if kind == :road {
@@ -128,7 +149,11 @@ view Structure(obstacle: Obstacle) {
   live corners = obstacle.region.outline
 
   <path class="{obstacle.kind.name}" d={outline_path(@corners)}/>
-  if obstacle.kind == :building and @corners is [a, b, c, d] {
+
+  // The shade would stick out of an outline that bends inward, whose diagonals don't cross.
+  if obstacle.kind == :building
+      and @corners is [a, b, c, d]
+      and (Segment { from: a, to: c }).crosses(Segment { from: b, to: d }) {
     <path class="roof-shade" d={outline_path([midway(a, d), midway(b, c), c, d])}/>
   }
 }
@@ -150,4 +175,35 @@ view ParcelLabel(parcel: Parcel, at: Point, is_needed: Bool) {
 
 fn is_tall(parcel: Parcel, label_at: Point) -> Bool {
   parcel.region.outline.all(corner => (corner.x - label_at.x).abs() < 100)
+}
+
+// This shrinks to stay within its parcel, and grows back as the map is zoomed.
+view FittedLabel(parcel: Parcel, is_needed: Bool) {
+  live width = max(pixels_for(parcel.owner, 15.0), pixels_for(parcel.number, 10.0)) + 6.0
+  live rooms = Rooms(parcel.region.outline, @width, 36.0)
+  live room = @rooms.at(camera.marker_scale)
+
+  <g
+    class="parcel-label"
+    class.is-needed={is_needed}
+    transform="translate({@room.x} {@room.y}) rotate({@room.degrees}) scale({@room.scale})"
+  >
+    <text class="owner" y="-6">{parcel.owner}</text>
+    <text class="parcel-number" y="8">{parcel.number}</text>
+  </g>
+}
+
+// A generous guess at how wide some text is, in a font of this size.
+fn pixels_for(text: Str, font_size: F64) -> F64 {
+  var ems = 0.0
+  for letter in text.chars {
+    ems += match letter {
+      'm' | 'w' | 'M' | 'W' => 1.1
+      ' ' | 'a'..='z' => 0.62
+      '!'..='~' => 0.85
+      else => 1.1
+    }
+  }
+
+  ems * font_size
 }

@@ -17,8 +17,12 @@ pub fn heading(segment: Segment) -> F64 {
   F64(segment.to.y - segment.from.y).atan2(F64(segment.to.x - segment.from.x)).to_degrees()
 }
 
-// For a label at the middle of a segment, which runs along it and is never upside down.
+// The turn at which a label runs along a segment, and isn't upside down.
+pub fn upright_heading(segment: Segment) -> F64 {
+  (heading(segment) + 90.0).floor_mod(180.0) - 90.0
+}
+
+// For a label at the middle of a segment, which runs along it.
 pub fn pinned_along(segment: Segment, scale: F64) -> Text {
-  upright = (heading(segment) + 90.0).floor_mod(180.0) - 90.0
-  "{pinned(segment.middle(), scale)} rotate({upright.to_fixed(1)})"
+  "{pinned(segment.middle(), scale)} rotate({upright_heading(segment).to_fixed(1)})"
 }
