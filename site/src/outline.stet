@@ -1,6 +1,6 @@
 // Outlines as a map has them, which may run either way round and needn't be sound.
 import ./geometry { Point, Segment, side }
-import ./region { Region }
+import ./region { Region, edges_of }
 
 pub type Flaw = no_area | meets_itself
 
@@ -13,10 +13,7 @@ pub fn region_within(ring: [Point]) -> Region fails Flaw {
 
   if corners.all(corner => side(corners[0], corners[1], corner) == 0) { fail Flaw.no_area }
 
-  edges = List.filled_by(corners.size, i => {
-    Segment { from: corners[i], to: corners[(i + 1) % corners.size] }
-  })
-
+  edges = edges_of(corners)
   if meets_itself(edges) { fail Flaw.meets_itself }
   is_clockwise = edges.sum(edge => side(corners[0], edge.from, edge.to)) > 0
   Region(if is_clockwise { corners } else { corners.reversed() })

@@ -1,11 +1,30 @@
 // An area of the plan, such as a parcel, a pond or a barn.
+import ./bundles { Bounded, Bundle, any_is_near, are_bundled, bundled }
 import ./geometry { Point, Segment, Triangle, side }
 import ./geometry_proofs { Spot, is_inside, spot_along, spot_at }
 import ./outline_proofs { corner_after, encloses, is_ear_at, is_well_inside, runs_through, winding }
 
 // The outline is what's drawn. It's cut into triangles to test what touches it.
-pub type Region { pub readonly outline: List<Point>, pub readonly triangles: List<Triangle> }
+pub type Region {
+  pub readonly outline: List<Point>,
+  pub readonly triangles: List<Triangle>,
+  patches: List<Bundle<Triangle>>,
+  boundary: List<Bundle<Segment>>,
+}
   claim is_cut_into(@outline, @triangles)
+  claim are_bundled(@triangles, @patches) and are_bundled(edges_of(@outline), @boundary)
+
+pub fn edges_of(outline: [Point]) -> List<Segment> {
+  claim result.size == outline.size
+  claim every i, corner in outline {
+    result[i] == Segment { from: corner, to: corner_after(outline, i) }
+  }
+
+  List.filled_by(outline.size, i => Segment {
+    from: outline[i],
+    to: outline[(i + 1) % outline.size],
+  })
+}
 
 // The triangles leave out none of the ground in the outline, and take in none from outside it.
 pub spec fn is_cut_into(outline: [Point], triangles: [Triangle]) -> Bool {
@@ -39,13 +58,14 @@ pub fn Region.new(outline: [Point]) -> Region {
   claim result.outline == outline
 
   var corners: List<Point> = outline
-  var triangles = List<Triangle>()
+  var triangles = List<Triangle>(), last_cut: Size = 0
   while corners.size >= 3 {
     invariant every spot: Spot {
       if spot.scale > 0 { is_partly_cut(outline, corners, triangles, spot) }
     }
 
-    (index, ear) = find_ear(corners) else panic("an outline goes clockwise, and has no crossings")
+    (index, ear) =
+      find_ear(corners, last_cut) else panic("an outline goes clockwise, and has no crossings")
     prove every spot: Spot {
       if spot.scale > 0 {
         is_partly_cut(outline, corners.without(index), triangles + [ear], spot)
@@ -56,21 +76,25 @@ pub fn Region.new(outline: [Point]) -> Region {
 
     triangles.push(ear)
     corners.remove(index)
+    last_cut = index
   }
 
   prove every spot: Spot { winding(corners, spot) == 0 } by {
     outline_proofs.two_corners_wind_round_nothing(corners, spot)
   }
 
-  Region { outline, triangles }
+  Region { outline, triangles, patches: bundled(triangles), boundary: bundled(edges_of(outline)) }
 }
 
 // An ear is a corner that can be cut off, since it points outward and has no other corner in it.
-fn find_ear(corners: [Point]) -> (Int, Triangle)? {
+// The search begins beside the last cut, where the next ear usually is.
+fn find_ear(corners: [Point], last_cut: Size) -> (Int, Triangle)? {
   claim if result is some((index, ear)) { is_ear_at(corners, index, ear) }
 
-  for index, b in corners {
+  for step in 0..corners.size {
+    index = (last_cut + corners.size - 1 + step) % corners.size
     a = corners[(index + corners.size - 1) % corners.size]
+    b = corners[index]
     c = corners[(index + 1) % corners.size]
     if side(a, b, c) <= 0 { continue }
     ear = Triangle { a, b, c }
@@ -88,16 +112,28 @@ pub fn Region.has(self, point: Point) -> Bool {
   claim if @encloses(spot_at(point)) { result }
   claim if result { @triangles.any(piece => is_inside(spot_at(point), piece)) }
 
-  @triangles.any(triangle => triangle.has(point))
+  spot = point.bounds()
+  @patches.any(patch => patch.bounds.meets(spot, 0) and patch.items.any(it => it.has(point)))
 }
 
 pub fn Region.touches(self, segment: Segment) -> Bool {
-  @triangles.any(triangle => triangle.touches(segment))
+  extent = segment.bounds()
+  @patches.any(
+    patch => patch.bounds.meets(extent, 0) and patch.items.any(it => it.touches(segment))
+  )
 }
 
 // The parts of a segment that are over the region, each from one share of its length to another.
 pub fn Region.clip(self, segment: Segment) -> List<(F64, F64)> {
-  @triangles.filter_map(triangle => triangle.clip(segment))
+  extent = segment.bounds()
+  var parts = List<(F64, F64)>()
+  for patch in @patches {
+    if patch.bounds.meets(extent, 0) {
+      parts.append(patch.items.filter_map(it => it.clip(segment)))
+    }
+  }
+
+  parts
 }
 
 // Whether a point is within `reach` feet of the boundary, on either side of it.
@@ -106,12 +142,7 @@ pub fn Region.borders(self, point: Point, reach: u8) -> Bool {
     (Segment { from: corner, to: corner_after(@outline, i) }).is_near(point, reach)
   }
 
-  for i, corner in @outline {
-    edge = Segment { from: corner, to: @outline[(i + 1) % @outline.size] }
-    if edge.is_near(point, reach) { return true }
-  }
-
-  false
+  any_is_near(@boundary, point, reach)
 }
 
 // A wire that's within the outline anywhere, however briefly, is found to touch the region.

@@ -1,4 +1,5 @@
 // The plan that a line is laid out on: who owns what, and what's in the way.
+import ./bundles { Bundle, any_is_near, any_passes_near, are_bundled, bundled }
 import ./geometry { East, Point, Segment, South, points }
 import ./plan { Plan }
 import ./region { Region }
@@ -34,8 +35,14 @@ pub fn Parcel.acres(self) -> F64 { @region.square_feet() / square_feet_per_acre 
 pub type WayKind = road | driveway | creek
 
 // A road, a driveway or a creek is all the ground within `half_width` of its center line.
-pub data Way { name: Text, kind: WayKind, half_width: Int, stretches: List<Segment> }
-  where 1 <= half_width <= 50
+pub type Way {
+  pub readonly name: Text,
+  pub readonly kind: WayKind,
+  pub readonly half_width: Int,
+  pub readonly stretches: List<Segment>,
+  bundles: List<Bundle<Segment>>,
+} where 1 <= half_width <= 50
+  claim are_bundled(@stretches, @bundles)
 
 pub fn Way.new(name: Str, kind: WayKind, half_width: Int, center: [Point]) -> Way {
   claim result.kind == kind and result.half_width == half_width
@@ -47,7 +54,7 @@ pub fn Way.new(name: Str, kind: WayKind, half_width: Int, center: [Point]) -> Wa
     stretches.push(Segment { from: center[i - 1], to: center[i] })
   }
 
-  Way { name, kind, half_width, stretches }
+  Way { name, kind, half_width, stretches, bundles: bundled(stretches) }
 }
 
 // Poles and anchors keep more than this many feet from the edge of a way, and anchors from the edge
@@ -55,11 +62,15 @@ pub fn Way.new(name: Str, kind: WayKind, half_width: Int, center: [Point]) -> Wa
 pub const setback = 3
 
 pub fn Way.is_near(self, point: Point) -> Bool {
-  @stretches.any(stretch => stretch.is_near(point, u8(@half_width + setback)))
+  claim result == @stretches.any(stretch => stretch.is_near(point, u8(@half_width + setback)))
+
+  any_is_near(@bundles, point, u8(@half_width + setback))
 }
 
 pub fn Way.is_under(self, wire: Segment) -> Bool {
-  @stretches.any(stretch => stretch.passes_near(wire, u8(@half_width)))
+  claim result == @stretches.any(stretch => stretch.passes_near(wire, u8(@half_width)))
+
+  any_passes_near(@bundles, wire, u8(@half_width))
 }
 
 pub type ObstacleKind = building | pond

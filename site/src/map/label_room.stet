@@ -1,5 +1,6 @@
 // Where a label fits within an outline, for a parcel whose label wasn't placed by hand.
-import ../geometry { Point, Segment }
+import ../geometry { Point }
+import ../region { edges_of }
 import ./shapes { upright_heading }
 
 // Lines are tried at these shares of the way across an outline, the middle first.
@@ -13,11 +14,7 @@ pub data Rooms { level: Room, turned: Room }
 
 // The label's size is in pixels. If it's turned, it runs along the outline's longest edge.
 pub fn Rooms.new(outline: [Point], width: F64, height: F64) -> Rooms {
-  edges = List.filled_by(outline.size, i => {
-    Segment { from: outline[i], to: outline[(i + 1) % outline.size] }
-  })
-
-  longest = edges.max_by(edge => edge.length()) else panic("an outline has edges")
+  longest = edges_of(outline).max_by(edge => edge.length()) else panic("an outline has edges")
   Rooms {
     level: widest_room(outline, 0.0, width, height),
     turned: widest_room(outline, upright_heading(longest), width, height),
