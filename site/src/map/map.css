@@ -7,12 +7,10 @@
   background: var(--muted);
 }
 
+#land, #plan { position: absolute; width: 100%; height: 100%; user-select: none }
+
 #plan {
-  position: absolute;
-  width: 100%;
-  height: 100%;
   touch-action: none;
-  user-select: none;
   outline: none;
 }
 
@@ -41,6 +39,7 @@
 
 @media screen {
   .map { max-height: max(20rem, 100dvh - 7.5rem) }
+  #land { contain: strict; will-change: transform }
 }
 
 @media screen and (max-width: 36rem) {

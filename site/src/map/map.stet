@@ -37,6 +37,8 @@ pub view PlanMap() {
   }
 
   <div class="map" on.mount={follow_size(element)}>
+    // The land is a picture of its own, so that a drag doesn't paint it again.
+    <svg id="land" viewBox={camera.view_box}><Scenery/></svg>
     <svg
       id="plan"
       viewBox={camera.view_box}
@@ -54,7 +56,6 @@ pub view PlanMap() {
       on.wheel={pointer.turn_wheel(event)}
       on.keydown={keys.press_arrow(event)}
     >
-      <Scenery/>
       if planner.is_adding { <NextPole/> } else { <ClearGround/> }
       <Wires/>
     </svg>

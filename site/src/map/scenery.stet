@@ -12,6 +12,10 @@ const trees = [
   (98, 54, 8),
 ]
 
+// Most steps of a drag leave these as they were, and the land then isn't drawn again.
+live needed = planner.survey.permissions.map(permission => Int(permission.parcel))
+live services = planner.survey.services
+
 pub view Scenery() {
   <Textures/>
   <g clip-path="url(#plan-edge)">
@@ -26,13 +30,13 @@ pub view Scenery() {
       </g>
     }
     for index, parcel in planner.site.parcels {
-      <Boundary parcel={parcel} is_needed={planner.survey.needs(index)}/>
+      <Boundary parcel={parcel} is_needed={@needed.has(index)}/>
     }
     for kind in [WayKind.creek, :driveway, :road] { <Ways kind={kind}/> }
     for i, obstacle in planner.site.obstacles key i { <Structure obstacle={obstacle}/> }
     <path class="existing-line" d={segments_path([planner.site.existing_line])}/>
   </g>
-  for i, service in planner.survey.services key i {
+  for i, service in @services key i {
     meter = service.farm.meter
     <circle
       class="service-area"
@@ -47,9 +51,9 @@ pub view Scenery() {
   }
   for index, parcel in planner.site.parcels {
     if parcel.label_at is some(at) {
-      <ParcelLabel parcel={parcel} at={at} is_needed={planner.survey.needs(index)}/>
+      <ParcelLabel parcel={parcel} at={at} is_needed={@needed.has(index)}/>
     } else {
-      <FittedLabel parcel={parcel} is_needed={planner.survey.needs(index)}/>
+      <FittedLabel parcel={parcel} is_needed={@needed.has(index)}/>
     }
   }
 }

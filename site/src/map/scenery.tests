@@ -1,6 +1,7 @@
 import test_tabs { BrowserTab, css }
 import ../job_file/files { box, cedar_road, drawn, geojson, in_pine_county }
-import ../page_helpers { open_job, open_planner }
+import ../job_file/largest { Crowding, largest_file }
+import ../page_helpers { drag, open_job, open_planner, position }
 
 with test_tabs
 
@@ -21,7 +22,7 @@ fn open_cedar_road() -> BrowserTab {
 
 test "each of an opened site's labels is within its parcel's bounds, at any zoom" {
   tab = open_cedar_road()
-  expect tab.texts(css("#plan .parcel-number")) == ["7-00", "R-1", "7-01", "7-02", "703", "7-04"]
+  expect tab.texts(css("#land .parcel-number")) == ["7-00", "R-1", "7-01", "7-02", "703", "7-04"]
   for _ in 0..3 {
     parcels = tab.bounding_boxes(css(".soil"))
     for i, label in tab.bounding_boxes(css(".parcel-label")) {
@@ -41,7 +42,18 @@ test "features that share a name are all drawn" {
 test "an opened site's parcels are drawn over a plan of unmapped land, which the legend explains" {
   tab = open_cedar_road()
   expect tab.is_visible("Unmapped land")
-  expect tab.count(css("#plan .unmapped[width=\"2000\"][height=\"1000\"] ~ .ground")) == 6
+  expect tab.count(css("#land .unmapped[width=\"2000\"][height=\"1000\"] ~ .ground")) == 6
   tab.type("Site", "Quarry Lane")
   expect not tab.is_visible("Unmapped land") and tab.count(css(".unmapped")) == 0
+}
+
+test "a file at the limits opens, is drawn whole, and takes a drag that outlasts a reload" {
+  set_time_limit(120s)
+  (crowding, parcels) = each((Crowding.lots, 485), (Crowding.spirals, 20), (Crowding.creeks, 1))
+  tab = open_planner()
+  open_job(tab, "Section 12.geojson", largest_file(crowding))
+  drag(tab, (2460.0, 2780.0), (2470.0, 2800.0))
+  tab.reload()
+  expect position(tab, 12) == "2470 2800"
+  expect tab.count(css(".boundary")) == parcels and tab.count(css(".parcel-label")) == parcels
 }
