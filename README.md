@@ -115,7 +115,8 @@ This example opens, and is ready to stake:
 - a plan that isn't 100 to 5,280 ft each way. If it's too small, the message says that coordinates must be feet, not degrees;
 - over 500 of the site's features, 500 points in one, or 10,000 points in all;
 - a pole that's out of order, isn't fed from an earlier one, is off the plan or is within 50 ft of another;
-- a limit that's missing or out of range.
+- a limit that's missing or out of range;
+- a size of over 50 MB, which could use up the page's memory.
 
 ## What's proved
 

@@ -8,6 +8,10 @@ import ./job_file/job_file { read_job }
 import ./job_file/writing { job_text }
 import ./planner
 
+// A whole county's export could use up the page's memory before its features had been counted. A
+// site at the limits takes well under 1 MB.
+const most_megabytes = 50
+
 pub view JobButtons() {
   <div class="job-buttons screen-only">
     <uploads.FileButton
@@ -25,6 +29,10 @@ action open_job(file: File) {
   queue if running
 
   name = Files.name(file)
+  if Files.size(file) > most_megabytes * 1_000_000 {
+    return reject(name, "It's over {most_megabytes} MB. Export just the land round the job.")
+  }
+
   text = await Files.read_text(file) else return reject(name, "It couldn't be read as UTF-8 text.")
   job = read_job(text) catch rejection { return reject(name, rejection.message) }
   planner.open_site(site_name(name), job)

@@ -175,6 +175,12 @@ test "a file that isn't text is rejected" {
   expect tab.is_disabled("Undo")
 }
 
+test "a file that's too large to be read safely is rejected" {
+  set_time_limit(120s)
+  tab = open_cedar_road(text: cedar.pad_end(50_000_001))
+  expect tab.has_text(css(".toast"), "It's over 50 MB.") and tab.is_disabled("Undo")
+}
+
 test "forty parcels have forty rows, on screen, on paper and in the CSV" {
   set_time_limit(120s)
   lots = List.filled_by(40, i => {
