@@ -30,10 +30,21 @@ pub view Help(on.close) {
         <strong>"Permission "</strong>
         "is needed for each parcel under a pole, an anchor, a span or a guy."
       </li>
+      <li>
+        <strong>"Unmapped land "</strong>
+        "is in no parcel. A pole or an anchor on it gets a warning, and so does a span with more "
+        "than 5 ft over it."
+      </li>
     </ul>
     <p class="muted">
       "This is a sketch on flat ground. It leaves out wind, ice, sag and soil, so it's no "
       "substitute for an engineer's design."
+    </p>
+    <h2>"Your own site"</h2>
+    <p>
+      "“Open job” reads a GeoJSON file in feet east and north. Each feature needs a “kind”: parcel, "
+      "road, driveway, creek, building, pond, farm, existing line or tap. “Save job” downloads "
+      "such a file, with the line, the refusals and the limits."
     </p>
     <h2>"Keys"</h2>
     <p>

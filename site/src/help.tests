@@ -16,8 +16,13 @@ test "the help reads as whole sentences" {
     "Wires. A guy keeps 5 ft from every wire that isn't on its own pole."
       + " If two poles' guys come within 5 ft, both poles get a warning.",
     "Permission is needed for each parcel under a pole, an anchor, a span or a guy.",
+    "Unmapped land is in no parcel."
+      + " A pole or an anchor on it gets a warning, and so does a span with more than 5 ft over it.",
     "This is a sketch on flat ground."
       + " It leaves out wind, ice, sag and soil, so it's no substitute for an engineer's design.",
+    "“Open job” reads a GeoJSON file in feet east and north. Each feature needs a “kind”:"
+      + " parcel, road, driveway, creek, building, pond, farm, existing line or tap."
+      + " “Save job” downloads such a file, with the line, the refusals and the limits.",
     "Tab goes from pole to pole, and Enter to its panel."
       + " The arrows move one by a foot, or by ten with Shift."
       + " Ctrl and the wheel zoom the map, and the arrows pan it while no pole is selected.",
