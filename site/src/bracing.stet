@@ -264,6 +264,10 @@ pub fn brace(pole: Point, pull: Force, wires: [Wire], site: Site, limits: Limits
     avoided = avoided else hindrance
   }
 
+  // None of the arrangements fits, and all that were promised are among them.
+  prove every proposal in arrangements { not fits(proposal, pull, wires, site, limits) }
+  prove not one_guy_fits(pole, pull, wires, site, limits)
+  prove not a_pair_fits(pole, pull, wires, site, limits)
   :impossible(avoided else panic("there's always an arrangement to try"))
 }
 

@@ -1,11 +1,12 @@
 // A site may have thousands of triangles and stretches. They're kept in small bundles, each with a
 // box round it, so that a question about one spot can pass over nearly all of them.
-import ./geometry { Point, Segment, Triangle }
+import ./bundle_proofs { a_near_point_is_in_bounds }
+import ./geometry { East, Point, Segment, South, Triangle }
 
 const bundle_size = 20
 
 // An upright rectangle, edges included.
-pub data Bounds { left: Int, top: Int, right: Int, bottom: Int }
+pub data Bounds { left: East, top: South, right: East, bottom: South }
 
 pub trait Bounded { bounds(self) -> Bounds }
 
@@ -74,6 +75,14 @@ pub fn any_is_near(bundles: [Bundle<Segment>], point: Point, reach: u8) -> Bool 
   claim result == bundles.any(bundle => bundle.items.any(it => it.is_near(point, reach)))
 
   spot = point.bounds()
+  prove every bundle in bundles {
+    every it in bundle.items {
+      if it.is_near(point, reach) { bundle.bounds.meets(spot, reach) }
+    }
+  } by {
+    if it.is_near(point, reach) { a_near_point_is_in_bounds(it, point, reach) }
+  }
+
   bundles.any(bundle => {
     bundle.bounds.meets(spot, reach) and bundle.items.any(it => it.is_near(point, reach))
   })

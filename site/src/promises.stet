@@ -7,6 +7,7 @@ import ./limits { Limits }
 import ./line { Line, Pole }
 import ./outline_proofs { corner_after }
 import ./passing_proofs { Shares, are_close, passing_misses_nothing }
+import ./permissions { touches }
 import ./pull { unbalanced_pull }
 import ./region
 import ./sheet/permission_list { requests }
@@ -247,9 +248,20 @@ pub proof fn ready_means_on_listed_land(line: Line, site: Site, limits: Limits) 
   require Survey(line, site, limits).warning_count() == 0
 
   spec found = Survey(line, site, limits)
-  claim every pole in line.poles { is_on_listed_land(pole.at, found, site) }
+  claim every i, pole in line.poles { is_on_listed_land(pole.at, found, site) } by {
+    prove found.stations[i].warnings.is_empty() and site.is_mapped(pole.at)
+    prove every parcel in site.parcels {
+      if parcel.region.has(pole.at) { touches(found.stations[i], parcel.region) }
+    }
+  }
+
   claim every station in found.stations {
     every guy in station.bracing.guys() { is_on_listed_land(guy.anchor, found, site) }
+  } by {
+    prove station.warnings.is_empty() and site.is_mapped(guy.anchor)
+    prove every parcel in site.parcels {
+      if parcel.region.has(guy.anchor) { touches(station, parcel.region) }
+    }
   }
 }
 

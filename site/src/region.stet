@@ -1,4 +1,5 @@
 // An area of the plan, such as a parcel, a pond or a barn.
+import ./bundle_proofs { a_point_inside_is_in_bounds, a_wire_overhead_is_in_bounds }
 import ./bundles { Bounded, Bundle, any_is_near, are_bundled, bundled }
 import ./geometry { Point, Segment, Triangle, side }
 import ./geometry_proofs { Spot, is_inside, spot_along, spot_at }
@@ -113,6 +114,12 @@ pub fn Region.has(self, point: Point) -> Bool {
   claim if result { @triangles.any(piece => is_inside(spot_at(point), piece)) }
 
   spot = point.bounds()
+  prove every it in @triangles {
+    if is_inside(spot_at(point), it) { it.bounds().meets(spot, 0) }
+  } by {
+    if is_inside(spot_at(point), it) { a_point_inside_is_in_bounds(it, point) }
+  }
+
   @patches.any(patch => patch.bounds.meets(spot, 0) and patch.items.any(it => it.has(point)))
 }
 
@@ -152,6 +159,13 @@ pub proof fn no_overhang_is_missed(region: Region, wire: Segment, part: Int, who
 
   about region.encloses(spot_along(wire, part, whole))
   claim region.touches(wire)
+
+  spot = spot_along(wire, part, whole)
+  prove every it in region.triangles {
+    if is_inside(spot, it) { it.touches(wire) and it.bounds().meets(wire.bounds(), 0) }
+  } by {
+    if is_inside(spot, it) { a_wire_overhead_is_in_bounds(it, wire, part, whole) }
+  }
 }
 
 pub fn Region.square_feet(self) -> F64 {
