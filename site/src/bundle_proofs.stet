@@ -20,16 +20,7 @@ pub proof fn a_wire_overhead_is_in_bounds(
   require is_inside(spot_along(wire, part, whole), triangle)
   claim triangle.bounds().meets(wire.bounds(), 0)
 
-  (spot, box) = (spot_along(wire, part, whole), triangle.bounds())
-  a_spot_inside_is_in_bounds(triangle, spot)
-  ranges_overlap(box.left, box.right, wire.from.x, wire.to.x, part, whole)
-  ranges_overlap(box.top, box.bottom, wire.from.y, wire.to.y, part, whole)
-}
-
-proof fn ranges_overlap(low: Int, high: Int, start: Int, end: Int, part: Int, whole: Int) {
-  require 0 <= part <= whole and whole > 0
-  require low * whole <= start * whole + (end - start) * part <= high * whole
-  claim low <= max(start, end) and min(start, end) <= high
+  a_spot_inside_is_in_bounds(triangle, spot_along(wire, part, whole))
 }
 
 // A spot in a triangle is a weighted mean of the triangle's corners.
@@ -42,7 +33,6 @@ proof fn a_spot_inside_is_in_bounds(triangle: Triangle, spot: Spot) {
 
   (a, b, c, scale) = (triangle.a, triangle.b, triangle.c, spot.scale)
   (u, v, w) = (spot_side(b, c, spot), spot_side(c, a, spot), spot_side(a, b, spot))
-  prove u + v + w == side(a, b, c) * scale
   a_mean_is_in_range(u, v, w, a.x, b.x, c.x, spot.x, scale)
   a_mean_is_in_range(u, v, w, a.y, b.y, c.y, spot.y, scale)
 }
@@ -61,6 +51,7 @@ pub proof fn a_near_point_is_in_bounds(segment: Segment, point: Point, reach: u8
   (east, south, x, y) = (to.x - from.x, to.y - from.y, point.x - from.x, point.y - from.y)
   progress = east * x + south * y
   if progress <= 0 {
+    // The nearest spot is the segment's start, its end, or somewhere between.
     a_leg_is_shorter(x, y, reach)
   } else if progress >= distance_squared(from, to) {
     a_leg_is_shorter(point.x - to.x, point.y - to.y, reach)
@@ -84,10 +75,8 @@ proof fn beside_is_in_range(east: Int, south: Int, x: Int, y: Int, reach: Int) {
 
   claim min(0, east) - reach <= x <= max(0, east) + reach
 
+  // This splits its distance east into a part along the segment, and a part across it.
   prove x * length == progress * east - offset * south
-  mul_monotonic(offset * offset, reach * reach * length, south * south)
-  mul_monotonic(south * south, length, reach * reach * length)
   a_leg_is_shorter(offset * south, 0, reach * length)
   prove min(0, east) * length <= progress * east <= max(0, east) * length
-  prove (min(0, east) - reach) * length <= x * length <= (max(0, east) + reach) * length
 }
