@@ -16,4 +16,8 @@ h1 {
 }
 
 .tools { display: flex; align-items: center; margin-inline-start: auto }
-select { width: auto; max-width: min(16rem, 100%); text-overflow: ellipsis }
+select { width: auto; max-width: 100%; text-overflow: ellipsis }
+
+@media screen {
+  select { max-width: 16rem }
+}

@@ -19,7 +19,7 @@ header p { color: var(--muted-foreground); font-size: 0.875rem }
   .full :global(td:nth-last-child(n + 3)), .full :global(td:nth-last-child(n + 3) div) { white-space: nowrap }
 
   /* A county's names for owners can be long. */
-  .sheet .full :global(td:nth-child(5)), .sheet .full :global(td:nth-child(5) div) { min-width: 8.5rem; white-space: normal }
+  .sheet .full :global(td:nth-child(5)), .sheet .full :global(td:nth-child(5) div) { min-width: 10.5rem; white-space: normal }
 }
 
 @media print, (max-width: 60rem) {
