@@ -17,9 +17,9 @@ It's a web page with no server, written in Stet, whose pages are experimental. I
 - **Zoom in,** and pan by dragging the ground, or with the arrow keys while no pole is selected. A pole that's selected or moved out of sight is brought into view. A zoomed map prints the part that's shown.
 - **"Open job"** reads your own site from a GeoJSON file, and **"Save job"** downloads the site that's shown as one, with its line, refusals and limits. See [Job files](#job-files).
 
-An opened site joins the menu under its file's name, without the ending, and replaces any that was opened under that name. If a made-up site has the name too, the menu adds "(opened)". An opened site has no example, and "Remove this site" is under More. The two made-up sites always stay.
+An opened site joins the menu under its file's name, without the ending, and replaces any that was opened under that name. If a made-up site has the name too, the menu adds "(opened)". An opened site has no example, and "Remove this site" is under More. The two made-up sites always stay. A parcel's label shrinks or turns to stay within its outline, and grows as the map is zoomed.
 
-The work is saved in the browser, opened sites included. Undo covers opening and removing a site. It goes back up to 1,000 steps, as far as the last reload or the last change in another tab. Clearing the line doesn't ask first, since Undo brings it back.
+The work is saved in the browser, opened sites included. That has room for some twenty of the largest, and the page says so if a save fails. Undo covers opening and removing a site. It goes back up to 1,000 steps, as far as the last reload or the last change in another tab. Clearing the line doesn't ask first, since Undo brings it back.
 
 ## The rules
 
@@ -106,7 +106,7 @@ This example opens, and is ready to stake:
 }
 ```
 
-**A file opens whole, or changes nothing.** The message stays until it's dismissed. It gives the first faulty feature's place in the file, counting from 1, and any name or number. A file is rejected for:
+**A file opens whole, or changes nothing.** The message stays until it's dismissed. It gives the first faulty feature's place in the file, counting from 1, and any name or number. The site's features are checked before the poles. A file is rejected for:
 
 - an unknown kind, a wrong geometry, or a missing, blank or invalid property;
 - an outline that has a hole or, once rounded, has no area or meets itself;
@@ -130,11 +130,12 @@ These hold for any line, site and limits, whenever the calculation returns. Most
 
 **Permission**
 - A parcel with a pole or an anchor within its outline, or any part of a span or a guy over it, is on the permission list exactly once. A boundary counts.
-- In the list's rows, that parcel's number appears once, with its owner and at least one reason. That takes each parcel to have its own number, which is tested for the two sites.
+- In the list's rows, that parcel's number appears once, with its owner and at least one reason. That takes each parcel to have its own number, which is tested for the two made-up sites, and checked as a file is opened.
 
 **Warnings**
 - On a line that's "Ready to stake", no overloaded pole lacks a guy, and no pole is in a pond or a building, or within 3 ft of a road, a driveway or a creek. No span is over the limit, or over a building or refused land. Two spans come within 5 ft only if they share a pole, no two poles' guys do, and every farm has a pole within 45 ft.
-- The rows of the list beside the map have every pole's warnings, and are as many as its heading says. The staking list has a row for each pole, with its position, its pull, and an entry for each anchor and warning.
+- On a line that's "Ready to stake", every pole and anchor stands on a parcel that's on the permission list. Here a parcel is the triangles that its outline is cut into. Their insides are proved to be within the outline, but their edges are only tested to be.
+- The rows of the list beside the map have every pole's warnings, and are as many as its heading says. The staking list has a row for each pole, with its position in the site's coordinates, its pull, and an entry for each anchor and warning.
 
 **The line**
 - Every pole leads back to the tap, with no loop, and no two are closer than 50 ft. Moving, adding or removing a pole, or splitting a span, changes only the spans at that pole.
@@ -145,6 +146,10 @@ These hold for any line, site and limits, whenever the calculation returns. Most
 - Where the anchors stand, their loads, the order in which the other leads are tried, and what's blamed when none fits, against a plain search and cases worked by hand.
 - Which pole is named when guys meet, and that each gets just one warning for it.
 - That nothing is found to touch when it doesn't, which would list a parcel, give a warning or refuse a guy needlessly. The permission list is compared with a second method.
+- How much of a span is over unmapped land, against cases worked by hand and a second method.
+- Reading and rejecting files, by the rules above and on files damaged at random. That any outline which is accepted can be cut into triangles, on rings drawn at random.
+- That a job which is saved and opened again gives the same three lists, on lines drawn at random and in the page. The example above is opened too.
+- That a label is within its parcel. How wide its text is has to be guessed.
 - The warnings for a span that meets the existing line, or doubles back along a span with which it shares a pole.
 - The green dots, against a whole new survey. The materials, and the list of what a move changed.
 - The wording of the lists, and the downloads. On lines drawn at random, a test follows the staking CSV to each pole, and to within a foot of each anchor, and checks the anchor's exact place.
@@ -153,20 +158,23 @@ These hold for any line, site and limits, whenever the calculation returns. Most
 ## What's checked as it runs
 
 - A limit that's typed has to be in range, or it changes nothing. A printout gives the limits that are in use.
-- A saved project is checked as it's loaded. If it breaks the line's rules or a limit's range, or has a line that doesn't begin at its site's tap, the page says so and starts from the example. At the next change, the old text is set aside under the storage key `project.unread`.
+- A file is checked whole before anything is changed.
+- A saved project is checked as it's loaded. If it breaks the line's rules or a limit's range, has a line that doesn't begin at its site's tap or leaves its plan, or has an opened site that wouldn't open now, the page says so and starts from the example. At the next change, the old text is set aside under the storage key `project.unread`.
 
 ## The code
 
 | In `site/src` | |
 |-|-|
-| `geometry`, `region`, `site`, `place`, `places/` | The plan, in exact whole feet |
+| `geometry`, `plan`, `region`, `outline`, `bundles`, `site`, `place`, `places/` | The plan, in exact whole feet |
 | `line`, `limits`, `pull`, `bracing`, `station`, `permissions`, `survey`, `clear_ground` | The rules, with no page in them |
 | `promises` | What's proved, stated from the ground |
-| `geometry_proofs`, `outline_proofs`, `passing_proofs` | Why the tests of what touches what miss nothing |
+| `geometry_proofs`, `outline_proofs`, `passing_proofs`, `bundle_proofs` | Why the tests of what touches what miss nothing |
+| `job_file/`, `job_buttons` | Opening and saving a job |
 | `project`, `planner`, `keys` | What's saved, and every way to change it |
 | `map/`, `panel/`, `sheet/` | The map, the column beside it and the three lists |
 
-It uses Stet's look, data tables, gestures, undo, dialog, menus, toasts, tooltips, shortcuts and icons. These were left out:
+It uses Stet's look, data tables, gestures, undo, dialog, menus, toasts, tooltips, shortcuts, icons and the file button of uploads. These were left out:
 
 - **The `Zoomable` view** enlarges its whole picture and zooms on a double click, but here the markers keep their size and clicks place poles. The map uses that package's zoom rules and buttons under its own `<svg>`.
+- **The uploads' queue and drop zone** are for sending files, and a job is only read here.
 - **Tabs and panes** would hide or clip the lists, which have to print together.

@@ -13,7 +13,7 @@ pub type Line { pub readonly poles: List<Pole> } where poles.size >= 1
   // Every pole is fed by an earlier one, so all of them lead back to the tap and there's no loop.
   claim every i in 1..@poles.size { @poles[i].feeder < i }
   claim @poles[0].feeder == 0
-  // allow(slow-guard): only a few hundred poles this far apart fit on the plan.
+  // allow(slow-guard): a line has some dozens of poles, and only so many this far apart fit on a plan.
   claim every i in 0..@poles.size {
     every j in 0..@poles.size { i == j or are_spaced(@poles[i].at, @poles[j].at) }
   }
