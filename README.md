@@ -13,6 +13,7 @@ It's a web page with no server, written in Stet, whose pages are experimental. I
 - **Drag a pole,** or select it and use the arrow keys. Green dots show where it would cause no warning, and give no other pole a new kind. The panel lists what the move changed, at any pole.
 - **Choose "Add poles"** and click the ground to extend the line. Click a pole first to branch from it, or click a span to split it. A farm is reached when a pole stands in its ring.
 - **Enter the crew's limits** under the map: span, wire tension, number of wires, the pull that a bare pole can take, and a guy's rating.
+- **Set a pole's "Guy lead"** in its panel, to choose how far from it the anchors stand. It takes a whole number from 10 to 60 ft, and blank lets the page choose. Anything else changes nothing. Each change is one step of Undo.
 - **Tick an owner who refuses,** and the guys keep off that parcel. A refusal covers one parcel, and not all of its owner's land.
 - **Zoom in,** and pan by dragging the ground, or with the arrow keys while no pole is selected. A pole that's selected or moved out of sight is brought into view. A zoomed map prints the part that's shown.
 - **"Open job"** reads your own site from a GeoJSON file, and **"Save job"** downloads the site that's shown as one, with its line, refusals and limits. See [Job files](#job-files).
@@ -25,7 +26,9 @@ The work is saved in the browser, opened sites included. That has room for some 
 
 - **Pull.** Each span pulls with the tension of all its wires. A pole's pull is the vector sum of its spans'. It's judged as it's shown, rounded to the pound. The existing line runs straight through the tap, so it adds nothing.
 - **Guys.** A pole that's pulled past the limit gets a guy, 30 ft up and 30 ft behind the pull. If that's blocked or overloaded, leads of 15 to 45 ft are tried, and then a splayed pair. What the guys leave of the pull has to be within the bare pole's limit.
-- **If no guy fits,** the pole gets a warning, which names what stopped the usual one. The first of these is blamed: the plan's edge, something on the ground, a refusal, the existing line, a span, or an overload. Spans go by the number of the pole that they feed.
+- **A lead that's set** is the only one that's tried: one guy, and then a splayed pair. The anchors are still rounded to whole feet, so a lead of 40 may be listed as 39 or 41 ft. The pole's notes end with "Lead set to 40 ft.", even if it has no guy. The lead stays with its pole when that's moved or renumbered, and a new pole has none. "Remove all new poles" leaves the tap's.
+- **A lead of over 45 ft** is longer than any that the page picks, and could reach the next pole. So such a guy also keeps more than 5 ft from every other pole.
+- **If no guy fits,** the pole gets a warning, which names what stopped the usual one, or the single guy at the lead that's set. The first of these is blamed: the plan's edge, something on the ground, a refusal, the existing line, a span, another pole, or an overload. Spans go by the number of the pole that they feed.
 - **Anchors** keep more than 3 ft from roads, driveways, creeks and refused parcels, and stay out of ponds and buildings. A guy can't pass over any of those. Other property lines have no setback. An anchor's distance and bearing are rounded, so they're always followed by its exact place.
 - **Wires.** Every part of a guy keeps more than 5 ft from the existing line and from every span, as seen from above. Only the wires on its own pole are exempt, and the existing line is on the tap. So a move can change the guys of a pole that isn't a neighbor.
 - **Guys that meet.** Where two poles' guys come within 5 ft, both stay where they are. Each pole gets one warning, which names the lowest-numbered pole whose guy it meets.
@@ -48,7 +51,7 @@ A job file is a GeoJSON FeatureCollection in UTF-8, whose coordinates are feet e
 | `building`, `pond` | Polygon | `name` |
 | `farm` | Point, at the meter | `name` |
 | `existing line` | LineString of two points | |
-| `tap` | Point | |
+| `tap` | Point | Optionally `lead` |
 
 - Other properties and heights are ignored. A null counts as missing, and the spaces round a text are dropped. A Multi geometry with one part counts as that part.
 - Coordinates round to the nearest foot, halves upward, before anything is measured.
@@ -60,11 +63,13 @@ A saved job has these too. They don't count toward the plan, or toward the limit
 
 | `kind` | Geometry | Properties | On opening |
 |-|-|-|-|
-| `pole` | Point | `name`, `fed_from` | The poles are "P1", "P2" and so on, in that order. Each is fed from "Tap" or an earlier pole |
+| `pole` | Point | `name`, `fed_from`, and optionally `lead` | The poles are "P1", "P2" and so on, in that order. Each is fed from "Tap" or an earlier pole |
 | `span` | LineString | `name`, `feet` | Skipped, and worked out afresh |
 | `anchor` | Point | `pole` | Skipped, and worked out afresh |
 
-Beside `features` it has `limits`, which needs all five of these. A file with no `limits` leaves the crew's as they are.
+A `lead` is the "Guy lead" of that pole or of the tap. It has to be a whole number from 10 to 60, such as 40 or 40.0, and not text. It's saved only where one is set.
+
+Beside `features` a saved job has `limits`, which needs all five of these. A file with no `limits` leaves the crew's as they are.
 
 | Limit | Value |
 |-|-|
