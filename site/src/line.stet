@@ -6,8 +6,12 @@ import ./geometry { Point, Segment, distance_squared }
 // This is longer than any guy, so no anchor can land on another pole.
 pub const least_spacing = 50
 
-// `feeder` is the pole that this one's span comes from. The tap names itself.
-pub data Pole { at: Point, feeder: Size }
+// The feet along the ground from a pole to each of its anchors, as the technician may set them.
+pub type Lead = Int where 10 <= it <= 60, "Enter a whole number from 10 to 60, or leave it blank."
+
+// `feeder` is the pole that this one's span comes from. The tap names itself. `lead` is none if
+// that's left to the page.
+pub data Pole { at: Point, feeder: Size, lead: Lead? = none }
 
 pub type Line { pub readonly poles: List<Pole> } where poles.size >= 1
   // Every pole is fed by an earlier one, so all of them lead back to the tap and there's no loop.
@@ -75,6 +79,7 @@ pub fn Line.move(edit self, index: Size, to: Point) -> Bool {
     == (index > 0 and every i, pole in old @poles { i == index or are_spaced(pole.at, to) })
   claim @poles.size == old @poles.size and @poles[0] == old @poles[0]
   claim @poles[index].feeder == old @poles[index].feeder
+  claim @poles[index].lead == old @poles[index].lead
   claim every i, pole in old @poles { i == index or @poles[i] == pole }
 
   if index == 0 { return false }
@@ -86,11 +91,20 @@ pub fn Line.move(edit self, index: Size, to: Point) -> Bool {
   true
 }
 
+pub fn Line.set_lead(edit self, index: Size, lead: Lead?) {
+  require index < @poles.size
+  claim @poles.size == old @poles.size and @poles[index] == Pole { ..old @poles[index], lead }
+  claim every i, pole in old @poles { i == index or @poles[i] == pole }
+
+  @poles[index].lead = lead
+}
+
 // Adds a pole that's fed from `feeder`, and returns it. It's none if another pole is too close.
 pub fn Line.extend(edit self, feeder: Size, to: Point) -> Size? {
   require feeder < @poles.size
   claim (result is not none) == old @has_room_at(to)
   claim @poles == if result is none { old @poles } else { old @poles + [Pole { at: to, feeder }] }
+  claim if result is some(added) { @poles[added].lead is none }
 
   if not @has_room_at(to) { return none }
   @poles.push(Pole { at: to, feeder })
@@ -113,13 +127,19 @@ pub fn Line.split(edit self, index: Size, at: Point) -> Bool {
       and every i in index + 1..old @poles.size { @span_to(i + 1) == (old self).span_to(i) }
   }
 
+  // The new pole has no lead, and those that are renumbered take theirs with them.
+  claim if result {
+    @poles[index].lead is none
+      and every i in index..old @poles.size { @poles[i + 1].lead == old @poles[i].lead }
+  }
+
   if not @has_room_at(at) { return false }
   var poles = @poles.map(pole => {
-    Pole { at: pole.at, feeder: if pole.feeder >= index { pole.feeder + 1 } else { pole.feeder } }
+    Pole { ..pole, feeder: if pole.feeder >= index { pole.feeder + 1 } else { pole.feeder } }
   })
 
   poles[index].feeder = index
-  poles.insert(index, Pole { at, feeder: @poles[index].feeder })
+  poles.insert(index, Pole { at, feeder: @poles[index].feeder, lead: none })
   @poles = poles
   true
 }
@@ -134,10 +154,12 @@ pub fn Line.remove(edit self, index: Size) {
     @span_to(i - 1) == Segment { from: (old self).span_to(source).from, to: old @poles[i].at }
   }
 
+  claim every i in index + 1..old @poles.size { @poles[i - 1].lead == old @poles[i].lead }
+
   bypass = @poles[index].feeder
   var poles = @poles.map(pole => {
     feeder = if pole.feeder == index { bypass } else { pole.feeder }
-    Pole { at: pole.at, feeder: if feeder > index { feeder - 1 } else { feeder } }
+    Pole { ..pole, feeder: if feeder > index { feeder - 1 } else { feeder } }
   })
 
   poles.remove(index)

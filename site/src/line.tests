@@ -56,3 +56,21 @@ test "a saved line whose tap is fed by a pole that isn't there is refused" {
   expect json.try_decode<Line>(`{"poles":[{"at":{"x":2,"y":0},"feeder":0}]}`) is not none
   expect json.try_decode<Line>(`{"poles":[{"at":{"x":2,"y":0},"feeder":1}]}`) is none
 }
+
+test "a lead stays with its pole through moves and renumbering, and a new pole has none" {
+  var line = forked()
+  for (pole, lead) in [(0, 10), (1, 21), (3, 43), (4, 60)] { line.set_lead(pole, Lead(lead)) }
+  expect line.move(3, at(310, 310)) and line.split(3, at(320, 200))
+  expect line.extend(5, at(300, 700)) == 6
+  expect line.poles.map(pole => pole.lead else 0) == [10, 21, 0, 0, 43, 60, 0]
+  line.remove(1)
+  line.set_lead(0, none)
+  expect line.poles.map(pole => pole.lead else 0) == [0, 0, 0, 43, 60, 0]
+}
+
+test "a saved pole may have no lead, but not one that's out of range" {
+  saved = `{"poles":[{"at":{"x":2,"y":0},"feeder":0,"lead":60}]}`
+  expect json.decode<Line>(saved).poles[0].lead == 60
+  expect json.decode<Line>(saved.replace(`,"lead":60`, "")).poles[0].lead is none
+  expect json.try_decode<Line>(saved.replace("60", each("9", "61"))) is none
+}
