@@ -2,7 +2,7 @@
 // `hindrance_to` has the last word on each, so a slip in the search can't put an anchor in a road.
 import ./geometry { Point, Segment, distance }
 import ./limits { Limits }
-import ./line { Line }
+import ./line { Lead, Line }
 import ./plan { Plan }
 import ./pull { Force, unbalanced_pull }
 import ./site { Site, setback }
@@ -11,14 +11,15 @@ import ./site { Site, setback }
 pub const attachment_height = 30.0
 
 // The lead is the distance along the ground from the pole to the anchor. A shorter one makes the
-// guy steeper, and it then has to pull harder to hold the same pole.
-const leads = [30.0, 25.0, 20.0, 15.0, 35.0, 40.0, 45.0]
+// guy steeper, and it then has to pull harder to hold the same pole. These are tried if none is
+// set.
+const own_leads = [30.0, 25.0, 20.0, 15.0, 35.0, 40.0, 45.0]
 
 // The degrees by which each of a pair of guys may stand off from straight behind the pull.
 const spreads = [20.0, 35.0, 50.0]
 
-// This is longer than any lead. A wire that keeps well beyond it can't be in a guy's way.
-const farthest_anchor = 50
+// No lead is longer than this. A wire that keeps well beyond it can't be in a guy's way.
+const farthest_anchor = 60
 
 // Spans and guys have to stay more than this many feet apart, unless they share a pole.
 pub const wire_clearance = 5
@@ -105,7 +106,7 @@ pub fn wires_around(line: Line, pole: Size, site: Site) -> List<Wire> {
   wires
 }
 
-// `avoided` is what ruled out the usual single guy, if anything did.
+// `avoided` is what ruled out the single guy that was tried first, if anything did.
 pub type Bracing = unneeded | guyed(guys: List<Guy>, avoided: Hindrance?) | impossible(Hindrance)
 
 pub fn Bracing.guys(self) -> List<Guy> {
@@ -182,8 +183,15 @@ pub fn can_hold(guys: [Guy], pull: Force, limits: Limits) -> Bool {
 }
 
 // What the search has to try. These are kept apart from its own lists, so it can't drop a choice.
-const promised_leads = [15.0, 20.0, 25.0, 30.0, 35.0, 40.0, 45.0]
 const promised_spreads = [20.0, 35.0, 50.0]
+
+spec fn promised_leads(set_lead: Lead?) -> [F64] {
+  if set_lead is some(feet) { [F64(feet)] } else { [15.0, 20.0, 25.0, 30.0, 35.0, 40.0, 45.0] }
+}
+
+spec fn usual_lead(set_lead: Lead?) -> F64 {
+  if set_lead is some(feet) { F64(feet) } else { 30.0 }
+}
 
 spec fn fits(proposal: List<Guy>?, pull: Force, wires: [Wire], site: Site, limits: Limits) -> Bool {
   proposal is some(guys)
@@ -191,15 +199,29 @@ spec fn fits(proposal: List<Guy>?, pull: Force, wires: [Wire], site: Site, limit
     and can_hold(guys, pull, limits)
 }
 
-spec fn one_guy_fits(pole: Point, pull: Force, wires: [Wire], site: Site, limits: Limits) -> Bool {
-  any lead in promised_leads {
+spec fn one_guy_fits(
+  pole: Point,
+  pull: Force,
+  wires: [Wire],
+  site: Site,
+  limits: Limits,
+  set_lead: Lead?,
+) -> Bool {
+  any lead in promised_leads(set_lead) {
     fits(single_guy(pole, pull, lead, site.plan), pull, wires, site, limits)
   }
 }
 
-spec fn a_pair_fits(pole: Point, pull: Force, wires: [Wire], site: Site, limits: Limits) -> Bool {
+spec fn a_pair_fits(
+  pole: Point,
+  pull: Force,
+  wires: [Wire],
+  site: Site,
+  limits: Limits,
+  set_lead: Lead?,
+) -> Bool {
   any spread in promised_spreads {
-    any lead in promised_leads {
+    any lead in promised_leads(set_lead) {
       fits(pair_of_guys(pole, pull, lead, spread, site.plan), pull, wires, site, limits)
     }
   }
@@ -211,8 +233,10 @@ pub spec fn can_be_guyed(
   wires: [Wire],
   site: Site,
   limits: Limits,
+  set_lead: Lead?,
 ) -> Bool {
-  one_guy_fits(pole, pull, wires, site, limits) or a_pair_fits(pole, pull, wires, site, limits)
+  one_guy_fits(pole, pull, wires, site, limits, set_lead)
+    or a_pair_fits(pole, pull, wires, site, limits, set_lead)
 }
 
 pub fn bracings_of(line: Line, site: Site, limits: Limits) -> List<Bracing> {
@@ -223,10 +247,18 @@ pub fn bracing_at(line: Line, pole: Size, site: Site, limits: Limits) -> Bracing
   require pole < line.poles.size
 
   pull = unbalanced_pull(line, pole, limits)
-  brace(line.poles[pole].at, pull, wires_around(line, pole, site), site, limits)
+  wires = wires_around(line, pole, site)
+  brace(line.poles[pole].at, pull, wires, site, limits, set_lead: line.poles[pole].lead)
 }
 
-pub fn brace(pole: Point, pull: Force, wires: [Wire], site: Site, limits: Limits) -> Bracing {
+pub fn brace(
+  pole: Point,
+  pull: Force,
+  wires: [Wire],
+  site: Site,
+  limits: Limits,
+  set_lead: Lead? = none,
+) -> Bracing {
   claim (result is :unneeded) == (pull.pounds() <= limits.pole_limit)
   claim if result is :guyed(guys, _) { guys.size >= 1 and can_hold(guys, pull, limits) }
   claim every guy in result.guys() { guy.runs_from(pole) and is_well_placed(guy, site) }
@@ -234,13 +266,15 @@ pub fn brace(pole: Point, pull: Force, wires: [Wire], site: Site, limits: Limits
 
   // The usual guy is used wherever it fits, and the search gives up only if nothing does.
   claim if result is not :unneeded
-      and fits(single_guy(pole, pull, 30.0, site.plan), pull, wires, site, limits) {
-    result is :guyed(guys, none) and single_guy(pole, pull, 30.0, site.plan) == guys
+      and fits(single_guy(pole, pull, usual_lead(set_lead), site.plan), pull, wires, site, limits) {
+    result is :guyed(guys, none) and single_guy(pole, pull, usual_lead(set_lead), site.plan) == guys
   }
 
-  claim if result is :impossible(_) { not can_be_guyed(pole, pull, wires, site, limits) }
+  claim if result is :impossible(_) { not can_be_guyed(pole, pull, wires, site, limits, set_lead) }
 
   if pull.pounds() <= limits.pole_limit { return :unneeded }
+
+  leads: List<F64> = if set_lead is some(feet) { [F64(feet)] } else { own_leads }
 
   // The usual guy mostly fits, and laying out all the others is the slow part.
   if single_guy(pole, pull, leads[0], site.plan) is some(usual)
@@ -249,7 +283,7 @@ pub fn brace(pole: Point, pull: Force, wires: [Wire], site: Site, limits: Limits
   }
 
   var avoided: Hindrance? = none
-  arrangements = proposals(pole, pull, site.plan)
+  arrangements = proposals(pole, pull, leads, site.plan)
   for tried, proposal in arrangements {
     invariant every earlier in arrangements[..tried] {
       not fits(earlier, pull, wires, site, limits)
@@ -266,8 +300,8 @@ pub fn brace(pole: Point, pull: Force, wires: [Wire], site: Site, limits: Limits
 
   // None of the arrangements fits, and all that were promised are among them.
   prove every proposal in arrangements { not fits(proposal, pull, wires, site, limits) }
-  prove not one_guy_fits(pole, pull, wires, site, limits)
-  prove not a_pair_fits(pole, pull, wires, site, limits)
+  prove not one_guy_fits(pole, pull, wires, site, limits, set_lead)
+  prove not a_pair_fits(pole, pull, wires, site, limits, set_lead)
   :impossible(avoided else panic("there's always an arrangement to try"))
 }
 
@@ -295,15 +329,16 @@ fn in_the_way_of(guy: Guy, wires: [Wire], site: Site) -> Hindrance? {
 }
 
 // The arrangements to try, best first. One that would leave the plan is none.
-fn proposals(pole: Point, pull: Force, plan: Plan) -> List<List<Guy>?> {
+fn proposals(pole: Point, pull: Force, leads: [F64], plan: Plan) -> List<List<Guy>?> {
+  require leads.size >= 1
   claim every proposal in result {
     if proposal is some(guys) { guys.all(guy => guy.runs_from(pole)) }
   }
 
-  claim result.size >= 1 and result[0] == single_guy(pole, pull, 30.0, plan)
-  claim every lead in promised_leads { result.has(single_guy(pole, pull, lead, plan)) }
+  claim result.size >= 1 and result[0] == single_guy(pole, pull, leads[0], plan)
+  claim every lead in leads { result.has(single_guy(pole, pull, lead, plan)) }
   claim every spread in promised_spreads {
-    every lead in promised_leads { result.has(pair_of_guys(pole, pull, lead, spread, plan)) }
+    every lead in leads { result.has(pair_of_guys(pole, pull, lead, spread, plan)) }
   }
 
   var found = leads.map(lead => single_guy(pole, pull, lead, plan))

@@ -1,8 +1,8 @@
 import random
-import ./geometry { points }
+import ./geometry { East, points }
 import ./helpers { at, gap, line_through, square_site }
 import ./line { pole_name }
-import ./samples { crowded_line }
+import ./samples { crowded_line, sample, with_leads }
 import ./survey { Survey }
 import ./wording { warning_text }
 
@@ -143,11 +143,13 @@ fn plain_guys(
   y: Int,
   pull: Force,
   rating: Int,
+  set_lead: Lead?,
   may_anchor: fn(Int, Int) -> Bool,
 ) -> List<(Int, Int, Int)> {
   size = pull.x.hypot(pull.y)
   for spread in [0.0, 20.0, 35.0, 50.0] {
-    for lead in [30.0, 25.0, 20.0, 15.0, 35.0, 40.0, 45.0] {
+    for feet in set_lead.map(it => [Int(it)].list()) else [30, 25, 20, 15, 35, 40, 45] {
+      lead = F64(feet)
       turns: List<F64> = if spread == 0.0 { [0.0] } else { [-spread, spread] }
       offsets = turns.map(degrees => {
         (sine, cosine) = (degrees.to_radians().sin(), degrees.to_radians().cos())
@@ -193,10 +195,12 @@ test "between a road and refused land, the guys are those of a plain search" (se
     (pounds, angle) = (501.0 + 20_000.0 * rng.float() * rng.float(), 6.283 * rng.float())
     pull = Force { x: pounds * angle.cos(), y: pounds * angle.sin() }
     guy_rating = (pounds * (0.5 + 2.0 * rng.float())).to_int_clamped(100, 50_000)
-    bracing = brace(at(x, y), pull, [], site, Limits { guy_rating })
-    expect staked_guys(bracing)
-      == plain_guys(x, y, pull, guy_rating, (east, south) => east < 497 and south < 585)
-    expect (bracing is :impossible(_)) == bracing.guys().is_empty()
+    for set_lead in [none, Lead.of(10 + rng.below(51))] {
+      bracing = brace(at(x, y), pull, [], site, Limits { guy_rating }, set_lead: set_lead)
+      expect staked_guys(bracing)
+        == plain_guys(x, y, pull, guy_rating, set_lead, (east, south) => east < 497 and south < 585)
+      expect (bracing is :impossible(_)) == bracing.guys().is_empty()
+    }
   }
 }
 
@@ -229,16 +233,17 @@ fn plain_wire_near(line: Line, pole: Size, east: Int, south: Int) -> Text? {
 test "among wires, the guys and the reasons for having none are those of a plain search" (
   seed: u64,
 ) {
-  (line, limits) = (crowded_line(seed, at(100, 200)), Limits {})
+  (blank, limits) = (crowded_line(seed, at(100, 200)), Limits {})
+  line = if each(false, true) { with_leads(blank, seed) } else { blank }
   site = Site { ..square_site, ways: [] }
   for pole, station in Survey(line, site, limits).stations {
     if station.bracing is :unneeded { continue }
-    (x, y, pull) = (station.at.x, station.at.y, station.pull)
+    (x, y, pull, lead) = (station.at.x, station.at.y, station.pull, line.poles[pole].lead)
     expect staked_guys(station.bracing)
-      == plain_guys(x, y, pull, 4000, (e, s) => plain_wire_near(line, pole, e, s) is none)
+      == plain_guys(x, y, pull, 4000, lead, (e, s) => plain_wire_near(line, pole, e, s) is none)
     if not station.bracing.guys().is_empty() { continue }
 
-    (east, south, _) = plain_guys(x, y, pull, 50_000, (_, _) => true)[0]
+    (east, south, _) = plain_guys(x, y, pull, 50_000, lead, (_, _) => true)[0]
     reason = plain_wire_near(line, pole, east, south).map(name => "{name} is in the way")
       else "the pull is too much for the guys that fit here"
     expect warning_text(station.warnings[0], station, line, limits).ends_with(", but {reason}.")
@@ -269,4 +274,60 @@ test "the existing line is blamed before a span, and a span before those that fe
   })
 
   expect reasons == [:impossible(:existing_line), :impossible(:span(1))]
+}
+
+// The loads are worked by hand, as above.
+test "a set lead gives one guy if that will do, and otherwise a pair at the same lead" {
+  found = [60, 40, 10].map(feet => {
+    bracing = brace(at(300, 300), northward, [], square_site, Limits {}, set_lead: Lead(feet))
+    (anchors(bracing), loads(bracing))
+  })
+
+  expect found[0] == ([at(300, 360)], [2012]) and found[1] == ([at(300, 340)], [2250])
+  expect found[2] == ([at(303, 309), at(297, 309)], [3146, 3146])
+}
+
+test "a pole goes without a guy rather than have one at another lead" {
+  expect brace(at(300, 562), northward, [], square_site, Limits {}) is :guyed(_, _)
+  expect brace(at(300, 562), northward, [], square_site, Limits {}, set_lead: 40)
+    == :impossible(:obstruction("Main Road"))
+}
+
+// Rounding moves an anchor by up to half a foot each way.
+test "at every lead and bearing, each anchor is within a rounding of the lead" {
+  limits = Limits { guy_rating: each(50_000, 1950), pole_limit: 100 }
+  var counts = Set<Int>()
+  for feet in 10..=60 {
+    for degrees in 0..360 {
+      angle = F64(degrees).to_radians()
+      pull = Force { x: 1800.0 * angle.cos(), y: 1800.0 * angle.sin() }
+      guys = brace(at(300, 300), pull, [], square_site, limits, set_lead: Lead(feet)).guys()
+      expect guys.all(guy => (guy.lead() - F64(feet)).abs() < 0.71)
+      counts.add(guys.size)
+    }
+  }
+
+  expect counts.has(if limits.guy_rating == 1950 { 2 } else { 1 })
+}
+
+test "the longest guy keeps clear of a span that's beyond the reach of the page's own leads" {
+  found = [East(365), East(366)].map(x => {
+    var line = line_through([(x, 100), (x, 500), (200, 500), (200, 300), (300, 300)])
+    line.set_lead(4, 60)
+    anchors(bracing_at(line, 4, square_site, Limits {}))
+  })
+
+  expect found == [[at(356, 279), at(356, 321)], [at(360, 300)]]
+}
+
+test "a pole's guys go by its own lead, and never by another's" (seed: u64) {
+  it = sample(seed)
+  line = with_leads(it.line, seed)
+  for pole, station in Survey(line, it.site, it.limits).stations {
+    if line.poles[pole].lead is some(feet) {
+      expect station.bracing.guys().all(guy => (guy.lead() - F64(feet)).abs() < 0.71)
+    } else {
+      expect station.bracing == it.survey.stations[pole].bracing
+    }
+  }
 }

@@ -2,7 +2,7 @@ import ./bracing { Guy }
 import ./geometry { East }
 import ./helpers { at, gappy_site, line_through, square_site }
 import ./place { Place }
-import ./samples { crowded_line, sample }
+import ./samples { crowded_line, sample, with_leads }
 import ./station { Warning }
 import ./survey { Survey }
 
@@ -104,7 +104,8 @@ test "on a crowded line, the dots are just the spots that a whole new survey wou
   seed: u64,
   choice: u8,
 ) {
-  line = crowded_line(seed, at(100, 200))
+  blank = crowded_line(seed, at(100, 200))
+  line = if each(false, true) { with_leads(blank, seed) } else { blank }
   pole = choice % line.poles.size
   site = if each(false, true) { gappy_site } else { square_site }
   spots = clear_spots(line, pole, site, Limits {})
@@ -118,7 +119,8 @@ test "bracing only the poles that a move could affect comes to the same as braci
   seed: u64,
   choice: u8,
 ) {
-  line = crowded_line(seed, at(100, 200))
+  blank = crowded_line(seed, at(100, 200))
+  line = if each(false, true) { with_leads(blank, seed) } else { blank }
   pole = choice % line.poles.size
   (start, before) = (line.poles[pole].at, bracings_of(line, square_site, Limits {}))
   for chunk in grid_around(start, square_site.plan).chunks(101) {

@@ -3,7 +3,7 @@
 import json { Json }
 import ./geometry { Point, Segment, distance_squared }
 
-// This is longer than any guy, so no anchor can land on another pole.
+// This is longer than any lead that the page picks, though not than every one that can be set.
 pub const least_spacing = 50
 
 // The feet along the ground from a pole to each of its anchors, as the technician may set them.

@@ -2,7 +2,7 @@
 import random
 import ./geometry { Point, distance_squared }
 import ./limits { Circuit, Limits, SpanLimit, Strength, Tension }
-import ./line { Line }
+import ./line { Lead, Line }
 import ./place { Place }
 import ./plan { made_up_plan }
 import ./project { Job, Project }
@@ -43,6 +43,16 @@ pub fn sample(seed: u64) -> Sample {
 // A line whose guys and spans are often in each other's way. It keeps within 270 ft of its tap.
 pub fn crowded_line(seed: u64, tap: Point) -> Line {
   if seed % 2 == 0 { tangle(seed, tap) } else { wheel(seed, tap) }
+}
+
+// The same line, with a lead set on about half of its poles.
+pub fn with_leads(take line: Line, seed: u64) -> Line {
+  var rng = random.new(~seed)
+  for pole in 0..line.poles.size {
+    if rng.below(2) == 0 { line.set_lead(pole, Lead(10 + rng.below(51))) }
+  }
+
+  line
 }
 
 // This doubles back and branches at random.

@@ -23,7 +23,7 @@ pub fn Survey.new(line: Line, site: Site, limits: Limits) -> Survey {
       and station.span == (if i > 0 { some(line.span_to(i)) } else { none })
       and identical(station.pull, unbalanced_pull(line, i, limits))
       and station.bracing
-        == brace(station.at, station.pull, wires_around(line, i, site), site, limits)
+        == brace(station.at, station.pull, wires_around(line, i, site), site, limits, set_lead: line.poles[i].lead)
       and is_safe(station, site, limits)
   }
 
@@ -32,7 +32,7 @@ pub fn Survey.new(line: Line, site: Site, limits: Limits) -> Survey {
   claim every i, station in result.stations {
     wires = wires_around(line, i, site)
     if station.is_unguyed() {
-      not can_be_guyed(station.at, station.pull, wires, site, limits)
+      not can_be_guyed(station.at, station.pull, wires, site, limits, line.poles[i].lead)
     }
   }
 
