@@ -2,7 +2,7 @@
 // `hindrance_to` has the last word on each, so a slip in the search can't put an anchor in a road.
 import ./geometry { Point, Segment, distance }
 import ./limits { Limits }
-import ./line { Lead, Line }
+import ./line { Lead, Line, Pole }
 import ./plan { Plan }
 import ./pull { Force, unbalanced_pull }
 import ./site { Site, setback }
@@ -14,6 +14,7 @@ pub const attachment_height = 30.0
 // guy steeper, and it then has to pull harder to hold the same pole. These are tried if none is
 // set.
 const own_leads = [30.0, 25.0, 20.0, 15.0, 35.0, 40.0, 45.0]
+const longest_own_lead = 45
 
 // The degrees by which each of a pair of guys may stand off from straight behind the pull.
 const spreads = [20.0, 35.0, 50.0]
@@ -49,6 +50,7 @@ pub type Hindrance =
   | edge_of_plan
   | existing_line
   | span(fed: Size)
+  | pole(other: Size)
   | overload
 
 // A wire to keep clear of, and what's said to be in the way of a guy that doesn't.
@@ -71,8 +73,12 @@ pub spec fn is_foreign(line: Line, fed: Size, pole: Size) -> Bool {
   1 <= fed < line.poles.size and fed != pole and line.poles[fed].feeder != pole
 }
 
+// Poles are spaced so that the page's own leads can't land an anchor on one, but a longer lead can.
+pub fn has_long_lead(pole: Pole) -> Bool { pole.lead is some(feet) and feet > longest_own_lead }
+
 // The wires that a pole's guys have to keep clear of, in the order in which they're blamed. The
-// wires on the pole itself are left out, and the existing line is on the tap.
+// wires on the pole itself are left out, and the existing line is on the tap. For a long lead, each
+// other pole counts as a wire of no length.
 pub fn wires_around(line: Line, pole: Size, site: Site) -> List<Wire> {
   require pole < line.poles.size
 
@@ -84,10 +90,22 @@ pub fn wires_around(line: Line, pole: Size, site: Site) -> List<Wire> {
     }
   }
 
+  claim every other, it in line.poles {
+    if has_long_lead(line.poles[pole])
+        and other != pole
+        and may_hinder(foot_of(it), line.poles[pole].at) {
+      result.any(wire => wire.path == foot_of(it))
+    }
+  }
+
   claim every wire in result {
     match wire.hindrance {
       :existing_line => pole > 0 and wire.path == site.existing_line
       :span(fed) => is_foreign(line, fed, pole) and wire.path == line.span_to(fed)
+      :pole(other) => has_long_lead(line.poles[pole])
+        and other != pole
+        and other < line.poles.size
+        and wire.path == foot_of(line.poles[other])
       else => false
     }
   }
@@ -103,8 +121,18 @@ pub fn wires_around(line: Line, pole: Size, site: Site) -> List<Wire> {
     if may_hinder(path, line.poles[pole].at) { wires.push(Wire { path, hindrance: :span(fed) }) }
   }
 
+  if not has_long_lead(line.poles[pole]) { return wires }
+  for other, it in line.poles {
+    path = foot_of(it)
+    if other != pole and may_hinder(path, line.poles[pole].at) {
+      wires.push(Wire { path, hindrance: :pole(other) })
+    }
+  }
+
   wires
 }
+
+pub fn foot_of(pole: Pole) -> Segment { Segment { from: pole.at, to: pole.at } }
 
 // `avoided` is what ruled out the single guy that was tried first, if anything did.
 pub type Bracing = unneeded | guyed(guys: List<Guy>, avoided: Hindrance?) | impossible(Hindrance)

@@ -1,8 +1,10 @@
 import random
 import ./geometry { East, points }
 import ./helpers { at, gap, line_through, square_site }
+import ./limits { Strength }
 import ./line { pole_name }
 import ./samples { crowded_line, sample, with_leads }
+import ./station { Station }
 import ./survey { Survey }
 import ./wording { warning_text }
 
@@ -214,7 +216,8 @@ test "the shortest lead is tried before any longer one" {
   expect found == [[at(1190, 293)], [at(1210, 293)]]
 }
 
-// The name of the first wire that's within five feet of a guy, and isn't on the guy's pole.
+// The name of the first wire that's within five feet of a guy, and isn't on the guy's pole. Failing
+// that, it's the first other pole that's so near a long guy.
 fn plain_wire_near(line: Line, pole: Size, east: Int, south: Int) -> Text? {
   cable = Segment { from: line.poles[pole].at, to: at(east, south) }
   if pole != 0 and gap(cable, square_site.existing_line) <= 5.0 { return "the existing line" }
@@ -223,6 +226,13 @@ fn plain_wire_near(line: Line, pole: Size, east: Int, south: Int) -> Text? {
     span = Segment { from: line.poles[feeder].at, to: line.poles[fed].at }
     if pole != fed and pole != feeder and gap(cable, span) <= 5.0 {
       return "span {pole_name(feeder)}–{pole_name(fed)}"
+    }
+  }
+
+  if (line.poles[pole].lead else 0) <= 45 { return none }
+  for other, it in line.poles {
+    if other != pole and gap(Segment { from: it.at, to: it.at }, cable) <= 5.0 {
+      return pole_name(other)
     }
   }
 
@@ -330,4 +340,28 @@ test "a pole's guys go by its own lead, and never by another's" (seed: u64) {
       expect station.bracing == it.survey.stations[pole].bracing
     }
   }
+}
+
+// Three spans pull P1 west, and a spur of 55 ft runs east to P2, which is too lightly pulled to
+// have a guy that P1's could run into.
+fn behind_a_spur(lead: Lead, guy_rating: Strength = 4000) -> (Line, Station) {
+  var line = line_through([(100, 300), (300, 300), (355, 300)])
+  expect line.extend(1, at(150, 230)) == 3 and line.extend(1, at(150, 370)) == 4
+  line.set_lead(1, lead)
+  (line, Survey(line, square_site, Limits { wire_tension: 240, guy_rating }).stations[1])
+}
+
+test "a long guy isn't anchored at the next pole, or run through it" {
+  expect anchors(behind_a_spur(49).1.bracing) == [at(349, 300)]
+  expect behind_a_spur(each(50, 55, 60)).1.bracing is :guyed([_, _], some(:pole(2)))
+  (line, station) = behind_a_spur(55, guy_rating: 100)
+  expect station.warnings.map(it => warning_text(it, station, line, Limits {}))
+    == ["P1 needs a guy for 870 lb, but P2 is in the way."]
+}
+
+test "a lead that the page might pick is held to no more than it would be then" {
+  var line = line_through([(100, 300), (300, 300), (350, 300)])
+  expect line.extend(1, at(150, 230)) == 3 and line.extend(1, at(150, 370)) == 4
+  line.set_lead(1, 45)
+  expect anchors(bracing_at(line, 1, square_site, Limits { wire_tension: 240 })) == [at(345, 300)]
 }

@@ -43,6 +43,7 @@ pub fn hindrance_text(hindrance: Hindrance, line: Line) -> Text {
     :edge_of_plan => "the anchor would be off the plan"
     :existing_line => "the existing line is in the way"
     :span(fed) => "span {span_name(line, fed)} is in the way"
+    :pole(other) => "{pole_name(other)} is in the way"
     :overload => "the pull is too much for the guys that fit here"
   }
 }
