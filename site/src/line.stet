@@ -7,7 +7,7 @@ import ./geometry { Point, Segment, distance_squared }
 pub const least_spacing = 50
 
 // The feet along the ground from a pole to each of its anchors, as the technician may set them.
-pub type Lead = Int where 10 <= it <= 60, "Enter a whole number from 10 to 60, or leave it blank."
+pub type Lead = Int where 10 <= it <= 60
 
 // `feeder` is the pole that this one's span comes from. The tap names itself. `lead` is none if
 // that's left to the page.

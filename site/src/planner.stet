@@ -6,7 +6,7 @@ import ./clear_ground { clear_spots }
 import ./geometry { Point, distance_squared }
 import ./job_file/job_file { JobFile }
 import ./limits { Limits }
-import ./line { Line, least_spacing }
+import ./line { Lead, Line, least_spacing }
 import ./project { Choice, Job, Project, read_project }
 import ./survey { Survey }
 
@@ -119,12 +119,27 @@ pub fn restore_example() {
   }
 }
 
-pub fn clear_line() { commit(@project.with_line(Line(@line.poles[0].at))) }
+// The tap stays, and so does its lead.
+pub fn clear_line() {
+  var bare = Line(@line.poles[0].at)
+  bare.set_lead(0, @line.poles[0].lead)
+  commit(@project.with_line(bare))
+}
 
 pub fn set_refused(parcel: Str, is_refused: Bool) {
   var refusals = @job.refusals.filter(other => other != parcel)
   if is_refused { refusals.push(parcel) }
   commit(@project.with_job(Job { ..@job, refusals }))
+}
+
+// A lead can arrive just after a finger has picked up a pole, and the drag then goes on with it.
+pub fn set_lead(pole: Size, lead: Lead?) {
+  var changed = copy @job.line
+  changed.set_lead(pole, lead)
+  var held = copy @drag
+  if edit held is some(it) { it.line.set_lead(pole, lead) }
+  commit(@project.with_line(changed))
+  @drag = held
 }
 
 pub fn select(pole: Size?) { @selection = pole }

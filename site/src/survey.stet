@@ -22,8 +22,14 @@ pub fn Survey.new(line: Line, site: Site, limits: Limits) -> Survey {
       and station.at == line.poles[i].at
       and station.span == (if i > 0 { some(line.span_to(i)) } else { none })
       and identical(station.pull, unbalanced_pull(line, i, limits))
-      and station.bracing
-        == brace(station.at, station.pull, wires_around(line, i, site), site, limits, set_lead: line.poles[i].lead)
+      and station.bracing == brace(
+        station.at,
+        station.pull,
+        wires_around(line, i, site),
+        site,
+        limits,
+        set_lead: line.poles[i].lead,
+      )
       and is_safe(station, site, limits)
   }
 

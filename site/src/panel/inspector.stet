@@ -2,15 +2,17 @@
 import icons { Icon }
 import ../bracing { Hindrance }
 import ../clear_ground { is_clear }
-import ../line { Line, pole_name }
+import ../line { Lead, Line, pole_name }
 import ../planner
 import ../sheet/staking_list { role_text }
 import ../station { Station }
 import ../wording { pounds }
 import ./diagrams { ForceDiagram, SideView }
+import ./lead_field { LeadField }
 
 pub view Inspector(station: Station) {
   live limit = planner.limits.pole_limit
+  live lead = planner.line.poles[station.index].lead
 
   <section id="inspector" tabindex="-1" class="inspector screen-only" aria-label="Selected pole">
     <header>
@@ -28,7 +30,7 @@ pub view Inspector(station: Station) {
         <strong class="pull-figure">{pounds(station.pull.pounds())}</strong>
         " of pull is {if station.bracing is :unneeded { "within" } else { "over" }} the {pounds(@limit)} limit."
       </p>
-      <Bracing station={station}/>
+      <Bracing station={station} lead={@lead}/>
     </div>
     if station.span is some(span) {
       <Remedy pole={station.index}/>
@@ -42,6 +44,7 @@ pub view Inspector(station: Station) {
         </button>
       </div>
     }
+    <LeadField pole={station.index} lead={@lead}/>
   </section>
 }
 
@@ -58,7 +61,7 @@ view Remedy(pole: Size) {
   }
 }
 
-view Bracing(station: Station) {
+view Bracing(station: Station, lead: Lead?) {
   match station.bracing {
     :unneeded => <p>"It needs no guy."</p>
     :impossible(hindrance) => <p class="danger">
@@ -72,7 +75,8 @@ view Bracing(station: Station) {
         </p>
       }
       if avoided is some(hindrance) {
-        <p class="muted">"The usual 30 ft guy won't do: {reason(hindrance, planner.line)}."</p>
+        first = if lead is some(feet) { "A single guy at {feet} ft" } else { "The usual 30 ft guy" }
+        <p class="muted">"{first} won't do: {reason(hindrance, planner.line)}."</p>
       }
     }
   }

@@ -47,7 +47,7 @@ pub fn stakes(survey: Survey, line: Line, site: Site, limits: Limits) -> List<St
     route: route_text(station, line),
     pull: station.pull.pounds(),
     guys: station.bracing.guys().map(guy => wording.guy_place(guy, site)),
-    notes: notes(station, survey, site),
+    notes: notes(station, survey, line, site),
     warnings: station.warnings.map(it => wording.warning_text(it, station, line, limits)),
   })
 }
@@ -64,7 +64,7 @@ fn route_text(station: Station, line: Line) -> Text {
   "{wording.bearing(span)} from {pole_name(line.poles[station.index].feeder)}"
 }
 
-fn notes(station: Station, survey: Survey, site: Site) -> List<Text> {
+fn notes(station: Station, survey: Survey, line: Line, site: Site) -> List<Text> {
   var found = List<Text>()
   if station.index == 0 { found.push("Existing pole.") }
   if station.span is some(span) {
@@ -78,5 +78,6 @@ fn notes(station: Station, survey: Survey, site: Site) -> List<Text> {
     if service.pole == station.index { found.push("Transformer for {service.farm.name}.") }
   }
 
+  if line.poles[station.index].lead is some(feet) { found.push("Lead set to {feet} ft.") }
   found
 }
