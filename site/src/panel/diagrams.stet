@@ -46,12 +46,15 @@ fn pair(at: Force) -> Text { "{at.x.to_fixed(1)} {at.y.to_fixed(1)}" }
 pub view SideView(station: Station) {
   live guy = station.bracing.guys().first()
   live lean = if station.is_unguyed() { 9 } else { 0 }
-  live left = if @guy is some(first) { -first.lead() / 2.0 - 25.0 } else { -35.0 }
+
+  // The view draws back for a lead that's longer than any that the page picks.
+  live scale = if @guy is some(first) and first.lead() > 46.0 { first.lead() / 42.0 } else { 1.0 }
+  live left = if @guy is some(first) { -first.lead() / 2.0 - 25.0 * @scale } else { -35.0 }
 
   <figure>
     <svg
       class="side"
-      viewBox="{@left.to_fixed(1)} -50 70 65"
+      viewBox="{@left.to_fixed(1)} {-50.0 * @scale} {70.0 * @scale} {65.0 * @scale}"
       role="img"
       aria-label="The pole from the side"
     >
@@ -63,7 +66,7 @@ pub view SideView(station: Station) {
           <path class="net-pull" d="M 2 -30 H 16 M 13 -32 L 16 -30 L 13 -28"/>
         }
       </g>
-      <rect class="earth" x="-60" width="120" height="15"/>
+      <rect class="earth" x="-70" width="140" height="25"/>
     </svg>
     <figcaption>"From the side"</figcaption>
   </figure>

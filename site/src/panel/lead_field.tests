@@ -176,3 +176,14 @@ test "removing all the new poles leaves the tap its lead" {
   tab.click("Remove all new poles")
   expect column(tab, "staking", 10) == ["Existing pole. Lead set to 40 ft."]
 }
+
+// The anchor's mark reaches 3.6 ft beyond the lead, and the pull's arrow 16 ft beyond the pole.
+test "the view from the side has room for a long guy" {
+  tab = open_planner()
+  for feet in [47, 53, 60] {
+    set_lead(tab, "Tap", "{feet}")
+    view_box = tab.attribute(css("svg.side"), "viewBox") else panic("it has a viewBox")
+    edges = view_box.words().list().filter_map(word => word.to_float())
+    expect edges[0] < -F64(feet) - 3.6 and edges[0] + edges[2] > 16.0
+  }
+}
