@@ -1,6 +1,7 @@
 // One feature of a job file, read by itself. README.md has the form.
 import json { Node }
 import unicode
+import ../line { Lead }
 import ../plan { Position }
 import ../site { ObstacleKind, WayKind }
 
@@ -18,7 +19,7 @@ pub type Subject =
   | obstacle(name: Text, kind: ObstacleKind)
   | farm(name: Text)
   | existing_line
-  | tap
+  | tap(lead: Lead?)
 
 // A ring's positions leave out the repeat of its first.
 pub data Feature { subject: Subject, positions: List<Position> }
@@ -50,7 +51,7 @@ pub fn read_feature(entry: Node) -> Feature? fails Fault {
       if positions.size != 2 { fail Fault { reason: "has to have just two points" } }
       Feature { subject: :existing_line, positions }
     }
-    "tap" => Feature { subject: :tap, positions: [point_of(entry)] }
+    "tap" => Feature { subject: :tap(lead_of(entry)), positions: [point_of(entry)] }
     "pole" | "span" | "anchor" => none
     else => fail Fault { reason: "has an unknown kind, “{shortened(kind)}”" }
   }
@@ -101,6 +102,18 @@ fn half_width_of(entry: Node) -> Int fails Fault {
   }
 
   fail Fault { reason: "needs a number from 2 to 100 for its “width”" }
+}
+
+pub fn lead_of(entry: Node) -> Lead? fails Fault {
+  value = entry.at("properties").at("lead")
+  if not value.has_value() { return none }
+  if value.as_float() is some(feet)
+      and feet == feet.floor()
+      and Lead.of(feet.to_int_clamped()) is some(lead) {
+    return lead
+  }
+
+  fail Fault { reason: "needs a whole number from 10 to 60 for its “lead”" }
 }
 
 // A Multi geometry with one part counts as that part.

@@ -1,6 +1,7 @@
 // The site that a job file's features make up.
 import json { Node }
 import ../geometry { Point, Segment, longest_side }
+import ../line { Lead, Line }
 import ../outline { region_within }
 import ../plan { Plan, Position }
 import ../region { Region }
@@ -26,8 +27,8 @@ pub fn blame(fault: Fault, index: Int, entry: Node) -> Rejection {
 // `listed` has the site's features, each with its place in the file, and `plan` holds them.
 data Listing { listed: List<(Int, Feature)> = [], plan: Plan? = none, points: Int = 0 }
 
-// Returns the site and its tap. `entries` is the file's list of features.
-pub fn read_ground(entries: Node) -> (Site, Point) fails Rejection {
+// Returns the site, and a line of just its tap. `entries` is the file's list of features.
+pub fn read_ground(entries: Node) -> (Site, Line) fails Rejection {
   var listing = Listing {}, unreadable: Rejection? = none, index = 0
   for entry in entries.as_list() else json.no_items {
     listing.add(index, entry) catch fault {
@@ -54,7 +55,7 @@ pub fn read_ground(entries: Node) -> (Site, Point) fails Rejection {
     draft.add(feature) catch fault { fail blame(fault, place, entries.item(place)) }
     if draft.is_tap_astray() {
       fault = Fault { reason: "is over {tap_tolerance} ft from the existing line" }
-      (at, _) = listing.listed.first_where(it => it.1.subject is :tap) else panic("it has a tap")
+      (at, _) = listing.listed.first_where(it => it.1.subject is :tap(_)) else panic("it has a tap")
       fail blame(fault, at, entries.item(at))
     }
   }
@@ -107,6 +108,7 @@ data Draft {
   farms: List<Farm> = [],
   existing_line: Segment? = none,
   tap: Point? = none,
+  tap_lead: Lead? = none,
 }
 
 fn Draft.add(edit self, feature: Feature) fails Fault {
@@ -128,8 +130,8 @@ fn Draft.add(edit self, feature: Feature) fails Fault {
       to: points[1],
     }
     :existing_line => fail Fault { reason: "is a second existing line, and there can be only one" }
-    :tap if @tap is none => @tap = points[0]
-    :tap => fail Fault { reason: "is a second tap, and there can be only one" }
+    :tap(lead) if @tap is none => (@tap, @tap_lead) = (points[0], lead)
+    :tap(_) => fail Fault { reason: "is a second tap, and there can be only one" }
   }
 }
 
@@ -144,9 +146,11 @@ fn Draft.is_tap_astray(self) -> Bool {
   @tap is some(tap) and @existing_line is some(wire) and not wire.is_near(tap, tap_tolerance)
 }
 
-fn Draft.finish(take self) -> (Site, Point) fails Rejection {
+fn Draft.finish(take self) -> (Site, Line) fails Rejection {
   existing_line = @existing_line else fail Rejection { message: "It has no existing line." }
   tap = @tap else fail Rejection { message: "It has no tap." }
+  var line = Line(tap)
+  line.set_lead(0, @tap_lead)
   site = Site {
     plan: @plan,
     parcels: @parcels,
@@ -156,5 +160,5 @@ fn Draft.finish(take self) -> (Site, Point) fails Rejection {
     existing_line,
   }
 
-  (site, tap)
+  (site, line)
 }

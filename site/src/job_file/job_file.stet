@@ -1,11 +1,10 @@
 // A site and the work on it, read from a GeoJSON file. README.md has the form.
 import json { Node }
-import ../geometry { Point }
 import ../limits { Limits }
 import ../line { Line, least_spacing, pole_name }
 import ../plan { Plan }
 import ../site { Site }
-import ./feature { Fault, point_of, text_of }
+import ./feature { Fault, lead_of, point_of, text_of }
 import ./ground { Rejection, blame, read_ground }
 
 // The refusals are on the site's parcels. A county's file has no limits.
@@ -19,14 +18,14 @@ pub fn read_job(text: Str) -> JobFile fails Rejection {
     fail Rejection { message: "It isn't a GeoJSON FeatureCollection." }
   }
 
-  (ground, tap) = read_ground(doc.at("features"))
-  line = read_line(doc.at("features"), tap, ground.plan)
+  (ground, bare) = read_ground(doc.at("features"))
+  line = read_line(doc.at("features"), bare, ground.plan)
   crs = if doc.at("crs").has_value() { some(doc.at("crs").json()) } else { none }
   JobFile { site: Site { ..ground, crs }, line, limits: read_limits(doc.at("limits")) }
 }
 
-fn read_line(entries: Node, tap: Point, plan: Plan) -> Line fails Rejection {
-  var line = Line(tap), index = 0
+fn read_line(entries: Node, take line: Line, plan: Plan) -> Line fails Rejection {
+  var index = 0
   for entry in entries.as_list() else json.no_items {
     add_if_pole(edit line, entry, plan) catch fault { fail blame(fault, index, entry) }
     index += 1
@@ -45,9 +44,9 @@ fn add_if_pole(edit line: Line, entry: Node, plan: Plan) fails Fault {
   feeder = pole_named(text_of(entry, "fed_from"), line)
     else fail Fault { reason: "has to be fed from the tap or an earlier pole" }
   at = plan.point_at(point_of(entry)) else fail Fault { reason: "is off the plan" }
-  if line.extend(feeder, at) is none {
-    fail Fault { reason: "is less than {least_spacing} ft from another pole" }
-  }
+  added = line.extend(feeder, at)
+    else fail Fault { reason: "is less than {least_spacing} ft from another pole" }
+  line.set_lead(added, lead_of(entry))
 }
 
 fn pole_named(name: Str, line: Line) -> Size? {

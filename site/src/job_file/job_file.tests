@@ -2,7 +2,7 @@ import random
 import ../helpers { at }
 import ../sheet/staking_list { stakes }
 import ../survey { Survey }
-import ./files { Drawn, cedar_road, geojson, pole, verdict }
+import ./files { Drawn, cedar_road, drawn, geojson, pole, verdict }
 import ./writing { job_text }
 
 const first = pole("P1", "Tap", 880.0, 170.0)
@@ -37,6 +37,32 @@ test "a line that breaks its rules rejects the file" {
     (pole("P2", "P1", 990.0, -1.0), "P2, is off the plan."),
   )
   expect verdict(geojson(cedar_road() + [first, second])) == "Feature 14, {expected}"
+}
+
+fn with_lead(kind: Str, lead: Str) -> Text {
+  property = "\"kind\":\"{kind}\""
+  geojson(cedar_road() + [first]).replace(property, "{property},\"lead\":{lead}")
+}
+
+test "a pole or the tap may have a lead, and on anything else it's ignored" {
+  (text, feet) = each(("10", 10), ("60", 60), ("40.0", 40), ("null", 0))
+  leads = [with_lead("tap", text), with_lead("pole", text), with_lead("parcel", `"far"`)].map(
+    file => read_job(file).line.poles.map(it => it.lead else 0)
+  )
+  expect leads == [[feet, 0], [0, feet], [0, 0]]
+}
+
+test "a lead that the field wouldn't take, or that isn't a number, rejects the file" {
+  lead = each("9", "61", "22.5", "0", "-40", "1e300", "1e999", `"40"`, `""`, "true", "[40]")
+  reason = "needs a whole number from 10 to 60 for its “lead”."
+  expect verdict(with_lead("tap", lead)) == "Feature 12, the tap, {reason}"
+  expect verdict(with_lead("pole", lead)) == "Feature 13, P1, {reason}"
+}
+
+test "the tap's lead is checked in its turn among the site's features" {
+  faulty = pole("P2", "Tap", 880.0, 170.0)
+  text = geojson([faulty] + cedar_road() + [drawn("barn", "", [(0.0, 0.0)])])
+  expect verdict(text.replace(`"tap"`, `"tap","lead":9`)).starts_with("Feature 13, the tap, needs")
 }
 
 test "poles don't count toward the limit of 500 features" {

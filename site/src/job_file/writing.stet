@@ -2,7 +2,7 @@
 import json { RawJson, Writer }
 import ../geometry { Point }
 import ../limits { Limits }
-import ../line { Line, pole_name }
+import ../line { Lead, Line, pole_name }
 import ../plan { Plan }
 import ../region { Region }
 import ../site { Site }
@@ -11,19 +11,22 @@ import ../survey { Survey }
 import ../wording { span_name }
 
 pub fn job_text(site: Site, line: Line, limits: Limits) -> Text {
-  features = site_features(site, line.poles[0].at) + line_features(site, line, limits)
+  features =
+    site_features(site, line.poles[0].at, line.poles[0].lead) + line_features(site, line, limits)
   collection(site, "\"limits\":{json.encode(limits)},", features)
 }
 
-// The site alone, with no new line on it.
-pub fn site_text(site: Site, tap: Point) -> Text { collection(site, "", site_features(site, tap)) }
+// The site alone, with no new line on it and no lead at its tap.
+pub fn site_text(site: Site, tap: Point) -> Text {
+  collection(site, "", site_features(site, tap, none))
+}
 
 fn collection(site: Site, members: Str, features: [Text]) -> Text {
   crs = site.crs.map(it => "\"crs\":{it},") else ""
   "\{\"type\":\"FeatureCollection\",{crs}{members}\"features\":[\n{features.join(",\n")}\n]}\n"
 }
 
-fn site_features(site: Site, tap: Point) -> List<Text> {
+fn site_features(site: Site, tap: Point, tap_lead: Lead?) -> List<Text> {
   plan = site.plan
   var features = List<Text>()
   for it in site.parcels {
@@ -50,7 +53,7 @@ fn site_features(site: Site, tap: Point) -> List<Text> {
 
   existing = site.existing_line
   features.push(line_string(kind("existing line"), [existing.from, existing.to], plan))
-  features.push(point(kind("tap"), tap, plan))
+  features.push(point(with_lead(kind("tap"), tap_lead), tap, plan))
   features
 }
 
@@ -61,7 +64,7 @@ fn line_features(site: Site, line: Line, limits: Limits) -> List<Text> {
     if station.span is some(span) {
       pole = kind("pole").text("name", name).text("fed_from", pole_name(line.poles[index].feeder))
       wire = kind("span").text("name", span_name(line, index)).int("feet", span_feet(span))
-      features.push(point(pole, station.at, site.plan))
+      features.push(point(with_lead(pole, line.poles[index].lead), station.at, site.plan))
       features.push(line_string(wire, [span.from, span.to], site.plan))
     }
 
@@ -74,6 +77,10 @@ fn line_features(site: Site, line: Line, limits: Limits) -> List<Text> {
 }
 
 fn kind(name: Str) -> Writer { json.object().text("kind", name) }
+
+fn with_lead(take properties: Writer, lead: Lead?) -> Writer {
+  if lead is some(feet) { properties.int("lead", feet) } else { properties }
+}
 
 fn point(take properties: Writer, at: Point, plan: Plan) -> Text {
   feature(properties, "Point", json.encode_raw(pair(at, plan)))

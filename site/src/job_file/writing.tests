@@ -1,4 +1,4 @@
-import ../samples { sample }
+import ../samples { sample, with_leads }
 import ../sheet/materials { Materials }
 import ../sheet/permission_list { requests }
 import ../sheet/spreadsheets { materials_csv, permissions_csv, staking_csv }
@@ -17,10 +17,11 @@ fn lists(site: Site, line: Line, limits: Limits) -> List<Text> {
 
 test "a job that's saved and opened again gives the same three lists" (seed: u64) {
   it = sample(seed)
-  again = read_job(job_text(it.site, it.line, it.limits))
-  expect again.line == it.line and again.limits == it.limits
+  line = if each(false, true) { with_leads(it.line, seed) } else { it.line }
+  again = read_job(job_text(it.site, line, it.limits))
+  expect again.line == line and again.limits == it.limits
   expect again.site.parcels.map(one => one.is_refused) == it.site.parcels.map(one => one.is_refused)
-  expect lists(again.site, again.line, it.limits) == lists(it.site, it.line, it.limits)
+  expect lists(again.site, again.line, it.limits) == lists(it.site, line, it.limits)
 }
 
 test "poles, spans and anchors are features, in the file's coordinates" {

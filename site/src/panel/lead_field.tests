@@ -1,5 +1,6 @@
 // The ticket's cases for setting a lead, as they're done in the page.
-import test_tabs { BrowserTab, css }
+import json
+import test_tabs { BrowserTab, css, open_tab }
 import ../job_file/files { cedar_road, geojson, pole }
 import ../page_helpers {
   Gesture, column, drag, enter, make, open_job, open_planner, position, row, three_lists, warnings,
@@ -115,6 +116,36 @@ test "any other entry changes nothing, and the field says what's allowed" {
 
   tab.click("Undo")
   expect tab.value(field) == "" and notes(tab, 3) == "" and tab.texts(hint) != [allowed]
+}
+
+test "a saved job has its leads, and is rejected if one of them is spoiled" {
+  tab = open_line(to_the_farm)
+  set_lead(tab, "Tap", "45")
+  set_lead(tab, "P3", "40")
+  tab.click("Save job")
+  saved = (tab.downloads().last() else panic("nothing was downloaded")).text()
+  properties = json.parse(saved).at("features").items().map(it => "{it.at("properties").json()}")
+  expect properties.filter(text => text.contains("lead"))
+    == [`{"kind":"tap","lead":45}`, `{"kind":"pole","name":"P3","fed_from":"P2","lead":40}`]
+
+  office = open_tab("/", browser: "office")
+  open_job(
+    office,
+    "Cedar Road.geojson",
+    saved.replace(`"lead":40`, each(`"lead":61`, `"lead":"40"`)),
+  )
+  expect office.has_text(css(".toast"), ", P3, needs a whole number from 10 to 60 for its “lead”.")
+  expect office.is_disabled("Undo")
+  open_job(office, "Cedar Road.geojson", saved)
+  office.reload()
+  expect ["Tap", "P1", "P2", "P3", "P4"].map(name => lead_of(office, name))
+    == ["45", "", "", "40", ""]
+  expect three_lists(office) == three_lists(tab)
+
+  // The opened site doesn't bring back a lead that's been blanked.
+  set_lead(office, "Tap", "")
+  office.reload()
+  expect lead_of(office, "Tap") == ""
 }
 
 test "each change is one step of Undo, and the same lead again is none" {
