@@ -17,6 +17,12 @@ pub view Help(on.close) {
         "leads from 15 to 45 ft are tried, and then a splayed pair."
       </li>
       <li>
+        <strong>"Guy lead. "</strong>
+        "To choose how far from a pole its anchors stand, select it and enter 10 to 60 ft. Only that "
+        "lead is tried, as one guy and then as a pair, and the pole gets a warning if neither fits. "
+        "Over 45 ft, a guy also keeps 5 ft from other poles. Blank lets the page choose."
+      </li>
+      <li>
         <strong>"Anchors "</strong>
         "keep 3 ft from roads, driveways, creeks and refused land, and out of ponds and "
         "buildings. A guy can't pass over any of those."
@@ -44,7 +50,7 @@ pub view Help(on.close) {
     <p>
       "“Open job” reads a GeoJSON file in feet east and north. Each feature needs a “kind”: parcel, "
       "road, driveway, creek, building, pond, farm, existing line or tap. “Save job” downloads "
-      "such a file, with the line, the refusals and the limits."
+      "such a file, with the line, its leads, the refusals and the limits."
     </p>
     <h2>"Keys"</h2>
     <p>

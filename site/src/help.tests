@@ -11,6 +11,10 @@ test "the help reads as whole sentences" {
       + " Those pulls are added by direction at each pole, and rounded to the nearest pound.",
     "Guys. A guy is attached 30 ft up, and is anchored 30 ft behind the pull."
       + " If that won't do, leads from 15 to 45 ft are tried, and then a splayed pair.",
+    "Guy lead. To choose how far from a pole its anchors stand, select it and enter 10 to 60 ft."
+      + " Only that lead is tried, as one guy and then as a pair, and the pole gets a warning if"
+      + " neither fits. Over 45 ft, a guy also keeps 5 ft from other poles."
+      + " Blank lets the page choose.",
     "Anchors keep 3 ft from roads, driveways, creeks and refused land, and out of ponds and"
       + " buildings. A guy can't pass over any of those.",
     "Wires. A guy keeps 5 ft from every wire that isn't on its own pole."
@@ -22,7 +26,7 @@ test "the help reads as whole sentences" {
       + " It leaves out wind, ice, sag and soil, so it's no substitute for an engineer's design.",
     "“Open job” reads a GeoJSON file in feet east and north. Each feature needs a “kind”:"
       + " parcel, road, driveway, creek, building, pond, farm, existing line or tap."
-      + " “Save job” downloads such a file, with the line, the refusals and the limits.",
+      + " “Save job” downloads such a file, with the line, its leads, the refusals and the limits.",
     "Tab goes from pole to pole, and Enter to its panel."
       + " The arrows move one by a foot, or by ten with Shift."
       + " Ctrl and the wheel zoom the map, and the arrows pan it while no pole is selected.",
