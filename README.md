@@ -28,7 +28,7 @@ The work is saved in the browser, opened sites included. That has room for some 
 - **Guys.** A pole that's pulled past the limit gets a guy, 30 ft up and 30 ft behind the pull. If that's blocked or overloaded, leads of 15 to 45 ft are tried, and then a splayed pair. What the guys leave of the pull has to be within the bare pole's limit.
 - **A lead that's set** is the only one that's tried: one guy, and then a splayed pair. The anchors are still rounded to whole feet, so a lead of 40 may be listed as 39 or 41 ft. The pole's notes end with "Lead set to 40 ft.", even if it has no guy. The lead stays with its pole when that's moved or renumbered, and a new pole has none. "Remove all new poles" leaves the tap's.
 - **A lead of over 45 ft** is longer than any that the page picks, and could reach the next pole. So such a guy also keeps more than 5 ft from every other pole.
-- **If no guy fits,** the pole gets a warning, which names what stopped the usual one, or the single guy at the lead that's set. The first of these is blamed: the plan's edge, something on the ground, a refusal, the existing line, a span, another pole, or an overload. Spans go by the number of the pole that they feed.
+- **If no guy fits,** the pole gets a warning, which names what stopped the usual one, or the single guy at the lead that's set. The first of these is blamed: the plan's edge, something on the ground, a refusal, the existing line, a span or a neighboring pole, or an overload. Spans go by the number of the pole that they feed, and a neighbor by the span that joins it.
 - **Anchors** keep more than 3 ft from roads, driveways, creeks and refused parcels, and stay out of ponds and buildings. A guy can't pass over any of those. Other property lines have no setback. An anchor's distance and bearing are rounded, so they're always followed by its exact place.
 - **Wires.** Every part of a guy keeps more than 5 ft from the existing line and from every span, as seen from above. Only the wires on its own pole are exempt, and the existing line is on the tap. So a move can change the guys of a pole that isn't a neighbor.
 - **Guys that meet.** Where two poles' guys come within 5 ft, both stay where they are. Each pole gets one warning, which names the lowest-numbered pole whose guy it meets.

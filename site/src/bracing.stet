@@ -77,8 +77,8 @@ pub spec fn is_foreign(line: Line, fed: Size, pole: Size) -> Bool {
 pub fn has_long_lead(pole: Pole) -> Bool { pole.lead is some(feet) and feet > longest_own_lead }
 
 // The wires that a pole's guys have to keep clear of, in the order in which they're blamed. The
-// wires on the pole itself are left out, and the existing line is on the tap. For a long lead, each
-// other pole counts as a wire of no length.
+// wires on the pole itself are left out, and the existing line is on the tap. For a long lead, the
+// pole at the far end of each of its own spans counts as a wire of no length.
 pub fn wires_around(line: Line, pole: Size, site: Site) -> List<Wire> {
   require pole < line.poles.size
 
@@ -92,7 +92,7 @@ pub fn wires_around(line: Line, pole: Size, site: Site) -> List<Wire> {
 
   claim every other, it in line.poles {
     if has_long_lead(line.poles[pole])
-        and other != pole
+        and line.are_joined(pole, other)
         and may_hinder(foot_of(it), line.poles[pole].at) {
       result.any(wire => wire.path == foot_of(it))
     }
@@ -103,8 +103,8 @@ pub fn wires_around(line: Line, pole: Size, site: Site) -> List<Wire> {
       :existing_line => pole > 0 and wire.path == site.existing_line
       :span(fed) => is_foreign(line, fed, pole) and wire.path == line.span_to(fed)
       :pole(other) => has_long_lead(line.poles[pole])
-        and other != pole
         and other < line.poles.size
+        and line.are_joined(pole, other)
         and wire.path == foot_of(line.poles[other])
       else => false
     }
@@ -116,17 +116,26 @@ pub fn wires_around(line: Line, pole: Size, site: Site) -> List<Wire> {
   }
 
   for fed in 1..line.poles.size {
-    if fed == pole or line.poles[fed].feeder == pole { continue }
-    path = line.span_to(fed)
-    if may_hinder(path, line.poles[pole].at) { wires.push(Wire { path, hindrance: :span(fed) }) }
-  }
-
-  if not has_long_lead(line.poles[pole]) { return wires }
-  for other, it in line.poles {
-    path = foot_of(it)
-    if other != pole and may_hinder(path, line.poles[pole].at) {
-      wires.push(Wire { path, hindrance: :pole(other) })
+    invariant every other, it in line.poles {
+      is_done = line.are_joined(pole, other) and max(pole, other) < fed
+      if has_long_lead(line.poles[pole])
+          and is_done
+          and may_hinder(foot_of(it), line.poles[pole].at) {
+        wires.any(found => found.path == foot_of(it))
+      }
     }
+
+    feeder = line.poles[fed].feeder
+    wire = if fed != pole and feeder != pole {
+      Wire { path: line.span_to(fed), hindrance: :span(fed) }
+    } else if has_long_lead(line.poles[pole]) {
+      neighbor = if fed == pole { feeder } else { fed }
+      Wire { path: foot_of(line.poles[neighbor]), hindrance: :pole(neighbor) }
+    } else {
+      continue
+    }
+
+    if may_hinder(wire.path, line.poles[pole].at) { wires.push(wire) }
   }
 
   wires
@@ -267,6 +276,12 @@ pub spec fn can_be_guyed(
     or a_pair_fits(pole, pull, wires, site, limits, set_lead)
 }
 
+// These are the one guy that goes at this lead, or one of the pairs that do.
+pub spec fn stand_at(guys: List<Guy>, lead: F64, pole: Point, pull: Force, plan: Plan) -> Bool {
+  single_guy(pole, pull, lead, plan) == guys
+    or any spread in promised_spreads { pair_of_guys(pole, pull, lead, spread, plan) == guys }
+}
+
 pub fn bracings_of(line: Line, site: Site, limits: Limits) -> List<Bracing> {
   List.filled_by(line.poles.size, pole => bracing_at(line, pole, site, limits))
 }
@@ -291,6 +306,11 @@ pub fn brace(
   claim if result is :guyed(guys, _) { guys.size >= 1 and can_hold(guys, pull, limits) }
   claim every guy in result.guys() { guy.runs_from(pole) and is_well_placed(guy, site) }
   claim every guy in result.guys() { is_clear_of(guy, wires) }
+
+  // No other lead is used than the one that's set, or than the page's own if none is.
+  claim if result is :guyed(guys, _) {
+    any lead in promised_leads(set_lead) { stand_at(guys, lead, pole, pull, site.plan) }
+  }
 
   // The usual guy is used wherever it fits, and the search gives up only if nothing does.
   claim if result is not :unneeded
@@ -361,6 +381,12 @@ fn proposals(pole: Point, pull: Force, leads: [F64], plan: Plan) -> List<List<Gu
   require leads.size >= 1
   claim every proposal in result {
     if proposal is some(guys) { guys.all(guy => guy.runs_from(pole)) }
+  }
+
+  claim every proposal in result {
+    if proposal is some(guys) {
+      any lead in leads { stand_at(guys, lead, pole, pull, plan) }
+    }
   }
 
   claim result.size >= 1 and result[0] == single_guy(pole, pull, leads[0], plan)

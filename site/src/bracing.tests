@@ -216,8 +216,8 @@ test "the shortest lead is tried before any longer one" {
   expect found == [[at(1190, 293)], [at(1210, 293)]]
 }
 
-// The name of the first wire that's within five feet of a guy, and isn't on the guy's pole. Failing
-// that, it's the first other pole that's so near a long guy.
+// The name of the first wire that's within five feet of a guy, and isn't on the guy's pole. For a
+// long lead, any other pole counts too.
 fn plain_wire_near(line: Line, pole: Size, east: Int, south: Int) -> Text? {
   cable = Segment { from: line.poles[pole].at, to: at(east, south) }
   if pole != 0 and gap(cable, square_site.existing_line) <= 5.0 { return "the existing line" }
@@ -227,12 +227,11 @@ fn plain_wire_near(line: Line, pole: Size, east: Int, south: Int) -> Text? {
     if pole != fed and pole != feeder and gap(cable, span) <= 5.0 {
       return "span {pole_name(feeder)}–{pole_name(fed)}"
     }
-  }
 
-  if (line.poles[pole].lead else 0) <= 45 { return none }
-  for other, it in line.poles {
-    if other != pole and gap(Segment { from: it.at, to: it.at }, cable) <= 5.0 {
-      return pole_name(other)
+    if (line.poles[pole].lead else 0) <= 45 { continue }
+    for end in [feeder, fed] {
+      foot = Segment { from: line.poles[end].at, to: line.poles[end].at }
+      if end != pole and gap(foot, cable) <= 5.0 { return pole_name(end) }
     }
   }
 

@@ -1,6 +1,8 @@
 // The harms that a survey must never do, stated from the ground and not from the code's own tests.
 // Each holds for every line, site and set of limits.
-import ./bracing { is_clear_of, is_foreign, is_well_placed, left_by, wires_around }
+import ./bracing {
+  foot_of, is_clear_of, is_foreign, is_well_placed, left_by, stand_at, wires_around,
+}
 import ./geometry { Point, Segment, distance_squared }
 import ./geometry_proofs { is_within, spot_along, spot_at }
 import ./limits { Limits }
@@ -34,6 +36,15 @@ pub proof fn every_pole_is_held(line: Line, site: Site, limits: Limits) {
   claim every pole, station in Survey(line, site, limits).stations {
     left = left_by(station.bracing.guys(), unbalanced_pull(line, pole, limits))
     left.pounds() <= limits.pole_limit or station.warnings.any(it => it is :unguyed(_))
+  }
+}
+
+// A pole whose lead is set is never guyed at another lead.
+pub proof fn a_set_lead_is_kept(line: Line, site: Site, limits: Limits) {
+  claim every pole, station in Survey(line, site, limits).stations {
+    if line.poles[pole].lead is some(feet) and station.bracing is :guyed(guys, _) {
+      stand_at(guys, F64(feet), line.poles[pole].at, unbalanced_pull(line, pole, limits), site.plan)
+    }
   }
 }
 
@@ -145,6 +156,35 @@ pub proof fn no_guy_is_near_a_wire(line: Line, site: Site, limits: Limits, share
     prove pole == 0 or not site.existing_line.passes_near(guy.path(), 5)
     prove every fed in 1..line.poles.size {
       if is_foreign(line, fed, pole) { not line.span_to(fed).passes_near(guy.path(), 5) }
+    }
+  }
+}
+
+// A lead of over 45 feet could reach the next pole, but no spot on its guy is within five feet of
+// one.
+pub proof fn no_long_guy_is_near_a_pole(
+  line: Line,
+  site: Site,
+  limits: Limits,
+  shares: Shares,
+  pole: Size,
+) {
+  require pole < line.poles.size and line.poles[pole].lead is some(feet) and feet > 45
+  claim every guy in Survey(line, site, limits).stations[pole].bracing.guys() {
+    every other, it in line.poles {
+      cable = Segment { from: line.poles[pole].at, to: guy.anchor }
+      other == pole or not are_close(Segment { from: it.at, to: it.at }, cable, shares, 5)
+    }
+  } by {
+    // The guy is clear of its neighbors' feet, and any other pole ends a span that it's clear of.
+    prove guy.runs_from(line.poles[pole].at) and is_clear_of(guy, wires_around(line, pole, site))
+    if line.are_joined(pole, other) {
+      prove not foot_of(it).passes_near(guy.path(), 5)
+    } else if other != pole {
+      fed = max(other, 1)
+      prove is_foreign(line, fed, pole) and not line.span_to(fed).passes_near(guy.path(), 5)
+      end = Shares { ..shares, first: if other == 0 { 0 } else { shares.whole } }
+      prove not are_close(line.span_to(fed), guy.path(), end, 5)
     }
   }
 }

@@ -37,6 +37,13 @@ pub fn stakes(survey: Survey, line: Line, site: Site, limits: Limits) -> List<St
       and stake.warnings.size == station.warnings.size
   }
 
+  // The notes of a pole whose lead is set end by saying so, whether or not it has a guy.
+  claim every i, station in survey.stations {
+    if line.poles.get(station.index)?.lead is some(feet) {
+      result[i].notes.last() == "Lead set to {feet} ft."
+    }
+  }
+
   survey.stations.map(station => Stake {
     pole: station.index,
     role: role_text(station),
@@ -65,6 +72,10 @@ fn route_text(station: Station, line: Line) -> Text {
 }
 
 fn notes(station: Station, survey: Survey, line: Line, site: Site) -> List<Text> {
+  claim if line.poles.get(station.index)?.lead is some(feet) {
+    result.last() == "Lead set to {feet} ft."
+  }
+
   var found = List<Text>()
   if station.index == 0 { found.push("Existing pole.") }
   if station.span is some(span) {
