@@ -129,9 +129,9 @@ These hold for any line, site and limits, whenever the calculation returns. Most
 
 **Guys**
 - Every pole whose pull is over the limit has a guy or a warning, and no other pole has either. No guy's load is over its rating, and what a pole's guys leave of its pull is within the bare pole's limit. Finding a pole's neighbors is proved, but adding up their pulls, and working out each guy's load and how hard that holds, is only tested.
-- The usual guy is used wherever it fits. A pole goes without only if nothing fits at any lead of 15, 20 … 45 ft, as one guy or as a pair that's splayed 20°, 35° or 50° each way. Working out where each of those anchors would stand is only tested.
+- A pole whose lead is set is guyed at that lead and no other, and one whose lead is blank at 15, 20 … 45 ft. One guy at the set lead, or else at 30 ft, is used wherever it fits. A pole goes without only if nothing fits at any of its leads, as one guy or as a pair that's splayed 20°, 35° or 50° each way. Working out where the anchors for a lead would stand is only tested.
 - No anchor is in a road, a driveway or a creek, or within 3 ft of one. None is in a pond or a building, or on refused land or within 3 ft of it. No part of a guy passes over any of those.
-- No part of a guy is within 5 ft of a span that isn't on its own pole, or of the existing line unless it's the tap's.
+- No part of a guy is within 5 ft of a span that isn't on its own pole, or of the existing line unless it's the tap's. With a lead of over 45 ft, no part is within 5 ft of another pole.
 
 **Permission**
 - A parcel with a pole or an anchor within its outline, or any part of a span or a guy over it, is on the permission list exactly once. A boundary counts.
@@ -140,31 +140,32 @@ These hold for any line, site and limits, whenever the calculation returns. Most
 **Warnings**
 - On a line that's "Ready to stake", no overloaded pole lacks a guy, and no pole is in a pond or a building, or within 3 ft of a road, a driveway or a creek. No span is over the limit, or over a building or refused land. Two spans come within 5 ft only if they share a pole, no two poles' guys do, and every farm has a pole within 45 ft.
 - On a line that's "Ready to stake", every pole and anchor stands on a parcel that's on the permission list. Here a parcel is the triangles that its outline is cut into. Their insides are proved to be within the outline, but their edges are only tested to be.
-- The rows of the list beside the map have every pole's warnings, and are as many as its heading says. The staking list has a row for each pole, with its position in the site's coordinates, its pull, and an entry for each anchor and warning.
+- The rows of the list beside the map have every pole's warnings, and are as many as its heading says. The staking list has a row for each pole, with its position in the site's coordinates, its pull, and an entry for each anchor and warning. If its lead is set, its notes end by saying so.
 
 **The line**
-- Every pole leads back to the tap, with no loop, and no two are closer than 50 ft. Moving, adding or removing a pole, or splitting a span, changes only the spans at that pole.
+- Every pole leads back to the tap, with no loop, and no two are closer than 50 ft. Moving, adding or removing a pole, or splitting a span, changes only the spans at that pole. Each pole keeps its lead through those, and a new one has none. Setting a lead changes nothing else in the line.
 
 ## What's only tested
 
 - The pulls, against the corner formula, cases worked by hand and a second method, and that the guys cancel them.
 - Where the anchors stand, their loads, the order in which the other leads are tried, and what's blamed when none fits, against a plain search and cases worked by hand.
+- That each anchor is within a rounding of a set lead, at every lead and every whole degree of pull. That one pole's lead never changes another's guys, on lines drawn at random.
 - Which pole is named when guys meet, and that each gets just one warning for it.
 - That nothing is found to touch when it doesn't, which would list a parcel, give a warning or refuse a guy needlessly. The permission list is compared with a second method.
 - How much of a span is over unmapped land, against cases worked by hand and a second method.
 - Reading and rejecting files, by the rules above and on files damaged at random. That any outline which is accepted can be cut into triangles, on rings drawn at random.
-- That a job which is saved and opened again gives the same three lists, on lines drawn at random and in the page. The example above is opened too.
+- That a job which is saved and opened again has the same leads and gives the same three lists, on lines drawn at random and in the page. The example above is opened too.
 - That a label is within its parcel. How wide its text is has to be guessed.
 - The warnings for a span that meets the existing line, or doubles back along a span with which it shares a pole.
 - The green dots, against a whole new survey. The materials, and the list of what a move changed.
 - The wording of the lists, and the downloads. On lines drawn at random, a test follows the staking CSV to each pole, and to within a foot of each anchor, and checks the anchor's exact place.
-- The page itself: that it draws and lists all that was worked out, dragging, touch, keys, undo, saving, two tabs and the print styles.
+- The page itself: that it draws and lists all that was worked out, dragging, touch, keys, the lead's field, undo, saving, two tabs and the print styles.
 
 ## What's checked as it runs
 
-- A limit that's typed has to be in range, or it changes nothing. A printout gives the limits that are in use.
+- A limit or a lead that's typed has to be in range, or it changes nothing. A printout gives the limits that are in use.
 - A file is checked whole before anything is changed.
-- A saved project is checked as it's loaded. If it breaks the line's rules or a limit's range, has a line that doesn't begin at its site's tap or leaves its plan, or has an opened site that wouldn't open now, the page says so and starts from the example. At the next change, the old text is set aside under the storage key `project.unread`.
+- A saved project is checked as it's loaded. If it breaks the line's rules or the range of a limit or a lead, has a line that doesn't begin at its site's tap or leaves its plan, or has an opened site that wouldn't open now, the page says so and starts from the example. At the next change, the old text is set aside under the storage key `project.unread`.
 
 ## The code
 
