@@ -238,7 +238,13 @@ fn plain_wire_near(line: Line, pole: Size, east: Int, south: Int) -> Text? {
   none
 }
 
-// The lines keep to open ground, where only wires can be in the way.
+// The lines keep to open ground, where only wires can be in the way. A long lead may also reach
+// past the plan's west or north edge.
+fn plain_objection(line: Line, pole: Size, east: Int, south: Int) -> Text? {
+  if east < 0 or south < 0 { return "the anchor would be off the plan" }
+  plain_wire_near(line, pole, east, south).map(name => "{name} is in the way")
+}
+
 test "among wires, the guys and the reasons for having none are those of a plain search" (
   seed: u64,
 ) {
@@ -249,11 +255,11 @@ test "among wires, the guys and the reasons for having none are those of a plain
     if station.bracing is :unneeded { continue }
     (x, y, pull, lead) = (station.at.x, station.at.y, station.pull, line.poles[pole].lead)
     expect staked_guys(station.bracing)
-      == plain_guys(x, y, pull, 4000, lead, (e, s) => plain_wire_near(line, pole, e, s) is none)
+      == plain_guys(x, y, pull, 4000, lead, (e, s) => plain_objection(line, pole, e, s) is none)
     if not station.bracing.guys().is_empty() { continue }
 
     (east, south, _) = plain_guys(x, y, pull, 50_000, lead, (_, _) => true)[0]
-    reason = plain_wire_near(line, pole, east, south).map(name => "{name} is in the way")
+    reason = plain_objection(line, pole, east, south)
       else "the pull is too much for the guys that fit here"
     expect warning_text(station.warnings[0], station, line, limits).ends_with(", but {reason}.")
   }
@@ -300,6 +306,8 @@ test "a pole goes without a guy rather than have one at another lead" {
   expect brace(at(300, 562), northward, [], square_site, Limits {}) is :guyed(_, _)
   expect brace(at(300, 562), northward, [], square_site, Limits {}, set_lead: 40)
     == :impossible(:obstruction("Main Road"))
+  expect brace(at(1365, 100), westward, [], square_site, Limits {}, set_lead: 60)
+    == :impossible(:edge_of_plan)
 }
 
 // Rounding moves an anchor by up to half a foot each way.
