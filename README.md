@@ -125,25 +125,39 @@ This example opens, and is ready to stake:
 
 ## What's proved
 
-These hold for any line, site and limits, whenever the calculation returns. Most are in `site/src/promises.stet`. They speak of the outlines and center lines that are drawn, and of every spot along a wire.
+These hold for any line, site and limits, and for every spot along a wire. Most are in `site/src/promises.stet`.
+
+The proofs are about what's worked out once a site has been read. Reading its file is only tested, and so is showing the answers on screen, on paper and in a CSV. It isn't proved that the work always finishes without an error.
 
 **Guys**
-- Every pole whose pull is over the limit has a guy or a warning, and no other pole has either. No guy's load is over its rating, and what a pole's guys leave of its pull is within the bare pole's limit. Finding a pole's neighbors is proved, but adding up their pulls, and working out each guy's load and how hard that holds, is only tested.
-- A pole whose lead is set is guyed at that lead and no other, and one whose lead is blank at 15, 20 … 45 ft. One guy at the set lead, or else at 30 ft, is used wherever it fits. A pole goes without only if nothing fits at any of its leads, as one guy or as a pair that's splayed 20°, 35° or 50° each way. Working out where the anchors for a lead would stand is only tested.
-- No anchor is in a road, a driveway or a creek, or within 3 ft of one. None is in a pond or a building, or on refused land or within 3 ft of it. No part of a guy passes over any of those.
-- No part of a guy is within 5 ft of a span that isn't on its own pole, or of the existing line unless it's the tap's. With a lead of over 45 ft, no part is within 5 ft of another pole.
+
+The sums behind the first two rules are only tested: a pole's pull, a guy's load, how hard a guy holds, and where a lead puts an anchor. The last two hold wherever an anchor is put.
+
+- Every pole whose pull is over the limit has a guy, or a warning that it needs one. No other pole has either. No guy's load is over its rating, and what a pole's guys leave of its pull is within the bare pole's limit.
+- If a pole's lead is set, no other lead is tried. If it's blank, only 15, 20 … 45 ft are. One guy at the set lead, or else at 30 ft, is used wherever it fits. A pole goes without only if nothing fits at any of its leads, as one guy or as a pair that's splayed 20°, 35° or 50° each way.
+- No anchor is in a road, a driveway, a creek or refused land, or within 3 ft of one. None is in a pond or a building. No part of a guy passes over any of those.
+- No part of a guy is within 5 ft of a span that isn't on its own pole. Only the tap's guys may come that close to the existing line. With a lead set to over 45 ft, no part is within 5 ft of another pole.
 
 **Permission**
-- A parcel with a pole or an anchor within its outline, or any part of a span or a guy over it, is on the permission list exactly once. A boundary counts.
-- In the list's rows, that parcel's number appears once, with its owner and at least one reason. That takes each parcel to have its own number, which is tested for the two made-up sites, and checked as a file is opened.
+- A parcel is on the permission list exactly once if a pole or an anchor stands on it, or any part of a span or a guy passes over it. A boundary counts.
+- Its row has its number, its owner and at least one reason, so long as no two parcels share a number. That's checked as a file is opened, and tested for the two made-up sites.
 
-**Warnings**
-- On a line that's "Ready to stake", no overloaded pole lacks a guy, and no pole is in a pond or a building, or within 3 ft of a road, a driveway or a creek. No span is over the limit, or over a building or refused land. Two spans come within 5 ft only if they share a pole, no two poles' guys do, and every farm has a pole within 45 ft.
-- On a line that's "Ready to stake", every pole and anchor stands on a parcel that's on the permission list. Here a parcel is the triangles that its outline is cut into. Their insides are proved to be within the outline, but their edges are only tested to be.
-- The rows of the list beside the map have every pole's warnings, and are as many as its heading says. The staking list has a row for each pole, with its position in the site's coordinates, its pull, and an entry for each anchor and warning. If its lead is set, its notes end by saying so.
+**A line that's "Ready to stake"**
+- No overloaded pole lacks a guy, and every farm has a pole within 45 ft.
+- No pole is in a pond or a building, or within 3 ft of a road, a driveway or a creek.
+- No span is over the limit, or passes over a building or refused land.
+- No two poles' guys come within 5 ft, and two new spans do only if they share a pole. It isn't proved that a span keeps clear of the existing line, and [REVIEWS.md](REVIEWS.md) has cases where one doesn't.
+- Every pole and anchor stands on a parcel that's on the permission list. For a point exactly on the line between two of a parcel's corners, that's only tested. A guy may still pass over unmapped land.
+
+**The lists**
+- The list beside the map has every pole's warnings, and has as many rows as its heading says.
+- The staking list has a row for each pole, with its position in the site's coordinates and its pull. If its lead is set, its notes end by saying so.
+- That row has an entry for each anchor and each warning. What an entry says is only tested, and that includes the anchor's position.
 
 **The line**
-- Every pole leads back to the tap, with no loop, and no two are closer than 50 ft. Moving, adding or removing a pole, or splitting a span, changes only the spans at that pole. Each pole keeps its lead through those, and a new one has none. Setting a lead changes nothing else in the line.
+- Every pole leads back to the tap, with no loop, and no two are closer than 50 ft.
+- Moving, adding or removing a pole, or splitting a span, changes only the spans at that pole. Each pole keeps its lead, and a new one has none.
+- Setting a lead changes no pole's place, no span and no other lead.
 
 ## What's only tested
 
