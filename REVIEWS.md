@@ -48,3 +48,39 @@ Each of these was seen, and may be deliberate. In 2 to 6, the site is the one ab
 5. **The wire from the last pole to the meter needs no permission.** With Ames's land ending at 505 east, a refused strip from there to 530, and Cole's land beyond, put Cole's meter at (540, 500), P1 at (470, 300) and P2 at (497, 500). The farm is reached across the refused strip, and only Ames is listed.
 6. **A file in meters opens as feet,** even if its `crs` says so, as EPSG:26915 does. A span of 240 m, which is 787 ft, passes the limit of 250 ft.
 7. **Opening a file replaces the work under that name without a word.** The county's file and the saved job can share a name, so picking the wrong one leaves just the tap. Undo brings the line back, but after a reload it's gone.
+
+## 2027-01-09, second review, at e528399
+
+One more bug was found, which needs the browser's storage to be full. The code hasn't changed since the review above, so its bug and its questions are still open.
+
+### What was tried
+
+All of it was on the built page, in Chromium, and all held but for what's listed below.
+
+- The materials of 70 random branching lines, against a separate count. 303 of their green dots, each by opening the job with the pole moved there: none gave that pole a warning, or another pole a new kind.
+- Work saved by three earlier builds (87a558f, aa3d4f1 and df6f0ae), and a job file from the last. A damaged save, and a tab that was frozen or left with Back while another saved.
+- Where a click lands, on plans from 120 by 110 to 5,280 ft square and on mile-long strips, at four zooms and three window sizes. Double clicks on a refusal and on "Move to the nearest clear spot", a pinch in the middle of a drag, and keys while the help or the site menu has the focus.
+- Selecting, nudging, dragging and zooming on sites of nearly 10,000 points, where no step took over a second. A file of 48 MB opened in under 9 s, and a reload with 43 large sites saved took 8 s.
+- Odd text in owners and file names, odd limits in a file and in the fields, and a printout with long names and 46 poles.
+
+### Bug: once the notice of a failed save is dismissed, later work is lost without a word
+
+**Input.**
+
+1. Open a large site under one name after another, until the page says "Your changes couldn't be saved on this device." With 20 parcels of 496 points each, in seven-digit coordinates, that's the 31st. (To get the notice at once, open a job whose `crs` holds 6 MB of text.)
+2. Click "Dismiss".
+3. Go to Quarry Lane, select P2, and click "Move to the nearest clear spot". A minute later, set the longest span to 300 ft, tick Dunmore as refusing, and open a small job.
+4. Reload.
+
+**Right answer.** Each change in step 3 is saved, or the page says that it isn't. README.md says "the page says so if a save fails". The one notice came as a big file was opened, so she has no reason to think that it covers later work on other sites.
+
+**What it did.** It showed nothing in step 3, or before the reload, and said that Quarry Lane was ready to stake. After the reload, P2 was back at (556, 236) with its warning, the span limit was 250 ft, the refusal was gone, and so was the small job. Nothing said so then either.
+
+### For the owner to decide
+
+Each of these was seen, and may be deliberate. In 2 and 3, the site is one parcel of 1,000 ft square, the existing line runs north along 300 east, the tap is at (300, 300) and P1 is at (500, 300).
+
+1. **Just looking at another site in a second tab ends Undo in the first.** Choose "Remove all new poles" on Quarry Lane, and then pick Mill Creek in another tab. The first tab jumps to Mill Creek too, Undo is off, and the line is gone for good. README.md says that a change in another tab ends Undo, but clearing doesn't ask first because Undo brings it back. Should choosing a site count as a change?
+2. **An anchor can be staked on a farm's meter, and the line can all but touch a building.** With the meter at (530, 300), P1's anchor is at that very spot. With a barn from (380, 301) to (540, 360), P1, its anchor and 120 ft of its span are 1 ft from the wall. Both are "Ready to stake". Should meters and buildings have a setback, as roads do?
+3. **A tap that's close to a road keeps the job from ever being ready.** With a 24 ft road along 315 east, the page says "Tap stands in or too near Elm Road." The tap is an existing pole that can't be moved, so no change in the page clears that. A tap in a gap between parcels has a lasting warning too. Should these be notes?
+4. **A limit that's out of range isn't told its range.** Enter 12000 as the tension, or 40 as the longest span, and the page says only "This isn't valid." The ranges aren't on the page or in its help, though the Guy lead field gives its own, and a rejected file's message gives a limit's.
