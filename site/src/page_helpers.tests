@@ -76,6 +76,12 @@ pub fn open_job(tab: BrowserTab, file_name: Str, text: Str) {
   tab.type(css("input[type=file]"), file_name)
 }
 
+// The text that "Save job" downloads.
+pub fn saved_job(tab: BrowserTab) -> Text {
+  tab.click("Save job")
+  (tab.downloads().last() else panic("nothing was downloaded")).text()
+}
+
 pub fn warnings(tab: BrowserTab) -> List<Text> { tab.texts(css(".warnings li span")) }
 
 // Downloads the staking list, the permissions and the materials.

@@ -1,4 +1,5 @@
 // Files such as a county might export. They're put together as text, without the program's writer.
+import json
 import ./job_file { read_job }
 
 pub data Drawn { properties: Text, shape: Text, points: List<(F64, F64)> }
@@ -68,6 +69,37 @@ pub fn cedar_road_with(place: Int, points: [(F64, F64)]) -> Text {
   var features = cedar_road()
   features[place - 1] = in_pine_county(Drawn { ..features[place - 1], points })
   geojson(features)
+}
+
+// One parcel of 1,000 ft square, whose existing line ends 100 ft north of its tap.
+pub fn ames(line_ends: F64 = 400.0) -> List<Drawn> {
+  [
+    drawn("parcel", `"number":1,"owner":"Ames"`, box(0.0, 0.0, 1000.0, 1000.0)),
+    drawn("existing line", "", [(300.0, 0.0), (300.0, line_ends)]),
+    drawn("tap", "", [(300.0, 300.0)]),
+  ]
+}
+
+// Poles that are each fed from the one before.
+pub fn route(points: [(F64, F64)]) -> List<Drawn> {
+  List.filled_by(points.size, i => {
+    feeder = if i == 0 { "Tap" } else { "P{i}" }
+    drawn("pole", "\"name\":\"P{i + 1}\",\"fed_from\":\"{feeder}\"", [points[i]])
+  })
+}
+
+// The same file, with a member such as `limits` beside its features.
+pub fn with_member(file: Str, name: Str, value: Str) -> Text {
+  file.replace(`"features"`, "\"{name}\":{value},\"features\"")
+}
+
+// What the page kept in the browser when all sites had one set of limits. The longest span is
+// 300 ft, Quarry Lane's line has been cleared, and Ames is shown with P1 at (500, 300).
+pub fn work_with_shared_limits(map: Str) -> Text {
+  json.fill(
+    `{"place":"quarry_lane","limits":{"longest_span":300,"wire_tension":900,"circuit":"single_phase","pole_limit":500,"guy_rating":4000},"jobs":[["quarry_lane",{"line":{"poles":[{"at":{"x":142,"y":672},"feeder":0}]},"refusals":[]}]],"opened":{"Ames":{"map":?,"job":{"line":{"poles":[{"at":{"x":300,"y":700},"feeder":0},{"at":{"x":500,"y":700},"feeder":0}]},"refusals":[]}}},"shown":"Ames"}`,
+    map,
+  )
 }
 
 pub fn verdict(text: Str) -> Text {
