@@ -83,7 +83,7 @@ const entries = [
 
 fn limits_in_use(tab: BrowserTab) -> Limits {
   saved = tab.stored(:local, "project") else return Limits {}
-  (json.try_decode<Project>(saved) else panic("what's saved can be read")).limits
+  (json.try_decode<Project>(saved) else panic("what's saved can be read")).limits()
 }
 
 test "any gesture on the map puts a typed limit to use, and still does its own work" {

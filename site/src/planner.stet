@@ -29,7 +29,7 @@ var last_move: Move? = none
 
 live project = @store.value
 live job = @project.job()
-pub live limits = @project.limits
+pub live limits = @project.limits()
 pub live choice = @project.choice()
 pub live menu = @project.choices()
 
@@ -105,7 +105,7 @@ pub fn redo_change() {
   if @history.redo(edit later) { show(later) }
 }
 
-pub fn set_limits(limits: Limits) { commit(Project { ..@project, limits }) }
+pub fn set_limits(limits: Limits) { commit(@project.with_limits(limits)) }
 
 pub fn go_to(choice: Choice) { commit(@project.showing(choice)) }
 

@@ -54,13 +54,13 @@ pub data Project {
   // This is the made-up site that was last shown. It's on screen unless `shown` names an opened
   // one.
   place: Place = :quarry_lane,
-  limits: Limits = Limits {},
+  shared_limits: Limits = Limits {},
   jobs: Map<Place, Job> = Map(),
   opened: Map<Text, Opened> = Map(),
   shown: Text? = none,
 }
 
-pub Project is Json
+pub Project is Json { shared_limits as "limits" }
 
 // Reads saved text. A line checks its own rules as it's decoded, but doesn't know its site.
 pub fn read_project(text: Str) -> Project? {
@@ -84,6 +84,18 @@ pub fn Project.choice(self) -> Choice {
 
 pub fn Project.choices(self) -> List<Choice> {
   Place.all.map(place => Choice.made_up(place)) + @opened.keys().map(name => Choice.opened(name))
+}
+
+// Whether every site but this one is still in the menu, with all that its lists are made from.
+spec fn Project.keeps_all_but(self, choice: Choice, before: Project) -> Bool {
+  every other: Choice { other == choice or @work_on(other) == before.work_on(other) }
+}
+
+// What would be on screen if this site were chosen. It's none if there's no such site.
+spec fn Project.work_on(self, choice: Choice) -> (Source, Job, Limits)? {
+  if choice is :opened(name) and not @opened.has(name) { return none }
+  there = @showing(choice)
+  (there.source(), there.job(), there.limits())
 }
 
 pub fn Project.showing(self, choice: Choice) -> Project {
@@ -117,7 +129,11 @@ pub fn Project.job(self) -> Job {
   @jobs.get(@place) else Job { line: @place.example_line() }
 }
 
+pub fn Project.limits(self) -> Limits { @shared_limits }
+
 pub fn Project.with_job(self, job: Job) -> Project {
+  claim result.keeps_all_but(@choice(), self) and result.job() == job
+
   var changed = self
   if @shown is some(name) and edit changed.opened.get(name) is some(it) {
     it.job = job
@@ -130,17 +146,28 @@ pub fn Project.with_job(self, job: Job) -> Project {
 
 pub fn Project.with_line(self, line: Line) -> Project { @with_job(Job { ..@job(), line }) }
 
+pub fn Project.with_limits(self, limits: Limits) -> Project {
+  claim result.keeps_all_but(@choice(), self) and result.limits() == limits
+
+  Project { ..self, shared_limits: limits }
+}
+
 // Shows a file's site, in place of any that was opened under this name.
 pub fn Project.with_opened(self, name: Str, file: JobFile) -> Project {
+  claim result.keeps_all_but(:opened(name), self)
+  claim result.limits() == (file.limits else @limits())
+
   refusals = file.site.parcels.filter(parcel => parcel.is_refused).map(parcel => parcel.number)
   map = site_text(file.site.with_refusals([]), file.line.poles[0].at)
-  var changed = Project { ..self, limits: file.limits else @limits, shown: name }
+  var changed = Project { ..self, shared_limits: file.limits else @limits(), shown: name }
   changed.opened[name] = Opened { map: Frozen.of(map), job: Job { line: file.line, refusals } }
   changed
 }
 
 // Removes the opened site that's shown, if one is.
 pub fn Project.without_shown(self) -> Project {
+  claim result.keeps_all_but(@choice(), self)
+
   var changed = Project { ..self, shown: none }
   changed.opened.retain((name, _) => name != @shown)
   changed

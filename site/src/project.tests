@@ -25,9 +25,9 @@ fn cedar_file() -> JobFile {
 }
 
 test "an opened site is shown with its own line and refusals, and leaves the others' alone" {
-  before = Project { place: :mill_creek, limits: Limits { longest_span: 300 } }
+  before = Project { place: :mill_creek }.with_limits(Limits { longest_span: 300 })
   opened = before.with_opened("Cedar Road", cedar_file())
-  expect opened.choice() == :opened("Cedar Road") and opened.limits == before.limits
+  expect opened.choice() == :opened("Cedar Road") and opened.limits() == before.limits()
   expect opened.job() == Job { line: cedar_file().line, refusals: ["7-00"] }
   expect opened.source().site().with_refusals(["7-00"]) == cedar_file().site
 
