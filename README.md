@@ -12,7 +12,7 @@ It's a web page with no server, written in Stet, whose pages are experimental. I
 
 - **Drag a pole,** or select it and use the arrow keys. Green dots show where it would cause no warning, and give no other pole a new kind. The panel lists what the move changed, at any pole.
 - **Choose "Add poles"** and click the ground to extend the line. Click a pole first to branch from it, or click a span to split it. A farm is reached when a pole stands in its ring.
-- **Enter the crew's limits** under the map: span, wire tension, number of wires, the pull that a bare pole can take, and a guy's rating.
+- **Enter the crew's limits** under the map: span, wire tension, number of wires, the pull that a bare pole can take, and a guy's rating. Each site keeps its own five, and a made-up site starts with the defaults. Clearing the line or going back to the example leaves them.
 - **Set a pole's "Guy lead"** in its panel, to choose how far from it the anchors stand. It takes a whole number from 10 to 60 ft, and blank lets the page choose. Anything else changes nothing. Each change is one step of Undo.
 - **Tick an owner who refuses,** and the guys keep off that parcel. A refusal covers one parcel, and not all of its owner's land.
 - **Zoom in,** and pan by dragging the ground, or with the arrow keys while no pole is selected. A pole that's selected or moved out of sight is brought into view. A zoomed map prints the part that's shown.
@@ -20,7 +20,7 @@ It's a web page with no server, written in Stet, whose pages are experimental. I
 
 An opened site joins the menu under its file's name, without the ending, and replaces any that was opened under that name. If a made-up site has the name too, the menu adds "(opened)". An opened site has no example, and "Remove this site" is under More. The two made-up sites always stay. A parcel's label shrinks or turns to stay within its outline, and grows as the map is zoomed.
 
-The work is saved in the browser, opened sites included. That has room for some twenty of the largest, and the page says so if a save fails. Undo covers opening and removing a site. It goes back up to 1,000 steps, as far as the last reload or the last change in another tab. Clearing the line doesn't ask first, since Undo brings it back.
+The work is saved in the browser, opened sites included. That has room for some twenty of the largest, and the page says so if a save fails. Undo covers opening and removing a site. It goes back up to 1,000 steps, as far as the last reload or the last change in another tab. Clearing the line doesn't ask first, since Undo brings it back. Work that was saved with one set of limits for all sites opens with that set on each.
 
 ## The rules
 
@@ -69,7 +69,7 @@ A saved job has these too. They don't count toward the plan, or toward the limit
 
 A `lead` is the "Guy lead" of that pole or of the tap. It has to be a whole number from 10 to 60, such as 40 or 40.0, and not text. It's saved only where one is set.
 
-Beside `features` a saved job has `limits`, which needs all five of these. A file with no `limits` leaves the crew's as they are.
+Beside `features` a saved job has `limits`, which needs all five of these. They become that site's limits, and no other's. A file with no `limits` takes those that are on screen as it's opened.
 
 | Limit | Value |
 |-|-|

@@ -113,11 +113,7 @@ pub fn open_site(name: Str, file: JobFile) { commit(@project.with_opened(name, f
 
 pub fn remove_site() { commit(@project.without_shown()) }
 
-pub fn restore_example() {
-  if @choice is :made_up(place) {
-    commit(@project.with_job(Job { line: place.example_line() }))
-  }
-}
+pub fn restore_example() { commit(@project.with_example()) }
 
 // The tap stays, and so does its lead.
 pub fn clear_line() {

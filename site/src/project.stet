@@ -10,7 +10,8 @@ import ./plan { Plan }
 import ./site { Site }
 
 // The work on one site. `refusals` has the numbers of the parcels that the line has to keep off.
-pub data Job { line: Line, refusals: List<Text> = [] }
+// `limits` is none until the site has been given its own.
+pub data Job { line: Line, refusals: List<Text> = [], limits: Limits? = none }
 
 // Whether the line begins at this tap, and keeps to this plan.
 fn Job.fits(self, tap: Point, plan: Plan) -> Bool {
@@ -49,18 +50,19 @@ pub fn Choice.name(self) -> Text {
   }
 }
 
-// The limits are the crew's, so they go with it from one site to the next.
 pub data Project {
   // This is the made-up site that was last shown. It's on screen unless `shown` names an opened
   // one.
   place: Place = :quarry_lane,
-  shared_limits: Limits = Limits {},
+  // These are for a site that has none of its own, and nothing changes them. They're the defaults,
+  // except in work that was saved by a version of the page with one set for all sites.
+  starting_limits: Limits = Limits {},
   jobs: Map<Place, Job> = Map(),
   opened: Map<Text, Opened> = Map(),
   shown: Text? = none,
 }
 
-pub Project is Json { shared_limits as "limits" }
+pub Project is Json { starting_limits as "limits" }
 
 // Reads saved text. A line checks its own rules as it's decoded, but doesn't know its site.
 pub fn read_project(text: Str) -> Project? {
@@ -99,6 +101,8 @@ spec fn Project.work_on(self, choice: Choice) -> (Source, Job, Limits)? {
 }
 
 pub fn Project.showing(self, choice: Choice) -> Project {
+  claim identical(result, Project { ..self, place: result.place, shown: result.shown })
+
   match choice {
     :made_up(place) => Project { ..self, place, shown: none }
     :opened(name) => Project { ..self, shown: name }
@@ -129,7 +133,7 @@ pub fn Project.job(self) -> Job {
   @jobs.get(@place) else Job { line: @place.example_line() }
 }
 
-pub fn Project.limits(self) -> Limits { @shared_limits }
+pub fn Project.limits(self) -> Limits { @job().limits else @starting_limits }
 
 pub fn Project.with_job(self, job: Job) -> Project {
   claim result.keeps_all_but(@choice(), self) and result.job() == job
@@ -144,12 +148,24 @@ pub fn Project.with_job(self, job: Job) -> Project {
   changed
 }
 
-pub fn Project.with_line(self, line: Line) -> Project { @with_job(Job { ..@job(), line }) }
+pub fn Project.with_line(self, line: Line) -> Project {
+  claim result.keeps_all_but(@choice(), self) and result.limits() == @limits()
+
+  @with_job(Job { ..@job(), line })
+}
+
+// Puts back a made-up site's example, with no refusals.
+pub fn Project.with_example(self) -> Project {
+  claim result.keeps_all_but(@choice(), self) and result.limits() == @limits()
+
+  :made_up(place) = @choice() else return self
+  @with_job(Job { ..@job(), line: place.example_line(), refusals: [] })
+}
 
 pub fn Project.with_limits(self, limits: Limits) -> Project {
   claim result.keeps_all_but(@choice(), self) and result.limits() == limits
 
-  Project { ..self, shared_limits: limits }
+  if limits == @limits() { self } else { @with_job(Job { ..@job(), limits }) }
 }
 
 // Shows a file's site, in place of any that was opened under this name.
@@ -159,8 +175,9 @@ pub fn Project.with_opened(self, name: Str, file: JobFile) -> Project {
 
   refusals = file.site.parcels.filter(parcel => parcel.is_refused).map(parcel => parcel.number)
   map = site_text(file.site.with_refusals([]), file.line.poles[0].at)
-  var changed = Project { ..self, shared_limits: file.limits else @limits(), shown: name }
-  changed.opened[name] = Opened { map: Frozen.of(map), job: Job { line: file.line, refusals } }
+  job = Job { line: file.line, refusals, limits: file.limits else @limits() }
+  var changed = Project { ..self, shown: name }
+  changed.opened[name] = Opened { map: Frozen.of(map), job }
   changed
 }
 

@@ -28,7 +28,8 @@ test "an opened site is shown with its own line and refusals, and leaves the oth
   before = Project { place: :mill_creek }.with_limits(Limits { longest_span: 300 })
   opened = before.with_opened("Cedar Road", cedar_file())
   expect opened.choice() == :opened("Cedar Road") and opened.limits() == before.limits()
-  expect opened.job() == Job { line: cedar_file().line, refusals: ["7-00"] }
+  expect opened.job()
+    == Job { line: cedar_file().line, refusals: ["7-00"], limits: before.limits() }
   expect opened.source().site().with_refusals(["7-00"]) == cedar_file().site
 
   cleared = opened.with_line(Line(at(700, 890)))
@@ -50,4 +51,8 @@ test "an opened site's title is its name, unless that could be taken for another
   names = ["Mill Creek", "Mill Creek (opened)", "Mill Creek East", "Elm (opened)"]
   expect names.map(name => Choice.opened(name).title())
     == ["Mill Creek (opened)", "Mill Creek (opened) (opened)", "Mill Creek East", "Elm (opened)"]
+}
+
+test "entering the limits that a site already has changes nothing, so it's no step of Undo" {
+  expect Project {}.with_limits(Limits {}) == Project {}
 }
