@@ -1,10 +1,12 @@
 // The ticket's cases for opening and saving a job, as they're done in the page.
 import test_tabs { BrowserTab, css, open_tab, wait }
 import ./job_file/files {
-  Drawn, box, cedar_road, cedar_road_with, collection, drawn, geojson, pole,
+  Drawn, ames, box, cedar_road, cedar_road_with, collection, drawn, geojson, pole, with_crs,
+  work_with_shared_limits,
 }
 import ./page_helpers {
-  click_at, column, drag, enter, open_job, open_planner, position, row, three_lists, warnings,
+  click_at, column, drag, enter, open_job, open_planner, position, row, saved_job, three_lists,
+  warnings,
 }
 
 with test_tabs
@@ -165,6 +167,38 @@ test "a file that's rejected changes nothing, and its message stays until it's d
 
   tab.click("Redo")
   expect tab.is_visible(ready) and tab.is_disabled("Redo")
+}
+
+test "a file in meters is rejected with its code, and changes nothing" {
+  (name, code) = each(
+    ("urn:ogc:def:crs:EPSG::26915", 26915),
+    ("EPSG:3857", 3857),
+    ("EPSG:6344", 6344),
+    ("EPSG:32660", 32660),
+  )
+  tab = open_planner()
+  open_job(tab, "Ames.geojson", with_crs(geojson(ames()), name))
+  expect tab.texts(css(".toast")) == [
+    "Ames.geojson wasn't opened. Its “crs” is EPSG:{code}. Its coordinates must be feet, not meters.",
+  ]
+  expect sites(tab).size == 2 and tab.is_disabled("Undo") and tab.stored(:local, "project") is none
+}
+
+test "a file in any other coordinate system opens, and is saved with it" {
+  name = each("EPSG:2272", "EPSG:26924")
+  tab = open_planner()
+  open_job(tab, "Ames.geojson", with_crs(geojson(ames()), name))
+  expect tab.value("Site") == "Ames" and saved_job(tab).contains("\"name\":\"{name}\"")
+}
+
+test "a site in meters that's already in the browser still loads, with the rest of the work" {
+  tab = open_planner()
+  tab.store(:local, "project", work_with_shared_limits(with_crs(geojson(ames()), "EPSG:26915")))
+  tab.reload()
+  expect tab.value("Site") == "Ames" and position(tab, 1) == "500 700"
+  tab.type("Site", "Quarry Lane")
+  tab.reload()
+  expect sites(tab).size == 3 and tab.count(css(".pole")) == 1 and tab.count(css(".toast")) == 0
 }
 
 test "a file that isn't text is rejected" {

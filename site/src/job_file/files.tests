@@ -93,6 +93,11 @@ pub fn with_member(file: Str, name: Str, value: Str) -> Text {
   file.replace(`"features"`, "\"{name}\":{value},\"features\"")
 }
 
+// The same file, with its coordinate system named as map software writes it.
+pub fn with_crs(file: Str, name: Str) -> Text {
+  with_member(file, "crs", json.fill(`{"type":"name","properties":{"name":?}}`, name))
+}
+
 // What the page kept in the browser when all sites had one set of limits. The longest span is
 // 300 ft, Quarry Lane's line has been cleared, and Ames is shown with P1 at (500, 300).
 pub fn work_with_shared_limits(map: Str) -> Text {
