@@ -2,7 +2,7 @@ import random
 import ../helpers { at }
 import ../sheet/staking_list { stakes }
 import ../survey { Survey }
-import ./files { Drawn, cedar_road, drawn, geojson, pole, verdict }
+import ./files { Drawn, ames, cedar_road, drawn, geojson, pole, verdict, with_crs, with_member }
 import ./writing { job_text }
 
 const first = pole("P1", "Tap", 880.0, 170.0)
@@ -96,6 +96,36 @@ test "a limit that breaks its rules rejects the file" {
   )
   expect verdict(with_limits(limits_text.replace(sound, broken)))
     .starts_with("Its “limits.{name}” isn't valid.")
+}
+
+fn in_meters(code: Int) -> Text {
+  "Its “crs” is EPSG:{code}. Its coordinates must be feet, not meters."
+}
+
+test "of all the EPSG codes near those in meters, just those are rejected, in either spelling" {
+  (first_code, last_code) = each((3857, 3857), (6330, 6348), (26901, 26923), (32601, 32660))
+  prefix = each("EPSG:", "urn:ogc:def:crs:EPSG::")
+  for code in first_code - 20..=last_code + 20 {
+    expect verdict(with_crs(geojson(ames()), "{prefix}{code}"))
+      == if first_code <= code <= last_code { in_meters(code) } else { "opens" }
+  }
+}
+
+test "a crs that only has such a code in it, or is any other JSON, is taken as feet" (
+  other: json.Sample,
+) {
+  for name in ["EPSG:269150", "EPSG:385", "EPSG:13857", "ESRI:26915", "26915", "EPSG:", ""] {
+    expect verdict(with_crs(geojson(ames()), name)) == "opens"
+  }
+
+  crs = json.fill(`{"type":"link","properties":{"href":?}}`, other.tree())
+  expect verdict(with_member(geojson(ames()), "crs", crs)) == "opens"
+}
+
+test "a crs may be its bare name, and meters are blamed before a plan that seems too small" {
+  expect verdict(with_member(geojson(ames()), "crs", `" EPSG:26915 "`)) == in_meters(26915)
+  small = ames().map(it => Drawn { ..it, points: it.points.map(p => (p.0 / 20.0, p.1 / 20.0)) })
+  expect verdict(with_crs(geojson(small), "EPSG:26915")) == in_meters(26915)
 }
 
 test "the README's example opens, is ready to stake, and is saved as it's shown" {
