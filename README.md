@@ -78,7 +78,7 @@ Beside `features` a saved job has `limits`, which needs all five of these. They 
 | `circuit` | "single_phase", "two_phase" or "three_phase" |
 | `pole_limit`, `guy_rating` | A whole number from 100 to 50,000 lb |
 
-If the opened file had a `crs`, the saved one has the same, so that map software puts the job in the right place. The page doesn't read it.
+If the opened file had a `crs`, the saved one has the same, so that map software puts the job in the right place. The page reads it only to reject a file in meters, and knows just these: EPSG 3857, 6330–6348, 26901–26923 and 32601–32660. The name has to be written as "EPSG:26915" or "urn:ogc:def:crs:EPSG::26915", and be the `name` among the `crs`'s `properties`, or the whole `crs`. **Any other file is taken as feet,** even if it's in meters. A site that's already saved in the browser still loads, whatever its `crs`, though a job that's saved from one in meters won't open.
 
 This example opens, and is ready to stake:
 
@@ -113,6 +113,7 @@ This example opens, and is ready to stake:
 
 **A file opens whole, or changes nothing.** The message stays until it's dismissed. It gives the first faulty feature's place in the file, counting from 1, and any name or number. The site's features are checked before the poles. A file is rejected for:
 
+- a `crs` that's one of those in meters. This is checked first, and the message gives the code;
 - an unknown kind, a wrong geometry, or a missing, blank or invalid property;
 - an outline that has a hole or, once rounded, has no area or meets itself;
 - a parcel number that's used twice;
@@ -179,7 +180,7 @@ The sums behind the first two rules are only tested: a pole's pull, a guy's load
 
 - A limit or a lead that's typed has to be in range, or it changes nothing. A printout gives the limits that are in use.
 - A file is checked whole before anything is changed.
-- A saved project is checked as it's loaded. If it breaks the line's rules or the range of a limit or a lead, has a line that doesn't begin at its site's tap or leaves its plan, or has an opened site that wouldn't open now, the page says so and starts from the example. At the next change, the old text is set aside under the storage key `project.unread`.
+- A saved project is checked as it's loaded. If it breaks the line's rules or the range of a limit or a lead, has a line that doesn't begin at its site's tap or leaves its plan, or has an opened site that wouldn't open now for any reason but its `crs`, the page says so and starts from the example. At the next change, the old text is set aside under the storage key `project.unread`.
 
 ## The code
 

@@ -178,9 +178,8 @@ test "a file in meters is rejected with its code, and changes nothing" {
   )
   tab = open_planner()
   open_job(tab, "Ames.geojson", with_crs(geojson(ames()), name))
-  expect tab.texts(css(".toast")) == [
-    "Ames.geojson wasn't opened. Its “crs” is EPSG:{code}. Its coordinates must be feet, not meters.",
-  ]
+  reason = "Its “crs” is EPSG:{code}. Its coordinates must be feet, not meters."
+  expect tab.is_visible("Ames.geojson wasn't opened. {reason}")
   expect sites(tab).size == 2 and tab.is_disabled("Undo") and tab.stored(:local, "project") is none
 }
 

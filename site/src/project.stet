@@ -1,7 +1,7 @@
 // What's saved in the browser, and what Undo goes back to.
 import json { Json }
 import ./geometry { Point }
-import ./job_file/job_file { JobFile, read_job }
+import ./job_file/job_file { JobFile, read_kept_site }
 import ./job_file/writing { site_text }
 import ./limits { Limits }
 import ./line { Line }
@@ -22,12 +22,12 @@ fn Job.fits(self, tap: Point, plan: Plan) -> Bool {
   @line.poles[0].at == tap and @line.poles.all(pole => plan.has(pole.at))
 }
 
-// A site that came from a file. `map` is the site alone, as a job file, so it's checked by the same
-// rules whenever it's loaded. It's frozen so that the steps of Undo can share it.
+// A site that came from a file. `map` is the site alone, as a job file, so it's checked again
+// whenever it's loaded. It's frozen so that the steps of Undo can share it.
 pub data Opened { map: Frozen<Text>, job: Job }
 
 fn Opened.is_sound(self) -> Bool {
-  file = read_job(@map.value) catch _ { return false }
+  file = read_kept_site(@map.value) catch _ { return false }
   @job.fits(file.line.poles[0].at, file.site.plan)
 }
 
@@ -123,7 +123,8 @@ pub fn Project.source(self) -> Source {
 pub fn Source.site(self) -> Site {
   match self {
     :made_up(place) => place.site()
-    :map(text) => (read_job(text.value) catch _ { panic("a map is checked as it's loaded") }).site
+    :map(text) =>
+      (read_kept_site(text.value) catch _ { panic("a map is checked as it's loaded") }).site
   }
 }
 

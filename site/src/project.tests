@@ -1,6 +1,7 @@
 import ./geometry { Point }
 import ./helpers { Edit, at, edited }
 import ./job_file/files { cedar_road, geojson, pole }
+import ./job_file/job_file { read_job }
 
 // The text is put together by hand, in the form that earlier versions of the page saved.
 test "a save is read just when its line begins at its own site's tap, whichever site is shown" (

@@ -104,7 +104,7 @@ pub data Site {
   farms: List<Farm>,
   // The line that's already there runs straight through the tap pole, so its own pulls cancel.
   existing_line: Segment,
-  // The JSON with which the site's file names its coordinate system. It's only passed on.
+  // The JSON with which the site's file names its coordinate system. It's passed on as it is.
   crs: Text? = none,
 }
 

@@ -1,5 +1,6 @@
 // A site and the work on it, read from a GeoJSON file. README.md has the form.
-import json { Node }
+import json { Doc, Node }
+import unicode
 import ../limits { Limits }
 import ../line { Line, least_spacing, pole_name }
 import ../plan { Plan }
@@ -11,6 +12,21 @@ import ./ground { Rejection, blame, read_ground }
 pub data JobFile { site: Site, line: Line, limits: Limits? }
 
 pub fn read_job(text: Str) -> JobFile fails Rejection {
+  doc = parse_collection(text)
+  if epsg_code(doc.at("crs")) is some(code) and is_in_meters(code) {
+    fail Rejection {
+      message: "Its “crs” is EPSG:{code}. Its coordinates must be feet, not meters.",
+    }
+  }
+
+  job_in(doc)
+}
+
+// Reads a site that's kept in the browser, whatever its `crs`. Earlier versions of the page opened
+// files in meters, and to refuse one now would lose all the work that's saved with it.
+pub fn read_kept_site(text: Str) -> JobFile fails Rejection { job_in(parse_collection(text)) }
+
+fn parse_collection(text: Str) -> Doc fails Rejection {
   // What's ignored may be any JSON at all.
   options = json.Options { allow_duplicates: true, keep_deeper_raw: true }
   doc = json.parse_with(text, options) catch _ { fail Rejection { message: "It isn't JSON." } }
@@ -18,6 +34,19 @@ pub fn read_job(text: Str) -> JobFile fails Rejection {
     fail Rejection { message: "It isn't a GeoJSON FeatureCollection." }
   }
 
+  doc
+}
+
+fn epsg_code(crs: Node) -> Int? {
+  name = unicode.trim(crs.as_text() else (try crs.at("properties").at("name").as_text()))
+  digits = name.strip_prefix("EPSG:") else (try name.strip_prefix("urn:ogc:def:crs:EPSG::"))
+  digits.parse_digits(10)
+}
+
+// These are Web Mercator, and the UTM zones of NAD83(2011), NAD83 and the north of WGS 84.
+fn is_in_meters(code: Int) -> Bool { code is (3857 | 6330..=6348 | 26901..=26923 | 32601..=32660) }
+
+fn job_in(doc: Doc) -> JobFile fails Rejection {
   (ground, bare) = read_ground(doc.at("features"))
   line = read_line(doc.at("features"), bare, ground.plan)
   crs = if doc.at("crs").has_value() { some(doc.at("crs").json()) } else { none }
