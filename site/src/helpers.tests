@@ -88,6 +88,7 @@ fn gap_at(a: Segment, share: F64, b: Segment) -> F64 {
   x = F64(a.from.x - b.from.x) + share * F64(a.to.x - a.from.x)
   y = F64(a.from.y - b.from.y) + share * F64(a.to.y - a.from.y)
   (east, south) = (F64(b.to.x - b.from.x), F64(b.to.y - b.from.y))
+  if b.from == b.to { return x.hypot(y) }
   along = ((x * east + y * south) / (east * east + south * south)).clamp(0.0, 1.0)
   (x - along * east).hypot(y - along * south)
 }

@@ -324,6 +324,49 @@ pub proof fn ready_means_untangled(line: Line, site: Site, limits: Limits, share
   }
 }
 
+// On a line that's ready to stake, only the tap's spans come within five feet of the existing line.
+pub proof fn ready_means_off_the_existing_line(
+  line: Line,
+  site: Site,
+  limits: Limits,
+  shares: Shares,
+) {
+  require Survey(line, site, limits).warning_count() == 0
+  claim every pole in 1..line.poles.size {
+    wire = wire_to(line, line.poles[pole])
+    line.poles[pole].feeder == 0 or not are_close(site.existing_line, wire, shares, 5)
+  } by {
+    prove Survey(line, site, limits).stations[pole].warnings.is_empty()
+    prove not meets_other_wires(line.span_to(pole), line, site)
+  }
+}
+
+// Nor does any span come that close to an end of the existing line that's 50 feet or more from the
+// tap, or have its far pole that close to any spot on it.
+pub proof fn ready_means_leaving_the_existing_line(
+  line: Line,
+  site: Site,
+  limits: Limits,
+  part: Int,
+  whole: Int,
+) {
+  require 0 <= part <= whole and whole > 0
+  require Survey(line, site, limits).warning_count() == 0
+
+  spec existing = site.existing_line
+  claim every pole in 1..line.poles.size {
+    wire = wire_to(line, line.poles[pole])
+    not is_within(spot_along(existing, part, whole), wire.to, 5)
+      and every end in [existing.from, existing.to] {
+        distance_squared(line.poles[0].at, end) < 50 * 50
+          or not is_within(spot_along(wire, part, whole), end, 5)
+      }
+  } by {
+    prove Survey(line, site, limits).stations[pole].warnings.is_empty()
+    prove not meets_other_wires(line.span_to(pole), line, site)
+  }
+}
+
 // On a line that's ready to stake, no two poles' guys come within five feet of each other.
 pub proof fn ready_means_guys_apart(line: Line, site: Site, limits: Limits, shares: Shares) {
   require Survey(line, site, limits).warning_count() == 0

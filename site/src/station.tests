@@ -1,6 +1,7 @@
+import random
 import ./bracing { bracings_of }
 import ./geometry { East, South }
-import ./helpers { at, line_through, square_site }
+import ./helpers { at, gap, line_through, square_site }
 import ./site { Obstacle }
 
 fn station_of(line: Line, pole: Size, site: Site = square_site) -> Station {
@@ -101,4 +102,36 @@ test "a span from a tap that's just beside the existing line may leave it on eit
   expect [98, 102].all(x => last_station([(East(x), 400), (300, 400)]).warnings == [])
   expect [98, 102].all(x => last_station([(East(x), 400), (40, 400)]).warnings == [])
   expect last_station([(98, 400), (102, 200)]).warnings.has(:clashing_wires)
+}
+
+// The line's spans never meet each other, and the existing line's ends are often just beside one.
+test "a span is warned of the existing line just when it's too close, wherever that line ends" (
+  seed: u64,
+) {
+  var rng = random.new(seed)
+  line = line_through([(300, 300), (400, 330), (430, 430)])
+  tap = line.poles[0].at
+  for _ in 0..50 {
+    ends = List.filled_by(2, _ => {
+      span = line.span_to(1 + rng.below(2))
+      on_span = span.from.toward(span.to, 110.0 * rng.float())
+      reach = if rng.below(3) == 0 { 150 } else { 9 }
+      at(on_span.x - reach + rng.below(2 * reach + 1), on_span.y - reach + rng.below(2 * reach + 1))
+    })
+
+    existing_line = Segment { from: ends[0], to: ends[1] }
+    is_warned = [1, 2].map(pole => {
+      station_of(line, pole, site: Site { ..square_site, existing_line }).warnings
+        .has(:clashing_wires)
+    })
+
+    passes_an_end = ends.any(end => {
+      gap(Segment { from: end, to: end }, line.span_to(1)) <= 5.0
+        and F64(end.x - tap.x).hypot(F64(end.y - tap.y)) >= 50.0
+    })
+
+    far_pole = Segment { from: line.poles[1].at, to: line.poles[1].at }
+    expect is_warned[0] == (passes_an_end or gap(far_pole, existing_line) <= 5.0)
+    expect is_warned[1] == (gap(existing_line, line.span_to(2)) <= 5.0)
+  }
 }
