@@ -24,18 +24,19 @@ The work is saved in the browser, opened sites included. That has room for some 
 
 ## The rules
 
-- **Pull.** Each span pulls with the tension of all its wires. A pole's pull is the vector sum of its spans'. It's judged as it's shown, rounded to the pound. The existing line runs straight through the tap, so it adds nothing.
+- **Pull.** Each span pulls with the tension of all its wires. A pole's pull is the vector sum of its spans'. It's judged as it's shown, rounded to the pound. The existing line runs straight through the tap, so it adds nothing. One that ends at the tap is taken as already guyed.
 - **Guys.** A pole that's pulled past the limit gets a guy, 30 ft up and 30 ft behind the pull. If that's blocked or overloaded, leads of 15 to 45 ft are tried, and then a splayed pair. What the guys leave of the pull has to be within the bare pole's limit.
 - **A lead that's set** is the only one that's tried: one guy, and then a splayed pair. The anchors are still rounded to whole feet, so a lead of 40 may be listed as 39 or 41 ft. The pole's notes end with "Lead set to 40 ft.", even if it has no guy. The lead stays with its pole when that's moved or renumbered, and a new pole has none. "Remove all new poles" leaves the tap's.
 - **A lead of over 45 ft** is longer than any that the page picks, and could reach the next pole. So such a guy also keeps more than 5 ft from every other pole.
 - **If no guy fits,** the pole gets a warning, which names what stopped the usual one, or the single guy at the lead that's set. The first of these is blamed: the plan's edge, something on the ground, a refusal, the existing line, a span or a neighboring pole, or an overload. Spans go by the number of the pole that they feed, and a neighbor by the span that joins it.
-- **Anchors** keep more than 3 ft from roads, driveways, creeks and refused parcels, and stay out of ponds and buildings. A guy can't pass over any of those. Other property lines have no setback. An anchor's distance and bearing are rounded, so they're always followed by its exact place.
+- **Anchors** keep more than 3 ft from roads, driveways, creeks and refused parcels, and stay out of ponds and buildings. A guy can't pass over any of those. Other property lines have no setback. Nor do meters and buildings, for an anchor, a pole or a span. An anchor's distance and bearing are rounded, so they're always followed by its exact place.
 - **Wires.** Every part of a guy keeps more than 5 ft from the existing line and from every span, as seen from above. Only the wires on its own pole are exempt, and the existing line is on the tap. So a move can change the guys of a pole that isn't a neighbor.
 - **Guys that meet.** Where two poles' guys come within 5 ft, both stay where they are. Each pole gets one warning, which names the lowest-numbered pole whose guy it meets.
 - **Permission** is needed for each parcel under a pole, an anchor, a span or a guy. A boundary belongs to both sides, and a road's right-of-way is a parcel. An owner with two parcels has two rows.
 - **Unmapped land** is ground in no parcel. It's hatched on the map, and is "unmapped" wherever an owner would be named. Guys are chosen without regard to it. A pole gets one warning if it stands there, one if any of its anchors does, and one if more than 5 ft of its span, in all, passes over it. A green dot also keeps the neighbors' anchors off it.
+- **A span and the existing line.** A span that isn't on the tap "runs into other wires" if any part of it is within 5 ft of the existing line. A span on the tap does if its far pole is that close, or if it comes that close to an end of the existing line that's 50 ft or more from the tap. Otherwise it may cross that line, since a tap can be up to 2 ft off it.
 - **Other warnings** are for a span that's too long, is over a building or refused land, or meets other wires; a pole in a road, water or a building; and a farm that isn't reached.
-- **Poles** stand on whole feet, at least 50 ft apart. Spans are shown rounded up. A line begins at its site's tap, and keeps to its plan. A tap may be up to 2 ft off the existing line, so its own spans never count as crossing that.
+- **Poles** stand on whole feet, at least 50 ft apart. Spans are shown rounded up. A line begins at its site's tap, and keeps to its plan.
 - **Positions** are in the file's coordinates. On a made-up site, they're from the plan's southwest corner.
 
 The ground is taken as flat, and wind, ice, sag and soil are left out. So this is a sketch, and not an engineer's design.
@@ -147,7 +148,8 @@ The sums behind the first two rules are only tested: a pole's pull, a guy's load
 - No overloaded pole lacks a guy, and every farm has a pole within 45 ft.
 - No pole is in a pond or a building, or within 3 ft of a road, a driveway or a creek.
 - No span is over the limit, or passes over a building or refused land.
-- No two poles' guys come within 5 ft, and two new spans do only if they share a pole. It isn't proved that a span keeps clear of the existing line, and [REVIEWS.md](REVIEWS.md) has cases where one doesn't.
+- No two poles' guys come within 5 ft, and two new spans do only if they share a pole.
+- Only the tap's spans come within 5 ft of the existing line. Even those don't have their far pole that close, or come that close to an end of it that's 50 ft or more from the tap.
 - Every pole and anchor stands on a parcel that's on the permission list. For a point exactly on the line between two of a parcel's corners, that's only tested. A guy may still pass over unmapped land.
 
 **The lists**
@@ -171,7 +173,7 @@ The sums behind the first two rules are only tested: a pole's pull, a guy's load
 - Reading and rejecting files, by the rules above and on files damaged at random. That any outline which is accepted can be cut into triangles, on rings drawn at random.
 - That a job which is saved and opened again has the same leads and gives the same three lists, on lines drawn at random and in the page. The example above is opened too.
 - That a label is within its parcel. How wide its text is has to be guessed.
-- The warnings for a span that meets the existing line, or doubles back along a span with which it shares a pole.
+- That no span is needlessly warned of the existing line, against a second method. The warning for a span that doubles back along a span with which it shares a pole.
 - The green dots, against a whole new survey. The materials, and the list of what a move changed.
 - The wording of the lists, and the downloads. On lines drawn at random, a test follows the staking CSV to each pole, and to within a foot of each anchor, and checks the anchor's exact place.
 - The page itself: that it draws and lists all that was worked out, dragging, touch, keys, the lead's field, undo, saving, two tabs and the print styles.

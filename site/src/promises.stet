@@ -341,8 +341,8 @@ pub proof fn ready_means_off_the_existing_line(
   }
 }
 
-// Nor does any span come that close to an end of the existing line that's 50 feet or more from the
-// tap, or have its far pole that close to any spot on it.
+// Nor does even a tap's span have its far pole that close to the existing line, or come that close
+// to an end of it that's 50 feet or more from the tap.
 pub proof fn ready_means_leaving_the_existing_line(
   line: Line,
   site: Site,
@@ -356,11 +356,13 @@ pub proof fn ready_means_leaving_the_existing_line(
   spec existing = site.existing_line
   claim every pole in 1..line.poles.size {
     wire = wire_to(line, line.poles[pole])
-    not is_within(spot_along(existing, part, whole), wire.to, 5)
-      and every end in [existing.from, existing.to] {
-        distance_squared(line.poles[0].at, end) < 50 * 50
-          or not is_within(spot_along(wire, part, whole), end, 5)
-      }
+    if line.poles[pole].feeder == 0 {
+      not is_within(spot_along(existing, part, whole), wire.to, 5)
+        and every end in [existing.from, existing.to] {
+          distance_squared(line.poles[0].at, end) < 50 * 50
+            or not is_within(spot_along(wire, part, whole), end, 5)
+        }
+    }
   } by {
     prove Survey(line, site, limits).stations[pole].warnings.is_empty()
     prove not meets_other_wires(line.span_to(pole), line, site)

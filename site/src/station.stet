@@ -9,6 +9,9 @@ import ./site { Site }
 // A span may pass over this many feet of unmapped land, since rounding leaves slivers of it.
 const sliver_feet = 5.0
 
+// An end of the existing line that's at least this many feet from the tap is another pole.
+const far_end_feet = 50
+
 // A pole's role decides its hardware. Wires rest on pins at a straight or an angle pole, and are
 // tied off at the others.
 pub table Role | label: Str | ties_off: Bool {
@@ -134,12 +137,21 @@ spec fn has_its_span_warnings(
 }
 
 pub spec fn meets_other_wires(span: Segment, line: Line, site: Site) -> Bool {
-  (span.from != line.poles[0].at and span.crosses(site.existing_line))
-    or site.existing_line.is_near(span.to, wire_clearance)
+  meets_existing_line(span, line.poles[0].at, site.existing_line)
     or any other in 1..line.poles.size {
       wire = line.span_to(other)
       span.crosses(wire) or ends_under(span, wire) or ends_under(wire, span)
     }
+}
+
+spec fn meets_existing_line(span: Segment, tap: Point, existing: Segment) -> Bool {
+  if span.from == tap {
+    existing.is_near(span.to, 5) or any end in [existing.from, existing.to] {
+      distance_squared(tap, end) >= 50 * 50 and span.is_near(end, 5)
+    }
+  } else {
+    existing.passes_near(span, 5)
+  }
 }
 
 pub fn is_too_long(span: Segment, limits: Limits) -> Bool {
@@ -174,10 +186,18 @@ fn clashes(line: Line, index: Size, site: Site) -> Bool {
     if span.crosses(wire) or ends_under(span, wire) or ends_under(wire, span) { return true }
   }
 
-  // The existing line is on the tap, though a file may draw it a little to one side.
-  is_from_tap = span.from == line.poles[0].at
-  (not is_from_tap and span.crosses(site.existing_line))
-    or site.existing_line.is_near(span.to, wire_clearance)
+  clashes_with_existing_line(span, line.poles[0].at, site.existing_line)
+}
+
+fn clashes_with_existing_line(span: Segment, tap: Point, existing: Segment) -> Bool {
+  claim result == meets_existing_line(span, tap, existing)
+
+  if span.from != tap { return existing.passes_near(span, wire_clearance) }
+
+  // The existing line is on the tap, so the tap's spans begin beside it and only have to get clear.
+  existing.is_near(span.to, wire_clearance) or [existing.from, existing.to].any(end => {
+    distance_squared(tap, end) >= far_end_feet * far_end_feet and span.is_near(end, wire_clearance)
+  })
 }
 
 // Whether one of the span's poles stands under a wire that isn't attached to it.
