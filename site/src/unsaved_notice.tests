@@ -1,6 +1,7 @@
 import test_tabs { BrowserTab, css, wait }
+import ./job_file/files { ames, geojson }
 import ./job_file/job_file { read_job }
-import ./page_helpers { enter, open_planner, position, saved_job }
+import ./page_helpers { drag, enter, open_job, open_planner, position, saved_job }
 
 with test_tabs
 
@@ -36,4 +37,41 @@ test "with the storage full, the page says that the work isn't saved until it is
   expect position(tab, 1) == "612 319" and position(tab, 2) == "570 480"
   tab.type("Site", "Quarry Lane")
   expect longest_span(tab) == "300"
+}
+
+const kinds_of_change = 12
+
+fn make_change(tab: BrowserTab, kind: Int) {
+  match kind {
+    0 => drag(tab, (556.0, 664.0), (570.0, 715.0))
+    1 => tab.press_in("Pole P3", "up")
+    2 => enter(tab, "Guy lead", "40")
+    3 => tab.click("Split span P2–P3")
+    4 => tab.click("Hollis has refused parcel 14-05")
+    5 => enter(tab, "Guy rating", "2000")
+    6 => tab.press_in("Pole P1", "delete")
+    7 => tab.click("Undo")
+    8 => tab.click("Redo")
+    9 => tab.type("Site", "Mill Creek")
+    10 => open_job(tab, "Ames.geojson", geojson(ames()))
+    else => {
+      tab.click("More")
+      tab.click("Remove this site")
+    }
+  }
+}
+
+// Between them, the three runs have each change fail after one that was saved, fail after one that
+// failed, and be saved after one that failed.
+test "after any change, either it's been saved or the page says that it hasn't, and never both" {
+  set_time_limit(120s)
+  offset = each(0..3)
+  tab = open_planner()
+  for kind in 0..kinds_of_change {
+    before = tab.stored(:local, "project")
+    tab.set_storage_full((kind + offset) % 3 > 0)
+    make_change(tab, kind)
+    dismiss_all(tab)
+    expect tab.is_visible(not_saved) == (tab.stored(:local, "project") == before)
+  }
 }
