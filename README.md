@@ -20,7 +20,9 @@ It's a web page with no server, written in Stet, whose pages are experimental. I
 
 An opened site joins the menu under its file's name, without the ending, and replaces any that was opened under that name. If a made-up site has the name too, the menu adds "(opened)". An opened site has no example, and "Remove this site" is under More. The two made-up sites always stay. A parcel's label shrinks or turns to stay within its outline, and grows as the map is zoomed.
 
-The work is saved in the browser, opened sites included. That has room for some twenty of the largest, and the page says so if a save fails. Undo covers opening and removing a site. It goes back up to 1,000 steps, as far as the last reload or the last change in another tab. Clearing the line doesn't ask first, since Undo brings it back. Work that was saved with one set of limits for all sites opens with that set on each.
+The work is saved in the browser, opened sites included. That has room for some twenty of the largest. Undo covers opening and removing a site. It goes back up to 1,000 steps, as far as the last reload or the last change in another tab. Clearing the line doesn't ask first, since Undo brings it back. Work that was saved with one set of limits for all sites opens with that set on each.
+
+While the latest change is unsaved, a red bar says "Not saved on this device. Use Save job to keep this work." It has its own row under the top bar, and holds the top of the window as the page scrolls. It can't be dismissed, doesn't print, and goes once a save succeeds, which keeps all the changes so far. Until then that tab doesn't follow another's changes, and its save replaces them.
 
 ## The rules
 

@@ -15,6 +15,9 @@
   --needed: light-dark(#1d5f7a, #86cbe6);
 }
 
+/* Whatever is scrolled to, or takes the focus, stops clear of the notice that work isn't saved. */
+:root:has(.unsaved) { scroll-padding-top: 4rem }
+
 .workspace {
   display: grid;
   grid-template-columns: minmax(0, 1fr) 22rem;

@@ -9,6 +9,7 @@ import ./map/map { PlanMap }
 import ./panel/panel { Panel }
 import ./sheet/sheet { Sheet }
 import ./top_bar { TopBar }
+import ./unsaved_notice { UnsavedNotice }
 
 view Page() {
   var listener = shortcuts.Listener()
@@ -18,6 +19,7 @@ view Page() {
     on.keydown={if @listener.press(event, keys.commands) is some(action) { keys.run(action) }}
   >
     <TopBar/>
+    <UnsavedNotice/>
     <main>
       <div class="workspace">
         <div class="drawing-board">

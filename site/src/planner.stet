@@ -17,7 +17,7 @@ data Drag { pole: Size, line: Line }
 data Move { before: Line, nudged: Size? }
 
 live store =
-  storage.slot("project", Project {}, from_text: read_project, on.outside_change: forget_history())
+  storage.slot("project", Project {}, from_text: read_project, shows_notice: false, on.outside_change: forget_history())
 
 var history = History<Project>.new()
 var drag: Drag? = none
@@ -63,6 +63,7 @@ pub live spots = if @selected is some(pole) {
 }
 
 pub live is_dragging = @drag is not none
+pub live is_unsaved = @store.has_failed
 pub live can_undo = @history.can_undo()
 pub live can_redo = @history.can_redo()
 

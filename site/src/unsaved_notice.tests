@@ -1,7 +1,7 @@
-import test_tabs { BrowserTab, css, wait }
+import test_tabs { BrowserTab, css, open_tab, wait }
 import ./job_file/files { ames, geojson }
 import ./job_file/job_file { read_job }
-import ./page_helpers { drag, enter, open_job, open_planner, position, saved_job }
+import ./page_helpers { drag, enter, open_job, open_planner, plan, position, saved_job }
 
 with test_tabs
 
@@ -61,17 +61,76 @@ fn make_change(tab: BrowserTab, kind: Int) {
   }
 }
 
-// Between them, the three runs have each change fail after one that was saved, fail after one that
-// failed, and be saved after one that failed.
+fn work_in(tab: BrowserTab) -> (Text, List<Text>) {
+  (tab.value("Site"), tab.texts(css(".top-bar option, .sheet td")))
+}
+
+// The other tab shows what a reload would. Between them, the three runs have each change fail after
+// one that was saved, fail after one that failed, and be saved after one that failed.
 test "after any change, either it's been saved or the page says that it hasn't, and never both" {
   set_time_limit(120s)
   offset = each(0..3)
   tab = open_planner()
+  other = open_tab("/")
   for kind in 0..kinds_of_change {
-    before = tab.stored(:local, "project")
     tab.set_storage_full((kind + offset) % 3 > 0)
     make_change(tab, kind)
     dismiss_all(tab)
-    expect tab.is_visible(not_saved) == (tab.stored(:local, "project") == before)
+    expect tab.is_visible(not_saved) == (work_in(tab) != work_in(other))
   }
+}
+
+const notice = css(".unsaved")
+
+fn is_in_sight(tab: BrowserTab) -> Bool { 0.0 <= tab.bounding_box(notice).y <= 200.0 }
+
+test "the notice stays in sight, covers no control and doesn't print" {
+  (width, height) = each((360, 740), (1280, 720))
+  tab = open_planner()
+  tab.resize(width, height)
+  tab.set_storage_full(true)
+  tab.type("Site", "Mill Creek")
+  controls = tab.bounding_boxes(css(":is(a, button, input, select, #plan)"))
+  expect is_in_sight(tab) and not controls.any(it => it.overlaps(tab.bounding_box(notice)))
+  expect tab.count(css(".unsaved button")) == 0 and not tab.overflows_horizontally(css("html"))
+
+  // Each of these is reached from further down the page.
+  for list in ["Materials", "Permissions", "Staking list"] {
+    button = "Download {list} as CSV"
+    tab.focus(button)
+    expect is_in_sight(tab) and not tab.bounding_box(button).overlaps(tab.bounding_box(notice))
+  }
+
+  tab.click(css(".totals a[href=\"#staking\"]"))
+  wait(1s)
+  expect is_in_sight(tab)
+  expect not tab.bounding_box(css("#staking header")).overlaps(tab.bounding_box(notice))
+  tab.set_printing(true)
+  expect not tab.is_visible(not_saved)
+}
+
+// The press puts the typed limit to use, and so is what fails to save.
+test "the notice doesn't slide the map from under a press on it" {
+  tab = open_planner()
+  tab.set_storage_full(true)
+  tab.type(css("input[aria-label=\"Longest span\"]"), "300")
+  before = tab.bounding_box(plan)
+  (x, y) = each((556.0, 664.0), (800.0, 300.0))
+  tab.point_at(plan, x, y)
+  tab.pointer_down()
+  expect longest_span(tab) == "300" and tab.bounding_box(plan) == before
+  tab.pointer_up()
+  expect position(tab, 2) == "556 664" and tab.is_visible(not_saved)
+}
+
+test "another tab's save doesn't end the notice, or take away the work that it's about" {
+  tab = open_planner()
+  other = open_tab("/")
+  tab.set_storage_full(true)
+  enter(tab, "Longest span", "300")
+  tab.set_storage_full(false)
+  other.type("Site", "Mill Creek")
+  expect tab.is_visible(not_saved) and longest_span(tab) == "300"
+  tab.press_in("Pole P1", "up")
+  expect not tab.is_visible(not_saved) and work_in(other) == work_in(tab)
 }

@@ -12,6 +12,8 @@ type Grip = ground | tap | pole(east: F64, south: F64) | spent
 var pointers = Pointers()
 var grip = Grip.ground
 
+pub live is_pressed = @pointers.count() > 0
+
 // Where the mouse is on the plan, while it's over open ground.
 pub var hover: Point? = none
 
