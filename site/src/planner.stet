@@ -16,8 +16,13 @@ data Drag { pole: Size, line: Line }
 // A run of nudges to one pole is one move, so it's undone in one step.
 data Move { before: Line, nudged: Size? }
 
-live store =
-  storage.slot("project", Project {}, from_text: read_project, shows_notice: false, on.outside_change: forget_history())
+live store = storage.slot(
+  "project",
+  Project {},
+  from_text: read_project,
+  shows_notice: false,
+  on.outside_change: forget_history(),
+)
 
 var history = History<Project>.new()
 var drag: Drag? = none

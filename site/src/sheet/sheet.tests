@@ -72,7 +72,7 @@ test "the permission list has each touched parcel once, with what's on it" {
   expect column(tab, "permissions", 4) == [
     "Poles P1, P2, P3, P4 Spans Tap–P1, P1–P2, P2–P3, P3–P4, P4–P5",
     "Anchor for Tap",
-    "Poles P5, P6 Anchors for P5, P6 Spans P4–P5, P5–P6",
+    "Poles P5, P6 Anchors for P5, P6 Spans P4–P5, P5–P6 Service to Hollis farm",
     "Anchor for P4",
     "Pole Tap Span Tap–P1",
   ]
@@ -97,7 +97,9 @@ test "a refused parcel that the line still crosses stays on the list, with warni
   expect tab.is_checked("Hollis has refused parcel 14-05")
   expect row(tab, "staking", 7)[9]
     == "P6 needs a guy for 1,800 lb, but Hollis has refused permission."
-      + " Span P5–P6 is over Hollis land, where permission was refused. Transformer for Hollis farm."
+      + " Span P5–P6 is over Hollis land, where permission was refused."
+      + " Service to Hollis farm is over Hollis land, where permission was refused."
+      + " Transformer for Hollis farm."
 }
 
 // P2's guy runs from the highway's land to the county's, over the corner at (210, 660).

@@ -29,7 +29,7 @@ test "the permissions and the materials are downloaded as they are after a move"
   expect download(tab, "Materials")[6] == "Anchors,6,each,One a guy"
   tab.click("Hollis has refused parcel 14-05")
   expect download(tab, "Permissions")
-    .has("Hollis,Parcel 14-05,4.2,Poles P5, P6; Spans P4–P5, P5–P6,yes")
+    .has("Hollis,Parcel 14-05,4.2,Poles P5, P6; Spans P4–P5, P5–P6; Service to Hollis farm,yes")
 }
 
 test "a printout has the plan, the warnings and the lists, and no tools" {

@@ -1,0 +1,53 @@
+// The wire from a farm's transformer to its meter, as the page lists it.
+import test_tabs { BrowserTab, css }
+import ./job_file/files { ames, box, drawn, geojson, route }
+import ./page_helpers { column, open_job, open_planner, row, three_lists, warnings }
+
+with test_tabs
+
+// Bell has refused the strip between Ames's land and Cole's.
+fn open_strips(p2_east: F64) -> BrowserTab {
+  strips = [
+    drawn("parcel", `"number":1,"owner":"Ames"`, box(0.0, 0.0, 505.0, 1000.0)),
+    drawn("parcel", `"number":2,"owner":"Bell","refused":true`, box(505.0, 0.0, 530.0, 1000.0)),
+    drawn("parcel", `"number":3,"owner":"Cole"`, box(530.0, 0.0, 1000.0, 1000.0)),
+    drawn("farm", `"name":"Cole farm"`, [(540.0, 500.0)]),
+  ]
+
+  tab = open_planner()
+  poles = route([(470.0, 300.0), (p2_east, 500.0)])
+  open_job(tab, "Ames.geojson", geojson(strips + ames()[1..] + poles))
+  tab
+}
+
+test "each parcel under a service wire is listed, refused or not" {
+  tab = open_strips(497.0)
+  for is_refused in ["yes", "no"] {
+    expect three_lists(tab)[1].replace("\"", "").lines()[1..] == [
+      "Ames,Parcel 1,11.6,Poles Tap, P1, P2; Anchors for Tap, P1, P2; Spans Tap–P1, P1–P2;"
+        + " Service to Cole farm,no",
+      "Bell,Parcel 2,0.6,Service to Cole farm,{is_refused}",
+      "Cole,Parcel 3,10.8,Service to Cole farm,no",
+    ]
+    expect row(tab, "materials", 2)[1] == "391 ft"
+    tab.click("Bell has refused parcel 2")
+  }
+}
+
+test "a service wire over refused land is its pole's warning, until the refusal is taken back" {
+  tab = open_strips(497.0)
+  warning = "Service to Cole farm is over Bell land, where permission was refused."
+  expect warnings(tab) == [warning]
+  expect row(tab, "staking", 3)[9] == "{warning} Transformer for Cole farm."
+  expect tab.texts(css(".pole.is-faulty .name")) == ["P2"]
+    and tab.count(css(".span.is-faulty")) == 0
+  tab.click("Allow Bell 2 again")
+  expect tab.is_visible("No warnings. Ready to stake.")
+}
+
+test "a farm that isn't reached has no service wire" {
+  tab = open_strips(494.0)
+  expect warnings(tab)
+    == ["Cole farm isn't reached. Put a pole in its ring, within 45 ft of the meter."]
+  expect column(tab, "permissions", 2) == ["1"]
+}
