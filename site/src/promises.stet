@@ -214,6 +214,24 @@ pub proof fn no_wire_trespasses(line: Line, site: Site, limits: Limits, part: In
   }
 }
 
+// If any spot between a farm's transformer and its meter is within a parcel's outline, that parcel
+// is listed exactly once.
+pub proof fn no_service_trespasses(line: Line, site: Site, limits: Limits, part: Int, whole: Int) {
+  require 0 <= part <= whole and whole > 0
+
+  spec found = Survey(line, site, limits)
+  claim every i, farm in site.farms {
+    every index, parcel in site.parcels {
+      if found.services[i].pole is some(pole) {
+        wire = Segment { from: line.poles[pole].at, to: farm.meter }
+        if parcel.region.encloses(spot_along(wire, part, whole)) {
+          found.permissions.count(it => it.parcel == index) == 1
+        }
+      }
+    }
+  }
+}
+
 // If a pole or an anchor stands within a parcel's outline, that parcel is listed exactly once.
 pub proof fn no_stake_trespasses(line: Line, site: Site, limits: Limits) {
   spec found = Survey(line, site, limits)
@@ -273,6 +291,24 @@ pub proof fn ready_means_safe(line: Line, site: Site, limits: Limits, part: Int,
   // Every farm has a pole within 45 feet of its meter.
   claim every farm in site.farms {
     any pole in line.poles { distance_squared(pole.at, farm.meter) <= 45 * 45 }
+  }
+}
+
+// On a line that's ready to stake, no spot on a farm's service wire is over refused land.
+pub proof fn ready_means_served_with_leave(
+  line: Line,
+  site: Site,
+  limits: Limits,
+  part: Int,
+  whole: Int,
+) {
+  require 0 <= part <= whole and whole > 0
+  require Survey(line, site, limits).warning_count() == 0
+  claim every i, farm in site.farms {
+    Survey(line, site, limits).services[i].pole is some(pole) and every parcel in site.parcels {
+      wire = Segment { from: line.poles[pole].at, to: farm.meter }
+      not (parcel.is_refused and parcel.region.encloses(spot_along(wire, part, whole)))
+    }
   }
 }
 

@@ -6,7 +6,7 @@ import ./line { Lead, Line }
 import ./place { Place }
 import ./plan { made_up_plan }
 import ./project { Job, Project }
-import ./site { Site }
+import ./site { Farm, Site }
 import ./survey { Survey }
 
 pub data Sample { project: Project, line: Line, site: Site, limits: Limits, survey: Survey }
@@ -53,6 +53,20 @@ pub fn with_leads(take line: Line, seed: u64) -> Line {
   }
 
   line
+}
+
+// The same site, with farms round the line's poles in place of its own. Most are within reach, some
+// of two poles, and a few have the meter right on a pole.
+pub fn with_farms(site: Site, line: Line, seed: u64) -> Site {
+  var rng = random.new(~seed)
+  farms = List.filled_by(8, i => {
+    pole = line.poles[rng.below(line.poles.size)].at
+    (feet, angle) = (if rng.below(10) == 0 { 0.0 } else { 50.0 * rng.float() }, 6.3 * rng.float())
+    meter = site.plan.nearest(F64(pole.x) + feet * angle.cos(), F64(pole.y) + feet * angle.sin())
+    Farm { name: "farm {9 - i}", meter }
+  })
+
+  Site { ..site, farms }
 }
 
 // This doubles back and branches at random.
