@@ -4,9 +4,9 @@ import ./geometry { Point, Segment, distance_squared }
 import ./limits { Limits }
 import ./line { Line }
 import ./plan { Plan }
+import ./service { serving_pole }
 import ./site { Site }
 import ./station { Station }
-import ./survey { serving_pole }
 
 // The spots that are tried make a grid, this many feet apart, out to this far from the pole.
 const grid_feet = 10

@@ -40,7 +40,7 @@ test "the tap has nowhere to go" {
   expect clear_spots(line_through([(100, 400), (300, 400)]), 0, square_site, Limits {}) == []
 }
 
-// What's wrong with a line, leaving out the figures and the names.
+// What's wrong with a line, leaving out the figures and any name but a farm's.
 fn faults(survey: Survey) -> List<(Size, Text)> {
   var found = List<(Size, Text)>()
   for station in survey.stations {
@@ -66,6 +66,7 @@ fn kind_of(warning: Warning) -> Text {
     :over_building(_) => "over a building"
     :over_refused_land(_) => "over refused land"
     :clashing_wires => "clashing wires"
+    :refused_service(farm, _) => "service to {farm}"
   }
 }
 

@@ -34,7 +34,8 @@ pub view Help(on.close) {
       </li>
       <li>
         <strong>"Permission "</strong>
-        "is needed for each parcel under a pole, an anchor, a span or a guy."
+        "is needed for each parcel under a pole, an anchor, a span, a guy or the wire to a "
+        "farm's meter."
       </li>
       <li>
         <strong>"Unmapped land "</strong>

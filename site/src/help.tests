@@ -19,7 +19,8 @@ test "the help reads as whole sentences" {
       + " buildings. A guy can't pass over any of those.",
     "Wires. A guy keeps 5 ft from every wire that isn't on its own pole."
       + " If two poles' guys come within 5 ft, both poles get a warning.",
-    "Permission is needed for each parcel under a pole, an anchor, a span or a guy.",
+    "Permission is needed for each parcel under a pole, an anchor, a span, a guy or the wire to a"
+      + " farm's meter.",
     "Unmapped land is in no parcel."
       + " A pole or an anchor on it gets a warning, and so does a span with more than 5 ft over it.",
     "This is a sketch on flat ground."

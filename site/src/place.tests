@@ -75,7 +75,12 @@ test "the permission list agrees with the parcels' outlines" (place: Place, edit
 
   expect survey.permissions.map(it => it.parcel) == expected
   for it in survey.permissions {
-    expect it.poles.size + it.anchors.size + it.spans.size + it.guys_overhead.size > 0
+    expect it.poles.size
+        + it.anchors.size
+        + it.spans.size
+        + it.guys_overhead.size
+        + it.services.size
+      > 0
   }
 }
 

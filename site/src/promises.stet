@@ -294,8 +294,9 @@ pub proof fn ready_means_safe(line: Line, site: Site, limits: Limits, part: Int,
   }
 }
 
-// On a line that's ready to stake, no spot on a farm's service wire is over refused land.
-pub proof fn ready_means_served_with_leave(
+// On a line that's ready to stake, every farm has a service wire, and no spot on it is over refused
+// land.
+pub proof fn ready_means_no_refused_service(
   line: Line,
   site: Site,
   limits: Limits,
@@ -304,10 +305,20 @@ pub proof fn ready_means_served_with_leave(
 ) {
   require 0 <= part <= whole and whole > 0
   require Survey(line, site, limits).warning_count() == 0
+
+  spec found = Survey(line, site, limits)
+  claim found.services.all(it => it.pole is not none)
   claim every i, farm in site.farms {
-    Survey(line, site, limits).services[i].pole is some(pole) and every parcel in site.parcels {
-      wire = Segment { from: line.poles[pole].at, to: farm.meter }
-      not (parcel.is_refused and parcel.region.encloses(spot_along(wire, part, whole)))
+    every parcel in site.parcels {
+      if found.services[i].pole is some(pole) and parcel.is_refused {
+        wire = Segment { from: line.poles[pole].at, to: farm.meter }
+        not parcel.region.encloses(spot_along(wire, part, whole))
+      }
+    }
+  } by {
+    if found.services[i].pole is some(serving) {
+      prove found.stations[serving].warnings.is_empty()
+      prove not site.has_refusal_under(Segment { from: line.poles[serving].at, to: farm.meter })
     }
   }
 }

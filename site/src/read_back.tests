@@ -25,8 +25,9 @@ test "the map shows every pole, span, guy and fault of a drawn line" {
     (x, y) = (station.at.x, station.at.y)
     expect tab.count(css("#pole-{station.index}[transform^=\"translate({x} {y})\"]")) == 1
     if station.span is some(span) {
-      is_faulty =
-        station.warnings.any(one => one is not (:unguyed(_) | :clashing_guys(_) | :misplaced(_)))
+      is_faulty = station.warnings.any(
+        one => one is not (:unguyed(_) | :clashing_guys(_) | :misplaced(_) | :refused_service(_, _))
+      )
       group = if is_faulty { ".span.is-faulty" } else { ".span:not(.is-faulty)" }
       expect tab.count(css("{group} .wire[d=\"M {span.from.x} {span.from.y} L {x} {y}\"]")) == 1
     }

@@ -4,6 +4,7 @@ import ./geometry { Point, Segment, distance_squared }
 import ./limits { Limits }
 import ./line { Line }
 import ./pull { Force, unbalanced_pull }
+import ./service { Service, serves }
 import ./site { Site }
 
 // A span may pass over this many feet of unmapped land, since rounding leaves slivers of it.
@@ -23,7 +24,8 @@ pub table Role | label: Str | ties_off: Bool {
   end          | "End"      | true
 }
 
-// A warning about a span belongs to the pole that the span feeds.
+// A warning about a span belongs to the pole that the span feeds, and one about a service wire to
+// the pole with its transformer.
 pub type Warning =
   | unguyed(Hindrance)
   | clashing_guys(other: Size)
@@ -35,9 +37,14 @@ pub type Warning =
   | over_refused_land(owner: Text)
   | clashing_wires
   | unmapped_span
+  | refused_service(farm: Text, owner: Text)
 
 fn Warning.is_about_a_span(self) -> Bool {
-  self is not (:unguyed(_) | :clashing_guys(_) | :misplaced(_) | :unmapped_pole | :unmapped_anchor)
+  self is (:long_span(_)
+    | :over_building(_)
+    | :over_refused_land(_)
+    | :clashing_wires
+    | :unmapped_span)
 }
 
 pub data Station {
@@ -88,6 +95,7 @@ pub fn Station.new(
   if not site.is_mapped(at) { warnings.push(:unmapped_pole) }
   if bracing.has_unmapped_anchor(site) { warnings.push(:unmapped_anchor) }
   if index > 0 { warnings.append(span_warnings(line, index, site, limits)) }
+  warnings.append(service_warnings(line, index, site))
 
   span = if index > 0 { some(line.span_to(index)) } else { none }
   turn = turn_at(line, index)
@@ -115,6 +123,8 @@ pub spec fn is_rightly_warned(station: Station, line: Line, site: Site, limits: 
     and warnings.any(it => it is :misplaced(_)) == (site.obstruction_at(station.at) is not none)
     and warnings.any(it => it is :unmapped_pole) != site.is_mapped(station.at)
     and warnings.any(it => it is :unmapped_anchor) == station.bracing.has_unmapped_anchor(site)
+    and warnings.any(it => it is :refused_service(_, _))
+      == has_refused_service(line, station.index, site)
     and if station.span is some(span) {
       has_its_span_warnings(warnings, span, line, site, limits)
     } else {
@@ -134,6 +144,13 @@ spec fn has_its_span_warnings(
     and warnings.any(it => it is :over_refused_land(_)) == site.has_refusal_under(span)
     and warnings.any(it => it is :clashing_wires) == meets_other_wires(span, line, site)
     and warnings.any(it => it is :unmapped_span) == (site.unmapped_feet(span) > 5.0)
+}
+
+spec fn has_refused_service(line: Line, index: Size, site: Site) -> Bool {
+  any farm in site.farms {
+    service = Service(line, farm)
+    service.pole == index and service.wire is some(wire) and site.has_refusal_under(wire)
+  }
 }
 
 pub spec fn meets_other_wires(span: Segment, line: Line, site: Site) -> Bool {
@@ -173,6 +190,22 @@ fn span_warnings(line: Line, index: Size, site: Site, limits: Limits) -> List<Wa
   if site.refuser_along(span) is some(owner) { warnings.push(:over_refused_land(owner)) }
   if clashes(line, index, site) { warnings.push(:clashing_wires) }
   if site.unmapped_feet(span) > sliver_feet { warnings.push(:unmapped_span) }
+  warnings
+}
+
+fn service_warnings(line: Line, index: Size, site: Site) -> List<Warning> {
+  require index < line.poles.size
+  claim result.all(it => it is :refused_service(_, _))
+  claim result.any(it => it is :refused_service(_, _)) == has_refused_service(line, index, site)
+
+  var warnings = List<Warning>()
+  for farm in site.farms {
+    if not serves(line, index, farm) { continue }
+    if Service(line, farm).refuser(site) is some(owner) {
+      warnings.push(:refused_service(farm.name, owner))
+    }
+  }
+
   warnings
 }
 

@@ -1,16 +1,13 @@
 // Everything that follows from a line, a site and the crew's limits. The map and the lists are all
 // drawn from one survey, so they can't disagree.
 import ./bracing { brace, bracings_of, can_be_guyed, first_run_into, wires_around }
-import ./geometry { Point, distance_squared }
 import ./limits { Limits }
 import ./line { Line }
-import ./permissions { Permission, is_itemized, permissions_for, touches }
+import ./permissions { Permission, is_itemized, is_needed, permissions_for }
 import ./pull { unbalanced_pull }
-import ./site { Farm, Site, service_reach }
+import ./service { Service, reaches }
+import ./site { Site }
 import ./station { Station, is_rightly_warned, is_safe }
-
-// `pole` carries the farm's transformer. It's none until the line reaches the farm.
-pub data Service { farm: Farm, pole: Size? }
 
 pub data Survey { stations: List<Station>, permissions: List<Permission>, services: List<Service> }
 
@@ -50,20 +47,21 @@ pub fn Survey.new(line: Line, site: Site, limits: Limits) -> Survey {
   // There's a service for each farm, which has a pole just when one is within reach.
   claim result.services.size == site.farms.size
   claim every i, farm in site.farms {
-    result.services[i].farm == farm
+    result.services[i] == Service(line, farm)
+      and result.services[i].farm == farm
       and (result.services[i].pole is not none) == line.poles.any(pole => reaches(pole.at, farm))
   }
 
   // Each parcel that's touched is on the permission list exactly once, and no other is.
   claim every index, parcel in site.parcels {
-    is_needed = result.stations.any(station => touches(station, parcel.region))
-    result.permissions.count(it => it.parcel == index) == if is_needed { 1 } else { 0 }
+    result.permissions.count(it => it.parcel == index)
+      == if is_needed(parcel.region, result.stations, result.services) { 1 } else { 0 }
   }
 
   // Each permission says what it's for, which is never nothing.
   claim every it in result.permissions {
     it.parcel < site.parcels.size
-      and is_itemized(it, result.stations, site.parcels[it.parcel].region)
+      and is_itemized(it, result.stations, result.services, site.parcels[it.parcel].region)
       and it.has_a_reason()
   }
 
@@ -78,45 +76,9 @@ pub fn Survey.new(line: Line, site: Site, limits: Limits) -> Survey {
     stations.push(Station(line, index, bracings, site, limits))
   }
 
-  permissions = permissions_for(stations, site.parcels)
-  services = site.farms.map(farm => Service { farm, pole: serving_pole(line, farm) })
+  services = site.farms.map(farm => Service(line, farm))
+  permissions = permissions_for(stations, services, site.parcels)
   Survey { stations, permissions, services }
-}
-
-pub spec fn reaches(pole: Point, farm: Farm) -> Bool {
-  distance_squared(pole, farm.meter) <= service_reach * service_reach
-}
-
-// The pole that's nearest to the farm's meter, if it's within reach.
-pub fn serving_pole(line: Line, farm: Farm) -> Size? {
-  claim (result is not none) == line.poles.any(pole => reaches(pole.at, farm))
-  claim if result is some(index) {
-    index < line.poles.size and every pole in line.poles {
-      distance_squared(line.poles[index].at, farm.meter) <= distance_squared(pole.at, farm.meter)
-    }
-  }
-
-  var nearest: Size? = none
-  var least = service_reach * service_reach + 1
-  for index, pole in line.poles {
-    invariant every earlier in line.poles[..index] {
-      least <= distance_squared(earlier.at, farm.meter)
-    }
-
-    invariant if nearest is some(best) {
-      best < index
-        and least
-          == distance_squared(line.poles[best].at, farm.meter)
-          <= service_reach * service_reach
-    } else {
-      least == service_reach * service_reach + 1
-    }
-
-    gap = distance_squared(pole.at, farm.meter)
-    if gap < least { (nearest, least) = (index, gap) }
-  }
-
-  nearest
 }
 
 pub fn Survey.warning_count(self) -> Int {

@@ -64,5 +64,7 @@ pub fn warning_text(warning: Warning, station: Station, line: Line, limits: Limi
     :over_refused_land(owner) => "Span {span} is over {owner} land, where permission was refused."
     :clashing_wires => "Span {span} runs into other wires."
     :unmapped_span => "Span {span} passes over unmapped land."
+    :refused_service(farm, owner) =>
+      "Service to {farm} is over {owner} land, where permission was refused."
   }
 }

@@ -35,6 +35,7 @@ pub spec fn kinds_of_use(it: Permission) -> Int {
     + min(it.anchors.size, 1)
     + min(it.spans.size, 1)
     + min(it.guys_overhead.size, 1)
+    + min(it.services.size, 1)
 }
 
 fn uses_of(permission: Permission, line: Line) -> List<Text> {
@@ -49,6 +50,7 @@ fn uses_of(permission: Permission, line: Line) -> List<Text> {
       "Guys overhead from",
       permission.guys_overhead.map(pole => pole_name(pole)),
     ),
+    listing("Service to", "Services to", permission.services),
   ].filter(text => not text.is_empty())
 }
 
