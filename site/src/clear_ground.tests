@@ -1,8 +1,9 @@
 import ./bracing { Guy }
-import ./geometry { East }
+import ./geometry { East, South }
 import ./helpers { at, gappy_site, line_through, square_site }
 import ./place { Place }
-import ./samples { crowded_line, sample, with_leads }
+import ./samples { crowded_line, sample, with_farms, with_leads }
+import ./site { Parcel }
 import ./station { Warning }
 import ./survey { Survey }
 
@@ -109,6 +110,51 @@ test "on a crowded line, the dots are just the spots that a whole new survey wou
   line = if each(false, true) { with_leads(blank, seed) } else { blank }
   pole = choice % line.poles.size
   site = if each(false, true) { gappy_site } else { square_site }
+  spots = clear_spots(line, pole, site, Limits {})
+  grid = grid_around(line.poles[pole].at, site.plan)
+  for spot in (spots.chunks(20).list() + grid.chunks(101).list()).map(chunk => chunk[0]) {
+    expect spots.has(spot) == deserves_a_dot(line, pole, spot, site)
+  }
+}
+
+// The same site, with a refused plot of six feet square round each of these points.
+fn with_refused_plots(site: Site, centers: [Point]) -> Site {
+  plots = centers.map(it => {
+    (left, right) = (East(max(it.x - 3, 0)), East(it.x + 3))
+    (top, bottom) = (South(max(it.y - 3, 0)), South(it.y + 3))
+    corners = [(left, top), (right, top), (right, bottom), (left, bottom)]
+    Parcel { ..Parcel("{it.x}-{it.y}", "Dean", :crops, (left, top), corners), is_refused: true }
+  })
+
+  Site { ..site, parcels: site.parcels + plots }
+}
+
+test "there's no dot where a farm would be served over refused land, by this pole or another" {
+  line = line_through([(400, 300), (560, 300), (620, 330)])
+  site = with_refused_plots(square_site, [at(580, 300), at(600, 320)])
+  (open, refused) =
+    (clear_spots(line, 2, square_site, Limits {}), clear_spots(line, 2, site, Limits {}))
+
+  // P2 would serve the farm from the first of these, and leave it to P1 from the second.
+  for spot in [at(600, 330), at(620, 400)] { expect open.has(spot) and not refused.has(spot) }
+  expect refused.has(at(610, 280))
+}
+
+test "among farms and refused plots, the dots are just the spots that a new survey would pass" (
+  seed: u64,
+  choice: u8,
+) {
+  line = crowded_line(seed, at(100, 200))
+  pole = choice % line.poles.size
+  farms = with_farms(square_site, line, seed).farms
+
+  // Each plot lies between a meter and some pole that could serve it.
+  centers = farms.filter_map(farm => {
+    near = try line.poles.last_where(it => distance_squared(it.at, farm.meter) <= 45 * 45)
+    farm.meter.toward(near.at, 8.0)
+  })
+
+  site = with_refused_plots(Site { ..square_site, farms }, centers)
   spots = clear_spots(line, pole, site, Limits {})
   grid = grid_around(line.poles[pole].at, site.plan)
   for spot in (spots.chunks(20).list() + grid.chunks(101).list()).map(chunk => chunk[0]) {
