@@ -10,7 +10,7 @@ It's a web page with no server, written in Stet, whose pages are experimental. I
 
 ## Using it
 
-- **Drag a pole,** or select it and use the arrow keys. Green dots show where it would cause no warning, and give no other pole a new kind. The panel lists what the move changed, at any pole.
+- **Drag a pole,** or select it and use the arrow keys. Green dots show where it would cause no warning, and give no other pole a new kind, or a warning for another farm's service. The panel lists what the move changed, at any pole.
 - **Choose "Add poles"** and click the ground to extend the line. Click a pole first to branch from it, or click a span to split it. A farm is reached when a pole stands in its ring.
 - **Enter the crew's limits** under the map: span, wire tension, number of wires, the pull that a bare pole can take, and a guy's rating. Each site keeps its own five, and a made-up site starts with the defaults. Clearing the line or going back to the example leaves them.
 - **Set a pole's "Guy lead"** in its panel, to choose how far from it the anchors stand. It takes a whole number from 10 to 60 ft, and blank lets the page choose. Anything else changes nothing. Each change is one step of Undo.

@@ -4,8 +4,8 @@ import ./geometry { Point, Segment, distance_squared }
 import ./limits { Limits }
 import ./line { Line }
 import ./plan { Plan }
-import ./service { serving_pole }
-import ./site { Site }
+import ./service { Service, serves }
+import ./site { Farm, Site }
 import ./station { Station }
 
 // The spots that are tried make a grid, this many feet apart, out to this far from the pole.
@@ -27,12 +27,13 @@ pub fn is_clear(line: Line, pole: Size, bracings: [Bracing], site: Site, limits:
     })
 }
 
-// The spots to which a pole could move and be clear, without leaving a farm that's been reached or
-// giving any pole a new kind of warning.
+// The spots to which a pole could move and be clear, without leaving a farm that's been reached,
+// passing one to a pole that's across refused land, or giving any pole a new kind of warning.
 pub fn clear_spots(line: Line, pole: Size, site: Site, limits: Limits) -> List<Point> {
   require pole < line.poles.size
 
-  reached = site.farms.filter(farm => serving_pole(line, farm) is not none)
+  // Any other farm keeps its service as it is, or else comes to this pole.
+  served = site.farms.filter(farm => serves(line, pole, farm))
   neighbors = line.neighbors(pole).map(neighbor => line.poles[neighbor].at)
   longest = limits.longest_span * limits.longest_span
   before = bracings_of(line, site, limits)
@@ -41,9 +42,7 @@ pub fn clear_spots(line: Line, pole: Size, site: Site, limits: Limits) -> List<P
   for spot in grid_around(line.poles[pole].at, site.plan) {
     // This is the cheapest test, and it rules out most of the grid.
     if neighbors.any(neighbor => distance_squared(neighbor, spot) > longest) { continue }
-    if not trial.move(pole, spot) or reached.any(farm => serving_pole(trial, farm) is none) {
-      continue
-    }
+    if not trial.move(pole, spot) or served.any(farm => is_let_down(farm, trial, site)) { continue }
 
     after = rebraced(before, trial, pole, line.poles[pole].at, site, limits)
     if is_clear(trial, pole, after, site, limits) and not has_new_trouble(before, after, site) {
@@ -52,6 +51,11 @@ pub fn clear_spots(line: Line, pole: Size, site: Site, limits: Limits) -> List<P
   }
 
   spots
+}
+
+fn is_let_down(farm: Farm, line: Line, site: Site) -> Bool {
+  service = Service(line, farm)
+  service.pole is none or service.refuser(site) is not none
 }
 
 // Every pole's bracing, now that one has moved from `start`. To be quick, this keeps the bracing of
