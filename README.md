@@ -35,7 +35,7 @@ While the latest change is unsaved, a red bar says "Not saved on this device. Us
 - **Wires.** Every part of a guy keeps more than 5 ft from the existing line and from every span, as seen from above. Only the wires on its own pole are exempt, and the existing line is on the tap. So a move can change the guys of a pole that isn't a neighbor.
 - **Guys that meet.** Where two poles' guys come within 5 ft, both stay where they are. Each pole gets one warning, which names the lowest-numbered pole whose guy it meets.
 - **Permission** is needed for each parcel under a pole, an anchor, a span, a guy or a service wire. A boundary belongs to both sides, and a road's right-of-way is a parcel. An owner with two parcels has two rows.
-- **A service wire** runs straight to a farm's meter from the pole with its transformer, which is the nearest within 45 ft, or the lowest-numbered of several. Each parcel under it is needed for "Service to Cole farm", after its other reasons, or for "Services to A, B", in the file's order. If any of them is refused, that pole gets a warning for that farm, after its others, which names the first such parcel's owner. The wire has no other warning, and changes no pull, guy or material.
+- **A service wire** runs straight to a farm's meter from the pole with its transformer, which is the nearest within 45 ft, or the lowest-numbered of several. Each parcel under it is needed for "Service to Cole farm", after its other reasons, or for "Services to A, B", in the file's order. If any of them is refused, that pole gets a warning for that farm, after its others, which names the first such parcel's owner. The map draws the wire as a thin line. It has no other warning, and changes no pull, guy or material.
 - **Unmapped land** is ground in no parcel. It's hatched on the map, and is "unmapped" wherever an owner would be named. Guys are chosen without regard to it. A pole gets one warning if it stands there, one if any of its anchors does, and one if more than 5 ft of its span, in all, passes over it. A green dot also keeps the neighbors' anchors off it.
 - **A span and the existing line.** A span that isn't on the tap "runs into other wires" if any part of it is within 5 ft of the existing line. A span on the tap does if its far pole is that close, or if it comes that close to an end of the existing line that's 50 ft or more from the tap. Otherwise it may cross that line, since a tap can be up to 2 ft off it.
 - **Other warnings** are for a span that's too long, is over a building or refused land, or meets other wires; a pole in a road, water or a building; and a farm that isn't reached.

@@ -17,4 +17,5 @@ li { display: flex; align-items: center; gap: 0.3rem; margin: 0 }
 .unmapped { fill: var(--unmapped); fill-opacity: 0.2; stroke: var(--unmapped) }
 .service { fill: var(--clear); stroke: var(--clear) }
 .fault, .needed, .service { fill-opacity: 0.2; stroke-width: 1.5 }
+.service-wire { stroke: var(--ink) }
 .existing { stroke: var(--ink); stroke-width: 1.5; stroke-dasharray: 6 3; opacity: 0.55 }

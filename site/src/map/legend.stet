@@ -21,6 +21,7 @@ pub view Legend() {
       </Entry>
     }
     <Entry name="Farm's service ring"><circle class="service" cx="12" cy="7" r="6"/></Entry>
+    <Entry name="Service wire"><path class="service-wire" d="M 0 7 H 24"/></Entry>
     <Entry name="Existing line"><path class="existing" d="M 0 7 H 24"/></Entry>
   </ul>
 }

@@ -1,6 +1,7 @@
-.casing, .wire, .cable { fill: none; stroke-linecap: round; vector-effect: non-scaling-stroke }
+.casing, .wire, .service-wire, .cable { fill: none; stroke-linecap: round; vector-effect: non-scaling-stroke }
 .casing { stroke: var(--paper); stroke-width: 5; opacity: 0.7 }
 .wire { stroke: var(--ink); stroke-width: 2 }
+.service-wire { stroke: var(--ink); stroke-width: 1 }
 .cable { stroke: var(--guy); stroke-width: 2.5 }
 .anchor { fill: var(--guy); stroke: var(--paper); stroke-width: 2; paint-order: stroke }
 

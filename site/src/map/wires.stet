@@ -1,4 +1,4 @@
-// The new line: its spans, guys, pulls and poles.
+// The new line: its spans, service wires, guys, pulls and poles.
 import ../bracing { Guy }
 import ../geometry { Segment }
 import ../line { pole_name }
@@ -11,6 +11,9 @@ import ./shapes { heading, pinned, pinned_along, segments_path }
 const arrow_pixels = 52.0
 
 pub view Wires() {
+  for i, service in planner.survey.services key i {
+    if service.wire is some(wire) { <path class="service-wire" d={segments_path([wire])}/> }
+  }
   for station in planner.survey.stations {
     if station.span is some(span) {
       <Span span={span} is_faulty={station.has_span_warning()}/>

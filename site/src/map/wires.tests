@@ -46,6 +46,15 @@ test "a farm's ring changes once it's reached" {
   expect tab.is_visible("Choose “Add poles” to carry the line on to each red ring.")
 }
 
+test "a service wire is drawn from its pole to the meter, for as long as the farm is reached" {
+  tab = open_planner()
+  expect path(tab, "#plan .service-wire") == "M 1190 185 L 1226 176"
+  drag(tab, (1190.0, 185.0), (1200.0, 150.0))
+  expect path(tab, "#plan .service-wire") == "M 1200 150 L 1226 176"
+  drag(tab, (1200.0, 150.0), (1160.0, 230.0))
+  expect tab.count(css("#plan .service-wire")) == 0
+}
+
 test "an arrow's length is in proportion to its pull" {
   tab = open_planner()
 
