@@ -144,11 +144,11 @@ The sums behind the first two rules are only tested: a pole's pull, a guy's load
 - No part of a guy is within 5 ft of a span that isn't on its own pole. Only the tap's guys may come that close to the existing line. With a lead set to over 45 ft, no part is within 5 ft of another pole.
 
 **Permission**
-- A parcel is on the permission list exactly once if a pole or an anchor stands on it, or any part of a span or a guy passes over it. A boundary counts.
+- A parcel is on the permission list exactly once if a pole or an anchor stands on it, or any part of a span, a guy or a service wire passes over it. A boundary counts.
 - Its row has its number, its owner and at least one reason, so long as no two parcels share a number. That's checked as a file is opened, and tested for the two made-up sites.
 
 **A line that's "Ready to stake"**
-- No overloaded pole lacks a guy, and every farm has a pole within 45 ft.
+- No overloaded pole lacks a guy, and every farm has a pole within 45 ft. No service wire passes over refused land.
 - No pole is in a pond or a building, or within 3 ft of a road, a driveway or a creek.
 - No span is over the limit, or passes over a building or refused land.
 - No two poles' guys come within 5 ft, and two new spans do only if they share a pole.
@@ -165,6 +165,13 @@ The sums behind the first two rules are only tested: a pole's pull, a guy's load
 - Moving, adding or removing a pole, or splitting a span, changes only the spans at that pole. Each pole keeps its lead, and a new one has none.
 - Setting a lead changes no pole's place, no span and no other lead.
 
+**The sites**
+
+That each control makes the right one of these changes is only tested, and so are saving and Undo.
+
+- Changing a site's line, refusals or limits, going back to its example, opening it or removing it leaves every other site's map, line, refusals and limits as they were. Those are all that a site's lists are made from.
+- A site has the limits that were entered for it, or its file's, or for a file with none, those that were on screen. Changing its line or going back to its example leaves them.
+
 ## What's only tested
 
 - The pulls, against the corner formula, cases worked by hand and a second method, and that the guys cancel them.
@@ -172,14 +179,15 @@ The sums behind the first two rules are only tested: a pole's pull, a guy's load
 - That each anchor is within a rounding of a set lead, at every lead and every whole degree of pull. That one pole's lead never changes another's guys, on lines drawn at random.
 - Which pole is named when guys meet, and that each gets just one warning for it.
 - That nothing is found to touch when it doesn't, which would list a parcel, give a warning or refuse a guy needlessly. The permission list is compared with a second method.
+- Which farms and which owner are named for a service wire, and in what order, against a second method. That the wire changes no pull or guy.
 - How much of a span is over unmapped land, against cases worked by hand and a second method.
-- Reading and rejecting files, by the rules above and on files damaged at random. That any outline which is accepted can be cut into triangles, on rings drawn at random.
+- Reading and rejecting files, by the rules above, on every code in meters and its neighbors, and on files damaged at random. That any outline which is accepted can be cut into triangles, on rings drawn at random.
 - That a job which is saved and opened again has the same leads and gives the same three lists, on lines drawn at random and in the page. The example above is opened too.
 - That a label is within its parcel. How wide its text is has to be guessed.
 - That no span is needlessly warned of the existing line, against a second method. The warning for a span that doubles back along a span with which it shares a pole.
 - The green dots, against a whole new survey. The materials, and the list of what a move changed.
 - The wording of the lists, and the downloads. On lines drawn at random, a test follows the staking CSV to each pole, and to within a foot of each anchor, and checks the anchor's exact place.
-- The page itself: that it draws and lists all that was worked out, dragging, touch, keys, the lead's field, undo, saving, two tabs and the print styles.
+- The page itself: that it draws and lists all that was worked out, dragging, touch, keys, the lead's field, undo, saving, work that an earlier version saved, the notice of unsaved work, two tabs and the print styles.
 
 ## What's checked as it runs
 
@@ -192,15 +200,16 @@ The sums behind the first two rules are only tested: a pole's pull, a guy's load
 | In `site/src` | |
 |-|-|
 | `geometry`, `plan`, `region`, `outline`, `bundles`, `site`, `place`, `places/` | The plan, in exact whole feet |
-| `line`, `limits`, `pull`, `bracing`, `station`, `permissions`, `survey`, `clear_ground` | The rules, with no page in them |
+| `line`, `limits`, `pull`, `bracing`, `station`, `service`, `permissions`, `survey`, `clear_ground` | The rules, with no page in them |
 | `promises` | What's proved, stated from the ground |
 | `geometry_proofs`, `outline_proofs`, `passing_proofs`, `bundle_proofs` | Why the tests of what touches what miss nothing |
 | `job_file/`, `job_buttons` | Opening and saving a job |
-| `project`, `planner`, `keys` | What's saved, and every way to change it |
+| `project`, `planner`, `keys`, `unsaved_notice` | What's saved, every way to change it, and the bar that says when it isn't |
 | `map/`, `panel/`, `sheet/` | The map, the column beside it and the three lists |
 
 It uses Stet's look, data tables, gestures, undo, dialog, menus, toasts, tooltips, shortcuts, icons and the file button of uploads. These were left out:
 
 - **The `Zoomable` view** enlarges its whole picture and zooms on a double click, but here the markers keep their size and clicks place poles. The map uses that package's zoom rules and buttons under its own `<svg>`.
 - **The uploads' queue and drop zone** are for sending files, and a job is only read here.
+- **A toast** for unsaved work could be dismissed, and would cover controls.
 - **Tabs and panes** would hide or clip the lists, which have to print together.

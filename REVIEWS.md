@@ -1,5 +1,7 @@
 # Reviews
 
+Each is as it was written. Both bugs have since been fixed, and the owner has settled the questions: the first review's 1, 5 and 6 led to changes, and so did its 2 for a span that passes an end of the existing line. The rest stay as the page has them. README.md has today's rules.
+
 ## 2027-01-09, at f0671f7
 
 One bug was found, in a narrow case. The three rules in SPEC.md held in all that was tried.
