@@ -2,7 +2,7 @@
 import test_tabs { BrowserTab, css }
 import ./geometry { East, South }
 import ./helpers { quarry_line }
-import ./page_helpers { column, drag, open_project, position, row, warnings }
+import ./page_helpers { column, drag, has_dot, open_project, position, row, warnings }
 import ./project { Job, Project }
 
 with test_tabs
@@ -39,11 +39,6 @@ test "a guy is shortened to keep more than five feet from another pole's span" {
   expect anchors(tab)[4] == "25 ft at 270° (270 east, 600 north), on Okafor land"
   expect warnings(tab) == [unreached]
   expect tab.is_visible("The usual 30 ft guy won't do: span P1–P2 is in the way.")
-}
-
-fn has_dot(tab: BrowserTab, east: Int, north: Int) -> Bool {
-  dots = tab.attribute(css(".clear-ground"), "d") else panic("the dots are one path")
-  dots.contains("M {east} {900 - north} h 0")
 }
 
 test "a spot has no green dot if the span would take away the guy of a pole that's no neighbor" {

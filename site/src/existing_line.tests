@@ -1,7 +1,7 @@
 // How far the new spans keep from the existing line.
 import test_tabs { BrowserTab, css }
 import ./job_file/files { ames, geojson, route }
-import ./page_helpers { open_job, open_planner, row, warnings }
+import ./page_helpers { has_dot, open_job, open_planner, row, warnings }
 
 with test_tabs
 
@@ -27,8 +27,7 @@ test "neither a green dot nor the nearest clear spot puts a span through that en
   tab = open_planner()
   open_ames(tab, [(400.0, 400.0), (200.0, 380.0)])
   tab.focus("Pole P2")
-  dots = tab.attribute(css(".clear-ground"), "d") else ""
-  expect dots.contains("M 200 580 h") and not dots.contains("M 200 600 h")
+  expect has_dot(tab, 200, 420) and not has_dot(tab, 200, 400)
 
   // A span to (200, 410) would miss the end by 4.99 ft, and this one misses it by 5.26.
   tab.click("Move to the nearest clear spot")

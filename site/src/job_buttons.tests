@@ -5,8 +5,8 @@ import ./job_file/files {
   work_with_shared_limits,
 }
 import ./page_helpers {
-  click_at, column, drag, enter, open_job, open_planner, position, row, saved_job, three_lists,
-  warnings,
+  across_the_lane, click_at, column, download, drag, enter, field, has_dot, open_job, open_planner,
+  p2, position, row, saved_job, three_lists, warnings,
 }
 
 with test_tabs
@@ -80,8 +80,7 @@ test "a pole that's moved toward unmapped land gets each warning in turn" {
   expect warnings(tab) == [unreached]
   expect row(tab, "staking", 3)[8]
     .starts_with("30 ft at 090° (2150900 east, 640350 north), on O'Neil")
-  dots = tab.attribute(css(".clear-ground"), "d") else ""
-  expect dots.contains("M 860 650 h") and not dots.contains("M 880 650 h")
+  expect has_dot(tab, 860, 350) and not has_dot(tab, 880, 350)
 
   (stands, anchor) = ("P2 stands on unmapped land.", "P2's anchor is on unmapped land.")
   tab.press_in("Pole P2", "right")
@@ -107,8 +106,7 @@ test "a refusal in the file moves a guy, and can be taken back" {
 
 // Saves the job, and opens it in a browser that has never seen the page.
 fn pass_on(tab: BrowserTab) -> BrowserTab {
-  tab.click("Save job")
-  file = tab.downloads().last() else panic("nothing was downloaded")
+  file = download(tab, "Save job")
   office = open_tab("/", browser: "office")
   open_job(office, file.name, file.text())
   office
@@ -119,11 +117,10 @@ test "a saved job opens elsewhere with its line, its refusals and its limits" {
   enter(tab, "Longest span", "300")
   office = pass_on(tab)
   expect office.value("Site") == "Cedar Road" and three_lists(office) == three_lists(tab)
-  expect office.value(css("input[aria-label=\"Longest span\"]")) == "300"
+  expect office.value(field("Longest span")) == "300"
   expect office.texts(css(".refusals button")) == ["Amundsen 7-00"]
   office.click("Undo")
-  expect office.value(css("input[aria-label=\"Longest span\"]")) == "250"
-    and sites(office).size == 2
+  expect office.value(field("Longest span")) == "250" and sites(office).size == 2
 }
 
 test "a made-up site's example can be saved, and the menu tells the two apart" {
@@ -238,7 +235,7 @@ test "forty parcels have forty rows, on screen, on paper and in the CSV" {
 
 test "an opened site outlasts a reload, and Undo covers opening it again and removing it" {
   tab = open_planner()
-  drag(tab, (556.0, 664.0), (570.0, 715.0))
+  drag(tab, p2, across_the_lane)
   open_job(tab, "Cedar Road.geojson", cedar)
   add_poles(tab, to_the_farm)
   tab.reload()

@@ -1,6 +1,8 @@
 import json
 import test_tabs { BrowserTab, css }
-import ./page_helpers { Gesture, column, drag, enter, make, open_planner, position, row }
+import ./page_helpers {
+  Gesture, across_the_lane, column, drag, enter, field, make, open_planner, p2, position, row,
+}
 import ./project { Project }
 
 with test_tabs
@@ -45,28 +47,28 @@ test "a limit that's blank, negative or not a number changes nothing" {
     enter(tab, "Tension in each wire", text)
     expect row(tab, "staking", 1)[7] == "1,800" and tab.is_disabled("Undo")
     tab.click(css("h1"))
-    expect tab.value(css("input[aria-label=\"Tension in each wire\"]")) == "900"
+    expect tab.value(field("Tension in each wire")) == "900"
   }
 }
 
 test "a limit that's typed just before a drag is kept" {
   tab = open_planner()
-  tab.type(css("input[aria-label=\"Tension in each wire\"]"), "300")
-  drag(tab, (556.0, 664.0), (570.0, 715.0))
+  tab.type(field("Tension in each wire"), "300")
+  drag(tab, p2, across_the_lane)
   expect row(tab, "staking", 1)[7] == "600" and position(tab, 2) == "570 715"
 }
 
 test "a limit that's typed just before a finger drags a pole is used" {
   tab = open_planner()
-  tab.type(css("input[aria-label=\"Tension in each wire\"]"), "300")
-  make(tab, :finger_drag, (556.0, 664.0), (570.0, 715.0))
+  tab.type(field("Tension in each wire"), "300")
+  make(tab, :finger_drag, p2, across_the_lane)
   expect row(tab, "staking", 1)[7] == "600" and position(tab, 2) == "570 715"
 }
 
 // The browser's own Print command doesn't take the focus from a field, though hiding it does.
 test "a printout's pulls come from the tension that it gives, even one that was being typed" {
   tab = open_planner()
-  tab.type(css("input[aria-label=\"Tension in each wire\"]"), "300")
+  tab.type(field("Tension in each wire"), "300")
   tab.set_printing(true)
   expect row(tab, "staking", 1)[7] == "600"
   expect not tab.is_visible(css(".limits input"))
@@ -92,8 +94,8 @@ test "any gesture on the map puts a typed limit to use, and still does its own w
   (label, figure, limits) = entries[Int(gesture)]
   is_on_pole = each(true, false)
   tab = open_planner()
-  tab.type(css("input[aria-label=\"{label}\"]"), figure)
-  make(tab, gesture, if is_on_pole { (556.0, 664.0) } else { (800.0, 300.0) }, (570.0, 715.0))
+  tab.type(field(label), figure)
+  make(tab, gesture, if is_on_pole { p2 } else { (800.0, 300.0) }, across_the_lane)
   expect limits_in_use(tab) == limits
   is_moved = is_on_pole and gesture is (:mouse_drag | :finger_drag)
   expect position(tab, 2) == if is_moved { "570 715" } else { "556 664" }
@@ -104,10 +106,9 @@ test "a printout gives the limits that are in use, whatever is in the fields" {
   tab.type(css(".limits select"), "3 phases, 4 wires")
   is_valid = each(true, false)
   for (label, figure, _) in entries {
-    field = css("input[aria-label=\"{label}\"]")
-    tab.type(field, if is_valid { figure } else { "abc" })
+    tab.type(field(label), if is_valid { figure } else { "abc" })
     tab.set_printing(true)
-    expect not tab.is_visible(field)
+    expect not tab.is_visible(field(label))
     used = limits_in_use(tab)
     expect tab.texts(css(".limits label")) == [
       "Longest span {used.longest_span} ft",

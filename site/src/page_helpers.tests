@@ -1,8 +1,12 @@
 import json
-import test_tabs { BrowserTab, css, open_blank_tab }
+import test_tabs { BrowserTab, TestFile, css, open_blank_tab }
 import ./project { Project }
 
 pub const plan = css("#plan")
+
+// Where the map draws the example's P2, which can't be guyed there, and a spot where it can.
+pub const p2 = (556.0, 664.0)
+pub const across_the_lane = (570.0, 715.0)
 
 // The window is large enough for a pixel of the map to be under a foot.
 pub fn open_planner() -> BrowserTab {
@@ -57,6 +61,13 @@ pub fn position(tab: BrowserTab, pole: Int) -> Text {
   transform.cut(')').0.replace("translate(", "")
 }
 
+// Whether there's a green dot this many feet east and north of the plan's southwest corner.
+pub fn has_dot(tab: BrowserTab, east: Int, north: Int) -> Bool {
+  height = tab.attribute(css("#plan-edge rect"), "height")?.to_int() else panic("a plan is drawn")
+  dots = tab.attribute(css(".clear-ground"), "d") else panic("the dots are one path")
+  dots.contains("M {east} {height - north} h 0")
+}
+
 // The cells of a table's row, counting from 1.
 pub fn row(tab: BrowserTab, section: Str, number: Int) -> List<Text> {
   tab.texts(css("#{section} tbody tr:nth-child({number}) > *"))
@@ -66,8 +77,10 @@ pub fn column(tab: BrowserTab, section: Str, number: Int) -> List<Text> {
   tab.texts(css("#{section} tbody tr > :nth-child({number})"))
 }
 
+pub fn field(label: Str) -> Text { css("input[aria-label=\"{label}\"]") }
+
 pub fn enter(tab: BrowserTab, label: Str, text: Str) {
-  tab.type(css("input[aria-label=\"{label}\"]"), text)
+  tab.type(field(label), text)
   tab.press("enter")
 }
 
@@ -76,21 +89,19 @@ pub fn open_job(tab: BrowserTab, file_name: Str, text: Str) {
   tab.type(css("input[type=file]"), file_name)
 }
 
-// The text that "Save job" downloads.
-pub fn saved_job(tab: BrowserTab) -> Text {
-  tab.click("Save job")
-  (tab.downloads().last() else panic("nothing was downloaded")).text()
+pub fn warnings(tab: BrowserTab) -> List<Text> { tab.texts(css(".warnings li span")) }
+
+// Clicks a button, and returns the file that it downloads.
+pub fn download(tab: BrowserTab, button: Str) -> TestFile {
+  tab.click(button)
+  tab.downloads().last() else panic("nothing was downloaded")
 }
 
-pub fn warnings(tab: BrowserTab) -> List<Text> { tab.texts(css(".warnings li span")) }
+pub fn saved_job(tab: BrowserTab) -> Text { download(tab, "Save job").text() }
 
 // Downloads the staking list, the permissions and the materials.
 pub fn three_lists(tab: BrowserTab) -> List<Text> {
-  var texts = List<Text>()
-  for title in ["Staking list", "Permissions", "Materials"] {
-    tab.click("Download {title} as CSV")
-    texts.push((tab.downloads().last() else panic("nothing was downloaded")).text())
-  }
-
-  texts
+  ["Staking list", "Permissions", "Materials"].map(title => {
+    download(tab, "Download {title} as CSV").text()
+  })
 }

@@ -1,11 +1,11 @@
 import test_tabs { BrowserTab, css, open_tab, wait }
 import ./helpers { line_through }
-import ./page_helpers { click_at, drag, enter, open_planner, open_project, pick_up, plan, position }
+import ./page_helpers {
+  across_the_lane, click_at, drag, enter, field, open_planner, open_project, p2, pick_up, plan,
+  position,
+}
 
 with test_tabs
-
-const p2 = (556.0, 664.0)
-const across_the_lane = (570.0, 715.0)
 
 test "dragging a pole changes its neighbors' pulls, and whose land the guys are on" {
   tab = open_planner()
@@ -21,7 +21,7 @@ test "a drag is one step to undo, and a click is none" {
   click_at(tab, 558.0, 666.0)
   expect position(tab, 2) == "556 664" and tab.is_disabled("Undo")
   pick_up(tab, p2, (500.0, 600.0))
-  tab.point_at(plan, 570.0, 715.0)
+  tab.point_at(plan, across_the_lane.0, across_the_lane.1)
   tab.pointer_up()
   tab.click("Undo")
   expect position(tab, 2) == "556 664" and tab.is_disabled("Undo")
@@ -43,14 +43,14 @@ test "Escape or Undo puts a dragged pole back, and the rest of the drag does not
 
 test "a touch that's interrupted, or joined by a second finger, leaves the pole alone" {
   tab = open_planner()
-  tab.finger_down(plan, 556.0, 664.0)
-  tab.finger_move(plan, 570.0, 715.0)
+  tab.finger_down(plan, p2.0, p2.1)
+  tab.finger_move(plan, across_the_lane.0, across_the_lane.1)
   expect position(tab, 2) == "570 715"
   tab.cancel_touch()
   expect position(tab, 2) == "556 664"
 
-  tab.finger_down(plan, 556.0, 664.0)
-  tab.finger_move(plan, 570.0, 715.0)
+  tab.finger_down(plan, p2.0, p2.1)
+  tab.finger_move(plan, across_the_lane.0, across_the_lane.1)
   tab.finger_down(plan, 800.0, 300.0, finger: 2)
   tab.finger_up()
   tab.finger_up(finger: 2)
@@ -75,7 +75,7 @@ test "the tap can't be dragged, and says why" {
 
 test "the arrow keys nudge a pole, and a run of nudges is undone at once" {
   tab = open_planner()
-  click_at(tab, 556.0, 664.0)
+  click_at(tab, p2.0, p2.1)
   for key in ["left", "shift+up", "shift+up", "down", "shift+right"] { tab.press(key) }
   expect position(tab, 2) == "565 645"
   tab.click("Undo")
@@ -148,7 +148,7 @@ test "a span that's too short to split stays whole" {
 fn choices(tab: BrowserTab) -> (Text, Text, Int, List<Text>) {
   (
     tab.value("Site"),
-    tab.value(css("input[aria-label=\"Guy rating\"]")),
+    tab.value(field("Guy rating")),
     tab.count(css(".boundary.is-refused")),
     List.filled_by(tab.count(css(".pole")), pole => position(tab, pole)),
   )
@@ -206,7 +206,7 @@ test "a saved limit that's out of range isn't loaded" {
   saved = tab.stored(:local, "project") else panic("it's been saved")
   tab.store(:local, "project", saved.replace(`"guy_rating":2000`, `"guy_rating":99`))
   tab.reload()
-  expect tab.value(css("input[aria-label=\"Guy rating\"]")) == "4000"
+  expect tab.value(field("Guy rating")) == "4000"
 }
 
 const unreadable =

@@ -3,7 +3,7 @@ import json
 import test_tabs { BrowserTab, css }
 import ./job_file/files { ames, geojson, route, with_member, work_with_shared_limits }
 import ./limits { Limits }
-import ./page_helpers { enter, open_job, open_planner, row, saved_job }
+import ./page_helpers { enter, field, open_job, open_planner, row, saved_job }
 
 with test_tabs
 
@@ -25,7 +25,7 @@ fn longest_spans(tab: BrowserTab, titles: [Str]) -> List<Text> {
   var figures = List<Text>()
   for title in titles {
     tab.type("Site", title)
-    figures.push(tab.value(css("input[aria-label=\"Longest span\"]")))
+    figures.push(tab.value(field("Longest span")))
   }
 
   figures
@@ -90,6 +90,6 @@ test "clearing the line and going back to the example leave the limits" {
 
 test "a limit that's typed but not entered stays with its site" {
   tab = open_planner()
-  tab.type(css("input[aria-label=\"Longest span\"]"), "300")
+  tab.type(field("Longest span"), "300")
   expect longest_spans(tab, ["Mill Creek", "Quarry Lane"]) == ["250", "300"]
 }

@@ -1,14 +1,14 @@
 import test_tabs { css }
 import ./job_file/files { cedar_road, geojson }
 import ./job_file/job_file { read_job }
-import ./page_helpers { column, drag, open_planner, open_project, position }
+import ./page_helpers { across_the_lane, column, drag, open_planner, open_project, p2, position }
 import ./project { Project }
 
 with test_tabs
 
 test "each site keeps its own line and refusals" {
   tab = open_planner()
-  drag(tab, (556.0, 664.0), (570.0, 715.0))
+  drag(tab, p2, across_the_lane)
   tab.click("Hollis has refused parcel 14-05")
   tab.type("Site", "Mill Creek")
   expect column(tab, "staking", 1) == ["Tap", "P1", "P2"] and position(tab, 2) == "570 490"
@@ -29,7 +29,7 @@ test "clearing the line leaves the tap, and can be undone" {
 
 test "the example can be brought back" {
   tab = open_planner()
-  drag(tab, (556.0, 664.0), (570.0, 715.0))
+  drag(tab, p2, across_the_lane)
   tab.click("More")
   tab.click("Go back to the example")
   expect position(tab, 2) == "556 664"

@@ -1,13 +1,15 @@
 import test_tabs { BrowserTab, css, open_tab, wait }
 import ./job_file/files { ames, geojson }
 import ./job_file/job_file { read_job }
-import ./page_helpers { drag, enter, open_job, open_planner, plan, position, saved_job }
+import ./page_helpers {
+  across_the_lane, drag, enter, field, open_job, open_planner, p2, plan, position, saved_job,
+}
 
 with test_tabs
 
 const not_saved = "Not saved on this device. Use Save job to keep this work."
 
-fn longest_span(tab: BrowserTab) -> Text { tab.value(css("input[aria-label=\"Longest span\"]")) }
+fn longest_span(tab: BrowserTab) -> Text { tab.value(field("Longest span")) }
 
 fn dismiss_all(tab: BrowserTab) {
   while tab.is_visible("Dismiss") {
@@ -43,7 +45,7 @@ const kinds_of_change = 12
 
 fn make_change(tab: BrowserTab, kind: Int) {
   match kind {
-    0 => drag(tab, (556.0, 664.0), (570.0, 715.0))
+    0 => drag(tab, p2, across_the_lane)
     1 => tab.press_in("Pole P3", "up")
     2 => enter(tab, "Guy lead", "40")
     3 => tab.click("Split span P2–P3")
@@ -113,9 +115,9 @@ test "the notice stays in sight, covers no control and doesn't print" {
 test "the notice doesn't slide the map from under a press on it" {
   tab = open_planner()
   tab.set_storage_full(true)
-  tab.type(css("input[aria-label=\"Longest span\"]"), "300")
+  tab.type(field("Longest span"), "300")
   before = tab.bounding_box(plan)
-  (x, y) = each((556.0, 664.0), (800.0, 300.0))
+  (x, y) = each(p2, (800.0, 300.0))
   tab.point_at(plan, x, y)
   tab.pointer_down()
   expect longest_span(tab) == "300" and tab.bounding_box(plan) == before

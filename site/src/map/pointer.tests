@@ -4,7 +4,7 @@ import test_tabs { css }
 import ../helpers { line_through }
 import ../line { pole_name }
 import ../page_helpers {
-  Gesture, click_at, column, drag, make, open_planner, open_project, plan, position, row,
+  Gesture, click_at, column, drag, field, make, open_planner, open_project, plan, position, row,
 }
 import ../project { Project }
 
@@ -77,7 +77,7 @@ test "the tap can't be deleted, and nor can a pole by a key that's typed in a fi
   tab = open_planner()
   tab.press_in("Pole Tap", "delete")
   click_at(tab, 360.0, 672.0)
-  tab.press_in(css("input[aria-label=\"Guy rating\"]"), "backspace")
+  tab.press_in(field("Guy rating"), "backspace")
   expect tab.count(css(".pole")) == 7
 }
 

@@ -1,5 +1,5 @@
 import test_tabs { css }
-import ../page_helpers { click_at, drag, open_planner, pick_up }
+import ../page_helpers { across_the_lane, click_at, drag, open_planner, p2, pick_up }
 
 with test_tabs
 
@@ -13,7 +13,7 @@ test "a move's effects on its neighbors and the owners are listed, during the dr
     "P3 215 → 577 lb, now guyed on Lindqvist land",
     "Brandt 14-06 joins the permission list",
   ]
-  pick_up(tab, (556.0, 664.0), (570.0, 715.0))
+  pick_up(tab, p2, across_the_lane)
   expect tab.texts(lines) == expected
   tab.pointer_up()
   expect tab.texts(lines) == expected

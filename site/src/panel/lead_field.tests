@@ -3,12 +3,13 @@ import json
 import test_tabs { BrowserTab, css, open_tab }
 import ../job_file/files { cedar_road, geojson, pole }
 import ../page_helpers {
-  Gesture, column, drag, enter, make, open_job, open_planner, position, row, three_lists, warnings,
+  Gesture, across_the_lane, column, drag, enter, field, has_dot, make, open_job, open_planner, p2,
+  position, row, saved_job, three_lists, warnings,
 }
 
 with test_tabs
 
-const field = css("#guy-lead")
+const lead_input = field("Guy lead")
 const hint = css("#guy-lead-hint")
 const allowed = "Enter a whole number from 10 to 60, or leave it blank."
 const to_the_farm = [(880.0, 170.0), (1060.0, 170.0), (1140.0, 400.0), (1260.0, 400.0)]
@@ -31,7 +32,7 @@ fn set_lead(tab: BrowserTab, name: Str, text: Str) {
 
 fn lead_of(tab: BrowserTab, name: Str) -> Text {
   tab.focus("Pole {name}")
-  tab.value(field)
+  tab.value(lead_input)
 }
 
 fn guy(tab: BrowserTab, index: Int) -> Text { row(tab, "staking", index + 1)[8] }
@@ -62,11 +63,7 @@ test "the tap's lead can put a parcel on the permission list, and one Undo takes
   expect notes(tab, 0) == "Existing pole. Lead set to 45 ft."
   expect row(tab, "permissions", 1)[1..4] == ["7-00", "4.6", "Anchor for Tap"]
   tab.click("Undo")
-  expect tab.value(field) == "" and column(tab, "permissions", 2) == ["7-01", "R-1", "703"]
-}
-
-fn has_dot(tab: BrowserTab, east: Int, north: Int) -> Bool {
-  (tab.attribute(css(".clear-ground"), "d") else "").contains("M {east} {1000 - north} h")
+  expect tab.value(lead_input) == "" and column(tab, "permissions", 2) == ["7-01", "R-1", "703"]
 }
 
 test "a shorter lead keeps an anchor off unmapped land, and the green dots go by it" {
@@ -96,7 +93,7 @@ test "a lead follows its pole through a split, a removal and a move" {
   tab = open_line(to_the_farm)
   set_lead(tab, "P3", "40")
   tab.click("Split span P2–P3")
-  expect tab.texts(css(".inspector h2")) == ["P3"] and tab.value(field) == ""
+  expect tab.texts(css(".inspector h2")) == ["P3"] and tab.value(lead_input) == ""
   expect lead_of(tab, "P4") == "40" and guy(tab, 4) == p3_at_40
   tab.focus("Pole P3")
   tab.click("Remove pole")
@@ -111,19 +108,20 @@ test "any other entry changes nothing, and the field says what's allowed" {
     enter(tab, "Guy lead", " 40")
     expect tab.texts(hint) != [allowed]
     enter(tab, "Guy lead", text)
-    expect tab.value(field) == "40" and guy(tab, 3) == p3_at_40 and tab.texts(hint) == [allowed]
+    expect tab.value(lead_input) == "40"
+      and guy(tab, 3) == p3_at_40
+      and tab.texts(hint) == [allowed]
   }
 
   tab.click("Undo")
-  expect tab.value(field) == "" and notes(tab, 3) == "" and tab.texts(hint) != [allowed]
+  expect tab.value(lead_input) == "" and notes(tab, 3) == "" and tab.texts(hint) != [allowed]
 }
 
 test "a saved job has its leads, and is rejected if one of them is spoiled" {
   tab = open_line(to_the_farm)
   set_lead(tab, "Tap", "45")
   set_lead(tab, "P3", "40")
-  tab.click("Save job")
-  saved = (tab.downloads().last() else panic("nothing was downloaded")).text()
+  saved = saved_job(tab)
   properties = json.parse(saved).at("features").items().map(it => "{it.at("properties").json()}")
   expect properties.filter(text => text.contains("lead"))
     == [`{"kind":"tap","lead":45}`, `{"kind":"pole","name":"P3","fed_from":"P2","lead":40}`]
@@ -153,7 +151,7 @@ test "each change is one step of Undo, and the same lead again is none" {
   for text in ["40", " 40 ", "25", ""] { set_lead(tab, "Tap", text) }
   for earlier in ["25", "40", ""] {
     tab.click("Undo")
-    expect tab.value(field) == earlier
+    expect tab.value(lead_input) == earlier
   }
 
   expect tab.is_disabled("Undo")
@@ -162,7 +160,7 @@ test "each change is one step of Undo, and the same lead again is none" {
 test "the note is on paper and in the CSV, even for a lead that was still being typed" {
   tab = open_planner()
   tab.focus("Pole Tap")
-  tab.type(field, "40")
+  tab.type(lead_input, "40")
   tab.set_printing(true)
   expect notes(tab, 0) == "Existing pole. Lead set to 40 ft."
     and tab.is_visible("Lead set to 40 ft.")
@@ -189,14 +187,14 @@ test "any gesture on the map gives a typed lead to its own pole, and still does 
   (typed_at, is_on_p2) = each((2, true), (5, true), (2, false))
   tab = open_planner()
   tab.focus("Pole P{typed_at}")
-  tab.type(field, "40")
-  make(tab, gesture, if is_on_p2 { (556.0, 664.0) } else { (800.0, 300.0) }, (570.0, 715.0))
+  tab.type(lead_input, "40")
+  make(tab, gesture, if is_on_p2 { p2 } else { (800.0, 300.0) }, across_the_lane)
   expect column(tab, "staking", 10).map(text => text.ends_with("Lead set to 40 ft."))
     == List.filled_by(7, index => index == typed_at)
   is_moved = is_on_p2 and gesture is (:mouse_drag | :finger_drag)
   expect position(tab, 2) == if is_moved { "570 715" } else { "556 664" }
   if is_on_p2 {
-    expect tab.value(field) == if typed_at == 2 { "40" } else { "" }
+    expect tab.value(lead_input) == if typed_at == 2 { "40" } else { "" }
   }
 }
 

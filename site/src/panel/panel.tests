@@ -1,7 +1,9 @@
 import json
 import test_tabs { css }
 import ../helpers { line_through }
-import ../page_helpers { click_at, column, drag, enter, open_planner, open_project, position }
+import ../page_helpers {
+  across_the_lane, click_at, column, drag, enter, has_dot, open_planner, open_project, p2, position,
+}
 import ../project { Job, Project }
 
 with test_tabs
@@ -21,7 +23,7 @@ test "a warning leads to its pole, and goes when the pole is moved" {
     == ["P2 needs a guy for 1,152 lb, but Quarry Lane is in the way."]
   tab.click("Show P2")
   expect tab.is_focused("Pole P2") and tab.is_visible("No guy fits: Quarry Lane is in the way.")
-  drag(tab, (556.0, 664.0), (570.0, 715.0))
+  drag(tab, p2, across_the_lane)
   expect tab.is_visible("No warnings. Ready to stake.")
 }
 
@@ -71,7 +73,7 @@ test "the inspector splits a span in half, and removes a pole" {
 test "a pole with a warning can be sent to the nearest clear spot" {
   tab = open_planner()
   tab.click("Show P2")
-  expect (tab.attribute(css(".clear-ground"), "d") else "").contains("M 570 720 h 0")
+  expect has_dot(tab, 570, 180)
   tab.click("Move to the nearest clear spot")
   expect position(tab, 2) == "550 660" and tab.is_visible("No warnings. Ready to stake.")
   expect not tab.is_visible("Move to the nearest clear spot")
@@ -80,7 +82,7 @@ test "a pole with a warning can be sent to the nearest clear spot" {
 test "the inspector says so when no spot would do" {
   tab = open_planner()
   enter(tab, "Longest span", "100")
-  click_at(tab, 556.0, 664.0)
+  click_at(tab, p2.0, p2.1)
   expect tab.is_visible("There's no clear spot nearby. Try splitting a span, or moving a neighbor.")
 }
 

@@ -1,6 +1,6 @@
 import test_tabs { css }
 import ../helpers { line_through }
-import ../page_helpers { column, drag, open_planner, open_project, row }
+import ../page_helpers { across_the_lane, column, drag, open_planner, open_project, p2, row }
 import ../project { Project }
 
 with test_tabs
@@ -43,7 +43,7 @@ test "the staking list gives each pole's place, span, pull and anchors" {
 
 test "the staking list follows a pole that's moved" {
   tab = open_planner()
-  drag(tab, (556.0, 664.0), (570.0, 715.0))
+  drag(tab, p2, across_the_lane)
   expect row(tab, "staking", 3)[..9] == [
     "P2",
     "Corner, 63°",
@@ -80,7 +80,7 @@ test "the permission list has each touched parcel once, with what's on it" {
 
 test "a refusal moves an anchor off that parcel, and can be taken back" {
   tab = open_planner()
-  drag(tab, (556.0, 664.0), (566.0, 705.0))
+  drag(tab, p2, (566.0, 705.0))
   expect column(tab, "permissions", 1).has("Brandt")
   tab.click("Brandt has refused parcel 14-06")
   expect not column(tab, "permissions", 1).has("Brandt")

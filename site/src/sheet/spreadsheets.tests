@@ -1,17 +1,16 @@
 import test_tabs { BrowserTab, css }
-import ../page_helpers { drag, enter, open_planner }
+import ../page_helpers { across_the_lane, download, drag, enter, open_planner, p2 }
 
 with test_tabs
 
-fn download(tab: BrowserTab, title: Str) -> List<Text> {
-  tab.click("Download {title} as CSV")
-  file = tab.downloads().last() else panic("nothing was downloaded")
+fn csv_lines(tab: BrowserTab, title: Str) -> List<Text> {
+  file = download(tab, "Download {title} as CSV")
   file.text().replace("\u{feff}", "").replace("\"", "").lines().map(line => "{line}")
 }
 
 test "the staking list is downloaded with its warnings" {
   tab = open_planner()
-  lines = download(tab, "Staking list")
+  lines = csv_lines(tab, "Staking list")
   expect tab.downloads()[0].name == "Quarry Lane staking.csv" and lines.size == 8
   expect lines[3]
     == "P2,Corner, 37°,556,236,County Roads,197,088° from P1,1152,,"
@@ -24,11 +23,11 @@ test "the staking list is downloaded with its warnings" {
 
 test "the permissions and the materials are downloaded as they are after a move" {
   tab = open_planner()
-  drag(tab, (556.0, 664.0), (570.0, 715.0))
-  expect download(tab, "Permissions").has("Brandt,Parcel 14-06,1.9,Anchor for P2,no")
-  expect download(tab, "Materials")[6] == "Anchors,6,each,One a guy"
+  drag(tab, p2, across_the_lane)
+  expect csv_lines(tab, "Permissions").has("Brandt,Parcel 14-06,1.9,Anchor for P2,no")
+  expect csv_lines(tab, "Materials")[6] == "Anchors,6,each,One a guy"
   tab.click("Hollis has refused parcel 14-05")
-  expect download(tab, "Permissions")
+  expect csv_lines(tab, "Permissions")
     .has("Hollis,Parcel 14-05,4.2,Poles P5, P6; Spans P4–P5, P5–P6; Service to Hollis farm,yes")
 }
 
@@ -47,7 +46,7 @@ test "a printout has the plan, the warnings and the lists, and no tools" {
 test "both of a pole's anchors are downloaded" {
   tab = open_planner()
   enter(tab, "Guy rating", "2000")
-  expect download(tab, "Staking list")[..2] == [
+  expect csv_lines(tab, "Staking list")[..2] == [
     "Pole,Type,East ft,North ft,Land,Span ft,Bearing,Pull lb,Anchors,Warnings,Notes",
     "Tap,Tap,142,228,State Highways,,,1800,"
       + "30 ft at 250° (114 east, 218 north), on Dunmore land; "
@@ -59,7 +58,7 @@ test "every material is downloaded, with its unit" {
   tab = open_planner()
   tab.type(css(".limits select"), "2 phases, 3 wires")
   enter(tab, "Tension in each wire", "600")
-  expect download(tab, "Materials") == [
+  expect csv_lines(tab, "Materials") == [
     "Item,Quantity,Unit,Counted as",
     "Poles,6,each,Not counting the tap",
     "Phase wire,2604,ft,1,240 ft of line, plus 5%, for each phase",
