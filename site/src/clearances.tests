@@ -17,14 +17,14 @@ const facing: List<(East, South, Size)> = [
   (250, 430, 0), (250, 600, 1), (300, 600, 2), (420, 600, 1), (365, 600, 4),
 ]
 
-fn open_line(poles: [(East, South, Size)]) -> BrowserTab {
+fn open_quarry_line(poles: [(East, South, Size)]) -> BrowserTab {
   open_project(Project {}.with_line(quarry_line(poles)))
 }
 
 fn anchors(tab: BrowserTab) -> List<Text> { column(tab, "staking", 9) }
 
 test "a guy can't slant under the existing line, unless it's the tap's" {
-  tab = open_line([(148, 450, 0), (348, 450, 1)])
+  tab = open_quarry_line([(148, 450, 0), (348, 450, 1)])
   expect warnings(tab)
     == [unreached, "P1 needs a guy for 2,511 lb, but the existing line is in the way."]
   expect anchors(tab)[..2] == ["30 ft at 182° (141 east, 198 north), on State Highways land", ""]
@@ -32,7 +32,7 @@ test "a guy can't slant under the existing line, unless it's the tap's" {
 }
 
 test "a guy is shortened to keep more than five feet from another pole's span" {
-  tab = open_line(hook)
+  tab = open_quarry_line(hook)
   expect anchors(tab)[4] == "30 ft at 270° (266 east, 600 north), on Okafor land"
   expect warnings(tab) == [unreached]
   tab.press_in("Pole P4", "left")
@@ -42,7 +42,7 @@ test "a guy is shortened to keep more than five feet from another pole's span" {
 }
 
 test "a spot has no green dot if the span would take away the guy of a pole that's no neighbor" {
-  tab = open_line(hook)
+  tab = open_quarry_line(hook)
   tab.focus("Pole P2")
   expect has_dot(tab, 260, 660) and not has_dot(tab, 290, 660)
   drag(tab, (260.0, 260.0), (290.0, 240.0))
@@ -52,14 +52,14 @@ test "a spot has no green dot if the span would take away the guy of a pole that
 }
 
 test "a move is said to shift another pole's anchor, though that stays on the same land" {
-  tab = open_line(hook)
+  tab = open_quarry_line(hook)
   drag(tab, (260.0, 260.0), (270.0, 240.0))
   expect tab.texts(css(".last-move li")).last()
     == "P4 1,800 → 1,800 lb, now guyed 20 ft at 270° (276 east, 600 north), on Okafor land"
 }
 
 test "two poles' guys that come within five feet both stay, and each pole gets a warning" {
-  tab = open_line(facing)
+  tab = open_quarry_line(facing)
   clashes: List<Text> = ["P3's guy runs into P5's.", "P5's guy runs into P3's."]
   expect warnings(tab)[1..] == clashes and tab.texts(css("#staking .danger")) == clashes
   expect tab.texts(css(".pole.is-faulty .name")) == ["P3", "P5"]
@@ -74,10 +74,10 @@ test "two poles' guys that come within five feet both stay, and each pole gets a
 }
 
 test "a line whose guys meet isn't ready to stake, until one of the poles is moved clear" {
-  to_the_farm: List<(East, South, Size)> = [
+  on_to_hollis: List<(East, South, Size)> = [
     (650, 620, 4), (880, 620, 6), (1100, 660, 7), (1200, 715, 8),
   ]
-  tab = open_line(facing + to_the_farm)
+  tab = open_quarry_line(facing + on_to_hollis)
   expect tab.texts(css(".warnings h2")) == ["2 warnings"]
   tab.click("Show P3")
   tab.click("Move to the nearest clear spot")
@@ -107,7 +107,7 @@ test "an anchor keeps more than three feet from refused land, and not from other
 }
 
 test "the download has the warnings for guys that meet" {
-  tab = open_line(facing)
+  tab = open_quarry_line(facing)
   tab.click("Download Staking list as CSV")
   rows = tab.downloads()[0].text().lines()
   expect rows[4].contains("P3's guy runs into P5's.")

@@ -92,3 +92,16 @@ fn gap_at(a: Segment, share: F64, b: Segment) -> F64 {
   along = ((x * east + y * south) / (east * east + south * south)).clamp(0.0, 1.0)
   (x - along * east).hypot(y - along * south)
 }
+
+// Whether a position is inside an outline, by counting the edges that are due east of it. This
+// knows nothing of the triangles that a region is cut into.
+pub fn encloses(outline: [Point], x: F64, y: F64) -> Bool {
+  var is_inside = false
+  for i, a in outline {
+    b = outline[(i + 1) % outline.size]
+    if (F64(a.y) > y) == (F64(b.y) > y) { continue }
+    if x < F64(a.x) + (y - F64(a.y)) * F64(b.x - a.x) / F64(b.y - a.y) { is_inside = not is_inside }
+  }
+
+  is_inside
+}

@@ -1,12 +1,12 @@
 // The ticket's cases for opening and saving a job, as they're done in the page.
 import test_tabs { BrowserTab, css, open_tab, wait }
 import ./job_file/files {
-  Drawn, ames, box, cedar_road, cedar_road_with, collection, drawn, geojson, pole, with_crs,
+  Drawn, ames, box, cedar_pole, cedar_road, collection, drawn, geojson, to_the_farm, with_crs,
   work_with_shared_limits,
 }
 import ./page_helpers {
-  across_the_lane, click_at, column, download, drag, enter, field, has_dot, open_job, open_planner,
-  p2, position, row, saved_job, three_lists, warnings,
+  across_the_lane, click_at, column, download, drag, enter, field, has_dot, open_cedar_road,
+  open_job, open_planner, open_site, p2, position, row, saved_job, three_lists, warnings,
 }
 
 with test_tabs
@@ -16,12 +16,6 @@ const refused = cedar.replace(`"7-00"`, `"7-00","refused":true`)
 const unreached = "Reyes farm isn't reached. Put a pole in its ring, within 45 ft of the meter."
 const ready = "No warnings. Ready to stake."
 
-fn open_cedar_road(text: Str = cedar) -> BrowserTab {
-  tab = open_planner()
-  open_job(tab, "Cedar Road.geojson", text)
-  tab
-}
-
 // The points are feet east and north of Cedar Road's southwest corner.
 fn add_poles(tab: BrowserTab, points: [(F64, F64)]) {
   tab.click("Add poles")
@@ -29,10 +23,8 @@ fn add_poles(tab: BrowserTab, points: [(F64, F64)]) {
   tab.click("Move poles")
 }
 
-const to_the_farm = [(880.0, 170.0), (1060.0, 170.0), (1140.0, 400.0), (1260.0, 400.0)]
-
 fn lay_out_cedar_road(text: Str = cedar) -> BrowserTab {
-  tab = open_cedar_road(text: text)
+  tab = open_site("Cedar Road", text)
   add_poles(tab, to_the_farm)
   tab
 }
@@ -51,7 +43,7 @@ test "an opened site has just its tap, however its file is drawn" {
     .replace("]]]", "]]]]")
   turned = cedar_road().map(it => Drawn { ..it, points: it.points.reversed() })
   with_heights = cedar.replace("0]", "0,812.5]").replace(".2]", ".2,812.5]")
-  tab = open_cedar_road(text: each(cedar, collection(features), with_heights, geojson(turned)))
+  tab = open_site("Cedar Road", each(cedar, collection(features), with_heights, geojson(turned)))
   expect tab.value("Site") == "Cedar Road" and warnings(tab) == [unreached]
   expect tab.count(css("#plan-edge rect[width=\"2000\"][height=\"1000\"]")) == 1
   expect column(tab, "staking", 1) == ["Tap"]
@@ -75,7 +67,7 @@ test "a line on an opened site is listed in the file's coordinates" {
 }
 
 test "a pole that's moved toward unmapped land gets each warning in turn" {
-  tab = open_cedar_road()
+  tab = open_cedar_road([])
   add_poles(tab, [(700.0, 350.0), (870.0, 350.0)])
   expect warnings(tab) == [unreached]
   expect row(tab, "staking", 3)[8]
@@ -148,7 +140,7 @@ test "a file that's rejected changes nothing, and its message stays until it's d
       "Feature 4, parcel 7-02, has a hole.",
     ),
     (
-      geojson(cedar_road() + [pole("P1", "Tap", 710.0, 110.0)]),
+      geojson(cedar_road() + [cedar_pole("P1", "Tap", 710.0, 110.0)]),
       "Feature 13, P1, is less than 50 ft",
     ),
     (geojson(shrunk), "coordinates must be feet, not degrees."),
@@ -173,8 +165,7 @@ test "a file in meters is rejected with its code, and changes nothing" {
     ("EPSG:6344", 6344),
     ("EPSG:32660", 32660),
   )
-  tab = open_planner()
-  open_job(tab, "Ames.geojson", with_crs(geojson(ames()), name))
+  tab = open_site("Ames", with_crs(geojson(ames()), name))
   reason = "Its “crs” is EPSG:{code}. Its coordinates must be feet, not meters."
   expect tab.is_visible("Ames.geojson wasn't opened. {reason}")
   expect sites(tab).size == 2 and tab.is_disabled("Undo") and tab.stored(:local, "project") is none
@@ -182,8 +173,7 @@ test "a file in meters is rejected with its code, and changes nothing" {
 
 test "a file in any other coordinate system opens, and is saved with it" {
   name = each("EPSG:2272", "EPSG:26924")
-  tab = open_planner()
-  open_job(tab, "Ames.geojson", with_crs(geojson(ames()), name))
+  tab = open_site("Ames", with_crs(geojson(ames()), name))
   expect tab.value("Site") == "Ames" and saved_job(tab).contains("\"name\":\"{name}\"")
 }
 
@@ -207,7 +197,7 @@ test "a file that isn't text is rejected" {
 
 test "a file that's too large to be read safely is rejected" {
   set_time_limit(120s)
-  tab = open_cedar_road(text: cedar.pad_end(50_000_001))
+  tab = open_site("Cedar Road", cedar.pad_end(50_000_001))
   expect tab.has_text(css(".toast"), "It's over 50 MB.") and tab.is_disabled("Undo")
 }
 
@@ -222,8 +212,7 @@ test "forty parcels have forty rows, on screen, on paper and in the CSV" {
     drawn("existing line", "", [(60.0, 0.0), (60.0, 400.0)]),
     drawn("tap", "", [(60.0, 200.0)]),
   ]
-  tab = open_planner()
-  open_job(tab, "Forty lots.geojson", geojson(lots + wires))
+  tab = open_site("Forty lots", geojson(lots + wires))
   tab.click("Add poles")
   for i in 1..=24 { click_at(tab, 60.0 + 215.0 * F64(i), 200.0) }
   expect tab.is_visible(ready) and column(tab, "permissions", 2).size == 40
@@ -256,7 +245,7 @@ test "an opened site outlasts a reload, and Undo covers opening it again and rem
 }
 
 test "two tabs each see the sites that the other opens and removes" {
-  tab = open_cedar_road()
+  tab = open_cedar_road([])
   other = open_tab("/")
   open_job(other, "Elm Road.geojson", refused)
   expect sites(tab)[2..] == ["Cedar Road", "Elm Road"] and tab.value("Site") == "Elm Road"

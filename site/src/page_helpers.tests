@@ -1,5 +1,6 @@
 import json
 import test_tabs { BrowserTab, TestFile, css, open_blank_tab }
+import ./job_file/files { cedar_road, geojson, in_pine_county, route }
 import ./project { Project }
 
 pub const plan = css("#plan")
@@ -87,6 +88,18 @@ pub fn enter(tab: BrowserTab, label: Str, text: Str) {
 pub fn open_job(tab: BrowserTab, file_name: Str, text: Str) {
   tab.add_file(file_name, "application/geo+json", text.bytes)
   tab.type(css("input[type=file]"), file_name)
+}
+
+// Opens the page, and then this file under the site's name.
+pub fn open_site(name: Str, text: Str) -> BrowserTab {
+  tab = open_planner()
+  open_job(tab, "{name}.geojson", text)
+  tab
+}
+
+// The poles are in feet east and north of the southwest corner, and each feeds the next.
+pub fn open_cedar_road(poles: [(F64, F64)]) -> BrowserTab {
+  open_site("Cedar Road", geojson(cedar_road() + route(poles).map(it => in_pine_county(it))))
 }
 
 pub fn warnings(tab: BrowserTab) -> List<Text> { tab.texts(css(".warnings li span")) }

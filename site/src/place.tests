@@ -1,24 +1,11 @@
 import ./geometry { Point, Segment, distance, side }
-import ./helpers { Edit, edited, staked }
+import ./helpers { Edit, edited, encloses, staked }
 import ./limits { Limits }
 import ./samples { sample, with_farms }
 import ./sheet/permission_list { requests }
 import ./sheet/staking_list { stakes }
 import ./site { Farm }
 import ./survey { Survey }
-
-// Whether a position is inside an outline, by counting the edges that are due east of it. This
-// knows nothing of the triangles that a region is cut into.
-fn encloses(outline: [Point], x: F64, y: F64) -> Bool {
-  var is_inside = false
-  for i, a in outline {
-    b = outline[(i + 1) % outline.size]
-    if (F64(a.y) > y) == (F64(b.y) > y) { continue }
-    if x < F64(a.x) + (y - F64(a.y)) * F64(b.x - a.x) / F64(b.y - a.y) { is_inside = not is_inside }
-  }
-
-  is_inside
-}
 
 // Whether a wire is inside an outline, or meets one of its edges.
 fn meets(outline: [Point], wire: Segment) -> Bool {

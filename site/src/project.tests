@@ -1,6 +1,6 @@
 import ./geometry { Point }
 import ./helpers { Edit, at, edited }
-import ./job_file/files { cedar_road, geojson, pole }
+import ./job_file/files { cedar_pole, cedar_road, geojson }
 import ./job_file/job_file { read_job }
 
 // The text is put together by hand, in the form that earlier versions of the page saved.
@@ -21,7 +21,7 @@ test "a save is read just when its line begins at its own site's tap, whichever 
 }
 
 fn cedar_file() -> JobFile {
-  text = geojson(cedar_road() + [pole("P1", "Tap", 1900.0, 50.0)])
+  text = geojson(cedar_road() + [cedar_pole("P1", "Tap", 1900.0, 50.0)])
   read_job(text.replace(`"7-00"`, `"7-00","refused":true`)) catch _ { panic("it's sound") }
 }
 

@@ -1,7 +1,7 @@
 // The wire from a farm's transformer to its meter, as the page lists it.
 import test_tabs { BrowserTab, css }
 import ./job_file/files { ames, box, drawn, geojson, route }
-import ./page_helpers { column, open_job, open_planner, row, three_lists, warnings }
+import ./page_helpers { column, open_site, row, three_lists, warnings }
 
 with test_tabs
 
@@ -14,10 +14,7 @@ fn open_strips(p2_east: F64) -> BrowserTab {
     drawn("farm", `"name":"Cole farm"`, [(540.0, 500.0)]),
   ]
 
-  tab = open_planner()
-  poles = route([(470.0, 300.0), (p2_east, 500.0)])
-  open_job(tab, "Ames.geojson", geojson(strips + ames()[1..] + poles))
-  tab
+  open_site("Ames", geojson(strips + ames()[1..] + route([(470.0, 300.0), (p2_east, 500.0)])))
 }
 
 test "each parcel under a service wire is listed, refused or not" {

@@ -3,7 +3,7 @@ import json
 import test_tabs { BrowserTab, css }
 import ./job_file/files { ames, geojson, route, with_member, work_with_shared_limits }
 import ./limits { Limits }
-import ./page_helpers { enter, field, open_job, open_planner, row, saved_job }
+import ./page_helpers { enter, field, open_job, open_planner, open_site, row, saved_job }
 
 with test_tabs
 
@@ -13,8 +13,7 @@ const circuit = css(".limits select")
 fn phase_wire(tab: BrowserTab) -> Text { row(tab, "materials", 2)[1] }
 
 fn open_three_phase_ames() -> BrowserTab {
-  tab = open_planner()
-  open_job(tab, "Ames.geojson", county_file)
+  tab = open_site("Ames", county_file)
   tab.type(circuit, "3 phases, 4 wires")
   enter(tab, "Guy rating", "12000")
   tab

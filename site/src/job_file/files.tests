@@ -80,13 +80,24 @@ pub fn ames(line_ends: F64 = 400.0) -> List<Drawn> {
   ]
 }
 
+fn drawn_pole(name: Str, fed_from: Str, at: (F64, F64)) -> Drawn {
+  drawn("pole", "\"name\":\"{name}\",\"fed_from\":\"{fed_from}\"", [at])
+}
+
 // Poles that are each fed from the one before.
 pub fn route(points: [(F64, F64)]) -> List<Drawn> {
   List.filled_by(points.size, i => {
-    feeder = if i == 0 { "Tap" } else { "P{i}" }
-    drawn("pole", "\"name\":\"P{i + 1}\",\"fed_from\":\"{feeder}\"", [points[i]])
+    drawn_pole("P{i + 1}", if i == 0 { "Tap" } else { "P{i}" }, points[i])
   })
 }
+
+// A pole on Cedar Road, in feet east and north of its southwest corner.
+pub fn cedar_pole(name: Str, fed_from: Str, east: F64, north: F64) -> Drawn {
+  in_pine_county(drawn_pole(name, fed_from, (east, north)))
+}
+
+// A route on Cedar Road that reaches the farm, with no warnings.
+pub const to_the_farm = [(880.0, 170.0), (1060.0, 170.0), (1140.0, 400.0), (1260.0, 400.0)]
 
 // The same file, with a member such as `limits` beside its features.
 pub fn with_member(file: Str, name: Str, value: Str) -> Text {
@@ -110,8 +121,4 @@ pub fn work_with_shared_limits(map: Str) -> Text {
 pub fn verdict(text: Str) -> Text {
   _ = read_job(text) catch rejection { return rejection.message }
   "opens"
-}
-
-pub fn pole(name: Str, fed_from: Str, east: F64, north: F64) -> Drawn {
-  in_pine_county(drawn("pole", "\"name\":\"{name}\",\"fed_from\":\"{fed_from}\"", [(east, north)]))
 }

@@ -2,20 +2,19 @@ import random
 import ../helpers { at }
 import ../sheet/staking_list { stakes }
 import ../survey { Survey }
-import ./files { Drawn, ames, cedar_road, drawn, geojson, pole, verdict, with_crs, with_member }
+import ./files {
+  Drawn, ames, cedar_pole, cedar_road, drawn, geojson, verdict, with_crs, with_member,
+}
 import ./writing { job_text }
 
-const first = pole("P1", "Tap", 880.0, 170.0)
+const cedar = geojson(cedar_road())
+const first = cedar_pole("P1", "Tap", 880.0, 170.0)
 
 const limits_text = `{"longest_span":300,"wire_tension":700,"circuit":"two_phase",`
   + `"pole_limit":600,"guy_rating":3000}`
 
-fn with_limits(limits: Str) -> Text {
-  geojson(cedar_road()).replace(`"features"`, "\"limits\":{limits},\"features\"")
-}
-
 test "the poles are read in order, each fed from the one that it names" {
-  poles = [first, pole("P2", "Tap", 700.0, 300.0), pole("P3", "P1", 2000.0, 0.0)]
+  poles = [first, cedar_pole("P2", "Tap", 700.0, 300.0), cedar_pole("P3", "P1", 2000.0, 0.0)]
   line = read_job(geojson(poles + cedar_road())).line
   expect line.poles.map(it => (it.at, it.feeder))
     == [(at(700, 890), 0), (at(880, 830), 0), (at(700, 700), 0), (at(2000, 1000), 1)]
@@ -25,16 +24,16 @@ test "a line that breaks its rules rejects the file" {
   unfed = "has to be fed from the tap or an earlier pole."
   (second, expected) = each(
     (
-      pole("P3", "P1", 990.0, 170.0),
+      cedar_pole("P3", "P1", 990.0, 170.0),
       "P3, has to be named P2, since the poles are numbered in order.",
     ),
-    (pole("P2", "P2", 990.0, 170.0), "P2, {unfed}"),
-    (pole("P2", "P0", 990.0, 170.0), "P2, {unfed}"),
-    (pole("P2", "P-1", 990.0, 170.0), "P2, {unfed}"),
-    (pole("P2", "", 990.0, 170.0), "P2, has a blank “fed_from”."),
-    (pole("P2", "P1", 929.0, 170.0), "P2, is less than 50 ft from another pole."),
-    (pole("P2", "P1", 2001.0, 170.0), "P2, is off the plan."),
-    (pole("P2", "P1", 990.0, -1.0), "P2, is off the plan."),
+    (cedar_pole("P2", "P2", 990.0, 170.0), "P2, {unfed}"),
+    (cedar_pole("P2", "P0", 990.0, 170.0), "P2, {unfed}"),
+    (cedar_pole("P2", "P-1", 990.0, 170.0), "P2, {unfed}"),
+    (cedar_pole("P2", "", 990.0, 170.0), "P2, has a blank “fed_from”."),
+    (cedar_pole("P2", "P1", 929.0, 170.0), "P2, is less than 50 ft from another pole."),
+    (cedar_pole("P2", "P1", 2001.0, 170.0), "P2, is off the plan."),
+    (cedar_pole("P2", "P1", 990.0, -1.0), "P2, is off the plan."),
   )
   expect verdict(geojson(cedar_road() + [first, second])) == "Feature 14, {expected}"
 }
@@ -60,7 +59,7 @@ test "a lead that the field wouldn't take, or that isn't a number, rejects the f
 }
 
 test "the tap's lead is checked in its turn among the site's features" {
-  faulty = pole("P2", "Tap", 880.0, 170.0)
+  faulty = cedar_pole("P2", "Tap", 880.0, 170.0)
   text = geojson([faulty] + cedar_road() + [drawn("barn", "", [(0.0, 0.0)])])
   expect verdict(text.replace(`"tap"`, `"tap","lead":9`)).starts_with("Feature 13, the tap, needs")
 }
@@ -71,8 +70,8 @@ test "poles don't count toward the limit of 500 features" {
 }
 
 test "a file has all of the limits, or none" {
-  expect read_job(geojson(cedar_road())).limits is none
-  expect read_job(with_limits(limits_text)).limits == Limits {
+  expect read_job(cedar).limits is none
+  expect read_job(with_member(cedar, "limits", limits_text)).limits == Limits {
     longest_span: 300,
     wire_tension: 700,
     circuit: :two_phase,
@@ -80,13 +79,13 @@ test "a file has all of the limits, or none" {
     guy_rating: 3000,
   }
 
-  expect verdict(with_limits(limits_text.replace("pole_limit", "pole")))
+  expect verdict(with_member(cedar, "limits", limits_text.replace("pole_limit", "pole")))
     == "Its limits have no “pole_limit”."
-  expect verdict(with_limits("7")) == "Its limits have no “longest_span”."
+  expect verdict(with_member(cedar, "limits", "7")) == "Its limits have no “longest_span”."
 }
 
 test "a limit that breaks its rules rejects the file" {
-  expect verdict(with_limits(limits_text.replace(":300,", ":49,")))
+  expect verdict(with_member(cedar, "limits", limits_text.replace(":300,", ":49,")))
     == "Its “limits.longest_span” isn't valid. Enter a whole number from 50 to 2000."
   (sound, broken, name) = each(
     ("700", "700.5", "wire_tension"),
@@ -94,7 +93,7 @@ test "a limit that breaks its rules rejects the file" {
     ("600", `"600"`, "pole_limit"),
     ("3000", "50001", "guy_rating"),
   )
-  expect verdict(with_limits(limits_text.replace(sound, broken)))
+  expect verdict(with_member(cedar, "limits", limits_text.replace(sound, broken)))
     .starts_with("Its “limits.{name}” isn't valid.")
 }
 
@@ -151,7 +150,7 @@ const damage = [
 // Each change puts another value in place of a number or a text, so the file is still mostly JSON.
 test "a damaged file is rejected or opens, and what opens can be listed and saved" (seed: u64) {
   var rng = random.new(seed)
-  sound = read_job(geojson(cedar_road() + [first, pole("P2", "P1", 1060.0, 170.0)]))
+  sound = read_job(geojson(cedar_road() + [first, cedar_pole("P2", "P1", 1060.0, 170.0)]))
   var parts = job_text(sound.site, sound.line, Limits {}).split(',').list().map(it => "{it}")
   for _ in 0..=rng.below(3) {
     edit part = parts[rng.below(parts.size)]

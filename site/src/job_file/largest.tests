@@ -1,5 +1,5 @@
 // Files that are at the limits: a mile each way, with 10,000 points.
-import ./files { Drawn, drawn, geojson }
+import ./files { Drawn, drawn, geojson, route }
 
 // Many small parcels; a few that wind in a spiral, one on top of another; or long winding creeks.
 pub type Crowding = lots | spirals | creeks
@@ -27,13 +27,9 @@ pub fn largest_file(crowding: Crowding) -> Text {
     drawn("road", `"name":"Section Road","width":24`, points)
   })
 
-  poles = List.filled_by(24, i => {
-    feeder = if i == 0 { "Tap" } else { "P{i}" }
-    at = (260.0 + 200.0 * F64(i), if i % 2 == 0 { 2600.0 } else { 2500.0 })
-    drawn("pole", "\"name\":\"P{i + 1}\",\"fed_from\":\"{feeder}\"", [at])
-  })
-
-  geojson(ground + wires + roads + poles)
+  zigzag =
+    List.filled_by(24, i => (260.0 + 200.0 * F64(i), if i % 2 == 0 { 2600.0 } else { 2500.0 }))
+  geojson(ground + wires + roads + route(zigzag))
 }
 
 fn parcel(index: Int, points: [(F64, F64)]) -> Drawn {

@@ -3,7 +3,7 @@ import ../sheet/materials { Materials }
 import ../sheet/permission_list { requests }
 import ../sheet/spreadsheets { materials_csv, permissions_csv, staking_csv }
 import ../sheet/staking_list { stakes }
-import ./files { cedar_road, geojson, pole }
+import ./files { cedar_pole, cedar_road, geojson, with_crs }
 import ./job_file { read_job }
 
 fn lists(site: Site, line: Line, limits: Limits) -> List<Text> {
@@ -25,7 +25,7 @@ test "a job that's saved and opened again gives the same three lists" (seed: u64
 }
 
 test "poles, spans and anchors are features, in the file's coordinates" {
-  job = read_job(geojson(cedar_road() + [pole("P1", "Tap", 700.0, 350.0)]))
+  job = read_job(geojson(cedar_road() + [cedar_pole("P1", "Tap", 700.0, 350.0)]))
   features = json.parse(job_text(job.site, job.line, Limits {}))
     .at("features")
     .items()
@@ -40,7 +40,7 @@ test "poles, spans and anchors are features, in the file's coordinates" {
 
 test "a file's coordinate system is passed on" {
   crs = `"crs":{"type":"name","properties":{"name":"EPSG:2272"}},`
-  job = read_job(geojson(cedar_road()).replace(`"features"`, crs + `"features"`))
+  job = read_job(with_crs(geojson(cedar_road()), "EPSG:2272"))
   expect job_text(job.site, job.line, Limits {}).contains(crs)
   expect read_job(site_text(job.site, job.line.poles[0].at)) == job
 }

@@ -1,6 +1,6 @@
 import random
 import ../geometry { points }
-import ../helpers { at }
+import ../helpers { at, encloses }
 import ../outline { region_within }
 
 test "a label is centered in a rectangle, and is turned only if it would be much smaller level" {
@@ -9,18 +9,6 @@ test "a label is centered in a rectangle, and is turned only if it would be much
   expect rooms.at(1.2) == Room { x: 50.0, y: 200.0, degrees: 0.0, scale: 1.0 }
   turned = rooms.at(5.0)
   expect turned.degrees == -90.0 and turned.scale.is_near(2.5, 1e-9)
-}
-
-// Whether a position is inside an outline, by counting the edges that are due east of it.
-fn is_inside(outline: [Point], x: F64, y: F64) -> Bool {
-  var found = false
-  for i, a in outline {
-    b = outline[(i + 1) % outline.size]
-    if (F64(a.y) > y) == (F64(b.y) > y) { continue }
-    if x < F64(a.x) + (y - F64(a.y)) * F64(b.x - a.x) / F64(b.y - a.y) { found = not found }
-  }
-
-  found
 }
 
 test "a label is within any outline, however that bends" (seed: u64) {
@@ -40,7 +28,7 @@ test "a label is within any outline, however that bends" (seed: u64) {
       for j in -2..=2 {
         (along, across) = (8.99 * F64(i) * room.scale, 8.99 * F64(j) * room.scale)
         (x, y) = (room.x + along * cosine - across * sine, room.y + along * sine + across * cosine)
-        expect is_inside(outline, x, y)
+        expect encloses(outline, x, y)
       }
     }
   }

@@ -1,10 +1,10 @@
 // The ticket's cases for setting a lead, as they're done in the page.
 import json
 import test_tabs { BrowserTab, css, open_tab }
-import ../job_file/files { cedar_road, geojson, pole }
+import ../job_file/files { to_the_farm }
 import ../page_helpers {
-  Gesture, across_the_lane, column, drag, enter, field, has_dot, make, open_job, open_planner, p2,
-  position, row, saved_job, three_lists, warnings,
+  Gesture, across_the_lane, column, drag, enter, field, has_dot, make, open_cedar_road, open_job,
+  open_planner, p2, position, row, saved_job, three_lists, warnings,
 }
 
 with test_tabs
@@ -12,18 +12,7 @@ with test_tabs
 const lead_input = field("Guy lead")
 const hint = css("#guy-lead-hint")
 const allowed = "Enter a whole number from 10 to 60, or leave it blank."
-const to_the_farm = [(880.0, 170.0), (1060.0, 170.0), (1140.0, 400.0), (1260.0, 400.0)]
 const p3_at_40 = "40 ft at 325° (2151117 east, 640433 north), on Reyes land"
-
-fn open_line(points: [(F64, F64)]) -> BrowserTab {
-  poles = List.filled_by(points.size, i => {
-    pole("P{i + 1}", if i == 0 { "Tap" } else { "P{i}" }, points[i].0, points[i].1)
-  })
-
-  tab = open_planner()
-  open_job(tab, "Cedar Road.geojson", geojson(cedar_road() + poles))
-  tab
-}
 
 fn set_lead(tab: BrowserTab, name: Str, text: Str) {
   tab.focus("Pole {name}")
@@ -40,7 +29,7 @@ fn notes(tab: BrowserTab, index: Int) -> Text { row(tab, "staking", index + 1)[9
 fn cable(tab: BrowserTab) -> Text { column(tab, "materials", 2)[6] }
 
 test "a lead moves its pole's guy, outlasts a reload, and can be blanked" {
-  tab = open_line(to_the_farm)
+  tab = open_cedar_road(to_the_farm)
   var guys = column(tab, "staking", 9)
   guys[3] = p3_at_40
   expect lead_of(tab, "P3") == "" and cable(tab) == "273 ft"
@@ -57,7 +46,7 @@ test "a lead moves its pole's guy, outlasts a reload, and can be blanked" {
 }
 
 test "the tap's lead can put a parcel on the permission list, and one Undo takes it off" {
-  tab = open_line(to_the_farm)
+  tab = open_cedar_road(to_the_farm)
   set_lead(tab, "Tap", "45")
   expect guy(tab, 0) == "45 ft at 252° (2150657 east, 640096 north), on Amundsen land"
   expect notes(tab, 0) == "Existing pole. Lead set to 45 ft."
@@ -67,7 +56,7 @@ test "the tap's lead can put a parcel on the permission list, and one Undo takes
 }
 
 test "a shorter lead keeps an anchor off unmapped land, and the green dots go by it" {
-  tab = open_line([(700.0, 350.0), (871.0, 350.0)])
+  tab = open_cedar_road([(700.0, 350.0), (871.0, 350.0)])
   expect warnings(tab)[1..] == ["P2's anchor is on unmapped land."]
   set_lead(tab, "P2", "25")
   expect guy(tab, 2) == `25 ft at 090° (2150896 east, 640350 north), on O'Neil, "Bud" land`
@@ -78,7 +67,7 @@ test "a shorter lead keeps an anchor off unmapped land, and the green dots go by
 }
 
 test "a pole that needs no guy keeps its lead until it does" {
-  tab = open_line(to_the_farm)
+  tab = open_cedar_road(to_the_farm)
   enter(tab, "Unguyed pull limit", "600")
   set_lead(tab, "P1", "60")
   expect guy(tab, 1) == "" and notes(tab, 1) == "Span passes over Cedar Road. Lead set to 60 ft."
@@ -90,7 +79,7 @@ test "a pole that needs no guy keeps its lead until it does" {
 }
 
 test "a lead follows its pole through a split, a removal and a move" {
-  tab = open_line(to_the_farm)
+  tab = open_cedar_road(to_the_farm)
   set_lead(tab, "P3", "40")
   tab.click("Split span P2–P3")
   expect tab.texts(css(".inspector h2")) == ["P3"] and tab.value(lead_input) == ""
@@ -102,7 +91,7 @@ test "a lead follows its pole through a split, a removal and a move" {
 }
 
 test "any other entry changes nothing, and the field says what's allowed" {
-  tab = open_line(to_the_farm)
+  tab = open_cedar_road(to_the_farm)
   set_lead(tab, "P3", "40")
   for text in ["9", "61", "22.5", "far", "-40", "99999999999999999999"] {
     enter(tab, "Guy lead", " 40")
@@ -118,7 +107,7 @@ test "any other entry changes nothing, and the field says what's allowed" {
 }
 
 test "a saved job has its leads, and is rejected if one of them is spoiled" {
-  tab = open_line(to_the_farm)
+  tab = open_cedar_road(to_the_farm)
   set_lead(tab, "Tap", "45")
   set_lead(tab, "P3", "40")
   saved = saved_job(tab)
