@@ -1,9 +1,10 @@
 import random
 import ./geometry { East, points }
-import ./helpers { at, gap, line_through, square_site }
+import ./helpers { at, line_through, square_site }
 import ./limits { Strength }
 import ./line { pole_name }
 import ./samples { crowded_line, sample, with_leads }
+import ./second_methods { gap }
 import ./station { Station }
 import ./survey { Survey }
 import ./wording { warning_text }

@@ -1,12 +1,12 @@
-// The ticket's cases for opening and saving a job, as they're done in the page.
+// Opening and saving a job in the page. The tests in job_file/ have the rules for the file itself.
 import test_tabs { BrowserTab, css, open_tab, wait }
 import ./job_file/files {
-  Drawn, ames, box, cedar_pole, cedar_road, collection, drawn, geojson, to_the_farm, with_crs,
+  Drawn, ames, cedar_pole, cedar_road, collection, geojson, to_the_farm, with_crs,
   work_with_shared_limits,
 }
 import ./page_helpers {
-  across_the_lane, click_at, column, download, drag, enter, field, has_dot, open_cedar_road,
-  open_job, open_planner, open_site, p2, position, row, saved_job, three_lists, warnings,
+  across_the_lane, add_poles, column, download, drag, enter, field, open_cedar_road, open_job,
+  open_planner, open_site, p2, position, row, saved_job, three_lists, warnings,
 }
 
 with test_tabs
@@ -15,13 +15,6 @@ const cedar = geojson(cedar_road())
 const refused = cedar.replace(`"7-00"`, `"7-00","refused":true`)
 const unreached = "Reyes farm isn't reached. Put a pole in its ring, within 45 ft of the meter."
 const ready = "No warnings. Ready to stake."
-
-// The points are feet east and north of Cedar Road's southwest corner.
-fn add_poles(tab: BrowserTab, points: [(F64, F64)]) {
-  tab.click("Add poles")
-  for (east, north) in points { click_at(tab, east, 1000.0 - north) }
-  tab.click("Move poles")
-}
 
 fn lay_out_cedar_road(text: Str = cedar) -> BrowserTab {
   tab = open_site("Cedar Road", text)
@@ -64,27 +57,6 @@ test "a line on an opened site is listed in the file's coordinates" {
   open_job(tab, "Narrow.geojson", cedar.replace(`"width":13`, `"width":12`))
   add_poles(tab, to_the_farm)
   expect row(tab, "staking", 5)[8] == "30 ft at 090° (2151290 east, 640400 north), on Reyes land"
-}
-
-test "a pole that's moved toward unmapped land gets each warning in turn" {
-  tab = open_cedar_road([])
-  add_poles(tab, [(700.0, 350.0), (870.0, 350.0)])
-  expect warnings(tab) == [unreached]
-  expect row(tab, "staking", 3)[8]
-    .starts_with("30 ft at 090° (2150900 east, 640350 north), on O'Neil")
-  expect has_dot(tab, 860, 350) and not has_dot(tab, 880, 350)
-
-  (stands, anchor) = ("P2 stands on unmapped land.", "P2's anchor is on unmapped land.")
-  tab.press_in("Pole P2", "right")
-  expect row(tab, "staking", 3)[8] == "30 ft at 090° (2150901 east, 640350 north), on unmapped land"
-  expect warnings(tab) == [unreached, anchor]
-  expect tab.texts(css(".last-move li")) == ["P2 1,800 → 1,800 lb, now guyed on unmapped land"]
-  drag(tab, (871.0, 650.0), (905.0, 650.0))
-  expect row(tab, "staking", 3)[4] == "unmapped" and warnings(tab) == [unreached, stands, anchor]
-  expect tab.is_visible("End, on unmapped land") and tab.count(css(".span.is-faulty")) == 0
-  tab.press("right")
-  expect warnings(tab) == [unreached, stands, anchor, "Span P1–P2 passes over unmapped land."]
-  expect tab.count(css(".span.is-faulty")) == 1
 }
 
 test "a refusal in the file moves a guy, and can be taken back" {
@@ -199,27 +171,6 @@ test "a file that's too large to be read safely is rejected" {
   set_time_limit(120s)
   tab = open_site("Cedar Road", cedar.pad_end(50_000_001))
   expect tab.has_text(css(".toast"), "It's over 50 MB.") and tab.is_disabled("Undo")
-}
-
-test "forty parcels have forty rows, on screen, on paper and in the CSV" {
-  set_time_limit(120s)
-  lots = List.filled_by(40, i => {
-    outline = box(132.0 * F64(i), 0.0, 132.0 * F64(i + 1), 400.0)
-    drawn("parcel", "\"number\":{i + 1},\"owner\":\"Owner {i + 1}\"", outline)
-  })
-
-  wires = [
-    drawn("existing line", "", [(60.0, 0.0), (60.0, 400.0)]),
-    drawn("tap", "", [(60.0, 200.0)]),
-  ]
-  tab = open_site("Forty lots", geojson(lots + wires))
-  tab.click("Add poles")
-  for i in 1..=24 { click_at(tab, 60.0 + 215.0 * F64(i), 200.0) }
-  expect tab.is_visible(ready) and column(tab, "permissions", 2).size == 40
-  rows = three_lists(tab)[1].lines()
-  expect rows.size == 41 and rows[40].contains("Pole P24; Anchor for P24; Span P23–P24")
-  tab.set_printing(true)
-  expect column(tab, "permissions", 2).size == 40 and tab.is_visible("Owner 40")
 }
 
 test "an opened site outlasts a reload, and Undo covers opening it again and removing it" {

@@ -62,11 +62,22 @@ pub fn position(tab: BrowserTab, pole: Int) -> Text {
   transform.cut(')').0.replace("translate(", "")
 }
 
+fn plan_height(tab: BrowserTab) -> Int {
+  tab.attribute(css("#plan-edge rect"), "height")?.to_int() else panic("a plan has a height")
+}
+
+// The points are feet east and north of the plan's southwest corner.
+pub fn add_poles(tab: BrowserTab, points: [(F64, F64)]) {
+  height = F64(plan_height(tab))
+  tab.click("Add poles")
+  for (east, north) in points { click_at(tab, east, height - north) }
+  tab.click("Move poles")
+}
+
 // Whether there's a green dot this many feet east and north of the plan's southwest corner.
 pub fn has_dot(tab: BrowserTab, east: Int, north: Int) -> Bool {
-  height = tab.attribute(css("#plan-edge rect"), "height")?.to_int() else panic("a plan is drawn")
   dots = tab.attribute(css(".clear-ground"), "d") else panic("the dots are one path")
-  dots.contains("M {east} {height - north} h 0")
+  dots.contains("M {east} {plan_height(tab) - north} h 0")
 }
 
 // The cells of a table's row, counting from 1.

@@ -1,7 +1,8 @@
 import random
 import ./bracing { bracings_of }
 import ./geometry { East, South }
-import ./helpers { at, gap, line_through, square_site }
+import ./helpers { at, line_through, square_site }
+import ./second_methods { gap }
 import ./site { Obstacle }
 
 fn station_of(line: Line, pole: Size, site: Site = square_site) -> Station {

@@ -1,8 +1,9 @@
 import ./geometry { East, South }
-import ./helpers { at, gap, line_through, quarry_line, square_site, staked }
+import ./helpers { at, line_through, quarry_line, square_site, staked }
 import ./line { pole_name }
 import ./place { Place }
 import ./samples { crowded_line }
+import ./second_methods { gap }
 import ./site { Parcel }
 import ./wording { warning_text }
 

@@ -1,7 +1,9 @@
 // Ground that's in no parcel.
+import test_tabs { css }
 import ./geometry { East, Segment, South }
 import ./helpers { Click, at, gappy_site, line_through }
 import ./limits { Limits }
+import ./page_helpers { add_poles, drag, has_dot, open_cedar_road, row, warnings }
 import ./place { Place }
 import ./sheet/staking_list { Stake, stakes }
 import ./site { Parcel, Site }
@@ -80,4 +82,26 @@ fn paced_feet_outside(parcel: Parcel, span: Segment) -> F64 {
   }
 
   span.length() * F64(outside) / F64(steps)
+}
+
+test "a pole that's moved toward unmapped land gets each warning in turn" with test_tabs {
+  unreached = "Reyes farm isn't reached. Put a pole in its ring, within 45 ft of the meter."
+  tab = open_cedar_road([])
+  add_poles(tab, [(700.0, 350.0), (870.0, 350.0)])
+  expect warnings(tab) == [unreached]
+  expect row(tab, "staking", 3)[8]
+    .starts_with("30 ft at 090° (2150900 east, 640350 north), on O'Neil")
+  expect has_dot(tab, 860, 350) and not has_dot(tab, 880, 350)
+
+  (stands, anchor) = ("P2 stands on unmapped land.", "P2's anchor is on unmapped land.")
+  tab.press_in("Pole P2", "right")
+  expect row(tab, "staking", 3)[8] == "30 ft at 090° (2150901 east, 640350 north), on unmapped land"
+  expect warnings(tab) == [unreached, anchor]
+  expect tab.texts(css(".last-move li")) == ["P2 1,800 → 1,800 lb, now guyed on unmapped land"]
+  drag(tab, (871.0, 650.0), (905.0, 650.0))
+  expect row(tab, "staking", 3)[4] == "unmapped" and warnings(tab) == [unreached, stands, anchor]
+  expect tab.is_visible("End, on unmapped land") and tab.count(css(".span.is-faulty")) == 0
+  tab.press("right")
+  expect warnings(tab) == [unreached, stands, anchor, "Span P1–P2 passes over unmapped land."]
+  expect tab.count(css(".span.is-faulty")) == 1
 }

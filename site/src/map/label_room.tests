@@ -1,7 +1,8 @@
 import random
 import ../geometry { points }
-import ../helpers { at, encloses }
+import ../helpers { at }
 import ../outline { region_within }
+import ../second_methods { encloses }
 
 test "a label is centered in a rectangle, and is turned only if it would be much smaller level" {
   rooms = Rooms(points([(0, 0), (100, 0), (100, 400), (0, 400)]), 100.0, 40.0)

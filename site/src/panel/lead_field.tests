@@ -1,4 +1,4 @@
-// The ticket's cases for setting a lead, as they're done in the page.
+// Setting a lead in the page. The search's own tests have where the guys then go.
 import json
 import test_tabs { BrowserTab, css, open_tab }
 import ../job_file/files { to_the_farm }

@@ -1,6 +1,10 @@
 import test_tabs { css }
 import ../helpers { line_through }
-import ../page_helpers { across_the_lane, column, drag, open_planner, open_project, p2, row }
+import ../job_file/files { box, drawn, geojson }
+import ../page_helpers {
+  across_the_lane, click_at, column, drag, open_planner, open_project, open_site, p2, row,
+  three_lists,
+}
 import ../project { Project }
 
 with test_tabs
@@ -138,4 +142,25 @@ test "the anchors leave room for the notes, whatever the window's width" {
     warning = tab.bounding_box(css("#staking .danger"))
     expect warning.width > 130.0 and warning.x + warning.width <= F64(width)
   }
+}
+
+test "forty parcels have forty rows, on screen, on paper and in the CSV" {
+  set_time_limit(120s)
+  lots = List.filled_by(40, i => {
+    outline = box(132.0 * F64(i), 0.0, 132.0 * F64(i + 1), 400.0)
+    drawn("parcel", "\"number\":{i + 1},\"owner\":\"Owner {i + 1}\"", outline)
+  })
+
+  wires = [
+    drawn("existing line", "", [(60.0, 0.0), (60.0, 400.0)]),
+    drawn("tap", "", [(60.0, 200.0)]),
+  ]
+  tab = open_site("Forty lots", geojson(lots + wires))
+  tab.click("Add poles")
+  for i in 1..=24 { click_at(tab, 60.0 + 215.0 * F64(i), 200.0) }
+  expect tab.is_visible("No warnings. Ready to stake.") and column(tab, "permissions", 2).size == 40
+  rows = three_lists(tab)[1].lines()
+  expect rows.size == 41 and rows[40].contains("Pole P24; Anchor for P24; Span P23–P24")
+  tab.set_printing(true)
+  expect column(tab, "permissions", 2).size == 40 and tab.is_visible("Owner 40")
 }
