@@ -1,8 +1,8 @@
 // Opening and saving a job in the page. The tests in job_file/ have the rules for the file itself.
 import test_tabs { BrowserTab, css, open_tab, wait }
 import ./job_file/files {
-  Drawn, ames, cedar_pole, cedar_road, collection, geojson, to_the_farm, with_crs,
-  work_with_shared_limits,
+  Drawn, ames, box, cedar_pole, cedar_road, collection, divided_ames, geojson, route, to_the_farm,
+  with_crs, work_with_shared_limits,
 }
 import ./page_helpers {
   across_the_lane, add_poles, column, download, drag, enter, field, open_cedar_road, open_job,
@@ -96,6 +96,25 @@ test "a made-up site's example can be saved, and the menu tells the two apart" {
   expect office.value("Site") == "{title} (opened)" and three_lists(office) == three_lists(tab)
 }
 
+test "a file with a made-up site's name keeps that name for its downloads, and is a site apart" {
+  tab = open_site("Quarry Lane", geojson(ames() + route([(500.0, 300.0)])))
+  expect tab.value("Site") == "Quarry Lane (opened)"
+  _ = three_lists(tab)
+  _ = saved_job(tab)
+  expect tab.downloads().map(file => file.name) == [
+    "Quarry Lane staking.csv",
+    "Quarry Lane permissions.csv",
+    "Quarry Lane materials.csv",
+    "Quarry Lane.geojson",
+  ]
+
+  enter(tab, "Longest span", "300")
+  tab.type("Site", "Quarry Lane")
+  expect tab.value(field("Longest span")) == "250"
+  tab.type("Site", "Quarry Lane (opened)")
+  expect tab.value(field("Longest span")) == "300"
+}
+
 test "a file that's rejected changes nothing, and its message stays until it's dismissed" {
   set_time_limit(120s)
   tab = lay_out_cedar_road()
@@ -128,6 +147,14 @@ test "a file that's rejected changes nothing, and its message stays until it's d
 
   tab.click("Redo")
   expect tab.is_visible(ready) and tab.is_disabled("Redo")
+}
+
+test "a parcel number is used twice, even if it's a number once and a text once" {
+  (west, east) = (box(0.0, 0.0, 500.0, 1000.0), box(500.0, 0.0, 1000.0, 1000.0))
+  tab = open_site("Ames", geojson(divided_ames(west, east, `"number":"1","owner":"Ames"`)))
+  reason = "Feature 2, parcel 1, has the same number as an earlier parcel."
+  expect tab.is_visible("Ames.geojson wasn't opened. {reason}")
+  expect sites(tab).size == 2 and tab.is_disabled("Undo") and tab.stored(:local, "project") is none
 }
 
 test "a file in meters is rejected with its code, and changes nothing" {

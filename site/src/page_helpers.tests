@@ -129,3 +129,9 @@ pub fn three_lists(tab: BrowserTab) -> List<Text> {
     download(tab, "Download {title} as CSV").text()
   })
 }
+
+// Downloads one list, and returns its lines without their quotes.
+pub fn csv_lines(tab: BrowserTab, title: Str) -> List<Text> {
+  file = download(tab, "Download {title} as CSV")
+  file.text().replace("\u{feff}", "").replace("\"", "").lines().map(line => "{line}")
+}

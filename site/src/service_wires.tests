@@ -1,7 +1,7 @@
 // The wire from a farm's transformer to its meter.
 import test_tabs { BrowserTab, css }
-import ./job_file/files { ames, box, drawn, geojson, route }
-import ./page_helpers { column, open_site, row, three_lists, warnings }
+import ./job_file/files { ames, box, divided_ames, drawn, geojson, route }
+import ./page_helpers { column, csv_lines, open_site, row, warnings }
 import ./samples { sample, with_farms }
 import ./second_methods { meets, service_to }
 import ./sheet/permission_list { requests }
@@ -24,7 +24,7 @@ fn open_strips(p2_east: F64) -> BrowserTab {
 test "each parcel under a service wire is listed, refused or not" with test_tabs {
   tab = open_strips(497.0)
   for is_refused in ["yes", "no"] {
-    expect three_lists(tab)[1].replace("\"", "").lines()[1..] == [
+    expect csv_lines(tab, "Permissions")[1..] == [
       "Ames,Parcel 1,11.6,Poles Tap, P1, P2; Anchors for Tap, P1, P2; Spans Tap–P1, P1–P2;"
         + " Service to Cole farm,no",
       "Bell,Parcel 2,0.6,Service to Cole farm,{is_refused}",
@@ -52,6 +52,39 @@ test "a farm that isn't reached has no service wire" with test_tabs {
   expect warnings(tab)
     == ["Cole farm isn't reached. Put a pole in its ring, within 45 ft of the meter."]
   expect column(tab, "permissions", 2) == ["1"]
+}
+
+test "the tap can serve a farm, with no new line at all" with test_tabs {
+  tab = open_site("Ames", geojson(ames() + [drawn("farm", `"name":"Ames farm"`, [(330.0, 330.0)])]))
+  expect tab.is_visible("No warnings. Ready to stake.")
+  expect column(tab, "staking", 10) == ["Existing pole. Transformer for Ames farm."]
+  expect csv_lines(tab, "Permissions")[1..]
+    == ["Ames,Parcel 1,23.0,Pole Tap; Service to Ames farm,no"]
+  expect column(tab, "materials", 2) == ["0", "0 ft", "0 ft", "0", "0", "0", "0 ft", "1"]
+}
+
+test "a pole that serves two farms names them in the file's order" with test_tabs {
+  (west, east) = (box(0.0, 0.0, 520.0, 1000.0), box(520.0, 0.0, 1000.0, 1000.0))
+  farms = [
+    drawn("farm", `"name":"Young farm"`, [(530.0, 330.0)]),
+    drawn("farm", `"name":"Bell farm"`, [(530.0, 270.0)]),
+  ]
+  land = divided_ames(west, east, `"number":2,"owner":"Bell"`)
+  tab = open_site("Ames", geojson(land + farms + route([(500.0, 300.0)])))
+  expect tab.is_visible("No warnings. Ready to stake.")
+  expect row(tab, "materials", 8)[..2] == ["Transformers", "2"]
+  expect row(tab, "staking", 2)[9] == "Transformer for Young farm. Transformer for Bell farm."
+  expect csv_lines(tab, "Permissions")[2]
+    == "Bell,Parcel 2,11.0,Anchor for P1; Services to Young farm, Bell farm,no"
+
+  tab.click("Bell has refused parcel 2")
+  expect row(tab, "staking", 2)[8]
+    == "15 ft at 070° (514 east, 305 north), on Ames land"
+      + " 15 ft at 110° (514 east, 295 north), on Ames land"
+  expect warnings(tab) == [
+    "Service to Young farm is over Bell land, where permission was refused.",
+    "Service to Bell farm is over Bell land, where permission was refused.",
+  ]
 }
 
 test "service wires add their reasons and their warnings, after the others, and nothing else" (

@@ -62,6 +62,19 @@ test "a file with no limits takes those on screen, and from then on has its own"
   expect tab.value("Site") == "Cole" and phase_wire(tab) == "630 ft"
 }
 
+test "a site that's opened again takes the limits on screen, and one Undo gives it back its own" {
+  tab = open_site("Ames", county_file)
+  tab.type(circuit, "3 phases, 4 wires")
+  tab.type("Site", "Mill Creek")
+  open_job(tab, "Ames.geojson", county_file)
+  expect tab.value("Site") == "Ames" and tab.value(circuit) == "single_phase"
+  expect phase_wire(tab) == "210 ft"
+  tab.click("Undo")
+  expect tab.value("Site") == "Mill Creek"
+  tab.type("Site", "Ames")
+  expect phase_wire(tab) == "630 ft"
+}
+
 test "work that had one set of limits has them on every site, until one is changed" {
   titles = ["Ames", "Quarry Lane", "Mill Creek"]
   changed = each(0..3)

@@ -1,7 +1,9 @@
-import test_tabs { css }
+import test_tabs { BrowserTab, css }
 import ./job_file/files { cedar_road, geojson }
 import ./job_file/job_file { read_job }
-import ./page_helpers { across_the_lane, column, drag, open_planner, open_project, p2, position }
+import ./page_helpers {
+  across_the_lane, column, drag, enter, field, open_planner, open_project, p2, position, warnings,
+}
 import ./project { Project }
 
 with test_tabs
@@ -33,6 +35,29 @@ test "the example can be brought back" {
   tab.click("More")
   tab.click("Go back to the example")
   expect position(tab, 2) == "556 664"
+}
+
+// The refusals, and the lead of the tap.
+fn settings(tab: BrowserTab) -> (List<Text>, Text) {
+  tab.focus("Pole Tap")
+  (tab.texts(css(".refusals button")), tab.value(field("Guy lead")))
+}
+
+test "the example comes back with no refusals or leads, though clearing the line leaves them" {
+  tab = open_planner()
+  tab.click("Hollis has refused parcel 14-05")
+  tab.focus("Pole Tap")
+  enter(tab, "Guy lead", "40")
+  tab.click("More")
+  tab.click("Remove all new poles")
+  expect settings(tab) == (["Hollis 14-05"], "40")
+
+  tab.click("More")
+  tab.click("Go back to the example")
+  expect settings(tab) == ([], "")
+  expect warnings(tab) == ["P2 needs a guy for 1,152 lb, but Quarry Lane is in the way."]
+  tab.click("Undo")
+  expect settings(tab) == (["Hollis 14-05"], "40")
 }
 
 test "the help lists the keys, which do nothing to the line behind it" {

@@ -80,6 +80,11 @@ pub fn ames(line_ends: F64 = 400.0) -> List<Drawn> {
   ]
 }
 
+// Ames, with its parcel cut in two. The second part has these properties.
+pub fn divided_ames(first: [(F64, F64)], second: [(F64, F64)], properties: Str) -> List<Drawn> {
+  [Drawn { ..ames()[0], points: first }, drawn("parcel", properties, second)] + ames()[1..]
+}
+
 fn drawn_pole(name: Str, fed_from: Str, at: (F64, F64)) -> Drawn {
   drawn("pole", "\"name\":\"{name}\",\"fed_from\":\"{fed_from}\"", [at])
 }

@@ -2,9 +2,11 @@ import json
 import random
 import test_tabs { css }
 import ../helpers { line_through }
+import ../job_file/files { ames, geojson }
 import ../line { pole_name }
 import ../page_helpers {
-  Gesture, click_at, column, drag, field, make, open_planner, open_project, plan, position, row,
+  Gesture, click_at, column, drag, field, make, open_planner, open_project, open_site, plan,
+  position, row,
 }
 import ../project { Project }
 
@@ -88,6 +90,12 @@ test "a line can be run to the farm with the keyboard alone" {
   for _ in 0..5 { tab.press("n") }
   tab.press("shift+left")
   expect position(tab, 5) == "1216 176" and tab.count(css(".span.is-faulty")) == 0
+}
+
+test "with no farm to reach, N adds a pole toward the middle of the plan" {
+  tab = open_site("Ames", geojson(ames()))
+  tab.press_in("Pole Tap", "n")
+  expect row(tab, "staking", 2)[..6] == ["P1", "End", "476", "476", "Ames", "249"]
 }
 
 // On a small laptop the two poles' halos overlap, and P2's is drawn on top.

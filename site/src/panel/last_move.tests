@@ -1,5 +1,8 @@
 import test_tabs { css }
-import ../page_helpers { across_the_lane, click_at, drag, open_planner, p2, pick_up }
+import ../job_file/files { box, divided_ames, geojson, route }
+import ../page_helpers {
+  across_the_lane, click_at, drag, enter, open_planner, open_site, p2, pick_up,
+}
 
 with test_tabs
 
@@ -36,4 +39,21 @@ test "a run of nudges is compared with where it began" {
   expect tab.texts(lines)[0].starts_with("P1 73 → ")
   tab.press("shift+up")
   expect tab.texts(lines) == ["The pulls and the permissions are the same."]
+}
+
+test "a move that takes one of a pair's anchors onto other land names both owners" {
+  (south, north) = (box(0.0, 0.0, 1000.0, 300.0), box(0.0, 300.0, 1000.0, 1000.0))
+  land = divided_ames(south, north, `"number":2,"owner":"Bell"`)
+  tab = open_site("Ames", geojson(land + route([(500.0, 320.0)])))
+  enter(tab, "Guy rating", "2000")
+  anchors = css("#staking tbody tr:nth-child(2) > :nth-child(9) div div")
+  expect tab.texts(anchors).map(text => text.cut(')').1) == [", on Bell land", ", on Bell land"]
+
+  tab.press_in("Pole P1", "shift+down")
+  tab.press("shift+down")
+  expect tab.texts(anchors) == [
+    "30 ft at 070° (528 east, 310 north), on Bell land",
+    "30 ft at 110° (528 east, 290 north), on Ames land",
+  ]
+  expect tab.texts(lines) == ["P1 1,800 → 1,800 lb, now two guys on Bell and Ames land"]
 }

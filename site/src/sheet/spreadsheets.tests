@@ -1,12 +1,8 @@
-import test_tabs { BrowserTab, css }
-import ../page_helpers { across_the_lane, download, drag, enter, open_planner, p2 }
+import test_tabs { css }
+import ../job_file/files { ames, geojson }
+import ../page_helpers { across_the_lane, csv_lines, drag, enter, open_planner, open_site, p2 }
 
 with test_tabs
-
-fn csv_lines(tab: BrowserTab, title: Str) -> List<Text> {
-  file = download(tab, "Download {title} as CSV")
-  file.text().replace("\u{feff}", "").replace("\"", "").lines().map(line => "{line}")
-}
 
 test "the staking list is downloaded with its warnings" {
   tab = open_planner()
@@ -69,4 +65,10 @@ test "every material is downloaded, with its unit" {
     "Guy cable,196,ft,Plus 6 ft a guy for its ends",
     "Transformers,1,each,One for each farm that's reached",
   ]
+}
+
+test "an owner's name that a spreadsheet would take for a formula is written as text" {
+  tab = open_site("Ames", geojson(ames()).replace(`"Ames"`, `"=Ames"`))
+  expect csv_lines(tab, "Staking list")[1] == "Tap,Tap,300,300,'=Ames,,,0,,,Existing pole."
+  expect csv_lines(tab, "Permissions")[1] == "'=Ames,Parcel 1,23.0,Pole Tap,no"
 }
