@@ -18,7 +18,7 @@ const facing: List<(East, South, Size)> = [
 ]
 
 fn open_quarry_line(poles: [(East, South, Size)]) -> BrowserTab {
-  open_project(Project {}.with_line(quarry_line(poles)))
+  open_project(Project().with_line(quarry_line(poles)))
 }
 
 fn anchors(tab: BrowserTab) -> List<Text> { column(tab, "staking", 9) }
@@ -94,10 +94,8 @@ test "an anchor keeps more than three feet from refused land, and not from other
   (east, is_refused, anchor) =
     each((566, true, 591), (564, true, 589), (563, true, 593), (566, false, 596))
   line = quarry_line([(260, 420, 0), (400, 450, 1), (East(east), 450, 2)])
-  tab = open_project(Project {}.with_job(Job {
-    line,
-    refusals: if is_refused { ["14-04"] } else { [] },
-  }))
+  tab = open_project(Project()
+    .with_job(Job { line, refusals: if is_refused { ["14-04"] } else { [] } }))
 
   expect has_anchor(tab, anchor, 450)
   expect not column(tab, "permissions", 2).has("14-04")

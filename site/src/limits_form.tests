@@ -1,9 +1,9 @@
-import json
 import test_tabs { BrowserTab, css }
 import ./page_helpers {
   Gesture, across_the_lane, column, drag, enter, field, make, open_planner, p2, position, row,
 }
 import ./project { Project }
+import ./saved_project { read_project }
 
 with test_tabs
 
@@ -85,7 +85,7 @@ const entries = [
 
 fn limits_in_use(tab: BrowserTab) -> Limits {
   saved = tab.stored(:local, "project") else return Limits {}
-  (json.try_decode<Project>(saved) else panic("what's saved can be read")).limits()
+  Project.restored(read_project(saved) else panic("what's saved can be read")).limits()
 }
 
 test "any gesture on the map puts a typed limit to use, and still does its own work" {

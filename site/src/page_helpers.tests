@@ -17,10 +17,14 @@ pub fn open_planner() -> BrowserTab {
   tab
 }
 
-// Opens the page and gives it this project, as another tab would.
+// Gives the page this project, as another tab would.
+pub fn store_project(tab: BrowserTab, project: Project) {
+  tab.store(:local, "project", json.encode(project.saved()))
+}
+
 pub fn open_project(project: Project) -> BrowserTab {
   tab = open_planner()
-  tab.store(:local, "project", json.encode(project))
+  store_project(tab, project)
   tab
 }
 

@@ -7,7 +7,8 @@ import ./geometry { Point, distance_squared }
 import ./job_file/job_file { JobFile }
 import ./limits { Limits }
 import ./line { Lead, Line, least_spacing }
-import ./project { Choice, Job, Project, read_project }
+import ./project { Choice, Job, Project }
+import ./saved_project { SavedProject, read_project }
 import ./survey { Survey }
 
 // While a pole is dragged, the page shows this line. It's only saved when the pole is dropped.
@@ -18,7 +19,7 @@ data Move { before: Line, nudged: Size? }
 
 live store = storage.slot(
   "project",
-  Project {},
+  SavedProject {},
   from_text: read_project,
   shows_notice: false,
   on.outside_change: forget_history(),
@@ -32,10 +33,10 @@ pub var is_adding = false
 // This is none unless the latest change moved a pole.
 var last_move: Move? = none
 
-live project = @store.value
+live project = Project.restored(@store.value)
 live job = @project.job()
 pub live limits = @project.limits()
-pub live choice = @project.choice()
+pub live choice = @project.shown
 pub live menu = @project.choices()
 
 // These are in steps, so that a change to the line doesn't make the site again.
@@ -88,11 +89,11 @@ fn forget_history() {
 // A change to the line ends a drag, since that was made from the line as it used to be. A limit can
 // arrive just after a finger has picked up a pole, and the drag then goes on.
 fn show(next: Project) {
-  is_elsewhere = next.choice() != @choice or next.source() != @source
+  is_elsewhere = next.shown != @choice or next.source() != @source
   if is_elsewhere or next.job().line.poles.size != @job.line.poles.size { @selection = none }
   if is_elsewhere or next.job().line != @job.line { @drag = none }
   @last_move = none
-  @store.set(next)
+  @store.set(next.saved())
 }
 
 fn commit(next: Project) {

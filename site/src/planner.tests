@@ -126,7 +126,7 @@ test "a pole that's picked up off center doesn't jump to the pointer" {
 }
 
 test "a nudge doesn't move the tap, crowd another pole or leave the plan" {
-  tab = open_project(Project {}.with_line(line_through([(142, 672), (192, 672), (192, 895)])))
+  tab = open_project(Project().with_line(line_through([(142, 672), (192, 672), (192, 895)])))
   tab.press_in("Pole Tap", "up")
   expect tab.is_visible("The tap is an existing pole, so it stays where it is.")
   tab.press_in("Pole P1", "left")
@@ -137,7 +137,7 @@ test "a nudge doesn't move the tap, crowd another pole or leave the plan" {
 }
 
 test "a span that's too short to split stays whole" {
-  tab = open_project(Project {}.with_line(line_through([(142, 672), (241, 672)])))
+  tab = open_project(Project().with_line(line_through([(142, 672), (241, 672)])))
   tab.focus("Pole P1")
   tab.click("Split span Tap–P1")
   expect tab.is_visible("Poles have to stand at least 50 ft apart.")

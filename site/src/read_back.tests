@@ -68,7 +68,7 @@ test "a line that fills the plan has all its poles and every parcel listed" {
     }
   }
 
-  tab = open_project(Project { place }.with_line(line))
+  tab = open_project(Project().showing(:made_up(place)).with_line(line))
   expect line.poles.size > 540
   expect column(tab, "staking", 1) == List.filled_by(line.poles.size, pole => pole_name(pole))
   expect column(tab, "permissions", 2).sorted()

@@ -36,7 +36,7 @@ pub fn sample(seed: u64) -> Sample {
   }
 
   site = place.site().with_refusals(refusals)
-  project = Project { place }.with_job(Job { line, refusals }).with_limits(limits)
+  project = Project().showing(:made_up(place)).with_job(Job { line, refusals, limits })
   Sample { project, line, site, limits, survey: Survey(line, site, limits) }
 }
 

@@ -72,7 +72,7 @@ test "the help lists the keys, which do nothing to the line behind it" {
 }
 
 test "an opened site has no example, and only such a site can be removed" {
-  tab = open_project(Project {}.with_opened("Cedar Road", read_job(geojson(cedar_road()))))
+  tab = open_project(Project().with_opened("Cedar Road", read_job(geojson(cedar_road()))))
   expect tab.texts(css(".top-bar option")) == ["Quarry Lane", "Mill Creek", "Cedar Road"]
   tab.type("Site", "Mill Creek")
   tab.click("More")

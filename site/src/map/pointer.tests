@@ -1,4 +1,3 @@
-import json
 import random
 import test_tabs { css }
 import ../helpers { line_through }
@@ -6,7 +5,7 @@ import ../job_file/files { ames, geojson }
 import ../line { pole_name }
 import ../page_helpers {
   Gesture, click_at, column, drag, field, make, open_planner, open_project, open_site, plan,
-  position, row,
+  position, row, store_project,
 }
 import ../project { Project }
 
@@ -100,7 +99,7 @@ test "with no farm to reach, N adds a pole toward the middle of the plan" {
 
 // On a small laptop the two poles' halos overlap, and P2's is drawn on top.
 test "a click between two close poles selects the nearer, and that's the one that Delete removes" {
-  tab = open_project(Project {}.with_line(line_through([(142, 672), (300, 400), (350, 400)])))
+  tab = open_project(Project().with_line(line_through([(142, 672), (300, 400), (350, 400)])))
   tab.resize(1024, 700)
   click_at(tab, 322.0, 400.0)
   tab.press("delete")
@@ -117,7 +116,7 @@ test "however a pole is picked from a crowd, it has the selection, the focus and
   tab = open_planner()
   tab.resize(width, height)
   for pole in 1..line.poles.size {
-    tab.store(:local, "project", json.encode(Project {}.with_line(line)))
+    store_project(tab, Project().with_line(line))
 
     // The press leans toward one of the pole's two neighbors in the square.
     (x, y) = (F64(line.poles[pole].at.x), F64(line.poles[pole].at.y))

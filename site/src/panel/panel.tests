@@ -1,8 +1,8 @@
-import json
 import test_tabs { css }
 import ../helpers { line_through }
 import ../page_helpers {
   across_the_lane, click_at, column, drag, enter, has_dot, open_planner, open_project, p2, position,
+  store_project,
 }
 import ../project { Job, Project }
 
@@ -104,7 +104,7 @@ test "the first screen explains how a line stands up" {
 }
 
 test "a tap that can't be guyed has its warning beside the map, on it and in the staking list" {
-  tab = open_project(Project {}.with_line(line_through([(142, 672), (360, 672)])))
+  tab = open_project(Project().with_line(line_through([(142, 672), (360, 672)])))
   expect tab.texts(css(".warnings h2")) == ["1 warning"]
 
   // Only a wide pair of short guys keeps off Dunmore's land, and it would be anchored 2 ft from it.
@@ -123,7 +123,7 @@ test "a tap that can't be guyed has its warning beside the map, on it and in the
 // Those for guys that meet wires or other guys are in clearances.tests.
 test "every kind of warning is put into words" {
   line = line_through([(142, 672), (300, 530), (420, 530), (170, 400), (100, 300), (10, 300)])
-  tab = open_project(Project {}.with_job(Job { line, refusals: ["14-01"] }))
+  tab = open_project(Project().with_job(Job { line, refusals: ["14-01"] }))
   expect tab.texts(css(".warnings li span")) == [
     "Hollis farm isn't reached. Put a pole in its ring, within 45 ft of the meter.",
     "Tap needs a guy for 1,800 lb, but Dunmore has refused permission.",
@@ -168,7 +168,7 @@ test "however the selection was dropped, Enter or Space selects the pole that ha
   tab.press_in("Pole P5", "delete")
   tab.focus("Pole P2")
   match each("escape", "delete", "ctrl+z", "another tab") {
-    "another tab" => tab.store(:local, "project", json.encode(Project {}))
+    "another tab" => store_project(tab, Project())
     dropping => tab.press(dropping)
   }
 

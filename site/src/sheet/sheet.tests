@@ -108,7 +108,7 @@ test "a refused parcel that the line still crosses stays on the list, with warni
 
 // P2's guy runs from the highway's land to the county's, over the corner at (210, 660).
 test "a parcel that only a guy passes over is listed, with that as its reason" {
-  tab = open_project(Project {}.with_line(line_through([(142, 672), (110, 520), (200, 640)])))
+  tab = open_project(Project().with_line(line_through([(142, 672), (110, 520), (200, 640)])))
   expect row(tab, "staking", 3)[8] == "30 ft at 143° (218 east, 236 north), on County Roads land"
   expect row(tab, "permissions", 1)[..4] == ["Alvarez", "14-03", "2.8", "Guy overhead from P2"]
 }
@@ -124,7 +124,7 @@ test "taking back one refusal leaves the others" {
 
 test "a span's notes name each road and creek that it passes over" {
   line = line_through([(612, 102), (560, 320), (500, 500), (500, 650)])
-  tab = open_project(Project { place: :mill_creek }.with_line(line))
+  tab = open_project(Project().showing(:made_up(:mill_creek)).with_line(line))
   expect column(tab, "staking", 10)
     == ["Existing pole.", "Span passes over Ridge Road.", "", "Span passes over Mill Creek."]
 }
