@@ -86,20 +86,31 @@ fn forget_history() {
   (@drag, @selection, @last_move) = (none, none, none)
 }
 
-// A change to the line ends a drag, since that was made from the line as it used to be. A limit can
-// arrive just after a finger has picked up a pole, and the drag then goes on.
-fn show(next: Project) {
+// A change to the line ends a drag, since that was made from the line as it used to be, unless the
+// caller has brought the drag up to date. A limit can arrive just after a finger has picked up a
+// pole, and the drag then goes on.
+fn show(next: Project, keeps_drag: Bool = false) {
   is_elsewhere = next.shown != @choice or next.source() != @source
   if is_elsewhere or next.job().line.poles.size != @job.line.poles.size { @selection = none }
-  if is_elsewhere or next.job().line != @job.line { @drag = none }
+  if not keeps_drag and (is_elsewhere or next.job().line != @job.line) { @drag = none }
   @last_move = none
   @store.set(next.saved())
 }
 
-fn commit(next: Project) {
+// Every change but Undo and Redo is made here. Each is a step of Undo, unless it joins the last.
+fn commit(next: Project, joins_last_step: Bool = false, keeps_drag: Bool = false) {
   if next == @project { return }
-  @history.record(@project)
-  show(next)
+  if not joins_last_step { @history.record(@project) }
+  show(next, keeps_drag: keeps_drag)
+}
+
+// Commits a line in which one pole has moved. The panel compares it with the line before.
+fn commit_move(moved: Line, nudged: Size? = none) {
+  if moved == @job.line { return }
+  run = if nudged is not none and @last_move?.nudged == nudged { copy @last_move } else { none }
+  move = run else Move { before: @job.line, nudged }
+  commit(@project.with_line(moved), joins_last_step: run is not none)
+  @last_move = move
 }
 
 pub fn undo_change() {
@@ -139,10 +150,8 @@ pub fn set_refused(parcel: Str, is_refused: Bool) {
 pub fn set_lead(pole: Size, lead: Lead?) {
   var changed = copy @job.line
   changed.set_lead(pole, lead)
-  var held = copy @drag
-  if edit held is some(it) { it.line.set_lead(pole, lead) }
-  commit(@project.with_line(changed))
-  @drag = held
+  if edit @drag is some(held) { held.line.set_lead(pole, lead) }
+  commit(@project.with_line(changed), keeps_drag: true)
 }
 
 pub fn select(pole: Size?) { @selection = pole }
@@ -156,21 +165,14 @@ pub fn drag_to(point: Point) {
 
 pub fn drop() {
   dropped = replace(edit @drag, none) else return
-  place_pole(dropped.line)
-}
-
-fn place_pole(moved: Line) {
-  before = copy @job.line
-  if moved == before { return }
-  commit(@project.with_line(moved))
-  @last_move = Move { before, nudged: none }
+  commit_move(dropped.line)
 }
 
 pub fn move_to_clear_ground(pole: Size) {
   var moved = copy @job.line
   from = moved.poles[pole].at
   nearest = @spots.min_by(spot => distance_squared(from, spot)) else return
-  if moved.move(pole, nearest) { place_pole(moved) }
+  if moved.move(pole, nearest) { commit_move(moved) }
 }
 
 pub fn cancel_drag() { @drag = none }
@@ -181,16 +183,7 @@ pub fn nudge(pole: Size, east: Int, south: Int) {
   from = moved.poles[pole].at
   to = @plan.point(from.x + east, from.y + south) else return
   if not moved.move(pole, to) { return explain_spacing() }
-
-  var before = copy @job.line
-  if @last_move is some(run) and run.nudged == pole {
-    before = run.before
-  } else {
-    @history.record(@project)
-  }
-
-  show(@project.with_line(moved))
-  @last_move = Move { before, nudged: pole }
+  commit_move(moved, nudged: pole)
 }
 
 pub fn set_adding(is_on: Bool) { @is_adding = is_on }
