@@ -1,8 +1,9 @@
 // Where a pole's guys go. The search tries arrangements from the plainest to the most awkward.
 // `hindrance_to` has the last word on each, so a slip in the search can't put an anchor in a road.
 import ./geometry { Point, Segment, distance }
+import ./lead { Lead, longest_lead, longest_own_lead, own_leads }
 import ./limits { Limits }
-import ./line { Lead, Line, Pole }
+import ./line { Line, Pole }
 import ./plan { Plan }
 import ./pull { Force, unbalanced_pull }
 import ./site { Site, setback }
@@ -10,17 +11,8 @@ import ./site { Site, setback }
 // How far up the pole a guy is attached, in feet.
 pub const attachment_height = 30.0
 
-// The lead is the distance along the ground from the pole to the anchor. A shorter one makes the
-// guy steeper, and it then has to pull harder to hold the same pole. These are tried if none is
-// set.
-const own_leads = [30.0, 25.0, 20.0, 15.0, 35.0, 40.0, 45.0]
-const longest_own_lead = 45
-
 // The degrees by which each of a pair of guys may stand off from straight behind the pull.
 const spreads = [20.0, 35.0, 50.0]
-
-// No lead is longer than this. A wire that keeps well beyond it can't be in a guy's way.
-const farthest_anchor = 60
 
 // Spans and guys have to stay more than this many feet apart, unless they share a pole.
 pub const wire_clearance = 5
@@ -59,13 +51,13 @@ pub data Wire { path: Segment, hindrance: Hindrance }
 // The guy is on this pole, and is anchored close enough to it for `may_hinder` to miss nothing.
 pub spec fn Guy.runs_from(self, pole: Point) -> Bool {
   @pole == pole
-    and (@anchor.x - pole.x).abs() <= farthest_anchor
-    and (@anchor.y - pole.y).abs() <= farthest_anchor
+    and (@anchor.x - pole.x).abs() <= longest_lead
+    and (@anchor.y - pole.y).abs() <= longest_lead
 }
 
-// Whether a wire is close enough to a pole that it might be in the way of a guy.
+// Whether a wire is close enough to a pole that it might be in the way of even the longest guy.
 pub fn may_hinder(wire: Segment, pole: Point) -> Bool {
-  wire.may_pass_near(Segment { from: pole, to: pole }, farthest_anchor + wire_clearance)
+  wire.may_pass_near(Segment { from: pole, to: pole }, longest_lead + wire_clearance)
 }
 
 // Whether there's a span that feeds `fed`, and it isn't on this pole.
@@ -226,7 +218,7 @@ spec fn promised_leads(set_lead: Lead?) -> [F64] {
   if set_lead is some(feet) { [F64(feet)] } else { [15.0, 20.0, 25.0, 30.0, 35.0, 40.0, 45.0] }
 }
 
-spec fn usual_lead(set_lead: Lead?) -> F64 {
+spec fn promised_first_lead(set_lead: Lead?) -> F64 {
   if set_lead is some(feet) { F64(feet) } else { 30.0 }
 }
 
@@ -314,15 +306,22 @@ pub fn brace(
 
   // The usual guy is used wherever it fits, and the search gives up only if nothing does.
   claim if result is not :unneeded
-      and fits(single_guy(pole, pull, usual_lead(set_lead), site.plan), pull, wires, site, limits) {
-    result is :guyed(guys, none) and single_guy(pole, pull, usual_lead(set_lead), site.plan) == guys
+      and fits(
+        single_guy(pole, pull, promised_first_lead(set_lead), site.plan),
+        pull,
+        wires,
+        site,
+        limits,
+      ) {
+    result is :guyed(guys, none)
+      and single_guy(pole, pull, promised_first_lead(set_lead), site.plan) == guys
   }
 
   claim if result is :impossible(_) { not can_be_guyed(pole, pull, wires, site, limits, set_lead) }
 
   if pull.pounds() <= limits.pole_limit { return :unneeded }
 
-  leads: List<F64> = if set_lead is some(feet) { [F64(feet)] } else { own_leads }
+  leads: List<F64> = if set_lead is some(feet) { [F64(feet)] } else { own_leads.map(it => F64(it)) }
 
   // The usual guy mostly fits, and laying out all the others is the slow part.
   if single_guy(pole, pull, leads[0], site.plan) is some(usual)
@@ -426,7 +425,7 @@ fn cross(a: Force, b: Force) -> F64 { a.x * b.y - a.y * b.x }
 
 fn anchor_behind(pole: Point, pull: Force, lead: F64, degrees_off: F64, plan: Plan) -> Point? {
   angle = (-pull.y).atan2(-pull.x) + degrees_off.to_radians()
-  east = (lead * angle.cos()).round().to_int_clamped(-farthest_anchor, farthest_anchor)
-  south = (lead * angle.sin()).round().to_int_clamped(-farthest_anchor, farthest_anchor)
+  east = (lead * angle.cos()).round().to_int_clamped(-longest_lead, longest_lead)
+  south = (lead * angle.sin()).round().to_int_clamped(-longest_lead, longest_lead)
   plan.point(pole.x + east, pole.y + south)
 }

@@ -1,6 +1,7 @@
 import widgets/dialog
 import widgets/shortcuts
 import ./keys
+import ./lead { longest_lead, longest_own_lead, shortest_lead, shortest_own_lead, usual_lead }
 
 pub view Help(on.close) {
   <dialog.Dialog class="help" aria-label="Help" on.close={on.close()}>
@@ -13,14 +14,16 @@ pub view Help(on.close) {
       </li>
       <li>
         <strong>"Guys. "</strong>
-        "A guy is attached 30 ft up, and is anchored 30 ft behind the pull. If that won't do, "
-        "leads from 15 to 45 ft are tried, and then a splayed pair."
+        "A guy is attached 30 ft up, and is anchored {usual_lead} ft behind the pull. "
+        "If that won't do, leads from {shortest_own_lead} to {longest_own_lead} ft are tried, and "
+        "then a splayed pair."
       </li>
       <li>
         <strong>"Guy lead. "</strong>
-        "To choose how far from a pole its anchors stand, select it and enter 10 to 60 ft. Only that "
-        "lead is tried, as one guy and then as a pair, and the pole gets a warning if neither fits. "
-        "Over 45 ft, a guy also keeps 5 ft from other poles. Blank lets the page choose."
+        "To choose how far from a pole its anchors stand, select it and enter "
+        "{shortest_lead} to {longest_lead} ft. Only that lead is tried, as one guy and then as a "
+        "pair, and the pole gets a warning if neither fits. Over {longest_own_lead} ft, a guy also "
+        "keeps 5 ft from other poles. Blank lets the page choose."
       </li>
       <li>
         <strong>"Anchors "</strong>

@@ -2,12 +2,10 @@
 // is the tap, an existing pole where the new line begins.
 import json { Json }
 import ./geometry { Point, Segment, distance_squared }
+import ./lead { Lead }
 
 // This is longer than any lead that the page picks, though not than every one that can be set.
 pub const least_spacing = 50
-
-// The feet along the ground from a pole to each of its anchors, as the technician may set them.
-pub type Lead = Int where 10 <= it <= 60
 
 // `feeder` is the pole that this one's span comes from. The tap names itself. `lead` is none if
 // that's left to the page.

@@ -5,8 +5,9 @@ import widgets/toasts
 import ./clear_ground { clear_spots }
 import ./geometry { Point, distance_squared }
 import ./job_file/job_file { JobFile }
+import ./lead { Lead }
 import ./limits { Limits }
-import ./line { Lead, Line, least_spacing }
+import ./line { Line, least_spacing }
 import ./project { Choice, Job, Project }
 import ./saved_project { SavedProject, read_project }
 import ./survey { Survey }

@@ -1,8 +1,9 @@
 // Projects such as a person might draw. A generated Line or Limits is mostly too wild to be guyed.
 import random
 import ./geometry { Point, distance_squared }
+import ./lead { Lead }
 import ./limits { Circuit, Limits, SpanLimit, Strength, Tension }
-import ./line { Lead, Line }
+import ./line { Line }
 import ./place { Place }
 import ./plan { made_up_plan }
 import ./project { Job, Project }

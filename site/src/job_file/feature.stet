@@ -1,7 +1,7 @@
 // One feature of a job file, read by itself. README.md has the form.
 import json { Node }
 import unicode
-import ../line { Lead }
+import ../lead { Lead, longest_lead, shortest_lead }
 import ../plan { Position }
 import ../site { ObstacleKind, WayKind }
 
@@ -113,7 +113,9 @@ pub fn lead_of(entry: Node) -> Lead? fails Fault {
     return lead
   }
 
-  fail Fault { reason: "needs a whole number from 10 to 60 for its “lead”" }
+  fail Fault {
+    reason: "needs a whole number from {shortest_lead} to {longest_lead} for its “lead”",
+  }
 }
 
 // A Multi geometry with one part counts as that part.

@@ -1,7 +1,8 @@
 // The site that a job file's features make up.
 import json { Node }
 import ../geometry { Point, Segment, longest_side }
-import ../line { Lead, Line }
+import ../lead { Lead }
+import ../line { Line }
 import ../outline { region_within }
 import ../plan { Plan, Position }
 import ../region { Region }

@@ -1,8 +1,9 @@
 // A site and the work on it, written as a job file.
 import json { RawJson, Writer }
 import ../geometry { Point }
+import ../lead { Lead }
 import ../limits { Limits }
-import ../line { Lead, Line, pole_name }
+import ../line { Line, pole_name }
 import ../plan { Plan }
 import ../region { Region }
 import ../site { Site }

@@ -1,5 +1,6 @@
 // Two small drawings of one pole: its forces from above, and its guy from the side.
 import ../bracing { Guy, attachment_height }
+import ../lead { longest_own_lead }
 import ../line { pole_name }
 import ../planner
 import ../pull { Force, span_pulls }
@@ -42,14 +43,20 @@ fn arrow(tip: Force) -> Text {
 
 fn pair(at: Force) -> Text { "{at.x.to_fixed(1)} {at.y.to_fixed(1)}" }
 
+// The view from the side is 70 ft wide, which is room for any lead that the page picks, even one
+// that rounding has lengthened.
+const longest_at_full_size = F64(longest_own_lead + 1)
+
+// For a longer lead the view draws back, until the guy takes up as much of it as this lead would.
+const drawn_back_lead = 42.0
+
 // It's drawn in feet, with the foot of the pole at the origin and the pull toward the right.
 pub view SideView(station: Station) {
   live guy = station.bracing.guys().first()
   live lean = if station.is_unguyed() { 9 } else { 0 }
-
-  // The view draws back for a lead that's longer than any that the page picks.
-  live scale = if @guy is some(first) and first.lead() > 46.0 { first.lead() / 42.0 } else { 1.0 }
-  live left = if @guy is some(first) { -first.lead() / 2.0 - 25.0 * @scale } else { -35.0 }
+  live lead = @guy?.lead() else 0.0
+  live scale = if @lead > longest_at_full_size { @lead / drawn_back_lead } else { 1.0 }
+  live left = if @guy is not none { -@lead / 2.0 - 25.0 * @scale } else { -35.0 }
 
   <figure>
     <svg

@@ -2,7 +2,8 @@
 import icons { Icon }
 import ../bracing { Hindrance }
 import ../clear_ground { is_clear }
-import ../line { Lead, Line, pole_name }
+import ../lead { Lead, usual_lead }
+import ../line { Line, pole_name }
 import ../planner
 import ../sheet/staking_list { role_text }
 import ../station { Station }
@@ -75,7 +76,11 @@ view Bracing(station: Station, lead: Lead?) {
         </p>
       }
       if avoided is some(hindrance) {
-        first = if lead is some(feet) { "A single guy at {feet} ft" } else { "The usual 30 ft guy" }
+        first = if lead is some(feet) {
+          "A single guy at {feet} ft"
+        } else {
+          "The usual {usual_lead} ft guy"
+        }
         <p class="muted">"{first} won't do: {reason(hindrance, planner.line)}."</p>
       }
     }

@@ -1,6 +1,6 @@
 // Where the technician sets the lead of a pole's guys.
 import unicode
-import ../line { Lead }
+import ../lead { Lead, longest_lead, shortest_lead }
 import ../planner
 
 pub view LeadField(pole: Size, lead: Lead?) {
@@ -43,9 +43,9 @@ pub view LeadField(pole: Size, lead: Lead?) {
       class={if @is_refused { "danger" } else { "muted" }}
     >
       if @is_refused {
-        "Enter a whole number from 10 to 60, or leave it blank."
+        "Enter a whole number from {shortest_lead} to {longest_lead}, or leave it blank."
       } else {
-        "From 10 to 60 ft. Blank lets the page choose."
+        "From {shortest_lead} to {longest_lead} ft. Blank lets the page choose."
       }
     </small>
   </div>
