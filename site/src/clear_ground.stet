@@ -1,6 +1,8 @@
 // Where else a pole could stand.
-import ./bracing { Bracing, bracing_at, bracings_of, first_run_into, may_hinder }
 import ./geometry { Point, Segment, distance_squared }
+import ./guys/bracing { Bracing, first_run_into }
+import ./guys/hindrance { may_hinder }
+import ./guys/search { bracing_at, bracings_of }
 import ./limits { Limits }
 import ./line { Line }
 import ./plan { Plan }

@@ -1,5 +1,5 @@
-import ./bracing { Guy }
 import ./geometry { East, South }
+import ./guys/guy { Guy }
 import ./helpers { at, gappy_site, line_through, square_site }
 import ./place { Place }
 import ./samples { crowded_line, sample, with_farms, with_leads }

@@ -1,5 +1,5 @@
 // Whose permission the line needs, and for what.
-import ./bracing { Guy }
+import ./guys/guy { Guy }
 import ./region { Region }
 import ./service { Service }
 import ./site { Parcel }

@@ -1,6 +1,6 @@
-import ./helpers { at, line_through, square_site }
-import ./bracing { bracing_at }
 import ./clear_ground { clear_spots }
+import ./guys/search { bracing_at }
+import ./helpers { at, line_through, square_site }
 import ./limits { Limits }
 import ./sheet/staking_list { stakes }
 import ./site { Site }

@@ -1,10 +1,10 @@
 // The harms that a survey must never do, stated from the ground and not from the code's own tests.
 // Each holds for every line, site and set of limits.
-import ./bracing {
-  foot_of, is_clear_of, is_foreign, is_well_placed, left_by, stand_at, wires_around,
-}
 import ./geometry { Point, Segment, distance_squared }
 import ./geometry_proofs { is_within, spot_along, spot_at }
+import ./guys/guy { left_by }
+import ./guys/hindrance { foot_of, is_clear_of, is_foreign, is_well_placed, wires_around }
+import ./guys/search_spec { stand_at }
 import ./limits { Limits }
 import ./line { Line, Pole }
 import ./outline_proofs { corner_after }

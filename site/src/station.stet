@@ -1,6 +1,8 @@
 // All that's worked out for one pole: its span, its pull, its guys and what's wrong with it.
-import ./bracing { Bracing, Hindrance, can_hold, first_run_into, is_well_placed, wire_clearance }
 import ./geometry { Point, Segment, distance_squared }
+import ./guys/bracing { Bracing, first_run_into }
+import ./guys/guy { can_hold }
+import ./guys/hindrance { Hindrance, is_well_placed, wire_clearance }
 import ./limits { Limits }
 import ./line { Line }
 import ./pull { Force, unbalanced_pull }

@@ -1,6 +1,6 @@
 import random
-import ./bracing { bracings_of }
 import ./geometry { East, South }
+import ./guys/search { bracings_of }
 import ./helpers { at, line_through, square_site }
 import ./second_methods { gap }
 import ./site { Obstacle }

@@ -1,6 +1,9 @@
 // Everything that follows from a line, a site and the crew's limits. The map and the lists are all
 // drawn from one survey, so they can't disagree.
-import ./bracing { brace, bracings_of, can_be_guyed, first_run_into, wires_around }
+import ./guys/bracing { first_run_into }
+import ./guys/hindrance { wires_around }
+import ./guys/search { brace, bracings_of }
+import ./guys/search_spec { can_be_guyed }
 import ./limits { Limits }
 import ./line { Line }
 import ./permissions { Permission, is_itemized, is_needed, permissions_for }

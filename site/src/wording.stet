@@ -1,6 +1,7 @@
 // How a survey's findings are put into words, for both the screen and the downloads.
-import ./bracing { Guy, Hindrance }
 import ./geometry { Point, Segment }
+import ./guys/guy { Guy }
+import ./guys/hindrance { Hindrance }
 import ./limits { Limits }
 import ./line { Line, pole_name }
 import ./pull { Force }

@@ -1,6 +1,6 @@
 // The new line: its spans, service wires, guys, pulls and poles.
-import ../bracing { Guy }
 import ../geometry { Segment }
+import ../guys/guy { Guy }
 import ../line { pole_name }
 import ../planner
 import ../station { Station, span_feet }

@@ -1,5 +1,5 @@
 // Two small drawings of one pole: its forces from above, and its guy from the side.
-import ../bracing { Guy, attachment_height }
+import ../guys/guy { Guy, attachment_height }
 import ../lead { longest_own_lead }
 import ../line { pole_name }
 import ../planner

@@ -1,7 +1,7 @@
 // The selected pole, and why it's braced as it is.
 import icons { Icon }
-import ../bracing { Hindrance }
 import ../clear_ground { is_clear }
+import ../guys/hindrance { Hindrance }
 import ../lead { Lead, usual_lead }
 import ../line { Line, pole_name }
 import ../planner

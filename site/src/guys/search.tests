@@ -1,13 +1,13 @@
 import random
-import ./geometry { East, points }
-import ./helpers { at, line_through, square_site }
-import ./limits { Strength }
-import ./line { pole_name }
-import ./samples { crowded_line, sample, with_leads }
-import ./second_methods { gap }
-import ./station { Station }
-import ./survey { Survey }
-import ./wording { warning_text }
+import ../geometry { East, Segment, points }
+import ../helpers { at, line_through, square_site }
+import ../limits { Strength }
+import ../line { pole_name }
+import ../samples { crowded_line, sample, with_leads }
+import ../second_methods { gap }
+import ../station { Station }
+import ../survey { Survey }
+import ../wording { warning_text }
 
 const northward = Force { y: -1800.0 }
 const westward = Force { x: -1800.0 }
