@@ -35,6 +35,14 @@ pub proof fn passing_misses_nothing(a: Segment, b: Segment, shares: Shares, reac
   if keeps_to_one_side(a, b) { an_end_is_near(b, a, swapped, reach) }
 }
 
+// A point that's within reach of a wire anywhere is found to be near it.
+pub proof fn a_close_point_is_near(point: Point, wire: Segment, shares: Shares, reach: u8) {
+  require are_close(Segment { from: point, to: point }, wire, shares, reach)
+  claim wire.is_near(point, reach)
+
+  nearness_misses_nothing(wire, point, reach, shares.second, shares.whole)
+}
+
 // Each spot is between its segment's ends, and the two are within reach both east and south.
 proof fn boxes_are_near(a: Segment, b: Segment, shares: Shares, reach: u8) {
   require are_close(a, b, shares, reach)

@@ -3,12 +3,12 @@
 import ./geometry { Point, Segment, distance_squared }
 import ./geometry_proofs { is_within, spot_along, spot_at }
 import ./guys/guy { left_by }
-import ./guys/hindrance { foot_of, is_clear_of, is_foreign, is_well_placed, wires_around }
+import ./guys/hindrance { is_clear_of, is_foreign, is_well_placed, hazards_around }
 import ./guys/search_spec { stand_at }
 import ./limits { Limits }
 import ./line { Line, Pole }
 import ./outline_proofs { corner_after }
-import ./passing_proofs { Shares, are_close, passing_misses_nothing }
+import ./passing_proofs { Shares, a_close_point_is_near, are_close, passing_misses_nothing }
 import ./permissions { touches }
 import ./pull { unbalanced_pull }
 import ./region
@@ -152,7 +152,7 @@ pub proof fn no_guy_is_near_a_wire(line: Line, site: Site, limits: Limits, share
     }
   } by {
     // The guy is clear of the wires that were looked at, and can't reach the others.
-    prove guy.runs_from(line.poles[pole].at) and is_clear_of(guy, wires_around(line, pole, site))
+    prove guy.runs_from(line.poles[pole].at) and is_clear_of(guy, hazards_around(line, pole, site))
     prove pole == 0 or not site.existing_line.passes_near(guy.path(), 5)
     prove every fed in 1..line.poles.size {
       if is_foreign(line, fed, pole) { not line.span_to(fed).passes_near(guy.path(), 5) }
@@ -176,10 +176,13 @@ pub proof fn no_long_guy_is_near_a_pole(
       other == pole or not are_close(Segment { from: it.at, to: it.at }, cable, shares, 5)
     }
   } by {
-    // The guy is clear of its neighbors' feet, and any other pole ends a span that it's clear of.
-    prove guy.runs_from(line.poles[pole].at) and is_clear_of(guy, wires_around(line, pole, site))
+    // The guy is clear of its neighbors, and any other pole ends a span that it's clear of.
+    prove guy.runs_from(line.poles[pole].at) and is_clear_of(guy, hazards_around(line, pole, site))
     if line.are_joined(pole, other) {
-      prove not foot_of(it).passes_near(guy.path(), 5)
+      prove not guy.path().is_near(it.at, 5)
+      if are_close(Segment { from: it.at, to: it.at }, guy.path(), shares, 5) {
+        a_close_point_is_near(it.at, guy.path(), shares, 5)
+      }
     } else if other != pole {
       fed = max(other, 1)
       prove is_foreign(line, fed, pole) and not line.span_to(fed).passes_near(guy.path(), 5)

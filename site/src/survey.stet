@@ -1,9 +1,9 @@
 // Everything that follows from a line, a site and the crew's limits. The map and the lists are all
 // drawn from one survey, so they can't disagree.
 import ./guys/bracing { first_run_into }
-import ./guys/hindrance { wires_around }
 import ./guys/search { brace, bracings_of }
 import ./guys/search_spec { can_be_guyed }
+import ./guys/situation { situation_at }
 import ./limits { Limits }
 import ./line { Line }
 import ./permissions { Permission, is_itemized, is_needed, permissions_for }
@@ -22,23 +22,15 @@ pub fn Survey.new(line: Line, site: Site, limits: Limits) -> Survey {
       and station.at == line.poles[i].at
       and station.span == (if i > 0 { some(line.span_to(i)) } else { none })
       and identical(station.pull, unbalanced_pull(line, i, limits))
-      and station.bracing == brace(
-        station.at,
-        station.pull,
-        wires_around(line, i, site),
-        site,
-        limits,
-        set_lead: line.poles[i].lead,
-      )
+      and station.bracing == brace(situation_at(line, i, site, limits), site, limits)
       and is_safe(station, site, limits)
   }
 
   // Every fault has its warning, and there's no warning without a fault.
   claim every station in result.stations { is_rightly_warned(station, line, site, limits) }
   claim every i, station in result.stations {
-    wires = wires_around(line, i, site)
     if station.is_unguyed() {
-      not can_be_guyed(station.at, station.pull, wires, site, limits, line.poles[i].lead)
+      not can_be_guyed(situation_at(line, i, site, limits), site, limits)
     }
   }
 

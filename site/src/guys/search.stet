@@ -1,19 +1,20 @@
 // Where a pole's guys go. The search tries arrangements from the plainest to the most awkward.
 // `hindrance_to` has the last word on each, so a slip in the search can't put an anchor in a road.
 import ../geometry { Point }
-import ../lead { Lead, own_leads }
+import ../lead { own_leads }
 import ../limits { Limits }
 import ../line { Line }
 import ../plan { Plan }
-import ../pull { Force, unbalanced_pull }
+import ../pull { Force }
 import ../site { Site }
 import ./bracing { Bracing }
 import ./guy { Guy, can_hold, pair_of_guys, single_guy }
-import ./hindrance { Hindrance, Wire, in_the_way_of, is_clear_of, is_well_placed, wires_around }
+import ./hindrance { Hindrance, in_the_way_of, is_clear_of, is_well_placed }
 import ./search_spec {
   a_pair_fits, can_be_guyed, fits, one_guy_fits, promised_first_lead, promised_leads,
   promised_spreads, stand_at,
 }
+import ./situation { Situation, situation_at }
 
 // The degrees by which each of a pair of guys may stand off from straight behind the pull.
 const spreads = [20.0, 35.0, 50.0]
@@ -25,87 +26,75 @@ pub fn bracings_of(line: Line, site: Site, limits: Limits) -> List<Bracing> {
 pub fn bracing_at(line: Line, pole: Size, site: Site, limits: Limits) -> Bracing {
   require pole < line.poles.size
 
-  pull = unbalanced_pull(line, pole, limits)
-  wires = wires_around(line, pole, site)
-  brace(line.poles[pole].at, pull, wires, site, limits, set_lead: line.poles[pole].lead)
+  brace(situation_at(line, pole, site, limits), site, limits)
 }
 
-pub fn brace(
-  pole: Point,
-  pull: Force,
-  wires: [Wire],
-  site: Site,
-  limits: Limits,
-  set_lead: Lead? = none,
-) -> Bracing {
-  claim (result is :unneeded) == (pull.pounds() <= limits.pole_limit)
-  claim if result is :guyed(guys, _) { guys.size >= 1 and can_hold(guys, pull, limits) }
-  claim every guy in result.guys() { guy.runs_from(pole) and is_well_placed(guy, site) }
-  claim every guy in result.guys() { is_clear_of(guy, wires) }
+pub fn brace(here: Situation, site: Site, limits: Limits) -> Bracing {
+  claim (result is :unneeded) == (here.pull.pounds() <= limits.pole_limit)
+  claim if result is :guyed(guys, _) { guys.size >= 1 and can_hold(guys, here.pull, limits) }
+  claim every guy in result.guys() { guy.runs_from(here.pole) and is_well_placed(guy, site) }
+  claim every guy in result.guys() { is_clear_of(guy, here.hazards) }
 
   // No other lead is used than the one that's set, or than the page's own if none is.
   claim if result is :guyed(guys, _) {
-    any lead in promised_leads(set_lead) { stand_at(guys, lead, pole, pull, site.plan) }
+    any lead in promised_leads(here.set_lead) {
+      stand_at(guys, lead, here.pole, here.pull, site.plan)
+    }
   }
 
   // The usual guy is used wherever it fits, and the search gives up only if nothing does.
-  claim if result is not :unneeded
-      and fits(
-        single_guy(pole, pull, promised_first_lead(set_lead), site.plan),
-        pull,
-        wires,
-        site,
-        limits,
-      ) {
-    result is :guyed(guys, none)
-      and single_guy(pole, pull, promised_first_lead(set_lead), site.plan) == guys
+  spec first = single_guy(here.pole, here.pull, promised_first_lead(here.set_lead), site.plan)
+  claim if result is not :unneeded and fits(first, here, site, limits) {
+    result is :guyed(guys, none) and first == guys
   }
 
-  claim if result is :impossible(_) { not can_be_guyed(pole, pull, wires, site, limits, set_lead) }
+  claim if result is :impossible(_) { not can_be_guyed(here, site, limits) }
 
-  if pull.pounds() <= limits.pole_limit { return :unneeded }
+  if here.pull.pounds() <= limits.pole_limit { return :unneeded }
 
-  leads: List<F64> = if set_lead is some(feet) { [F64(feet)] } else { own_leads.map(it => F64(it)) }
+  leads: List<F64> = if here.set_lead is some(feet) {
+    [F64(feet)]
+  } else {
+    own_leads.map(it => F64(it))
+  }
 
   // The usual guy mostly fits, and laying out all the others is the slow part.
-  if single_guy(pole, pull, leads[0], site.plan) is some(usual)
-      and hindrance_to(usual, pull, wires, site, limits) is none {
+  if single_guy(here.pole, here.pull, leads[0], site.plan) is some(usual)
+      and hindrance_to(usual, here, site, limits) is none {
     return :guyed(usual, none)
   }
 
   var avoided: Hindrance? = none
-  arrangements = proposals(pole, pull, leads, site.plan)
+  arrangements = proposals(here.pole, here.pull, leads, site.plan)
   for tried, proposal in arrangements {
-    invariant every earlier in arrangements[..tried] {
-      not fits(earlier, pull, wires, site, limits)
-    }
+    invariant every earlier in arrangements[..tried] { not fits(earlier, here, site, limits) }
 
     guys = proposal else {
       avoided = avoided else Hindrance.edge_of_plan
       continue
     }
 
-    hindrance = hindrance_to(guys, pull, wires, site, limits) else return :guyed(guys, avoided)
+    hindrance = hindrance_to(guys, here, site, limits) else return :guyed(guys, avoided)
     avoided = avoided else hindrance
   }
 
   // None of the arrangements fits, and all that were promised are among them.
-  prove every proposal in arrangements { not fits(proposal, pull, wires, site, limits) }
-  prove not one_guy_fits(pole, pull, wires, site, limits, set_lead)
-  prove not a_pair_fits(pole, pull, wires, site, limits, set_lead)
+  prove every proposal in arrangements { not fits(proposal, here, site, limits) }
+  prove not one_guy_fits(here, site, limits)
+  prove not a_pair_fits(here, site, limits)
   :impossible(avoided else panic("there's always an arrangement to try"))
 }
 
-fn hindrance_to(guys: [Guy], pull: Force, wires: [Wire], site: Site, limits: Limits) -> Hindrance? {
+fn hindrance_to(guys: [Guy], here: Situation, site: Site, limits: Limits) -> Hindrance? {
   claim (result is none)
-    == (guys.all(guy => is_well_placed(guy, site) and is_clear_of(guy, wires))
-      and can_hold(guys, pull, limits))
+    == (guys.all(guy => is_well_placed(guy, site) and is_clear_of(guy, here.hazards))
+      and can_hold(guys, here.pull, limits))
 
   for guy in guys {
-    if in_the_way_of(guy, wires, site) is some(hindrance) { return hindrance }
+    if in_the_way_of(guy, here.hazards, site) is some(hindrance) { return hindrance }
   }
 
-  if can_hold(guys, pull, limits) { none } else { :overload }
+  if can_hold(guys, here.pull, limits) { none } else { :overload }
 }
 
 // The arrangements to try, best first. One that would leave the plan is none.

@@ -1,6 +1,7 @@
 import random
 import ../geometry { East, Segment, points }
 import ../helpers { at, line_through, square_site }
+import ../lead { Lead }
 import ../limits { Strength }
 import ../line { pole_name }
 import ../samples { crowded_line, sample, with_leads }
@@ -8,74 +9,80 @@ import ../second_methods { gap }
 import ../station { Station }
 import ../survey { Survey }
 import ../wording { warning_text }
+import ./hindrance { Hazard }
 
 const northward = Force { y: -1800.0 }
 const westward = Force { x: -1800.0 }
+
+// The bracing of a pole that has no other part of the line near it.
+fn braced(pole: Point, pull: Force, site: Site, limits: Limits, set_lead: Lead? = none) -> Bracing {
+  brace(Situation { pole, pull, set_lead }, site, limits)
+}
 
 fn anchors(bracing: Bracing) -> List<Point> { bracing.guys().map(guy => guy.anchor) }
 fn loads(bracing: Bracing) -> List<Int> { bracing.guys().map(guy => guy.load) }
 
 test "a pull of just the limit needs no guy, and a pound more does" {
-  expect brace(at(300, 300), Force { x: 500.0 }, [], square_site, Limits {}) is :unneeded
-  expect brace(at(300, 300), Force { x: 501.0 }, [], square_site, Limits {}) is :guyed(_, none)
+  expect braced(at(300, 300), Force { x: 500.0 }, square_site, Limits {}) is :unneeded
+  expect braced(at(300, 300), Force { x: 501.0 }, square_site, Limits {}) is :guyed(_, none)
 }
 
 test "the usual guy is 30 feet straight behind the pull, and slants at 45 degrees" {
-  bracing = brace(at(300, 300), northward, [], square_site, Limits {})
+  bracing = braced(at(300, 300), northward, square_site, Limits {})
   expect anchors(bracing) == [at(300, 330)] and loads(bracing) == [2546]
 }
 
 test "a guy is shortened to keep out of the road, and carries more" {
-  bracing = brace(at(300, 562), northward, [], square_site, Limits {})
+  bracing = braced(at(300, 562), northward, square_site, Limits {})
   expect bracing is :guyed(_, some(:obstruction("Main Road")))
   expect anchors(bracing) == [at(300, 582)] and loads(bracing) == [3245]
 }
 
 test "a guy is lengthened if that brings it within its rating" {
-  bracing = brace(at(300, 300), northward, [], square_site, Limits { guy_rating: 2400 })
+  bracing = braced(at(300, 300), northward, square_site, Limits { guy_rating: 2400 })
   expect anchors(bracing) == [at(300, 335)] and loads(bracing) == [2371]
 }
 
 test "two guys share a pull that's too much for one" {
-  bracing = brace(at(300, 300), northward, [], square_site, Limits { guy_rating: 2000 })
+  bracing = braced(at(300, 300), northward, square_site, Limits { guy_rating: 2000 })
   expect bracing is :guyed(_, some(:overload))
   expect anchors(bracing) == [at(310, 328), at(290, 328)] and loads(bracing) == [1358, 1358]
 }
 
 test "a pole at the roadside can't be guyed into the road, or across it" {
-  expect brace(at(300, 580), northward, [], square_site, Limits {})
+  expect braced(at(300, 580), northward, square_site, Limits {})
     == :impossible(:obstruction("Main Road"))
 }
 
 test "a guy doesn't reach over a driveway to the clear ground beyond" {
-  expect brace(at(1188, 400), westward, [], square_site, Limits {})
+  expect braced(at(1188, 400), westward, square_site, Limits {})
     == :impossible(:obstruction("the driveway"))
 }
 
 test "an anchor is kept off land whose owner has refused" {
   site = square_site.with_refusals(["B"])
-  expect anchors(brace(at(472, 300), westward, [], square_site, Limits {})) == [at(502, 300)]
-  expect anchors(brace(at(472, 300), westward, [], site, Limits {})) == [at(492, 300)]
-  expect brace(at(495, 300), westward, [], site, Limits {}) == :impossible(:refusal("Bell"))
+  expect anchors(braced(at(472, 300), westward, square_site, Limits {})) == [at(502, 300)]
+  expect anchors(braced(at(472, 300), westward, site, Limits {})) == [at(492, 300)]
+  expect braced(at(495, 300), westward, site, Limits {}) == :impossible(:refusal("Bell"))
 }
 
 test "the owner whose land a guy is over is blamed before one whose land it's only beside" {
   site = square_site.with_refusals(["A", "B"])
-  expect brace(at(502, 300), northward, [], site, Limits {}) == :impossible(:refusal("Bell"))
+  expect braced(at(502, 300), northward, site, Limits {}) == :impossible(:refusal("Bell"))
 }
 
 test "an anchor isn't placed beyond the plan, where nobody knows what's there" {
-  expect brace(at(1398, 100), westward, [], square_site, Limits {}) == :impossible(:edge_of_plan)
+  expect braced(at(1398, 100), westward, square_site, Limits {}) == :impossible(:edge_of_plan)
 }
 
 test "a pull that no guy can hold is reported" {
-  expect brace(at(300, 300), northward, [], square_site, Limits { guy_rating: 100 })
+  expect braced(at(300, 300), northward, square_site, Limits { guy_rating: 100 })
     == :impossible(:overload)
 }
 
 test "on open ground, guys that are strong enough cancel the pull" (east: i16, south: i16) {
   pull = Force { x: F64(east), y: F64(south) }
-  bracing = brace(at(300, 300), pull, [], square_site, Limits { guy_rating: 50_000 })
+  bracing = braced(at(300, 300), pull, square_site, Limits { guy_rating: 50_000 })
   expect bracing is not :impossible(_)
 
   // This works out each guy's level pull from the angle at which it slants.
@@ -98,7 +105,7 @@ test "round the driveway's mouth, no anchor is on the pavement" (
 ) {
   pole = at(1140 + x / 2, 520 + y / 2)
   pull = Force { x: F64(east) / 10.0, y: F64(south) / 10.0 }
-  for anchor in anchors(brace(pole, pull, [], square_site, Limits {})) {
+  for anchor in anchors(braced(pole, pull, square_site, Limits {})) {
     expect not (585 <= anchor.y <= 615)
     expect not (1191 <= anchor.x <= 1209 and anchor.y <= 600)
   }
@@ -106,7 +113,7 @@ test "round the driveway's mouth, no anchor is on the pavement" (
 
 test "a pair whose anchors stand unevenly still cancels the pull to the pound" {
   pull = Force { x: -1000.0, y: -1500.0 }
-  [first, second] = brace(at(300, 300), pull, [], square_site, Limits { guy_rating: 2000 }).guys()
+  [first, second] = braced(at(300, 300), pull, square_site, Limits { guy_rating: 2000 }).guys()
     else panic("it takes a pair")
   expect first.load != second.load and (pull + first.hold() + second.hold()).size() < 1.0
 }
@@ -114,7 +121,7 @@ test "a pair whose anchors stand unevenly still cancels the pull to the pound" {
 // Worked by hand: a guy with a lead of L holds 1,800 lb with a load of 1800 × √(L² + 30²) / L.
 test "each longer lead is used when the one before it would be overloaded" {
   found = [2546, 2545, 2370, 2249, 2162].map(guy_rating => {
-    bracing = brace(at(300, 300), northward, [], square_site, Limits { guy_rating })
+    bracing = braced(at(300, 300), northward, square_site, Limits { guy_rating })
     (anchors(bracing)[0].y - 300, loads(bracing))
   })
 
@@ -124,7 +131,7 @@ test "each longer lead is used when the one before it would be overloaded" {
 // An anchor has to be at y = 584 or less, to be more than three feet from the road.
 test "nearer the road, each shorter lead is used, and then each wider pair" {
   found = [554, 555, 560, 565, 570, 571, 573, 575].map(y => {
-    anchors(brace(at(300, y), northward, [], square_site, Limits { guy_rating: 5000 }))
+    anchors(braced(at(300, y), northward, square_site, Limits { guy_rating: 5000 }))
   })
 
   expect found == [
@@ -199,7 +206,7 @@ test "between a road and refused land, the guys are those of a plain search" (se
     pull = Force { x: pounds * angle.cos(), y: pounds * angle.sin() }
     guy_rating = (pounds * (0.5 + 2.0 * rng.float())).to_int_clamped(100, 50_000)
     for set_lead in [none, Lead.of(10 + rng.below(51))] {
-      bracing = brace(at(x, y), pull, [], site, Limits { guy_rating }, set_lead: set_lead)
+      bracing = braced(at(x, y), pull, site, Limits { guy_rating }, set_lead: set_lead)
       expect staked_guys(bracing)
         == plain_guys(x, y, pull, guy_rating, set_lead, (east, south) => east < 497 and south < 585)
       expect (bracing is :impossible(_)) == bracing.guys().is_empty()
@@ -211,7 +218,7 @@ test "between a road and refused land, the guys are those of a plain search" (se
 // it.
 test "the shortest lead is tried before any longer one" {
   found = [5000, 4000].map(guy_rating => {
-    anchors(brace(at(1175, 293), westward, [], square_site, Limits { guy_rating }))
+    anchors(braced(at(1175, 293), westward, square_site, Limits { guy_rating }))
   })
 
   expect found == [[at(1190, 293)], [at(1210, 293)]]
@@ -267,12 +274,15 @@ test "among wires, the guys and the reasons for having none are those of a plain
 }
 
 test "a wire is blamed after the ground and a refusal, and before an overload" {
-  wires = [Wire { path: Segment { from: at(0, 588), to: at(900, 588) }, hindrance: :span(3) }]
+  hazards: List<Hazard> = [:span(3, Segment { from: at(0, 588), to: at(900, 588) })]
+  refused = square_site.with_refusals(["B"])
   reasons = [
-    brace(at(300, 580), northward, wires, square_site, Limits {}),
-    brace(at(495, 584), westward, wires, square_site.with_refusals(["B"]), Limits {}),
-    brace(at(467, 584), westward, wires, square_site.with_refusals(["B"]), Limits {}),
-    brace(at(300, 584), westward, wires, square_site, Limits { guy_rating: 100 }),
+    brace(Situation { pole: at(300, 580), pull: northward, hazards }, square_site, Limits {}),
+    brace(Situation { pole: at(495, 584), pull: westward, hazards }, refused, Limits {}),
+    brace(Situation { pole: at(467, 584), pull: westward, hazards }, refused, Limits {}),
+    brace(Situation { pole: at(300, 584), pull: westward, hazards }, square_site, Limits {
+      guy_rating: 100,
+    }),
   ]
   expect reasons == [
     :impossible(:obstruction("Main Road")),
@@ -295,7 +305,7 @@ test "the existing line is blamed before a span, and a span before those that fe
 // The loads are worked by hand, as above.
 test "a set lead gives one guy if that will do, and otherwise a pair at the same lead" {
   found = [60, 40, 10].map(feet => {
-    bracing = brace(at(300, 300), northward, [], square_site, Limits {}, set_lead: Lead(feet))
+    bracing = braced(at(300, 300), northward, square_site, Limits {}, set_lead: Lead(feet))
     (anchors(bracing), loads(bracing))
   })
 
@@ -304,10 +314,10 @@ test "a set lead gives one guy if that will do, and otherwise a pair at the same
 }
 
 test "a pole goes without a guy rather than have one at another lead" {
-  expect brace(at(300, 562), northward, [], square_site, Limits {}) is :guyed(_, _)
-  expect brace(at(300, 562), northward, [], square_site, Limits {}, set_lead: 40)
+  expect braced(at(300, 562), northward, square_site, Limits {}) is :guyed(_, _)
+  expect braced(at(300, 562), northward, square_site, Limits {}, set_lead: 40)
     == :impossible(:obstruction("Main Road"))
-  expect brace(at(1365, 100), westward, [], square_site, Limits {}, set_lead: 60)
+  expect braced(at(1365, 100), westward, square_site, Limits {}, set_lead: 60)
     == :impossible(:edge_of_plan)
 }
 
@@ -319,7 +329,7 @@ test "at every lead and bearing, each anchor is within a rounding of the lead" {
     for degrees in 0..360 {
       angle = F64(degrees).to_radians()
       pull = Force { x: 1800.0 * angle.cos(), y: 1800.0 * angle.sin() }
-      guys = brace(at(300, 300), pull, [], square_site, limits, set_lead: Lead(feet)).guys()
+      guys = braced(at(300, 300), pull, square_site, limits, set_lead: Lead(feet)).guys()
       expect guys.all(guy => (guy.lead() - F64(feet)).abs() < 0.71)
       counts.add(guys.size)
     }
