@@ -4,8 +4,8 @@ import ./helpers { at, gappy_site, line_through, square_site }
 import ./place { Place }
 import ./samples { crowded_line, sample, with_farms, with_leads }
 import ./site { Parcel }
-import ./station { Warning }
 import ./survey { Survey }
+import ./warnings/warning { Warning }
 
 fn stands_clear(line: Line, pole: Size, site: Site) -> Bool {
   is_clear(line, pole, bracings_of(line, site, Limits {}), site, Limits {})

@@ -163,3 +163,6 @@ pub fn Line.remove(edit self, index: Size) {
   poles.remove(index)
   @poles = poles
 }
+
+// A span is rounded up, so that one which is over the limit never looks as if it's within it.
+pub fn span_feet(span: Segment) -> Int { span.length().ceil().to_int_clamped() }

@@ -14,8 +14,8 @@ import ./pull { unbalanced_pull }
 import ./region
 import ./sheet/permission_list { requests }
 import ./site { Site }
-import ./station { meets_other_wires }
 import ./survey { Survey }
+import ./warnings/warning_spec { meets_other_wires }
 
 // Every pole that's pulled past the limit has a guy or a warning, and no other has either. No guy
 // is loaded past its rating.

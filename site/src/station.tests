@@ -1,7 +1,8 @@
 import random
-import ./geometry { East, South }
+import ./geometry { East, South, distance_squared }
 import ./guys/search { bracings_of }
 import ./helpers { at, line_through, square_site }
+import ./line { span_feet }
 import ./second_methods { gap }
 import ./site { Obstacle }
 

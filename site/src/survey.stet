@@ -10,7 +10,8 @@ import ./permissions { Permission, is_itemized, is_needed, permissions_for }
 import ./pull { unbalanced_pull }
 import ./service { Service, reaches }
 import ./site { Site }
-import ./station { Station, is_rightly_warned, is_safe }
+import ./station { Station }
+import ./warnings/warning_spec { is_rightly_warned, is_safe }
 
 pub data Survey { stations: List<Station>, permissions: List<Permission>, services: List<Service> }
 

@@ -6,7 +6,8 @@ import ./limits { Limits }
 import ./line { Line, pole_name }
 import ./pull { Force }
 import ./site { Site }
-import ./station { Station, Warning }
+import ./station { Station }
+import ./warnings/warning { Warning }
 
 pub fn pounds(force: Int) -> Text { "{force.with_commas()} lb" }
 

@@ -3,11 +3,10 @@ import json { RawJson, Writer }
 import ../geometry { Point }
 import ../lead { Lead }
 import ../limits { Limits }
-import ../line { Line, pole_name }
+import ../line { Line, pole_name, span_feet }
 import ../plan { Plan }
 import ../region { Region }
 import ../site { Site }
-import ../station { span_feet }
 import ../survey { Survey }
 import ../wording { span_name }
 

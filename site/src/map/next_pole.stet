@@ -1,7 +1,8 @@
 // While poles are being added, this shows how far a span can reach, and what a click would add.
 import ../geometry { Segment }
+import ../line { span_feet }
 import ../planner
-import ../station { span_feet }
+import ../warnings/span_warnings { is_too_long }
 import ./camera
 import ./pointer
 import ./shapes { pinned, segments_path }
@@ -20,7 +21,7 @@ pub view NextPole() {
     if pointer.hover is some(to) and not planner.is_dragging {
       span = Segment { from: @from, to }
       is_split = pointer.hovered_span is not none
-      is_long = not is_split and span_feet(span) > planner.limits.longest_span
+      is_long = not is_split and is_too_long(span, planner.limits)
       <g class="preview" class.is-faulty={is_long or not planner.line.has_room_at(to)}>
         if not is_split { <path d={segments_path([span])}/> }
         <g transform={pinned(to, camera.marker_scale)}>

@@ -30,6 +30,12 @@ test "the next span is measured before it's added" {
   expect tab.texts(css(".preview:not(.is-faulty) text")) == ["200 ft"]
   tab.point_at(plan, 890.0, 185.0)
   expect tab.texts(css(".preview.is-faulty text")) == ["300 ft"]
+
+  // A span of just the limit is allowed, and one that's an inch longer isn't.
+  tab.point_at(plan, 940.0, 185.0)
+  expect tab.texts(css(".preview:not(.is-faulty) text")) == ["250 ft"]
+  tab.point_at(plan, 940.0, 179.0)
+  expect tab.texts(css(".preview.is-faulty text")) == ["251 ft"]
 }
 
 test "a click on a span puts a pole into it" {

@@ -1,9 +1,9 @@
 // The new line: its spans, service wires, guys, pulls and poles.
 import ../geometry { Segment }
 import ../guys/guy { Guy }
-import ../line { pole_name }
+import ../line { pole_name, span_feet }
 import ../planner
-import ../station { Station, span_feet }
+import ../station { Station }
 import ./camera
 import ./shapes { heading, pinned, pinned_along, segments_path }
 

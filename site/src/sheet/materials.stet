@@ -1,8 +1,7 @@
 // What to load on the truck.
 import fields
 import ../limits { Limits }
-import ../line { Line }
-import ../station { span_feet }
+import ../line { Line, span_feet }
 import ../survey { Survey }
 
 // Wire is ordered this much longer than the spans, for sag and splices.

@@ -1,9 +1,9 @@
 // The staking list tells the crew where to drive a stake for each pole and anchor.
 import fields
 import ../limits { Limits }
-import ../line { Line, pole_name }
+import ../line { Line, pole_name, span_feet }
 import ../site { Site }
-import ../station { Station, span_feet }
+import ../station { Station }
 import ../survey { Survey }
 import ../wording
 
