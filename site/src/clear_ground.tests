@@ -5,7 +5,6 @@ import ./place { Place }
 import ./samples { crowded_line, sample, with_farms, with_leads }
 import ./site { Parcel }
 import ./survey { Survey }
-import ./warnings/warning { Warning }
 
 fn stands_clear(line: Line, pole: Size, site: Site) -> Bool {
   is_clear(line, pole, bracings_of(line, site, Limits {}), site, Limits {})
@@ -192,19 +191,19 @@ fn guys_at(easts: [East]) -> List<Bracing> {
 }
 
 test "a kind of warning that a pole had already isn't new, whatever its cause is now" {
-  expect not has_new_trouble([:impossible(:span(1))], [:impossible(:span(2))], square_site)
-  expect has_new_trouble(guys_at([100]), [:impossible(:span(2))], square_site)
+  expect not gains_a_guy_warning([:impossible(:span(1))], [:impossible(:span(2))], square_site)
+  expect gains_a_guy_warning(guys_at([100]), [:impossible(:span(2))], square_site)
 
   // The first two meet, and so do the next two. The last meets none, until one of them is moved.
   before = guys_at([100, 104, 200, 204, 300])
-  expect not has_new_trouble(before, guys_at([100, 196, 200, 204, 300]), square_site)
-  expect has_new_trouble(before, guys_at([100, 296, 200, 204, 300]), square_site)
-  expect has_new_trouble(before, guys_at([100, 104, 200, 204, 208]), square_site)
+  expect not gains_a_guy_warning(before, guys_at([100, 196, 200, 204, 300]), square_site)
+  expect gains_a_guy_warning(before, guys_at([100, 296, 200, 204, 300]), square_site)
+  expect gains_a_guy_warning(before, guys_at([100, 104, 200, 204, 208]), square_site)
 }
 
-test "any pole's anchor that moves onto unmapped land is new trouble, unless it was there already" {
-  expect has_new_trouble(guys_at([100, 190]), guys_at([100, 202]), gappy_site)
-  expect not has_new_trouble(guys_at([100, 201]), guys_at([100, 202]), gappy_site)
+test "any pole's anchor that moves onto unmapped land is a new warning, unless it was there already" {
+  expect gains_a_guy_warning(guys_at([100, 190]), guys_at([100, 202]), gappy_site)
+  expect not gains_a_guy_warning(guys_at([100, 201]), guys_at([100, 202]), gappy_site)
 }
 
 test "a pole isn't clear if it pulls its neighbor's anchor onto unmapped land" {

@@ -47,6 +47,13 @@ pub spec fn Line.are_joined(self, a: Size, b: Size) -> Bool {
   a != b and (@poles[a].feeder == b or @poles[b].feeder == a)
 }
 
+// The poles whose spans come from this one.
+pub fn Line.fed_from(self, index: Size) -> List<Size> {
+  require index < @poles.size
+
+  @neighbors(index).filter(other => other != 0 and @poles[other].feeder == index)
+}
+
 // The poles that have a span to this one, each named once.
 pub fn Line.neighbors(self, index: Size) -> List<Size> {
   require index < @poles.size

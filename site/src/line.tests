@@ -74,3 +74,11 @@ test "a saved pole may have no lead, but not one that's out of range" {
   expect json.decode<Line>(saved.replace(`,"lead":60`, "")).poles[0].lead is none
   expect json.try_decode<Line>(saved.replace("60", each("9", "61"))) is none
 }
+
+test "a pole feeds its neighbors, apart from the one that feeds it" (edits: List<Edit>) {
+  line = edited(forked(), edits)
+  for pole in 0..line.poles.size {
+    feeder: List<Size> = if pole == 0 { [] } else { [line.poles[pole].feeder] }
+    expect feeder + line.fed_from(pole) == line.neighbors(pole)
+  }
+}

@@ -57,10 +57,12 @@ pub fn service_warnings(line: Line, index: Size, site: Site) -> List<Warning> {
   var warnings = List<Warning>()
   for farm in site.farms {
     if not serves(line, index, farm) { continue }
-    if Service(line, farm).refuser(site) is some(owner) {
-      warnings.push(:refused_service(farm.name, owner))
-    }
+    if service_warning(Service(line, farm), site) is some(warning) { warnings.push(warning) }
   }
 
   warnings
+}
+
+pub fn service_warning(service: Service, site: Site) -> Warning? {
+  :refused_service(service.farm.name, try service.refuser(site))
 }

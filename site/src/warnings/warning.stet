@@ -1,5 +1,6 @@
 // What can be wrong at a pole. To add a warning, give it a case and a subject here, a test in that
 // subject's function in pole_warnings.stet or span_warnings.stet, and a line in warning_spec.stet.
+// clear_ground.stet goes by subjects, so the green dots then heed it too.
 import ../guys/hindrance { Hindrance }
 
 // A warning about a span belongs to the pole that the span feeds, and one about a service wire to
@@ -17,7 +18,8 @@ pub type Warning =
   | unmapped_span
   | refused_service(farm: Text, owner: Text)
 
-// What a warning is about, which decides what kind of move could cause it.
+// What a warning is about, which decides whose moves could cause it. The green dots look at these
+// in order, so the quickest come first.
 pub type Subject = service | ground | span | guys
 
 pub fn Warning.subject(self) -> Subject {
