@@ -5,7 +5,7 @@ import ../lead { Lead, longest_lead, shortest_lead }
 import ../plan { Position }
 import ../site { ObstacleKind, WayKind }
 
-const most_points = 500
+const most_points_in_a_feature = 500
 
 // Further out than this, a float no longer tells one foot from the next.
 const farthest_coordinate = 9.0e15
@@ -131,14 +131,14 @@ fn size_of(list: Node) -> Int? { list.as_list()?.count() }
 pub fn point_of(entry: Node) -> Position fails Fault { position(coordinates_of(entry, "Point")) }
 
 fn path_of(entry: Node) -> List<Position> fails Fault {
-  path = positions(coordinates_of(entry, "LineString"), most_points)
+  path = positions(coordinates_of(entry, "LineString"), most_points_in_a_feature)
   if path.size < 2 { fail Fault { reason: "has fewer than two points" } }
   path
 }
 
 fn ring_of(entry: Node) -> List<Position> fails Fault {
   rings = coordinates_of(entry, "Polygon")
-  var ring = positions(rings.item(0), most_points + 1)
+  var ring = positions(rings.item(0), most_points_in_a_feature + 1)
   if size_of(rings) != 1 { fail Fault { reason: "has a hole" } }
   if ring.size < 2 or ring.pop() != ring[0] {
     fail Fault { reason: "has an outline that doesn't end at its first point" }
@@ -149,7 +149,10 @@ fn ring_of(entry: Node) -> List<Position> fails Fault {
 
 fn positions(list: Node, most: Int) -> List<Position> fails Fault {
   items = list.as_list() else fail Fault { reason: "has no list of points" }
-  if items.count() > most { fail Fault { reason: "has over {most_points} points" } }
+  if items.count() > most {
+    fail Fault { reason: "has over {most_points_in_a_feature} points" }
+  }
+
   items.map(item => position(item))
 }
 

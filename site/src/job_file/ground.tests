@@ -70,6 +70,15 @@ test "there's one existing line, and one tap within two feet of it" {
   expect verdict(geojson([astray] + features[..11])).starts_with("Feature 1, the tap, is over 2 ft")
 }
 
+test "a tap that's astray is found as soon as the existing line has come too, and no sooner" {
+  features = cedar_road()
+  astray = in_pine_county(drawn("tap", "", [(700.0, 113.0)]))
+  twisted = in_pine_county(Drawn { ..features[3], points: swapped })
+  expect verdict(geojson([astray, features[10], twisted]))
+    .starts_with("Feature 1, the tap, is over")
+  expect verdict(geojson([astray, twisted, features[10]])).starts_with("Feature 2, parcel 7-02,")
+}
+
 test "a plan is 100 to 5,280 ft each way" {
   expect verdict(cedar_road_with(7, [(1000.0, 140.0), (5280.0, 140.0)])) == "opens"
   expect verdict(cedar_road_with(7, [(1000.0, 140.0), (5281.0, 140.0)]))
