@@ -24,7 +24,7 @@ pub type Hazard =
   | span(fed: Size, wire: Segment)
   | pole(other: Size, at: Point)
 
-fn Hazard.is_near(self, guy: Guy) -> Bool {
+pub fn Hazard.is_near(self, guy: Guy) -> Bool {
   match self {
     :existing_line(wire) | :span(_, wire) => wire.passes_near(guy.path(), wire_clearance)
     :pole(_, at) => guy.path().is_near(at, wire_clearance)
