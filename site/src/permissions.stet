@@ -14,7 +14,7 @@ pub data Permission {
   anchors: List<Size>,
   spans: List<Size>,
   guys_overhead: List<Size>,
-  services: List<Text> = [],
+  services: List<Text>,
 }
 
 pub spec fn Permission.has_a_reason(self) -> Bool {
@@ -92,7 +92,16 @@ fn itemize(stations: [Station], services: [Service], parcel: Size, land: Region)
     }
   }
 
-  var found = Permission { parcel, poles: [], anchors: [], spans: [], guys_overhead: [] }
+  farms = services.filter(it => it.passes_over(land)).map(it => it.farm.name)
+  var found = Permission {
+    parcel,
+    poles: [],
+    anchors: [],
+    spans: [],
+    guys_overhead: [],
+    services: farms,
+  }
+
   for station in stations {
     guys = station.bracing.guys()
     if land.has(station.at) { found.poles.push(station.index) }
@@ -104,7 +113,6 @@ fn itemize(stations: [Station], services: [Service], parcel: Size, land: Region)
     if guys.any(guy => only_passes_over(guy, land)) { found.guys_overhead.push(station.index) }
   }
 
-  found.services = services.filter(it => it.passes_over(land)).map(it => it.farm.name)
   found
 }
 

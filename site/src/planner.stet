@@ -9,7 +9,7 @@ import ./lead { Lead }
 import ./limits { Limits }
 import ./line { Line, least_spacing }
 import ./project { Choice, Job, Project }
-import ./saved_project { SavedProject, read_project }
+import ./saved_project { read_project }
 import ./survey { Survey }
 
 // While a pole is dragged, the page shows this line. It's only saved when the pole is dropped.
@@ -20,7 +20,7 @@ data Move { before: Line, nudged: Size? }
 
 live store = storage.slot(
   "project",
-  SavedProject {},
+  Project().saved(),
   from_text: read_project,
   shows_notice: false,
   on.outside_change: forget_history(),

@@ -17,7 +17,7 @@ test "the map shows every pole, span, guy and fault of a drawn line" {
   tab = open_project(it.project)
   stations = it.survey.stations
   expect tab.count(css(".pole")) == stations.size and tab.count(css(".wire")) == stations.size - 1
-  expect tab.count(css(".guy")) == it.survey.guy_count()
+  expect tab.count(css(".guy")) == stations.sum(one => one.bracing.guys().size)
   expect tab.texts(css(".pole.is-faulty .name"))
     == stations.filter(one => not one.warnings.is_empty()).map(one => pole_name(one.index))
 

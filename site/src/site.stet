@@ -102,7 +102,8 @@ pub data Site {
   ways: List<Way>,
   obstacles: List<Obstacle>,
   farms: List<Farm>,
-  // The line that's already there runs straight through the tap pole, so its own pulls cancel.
+  // The line that's already there adds no pull at the tap. It either runs straight through it, or
+  // ends there and is taken as already guyed.
   existing_line: Segment,
   // The JSON with which the site's file names its coordinate system. It's passed on as it is.
   crs: Text? = none,

@@ -84,8 +84,6 @@ pub fn Survey.warning_count(self) -> Int {
   @stations.sum(station => station.warnings.size) + @services.count(service => service.pole is none)
 }
 
-pub fn Survey.guy_count(self) -> Int { @stations.sum(station => station.bracing.guys().size) }
-
 pub fn Survey.needs(self, parcel: Int) -> Bool { @permissions.any(it => it.parcel == parcel) }
 
 // An owner who has several of the parcels is named once.

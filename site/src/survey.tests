@@ -15,26 +15,34 @@ fn parcels(survey: Survey) -> List<Size> { survey.permissions.map(it => it.parce
 
 test "a lone tap needs no guy, and reaches no farm" {
   survey = survey_of([(100, 400)])
-  expect survey.guy_count() == 0 and survey.warning_count() == 1 and parcels(survey) == [0]
+  expect survey.stations.all(it => it.bracing.guys().is_empty())
+  expect survey.warning_count() == 1 and parcels(survey) == [0]
 }
 
 test "a parcel with many things on it is listed once, with all of them" {
   expect survey_of([(100, 400), (250, 400), (400, 400)]).permissions == [
-    Permission { parcel: 0, poles: [0, 1, 2], anchors: [0, 2], spans: [1, 2], guys_overhead: [] },
+    Permission {
+      parcel: 0,
+      poles: [0, 1, 2],
+      anchors: [0, 2],
+      spans: [1, 2],
+      guys_overhead: [],
+      services: [],
+    },
   ]
 }
 
 test "an anchor alone puts a parcel on the list" {
   expect parcels(survey_of([(300, 400), (469, 400)])) == [0]
   expect survey_of([(300, 400), (470, 400)]).permissions[1]
-    == Permission { parcel: 1, poles: [], anchors: [1], spans: [], guys_overhead: [] }
+    == Permission { parcel: 1, poles: [], anchors: [1], spans: [], guys_overhead: [], services: [] }
 }
 
 test "a span alone puts a parcel on the list, and an owner of two parcels counts once" {
   survey = survey_of([(400, 400), (1100, 400)])
   expect parcels(survey) == [0, 1, 2] and survey.owners(square_site).size == 2
   expect survey.permissions[1]
-    == Permission { parcel: 1, poles: [], anchors: [], spans: [1], guys_overhead: [] }
+    == Permission { parcel: 1, poles: [], anchors: [], spans: [1], guys_overhead: [], services: [] }
 }
 
 test "a pole on a boundary needs both parcels" {
@@ -52,8 +60,9 @@ test "the nearest pole within 45 feet of the meter serves the farm" {
 test "a guy that only clips a parcel's corner still needs its owner's permission" {
   corner = Parcel("D", "Dean", :crops, (315, 390), [(310, 380), (320, 380), (315, 402)])
   site = Site { ..square_site, parcels: [corner] }
-  expect Survey(line_through([(100, 400), (300, 400)]), site, Limits {}).permissions
-    == [Permission { parcel: 0, poles: [], anchors: [], spans: [], guys_overhead: [1] }]
+  expect Survey(line_through([(100, 400), (300, 400)]), site, Limits {}).permissions == [
+    Permission { parcel: 0, poles: [], anchors: [], spans: [], guys_overhead: [1], services: [] },
+  ]
 }
 
 // Rounding an anchor to whole feet turns its guy a little, and that leaves some of a hard pull.
